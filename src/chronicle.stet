@@ -1,0 +1,26 @@
+// The record of what really happened. It can be added to, but nothing in it can be changed.
+
+import ./story { DeedId, PersonId, Story }
+
+// A deed as the game reported it.
+pub data Deed {
+  // The game's own word for what was done, such as "theft".
+  action: Text,
+  // How many ticks had passed when it was reported.
+  tick: Int,
+  truth: Story,
+  witnesses: List<PersonId>,
+}
+
+pub type Chronicle { pub readonly deeds: List<Deed> = [] }
+  // **Record.**
+  claim every method { (old @deeds).is_prefix_of(@deeds) }
+
+pub fn Chronicle.new() -> Chronicle { Chronicle {} }
+
+pub fn Chronicle.deed(self, id: DeedId) -> read Deed? { @deeds.get(Int(id)) }
+
+pub fn Chronicle.add(edit self, take deed: Deed) -> DeedId {
+  @deeds.push(deed)
+  DeedId(@deeds.size - 1)
+}

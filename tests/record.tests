@@ -1,0 +1,38 @@
+import /src/chronicle { Deed }
+import /src/story { DeedId, Story }
+import ./cast { ann, bram, small_village, stranger, theft }
+
+test "a deed is recorded as it was reported" {
+  var village = small_village()
+  first = village.report_deed("theft", theft, [ann, bram])
+  second = village.report_deed("gift", Story { ..theft, impact: 10 }, [])
+
+  expect village.what_happened(first)
+    == Deed { action: "theft", tick: 0, truth: theft, witnesses: [ann, bram] }
+  expect village.what_happened(second).action == "gift"
+}
+
+test "a deed that was never reported has no record" {
+  id = DeedId(each(-1, 0))
+  expect small_village().what_happened(id) fails :unknown_deed(_)
+}
+
+test "nobody is added twice" {
+  var village = small_village()
+  expect village.add_person(ann) fails :already_added(_)
+}
+
+test "a deed with a stranger or a repeated witness is refused, and changes nothing" {
+  var village = small_village()
+  expect village.report_deed("theft", Story { ..theft, doer: stranger }, []) fails :unknown_person(
+    _
+  )
+  expect village.report_deed(
+    "theft",
+    Story { ..theft, target: stranger },
+    [],
+  ) fails :unknown_person(_)
+  expect village.report_deed("theft", theft, [ann, stranger]) fails :unknown_person(_)
+  expect village.report_deed("theft", theft, [ann, bram, ann]) fails :listed_twice(_)
+  expect village == small_village()
+}
