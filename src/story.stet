@@ -1,5 +1,7 @@
 // What can be said about a deed: who did it, to whom, where, and how good or bad it was.
 
+import ./weight { Percent }
+
 // The game's own number for a villager, or for the player.
 pub type PersonId = distinct Int
 
@@ -19,4 +21,25 @@ pub data Story {
   target: PersonId?,
   place: PlaceId?,
   impact: Impact,
+}
+
+// Who a witness took the doer for.
+pub type Face = recognized | hidden | mistaken_for(PersonId)
+
+// What one witness saw.
+pub data Sighting {
+  witness: PersonId,
+  // How sure they are of it, which might be 100 in daylight and 50 through fog.
+  clarity: Percent = 100,
+  face: Face = :recognized,
+}
+
+pub fn Story.as_seen(self, face: Face) -> Story {
+  doer: PersonId? = match face {
+    :recognized => @doer
+    :hidden => none
+    :mistaken_for(other) => other
+  }
+
+  Story { ..self, doer }
 }

@@ -1,6 +1,6 @@
 // The people and stories that the tests share.
 
-import /src/story { PersonId, PlaceId, Story }
+import /src/story { PersonId, PlaceId, Sighting, Story }
 import /village { Village }
 
 pub const player = PersonId(0)
@@ -18,4 +18,8 @@ pub fn small_village() -> Village {
   var village = Village()
   for person in [player, ann, bram, cleo, dov, edda] { village.add_person(person) }
   village
+}
+
+pub fn seen_by(witnesses: [PersonId]) -> List<Sighting> {
+  witnesses.map(witness => Sighting { witness })
 }

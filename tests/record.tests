@@ -1,10 +1,10 @@
 import /src/chronicle { Deed }
 import /src/story { DeedId, Story }
-import ./cast { ann, bram, small_village, stranger, theft }
+import ./cast { ann, bram, seen_by, small_village, stranger, theft }
 
 test "a deed is recorded as it was reported" {
   var village = small_village()
-  first = village.report_deed("theft", theft, [ann, bram])
+  first = village.report_deed("theft", theft, seen_by([ann, bram]))
   second = village.report_deed("gift", Story { ..theft, impact: 10 }, [])
 
   expect village.what_happened(first)
@@ -32,7 +32,7 @@ test "a deed with a stranger or a repeated witness is refused, and changes nothi
     Story { ..theft, target: stranger },
     [],
   ) fails :unknown_person(_)
-  expect village.report_deed("theft", theft, [ann, stranger]) fails :unknown_person(_)
-  expect village.report_deed("theft", theft, [ann, bram, ann]) fails :listed_twice(_)
+  expect village.report_deed("theft", theft, seen_by([ann, stranger])) fails :unknown_person(_)
+  expect village.report_deed("theft", theft, seen_by([ann, bram, ann])) fails :listed_twice(_)
   expect village == small_village()
 }

@@ -21,14 +21,16 @@ fn small_village() -> Village {
 #[test]
 fn a_deed_is_recorded() {
     let mut village = small_village();
-    let deed = village.report_deed("theft", &theft(), &[ANN]).unwrap();
+    let deed = village.report_deed("theft", &theft(), &[Sighting::with_defaults(ANN)]).unwrap();
     assert_eq!(village.what_happened(deed).unwrap().truth, theft());
 }
 
 #[test]
 fn a_refusal_says_why_and_leaves_the_village_usable() {
     let mut village = small_village();
-    let error = village.report_deed("theft", &theft(), &[PersonId(9)]).unwrap_err();
+    let error = village
+        .report_deed("theft", &theft(), &[Sighting::with_defaults(PersonId(9))])
+        .unwrap_err();
     assert!(matches!(error, stet::Error::Failed(Problem::UnknownPerson(PersonId(9)))));
     assert_eq!(error.to_string(), "person 9 hasn't been added to the village");
 

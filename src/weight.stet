@@ -1,0 +1,12 @@
+// How far something is believed. It's all whole numbers, so a replay is exact on every machine.
+
+pub type Percent = Int where 0 <= it <= 100
+
+// Weights are much finer than percents, so that a memory can fade a little on each of many ticks.
+pub const full = 1_000_000_000
+pub type Weight = Int where 0 <= it <= full
+
+pub fn of_percent(percent: Percent) -> Weight { percent * (full / 100) }
+
+// Rounds down.
+pub fn to_percent(weight: Weight) -> Percent { weight / (full / 100) }
