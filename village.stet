@@ -1,9 +1,11 @@
 // Spreads eyewitness accounts among villagers who forget, embellish and doubt. The game reports
 // deeds, witnesses and meetings, and asks what each villager believes.
 
+import random
 import ./src/chain { Chain, Link }
 import ./src/chronicle { Chronicle, Deed }
-import ./src/mind { Mind, Report }
+import ./src/gossip { Meeting }
+import ./src/mind { Mind, Novelty, Report, Temperament }
 import ./src/story { DeedId, PersonId, Sighting, Story }
 import ./src/weight { Percent }
 
@@ -35,20 +37,41 @@ pub data Account {
   weight: Percent,
 }
 
-// The people, what each of them has heard, and the record of what really happened.
-pub type Village {
-  minds: Map<PersonId, Mind> = Map(),
-  chronicle: Chronicle = Chronicle(),
-  now: Int = 0,
+// Something that was said during a tick, for the game to act out if the player is near.
+pub data Telling {
+  teller: PersonId,
+  hearer: PersonId,
+  deed: DeedId,
+  source: PersonId,
+  story: Story,
+  novelty: Novelty,
 }
 
-// Makes an empty village.
-export fn Village.new() -> Village { Village {} }
+type Minds = Map<PersonId, Mind>
+
+// The people, what each of them has heard, and the record of what really happened.
+pub type Village {
+  minds: Minds = Map(),
+  chronicle: Chronicle = Chronicle(),
+  now: Int = 0,
+  seed: u64,
+}
+
+// Makes an empty village. The same seed and the same calls always give the same results.
+export fn Village.new(seed: u64) -> Village { Village { seed } }
 
 // Adds someone who knows nothing yet. The player has to be added too.
-export fn Village.add_person(edit self, person: PersonId) fails Problem {
+export fn Village.add_person(edit self, person: PersonId, temperament: Temperament) fails Problem {
   if @minds.has(person) { fail :already_added(person) }
-  @minds[person] = Mind {}
+  @minds[person] = Mind { temperament }
+}
+
+// Sets how far a villager takes another's word, including what that person has already said.
+export fn Village.set_trust(edit self, villager: PersonId, other: PersonId, trust: Percent)
+    fails Problem {
+  @check_person(other)
+  edit mind = @minds.get(villager) else fail :unknown_person(villager)
+  mind.trust[other] = trust
 }
 
 // Records something that really happened. Only its witnesses learn of it, so list the doer and the
@@ -64,13 +87,24 @@ export fn Village.report_deed(edit self, action: Str, truth: Story, sightings: [
   for sighting in sightings {
     link = Link { person: sighting.witness, tick: @now, story: truth.as_seen(sighting.face) }
     edit mind = @minds.get(sighting.witness) else panic("the witnesses were checked")
-    mind.remember(Report {
+    _ = mind.learn(Report {
       chain: Chain { deed, links: [link] },
       strength: weight.of_percent(sighting.clarity),
     })
   }
 
   deed
+}
+
+// Moves time on by one tick, in which these meetings take place, and returns what was said. People
+// speak from what they knew when the tick began, so a story travels at most one step in it.
+export fn Village.tick(edit self, meetings: [Meeting]) -> List<Telling> fails Problem {
+  for meeting in meetings { @check_group(meeting.people) }
+
+  @now += 1
+  heard = converse(@minds, meetings, @now, @seed)
+  for report in heard { note_told(edit @minds, report.chain) }
+  deliver(edit @minds, heard)
 }
 
 // Returns the record of a deed, whatever has been said about it since.
@@ -86,12 +120,44 @@ export fn Village.accounts(self, villager: PersonId, deed: DeedId) -> List<Accou
   reports = mind.memories.get(deed) else return []
   var accounts = reports.map((_, report) => Account {
     chain: report.chain,
-    weight: weight.to_percent(report.strength),
+    weight: weight.to_percent(mind.weight_of(report)),
   })
 
   accounts.sort_by(account => -account.weight)
   accounts
 }
+
+fn converse(minds: Minds, meetings: [Meeting], tick: Int, seed: u64) -> List<Report> {
+  var heard = List<Report>(), rng = random.stream(seed, tick)
+  for meeting in meetings {
+    for speaker in meeting.people {
+      mind = minds.get(speaker) else panic("the meetings were checked")
+      gossip.speak(speaker, mind, meeting, tick, edit rng, edit heard)
+    }
+  }
+
+  heard
+}
+
+fn note_told(edit minds: Minds, chain: Chain) {
+  edit mind = minds.get(teller_of(chain)) else panic("the meetings were checked")
+  mind.note_told(chain.deed, chain.source(), chain.last().person)
+}
+
+fn deliver(edit minds: Minds, take heard: List<Report>) -> List<Telling> {
+  var tellings = List<Telling>()
+  for report in take heard {
+    (deed, source, teller) = (report.chain.deed, report.chain.source(), teller_of(report.chain))
+    link = report.chain.last()
+    edit mind = minds.get(link.person) else panic("the meetings were checked")
+    novelty = mind.learn(report)
+    tellings.push(Telling { teller, hearer: link.person, deed, source, story: link.story, novelty })
+  }
+
+  tellings
+}
+
+fn teller_of(chain: Chain) -> PersonId { chain.teller() else panic("hearsay has a teller") }
 
 fn Village.mind(self, person: PersonId) -> read Mind fails Problem {
   @minds.get(person) else fail :unknown_person(person)

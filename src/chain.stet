@@ -12,3 +12,12 @@ pub data Chain { deed: DeedId, links: List<Link> } where links.size >= 1
 pub fn Chain.source(self) -> PersonId { @links[0].person }
 
 pub fn Chain.last(self) -> Link { @links[@links.size - 1] }
+
+// Who the holder heard it from, unless they're its source.
+pub fn Chain.teller(self) -> PersonId? { @links.get(@links.size - 2)?.person }
+
+pub fn Chain.passed_through(self, person: PersonId) -> Bool {
+  @links.any(link => link.person == person)
+}
+
+pub fn Chain.extended(self, link: Link) -> Chain { Chain { ..self, links: @links + [link] } }

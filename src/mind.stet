@@ -1,22 +1,84 @@
-// What one person remembers.
+// What one person remembers, and how far they trust the others.
 
 import ./chain { Chain }
 import ./story { DeedId, PersonId }
-import ./weight { Weight }
+import ./weight { Percent, Weight }
+
+// How someone treats news. The defaults make an ordinary villager.
+pub data Temperament {
+  // The chance that they speak up at a meeting. Give the player 0.
+  chatter: Percent = 60,
+  // How far they take the word of anyone for whom `set_trust` hasn't been called.
+  trust: Percent = 75,
+}
 
 // One source's story of one deed, as somebody remembers it.
 pub data Report {
   chain: Chain,
   // How sure its teller was, or how clearly a witness saw it.
   strength: Weight,
+  // Those whom the holder has passed it on to.
+  told: Set<PersonId> = Set(),
 }
 
-// The reports of one deed, by their source.
+// The reports of one deed, by their source. So one source never has two.
 pub type Reports = Map<PersonId, Report>
 
-pub data Mind { memories: Map<DeedId, Reports> = Map() }
+pub data Mind {
+  temperament: Temperament,
+  trust: Map<PersonId, Percent> = Map(),
+  memories: Map<DeedId, Reports> = Map(),
+}
 
-pub fn Mind.remember(edit self, take report: Report) {
-  source = report.chain.source()
-  @memories.get_or_insert(report.chain.deed, Map()).put(source, report)
+// What a telling was to the one who heard it.
+pub type Novelty =
+  // They knew nothing of this deed.
+  | news
+  // They knew of the deed, but not from this source.
+  | new_source
+  // They already had this source's story, so it confirms nothing.
+  | same_source
+
+// Nobody's word is quite as good as one's own eyes.
+const best_hearsay: Percent = 95
+
+pub fn Mind.trust_in(self, person: PersonId) -> Percent {
+  @trust.get(person) else @temperament.trust
+}
+
+// How far this person would believe a report by itself. It's worked out afresh each time, so that
+// losing trust in someone also discredits what they've already said.
+pub fn Mind.weight_of(self, report: Report) -> Weight {
+  teller = report.chain.teller() else return report.strength
+
+  // A good friend can't make a story worth more than its source's own word.
+  limit = weight.of_percent(min(@trust_in(report.chain.source()), best_hearsay))
+  min(report.strength * @trust_in(teller) / 100, limit)
+}
+
+pub fn Mind.report(self, deed: DeedId, source: PersonId) -> read Report? {
+  (try @memories.get(deed)).get(source)
+}
+
+// Of two routes from one source, only the more convincing is kept.
+pub fn Mind.learn(edit self, take report: Report) -> Novelty {
+  (deed, source) = (report.chain.deed, report.chain.source())
+  var novelty: Novelty = if @memories.has(deed) { :new_source } else { :news }
+  if @report(deed, source) is some(held) {
+    if not @prefers(report, held) { return :same_source }
+    novelty = :same_source
+  }
+
+  @memories.get_or_insert(deed, Map()).put(source, report)
+  novelty
+}
+
+fn Mind.prefers(self, report: Report, other: Report) -> Bool {
+  (@weight_of(report), report.strength) > (@weight_of(other), other.strength)
+}
+
+pub fn Mind.note_told(edit self, deed: DeedId, source: PersonId, hearer: PersonId) {
+  edit reports = @memories.get(deed) else panic("a teller knows the deed")
+  edit report = reports.get(source) else panic("a teller holds the report")
+  report.told.add(hearer)
 }

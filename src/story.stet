@@ -23,6 +23,8 @@ pub data Story {
   impact: Impact,
 }
 
+pub fn Story.accuses(self, person: PersonId) -> Bool { @doer == person and @impact < 0 }
+
 // Who a witness took the doer for.
 pub type Face = recognized | hidden | mistaken_for(PersonId)
 

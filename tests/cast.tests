@@ -1,7 +1,9 @@
 // The people and stories that the tests share.
 
+import /src/gossip { Meeting }
+import /src/mind { Temperament }
 import /src/story { PersonId, PlaceId, Sighting, Story }
-import /village { Village }
+import /village { Account, Telling, Village }
 
 pub const player = PersonId(0)
 pub const ann = PersonId(1)
@@ -14,11 +16,26 @@ pub const stranger = PersonId(99)
 pub const mill = PlaceId(1)
 pub const theft = Story { doer: player, target: edda, place: mill, impact: -40 }
 
-pub fn small_village() -> Village {
-  var village = Village()
-  for person in [player, ann, bram, cleo, dov, edda] { village.add_person(person) }
+// Someone who always speaks up, and passes a story on just as they got it.
+pub const reliable = Temperament { chatter: 100, trust: 80 }
+
+pub fn small_village(temperament: Temperament = reliable, seed: u64 = 1) -> Village {
+  var village = Village(seed)
+  for person in [player, ann, bram, cleo, dov, edda] { village.add_person(person, temperament) }
   village
 }
+
+// Runs a tick that has one meeting.
+pub fn meet(edit village: Village, people: [PersonId]) -> List<Telling> {
+  village.tick([Meeting { people }])
+}
+
+// Has each person meet the next, with a tick for each pair.
+pub fn relay(edit village: Village, people: [PersonId]) {
+  for i in 1..people.size { _ = meet(edit village, people[i - 1..i + 1]) }
+}
+
+pub fn route(account: Account) -> List<PersonId> { account.chain.links.map(link => link.person) }
 
 pub fn seen_by(witnesses: [PersonId]) -> List<Sighting> {
   witnesses.map(witness => Sighting { witness })

@@ -1,6 +1,6 @@
 import /src/chronicle { Deed }
 import /src/story { DeedId, Story }
-import ./cast { ann, bram, seen_by, small_village, stranger, theft }
+import ./cast { ann, bram, reliable, seen_by, small_village, stranger, theft }
 
 test "a deed is recorded as it was reported" {
   var village = small_village()
@@ -19,7 +19,7 @@ test "a deed that was never reported has no record" {
 
 test "nobody is added twice" {
   var village = small_village()
-  expect village.add_person(ann) fails :already_added(_)
+  expect village.add_person(ann, reliable) fails :already_added(_)
 }
 
 test "a deed with a stranger or a repeated witness is refused, and changes nothing" {

@@ -11,9 +11,10 @@ fn theft() -> Story {
 }
 
 fn small_village() -> Village {
-    let mut village = Village::new().unwrap();
+    let mut village = Village::new(1).unwrap();
+    let reliable = Temperament { chatter: 100, trust: 80 };
     for person in [PLAYER, ANN, BRAM, CLEO] {
-        village.add_person(person).unwrap();
+        village.add_person(person, &reliable).unwrap();
     }
     village
 }
@@ -37,4 +38,20 @@ fn a_refusal_says_why_and_leaves_the_village_usable() {
     let too_bad = Story { impact: -101, ..theft() };
     assert!(matches!(village.report_deed("theft", &too_bad, &[]), Err(stet::Error::Call(_))));
     assert_eq!(village.report_deed("theft", &theft(), &[]).unwrap(), DeedId(0));
+}
+
+fn meet(village: &mut Village, people: &[PersonId]) -> Vec<Telling> {
+    village.tick(&[Meeting { people: people.to_vec() }]).unwrap()
+}
+
+#[test]
+fn a_rumor_comes_with_its_chain_of_tellers() {
+    let mut village = small_village();
+    let deed = village.report_deed("theft", &theft(), &[Sighting::with_defaults(ANN)]).unwrap();
+    meet(&mut village, &[ANN, BRAM]);
+    assert_eq!(meet(&mut village, &[BRAM, CLEO])[0].novelty, Novelty::News);
+
+    let accounts = village.accounts(CLEO, deed).unwrap();
+    let route: Vec<_> = accounts[0].chain.links.iter().map(|link| link.person).collect();
+    assert_eq!(route, [ANN, BRAM, CLEO]);
 }

@@ -1,0 +1,71 @@
+// Chooses what people tell one another when they meet.
+
+import random { Rng }
+import ./chain { Link }
+import ./mind { Mind, Report }
+import ./story { PersonId }
+
+// People who are together for one tick. Each may tell one story, and the others hear it.
+pub data Meeting { people: List<PersonId> }
+
+// Even a deed that neither helps nor harms is worth a mention.
+const least_interest = 10
+
+// Gives one person their turn at a meeting, and adds the report that each hearer gets to `heard`.
+pub fn speak(
+  speaker: PersonId,
+  mind: Mind,
+  meeting: Meeting,
+  tick: Int,
+  edit rng: Rng,
+  edit heard: List<Report>,
+) {
+  if rng.below(100) >= mind.temperament.chatter { return }
+  report = choose(speaker, mind, meeting, edit rng) else return
+
+  story = report.chain.last().story
+  strength = mind.weight_of(report)
+  for person in meeting.people {
+    if is_for(report, person) {
+      heard.push(Report { chain: report.chain.extended(Link { person, tick, story }), strength })
+    }
+  }
+}
+
+// Each report draws a number up to its interest, and the highest that can be told here wins.
+fn choose(speaker: PersonId, mind: Mind, meeting: Meeting, edit rng: Rng) -> read Report? {
+  var best: read Report? = none, best_draw = -1
+  for _, reports in mind.memories {
+    for _, report in reports {
+      draw = rng.below(interest(mind, report) + 1)
+      if draw > best_draw and suits(report, meeting) and not is_confession(report, speaker) {
+        (best, best_draw) = (report, draw)
+      }
+    }
+  }
+
+  best
+}
+
+fn interest(mind: Mind, report: Report) -> Int {
+  (least_interest + report.chain.last().story.impact.abs()) * mind.weight_of(report)
+}
+
+// Somebody here has to be worth telling, and people are only accused behind their backs.
+fn suits(report: Report, meeting: Meeting) -> Bool {
+  holder = report.chain.last()
+  meeting.people.any(person => is_for(report, person))
+    and not meeting.people.any(person => person != holder.person and holder.story.accuses(person))
+}
+
+fn is_confession(report: Report, speaker: PersonId) -> Bool {
+  report.chain.last().story.accuses(speaker)
+}
+
+// A story never goes back to someone that it came through, or twice to one hearer. Nor does anyone
+// need telling what they did themselves.
+fn is_for(report: Report, person: PersonId) -> Bool {
+  not report.told.has(person)
+    and not report.chain.passed_through(person)
+    and report.chain.last().story.doer != person
+}
