@@ -2,6 +2,7 @@
 // deeds, witnesses and meetings, and asks what each villager believes.
 
 import random
+import ./src/belief { Belief }
 import ./src/chain { Chain, Link }
 import ./src/chronicle { Chronicle, Deed }
 import ./src/gossip { Meeting }
@@ -110,6 +111,18 @@ export fn Village.tick(edit self, meetings: [Meeting]) -> List<Telling> fails Pr
 // Returns the record of a deed, whatever has been said about it since.
 export fn Village.what_happened(self, deed: DeedId) -> Deed fails Problem {
   @chronicle.deed(deed) else fail :unknown_deed(deed)
+}
+
+// Returns what a villager makes of a deed, or none if they know nothing of it.
+export fn Village.belief(self, villager: PersonId, deed: DeedId) -> Belief? fails Problem {
+  mind = @mind(villager)
+  @check_deed(deed)
+  mind.belief(deed)
+}
+
+// Returns what a villager makes of each deed that they know of, with the oldest deed first.
+export fn Village.beliefs(self, villager: PersonId) -> List<Belief> fails Problem {
+  @mind(villager).beliefs()
 }
 
 // Returns what a villager has seen or heard of a deed, with one account for each source. The most

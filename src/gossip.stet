@@ -24,6 +24,8 @@ pub fn speak(
   report = choose(speaker, mind, meeting, edit rng) else return
 
   story = report.chain.last().story
+
+  // The speaker's other sources are left out, or a hearer who met those too would count them twice.
   strength = mind.weight_of(report)
   for person in meeting.people {
     if is_for(report, person) {
@@ -38,7 +40,7 @@ fn choose(speaker: PersonId, mind: Mind, meeting: Meeting, edit rng: Rng) -> rea
   for _, reports in mind.memories {
     for _, report in reports {
       draw = rng.below(interest(mind, report) + 1)
-      if draw > best_draw and suits(report, meeting) and not is_confession(report, speaker) {
+      if draw > best_draw and suits(report, meeting) and would_repeat(speaker, mind, report) {
         (best, best_draw) = (report, draw)
       }
     }
@@ -58,8 +60,13 @@ fn suits(report: Report, meeting: Meeting) -> Bool {
     and not meeting.people.any(person => person != holder.person and holder.story.accuses(person))
 }
 
-fn is_confession(report: Report, speaker: PersonId) -> Bool {
-  report.chain.last().story.accuses(speaker)
+// People only repeat what they believe, and they don't confess.
+fn would_repeat(speaker: PersonId, mind: Mind, report: Report) -> Bool {
+  story = report.chain.last().story
+  not story.accuses(speaker)
+    and mind.belief(report.chain.deed) is some(held)
+    and held.is_believed
+    and story.fits(held.story.doer)
 }
 
 // A story never goes back to someone that it came through, or twice to one hearer. Nor does anyone

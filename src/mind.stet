@@ -1,5 +1,6 @@
 // What one person remembers, and how far they trust the others.
 
+import ./belief { Belief, Voice }
 import ./chain { Chain }
 import ./story { DeedId, PersonId }
 import ./weight { Percent, Weight }
@@ -10,6 +11,8 @@ pub data Temperament {
   chatter: Percent = 60,
   // How far they take the word of anyone for whom `set_trust` hasn't been called.
   trust: Percent = 75,
+  // They only believe what they're more certain of than this.
+  doubt: Percent = 30,
 }
 
 // One source's story of one deed, as somebody remembers it.
@@ -58,6 +61,19 @@ pub fn Mind.weight_of(self, report: Report) -> Weight {
 
 pub fn Mind.report(self, deed: DeedId, source: PersonId) -> read Report? {
   (try @memories.get(deed)).get(source)
+}
+
+pub fn Mind.belief(self, deed: DeedId) -> Belief? {
+  voices = (try @memories.get(deed)).map((_, report) => Voice {
+    story: report.chain.last().story,
+    weight: @weight_of(report),
+  })
+
+  if voices.is_empty() { none } else { belief.weigh(deed, voices, @temperament.doubt) }
+}
+
+pub fn Mind.beliefs(self) -> List<Belief> {
+  @memories.filter_map((deed, _) => @belief(deed)).sorted_by(held => Int(held.deed))
 }
 
 // Of two routes from one source, only the more convincing is kept.

@@ -25,6 +25,9 @@ pub data Story {
 
 pub fn Story.accuses(self, person: PersonId) -> Bool { @doer == person and @impact < 0 }
 
+// Whether this names that doer, or nobody.
+pub fn Story.fits(self, doer: PersonId?) -> Bool { @doer is none or @doer == doer }
+
 // Who a witness took the doer for.
 pub type Face = recognized | hidden | mistaken_for(PersonId)
 

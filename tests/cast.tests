@@ -1,8 +1,9 @@
 // The people and stories that the tests share.
 
+import /src/belief { Belief }
 import /src/gossip { Meeting }
 import /src/mind { Temperament }
-import /src/story { PersonId, PlaceId, Sighting, Story }
+import /src/story { DeedId, PersonId, PlaceId, Sighting, Story }
 import /village { Account, Telling, Village }
 
 pub const player = PersonId(0)
@@ -39,4 +40,8 @@ pub fn route(account: Account) -> List<PersonId> { account.chain.links.map(link 
 
 pub fn seen_by(witnesses: [PersonId]) -> List<Sighting> {
   witnesses.map(witness => Sighting { witness })
+}
+
+pub fn belief_of(village: Village, villager: PersonId, deed: DeedId) -> Belief {
+  village.belief(villager, deed) else panic("the villager knows of the deed")
 }

@@ -12,7 +12,7 @@ fn theft() -> Story {
 
 fn small_village() -> Village {
     let mut village = Village::new(1).unwrap();
-    let reliable = Temperament { chatter: 100, trust: 80 };
+    let reliable = Temperament { chatter: 100, trust: 80, ..Temperament::with_defaults() };
     for person in [PLAYER, ANN, BRAM, CLEO] {
         village.add_person(person, &reliable).unwrap();
     }
@@ -54,4 +54,5 @@ fn a_rumor_comes_with_its_chain_of_tellers() {
     let accounts = village.accounts(CLEO, deed).unwrap();
     let route: Vec<_> = accounts[0].chain.links.iter().map(|link| link.person).collect();
     assert_eq!(route, [ANN, BRAM, CLEO]);
+    assert_eq!(village.beliefs(CLEO).unwrap()[0].story, theft());
 }

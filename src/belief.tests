@@ -1,0 +1,68 @@
+import ./story { PlaceId }
+
+const ann = PersonId(1)
+const bram = PersonId(2)
+const vague = Story { doer: none, target: none, place: none, impact: -40 }
+const by_ann = Story { ..vague, doer: ann }
+const by_bram = Story { ..vague, doer: bram }
+
+fn weighed(said: [(Story, Int)]) -> Belief {
+  weigh(
+    DeedId(0),
+    said.map(((story, percent)) => Voice { story, weight: weight.of_percent(percent) }),
+    30,
+  )
+}
+
+test "a story is believed only above the listener's doubt" {
+  expect weighed([(by_ann, 31)]).is_believed and weighed([(by_ann, 31)]).story == by_ann
+
+  doubted = weighed([(by_ann, 30)])
+  expect not doubted.is_believed and doubted.story.doer is none
+  expect doubted.suspect == Suspect { person: ann, certainty: 30 }
+}
+
+test "two weak sources confirm each other" {
+  both = weighed([(by_ann, 20), (by_ann, 25)])
+  expect both.certainty == 40 and both.is_believed and both.story == by_ann
+}
+
+test "the more trusted version wins, but less surely" {
+  said = each([(by_ann, 80), (by_bram, 50)], [(by_bram, 50), (by_ann, 80)])
+  expect weighed(said).suspect == Suspect { person: ann, certainty: 60 }
+}
+
+test "several sources can outweigh one that's more trusted" {
+  expect weighed([(by_ann, 70), (by_bram, 60), (by_bram, 60)]).story.doer == bram
+}
+
+test "a tie leaves someone sure that it happened, but not of who did it" {
+  torn = weighed([(by_ann, 80), (by_bram, 80)])
+  expect torn.is_believed and torn.story.doer is none and torn.suspect?.certainty == 0
+}
+
+test "a crowd can't talk a witness out of a clear, fresh sight" {
+  crowd = List.filled(100, (by_bram, 95))
+  expect weighed(crowd + [(by_ann, 100)]).suspect == Suspect { person: ann, certainty: 100 }
+}
+
+test "a source who saw no face confirms the deed, but not the name" {
+  held = weighed([(vague, 90), (by_ann, 20)])
+  expect held.certainty == 92 and held.story.doer is none and held.suspect?.certainty == 20
+}
+
+test "details are pieced together, but not from a version that's rejected" {
+  held = weighed([
+    (Story { ..by_ann, impact: -20 }, 90),
+    (Story { ..vague, place: PlaceId(1), impact: -50 }, 45),
+    (Story { doer: bram, target: ann, place: PlaceId(2), impact: -100 }, 50),
+  ])
+
+  expect held.story == Story { doer: ann, target: none, place: PlaceId(1), impact: -30 }
+}
+
+test "a source with no weight changes nothing that's believed" (story: Story) {
+  held = weighed([(story, 0), (by_ann, 60)])
+  expect held.story == by_ann and held.certainty == 60
+  expect weighed([(story, 0)]).story == Story { ..vague, impact: 0 }
+}

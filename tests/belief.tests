@@ -1,0 +1,70 @@
+import /src/gossip { Meeting }
+import /src/story { DeedId, Sighting }
+import ./cast {
+  ann, belief_of, bram, cleo, dov, edda, meet, player, relay, seen_by, small_village, stranger,
+  theft,
+}
+
+test "one witness heard by three routes is no surer than by one" {
+  var village = small_village()
+  deed = village.report_deed("theft", theft, seen_by([ann]))
+  _ = meet(edit village, [ann, bram, cleo, dov])
+  for teller in [bram, cleo, dov] {
+    expect meet(edit village, [teller, edda]).any(telling => telling.hearer == edda)
+    expect belief_of(village, edda, deed).certainty == 64
+  }
+}
+
+test "two witnesses are surer than one" {
+  var village = small_village()
+  deed = village.report_deed("theft", theft, seen_by([ann, bram]))
+  _ = village.tick([Meeting { people: [ann, cleo] }, Meeting { people: [bram, cleo] }])
+  expect belief_of(village, cleo, deed).certainty == 96
+}
+
+test "a teller who has two sources passes on the weight of one at a time" {
+  var village = small_village()
+  deed = village.report_deed("theft", theft, seen_by([ann, bram]))
+  _ = village.tick([Meeting { people: [ann, cleo] }, Meeting { people: [bram, cleo] }])
+  relay(edit village, [cleo, dov])
+  expect belief_of(village, dov, deed).certainty == 64
+  relay(edit village, [cleo, dov])
+  expect belief_of(village, dov, deed).certainty == 87
+}
+
+test "someone who doubts a story keeps it to themselves" {
+  var village = small_village()
+  deed = village.report_deed("theft", theft, seen_by([ann]))
+  village.set_trust(bram, ann, 30)
+  relay(edit village, [ann, bram, cleo])
+  expect not belief_of(village, bram, deed).is_believed and village.belief(cleo, deed) is none
+}
+
+test "trust settles a conflict, and only the winning version is passed on" {
+  var village = small_village()
+  sightings = [Sighting { witness: ann }, Sighting { witness: bram, face: :mistaken_for(edda) }]
+  deed = village.report_deed("theft", theft, sightings)
+  _ = village.tick([Meeting { people: [ann, cleo] }, Meeting { people: [bram, cleo] }])
+  expect belief_of(village, cleo, deed).story.doer is none
+  expect meet(edit village, [cleo, dov]).is_empty()
+
+  (trusted, blamed) = each((ann, player), (bram, edda))
+  village.set_trust(cleo, trusted, 95)
+  relay(edit village, [cleo, dov, cleo, dov])
+  expect belief_of(village, cleo, deed).story.doer == blamed
+  expect village.accounts(dov, deed).map(account => account.chain.source()) == [trusted]
+}
+
+test "beliefs are listed by the deed's age, and not by when it was heard" {
+  var village = small_village()
+  first = village.report_deed("theft", theft, seen_by([ann]))
+  second = village.report_deed("theft", theft, seen_by([bram]))
+  relay(edit village, [ann, bram])
+  expect village.beliefs(bram).map(held => held.deed) == [first, second]
+  expect village.beliefs(cleo).is_empty()
+}
+
+test "a stranger has no beliefs to ask for" {
+  expect small_village().beliefs(stranger) fails :unknown_person(_)
+  expect small_village().belief(ann, DeedId(0)) fails :unknown_deed(_)
+}
