@@ -105,6 +105,7 @@ export fn Village.tick(edit self, meetings: [Meeting]) -> List<Telling> fails Pr
   @now += 1
   heard = converse(@minds, meetings, @now, @seed)
   for report in heard { note_told(edit @minds, report.chain) }
+  for _, edit mind in @minds { mind.fade() }
   deliver(edit @minds, heard)
 }
 

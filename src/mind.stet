@@ -2,8 +2,10 @@
 
 import ./belief { Belief, Voice }
 import ./chain { Chain }
-import ./story { DeedId, PersonId }
+import ./story { DeedId, Impact, PersonId }
 import ./weight { Percent, Weight }
+
+pub type Ticks = Int where it >= 1
 
 // How someone treats news. The defaults make an ordinary villager.
 pub data Temperament {
@@ -13,12 +15,15 @@ pub data Temperament {
   trust: Percent = 75,
   // They only believe what they're more certain of than this.
   doubt: Percent = 30,
+  // How long they remember a trifle that they saw clearly. The gravest deeds last five times as
+  // long, and hearsay starts fainter, so it goes sooner.
+  memory: Ticks = 200,
 }
 
 // One source's story of one deed, as somebody remembers it.
 pub data Report {
   chain: Chain,
-  // How sure its teller was, or how clearly a witness saw it.
+  // How sure its teller was, or how clearly a witness saw it, less what has faded since.
   strength: Weight,
   // Those whom the holder has passed it on to.
   told: Set<PersonId> = Set(),
@@ -91,6 +96,25 @@ pub fn Mind.learn(edit self, take report: Report) -> Novelty {
 
 fn Mind.prefers(self, report: Report, other: Report) -> Bool {
   (@weight_of(report), report.strength) > (@weight_of(other), other.strength)
+}
+
+// Lets one tick pass. What has faded away is forgotten completely, along with who told it.
+pub fn Mind.fade(edit self) {
+  memory = @temperament.memory
+  for _, edit reports in @memories {
+    for _, edit report in reports {
+      report.strength = max(report.strength - fading(memory, report.chain.last().story.impact), 0)
+    }
+
+    reports.retain((_, report) => report.strength > 0)
+  }
+
+  @memories.retain((_, reports) => not reports.is_empty())
+}
+
+// Each 25 points of impact make a story last as long again as a trifle does.
+fn fading(memory: Ticks, impact: Impact) -> Weight {
+  (weight.full * 25).ceil_div(25 + impact.abs()).ceil_div(memory)
 }
 
 pub fn Mind.note_told(edit self, deed: DeedId, source: PersonId, hearer: PersonId) {

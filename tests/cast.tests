@@ -17,8 +17,8 @@ pub const stranger = PersonId(99)
 pub const mill = PlaceId(1)
 pub const theft = Story { doer: player, target: edda, place: mill, impact: -40 }
 
-// Someone who always speaks up, and passes a story on just as they got it.
-pub const reliable = Temperament { chatter: 100, trust: 80 }
+// Someone who always speaks up, all but never forgets, and passes a story on just as they got it.
+pub const reliable = Temperament { chatter: 100, trust: 80, memory: Int.max_value() }
 
 pub fn small_village(temperament: Temperament = reliable, seed: u64 = 1) -> Village {
   var village = Village(seed)
