@@ -3,6 +3,7 @@
 import random { Rng }
 import ./chain { Link }
 import ./mind { Mind, Report }
+import ./retelling { retell }
 import ./story { PersonId }
 
 // People who are together for one tick. Each may tell one story, and the others hear it.
@@ -23,7 +24,13 @@ pub fn speak(
   if rng.below(100) >= mind.temperament.chatter { return }
   report = choose(speaker, mind, meeting, edit rng) else return
 
-  story = report.chain.last().story
+  story = retell(
+    report.chain.last().story,
+    report.strength,
+    mind.temperament.vagueness,
+    mind.temperament.embellishment,
+    edit rng,
+  )
 
   // The speaker's other sources are left out, or a hearer who met those too would count them twice.
   strength = mind.weight_of(report)

@@ -15,6 +15,11 @@ pub data Temperament {
   trust: Percent = 75,
   // They only believe what they're more certain of than this.
   doubt: Percent = 30,
+  // The chance that they leave out the place when they tell a fresh story. They lose the target
+  // half as often, and the doer a quarter as often.
+  vagueness: Percent = 20,
+  // The chance that they make a story bigger as they tell it.
+  embellishment: Percent = 20,
   // How long they remember a trifle that they saw clearly. The gravest deeds last five times as
   // long, and hearsay starts fainter, so it goes sooner.
   memory: Ticks = 200,

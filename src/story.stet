@@ -28,6 +28,15 @@ pub fn Story.accuses(self, person: PersonId) -> Bool { @doer == person and @impa
 // Whether this names that doer, or nobody.
 pub fn Story.fits(self, doer: PersonId?) -> Bool { @doer is none or @doer == doer }
 
+// A retelling may lose details and grow, but it adds no name or place, and never swaps good and
+// bad.
+pub spec fn Story.is_retelling_of(self, heard: Story) -> Bool {
+  (@doer is none or @doer == heard.doer)
+    and (@target is none or @target == heard.target)
+    and (@place is none or @place == heard.place)
+    and (@impact == heard.impact or @impact < heard.impact < 0 or 0 < heard.impact < @impact)
+}
+
 // Who a witness took the doer for.
 pub type Face = recognized | hidden | mistaken_for(PersonId)
 

@@ -18,7 +18,13 @@ pub const mill = PlaceId(1)
 pub const theft = Story { doer: player, target: edda, place: mill, impact: -40 }
 
 // Someone who always speaks up, all but never forgets, and passes a story on just as they got it.
-pub const reliable = Temperament { chatter: 100, trust: 80, memory: Int.max_value() }
+pub const reliable = Temperament {
+  chatter: 100,
+  trust: 80,
+  vagueness: 0,
+  embellishment: 0,
+  memory: Int.max_value(),
+}
 
 pub fn small_village(temperament: Temperament = reliable, seed: u64 = 1) -> Village {
   var village = Village(seed)

@@ -117,3 +117,21 @@ test "a bad meeting or a stranger's trust is refused, and changes nothing" {
   expect village.set_trust(stranger, ann, 5) fails :unknown_person(_)
   expect village == before
 }
+
+test "a story grows along its chain, and what was said earlier stays as it was" {
+  var village = small_village(Temperament { ..reliable, embellishment: 100 })
+  deed = village.report_deed("theft", theft, seen_by([ann]))
+  relay(edit village, [ann, bram, cleo])
+
+  impacts = village.accounts(cleo, deed)[0].chain.links.map(link => link.story.impact)
+  expect impacts[2] < impacts[1] < impacts[0] and impacts[0] == theft.impact
+  expect village.accounts(ann, deed)[0].chain.last().story == theft
+  expect village.what_happened(deed).truth == theft
+}
+
+test "a vague teller's hearers all get the same blurred story" {
+  var village = small_village(Temperament { ..reliable, vagueness: 100 }, u64(each(0..10)))
+  _ = village.report_deed("theft", theft, seen_by([ann]))
+  tellings = meet(edit village, [ann, bram, cleo])
+  expect tellings[0].story == tellings[1].story and tellings[0].story.place is none
+}

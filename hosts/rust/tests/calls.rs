@@ -12,7 +12,13 @@ fn theft() -> Story {
 
 fn small_village() -> Village {
     let mut village = Village::new(1).unwrap();
-    let reliable = Temperament { chatter: 100, trust: 80, ..Temperament::with_defaults() };
+    let reliable = Temperament {
+        chatter: 100,
+        trust: 80,
+        vagueness: 0,
+        embellishment: 0,
+        ..Temperament::with_defaults()
+    };
     for person in [PLAYER, ANN, BRAM, CLEO] {
         village.add_person(person, &reliable).unwrap();
     }
