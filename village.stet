@@ -89,12 +89,40 @@ export fn Village.report_deed(edit self, action: Str, truth: Story, sightings: [
     link = Link { person: sighting.witness, tick: @now, story: truth.as_seen(sighting.face) }
     edit mind = @minds.get(sighting.witness) else panic("the witnesses were checked")
     _ = mind.learn(Report {
-      chain: Chain { deed, links: [link] },
+      chain: Chain { deed, origin: :witness, links: [link] },
       strength: weight.of_percent(sighting.clarity),
     })
   }
 
   deed
+}
+
+// Declares that someone will tell this story of a deed, as if they had seen it, in place of
+// anything that they know. They don't come to believe it. It replaces any earlier lie of theirs
+// about the deed.
+export fn Village.declare_lie(edit self, liar: PersonId, deed: DeedId, story: Story) fails Problem {
+  @check_person(liar)
+  @check_deed(deed)
+  @check_names(story)
+  @start_lying(liar, deed, story)
+}
+
+// Declares that someone will tell of a deed that never happened.
+export fn Village.invent_deed(edit self, liar: PersonId, action: Str, story: Story) -> DeedId
+    fails Problem {
+  @check_person(liar)
+  @check_names(story)
+  deed = @chronicle.add(Deed { action, tick: @now, truth: none, witnesses: [] })
+  @start_lying(liar, deed, story)
+  deed
+}
+
+// Has someone stop telling their lie about a deed, if they have one. Those who have heard it keep
+// it.
+export fn Village.stop_lying(edit self, liar: PersonId, deed: DeedId) fails Problem {
+  @check_deed(deed)
+  edit mind = @minds.get(liar) else fail :unknown_person(liar)
+  _ = mind.lies.swap_remove(deed)
 }
 
 // Moves time on by one tick, in which these meetings take place, and returns what was said. People
@@ -139,6 +167,13 @@ export fn Village.accounts(self, villager: PersonId, deed: DeedId) -> List<Accou
 
   accounts.sort_by(account => -account.weight)
   accounts
+}
+
+fn Village.start_lying(edit self, liar: PersonId, deed: DeedId, story: Story) {
+  @chronicle.add_liar(deed, liar)
+  chain = Chain { deed, origin: :liar, links: [Link { person: liar, tick: @now, story }] }
+  edit mind = @minds.get(liar) else panic("the liar was checked")
+  mind.lies[deed] = Report { chain, strength: weight.full }
 }
 
 fn converse(minds: Minds, meetings: [Meeting], tick: Int, seed: u64) -> List<Report> {

@@ -5,9 +5,12 @@ import ./story { DeedId, PersonId, Story }
 // One person in a chain, with when they got the story and the version that they got.
 pub data Link { person: PersonId, tick: Int, story: Story }
 
+// How a story began. The game can see this, but the villagers can't.
+pub type Origin = witness | liar
+
 // The first link is the story's source, each later one heard it from the one before, and the last
 // is the person who holds it.
-pub data Chain { deed: DeedId, links: List<Link> } where links.size >= 1
+pub data Chain { deed: DeedId, origin: Origin, links: List<Link> } where links.size >= 1
 
 pub fn Chain.source(self) -> PersonId { @links[0].person }
 

@@ -8,11 +8,16 @@ pub data Deed {
   action: Text,
   // How many ticks had passed when it was reported.
   tick: Int,
-  truth: Story,
+  // This is none if a liar made the whole deed up.
+  truth: Story?,
   witnesses: List<PersonId>,
 }
 
-pub type Chronicle { pub readonly deeds: List<Deed> = [] }
+pub type Chronicle {
+  pub readonly deeds: List<Deed> = [],
+  // Everyone who has ever been declared to lie about a deed, even if they've since stopped.
+  pub readonly liars: Set<(DeedId, PersonId)> = Set(),
+}
   // **Record.**
   claim every method { (old @deeds).is_prefix_of(@deeds) }
 
@@ -24,3 +29,5 @@ pub fn Chronicle.add(edit self, take deed: Deed) -> DeedId {
   @deeds.push(deed)
   DeedId(@deeds.size - 1)
 }
+
+pub fn Chronicle.add_liar(edit self, deed: DeedId, liar: PersonId) { @liars.add((deed, liar)) }

@@ -44,7 +44,13 @@ pub fn speak(
 // Each report draws a number up to its interest, and the highest that can be told here wins.
 fn choose(speaker: PersonId, mind: Mind, meeting: Meeting, edit rng: Rng) -> read Report? {
   var best: read Report? = none, best_draw = -1
-  for _, reports in mind.memories {
+  for _, lie in mind.lies {
+    draw = rng.below(interest(mind, lie) + 1)
+    if draw > best_draw and suits(lie, meeting) { (best, best_draw) = (lie, draw) }
+  }
+
+  for deed, reports in mind.memories {
+    if mind.lies.has(deed) { continue }
     for _, report in reports {
       draw = rng.below(interest(mind, report) + 1)
       if draw > best_draw and suits(report, meeting) and would_repeat(speaker, mind, report) {
@@ -67,7 +73,7 @@ fn suits(report: Report, meeting: Meeting) -> Bool {
     and not meeting.people.any(person => person != holder.person and holder.story.accuses(person))
 }
 
-// People only repeat what they believe, and they don't confess.
+// Lies aside, people only repeat what they believe, and they don't confess.
 fn would_repeat(speaker: PersonId, mind: Mind, report: Report) -> Bool {
   story = report.chain.last().story
   not story.accuses(speaker)

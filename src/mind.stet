@@ -41,6 +41,8 @@ pub data Mind {
   temperament: Temperament,
   trust: Map<PersonId, Percent> = Map(),
   memories: Map<DeedId, Reports> = Map(),
+  // What they say of a deed in place of what they know. They neither believe these nor forget them.
+  lies: Map<DeedId, Report> = Map(),
 }
 
 // What a telling was to the one who heard it.
@@ -123,6 +125,11 @@ fn fading(memory: Ticks, impact: Impact) -> Weight {
 }
 
 pub fn Mind.note_told(edit self, deed: DeedId, source: PersonId, hearer: PersonId) {
+  if edit @lies.get(deed) is some(lie) {
+    lie.told.add(hearer)
+    return
+  }
+
   edit reports = @memories.get(deed) else panic("a teller knows the deed")
   edit report = reports.get(source) else panic("a teller holds the report")
   report.told.add(hearer)

@@ -29,7 +29,7 @@ fn small_village() -> Village {
 fn a_deed_is_recorded() {
     let mut village = small_village();
     let deed = village.report_deed("theft", &theft(), &[Sighting::with_defaults(ANN)]).unwrap();
-    assert_eq!(village.what_happened(deed).unwrap().truth, theft());
+    assert_eq!(village.what_happened(deed).unwrap().truth, Some(theft()));
 }
 
 #[test]
@@ -61,4 +61,15 @@ fn a_rumor_comes_with_its_chain_of_tellers() {
     let route: Vec<_> = accounts[0].chain.links.iter().map(|link| link.person).collect();
     assert_eq!(route, [ANN, BRAM, CLEO]);
     assert_eq!(village.beliefs(CLEO).unwrap()[0].story, theft());
+}
+
+#[test]
+fn a_slander_can_be_traced_to_its_liar() {
+    let mut village = small_village();
+    let deed = village.invent_deed(ANN, "theft", &theft()).unwrap();
+    meet(&mut village, &[ANN, BRAM]);
+
+    let chain = &village.accounts(BRAM, deed).unwrap()[0].chain;
+    assert_eq!((chain.origin, chain.links[0].person), (Origin::Liar, ANN));
+    assert_eq!(village.what_happened(deed).unwrap().truth, None);
 }
