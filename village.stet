@@ -2,6 +2,7 @@
 // deeds, witnesses and meetings, and asks what each villager believes.
 
 import random
+import ./src/attitude { Attitude, judge }
 import ./src/belief { Belief }
 import ./src/chain { Chain, Link }
 import ./src/chronicle { Chronicle, Deed }
@@ -152,6 +153,24 @@ export fn Village.belief(self, villager: PersonId, deed: DeedId) -> Belief? fail
 // Returns what a villager makes of each deed that they know of, with the oldest deed first.
 export fn Village.beliefs(self, villager: PersonId) -> List<Belief> fails Problem {
   @mind(villager).beliefs()
+}
+
+// Returns how a villager feels about someone, going only by what that villager believes.
+export fn Village.attitude(self, villager: PersonId, toward: PersonId) -> Attitude fails Problem {
+  mind = @mind(villager)
+  @check_person(toward)
+  judge(villager, toward, mind.beliefs())
+}
+
+// Returns everyone else's attitude to a person, in the order that they were added.
+export fn Village.reputation(self, person: PersonId) -> List<Attitude> fails Problem {
+  @check_person(person)
+  var attitudes = List<Attitude>()
+  for villager, mind in @minds {
+    if villager != person { attitudes.push(judge(villager, person, mind.beliefs())) }
+  }
+
+  attitudes
 }
 
 // Returns what a villager has seen or heard of a deed, with one account for each source. The most

@@ -73,3 +73,13 @@ fn a_slander_can_be_traced_to_its_liar() {
     assert_eq!((chain.origin, chain.links[0].person), (Origin::Liar, ANN));
     assert_eq!(village.what_happened(deed).unwrap().truth, None);
 }
+
+#[test]
+fn only_those_who_have_heard_turn_on_the_player() {
+    let mut village = small_village();
+    village.report_deed("theft", &theft(), &[Sighting::with_defaults(ANN)]).unwrap();
+    meet(&mut village, &[ANN, BRAM]);
+
+    let stances: Vec<_> = village.reputation(PLAYER).unwrap().iter().map(|a| a.stance).collect();
+    assert_eq!(stances, [Stance::Wary, Stance::Wary, Stance::Neutral]);
+}
