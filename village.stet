@@ -1,13 +1,12 @@
 // Spreads eyewitness accounts among villagers who forget, embellish and doubt. The game reports
 // deeds, witnesses and meetings, and asks what each villager believes.
 
-import random
 import ./src/attitude { Attitude, judge }
 import ./src/belief { Belief }
 import ./src/chain { Chain, Link }
 import ./src/chronicle { Chronicle, Deed }
-import ./src/gossip { Meeting }
-import ./src/mind { Mind, Novelty, Report, Temperament }
+import ./src/gossip { Meeting, Telling }
+import ./src/mind { Mind, Minds, Report, Temperament }
 import ./src/story { DeedId, PersonId, Sighting, Story }
 import ./src/weight { Percent }
 
@@ -39,18 +38,6 @@ pub data Account {
   weight: Percent,
 }
 
-// Something that was said during a tick, for the game to act out if the player is near.
-pub data Telling {
-  teller: PersonId,
-  hearer: PersonId,
-  deed: DeedId,
-  source: PersonId,
-  story: Story,
-  novelty: Novelty,
-}
-
-type Minds = Map<PersonId, Mind>
-
 // The people, what each of them has heard, and the record of what really happened.
 pub type Village {
   minds: Minds = Map(),
@@ -65,7 +52,7 @@ export fn Village.new(seed: u64) -> Village { Village { seed } }
 // Adds someone who knows nothing yet. The player has to be added too.
 export fn Village.add_person(edit self, person: PersonId, temperament: Temperament) fails Problem {
   if @minds.has(person) { fail :already_added(person) }
-  @minds[person] = Mind { temperament }
+  @minds[person] = Mind(temperament)
 }
 
 // Sets how far a villager takes another's word, including what that person has already said.
@@ -73,7 +60,7 @@ export fn Village.set_trust(edit self, villager: PersonId, other: PersonId, trus
     fails Problem {
   @check_person(other)
   edit mind = @minds.get(villager) else fail :unknown_person(villager)
-  mind.trust[other] = trust
+  mind.set_trust(other, trust)
 }
 
 // Records something that really happened. Only its witnesses learn of it, so list the doer and the
@@ -123,7 +110,7 @@ export fn Village.invent_deed(edit self, liar: PersonId, action: Str, story: Sto
 export fn Village.stop_lying(edit self, liar: PersonId, deed: DeedId) fails Problem {
   @check_deed(deed)
   edit mind = @minds.get(liar) else fail :unknown_person(liar)
-  _ = mind.lies.swap_remove(deed)
+  mind.stop_lying(deed)
 }
 
 // Moves time on by one tick, in which these meetings take place, and returns what was said. People
@@ -132,10 +119,7 @@ export fn Village.tick(edit self, meetings: [Meeting]) -> List<Telling> fails Pr
   for meeting in meetings { @check_group(meeting.people) }
 
   @now += 1
-  heard = converse(@minds, meetings, @now, @seed)
-  for report in heard { note_told(edit @minds, report.chain) }
-  for _, edit mind in @minds { mind.fade() }
-  deliver(edit @minds, heard)
+  gossip.spread(edit @minds, meetings, @now, @seed)
 }
 
 // Returns the record of a deed, whatever has been said about it since.
@@ -192,40 +176,8 @@ fn Village.start_lying(edit self, liar: PersonId, deed: DeedId, story: Story) {
   @chronicle.add_liar(deed, liar)
   chain = Chain { deed, origin: :liar, links: [Link { person: liar, tick: @now, story }] }
   edit mind = @minds.get(liar) else panic("the liar was checked")
-  mind.lies[deed] = Report { chain, strength: weight.full }
+  mind.start_lying(chain)
 }
-
-fn converse(minds: Minds, meetings: [Meeting], tick: Int, seed: u64) -> List<Report> {
-  var heard = List<Report>(), rng = random.stream(seed, tick)
-  for meeting in meetings {
-    for speaker in meeting.people {
-      mind = minds.get(speaker) else panic("the meetings were checked")
-      gossip.speak(speaker, mind, meeting, tick, edit rng, edit heard)
-    }
-  }
-
-  heard
-}
-
-fn note_told(edit minds: Minds, chain: Chain) {
-  edit mind = minds.get(teller_of(chain)) else panic("the meetings were checked")
-  mind.note_told(chain.deed, chain.source(), chain.last().person)
-}
-
-fn deliver(edit minds: Minds, take heard: List<Report>) -> List<Telling> {
-  var tellings = List<Telling>()
-  for report in take heard {
-    (deed, source, teller) = (report.chain.deed, report.chain.source(), teller_of(report.chain))
-    link = report.chain.last()
-    edit mind = minds.get(link.person) else panic("the meetings were checked")
-    novelty = mind.learn(report)
-    tellings.push(Telling { teller, hearer: link.person, deed, source, story: link.story, novelty })
-  }
-
-  tellings
-}
-
-fn teller_of(chain: Chain) -> PersonId { chain.teller() else panic("hearsay has a teller") }
 
 fn Village.mind(self, person: PersonId) -> read Mind fails Problem {
   @minds.get(person) else fail :unknown_person(person)

@@ -1,19 +1,69 @@
 // Chooses what people tell one another when they meet.
 
 import random { Rng }
-import ./chain { Link }
-import ./mind { Mind, Report }
+import ./chain { Chain, Link }
+import ./mind { Mind, Minds, Novelty, Report }
 import ./retelling { retell }
-import ./story { PersonId }
+import ./story { DeedId, PersonId, Story }
 
 // People who are together for one tick. Each may tell one story, and the others hear it.
 pub data Meeting { people: List<PersonId> }
 
+// Something that was said during a tick, for the game to act out if the player is near.
+pub data Telling {
+  teller: PersonId,
+  hearer: PersonId,
+  deed: DeedId,
+  source: PersonId,
+  story: Story,
+  novelty: Novelty,
+}
+
 // Even a deed that neither helps nor harms is worth a mention.
 const least_interest = 10
 
+// Runs one tick. Memories fade before they take in what's said, so that it arrives fresh.
+pub fn spread(edit minds: Minds, meetings: [Meeting], tick: Int, seed: u64) -> List<Telling> {
+  heard = converse(minds, meetings, tick, seed)
+  for report in heard { note_told(edit minds, report.chain) }
+  for _, edit mind in minds { mind.fade() }
+  deliver(edit minds, heard)
+}
+
+fn converse(minds: Minds, meetings: [Meeting], tick: Int, seed: u64) -> List<Report> {
+  var heard = List<Report>(), rng = random.stream(seed, tick)
+  for meeting in meetings {
+    for speaker in meeting.people {
+      mind = minds.get(speaker) else panic("the meetings were checked")
+      speak(speaker, mind, meeting, tick, edit rng, edit heard)
+    }
+  }
+
+  heard
+}
+
+fn note_told(edit minds: Minds, chain: Chain) {
+  edit mind = minds.get(teller_of(chain)) else panic("the meetings were checked")
+  mind.note_told(chain.deed, chain.source(), chain.last().person)
+}
+
+fn deliver(edit minds: Minds, take heard: List<Report>) -> List<Telling> {
+  var tellings = List<Telling>()
+  for report in take heard {
+    (deed, source, teller) = (report.chain.deed, report.chain.source(), teller_of(report.chain))
+    link = report.chain.last()
+    edit mind = minds.get(link.person) else panic("the meetings were checked")
+    novelty = mind.learn(report)
+    tellings.push(Telling { teller, hearer: link.person, deed, source, story: link.story, novelty })
+  }
+
+  tellings
+}
+
+fn teller_of(chain: Chain) -> PersonId { chain.teller() else panic("hearsay has a teller") }
+
 // Gives one person their turn at a meeting, and adds the report that each hearer gets to `heard`.
-pub fn speak(
+fn speak(
   speaker: PersonId,
   mind: Mind,
   meeting: Meeting,

@@ -37,13 +37,15 @@ pub data Report {
 // The reports of one deed, by their source. So one source never has two.
 pub type Reports = Map<PersonId, Report>
 
-pub data Mind {
-  temperament: Temperament,
+pub type Mind {
+  pub readonly temperament: Temperament,
   trust: Map<PersonId, Percent> = Map(),
-  memories: Map<DeedId, Reports> = Map(),
+  pub readonly memories: Map<DeedId, Reports> = Map(),
   // What they say of a deed in place of what they know. They neither believe these nor forget them.
-  lies: Map<DeedId, Report> = Map(),
+  pub readonly lies: Map<DeedId, Report> = Map(),
 }
+
+pub type Minds = Map<PersonId, Mind>
 
 // What a telling was to the one who heard it.
 pub type Novelty =
@@ -56,6 +58,10 @@ pub type Novelty =
 
 // Nobody's word is quite as good as one's own eyes.
 const best_hearsay: Percent = 95
+
+pub fn Mind.new(temperament: Temperament) -> Mind { Mind { temperament } }
+
+pub fn Mind.set_trust(edit self, person: PersonId, trust: Percent) { @trust[person] = trust }
 
 pub fn Mind.trust_in(self, person: PersonId) -> Percent {
   @trust.get(person) else @temperament.trust
@@ -123,6 +129,13 @@ pub fn Mind.fade(edit self) {
 fn fading(memory: Ticks, impact: Impact) -> Weight {
   (weight.full * 25).ceil_div(25 + impact.abs()).ceil_div(memory)
 }
+
+pub fn Mind.start_lying(edit self, take chain: Chain) {
+  deed = chain.deed
+  @lies[deed] = Report { chain, strength: weight.full }
+}
+
+pub fn Mind.stop_lying(edit self, deed: DeedId) { _ = @lies.swap_remove(deed) }
 
 pub fn Mind.note_told(edit self, deed: DeedId, source: PersonId, hearer: PersonId) {
   if edit @lies.get(deed) is some(lie) {

@@ -1,10 +1,10 @@
 // The people and stories that the tests share.
 
 import /src/belief { Belief }
-import /src/gossip { Meeting }
+import /src/gossip { Meeting, Telling }
 import /src/mind { Temperament }
 import /src/story { DeedId, PersonId, PlaceId, Sighting, Story }
-import /village { Account, Telling, Village }
+import /village { Account, Village }
 
 pub const player = PersonId(0)
 pub const ann = PersonId(1)

@@ -1,7 +1,6 @@
-import /src/gossip { Meeting }
+import /src/gossip { Meeting, Telling }
 import /src/mind { Temperament }
 import /src/story { Story }
-import /village { Telling }
 import ./cast {
   ann, bram, cleo, dov, meet, player, relay, reliable, route, seen_by, small_village, stranger,
   theft,
