@@ -5,8 +5,8 @@ import ./src/attitude { Attitude, judge }
 import ./src/belief { Belief }
 import ./src/chain { Chain, Link }
 import ./src/chronicle { Chronicle, Deed }
-import ./src/gossip { Meeting, Telling }
-import ./src/mind { Mind, Minds, Report, Temperament }
+import ./src/gossip { Meeting, Telling, is_passed_on }
+import ./src/mind { Mind, Minds, Report, Temperament, chains_reach_holders, has_chain }
 import ./src/story { DeedId, PersonId, Sighting, Story }
 import ./src/weight { Percent }
 
@@ -45,6 +45,19 @@ pub type Village {
   now: Int = 0,
   seed: u64,
 }
+  // **Chain.** Each chain runs from a witness or a declared liar to the person who holds it.
+  claim chains_reach_holders(@minds)
+  claim every person: PersonId, chain: Chain {
+    if has_chain(@minds, person, chain) { @chronicle.vouches_for(chain) }
+  }
+  // Outside a tick, nobody gets a story unless they're its source.
+  claim every method except [tick] {
+    every person: PersonId, chain: Chain {
+      if has_chain(@minds, person, chain) and chain.links.size > 1 {
+        has_chain(old @minds, person, chain)
+      }
+    }
+  }
 
 // Makes an empty village. The same seed and the same calls always give the same results.
 export fn Village.new(seed: u64) -> Village { Village { seed } }
@@ -74,6 +87,16 @@ export fn Village.report_deed(edit self, action: Str, truth: Story, sightings: [
 
   deed = @chronicle.add(Deed { action, tick: @now, truth, witnesses })
   for sighting in sightings {
+    invariant every person: PersonId, chain: Chain {
+      if has_chain(@minds, person, chain) and not has_chain(old @minds, person, chain) {
+        chain.links.size == 1
+          and chain.last().person == person
+          and chain.deed == deed
+          and chain.origin == :witness
+          and sightings.any(each => each.witness == person)
+      }
+    }
+
     link = Link { person: sighting.witness, tick: @now, story: truth.as_seen(sighting.face) }
     edit mind = @minds.get(sighting.witness) else panic("the witnesses were checked")
     _ = mind.learn(Report {
@@ -116,6 +139,13 @@ export fn Village.stop_lying(edit self, liar: PersonId, deed: DeedId) fails Prob
 // Moves time on by one tick, in which these meetings take place, and returns what was said. People
 // speak from what they knew when the tick began, so a story travels at most one step in it.
 export fn Village.tick(edit self, meetings: [Meeting]) -> List<Telling> fails Problem {
+  // **Chain** and **No framing.** A story only moves by being retold at one of these meetings.
+  claim every person: PersonId, chain: Chain {
+    if has_chain(@minds, person, chain) and not has_chain(old @minds, person, chain) {
+      is_passed_on(chain, old @minds, meetings, @now)
+    }
+  }
+
   for meeting in meetings { @check_group(meeting.people) }
 
   @now += 1
@@ -173,6 +203,8 @@ export fn Village.accounts(self, villager: PersonId, deed: DeedId) -> List<Accou
 }
 
 fn Village.start_lying(edit self, liar: PersonId, deed: DeedId, story: Story) {
+  proved require @chronicle.deed(deed) is not none
+
   @chronicle.add_liar(deed, liar)
   chain = Chain { deed, origin: :liar, links: [Link { person: liar, tick: @now, story }] }
   edit mind = @minds.get(liar) else panic("the liar was checked")

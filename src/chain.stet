@@ -23,4 +23,9 @@ pub fn Chain.passed_through(self, person: PersonId) -> Bool {
   @links.any(link => link.person == person)
 }
 
+// The chain as its last teller held it.
+pub spec fn Chain.as_told(self) -> Chain {
+  if @links.size == 1 { self } else { Chain { ..self, links: @links[..@links.size - 1] } }
+}
+
 pub fn Chain.extended(self, link: Link) -> Chain { Chain { ..self, links: @links + [link] } }

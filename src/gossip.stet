@@ -2,7 +2,7 @@
 
 import random { Rng }
 import ./chain { Chain, Link }
-import ./mind { Mind, Minds, Novelty, Report }
+import ./mind { Mind, Minds, Novelty, Report, chains_reach_holders, has_chain, nothing_learned }
 import ./retelling { retell }
 import ./story { DeedId, PersonId, Story }
 
@@ -22,34 +22,85 @@ pub data Telling {
 // Even a deed that neither helps nor harms is worth a mention.
 const least_interest = 10
 
+// Whether the chain is one that a teller holds, with one more link for a person who was with them
+// at one of these meetings, and who got a fair retelling of the teller's version.
+pub spec fn is_passed_on(chain: Chain, minds: Minds, meetings: [Meeting], tick: Int) -> Bool {
+  told = chain.as_told()
+  chain.links.size >= 2
+    and has_chain(minds, told.last().person, told)
+    and meetings.any(
+      meeting => meeting.people.has(told.last().person) and meeting.people.has(chain.last().person)
+    )
+    and chain.last().tick == tick
+    and chain.last().story.is_retelling_of(told.last().story)
+}
+
 // Runs one tick. Memories fade before they take in what's said, so that it arrives fresh.
 pub fn spread(edit minds: Minds, meetings: [Meeting], tick: Int, seed: u64) -> List<Telling> {
+  proved require chains_reach_holders(minds)
+  claim every person: PersonId, chain: Chain {
+    if has_chain(minds, person, chain) and not has_chain(old minds, person, chain) {
+      chain.last().person == person and is_passed_on(chain, old minds, meetings, tick)
+    }
+  }
+
   heard = converse(minds, meetings, tick, seed)
-  for report in heard { note_told(edit minds, report.chain) }
-  for _, edit mind in minds { mind.fade() }
+  note_told(edit minds, heard)
+  fade(edit minds)
   deliver(edit minds, heard)
 }
 
 fn converse(minds: Minds, meetings: [Meeting], tick: Int, seed: u64) -> List<Report> {
+  proved require chains_reach_holders(minds)
+  claim every report in result { is_passed_on(report.chain, minds, meetings, tick) }
+
   var heard = List<Report>(), rng = random.stream(seed, tick)
   for meeting in meetings {
+    invariant every report in heard { is_passed_on(report.chain, minds, meetings, tick) }
+
     for speaker in meeting.people {
+      invariant every report in heard { is_passed_on(report.chain, minds, meetings, tick) }
+
       mind = minds.get(speaker) else panic("the meetings were checked")
-      speak(speaker, mind, meeting, tick, edit rng, edit heard)
+      heard.append(speak(speaker, mind, meeting, tick, edit rng))
     }
   }
 
   heard
 }
 
-fn note_told(edit minds: Minds, chain: Chain) {
-  edit mind = minds.get(teller_of(chain)) else panic("the meetings were checked")
-  mind.note_told(chain.deed, chain.source(), chain.last().person)
+fn note_told(edit minds: Minds, heard: [Report]) {
+  claim nothing_learned(old minds, minds)
+
+  for report in heard {
+    invariant nothing_learned(old minds, minds)
+
+    edit mind = minds.get(teller_of(report.chain)) else panic("the meetings were checked")
+    mind.note_told(report.chain.deed, report.chain.source(), report.chain.last().person)
+  }
+}
+
+fn fade(edit minds: Minds) {
+  claim nothing_learned(old minds, minds)
+
+  for _, edit mind in minds { mind.fade() }
 }
 
 fn deliver(edit minds: Minds, take heard: List<Report>) -> List<Telling> {
+  claim every person: PersonId, chain: Chain {
+    if has_chain(minds, person, chain) and not has_chain(old minds, person, chain) {
+      chain.last().person == person and (old heard).any(report => report.chain == chain)
+    }
+  }
+
   var tellings = List<Telling>()
   for report in take heard {
+    invariant every person: PersonId, chain: Chain {
+      if has_chain(minds, person, chain) and not has_chain(old minds, person, chain) {
+        chain.last().person == person and (old heard).any(each => each.chain == chain)
+      }
+    }
+
     (deed, source, teller) = (report.chain.deed, report.chain.source(), teller_of(report.chain))
     link = report.chain.last()
     edit mind = minds.get(link.person) else panic("the meetings were checked")
@@ -62,17 +113,24 @@ fn deliver(edit minds: Minds, take heard: List<Report>) -> List<Telling> {
 
 fn teller_of(chain: Chain) -> PersonId { chain.teller() else panic("hearsay has a teller") }
 
-// Gives one person their turn at a meeting, and adds the report that each hearer gets to `heard`.
+// Gives one person their turn at a meeting, and returns the report that each hearer gets.
 fn speak(
   speaker: PersonId,
   mind: Mind,
   meeting: Meeting,
   tick: Int,
   edit rng: Rng,
-  edit heard: List<Report>,
-) {
-  if rng.below(100) >= mind.temperament.chatter { return }
-  report = choose(speaker, mind, meeting, edit rng) else return
+) -> List<Report> {
+  claim every each in result {
+    each.chain.links.size >= 2
+      and mind.holds(each.chain.as_told())
+      and meeting.people.has(each.chain.last().person)
+      and each.chain.last().tick == tick
+      and each.chain.last().story.is_retelling_of(each.chain.as_told().last().story)
+  }
+
+  if rng.below(100) >= mind.temperament.chatter { return [] }
+  report = choose(speaker, mind, meeting, edit rng) else return []
 
   story = retell(
     report.chain.last().story,
@@ -84,15 +142,20 @@ fn speak(
 
   // The speaker's other sources are left out, or a hearer who met those too would count them twice.
   strength = mind.weight_of(report)
+  var heard = List<Report>()
   for person in meeting.people {
     if is_for(report, person) {
       heard.push(Report { chain: report.chain.extended(Link { person, tick, story }), strength })
     }
   }
+
+  heard
 }
 
 // Each report draws a number up to its interest, and the highest that can be told here wins.
 fn choose(speaker: PersonId, mind: Mind, meeting: Meeting, edit rng: Rng) -> read Report? {
+  claim if result is some(chosen) { mind.holds(chosen.chain) }
+
   var best: read Report? = none, best_draw = -1
   for _, lie in mind.lies {
     draw = rng.below(interest(mind, lie) + 1)

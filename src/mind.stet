@@ -44,8 +44,45 @@ pub type Mind {
   // What they say of a deed in place of what they know. They neither believe these nor forget them.
   pub readonly lies: Map<DeedId, Report> = Map(),
 }
+  // **One voice.** Each report is filed under its own deed and source.
+  claim every deed, reports in @memories {
+    every source, report in reports {
+      report.chain.deed == deed and report.chain.source() == source
+    }
+  }
+  claim every deed, lie in @lies { lie.chain.deed == deed }
+  // **Chain.** There are only two ways to come by a story.
+  claim every method except [learn, start_lying] {
+    every chain: Chain {
+      if @holds(chain) { (old self).holds(chain) }
+    }
+  }
+
+// Whether this person has a story by this very chain, as a memory or as a lie.
+pub spec fn Mind.holds(self, chain: Chain) -> Bool {
+  (@report(chain.deed, chain.source()) is some(report) and report.chain == chain)
+    or (@lies.get(chain.deed) is some(lie) and lie.chain == chain)
+}
 
 pub type Minds = Map<PersonId, Mind>
+
+pub spec fn has_chain(minds: Minds, person: PersonId, chain: Chain) -> Bool {
+  minds.get(person) is some(mind) and mind.holds(chain)
+}
+
+// Whether each chain ends with the person who holds it.
+pub spec fn chains_reach_holders(minds: Minds) -> Bool {
+  every person: PersonId, chain: Chain {
+    if has_chain(minds, person, chain) { chain.last().person == person }
+  }
+}
+
+// Whether nobody has a story that they didn't have before.
+pub spec fn nothing_learned(before: Minds, after: Minds) -> Bool {
+  every person: PersonId, chain: Chain {
+    if has_chain(after, person, chain) { has_chain(before, person, chain) }
+  }
+}
 
 // What a telling was to the one who heard it.
 pub type Novelty =
@@ -96,6 +133,10 @@ pub fn Mind.beliefs(self) -> List<Belief> {
 
 // Of two routes from one source, only the more convincing is kept.
 pub fn Mind.learn(edit self, take report: Report) -> Novelty {
+  claim every chain: Chain {
+    if @holds(chain) { (old self).holds(chain) or chain == (old report).chain }
+  }
+
   (deed, source) = (report.chain.deed, report.chain.source())
   var novelty: Novelty = if @memories.has(deed) { :new_source } else { :news }
   if @report(deed, source) is some(held) {
@@ -113,16 +154,20 @@ fn Mind.prefers(self, report: Report, other: Report) -> Bool {
 
 // Lets one tick pass. What has faded away is forgotten completely, along with who told it.
 pub fn Mind.fade(edit self) {
-  memory = @temperament.memory
-  for _, edit reports in @memories {
-    for _, edit report in reports {
-      report.strength = max(report.strength - fading(memory, report.chain.last().story.impact), 0)
-    }
+  for _, edit reports in @memories { fade_reports(edit reports, @temperament.memory) }
+  @memories.retain((_, reports) => not reports.is_empty())
+}
 
-    reports.retain((_, report) => report.strength > 0)
+fn fade_reports(edit reports: Reports, memory: Ticks) {
+  claim every source, report in reports {
+    (old reports).get(source) is some(was) and was.chain == report.chain
   }
 
-  @memories.retain((_, reports) => not reports.is_empty())
+  for _, edit report in reports {
+    report.strength = max(report.strength - fading(memory, report.chain.last().story.impact), 0)
+  }
+
+  reports.retain((_, report) => report.strength > 0)
 }
 
 // Each 25 points of impact make a story last as long again as a trifle does.
@@ -131,6 +176,10 @@ fn fading(memory: Ticks, impact: Impact) -> Weight {
 }
 
 pub fn Mind.start_lying(edit self, take chain: Chain) {
+  claim every held: Chain {
+    if @holds(held) { (old self).holds(held) or held == old chain }
+  }
+
   deed = chain.deed
   @lies[deed] = Report { chain, strength: weight.full }
 }
