@@ -1,12 +1,14 @@
 // Spreads eyewitness accounts among villagers who forget, embellish and doubt. The game reports
 // deeds, witnesses and meetings, and asks what each villager believes.
 
+import bytes
 import ./src/attitude { Attitude, judge }
 import ./src/belief { Belief }
 import ./src/chain { Chain, Link }
 import ./src/chronicle { Chronicle, Deed }
 import ./src/gossip { Meeting, Telling, is_passed_on }
 import ./src/mind { Mind, Minds, Report, Temperament, chains_reach_holders, has_chain }
+import ./src/saving { SavedVillage }
 import ./src/story { DeedId, PersonId, Sighting, Story }
 import ./src/weight { Percent }
 
@@ -19,6 +21,7 @@ pub type Problem =
   | unknown_deed(DeedId)
   | already_added(PersonId)
   | listed_twice(PersonId)
+  | bad_save
 
 Problem is Shown {
   fn text(self) -> Text {
@@ -27,6 +30,7 @@ Problem is Shown {
       :unknown_deed(deed) => "there's no deed {Int(deed)}"
       :already_added(person) => "person {Int(person)} is already in the village"
       :listed_twice(person) => "person {Int(person)} is listed twice"
+      :bad_save => "that isn't a saved village, or it's damaged"
     }
   }
 }
@@ -200,6 +204,19 @@ export fn Village.accounts(self, villager: PersonId, deed: DeedId) -> List<Accou
 
   accounts.sort_by(account => -account.weight)
   accounts
+}
+
+// Returns the whole village, for the game to keep in its own saved file.
+export fn Village.save(self) -> List<u8> {
+  bytes.encode(SavedVillage { minds: @minds, chronicle: @chronicle, now: @now, seed: @seed })
+}
+
+// Restores a saved village, which goes on exactly as the original would have.
+export fn Village.load(saved: [u8]) -> Village fails Problem {
+  contents = bytes.try_decode<SavedVillage>(saved) else fail :bad_save
+  if not contents.is_sound() { fail :bad_save }
+  SavedVillage { minds, chronicle, now, seed } = take contents
+  Village { minds, chronicle, now, seed }
 }
 
 fn Village.start_lying(edit self, liar: PersonId, deed: DeedId, story: Story) {

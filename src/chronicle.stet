@@ -1,5 +1,6 @@
 // The record of what really happened. It can be added to, but nothing in it can be changed.
 
+import bytes { Bytes }
 import ./chain { Chain }
 import ./story { DeedId, PersonId, Story }
 
@@ -22,12 +23,14 @@ pub type Chronicle {
   // **Record.**
   claim every method { (old @deeds).is_prefix_of(@deeds) }
 
+pub Chronicle is Bytes
+
 pub fn Chronicle.new() -> Chronicle { Chronicle {} }
 
 pub fn Chronicle.deed(self, id: DeedId) -> read Deed? { @deeds.get(Int(id)) }
 
 // Whether the chain starts with one of its deed's witnesses or declared liars, as it says it does.
-pub spec fn Chronicle.vouches_for(self, chain: Chain) -> Bool {
+pub fn Chronicle.vouches_for(self, chain: Chain) -> Bool {
   @deed(chain.deed) is some(deed) and match chain.origin {
     :witness => deed.witnesses.has(chain.links[0].person)
     :liar => @liars.has((chain.deed, chain.links[0].person))

@@ -1,5 +1,6 @@
 // What one person remembers, and how far they trust the others.
 
+import bytes { Bytes }
 import ./belief { Belief, Voice }
 import ./chain { Chain }
 import ./story { DeedId, Impact, PersonId }
@@ -57,6 +58,8 @@ pub type Mind {
       if @holds(chain) { (old self).holds(chain) }
     }
   }
+
+pub Mind is Bytes
 
 // Whether this person has a story by this very chain, as a memory or as a lie.
 pub spec fn Mind.holds(self, chain: Chain) -> Bool {

@@ -44,5 +44,10 @@ fn main() -> Result<(), Box<dyn Error>> {
     let start = Instant::now();
     village.reputation(people[0])?;
     println!("{:.1?} for one person's reputation", start.elapsed());
+
+    let start = Instant::now();
+    let saved = village.save()?;
+    Village::load(&saved)?;
+    println!("{:.1?} to save and load {} KB", start.elapsed(), saved.len() / 1000);
     Ok(())
 }

@@ -83,3 +83,14 @@ fn only_those_who_have_heard_turn_on_the_player() {
     let stances: Vec<_> = village.reputation(PLAYER).unwrap().iter().map(|a| a.stance).collect();
     assert_eq!(stances, [Stance::Wary, Stance::Wary, Stance::Neutral]);
 }
+
+#[test]
+fn a_saved_game_goes_on_where_it_left_off() {
+    let mut village = small_village();
+    village.report_deed("theft", &theft(), &[Sighting::with_defaults(ANN)]).unwrap();
+    let saved = village.save().unwrap();
+
+    let mut loaded = Village::load(&saved).unwrap();
+    assert_eq!(meet(&mut loaded, &[ANN, BRAM]), meet(&mut village, &[ANN, BRAM]));
+    assert!(matches!(Village::load(&saved[1..]), Err(stet::Error::Failed(Problem::BadSave))));
+}

@@ -1,0 +1,59 @@
+import bytes
+import /src/chronicle { Chronicle }
+import /src/mind { Temperament }
+import /src/saving { SavedVillage }
+import /src/story { Story }
+import /village { Village }
+import ./cast { ann, bram, cleo, dov, edda, meet, player, relay, seen_by, small_village, theft }
+
+fn busy_village() -> Village {
+  var village = small_village(Temperament { chatter: 100 })
+  village.set_trust(cleo, bram, 90)
+  deed = village.report_deed("theft", theft, seen_by([ann]))
+  village.declare_lie(dov, deed, Story { ..theft, doer: edda })
+  relay(edit village, [ann, bram, cleo, dov])
+  village
+}
+
+test "a loaded village goes on exactly as the original does" {
+  var original = busy_village(), loaded = Village.load(original.save())
+  expect loaded == original
+  for _ in 0..5 {
+    expect meet(edit loaded, [ann, bram, cleo, dov]) == meet(edit original, [ann, bram, cleo, dov])
+  }
+
+  expect loaded.save() == original.save()
+}
+
+test "a save that's cut short is refused" {
+  saved = busy_village().save()
+  for size in 0..saved.size { expect Village.load(saved[..size]) fails :bad_save }
+}
+
+test "a save with a broken chain is refused" {
+  var contents =
+    bytes.try_decode<SavedVillage>(busy_village().save()) else panic("it was just saved")
+  loses_record = each(true, false)
+  if loses_record {
+    contents.chronicle = Chronicle()
+  } else {
+    contents.minds[player] = contents.minds[bram]
+  }
+
+  expect Village.load(bytes.encode(contents)) fails :bad_save
+}
+
+test "a damaged save is refused, or else can be played on" {
+  saved = busy_village().save()
+  for at in 0..saved.size {
+    for flip in [u8(1), 16, 255] {
+      var damaged = copy saved
+      damaged[at] ^= flip
+      var village = Village.load(damaged) catch :bad_save { continue }
+
+      // The damage may have changed somebody's number.
+      _ = meet(edit village, [ann, bram, cleo, dov]) catch :unknown_person(_) { continue }
+      expect village.reputation(ann).size == 5
+    }
+  }
+}
