@@ -62,6 +62,16 @@ pub type Village {
       }
     }
   }
+  // **Record.** Deeds are only ever added, and only the game adds a deed or a liar.
+  claim every method { (old @chronicle.deeds).is_prefix_of(@chronicle.deeds) }
+  claim every method except [report_deed, invent_deed] { @chronicle.deeds == old @chronicle.deeds }
+  claim every method except [declare_lie, invent_deed, start_lying] {
+    @chronicle.liars == old @chronicle.liars
+  }
+  // **Refusals are harmless.**
+  claim every method {
+    if fails { identical(self, old self) }
+  }
 
 // Makes an empty village. The same seed and the same calls always give the same results.
 export fn Village.new(seed: u64) -> Village { Village { seed } }
@@ -84,6 +94,13 @@ export fn Village.set_trust(edit self, villager: PersonId, other: PersonId, trus
 // target too if they should know.
 export fn Village.report_deed(edit self, action: Str, truth: Story, sightings: [Sighting]) -> DeedId
     fails Problem {
+  claim if succeeds {
+    @chronicle.deed(result) is some(added)
+      and added.action == action
+      and added.truth == truth
+      and added.witnesses == sightings.map(each => each.witness)
+  }
+
   witnesses = sightings.map(sighting => sighting.witness)
   @check_names(truth)
   @check_group(witnesses)
@@ -116,6 +133,8 @@ export fn Village.report_deed(edit self, action: Str, truth: Story, sightings: [
 // anything that they know. They don't come to believe it. It replaces any earlier lie of theirs
 // about the deed.
 export fn Village.declare_lie(edit self, liar: PersonId, deed: DeedId, story: Story) fails Problem {
+  claim every pair in @chronicle.liars { (old @chronicle.liars).has(pair) or pair == (deed, liar) }
+
   @check_person(liar)
   @check_deed(deed)
   @check_names(story)
@@ -125,6 +144,15 @@ export fn Village.declare_lie(edit self, liar: PersonId, deed: DeedId, story: St
 // Declares that someone will tell of a deed that never happened.
 export fn Village.invent_deed(edit self, liar: PersonId, action: Str, story: Story) -> DeedId
     fails Problem {
+  claim if succeeds {
+    @chronicle.deed(result) is some(added)
+      and added.truth is none
+      and added.witnesses.is_empty()
+      and every pair in @chronicle.liars {
+        (old @chronicle.liars).has(pair) or pair == (result, liar)
+      }
+  }
+
   @check_person(liar)
   @check_names(story)
   deed = @chronicle.add(Deed { action, tick: @now, truth: none, witnesses: [] })
@@ -158,6 +186,8 @@ export fn Village.tick(edit self, meetings: [Meeting]) -> List<Telling> fails Pr
 
 // Returns the record of a deed, whatever has been said about it since.
 export fn Village.what_happened(self, deed: DeedId) -> Deed fails Problem {
+  claim if @chronicle.deed(deed) is some(record) { succeeds and result == record } else { fails }
+
   @chronicle.deed(deed) else fail :unknown_deed(deed)
 }
 
