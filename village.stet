@@ -193,6 +193,17 @@ export fn Village.what_happened(self, deed: DeedId) -> Deed fails Problem {
 
 // Returns what a villager makes of a deed, or none if they know nothing of it.
 export fn Village.belief(self, villager: PersonId, deed: DeedId) -> Belief? fails Problem {
+  // **One voice.** Someone who has a deed from one other person is no surer than their trust in
+  // them.
+  claim if succeeds
+      and result is some(held)
+      and @minds[villager].memories.get(deed) is some(reports)
+      and reports.size == 1 {
+    every source, _ in reports {
+      source == villager or held.certainty <= @minds[villager].trust_in(source)
+    }
+  }
+
   mind = @mind(villager)
   @check_deed(deed)
   mind.belief(deed)
@@ -224,6 +235,13 @@ export fn Village.reputation(self, person: PersonId) -> List<Attitude> fails Pro
 // Returns what a villager has seen or heard of a deed, with one account for each source. The most
 // convincing comes first.
 export fn Village.accounts(self, villager: PersonId, deed: DeedId) -> List<Account> fails Problem {
+  // **Chain.** These are chains that the villager really holds.
+  claim if succeeds {
+    every account in result {
+      account.chain.deed == deed and has_chain(@minds, villager, account.chain)
+    }
+  }
+
   mind = @mind(villager)
   @check_deed(deed)
   reports = mind.memories.get(deed) else return []

@@ -31,6 +31,7 @@ data Lead<T> { value: T, certainty: Percent }
 // The voices have to be from different sources.
 pub fn weigh(deed: DeedId, voices: [Voice], doubt: Percent) -> Belief {
   require not voices.is_empty()
+  claim if voices.size == 1 { result.certainty == weight.to_percent(voices[0].weight) }
 
   suspect = lead(voices, story => story.doer)
   doer = accepted(suspect, doubt)
@@ -53,8 +54,15 @@ pub fn weigh(deed: DeedId, voices: [Voice], doubt: Percent) -> Belief {
 }
 
 fn support(voices: [Voice]) -> Weight {
+  claim if voices.size == 1 { result == voices[0].weight }
+
   var total: Weight = 0
-  for voice in voices { total = weight.combined(total, voice.weight) }
+  for at, voice in voices {
+    invariant if at == 0 { total == 0 } else { at > 1 or total == voices[0].weight }
+
+    total = weight.combined(total, voice.weight)
+  }
+
   total
 }
 

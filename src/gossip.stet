@@ -129,6 +129,13 @@ fn speak(
       and each.chain.last().story.is_retelling_of(each.chain.as_told().last().story)
   }
 
+  // **One voice.** A story leaves no stronger than it came, whatever else its teller has heard.
+  claim every each in result {
+    mind.lies.has(each.chain.deed)
+      or (mind.report(each.chain.deed, each.chain.source()) is some(held)
+        and each.strength <= held.strength)
+  }
+
   if rng.below(100) >= mind.temperament.chatter { return [] }
   report = choose(speaker, mind, meeting, edit rng) else return []
 
@@ -155,6 +162,11 @@ fn speak(
 // Each report draws a number up to its interest, and the highest that can be told here wins.
 fn choose(speaker: PersonId, mind: Mind, meeting: Meeting, edit rng: Rng) -> read Report? {
   claim if result is some(chosen) { mind.holds(chosen.chain) }
+  claim if result is some(chosen) {
+    mind.lies.has(chosen.chain.deed)
+      or (mind.report(chosen.chain.deed, chosen.chain.source()) is some(held)
+        and held.strength == chosen.strength)
+  }
 
   var best: read Report? = none, best_draw = -1
   for _, lie in mind.lies {

@@ -110,6 +110,11 @@ pub fn Mind.trust_in(self, person: PersonId) -> Percent {
 // How far this person would believe a report by itself. It's worked out afresh each time, so that
 // losing trust in someone also discredits what they've already said.
 pub fn Mind.weight_of(self, report: Report) -> Weight {
+  claim result <= report.strength
+  claim if report.chain.links.size > 1 {
+    result <= weight.of_percent(@trust_in(report.chain.source()))
+  }
+
   teller = report.chain.teller() else return report.strength
 
   // A good friend can't make a story worth more than its source's own word.
@@ -122,6 +127,10 @@ pub fn Mind.report(self, deed: DeedId, source: PersonId) -> read Report? {
 }
 
 pub fn Mind.belief(self, deed: DeedId) -> Belief? {
+  claim if result is some(held) and @memories.get(deed) is some(reports) and reports.size == 1 {
+    every _, only in reports { held.certainty == weight.to_percent(@weight_of(only)) }
+  }
+
   voices = (try @memories.get(deed)).map((_, report) => Voice {
     story: report.chain.last().story,
     weight: @weight_of(report),
@@ -136,8 +145,25 @@ pub fn Mind.beliefs(self) -> List<Belief> {
 
 // Of two routes from one source, only the more convincing is kept.
 pub fn Mind.learn(edit self, take report: Report) -> Novelty {
+  spec heard = old report
+  spec before = old self
+
+  // **One voice.** A second route is worth the better of the two, and touches no other source.
+  claim (result == :same_source)
+    == (before.report(heard.chain.deed, heard.chain.source()) is not none)
+  claim @report(heard.chain.deed, heard.chain.source()) is some(kept)
+    and @weight_of(kept) == match before.report(heard.chain.deed, heard.chain.source()) {
+      some(earlier) => max(@weight_of(earlier), @weight_of(heard))
+      none => @weight_of(heard)
+    }
+
+  claim every other_deed: DeedId, other_source: PersonId {
+    (other_deed == heard.chain.deed and other_source == heard.chain.source())
+      or identical(@report(other_deed, other_source), before.report(other_deed, other_source))
+  }
+
   claim every chain: Chain {
-    if @holds(chain) { (old self).holds(chain) or chain == (old report).chain }
+    if @holds(chain) { (old self).holds(chain) or chain == heard.chain }
   }
 
   (deed, source) = (report.chain.deed, report.chain.source())
