@@ -73,6 +73,14 @@ pub type Village {
     if fails { identical(self, old self) }
   }
 
+// **Earned reputation.** Each reason is a story about that person which this villager remembers,
+// and with no reasons there's no feeling.
+spec fn is_earned(attitude: Attitude, minds: Minds) -> Bool {
+  minds.get(attitude.villager) is some(mind)
+    and attitude.reasons.all(deed => mind.has_heard(deed, attitude.toward))
+    and if attitude.reasons.is_empty() { attitude.score == 0 and attitude.stance == :neutral }
+}
+
 // Makes an empty village. The same seed and the same calls always give the same results.
 export fn Village.new(seed: u64) -> Village { Village { seed } }
 
@@ -193,6 +201,10 @@ export fn Village.what_happened(self, deed: DeedId) -> Deed fails Problem {
 
 // Returns what a villager makes of a deed, or none if they know nothing of it.
 export fn Village.belief(self, villager: PersonId, deed: DeedId) -> Belief? fails Problem {
+  claim if succeeds and result is some(held) {
+    held.deed == deed and @minds[villager].bears_out(held)
+  }
+
   // **One voice.** Someone who has a deed from one other person is no surer than their trust in
   // them.
   claim if succeeds
@@ -211,11 +223,19 @@ export fn Village.belief(self, villager: PersonId, deed: DeedId) -> Belief? fail
 
 // Returns what a villager makes of each deed that they know of, with the oldest deed first.
 export fn Village.beliefs(self, villager: PersonId) -> List<Belief> fails Problem {
+  claim if succeeds {
+    every held in result { @minds[villager].bears_out(held) }
+  }
+
   @mind(villager).beliefs()
 }
 
 // Returns how a villager feels about someone, going only by what that villager believes.
 export fn Village.attitude(self, villager: PersonId, toward: PersonId) -> Attitude fails Problem {
+  claim if succeeds {
+    result.villager == villager and result.toward == toward and is_earned(result, @minds)
+  }
+
   mind = @mind(villager)
   @check_person(toward)
   judge(villager, toward, mind.beliefs())
@@ -223,9 +243,15 @@ export fn Village.attitude(self, villager: PersonId, toward: PersonId) -> Attitu
 
 // Returns everyone else's attitude to a person, in the order that they were added.
 export fn Village.reputation(self, person: PersonId) -> List<Attitude> fails Problem {
+  claim if succeeds {
+    every each in result { each.toward == person and is_earned(each, @minds) }
+  }
+
   @check_person(person)
   var attitudes = List<Attitude>()
   for villager, mind in @minds {
+    invariant every each in attitudes { each.toward == person and is_earned(each, @minds) }
+
     if villager != person { attitudes.push(judge(villager, person, mind.beliefs())) }
   }
 

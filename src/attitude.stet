@@ -17,8 +17,21 @@ pub data Attitude {
 }
 
 pub fn judge(villager: PersonId, toward: PersonId, beliefs: [Belief]) -> Attitude {
+  claim result.villager == villager and result.toward == toward
+  claim every deed in result.reasons {
+    beliefs.any(each => each.deed == deed and each.story.doer == toward)
+  }
+
+  claim if result.reasons.is_empty() { result.score == 0 and result.stance == :neutral }
+
   var hundredths = 0, reasons = List<DeedId>()
   for held in beliefs {
+    invariant every deed in reasons {
+      beliefs.any(each => each.deed == deed and each.story.doer == toward)
+    }
+
+    invariant if reasons.is_empty() { hundredths == 0 }
+
     if held.story.doer != toward { continue }
     suspect = held.suspect else panic("a doer is a suspect who's believed")
     stake = if held.story.target == villager { 2 } else { 1 }

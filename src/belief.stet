@@ -31,6 +31,8 @@ data Lead<T> { value: T, certainty: Percent }
 // The voices have to be from different sources.
 pub fn weigh(deed: DeedId, voices: [Voice], doubt: Percent) -> Belief {
   require not voices.is_empty()
+  claim result.deed == deed
+  claim if result.story.doer is some(named) { voices.any(voice => voice.story.doer == named) }
   claim if voices.size == 1 { result.certainty == weight.to_percent(voices[0].weight) }
 
   suspect = lead(voices, story => story.doer)
@@ -67,15 +69,21 @@ fn support(voices: [Voice]) -> Weight {
 }
 
 // Finds the best supported value of one detail. A voice that leaves it out takes no side.
-fn lead<T: Key + Plain>(voices: [Voice], detail: fn(Story) -> T?) -> Lead<T>? {
+fn lead<T: Key + Plain>(voices: [Voice], detail: pure fn(Story) -> T?) -> Lead<T>? {
+  claim if result is some(found) { voices.any(voice => detail(voice.story) == found.value) }
+
   var supports = Map<T, Weight>()
   for voice in voices {
+    invariant every key, _ in supports { voices.any(each => detail(each.story) == key) }
+
     value = detail(voice.story) else continue
     supports[value] = weight.combined(supports.get(value) else 0, voice.weight)
   }
 
   var leader: T? = none, best: Weight = 0, rival: Weight = 0
   for value, total in supports {
+    invariant if leader is some(key) { supports.has(key) }
+
     if leader is none or total > best {
       (leader, best, rival) = (value, total, best)
     } else {

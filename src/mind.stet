@@ -67,6 +67,19 @@ pub spec fn Mind.holds(self, chain: Chain) -> Bool {
     or (@lies.get(chain.deed) is some(lie) and lie.chain == chain)
 }
 
+// Whether this person remembers a story of the deed that names this doer.
+pub spec fn Mind.has_heard(self, deed: DeedId, doer: PersonId) -> Bool {
+  @memories.get(deed) is some(reports)
+    and any _, report in reports { report.chain.last().story.doer == doer }
+}
+
+// Whether this person remembers a story of the belief's deed, and one that names its doer.
+pub spec fn Mind.bears_out(self, held: Belief) -> Bool {
+  @memories.get(held.deed) is some(reports)
+    and not reports.is_empty()
+    and if held.story.doer is some(doer) { @has_heard(held.deed, doer) }
+}
+
 pub type Minds = Map<PersonId, Mind>
 
 pub spec fn has_chain(minds: Minds, person: PersonId, chain: Chain) -> Bool {
@@ -127,6 +140,7 @@ pub fn Mind.report(self, deed: DeedId, source: PersonId) -> read Report? {
 }
 
 pub fn Mind.belief(self, deed: DeedId) -> Belief? {
+  claim if result is some(held) { held.deed == deed and @bears_out(held) }
   claim if result is some(held) and @memories.get(deed) is some(reports) and reports.size == 1 {
     every _, only in reports { held.certainty == weight.to_percent(@weight_of(only)) }
   }
@@ -140,6 +154,8 @@ pub fn Mind.belief(self, deed: DeedId) -> Belief? {
 }
 
 pub fn Mind.beliefs(self) -> List<Belief> {
+  claim every held in result { @bears_out(held) }
+
   @memories.filter_map((deed, _) => @belief(deed)).sorted_by(held => Int(held.deed))
 }
 
