@@ -94,3 +94,19 @@ fn a_saved_game_goes_on_where_it_left_off() {
     assert_eq!(meet(&mut loaded, &[ANN, BRAM]), meet(&mut village, &[ANN, BRAM]));
     assert!(matches!(Village::load(&saved[1..]), Err(stet::Error::Failed(Problem::BadSave))));
 }
+
+#[test]
+fn several_threads_can_ask_at_once() {
+    let mut village = small_village();
+    village.report_deed("theft", &theft(), &[Sighting::with_defaults(ANN)]).unwrap();
+    meet(&mut village, &[ANN, BRAM]);
+
+    let expected = village.reputation(PLAYER).unwrap();
+    std::thread::scope(|scope| {
+        for _ in 0..4 {
+            scope.spawn(|| {
+                (0..500).for_each(|_| assert_eq!(village.reputation(PLAYER).unwrap(), expected))
+            });
+        }
+    });
+}

@@ -1,0 +1,232 @@
+// Plays random games beside a plain model, which is told only what the game reports and what each
+// tick returns. It shares no code with the library, so keep it that way.
+
+import random { Rng }
+import /src/chain { Link }
+import /src/gossip { Meeting, Telling }
+import /src/mind { Temperament }
+import /src/story { DeedId, PersonId, PlaceId, Sighting, Story }
+import /village { Village }
+
+const population = 6
+const billion = 1_000_000_000
+
+data Memory { deed: DeedId, is_lie: Bool, links: List<Link>, strength: Int }
+
+fn Memory.source(self) -> PersonId { @links[0].person }
+fn Memory.end(self) -> Link { @links[@links.size - 1] }
+
+data Model {
+  temperaments: List<Temperament> = [],
+  trust: Map<(PersonId, PersonId), Int> = Map(),
+  truths: List<Story?> = [],
+  memories: List<Memory> = [],
+  lies: List<Memory> = [],
+  now: Int = 0,
+}
+
+fn Model.trust_between(self, hearer: PersonId, other: PersonId) -> Int {
+  @trust.get((hearer, other)) else @temperaments[Int(hearer)].trust
+}
+
+fn Model.worth(self, memory: Memory) -> Int {
+  if memory.links.size == 1 { return memory.strength }
+  (hearer, teller) = (memory.end().person, memory.links[memory.links.size - 2].person)
+  limit = min(@trust_between(hearer, memory.source()), 95) * billion / 100
+  min(memory.strength * @trust_between(hearer, teller) / 100, limit)
+}
+
+fn Model.known(self, person: PersonId, deed: DeedId) -> List<Memory> {
+  @memories.filter(memory => memory.end().person == person and memory.deed == deed)
+}
+
+// Checks that the teller had this story to tell, and returns it as the hearer gets it.
+fn Model.heard(self, telling: Telling, meetings: [Meeting]) -> Memory {
+  expect meetings.any(met => met.people.has(telling.teller) and met.people.has(telling.hearer))
+
+  lies = @lies.filter(lie => lie.source() == telling.teller and lie.deed == telling.deed)
+  options = if lies.is_empty() { @known(telling.teller, telling.deed) } else { lies }
+  [told] = options.filter(memory => memory.source() == telling.source) else panic("an untold tale")
+  expect told.links.all(link => link.person != telling.hearer)
+
+  link = Link { person: telling.hearer, tick: @now, story: telling.story }
+  Memory { ..told, links: told.links + [link], strength: @worth(told) }
+}
+
+fn Model.tick(edit self, meetings: [Meeting], tellings: [Telling]) {
+  @now += 1
+  heard = tellings.map(telling => @heard(telling, meetings))
+  for edit memory in @memories {
+    span = @temperaments[Int(memory.end().person)].memory * (25 + memory.end().story.impact.abs())
+    memory.strength -= (billion * 25).ceil_div(span)
+  }
+
+  @memories.retain(memory => memory.strength > 0)
+  for at, memory in heard {
+    hearer = memory.end().person
+    same = @memories.find_where(
+      held => (held.end().person, held.deed, held.source())
+        == (hearer, memory.deed, memory.source())
+    )
+
+    if same is some(i) {
+      expect tellings[at].novelty == :same_source
+      if (@worth(memory), memory.strength) > (@worth(@memories[i]), @memories[i].strength) {
+        @memories[i] = memory
+      }
+    } else {
+      is_news = @known(hearer, memory.deed).is_empty()
+      expect tellings[at].novelty == if is_news { :news } else { :new_source }
+      @memories.push(memory)
+    }
+  }
+}
+
+// The chance that at least one of these is right.
+fn Model.chance(self, memories: [Memory]) -> F64 {
+  var all_wrong = 1.0
+  for memory in memories { all_wrong *= 1.0 - F64(@worth(memory)) / F64(billion) }
+  1.0 - all_wrong
+}
+
+// The library rounds to a whole percent.
+fn rounds_to(chance: F64, percent: Int) -> Bool { (chance * 100.0 - F64(percent)).abs() <= 0.501 }
+
+fn Model.compare(self, village: Village, person: PersonId, deed: DeedId) {
+  known = @known(person, deed)
+  accounts = village.accounts(person, deed)
+  expect accounts.size == known.size
+  for memory in known {
+    expect accounts.any(
+      account => account.chain.links == memory.links
+        and (account.chain.origin == :liar) == memory.is_lie
+        and rounds_to(@chance([memory]), account.weight)
+    )
+  }
+
+  expect (village.belief(person, deed) is none) == known.is_empty()
+  held = village.belief(person, deed) else return
+  expect rounds_to(@chance(known), held.certainty)
+
+  expect (held.suspect is none) == known.all(memory => memory.end().story.doer is none)
+  suspect = held.suspect else return
+  supports = everyone().map(named => @chance(known.filter(each => each.end().story.doer == named)))
+  var rival = 0.0
+  for at, support in supports {
+    if at != Int(suspect.person) { rival = max(rival, support) }
+  }
+
+  expect rounds_to((supports[Int(suspect.person)] - rival) / (1.0 - rival), suspect.certainty)
+}
+
+fn everyone() -> List<PersonId> { List.filled_by(population, i => PersonId(i)) }
+
+fn anyone(edit rng: Rng) -> PersonId { PersonId(rng.below(population)) }
+
+fn any_story(edit rng: Rng) -> Story {
+  Story {
+    doer: anyone(edit rng),
+    target: anyone(edit rng),
+    place: PlaceId(rng.below(2)),
+    impact: rng.between(-100, 100),
+  }
+}
+
+fn any_percent(edit rng: Rng) -> Int { [0, 100, 100, 75, rng.between(0, 100)][rng.below(5)] }
+
+fn Model.add_lie(edit self, liar: PersonId, deed: DeedId, story: Story) {
+  links = [Link { person: liar, tick: @now, story }]
+  @drop_lie(liar, deed)
+  @lies.push(Memory { deed, is_lie: true, links, strength: billion })
+}
+
+fn Model.drop_lie(edit self, liar: PersonId, deed: DeedId) {
+  @lies.retain(lie => lie.source() != liar or lie.deed != deed)
+}
+
+fn report_any_deed(edit village: Village, edit model: Model, edit rng: Rng) {
+  story = any_story(edit rng)
+  witnesses = rng.sample(everyone(), 3)
+  sightings = witnesses.map(witness => Sighting { witness, clarity: any_percent(edit rng) })
+  deed = village.report_deed("deed", story, sightings)
+  model.truths.push(story)
+  for seen in sightings {
+    links = [Link { person: seen.witness, tick: model.now, story }]
+    model.memories.push(Memory {
+      deed,
+      is_lie: false,
+      links,
+      strength: seen.clarity * billion / 100,
+    })
+  }
+}
+
+// Takes one random step in both, and returns how many tellings it had.
+fn step(edit village: Village, edit model: Model, edit rng: Rng) -> Int {
+  (person, story) = (anyone(edit rng), any_story(edit rng))
+  deed = DeedId(rng.below(model.truths.size))
+  match rng.below(20) {
+    0 => report_any_deed(edit village, edit model, edit rng)
+    1 => {
+      model.add_lie(person, village.invent_deed(person, "tale", story), story)
+      model.truths.push(none)
+    }
+    2 | 3 => {
+      village.declare_lie(person, deed, story)
+      model.add_lie(person, deed, story)
+    }
+    4 => {
+      village.stop_lying(person, deed)
+      model.drop_lie(person, deed)
+    }
+    5 | 6 => {
+      (other, trust) = (anyone(edit rng), any_percent(edit rng))
+      village.set_trust(person, other, trust)
+      model.trust[(person, other)] = trust
+    }
+    7 => village = Village.load(village.save())
+    else => {
+      meetings =
+        List.filled_by(3, _ => Meeting { people: rng.sample(everyone(), 2 + rng.below(2)) })
+      tellings = village.tick(meetings)
+      model.tick(meetings, tellings)
+      return tellings.size
+    }
+  }
+
+  0
+}
+
+// Returns how many tellings the game had.
+fn play(seed: u64, steps: Int) -> Int {
+  var rng = random.new(seed), village = Village(seed), model = Model {}, tellings = 0
+  for person in everyone() {
+    model.temperaments.push(Temperament {
+      chatter: any_percent(edit rng),
+      trust: any_percent(edit rng),
+      doubt: rng.below(50),
+      vagueness: rng.below(101),
+      embellishment: any_percent(edit rng),
+      memory: rng.between(1, 30),
+    })
+
+    village.add_person(person, model.temperaments[Int(person)])
+  }
+
+  report_any_deed(edit village, edit model, edit rng)
+  for _ in 0..steps {
+    tellings += step(edit village, edit model, edit rng)
+    for at, truth in model.truths {
+      expect village.what_happened(DeedId(at)).truth == truth
+      for person in everyone() { model.compare(village, person, DeedId(at)) }
+    }
+  }
+
+  tellings
+}
+
+test "a short game agrees with the model" (seed: u64) { _ = play(seed, 15) }
+
+test "a long game agrees with the model, and has plenty of gossip" {
+  expect play(u64(each(0..5)), 150) > 50
+}
