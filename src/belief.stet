@@ -1,5 +1,6 @@
 // Weighs the versions of a deed that someone has heard against one another.
 
+import ./evidence { Evidence }
 import ./story { DeedId, Impact, PersonId, Story }
 import ./weight { Percent, Weight }
 
@@ -72,26 +73,26 @@ fn support(voices: [Voice]) -> Weight {
 fn lead<T: Key + Plain>(voices: [Voice], detail: pure fn(Story) -> T?) -> Lead<T>? {
   claim if result is some(found) { voices.any(voice => detail(voice.story) == found.value) }
 
-  var supports = Map<T, Weight>()
+  var supports = Map<T, Evidence>()
   for voice in voices {
     invariant every key, _ in supports { voices.any(each => detail(each.story) == key) }
 
     value = detail(voice.story) else continue
-    supports[value] = weight.combined(supports.get(value) else 0, voice.weight)
+    supports[value] = (supports.get(value) else Evidence()).plus(voice.weight)
   }
 
-  var leader: T? = none, best: Weight = 0, rival: Weight = 0
+  var leader: T? = none, best = Evidence(), rival = Evidence()
   for value, total in supports {
     invariant if leader is some(key) { supports.has(key) }
 
-    if leader is none or total > best {
+    if leader is none or total.beats(best) {
       (leader, best, rival) = (value, total, best)
-    } else {
-      rival = max(rival, total)
+    } else if total.beats(rival) {
+      rival = total
     }
   }
 
-  Lead { value: try leader, certainty: weight.to_percent(weight.margin(best, rival)) }
+  Lead { value: try leader, certainty: weight.to_percent(best.margin(rival)) }
 }
 
 fn accepted<T: Plain>(found: Lead<T>?, doubt: Percent) -> T? {

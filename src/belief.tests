@@ -66,3 +66,18 @@ test "a source with no weight changes nothing that's believed" (story: Story) {
   expect held.story == by_ann and held.certainty == 60
   expect weighed([(story, 0)]).story == Story { ..vague, impact: 0 }
 }
+
+test "a larger crowd outweighs a smaller one, however large both are" {
+  size = each(1, 20, 1000)
+  smaller = List.filled(size, (by_bram, 75))
+  expect weighed(smaller + List.filled(size, (by_ann, 75))).suspect?.certainty == 0
+  expect weighed(smaller + List.filled(size + 1, (by_ann, 75))).suspect
+    == Suspect { person: ann, certainty: 75 }
+  expect weighed(smaller + List.filled(size + 50, (by_ann, 75))).suspect
+    == Suspect { person: ann, certainty: 100 }
+}
+
+test "a lone source's name is exactly as sure as the source" (worth: Weight) {
+  held = weigh(DeedId(0), [Voice { story: by_ann, weight: worth }], 30)
+  expect held.suspect?.certainty == held.certainty
+}
