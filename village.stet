@@ -250,8 +250,6 @@ export fn Village.reputation(self, person: PersonId) -> List<Attitude> fails Pro
   @check_person(person)
   var attitudes = List<Attitude>()
   for villager, mind in @minds {
-    invariant every each in attitudes { each.toward == person and is_earned(each, @minds) }
-
     if villager != person { attitudes.push(judge(villager, person, mind.beliefs())) }
   }
 

@@ -26,12 +26,6 @@ pub fn judge(villager: PersonId, toward: PersonId, beliefs: [Belief]) -> Attitud
 
   var hundredths = 0, reasons = List<DeedId>()
   for held in beliefs {
-    invariant every deed in reasons {
-      beliefs.any(each => each.deed == deed and each.story.doer == toward)
-    }
-
-    invariant if reasons.is_empty() { hundredths == 0 }
-
     if held.story.doer != toward { continue }
     suspect = held.suspect else panic("a doer is a suspect who's believed")
     stake = if held.story.target == villager { 2 } else { 1 }

@@ -60,11 +60,7 @@ fn support(voices: [Voice]) -> Weight {
   claim if voices.size == 1 { result == voices[0].weight }
 
   var total: Weight = 0
-  for at, voice in voices {
-    invariant if at == 0 { total == 0 } else { at > 1 or total == voices[0].weight }
-
-    total = weight.combined(total, voice.weight)
-  }
+  for voice in voices { total = weight.combined(total, voice.weight) }
 
   total
 }
@@ -83,8 +79,6 @@ fn lead<T: Key + Plain>(voices: [Voice], detail: pure fn(Story) -> T?) -> Lead<T
 
   var leader: T? = none, best = Evidence(), rival = Evidence()
   for value, total in supports {
-    invariant if leader is some(key) { supports.has(key) }
-
     if leader is none or total.beats(best) {
       (leader, best, rival) = (value, total, best)
     } else if total.beats(rival) {

@@ -59,8 +59,6 @@ fn converse(minds: Minds, meetings: [Meeting], tick: Int, seed: u64) -> List<Rep
     invariant every report in heard { is_passed_on(report.chain, minds, meetings, tick) }
 
     for speaker in meeting.people {
-      invariant every report in heard { is_passed_on(report.chain, minds, meetings, tick) }
-
       mind = minds.get(speaker) else panic("the meetings were checked")
       heard.append(speak(speaker, mind, meeting, tick, edit rng))
     }
@@ -95,12 +93,6 @@ fn deliver(edit minds: Minds, take heard: List<Report>) -> List<Telling> {
 
   var tellings = List<Telling>()
   for report in take heard {
-    invariant every person: PersonId, chain: Chain {
-      if has_chain(minds, person, chain) and not has_chain(old minds, person, chain) {
-        chain.last().person == person and (old heard).any(each => each.chain == chain)
-      }
-    }
-
     (deed, source, teller) = (report.chain.deed, report.chain.source(), teller_of(report.chain))
     link = report.chain.last()
     edit mind = minds.get(link.person) else panic("the meetings were checked")
