@@ -1,0 +1,121 @@
+// One source's story, heard by several routes that don't all give the same details.
+
+import /src/mind { Temperament }
+import /src/story { DeedId, PersonId, Story }
+import /village { Village }
+import ./cast {
+  ann, belief_of, bram, cleo, dov, edda, meet, player, relay, reliable, route, seen_by,
+}
+
+const bare_theft = Story { doer: player, target: none, place: none, impact: -40 }
+const deed = DeedId(0)
+const seeds = 60
+
+// Only Ann may be vague, and then the seed decides each time whether she names the player.
+fn after_theft(seed: Int, witnesses: [PersonId] = [ann], vagueness: Int = 100) -> Village {
+  var village = Village(u64(seed))
+  steady = Temperament { ..reliable, memory: 1_000_000 }
+  village.add_person(player, Temperament { ..steady, chatter: 0 })
+  village.add_person(ann, Temperament { ..steady, vagueness })
+  for person in [bram, cleo, dov, edda] { village.add_person(person, steady) }
+  _ = village.report_deed("theft", bare_theft, seen_by(witnesses))
+  village
+}
+
+// Returns whom the teller named.
+fn tell(edit village: Village, teller: PersonId, hearer: PersonId) -> PersonId? {
+  telling = meet(edit village, [teller, hearer])[0]
+  expect telling.teller == teller
+  telling.story.doer
+}
+
+// Cleo gets the name through Bram, and then hears from Ann. This is none if Ann's tellings fall
+// otherwise.
+fn told_twice(seed: Int, named_again: PersonId?, witnesses: [PersonId] = [ann]) -> Village? {
+  var village = after_theft(seed, witnesses)
+  if tell(edit village, ann, bram) != player { return none }
+  relay(edit village, [bram, cleo])
+  [again] = meet(edit village, [ann, cleo]) else panic("Ann tells Cleo")
+  expect again.novelty == :same_source
+  if again.story.doer == named_again { village } else { none }
+}
+
+// How sure someone is that it happened, how sure that it was the player, and their score for that.
+fn verdict(village: Village, villager: PersonId) -> (Int, Int?, Int) {
+  held = belief_of(village, villager, deed)
+  blame: Int? = if held.story.doer == player { held.suspect?.certainty } else { none }
+  (held.certainty, blame, village.attitude(villager, player).score)
+}
+
+test "a name outlasts a more convincing telling that leaves it out" {
+  village = told_twice(each(0..seeds), none) else return
+  expect verdict(village, cleo) == (80, 64, -25)
+  expect village.attitude(cleo, player).stance == :wary
+  expect village.accounts(cleo, deed)
+      .map(account => (route(account), account.weight, account.chain.last().story.doer))
+    == [([ann, cleo], 80, none), ([ann, bram, cleo], 64, player)]
+}
+
+test "a name is learned from a less convincing telling" {
+  var village = after_theft(each(0..seeds))
+  if tell(edit village, ann, bram) != player or tell(edit village, ann, cleo) == player { return }
+  relay(edit village, [bram, cleo])
+  expect verdict(village, cleo) == (80, 64, -25)
+  expect village.accounts(cleo, deed).map(route) == [[ann, cleo], [ann, bram, cleo]]
+}
+
+test "a name that's given again counts as its better route" {
+  village = told_twice(each(0..seeds), player) else return
+  expect verdict(village, cleo) == (80, 80, -32)
+}
+
+test "a third route confirms neither the deed nor the name" {
+  var village = told_twice(each(0..seeds), none) else return
+  if tell(edit village, ann, dov) != player { return }
+  expect tell(edit village, dov, cleo) == player
+  expect verdict(village, cleo) == (80, 64, -25)
+}
+
+test "a second witness confirms both the deed and the name" {
+  var village = told_twice(each(0..seeds), none, [ann, dov]) else return
+  relay(edit village, [dov, cleo])
+  expect verdict(village, cleo) == (96, 93, -37)
+}
+
+test "the route behind a name is reweighed by trust, and is saved" {
+  var village = told_twice(each(0..seeds), none) else return
+  village.set_trust(cleo, bram, 0)
+  expect verdict(village, cleo) == (80, none, 0)
+  expect belief_of(village, cleo, deed).story.doer is none
+  village.set_trust(cleo, bram, 80)
+  expect verdict(village, cleo) == (80, 64, -25)
+  expect verdict(Village.load(village.save()), cleo) == (80, 64, -25)
+}
+
+test "either route may be passed on, at its own weight and by its own chain" {
+  var versions = Set<Bool>()
+  for seed in 0..seeds {
+    var village = told_twice(seed, none) else continue
+    is_named = tell(edit village, cleo, edda) == player
+    versions.add(is_named)
+    routes = village.accounts(edda, deed).map(route)
+    if is_named {
+      expect verdict(village, edda) == (51, 51, -20) and routes == [[ann, bram, cleo, edda]]
+    } else {
+      expect verdict(village, edda) == (64, none, 0) and routes == [[ann, cleo, edda]]
+    }
+  }
+
+  expect versions.size == 2
+}
+
+test "of two names from one source, the more convincing stands with no rival" {
+  var village = after_theft(each(0..5), vagueness: 0)
+  relay(edit village, [ann, bram, cleo])
+  village.declare_lie(ann, deed, Story { ..bare_theft, doer: dov })
+  relay(edit village, [ann, cleo])
+
+  held = belief_of(village, cleo, deed)
+  expect held.story.doer == dov and held.suspect?.certainty == 80
+  expect village.attitude(cleo, player).score == 0
+}
