@@ -67,6 +67,17 @@ pub spec fn Mind.holds(self, chain: Chain) -> Bool {
     or (@lies.get(chain.deed) is some(lie) and lie.chain == chain)
 }
 
+// Whether this person remembers a route from the report's source that's at least as convincing, and
+// that has every name and place that the report has.
+spec fn Mind.has_as_good_as(self, report: Report) -> Bool {
+  said = report.chain.last().story
+  @report(report.chain.deed, report.chain.source()) is some(kept)
+    and @weight_of(kept) >= @weight_of(report)
+    and (said.doer is none or said.doer == kept.chain.last().story.doer)
+    and (said.target is none or said.target == kept.chain.last().story.target)
+    and (said.place is none or said.place == kept.chain.last().story.place)
+}
+
 // Whether this person remembers a story of the deed that names this doer.
 pub spec fn Mind.has_heard(self, deed: DeedId, doer: PersonId) -> Bool {
   @memories.get(deed) is some(reports)
@@ -163,6 +174,12 @@ pub fn Mind.beliefs(self) -> List<Belief> {
 pub fn Mind.learn(edit self, take report: Report) -> Novelty {
   spec heard = old report
   spec before = old self
+
+  // **Nothing taken back.** No detail is lost or weakened, whichever route came first.
+  claim @has_as_good_as(heard)
+  claim if before.report(heard.chain.deed, heard.chain.source()) is some(earlier) {
+    @has_as_good_as(earlier)
+  }
 
   // **One voice.** A second route is worth the better of the two, and touches no other source.
   claim (result == :same_source)

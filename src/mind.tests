@@ -1,0 +1,91 @@
+// Draws the routes by which one source's story might reach someone, in any order.
+
+import ./chain { Link }
+import ./story { PlaceId, Story }
+
+const deed = DeedId(0)
+const source = PersonId(10)
+const holder = PersonId(11)
+
+// With so few values, routes often agree, differ and tie.
+type Few = Int where 0 <= it <= 2
+type Fifths = Int where 0 <= it <= 5
+
+// A detail of 0 is left out.
+data Heard { teller: Few, fifths: Fifths, doer: Few, target: Few, place: Few, impact: Impact }
+
+fn Heard.story(self) -> Story {
+  Story {
+    doer: if @doer > 0 { PersonId(@doer) } else { none },
+    target: if @target > 0 { PersonId(@target) } else { none },
+    place: if @place > 0 { PlaceId(@place) } else { none },
+    impact: @impact,
+  }
+}
+
+fn Heard.report(self) -> Report {
+  links =
+    [source, PersonId(@teller), holder].map(person => Link { person, tick: 0, story: @story() })
+  Report {
+    chain: Chain { deed, origin: :witness, links },
+    strength: weight.of_percent(20 * @fifths),
+  }
+}
+
+fn Mind.trust_tellers(edit self, trust: [Percent; 3]) {
+  for teller, percent in trust { @set_trust(PersonId(teller), percent) }
+}
+
+fn having_heard(routes: [Heard], trust: [Percent; 3]) -> Mind {
+  var mind = Mind(Temperament { memory: 4 })
+  mind.trust_tellers(trust)
+  for heard in routes { _ = mind.learn(heard.report()) }
+  mind
+}
+
+fn Mind.percent_for(self, heard: Heard) -> Percent { weight.to_percent(@weight_of(heard.report())) }
+
+// The route's story, unless it's too weak to believe or names someone other than the accepted doer.
+fn Mind.relied_on(self, route: read Heard?, held: Belief) -> Story? {
+  heard = try route
+  is_rejected = heard.doer > 0 and held.story.doer is some(doer) and doer != PersonId(heard.doer)
+  if is_rejected or @percent_for(heard) <= @temperament.doubt { none } else { heard.story() }
+}
+
+test "the deed and each detail count as the best route that gave them" (
+  routes: List<Heard>,
+  trust: [Percent; 3],
+) {
+  mind = having_heard(routes, trust)
+  ranked = routes.sorted_by(heard => (-mind.weight_of(heard.report()), -heard.fifths))
+  best = ranked.first() else return
+  held = mind.belief(deed) else panic("it was heard")
+  expect held.certainty == mind.percent_for(best)
+  expect held.story.impact == if mind.weight_of(best.report()) > 0 { best.impact } else { 0 }
+
+  named = ranked.first_where(heard => heard.doer > 0)
+  expect held.suspect?.person == named?.story().doer
+  expect held.suspect?.certainty == named.map(heard => mind.percent_for(heard))
+
+  expect held.story.target
+    == mind.relied_on(ranked.first_where(heard => heard.target > 0), held)?.target
+  expect held.story.place
+    == mind.relied_on(ranked.first_where(heard => heard.place > 0), held)?.place
+}
+
+test "a telling that names nobody never changes who's suspected, then or later" (
+  routes: List<Heard>,
+  again: Heard,
+  trust: [Percent; 3],
+  later_trust: [Percent; 3],
+) {
+  var spared = having_heard(routes, trust)
+  var told = having_heard(routes + [Heard { ..again, doer: 0 }], trust)
+  for _ in 0..10 {
+    expect told.belief(deed)?.suspect == spared.belief(deed)?.suspect
+    told.trust_tellers(later_trust)
+    spared.trust_tellers(later_trust)
+    told.fade()
+    spared.fade()
+  }
+}
