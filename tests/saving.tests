@@ -4,10 +4,15 @@ import /src/mind { Temperament }
 import /src/saving { SavedVillage }
 import /src/story { Story }
 import /village { Village }
-import ./cast { ann, bram, cleo, dov, edda, meet, player, relay, seen_by, small_village, theft }
+import ./cast {
+  ann, bram, cleo, dov, edda, meet, player, relay, reliable, seen_by, small_village, theft,
+}
 
-fn busy_village() -> Village {
-  var village = small_village(Temperament { chatter: 100 })
+// This is `busy_village(reliable)`, as the library's first version saved it. Never write it again.
+const first_version: [u8] = embed "first-version.save"
+
+fn busy_village(temperament: Temperament = Temperament { chatter: 100 }) -> Village {
+  var village = small_village(temperament)
   village.set_trust(cleo, bram, 90)
   deed = village.report_deed("theft", theft, seen_by([ann]))
   village.declare_lie(dov, deed, Story { ..theft, doer: edda })
@@ -23,6 +28,10 @@ test "a loaded village goes on exactly as the original does" {
   }
 
   expect loaded.save() == original.save()
+}
+
+test "a save from the first version loads with nothing lost" {
+  expect Village.load(first_version) == busy_village(reliable)
 }
 
 test "a save that's cut short is refused" {
