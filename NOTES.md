@@ -1,30 +1,34 @@
 # Notes
 
 ## Open questions
-SPEC.md is a short brief. These are the choices that its owner is likeliest to want changed.
-
-- **Do the doer and the victim know of a deed?** Only if the game lists them as witnesses, since a
-  victim may be asleep.
-- **Can honest gossip blame the wrong person?** It can lose a name, but never adds one. A wrong name
-  comes only from a witness who the game says was mistaken, or from a declared liar.
-- **Is a liar who repeats a true story a second source?** Yes. A declared liar claims to have seen
-  it, and hearers can't tell. So two liars who agree confirm each other.
-- **Does a grudge outlast the memory of its cause?** No. An attitude comes only from what the
-  villager believes now.
+- **Is a place or a target lost along with the name that it came with?** Yes, for now. Leaving a
+  detail out never takes it back, but a villager still ignores versions that name someone other than
+  the doer they accept. So a telling with no place can cost them the place, if it also changes whom
+  they blame. After "Wren, at the mill" and then a more convincing "Dov", they believe just "Dov".
 
 ## Rules that must always hold
 1. **Chain.** Nobody knows of a deed without an unbroken chain of tellers, who really met, back to a
-   witness or a declared liar.
+   witness or a declared liar. Every chain that's shown is one that the story really travelled, with
+   what was really said at each step.
 2. **One voice.** Hearing one source's story by several routes never counts as independent
-   confirmation.
+   confirmation. Neither the deed nor any detail is surer from that source than its best route alone
+   makes it.
 3. **Record.** Retelling never alters the record of what really happened.
 4. **Earned reputation.** A villager's attitude to someone comes only from stories about them that
    this villager saw or heard.
 5. **No framing.** Retelling never puts a new name in a story, or turns a good deed into a bad one.
 6. **Refusals are harmless.** A call that's refused changes nothing.
 7. **Replay.** The same seed and the same calls give the same village, even across a saved game.
+8. **Nothing taken back.** Hearing a story again with a detail left out never makes a villager less
+   sure of that detail.
+9. **Old saves.** A village that an earlier version saved still loads.
 
 ## Smaller rules
+- The doer and the victim know of a deed only if the game lists them as witnesses.
+- Honest gossip can lose a name, but never adds one. A wrong name comes only from a witness who the
+  game says was mistaken, or from a declared liar.
+- A declared liar is a source, even of a true story. So two liars who agree confirm each other.
+- A grudge doesn't outlast the memory of its cause.
 - The player is a person like any other, and the game numbers people and places itself. Nobody is
   removed: someone who dies or leaves just stops being in meetings.
 - A person who's listed twice in one meeting, or as a witness of one deed, gets the call refused.
@@ -32,15 +36,21 @@ SPEC.md is a short brief. These are the choices that its owner is likeliest to w
 - Nobody is accused to their face, or told what they did themselves. Nobody confesses to harm,
   unless the game declares that as their lie.
 - A story never goes back to someone in its chain, even if they've forgotten it.
-- A teller doesn't tell someone the same story in a later tick, unless the teller has since got it
+- A teller tells someone each route's version in one tick only, unless the teller has since got it
   by a better route, forgotten it and heard it again, or had the lie declared again.
 - Someone who's torn over the doer passes on only versions that name nobody.
-- A weaker route is dropped whole, even if it had a detail that the better one lacks, and it doesn't
-  come back if trust changes later.
+- A route other than its source's most convincing is passed on only if the teller believes every
+  name and place in it.
+- A route is dropped only if another from its source is at least as convincing and has all its names
+  and places. It doesn't come back if trust changes later. A weaker route with a different name or
+  place is kept, and stands if trust or fading makes it the more convincing.
+- Of two routes with the same weight, the one that's stronger in memory is the more convincing, and
+  after that, the one that was heard first.
 - A hearer weighs their trust in the last teller and in the source, but not in those between.
 - A story that isn't trusted is still remembered, and comes to be believed if trust rises.
 - Once a villager accepts a doer, they ignore the details of versions that name someone else. The
-  impact that they believe is the mean of the rest, by weight.
+  impact that they believe is the mean of the rest, by weight. If a source's best route for a detail
+  or for the impact is ignored, no weaker route takes its place.
 - A witness who's fully certain can't be talked round, until their memory begins to fade.
 - A liar never forgets or believes their lie, but blurs and embellishes it like any other story.
   Stopping a lie doesn't take it back from those who heard it.

@@ -35,7 +35,7 @@ Problem is Shown {
   }
 }
 
-// One source's story of a deed, as it reached a villager.
+// One source's story of a deed, as it reached a villager by one route.
 pub data Account {
   chain: Chain,
   // How far the villager would believe it if they had heard nothing else.
@@ -256,8 +256,9 @@ export fn Village.reputation(self, person: PersonId) -> List<Attitude> fails Pro
   attitudes
 }
 
-// Returns what a villager has seen or heard of a deed, with one account for each source. The most
-// convincing comes first.
+// Returns what a villager has seen or heard of a deed, with one account for each route that they
+// remember. The most convincing comes first. A source may have several, and for each detail it
+// counts as the first of them that gives that detail.
 export fn Village.accounts(self, villager: PersonId, deed: DeedId) -> List<Account> fails Problem {
   // **Chain.** These are chains that the villager really holds.
   claim if succeeds {
@@ -269,10 +270,18 @@ export fn Village.accounts(self, villager: PersonId, deed: DeedId) -> List<Accou
   mind = @mind(villager)
   @check_deed(deed)
   reports = mind.memories.get(deed) else return []
-  var accounts = reports.map((_, report) => Account {
-    chain: report.chain,
-    weight: weight.to_percent(mind.weight_of(report)),
-  })
+  var accounts = List<Account>()
+  for _, routes in reports {
+    // A source's routes may round to one percent, so they're put in their exact order first.
+    var ranked = routes.list()
+    ranked.sort_with((a, b) => mind.voice(a).beats(mind.voice(b)))
+    for report in ranked {
+      accounts.push(Account {
+        chain: report.chain,
+        weight: weight.to_percent(mind.weight_of(report)),
+      })
+    }
+  }
 
   accounts.sort_by(account => -account.weight)
   accounts

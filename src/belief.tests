@@ -6,12 +6,13 @@ const vague = Story { doer: none, target: none, place: none, impact: -40 }
 const by_ann = Story { ..vague, doer: ann }
 const by_bram = Story { ..vague, doer: bram }
 
+// A source that was heard by one route.
+fn lone(story: Story, worth: Weight) -> Testimony {
+  Testimony(Voice { story, weight: worth, strength: worth })
+}
+
 fn weighed(said: [(Story, Int)]) -> Belief {
-  weigh(
-    DeedId(0),
-    said.map(((story, percent)) => Voice { story, weight: weight.of_percent(percent) }),
-    30,
-  )
+  weigh(DeedId(0), said.map(((story, percent)) => lone(story, weight.of_percent(percent))), 30)
 }
 
 test "a story is believed only above the listener's doubt" {
@@ -78,6 +79,6 @@ test "a larger crowd outweighs a smaller one, however large both are" {
 }
 
 test "a lone source's name is exactly as sure as the source" (worth: Weight) {
-  held = weigh(DeedId(0), [Voice { story: by_ann, weight: worth }], 30)
+  held = weigh(DeedId(0), [lone(by_ann, worth)], 30)
   expect held.suspect?.certainty == held.certainty
 }

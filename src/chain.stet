@@ -28,4 +28,7 @@ pub spec fn Chain.as_told(self) -> Chain {
   if @links.size == 1 { self } else { Chain { ..self, links: @links[..@links.size - 1] } }
 }
 
+// Whether the other chain is this one with a link added.
+pub fn Chain.leads_to(self, other: Chain) -> Bool { @links == other.links[..other.links.size - 1] }
+
 pub fn Chain.extended(self, link: Link) -> Chain { Chain { ..self, links: @links + [link] } }

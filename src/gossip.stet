@@ -2,7 +2,9 @@
 
 import random { Rng }
 import ./chain { Chain, Link }
-import ./mind { Mind, Minds, Novelty, Report, chains_reach_holders, has_chain, nothing_learned }
+import ./mind {
+  Mind, Minds, Novelty, Report, Routes, chains_reach_holders, has_chain, nothing_learned,
+}
 import ./retelling { retell }
 import ./story { DeedId, PersonId, Story }
 
@@ -74,7 +76,7 @@ fn note_told(edit minds: Minds, heard: [Report]) {
     invariant nothing_learned(old minds, minds)
 
     edit mind = minds.get(teller_of(report.chain)) else panic("the meetings were checked")
-    mind.note_told(report.chain.deed, report.chain.source(), report.chain.last().person)
+    mind.note_told(report.chain)
   }
 }
 
@@ -124,8 +126,11 @@ fn speak(
   // **One voice.** A story leaves no stronger than it came, whatever else its teller has heard.
   claim every each in result {
     mind.lies.has(each.chain.deed)
-      or (mind.report(each.chain.deed, each.chain.source()) is some(held)
-        and each.strength <= held.strength)
+      or mind.has_route(
+        each.chain.deed,
+        each.chain.source(),
+        held => held.chain == each.chain.as_told() and each.strength <= held.strength,
+      )
   }
 
   if rng.below(100) >= mind.temperament.chatter { return [] }
@@ -156,8 +161,11 @@ fn choose(speaker: PersonId, mind: Mind, meeting: Meeting, edit rng: Rng) -> rea
   claim if result is some(chosen) { mind.holds(chosen.chain) }
   claim if result is some(chosen) {
     mind.lies.has(chosen.chain.deed)
-      or (mind.report(chosen.chain.deed, chosen.chain.source()) is some(held)
-        and held.strength == chosen.strength)
+      or mind.has_route(
+        chosen.chain.deed,
+        chosen.chain.source(),
+        held => held.chain == chosen.chain and held.strength == chosen.strength,
+      )
   }
 
   var best: read Report? = none, best_draw = -1
@@ -168,10 +176,15 @@ fn choose(speaker: PersonId, mind: Mind, meeting: Meeting, edit rng: Rng) -> rea
 
   for deed, reports in mind.memories {
     if mind.lies.has(deed) { continue }
-    for _, report in reports {
-      draw = rng.below(interest(mind, report) + 1)
-      if draw > best_draw and suits(report, meeting) and would_repeat(speaker, mind, report) {
-        (best, best_draw) = (report, draw)
+    for _, routes in reports {
+      for index in 0..routes.size() {
+        report = routes.at(index)
+        draw = rng.below(interest(mind, report) + 1)
+        if draw > best_draw
+            and suits(report, meeting)
+            and would_repeat(speaker, mind, report, routes) {
+          (best, best_draw) = (report, draw)
+        }
       }
     }
   }
@@ -190,13 +203,16 @@ fn suits(report: Report, meeting: Meeting) -> Bool {
     and not meeting.people.any(person => person != holder.person and holder.story.accuses(person))
 }
 
-// Lies aside, people only repeat what they believe, and they don't confess.
-fn would_repeat(speaker: PersonId, mind: Mind, report: Report) -> Bool {
+// Lies aside, people only repeat what they believe, and they don't confess. A source's lesser
+// routes are only kept for their details, so for one of those they have to believe every detail.
+fn would_repeat(speaker: PersonId, mind: Mind, report: Report, routes: Routes) -> Bool {
   story = report.chain.last().story
   not story.accuses(speaker)
     and mind.belief(report.chain.deed) is some(held)
     and held.is_believed
     and story.fits(held.story.doer)
+    and (held.story.covers(story)
+      or routes.all(other => not mind.voice(other).beats(mind.voice(report))))
 }
 
 // A story never goes back to someone that it came through, or twice to one hearer. Nor does anyone

@@ -1,9 +1,9 @@
 // What one person remembers, and how far they trust the others.
 
 import bytes { Bytes }
-import ./belief { Belief, Voice }
+import ./belief { Belief, Testimony, Voice }
 import ./chain { Chain }
-import ./story { DeedId, Impact, PersonId }
+import ./story { DeedId, Impact, PersonId, Story }
 import ./weight { Percent, Weight }
 
 pub type Ticks = Int where it >= 1
@@ -26,7 +26,7 @@ pub data Temperament {
   memory: Ticks = 200,
 }
 
-// One source's story of one deed, as somebody remembers it.
+// One source's story of one deed, as somebody remembers it from one route.
 pub data Report {
   chain: Chain,
   // How sure its teller was, or how clearly a witness saw it, less what has faded since.
@@ -35,8 +35,39 @@ pub data Report {
   told: Set<PersonId> = Set(),
 }
 
-// The reports of one deed, by their source. So one source never has two.
-pub type Reports = Map<PersonId, Report>
+// The routes that are remembered of one source's story, in the order that they were heard. Every
+// tick visits them all, and most stories have just one. So it's held in place, with `later` beside
+// the fields that a tick reads. With a plain list, ticks took a third longer.
+pub data Routes { later: List<Report> = [], first: Report }
+
+// Earlier saves have a lone report in its place.
+pub Routes is Bytes {
+  version = 2
+  fn upgrade(take old: Report) -> Routes { Routes { first: old } }
+}
+
+pub Report is Bytes
+
+pub fn Routes.size(self) -> Int { 1 + @later.size }
+
+pub fn Routes.at(self, index: Int) -> read Report {
+  require 0 <= index <= @later.size
+
+  if index == 0 { @first } else { @later[index - 1] }
+}
+
+pub fn Routes.any(self, test: pure fn(Report) -> Bool) -> Bool {
+  test(@first) or any at in 0..@later.size { test(@later[at]) }
+}
+
+pub fn Routes.all(self, test: pure fn(Report) -> Bool) -> Bool {
+  test(@first) and every at in 0..@later.size { test(@later[at]) }
+}
+
+pub fn Routes.list(self) -> List<Report> { [@first] + @later }
+
+// The reports of one deed, by their source, who counts once however many routes it has.
+pub type Reports = Map<PersonId, Routes>
 
 pub type Mind {
   pub readonly temperament: Temperament,
@@ -47,8 +78,8 @@ pub type Mind {
 }
   // **One voice.** Each report is filed under its own deed and source.
   claim every deed, reports in @memories {
-    every source, report in reports {
-      report.chain.deed == deed and report.chain.source() == source
+    every source, routes in reports {
+      routes.all(report => report.chain.deed == deed and report.chain.source() == source)
     }
   }
   claim every deed, lie in @lies { lie.chain.deed == deed }
@@ -59,11 +90,21 @@ pub type Mind {
     }
   }
 
-pub Mind is Bytes
+pub Mind is Bytes { is_saved = true }
+
+// Whether this person remembers a route of the deed, from this source, that passes the test.
+pub spec fn Mind.has_route(
+  self,
+  deed: DeedId,
+  source: PersonId,
+  test: pure fn(Report) -> Bool,
+) -> Bool {
+  @routes(deed, source) is some(routes) and routes.any(test)
+}
 
 // Whether this person has a story by this very chain, as a memory or as a lie.
 pub spec fn Mind.holds(self, chain: Chain) -> Bool {
-  (@report(chain.deed, chain.source()) is some(report) and report.chain == chain)
+  @has_route(chain.deed, chain.source(), report => report.chain == chain)
     or (@lies.get(chain.deed) is some(lie) and lie.chain == chain)
 }
 
@@ -71,17 +112,18 @@ pub spec fn Mind.holds(self, chain: Chain) -> Bool {
 // that has every name and place that the report has.
 spec fn Mind.has_as_good_as(self, report: Report) -> Bool {
   said = report.chain.last().story
-  @report(report.chain.deed, report.chain.source()) is some(kept)
-    and @weight_of(kept) >= @weight_of(report)
-    and (said.doer is none or said.doer == kept.chain.last().story.doer)
-    and (said.target is none or said.target == kept.chain.last().story.target)
-    and (said.place is none or said.place == kept.chain.last().story.place)
+  @has_route(report.chain.deed, report.chain.source(), kept => {
+    @weight_of(kept) >= @weight_of(report)
+      and (said.doer is none or said.doer == kept.chain.last().story.doer)
+      and (said.target is none or said.target == kept.chain.last().story.target)
+      and (said.place is none or said.place == kept.chain.last().story.place)
+  })
 }
 
 // Whether this person remembers a story of the deed that names this doer.
 pub spec fn Mind.has_heard(self, deed: DeedId, doer: PersonId) -> Bool {
   @memories.get(deed) is some(reports)
-    and any _, report in reports { report.chain.last().story.doer == doer }
+    and any _, routes in reports { routes.any(report => report.chain.last().story.doer == doer) }
 }
 
 // Whether this person remembers a story of the belief's deed, and one that names its doer.
@@ -146,22 +188,49 @@ pub fn Mind.weight_of(self, report: Report) -> Weight {
   min(report.strength * @trust_in(teller) / 100, limit)
 }
 
-pub fn Mind.report(self, deed: DeedId, source: PersonId) -> read Report? {
+pub fn Mind.routes(self, deed: DeedId, source: PersonId) -> read Routes? {
   (try @memories.get(deed)).get(source)
+}
+
+pub fn Mind.voice(self, report: Report) -> Voice {
+  Voice { story: report.chain.last().story, weight: @weight_of(report), strength: report.strength }
+}
+
+// Whether the voice is one of these routes, and as convincing as any of them that gives the detail.
+spec fn Mind.is_best(self, voice: Voice, routes: Routes, gives: pure fn(Story) -> Bool) -> Bool {
+  routes.any(
+    report => report.chain.last().story == voice.story and @weight_of(report) == voice.weight
+  )
+    and routes.all(report => if gives(report.chain.last().story) {
+      gives(voice.story) and @weight_of(report) <= voice.weight
+    })
+}
+
+fn Mind.testimony(self, routes: Routes) -> Testimony {
+  // **One voice** and **Nothing taken back.** A source counts as its best route for each thing.
+  claim @is_best(result.best, routes, _ => true)
+  claim @is_best(result.doer, routes, story => story.doer is not none)
+  claim @is_best(result.target, routes, story => story.target is not none)
+  claim @is_best(result.place, routes, story => story.place is not none)
+
+  var testimony = Testimony(@voice(routes.first))
+  for report in routes.later { testimony.add(@voice(report)) }
+  testimony
 }
 
 pub fn Mind.belief(self, deed: DeedId) -> Belief? {
   claim if result is some(held) { held.deed == deed and @bears_out(held) }
+
+  // **One voice.** A lone source makes someone exactly as sure as its best route does.
   claim if result is some(held) and @memories.get(deed) is some(reports) and reports.size == 1 {
-    every _, only in reports { held.certainty == weight.to_percent(@weight_of(only)) }
+    every _, routes in reports {
+      routes.any(report => held.certainty == weight.to_percent(@weight_of(report)))
+        and routes.all(report => held.certainty >= weight.to_percent(@weight_of(report)))
+    }
   }
 
-  voices = (try @memories.get(deed)).map((_, report) => Voice {
-    story: report.chain.last().story,
-    weight: @weight_of(report),
-  })
-
-  if voices.is_empty() { none } else { belief.weigh(deed, voices, @temperament.doubt) }
+  sources = (try @memories.get(deed)).map((_, routes) => @testimony(routes))
+  if sources.is_empty() { none } else { belief.weigh(deed, sources, @temperament.doubt) }
 }
 
 pub fn Mind.beliefs(self) -> List<Belief> {
@@ -170,48 +239,53 @@ pub fn Mind.beliefs(self) -> List<Belief> {
   @memories.filter_map((deed, _) => @belief(deed)).sorted_by(held => Int(held.deed))
 }
 
-// Of two routes from one source, only the more convincing is kept.
+// A route is only dropped for another from its source that's as convincing and has all its details.
 pub fn Mind.learn(edit self, take report: Report) -> Novelty {
   spec heard = old report
   spec before = old self
+  spec earlier = before.routes(heard.chain.deed, heard.chain.source())
 
   // **Nothing taken back.** No detail is lost or weakened, whichever route came first.
   claim @has_as_good_as(heard)
-  claim if before.report(heard.chain.deed, heard.chain.source()) is some(earlier) {
-    @has_as_good_as(earlier)
-  }
+  claim if earlier is some(routes) { routes.all(route => @has_as_good_as(route)) }
 
-  // **One voice.** A second route is worth the better of the two, and touches no other source.
-  claim (result == :same_source)
-    == (before.report(heard.chain.deed, heard.chain.source()) is not none)
-  claim @report(heard.chain.deed, heard.chain.source()) is some(kept)
-    and @weight_of(kept) == match before.report(heard.chain.deed, heard.chain.source()) {
-      some(earlier) => max(@weight_of(earlier), @weight_of(heard))
-      none => @weight_of(heard)
-    }
+  // **One voice.** A second route strengthens no other, and touches no other source.
+  claim (result == :same_source) == (earlier is not none)
+  claim @routes(heard.chain.deed, heard.chain.source()) is some(now)
+    and now.all(
+      kept => identical(kept, heard)
+        or before.has_route(heard.chain.deed, heard.chain.source(), route => identical(kept, route))
+    )
 
   claim every other_deed: DeedId, other_source: PersonId {
     (other_deed == heard.chain.deed and other_source == heard.chain.source())
-      or identical(@report(other_deed, other_source), before.report(other_deed, other_source))
+      or identical(@routes(other_deed, other_source), before.routes(other_deed, other_source))
   }
 
   claim every chain: Chain {
     if @holds(chain) { (old self).holds(chain) or chain == heard.chain }
+  } by {
+    cases chain.deed == heard.chain.deed and chain.source() == heard.chain.source()
   }
 
   (deed, source) = (report.chain.deed, report.chain.source())
-  var novelty: Novelty = if @memories.has(deed) { :new_source } else { :news }
-  if @report(deed, source) is some(held) {
-    if not @prefers(report, held) { return :same_source }
-    novelty = :same_source
+  known = @routes(deed, source) else {
+    novelty: Novelty = if @memories.has(deed) { :new_source } else { :news }
+    @memories.get_or_insert(deed, Map()).put(source, Routes { first: report })
+    return novelty
   }
 
-  @memories.get_or_insert(deed, Map()).put(source, report)
-  novelty
-}
+  voice = @voice(report)
+  if known.any(held => @voice(held).story.covers(voice.story) and not voice.beats(@voice(held))) {
+    return :same_source
+  }
 
-fn Mind.prefers(self, report: Report, other: Report) -> Bool {
-  (@weight_of(report), report.strength) > (@weight_of(other), other.strength)
+  var kept = known.list()
+  kept.retain(held => not (voice.story.covers(@voice(held).story) and voice.beats(@voice(held))))
+  kept.push(report)
+  first = kept.remove(0)
+  @memories.get_or_insert(deed, Map()).put(source, Routes { first, later: kept })
+  :same_source
 }
 
 // Lets one tick pass. What has faded away is forgotten completely, along with who told it.
@@ -221,15 +295,28 @@ pub fn Mind.fade(edit self) {
 }
 
 fn fade_reports(edit reports: Reports, memory: Ticks) {
-  claim every source, report in reports {
-    (old reports).get(source) is some(was) and was.chain == report.chain
+  claim every source, routes in reports {
+    (old reports).get(source) is some(were)
+      and routes.all(report => were.any(was => was.chain == report.chain))
   }
 
-  for _, edit report in reports {
-    report.strength = max(report.strength - fading(memory, report.chain.last().story.impact), 0)
-  }
+  for _, edit routes in reports { routes.fade(memory) }
+  reports.retain((_, routes) => routes.first.strength > 0)
+}
 
-  reports.retain((_, report) => report.strength > 0)
+// Drops the routes that have faded away, except that one is left if they all have.
+fn Routes.fade(edit self, memory: Ticks) {
+  claim @all(report => (old self).any(was => was.chain == report.chain))
+
+  @first.fade(memory)
+  if @later.is_empty() { return }
+  for edit report in @later { report.fade(memory) }
+  @later.retain(report => report.strength > 0)
+  if @first.strength == 0 and not @later.is_empty() { @first = @later.remove(0) }
+}
+
+fn Report.fade(edit self, memory: Ticks) {
+  @strength = max(@strength - fading(memory, @chain.last().story.impact), 0)
 }
 
 // Each 25 points of impact make a story last as long again as a trifle does.
@@ -248,13 +335,22 @@ pub fn Mind.start_lying(edit self, take chain: Chain) {
 
 pub fn Mind.stop_lying(edit self, deed: DeedId) { _ = @lies.swap_remove(deed) }
 
-pub fn Mind.note_told(edit self, deed: DeedId, source: PersonId, hearer: PersonId) {
-  if edit @lies.get(deed) is some(lie) {
+// Notes that this person has passed a story on, given the chain that its hearer gets.
+pub fn Mind.note_told(edit self, heard: Chain) {
+  hearer = heard.last().person
+  if edit @lies.get(heard.deed) is some(lie) {
     lie.told.add(hearer)
     return
   }
 
-  edit reports = @memories.get(deed) else panic("a teller knows the deed")
-  edit report = reports.get(source) else panic("a teller holds the report")
+  edit reports = @memories.get(heard.deed) else panic("a teller knows the deed")
+  edit routes = reports.get(heard.source()) else panic("a teller knows the source")
+  if routes.first.chain.leads_to(heard) {
+    routes.first.told.add(hearer)
+    return
+  }
+
+  edit report = routes.later.first_where(held => held.chain.leads_to(heard))
+    else panic("a teller holds the route")
   report.told.add(hearer)
 }

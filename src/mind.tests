@@ -89,3 +89,14 @@ test "a telling that names nobody never changes who's suspected, then or later" 
     spared.fade()
   }
 }
+
+test "a telling with no target or place changes neither, unless it changes who's blamed" (
+  routes: List<Heard>,
+  again: Heard,
+  trust: [Percent; 3],
+) {
+  before = having_heard(routes, trust).belief(deed)?.story else return
+  after = having_heard(routes + [Heard { ..again, target: 0, place: 0 }], trust).belief(deed)?.story
+  if after?.doer != before.doer { return }
+  expect after?.target == before.target and after?.place == before.place
+}

@@ -8,7 +8,7 @@ import ./story { PersonId }
 
 pub data SavedVillage { minds: Minds, chronicle: Chronicle, now: Int, seed: u64 }
 
-pub SavedVillage is Bytes
+pub SavedVillage is Bytes { is_saved = true }
 
 // Whether every chain runs from a witness or a declared liar to the person who holds it. A damaged
 // file could say otherwise.
@@ -36,11 +36,13 @@ fn SavedVillage.is_sound_mind(self, person: PersonId, held: Mind) -> Bool {
 fn SavedVillage.are_sound_reports(self, holder: PersonId, reports: Reports) -> Bool {
   claim if result {
     every source: PersonId {
-      if reports.get(source) is some(report) { @is_sound_chain(holder, report.chain) }
+      if reports.get(source) is some(routes) {
+        routes.all(report => @is_sound_chain(holder, report.chain))
+      }
     }
   }
 
-  reports.all((_, report) => @is_sound_chain(holder, report.chain))
+  reports.all((_, routes) => routes.all(report => @is_sound_chain(holder, report.chain)))
 }
 
 fn SavedVillage.is_sound_chain(self, holder: PersonId, chain: Chain) -> Bool {

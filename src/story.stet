@@ -28,6 +28,13 @@ pub fn Story.accuses(self, person: PersonId) -> Bool { @doer == person and @impa
 // Whether this names that doer, or nobody.
 pub fn Story.fits(self, doer: PersonId?) -> Bool { @doer is none or @doer == doer }
 
+// Whether this has every name and place that the other has.
+pub fn Story.covers(self, other: Story) -> Bool {
+  (other.doer is none or other.doer == @doer)
+    and (other.target is none or other.target == @target)
+    and (other.place is none or other.place == @place)
+}
+
 // A retelling may lose details and grow, but it adds no name or place, and never swaps good and
 // bad.
 pub spec fn Story.is_retelling_of(self, heard: Story) -> Bool {

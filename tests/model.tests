@@ -1,5 +1,6 @@
 // Plays random games beside a plain model, which is told only what the game reports and what each
-// tick returns. It shares no code with the library, so keep it that way.
+// tick returns. A telling doesn't say which of its teller's routes it came by, so the model tries
+// each that fits. It shares no code with the library, so keep it that way.
 
 import random { Rng }
 import /src/chain { Link }
@@ -15,6 +16,7 @@ data Memory { deed: DeedId, is_lie: Bool, links: List<Link>, strength: Int }
 
 fn Memory.source(self) -> PersonId { @links[0].person }
 fn Memory.end(self) -> Link { @links[@links.size - 1] }
+fn Memory.detail(self, at: Int) -> Int? { details(@end().story)[at] }
 
 data Model {
   temperaments: List<Temperament> = [],
@@ -40,20 +42,57 @@ fn Model.known(self, person: PersonId, deed: DeedId) -> List<Memory> {
   @memories.filter(memory => memory.end().person == person and memory.deed == deed)
 }
 
-// Checks that the teller had this story to tell, and returns it as the hearer gets it.
-fn Model.heard(self, telling: Telling, meetings: [Meeting]) -> Memory {
+fn Model.is_better(self, memory: Memory, other: Memory) -> Bool {
+  (@worth(memory), memory.strength) > (@worth(other), other.strength)
+}
+
+// The doer, the target and the place.
+fn details(story: Story) -> [Int?; 3] {
+  [story.doer.map(id => Int(id)), story.target.map(id => Int(id)), story.place.map(id => Int(id))]
+}
+
+fn adds_detail(story: Story, other: Story) -> Bool {
+  [0, 1, 2].any(at => details(story)[at] is not none and details(story)[at] != details(other)[at])
+}
+
+// Checks that the teller had this story to tell, and returns each way that the hearer may get it.
+fn Model.heard(self, telling: Telling, meetings: [Meeting]) -> List<Memory> {
   expect meetings.any(met => met.people.has(telling.teller) and met.people.has(telling.hearer))
 
   lies = @lies.filter(lie => lie.source() == telling.teller and lie.deed == telling.deed)
   options = if lies.is_empty() { @known(telling.teller, telling.deed) } else { lies }
-  [told] = options.filter(memory => memory.source() == telling.source) else panic("an untold tale")
-  expect told.links.all(link => link.person != telling.hearer)
+  routes = options.filter(
+    memory => memory.source() == telling.source
+      and not adds_detail(telling.story, memory.end().story)
+      and memory.links.all(link => link.person != telling.hearer)
+  )
+
+  expect not routes.is_empty()
 
   link = Link { person: telling.hearer, tick: @now, story: telling.story }
-  Memory { ..told, links: told.links + [link], strength: @worth(told) }
+  routes.map(told => Memory { ..told, links: told.links + [link], strength: @worth(told) })
 }
 
-fn Model.tick(edit self, meetings: [Meeting], tellings: [Telling]) {
+// Returns what the hearer knows after this, given what they knew. A route goes only if it adds no
+// detail to one that's better, or as good and earlier.
+fn Model.after(self, known: [Memory], memory: Memory) -> List<Memory> {
+  is_spare = known.any(
+    held => held.source() == memory.source()
+      and not @is_better(memory, held)
+      and not adds_detail(memory.end().story, held.end().story)
+  )
+
+  if is_spare { return known }
+  kept = known.filter(
+    held => held.source() != memory.source()
+      or not @is_better(memory, held)
+      or adds_detail(held.end().story, memory.end().story)
+  )
+
+  kept + [memory]
+}
+
+fn Model.tick(edit self, village: Village, meetings: [Meeting], tellings: [Telling]) {
   @now += 1
   heard = tellings.map(telling => @heard(telling, meetings))
   for edit memory in @memories {
@@ -62,24 +101,34 @@ fn Model.tick(edit self, meetings: [Meeting], tellings: [Telling]) {
   }
 
   @memories.retain(memory => memory.strength > 0)
-  for at, memory in heard {
-    hearer = memory.end().person
-    same = @memories.find_where(
-      held => (held.end().person, held.deed, held.source())
-        == (hearer, memory.deed, memory.source())
-    )
-
-    if same is some(i) {
-      expect tellings[at].novelty == :same_source
-      if (@worth(memory), memory.strength) > (@worth(@memories[i]), @memories[i].strength) {
-        @memories[i] = memory
-      }
-    } else {
-      is_news = @known(hearer, memory.deed).is_empty()
-      expect tellings[at].novelty == if is_news { :news } else { :new_source }
-      @memories.push(memory)
+  for (hearer, deed) in Set.of(tellings.map(telling => (telling.hearer, telling.deed))) {
+    var outcomes: List<List<Memory>> = [@known(hearer, deed)]
+    for at, telling in tellings {
+      if telling.hearer != hearer or telling.deed != deed { continue }
+      is_repeat = outcomes[0].any(held => held.source() == telling.source)
+      expect (telling.novelty == :same_source) == is_repeat
+      expect (telling.novelty == :news) == outcomes[0].is_empty()
+      outcomes = outcomes.flat_map(known => heard[at].map(memory => @after(known, memory)))
     }
+
+    shown = village.accounts(hearer, deed).map(account => account.chain.links)
+    outcome = outcomes.first_where(
+      known => known.size == shown.size and known.all(memory => shown.has(memory.links))
+    ) else panic("the story couldn't have come by those chains")
+    @memories.retain(memory => memory.end().person != hearer or memory.deed != deed)
+    @memories.extend(outcome)
   }
+}
+
+// The best of these routes from each source, or the earliest in a tie.
+fn Model.best_of_each(self, memories: [Memory]) -> List<Memory> {
+  var best = Map<PersonId, Memory>()
+  for memory in memories {
+    if best.get(memory.source()) is some(other) and not @is_better(memory, other) { continue }
+    best[memory.source()] = memory
+  }
+
+  best.values()
 }
 
 // The chance that at least one of these is right.
@@ -87,6 +136,19 @@ fn Model.chance(self, memories: [Memory]) -> F64 {
   var all_wrong = 1.0
   for memory in memories { all_wrong *= 1.0 - F64(@worth(memory)) / F64(billion) }
   1.0 - all_wrong
+}
+
+// How sure these routes make someone of one value of a detail, once its best rival is set against
+// it.
+fn Model.margin(self, memories: [Memory], at: Int, value: Int) -> F64 {
+  var rival = 0.0
+  for other in 0..population {
+    if other != value {
+      rival = max(rival, @chance(memories.filter(each => each.detail(at) == other)))
+    }
+  }
+
+  (@chance(memories.filter(each => each.detail(at) == value)) - rival) / (1.0 - rival)
 }
 
 // The library rounds to a whole percent.
@@ -106,17 +168,43 @@ fn Model.compare(self, village: Village, person: PersonId, deed: DeedId) {
 
   expect (village.belief(person, deed) is none) == known.is_empty()
   held = village.belief(person, deed) else return
-  expect rounds_to(@chance(known), held.certainty)
+  expect rounds_to(@chance(@best_of_each(known)), held.certainty)
 
-  expect (held.suspect is none) == known.all(memory => memory.end().story.doer is none)
-  suspect = held.suspect else return
-  supports = everyone().map(named => @chance(known.filter(each => each.end().story.doer == named)))
-  var rival = 0.0
-  for at, support in supports {
-    if at != Int(suspect.person) { rival = max(rival, support) }
+  naming = @best_of_each(known.filter(memory => memory.end().story.doer is not none))
+  expect (held.suspect is none) == naming.is_empty()
+  if held.suspect is some(suspect) {
+    expect rounds_to(@margin(naming, 0, Int(suspect.person)), suspect.certainty)
   }
 
-  expect rounds_to((supports[Int(suspect.person)] - rival) / (1.0 - rival), suspect.certainty)
+  // A detail is believed if it rounds to more than their doubt.
+  threshold = F64(@temperaments[Int(person)].doubt) + 0.5
+  for at, believed in details(held.story) {
+    credible = @best_of_each(known.filter(memory => memory.detail(at) is not none)).filter(
+      memory => at == 0
+        or held.story.doer is none
+        or memory.end().story.doer is none
+        or memory.end().story.doer == held.story.doer
+    )
+
+    for memory in credible {
+      value = memory.detail(at) else panic("these routes give the detail")
+      percent = @margin(credible, at, value) * 100.0
+      expect if believed == value {
+        percent > threshold - 0.001
+      } else {
+        percent < threshold + 0.001
+      }
+    }
+
+    // The game finds the chain behind it as README.md says.
+    if believed is none { continue }
+    giving = accounts.filter(account => details(account.chain.last().story)[at] is not none)
+    expect credible.any(memory => memory.detail(at) == believed)
+    for memory in credible {
+      expect giving.first_where(account => account.chain.source() == memory.source())?.chain.links
+        == memory.links
+    }
+  }
 }
 
 fn everyone() -> List<PersonId> { List.filled_by(population, i => PersonId(i)) }
@@ -189,7 +277,7 @@ fn step(edit village: Village, edit model: Model, edit rng: Rng) -> Int {
       meetings =
         List.filled_by(3, _ => Meeting { people: rng.sample(everyone(), 2 + rng.below(2)) })
       tellings = village.tick(meetings)
-      model.tick(meetings, tellings)
+      model.tick(village, meetings, tellings)
       return tellings.size
     }
   }

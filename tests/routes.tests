@@ -1,10 +1,13 @@
 // One source's story, heard by several routes that don't all give the same details.
 
+import random
+import /src/gossip { Meeting }
 import /src/mind { Temperament }
-import /src/story { DeedId, PersonId, Story }
+import /src/story { DeedId, PersonId, PlaceId, Story }
 import /village { Village }
 import ./cast {
-  ann, belief_of, bram, cleo, dov, edda, meet, player, relay, reliable, route, seen_by,
+  ann, belief_of, bram, cleo, dov, edda, meet, mill, player, relay, reliable, route, seen_by,
+  small_village,
 }
 
 const bare_theft = Story { doer: player, target: none, place: none, impact: -40 }
@@ -109,6 +112,46 @@ test "either route may be passed on, at its own weight and by its own chain" {
   expect versions.size == 2
 }
 
+test "each route is told to a hearer once, and together they count as one source" {
+  var village = told_twice(each(0..seeds), none) else return
+  expect tell(edit village, cleo, edda) != tell(edit village, cleo, edda)
+  expect meet(edit village, [cleo, edda]).is_empty()
+  expect verdict(village, edda) == (64, 51, -20)
+}
+
+test "a lesser route isn't passed on with a detail that isn't believed" {
+  var village = after_theft(each(0..10), vagueness: 0)
+  village.declare_lie(ann, deed, Story { ..bare_theft, place: mill })
+  relay(edit village, [ann, bram, cleo])
+  village.declare_lie(ann, deed, Story { ..bare_theft, place: PlaceId(2) })
+  relay(edit village, [ann, cleo])
+  expect belief_of(village, cleo, deed).story.place == PlaceId(2)
+  expect meet(edit village, [cleo, edda]).map(telling => telling.story.place) == [PlaceId(2)]
+  expect meet(edit village, [cleo, edda]).is_empty()
+}
+
+test "the route behind a name fades by itself" {
+  var village = small_village(Temperament { ..reliable, memory: 10 })
+  _ = village.report_deed("stumble", Story { ..bare_theft, impact: 0 }, seen_by([ann]))
+  relay(edit village, [ann, bram, cleo])
+  village.declare_lie(ann, deed, Story { ..bare_theft, doer: none, impact: 0 })
+  relay(edit village, [ann, cleo])
+  expect verdict(village, cleo) == (80, 56, 0)
+
+  for _ in 0..7 { _ = village.tick([]) }
+  expect village.accounts(cleo, deed).map(route) == [[ann, cleo]]
+  expect belief_of(village, cleo, deed).suspect is none
+}
+
+test "a changed name takes the place with it, as a version that names someone else" {
+  var village = after_theft(1, vagueness: 0)
+  village.declare_lie(ann, deed, Story { ..bare_theft, place: mill })
+  relay(edit village, [ann, bram, cleo])
+  village.declare_lie(ann, deed, Story { ..bare_theft, doer: dov })
+  relay(edit village, [ann, cleo])
+  expect belief_of(village, cleo, deed).story == Story { ..bare_theft, doer: dov }
+}
+
 test "of two names from one source, the more convincing stands with no rival" {
   var village = after_theft(each(0..5), vagueness: 0)
   relay(edit village, [ann, bram, cleo])
@@ -118,4 +161,24 @@ test "of two names from one source, the more convincing stands with no rival" {
   held = belief_of(village, cleo, deed)
   expect held.story.doer == dov and held.suspect?.certainty == 80
   expect village.attitude(cleo, player).score == 0
+}
+
+test "in a village with one witness, nobody who remembers stops blaming the thief" {
+  seed = u64(each(0..20))
+  var village = Village(seed), rng = random.new(seed), blaming = Set<PersonId>()
+  var people = List.filled_by(40, i => PersonId(i + 1))
+  for person in people + [player] {
+    village.add_person(person, Temperament { memory: Int.max_value() })
+  }
+
+  _ = village.report_deed("theft", bare_theft, seen_by([ann]))
+  for _ in 0..48 {
+    rng.shuffle(edit people)
+    _ = village.tick(people.chunks(3).map(group => Meeting { people: group }))
+    now = Set.of(people.filter(person => village.belief(person, deed)?.story.doer == player))
+    expect now.has_all(blaming)
+    blaming = now
+  }
+
+  expect blaming.size > 20
 }
