@@ -264,8 +264,6 @@ pub fn Mind.learn(edit self, take report: Report) -> Novelty {
 
   claim every chain: Chain {
     if @holds(chain) { (old self).holds(chain) or chain == heard.chain }
-  } by {
-    cases chain.deed == heard.chain.deed and chain.source() == heard.chain.source()
   }
 
   (deed, source) = (report.chain.deed, report.chain.source())
@@ -292,6 +290,13 @@ pub fn Mind.learn(edit self, take report: Report) -> Novelty {
 pub fn Mind.fade(edit self) {
   for _, edit reports in @memories { fade_reports(edit reports, @temperament.memory) }
   @memories.retain((_, reports) => not reports.is_empty())
+
+  // The claim on Mind's methods takes a much longer search without this.
+  prove every deed, reports in @memories {
+    every source, routes in reports {
+      routes.all(report => (old self).has_route(deed, source, was => was.chain == report.chain))
+    }
+  }
 }
 
 fn fade_reports(edit reports: Reports, memory: Ticks) {
