@@ -66,6 +66,9 @@ fn main() -> Result<(), Box<dyn std::error::Error>> {
   they've already heard, so exposing a liar works at once.
 - **Confirmation.** Two sources at 80% make 96%. One source by two routes makes the better of the
   two.
+- **Details.** Leaving out a detail doesn't take it back. For each of the doer, the target and the
+  place, a source counts as its most convincing route that gives that detail. If its routes differ,
+  the more convincing stands, with no rival. Any route that's believed may be passed on.
 - **Conflict.** Rival versions count against each other. With 80% for Ann and 50% for Bram, a
   villager is (80 − 50) / (100 − 50) = 60% sure that it was Ann. They accept only what beats their
   `doubt`.
@@ -76,14 +79,34 @@ fn main() -> Result<(), Box<dyn std::error::Error>> {
 
 NOTES.md has the smaller rules.
 
+## Finding the chain behind a detail
+`accounts` lists every route that a villager remembers, with the most convincing first, so a source
+may appear more than once. A source's first account is what it counts for on the deed and its
+impact. For a detail, look at its first account whose last link gives that detail.
+
+Say that Cleo heard the name through Bram, and then Ann told her only that someone did it. She's 80%
+sure that it happened, and 64% sure that it was the player:
+
+| Weight | Chain | The last link's doer |
+|-:|-|-|
+| 80 | Ann, Cleo | Nobody |
+| 64 | Ann, Bram, Cleo | The player |
+
+A weaker route that gives a different name or place is listed too, though it doesn't count. One that
+adds nothing to a better route may have been dropped.
+
 ## What's proved
 - **Chain.** Every story that someone holds starts with a listed witness or a declared liar of that
   deed, and ends with them. It gains a link only in a tick, when someone who held it is at a meeting
   with the hearer. Beliefs and accounts are only ever of stories that the villager holds.
-- **One voice.** A villager keeps one account of a deed for each source. Taking in a second route
-  leaves it worth the better of the two, and changes no other account. Someone whose only source is
-  another person is no surer than their trust in that person. A speaker never makes a story stronger
-  than they hold it, though handing that strength to the hearer unchanged is only tested.
+- **One voice.** Taking in a route strengthens no other, and changes no other source's. For the deed
+  and for each detail, a source is given the weight of its best route that speaks of it. Someone
+  with one source is as sure of the deed as its best route makes them, and if it's another person,
+  no surer than their trust in that person. A speaker never makes a story stronger than the route
+  that they tell, though handing that strength to the hearer unchanged is only tested.
+- **Nothing taken back.** After a villager takes in a route, it and each earlier route from its
+  source are matched by one that they still hold, which is as convincing and has all the same names
+  and places. Turning those weights into how sure they are of a detail is only tested.
 - **Record.** No call changes or removes a recorded deed, and a tick adds no deed and no liar.
 - **Earned reputation.** Each reason for an attitude is a story that names that person, and that
   this villager remembers. With no reasons, the attitude is neutral.
@@ -92,8 +115,9 @@ NOTES.md has the smaller rules.
 
 ## What's only tested, or checked as it runs
 That stories spread at all, which ones are chosen, the arithmetic of several sources, fading and
-scores, and that a seed or a saved game replays exactly, are tested. Random games also run beside a
-plain model of the chains, weights and certainties.
+scores, that `accounts` lists every route in order, that a seed or a saved game replays exactly, and
+that the first version's saves still load, are tested. Random games also run beside a plain model of
+the chains, weights, certainties and details.
 
 `load` checks both ends of every chain. It takes the links between on trust, and has no checksum, so
 it can't notice damage that leaves a plausible village. A few internal lookups are checked as the
@@ -105,8 +129,8 @@ person remembers over 200 deeds and everyone meets in every tick:
 
 | People | A tick | One person's beliefs | A whole reputation |
 |-:|-:|-:|-:|
-| 100 | 2 ms | 0.1 ms | 10 ms |
-| 1,000 | 50 ms | 0.2 ms | 150 ms |
+| 100 | 6 ms | 0.4 ms | 30 ms |
+| 1,000 | 110 ms | 0.4 ms | 330 ms |
 
 So tick once a game hour or so, and not once a frame. Everyone at a meeting hears every speaker, so
 report a market as many small meetings.

@@ -64,6 +64,22 @@ fn a_rumor_comes_with_its_chain_of_tellers() {
 }
 
 #[test]
+fn a_name_keeps_its_own_chain_when_a_better_telling_leaves_it_out() {
+    let mut village = small_village();
+    let deed = village.report_deed("theft", &theft(), &[Sighting::with_defaults(ANN)]).unwrap();
+    meet(&mut village, &[ANN, BRAM]);
+    meet(&mut village, &[BRAM, CLEO]);
+    village.declare_lie(ANN, deed, &Story { doer: None, ..theft() }).unwrap();
+    assert_eq!(meet(&mut village, &[ANN, CLEO])[0].novelty, Novelty::SameSource);
+    assert_eq!(village.attitude(CLEO, PLAYER).unwrap().stance, Stance::Wary);
+
+    let accounts = village.accounts(CLEO, deed).unwrap();
+    let named = accounts.iter().find(|a| a.chain.links.last().unwrap().story.doer.is_some());
+    let route: Vec<_> = named.unwrap().chain.links.iter().map(|link| link.person).collect();
+    assert_eq!(route, [ANN, BRAM, CLEO]);
+}
+
+#[test]
 fn a_slander_can_be_traced_to_its_liar() {
     let mut village = small_village();
     let deed = village.invent_deed(ANN, "theft", &theft()).unwrap();
