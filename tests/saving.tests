@@ -2,7 +2,7 @@ import bytes
 import /src/chronicle { Chronicle }
 import /src/mind { Temperament }
 import /src/saving { SavedVillage }
-import /src/story { Story }
+import /src/story { DeedId, Sighting, Story }
 import /village { Village }
 import ./cast {
   ann, bram, cleo, dov, edda, meet, player, relay, reliable, seen_by, small_village, theft,
@@ -11,12 +11,32 @@ import ./cast {
 // This is `busy_village(reliable)`, as the library's first version saved it. Never write it again.
 const first_version: [u8] = embed "first-version.save"
 
+// This is `tangled_village()`, as the second version saved it. Never write it again.
+const second_version: [u8] = embed "second-version.save"
+
 fn busy_village(temperament: Temperament = Temperament { chatter: 100 }) -> Village {
   var village = small_village(temperament)
   village.set_trust(cleo, bram, 90)
   deed = village.report_deed("theft", theft, seen_by([ann]))
   village.declare_lie(dov, deed, Story { ..theft, doer: edda })
   relay(edit village, [ann, bram, cleo, dov])
+  village
+}
+
+// Cleo has two routes from Ann, and there's an invented deed and each kind of face.
+fn tangled_village() -> Village {
+  var village = small_village()
+  deed = village.report_deed("theft", theft, [
+    Sighting { witness: ann },
+    Sighting { witness: dov, clarity: 70, face: :hidden },
+    Sighting { witness: edda, face: :mistaken_for(dov) },
+  ])
+
+  relay(edit village, [ann, bram, cleo])
+  village.declare_lie(ann, deed, Story { ..theft, doer: none })
+  relay(edit village, [ann, cleo])
+  _ = village.invent_deed(player, "rescue", Story { ..theft, impact: 60 })
+  relay(edit village, [player, bram])
   village
 }
 
@@ -32,6 +52,11 @@ test "a loaded village goes on exactly as the original does" {
 
 test "a save from the first version loads with nothing lost" {
   expect Village.load(first_version) == busy_village(reliable)
+}
+
+test "a save from the second version loads with all its routes" {
+  village = Village.load(second_version)
+  expect village == tangled_village() and village.accounts(cleo, DeedId(0)).size == 2
 }
 
 test "a save that's cut short is refused" {
