@@ -3,10 +3,12 @@
 // each that fits. It shares no code with the library, so keep it that way.
 
 import random { Rng }
+import /src/belief { Belief }
 import /src/chain { Link }
+import /src/chronicle { Deed }
 import /src/gossip { Meeting, Telling }
 import /src/mind { Temperament }
-import /src/story { DeedId, PersonId, PlaceId, Sighting, Story }
+import /src/story { DeedId, Face, PersonId, PlaceId, Sighting, Story }
 import /village { Village }
 
 const population = 6
@@ -21,7 +23,7 @@ fn Memory.detail(self, at: Int) -> Int? { details(@end().story)[at] }
 data Model {
   temperaments: List<Temperament> = [],
   trust: Map<(PersonId, PersonId), Int> = Map(),
-  truths: List<Story?> = [],
+  deeds: List<Deed> = [],
   memories: List<Memory> = [],
   lies: List<Memory> = [],
   now: Int = 0,
@@ -154,10 +156,23 @@ fn Model.margin(self, memories: [Memory], at: Int, value: Int) -> F64 {
 // The library rounds to a whole percent.
 fn rounds_to(chance: F64, percent: Int) -> Bool { (chance * 100.0 - F64(percent)).abs() <= 0.501 }
 
+fn is_ignored(memory: Memory, doer: PersonId?) -> Bool {
+  doer is not none and memory.end().story.doer is not none and memory.end().story.doer != doer
+}
+
+// The mean by weight of each source's best route, leaving out those that name someone else.
+fn Model.impact(self, known: [Memory], doer: PersonId?) -> Int {
+  counted = @best_of_each(known).filter(memory => not is_ignored(memory, doer))
+  total = counted.sum(memory => @worth(memory))
+  if total == 0 { return 0 }
+  counted.sum(memory => memory.end().story.impact * @worth(memory)) / total
+}
+
+// Checks what someone makes of one deed.
 fn Model.compare(self, village: Village, person: PersonId, deed: DeedId) {
   known = @known(person, deed)
   accounts = village.accounts(person, deed)
-  expect accounts.size == known.size
+  expect accounts.size == known.size and accounts.map(account => -account.weight).is_sorted()
   for memory in known {
     expect accounts.any(
       account => account.chain.links == memory.links
@@ -169,6 +184,8 @@ fn Model.compare(self, village: Village, person: PersonId, deed: DeedId) {
   expect (village.belief(person, deed) is none) == known.is_empty()
   held = village.belief(person, deed) else return
   expect rounds_to(@chance(@best_of_each(known)), held.certainty)
+  expect held.is_believed == (held.certainty > @temperaments[Int(person)].doubt)
+  expect held.story.impact == @impact(known, held.story.doer)
 
   naming = @best_of_each(known.filter(memory => memory.end().story.doer is not none))
   expect (held.suspect is none) == naming.is_empty()
@@ -179,12 +196,8 @@ fn Model.compare(self, village: Village, person: PersonId, deed: DeedId) {
   // A detail is believed if it rounds to more than their doubt.
   threshold = F64(@temperaments[Int(person)].doubt) + 0.5
   for at, believed in details(held.story) {
-    credible = @best_of_each(known.filter(memory => memory.detail(at) is not none)).filter(
-      memory => at == 0
-        or held.story.doer is none
-        or memory.end().story.doer is none
-        or memory.end().story.doer == held.story.doer
-    )
+    credible = @best_of_each(known.filter(memory => memory.detail(at) is not none))
+      .filter(memory => at == 0 or not is_ignored(memory, held.story.doer))
 
     for memory in credible {
       value = memory.detail(at) else panic("these routes give the detail")
@@ -207,16 +220,58 @@ fn Model.compare(self, village: Village, person: PersonId, deed: DeedId) {
   }
 }
 
+// Checks how a villager feels about someone, given beliefs that `compare` has checked.
+fn compare_attitude(village: Village, villager: PersonId, toward: PersonId, beliefs: [Belief]) {
+  blamed = beliefs.filter(held => held.story.doer == toward)
+  worth = blamed.map(held => held.story.impact * (held.suspect?.certainty else 0))
+  var hundredths = worth.sum()
+  for at, held in blamed {
+    if held.story.target == villager { hundredths += worth[at] }
+  }
+
+  attitude = village.attitude(villager, toward)
+  expect attitude.villager == villager and attitude.toward == toward
+  expect attitude.reasons == blamed.map(held => held.deed)
+  expect attitude.score == hundredths.sign() * (hundredths.abs() / 100)
+
+  steps_up = [-49, -9, 10, 50].count(least => attitude.score >= least)
+  expect attitude.stance.name == ["hostile", "wary", "neutral", "friendly", "devoted"][steps_up]
+}
+
+// Checks the answer to every question that the game could ask.
+fn Model.compare_all(self, village: Village) {
+  deeds = List.filled_by(@deeds.size, at => DeedId(at))
+  expect deeds.map(deed => village.what_happened(deed)) == @deeds
+  for person in everyone() {
+    for deed in deeds { @compare(village, person, deed) }
+
+    beliefs = deeds.filter_map(deed => village.belief(person, deed))
+    expect village.beliefs(person) == beliefs
+    for toward in everyone() { compare_attitude(village, person, toward, beliefs) }
+
+    others = everyone().filter(other => other != person)
+    expect village.reputation(person) == others.map(other => village.attitude(other, person))
+  }
+}
+
 fn everyone() -> List<PersonId> { List.filled_by(population, i => PersonId(i)) }
 
 fn anyone(edit rng: Rng) -> PersonId { PersonId(rng.below(population)) }
 
 fn any_story(edit rng: Rng) -> Story {
   Story {
-    doer: anyone(edit rng),
-    target: anyone(edit rng),
-    place: PlaceId(rng.below(2)),
-    impact: rng.between(-100, 100),
+    doer: if rng.below(8) > 0 { anyone(edit rng) } else { none },
+    target: if rng.below(8) > 0 { anyone(edit rng) } else { none },
+    place: if rng.below(8) > 0 { PlaceId(rng.below(2)) } else { none },
+    impact: if rng.below(8) > 0 { rng.between(-100, 100) } else { rng.between(-1, 1) },
+  }
+}
+
+fn any_face(edit rng: Rng) -> Face {
+  match rng.below(4) {
+    0 => :hidden
+    1 => :mistaken_for(anyone(edit rng))
+    else => :recognized
   }
 }
 
@@ -235,11 +290,19 @@ fn Model.drop_lie(edit self, liar: PersonId, deed: DeedId) {
 fn report_any_deed(edit village: Village, edit model: Model, edit rng: Rng) {
   story = any_story(edit rng)
   witnesses = rng.sample(everyone(), 3)
-  sightings = witnesses.map(witness => Sighting { witness, clarity: any_percent(edit rng) })
+  sightings = witnesses.map(witness => Sighting {
+    witness,
+    clarity: any_percent(edit rng),
+    face: any_face(edit rng),
+  })
+
   deed = village.report_deed("deed", story, sightings)
-  model.truths.push(story)
+  model.deeds.push(Deed { action: "deed", tick: model.now, truth: story, witnesses })
   for seen in sightings {
-    links = [Link { person: seen.witness, tick: model.now, story }]
+    var sight = story
+    if seen.face is :hidden { sight.doer = none }
+    if seen.face is :mistaken_for(other) { sight.doer = other }
+    links = [Link { person: seen.witness, tick: model.now, story: sight }]
     model.memories.push(Memory {
       deed,
       is_lie: false,
@@ -252,12 +315,12 @@ fn report_any_deed(edit village: Village, edit model: Model, edit rng: Rng) {
 // Takes one random step in both, and returns how many tellings it had.
 fn step(edit village: Village, edit model: Model, edit rng: Rng) -> Int {
   (person, story) = (anyone(edit rng), any_story(edit rng))
-  deed = DeedId(rng.below(model.truths.size))
+  deed = DeedId(rng.below(model.deeds.size))
   match rng.below(20) {
     0 => report_any_deed(edit village, edit model, edit rng)
     1 => {
       model.add_lie(person, village.invent_deed(person, "tale", story), story)
-      model.truths.push(none)
+      model.deeds.push(Deed { action: "tale", tick: model.now, truth: none, witnesses: [] })
     }
     2 | 3 => {
       village.declare_lie(person, deed, story)
@@ -304,10 +367,7 @@ fn play(seed: u64, steps: Int) -> Int {
   report_any_deed(edit village, edit model, edit rng)
   for _ in 0..steps {
     tellings += step(edit village, edit model, edit rng)
-    for at, truth in model.truths {
-      expect village.what_happened(DeedId(at)).truth == truth
-      for person in everyone() { model.compare(village, person, DeedId(at)) }
-    }
+    model.compare_all(village)
   }
 
   tellings
