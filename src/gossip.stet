@@ -182,7 +182,7 @@ fn choose(speaker: PersonId, mind: Mind, meeting: Meeting, edit rng: Rng) -> rea
         draw = rng.below(interest(mind, report) + 1)
         if draw > best_draw
             and suits(report, meeting)
-            and would_repeat(speaker, mind, report, routes) {
+            and would_repeat(speaker, mind, routes, index) {
           (best, best_draw) = (report, draw)
         }
       }
@@ -205,14 +205,26 @@ fn suits(report: Report, meeting: Meeting) -> Bool {
 
 // Lies aside, people only repeat what they believe, and they don't confess. A source's lesser
 // routes are only kept for their details, so for one of those they have to believe every detail.
-fn would_repeat(speaker: PersonId, mind: Mind, report: Report, routes: Routes) -> Bool {
+fn would_repeat(speaker: PersonId, mind: Mind, routes: Routes, index: Int) -> Bool {
+  require 0 <= index < routes.size()
+
+  report = routes.at(index)
   story = report.chain.last().story
   not story.accuses(speaker)
     and mind.belief(report.chain.deed) is some(held)
     and held.is_believed
     and story.fits(held.story.doer)
-    and (held.story.covers(story)
-      or routes.all(other => not mind.voice(other).beats(mind.voice(report))))
+    and (held.story.covers(story) or index == most_convincing(mind, routes))
+}
+
+// In a tie, it's the route that was heard first.
+fn most_convincing(mind: Mind, routes: Routes) -> Int {
+  var best = 0
+  for index in 1..routes.size() {
+    if mind.voice(routes.at(index)).beats(mind.voice(routes.at(best))) { best = index }
+  }
+
+  best
 }
 
 // A story never goes back to someone that it came through, or twice to one hearer. Nor does anyone

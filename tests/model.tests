@@ -18,7 +18,15 @@ data Memory { deed: DeedId, is_lie: Bool, links: List<Link>, strength: Int }
 
 fn Memory.source(self) -> PersonId { @links[0].person }
 fn Memory.end(self) -> Link { @links[@links.size - 1] }
+
+fn Memory.is_route(self, other: Memory) -> Bool {
+  @links == other.links and @is_lie == other.is_lie and @deed == other.deed
+}
+
 fn Memory.detail(self, at: Int) -> Int? { details(@end().story)[at] }
+
+// Each route that someone has passed on, with who heard it.
+type Told = List<(Memory, PersonId)>
 
 data Model {
   temperaments: List<Temperament> = [],
@@ -26,6 +34,8 @@ data Model {
   deeds: List<Deed> = [],
   memories: List<Memory> = [],
   lies: List<Memory> = [],
+  // For each person, every Told that would explain what they've said so far.
+  histories: List<List<Told>> = List.filled(population, [[]]),
   now: Int = 0,
 }
 
@@ -57,15 +67,112 @@ fn adds_detail(story: Story, other: Story) -> Bool {
   [0, 1, 2].any(at => details(story)[at] is not none and details(story)[at] != details(other)[at])
 }
 
+// What someone could speak of. A lie takes the place of all that they know of its deed.
+fn Model.stock(self, person: PersonId) -> List<Memory> {
+  lies = @lies.filter(lie => lie.source() == person)
+  lies + @memories.filter(
+    memory => memory.end().person == person and lies.all(lie => lie.deed != memory.deed)
+  )
+}
+
+// Whether its holder would say this among these people. Their beliefs are the village's, which
+// `compare` has checked.
+fn Model.is_sayable(self, village: Village, memory: Memory, people: [PersonId]) -> Bool {
+  (speaker, story) = (memory.end().person, memory.end().story)
+  accused = people.filter(person => story.impact < 0 and story.doer == person)
+  if memory.is_lie and memory.source() == speaker {
+    return accused.all(person => person == speaker)
+  }
+
+  held = village.belief(speaker, memory.deed) else panic("they remember it")
+  is_foremost = @best_of_each(@known(speaker, memory.deed)).has(memory)
+  accused.is_empty()
+    and held.is_believed
+    and (story.doer is none or story.doer == held.story.doer)
+    and (is_foremost or not adds_detail(story, held.story))
+}
+
+fn audience(memory: Memory, people: [PersonId], told: Told) -> List<PersonId> {
+  people.filter(
+    person => memory.end().story.doer != person
+      and memory.links.all(link => link.person != person)
+      and not told.any(((route, hearer)) => route.is_route(memory) and hearer == person)
+  )
+}
+
+// Whether this could be how its holder put the memory.
+fn Model.is_version(self, telling: Telling, memory: Memory) -> Bool {
+  (temperament, story) = (@temperaments[Int(telling.teller)], memory.end().story)
+  growth = (telling.story.impact - story.impact) * story.impact.sign()
+  telling.deed == memory.deed
+    and telling.source == memory.source()
+    and not adds_detail(telling.story, story)
+    and (temperament.vagueness > 0 or not adds_detail(story, telling.story))
+    and telling.story.impact.sign() == story.impact.sign()
+    and 0 <= growth <= if temperament.embellishment > 0 { (story.impact.abs() + 1) / 2 } else { 0 }
+}
+
+// Returns each way that one turn at each of these meetings could give just these tellings, as what
+// the speaker would then have told. In a turn, they tell one version to all whom it's for.
+fn Model.explain(
+  self,
+  village: Village,
+  speaker: PersonId,
+  meetings: [Meeting],
+  said: [Telling],
+  told: Told,
+) -> List<Told> {
+  meeting = meetings.first() else return if said.is_empty() { [told] } else { [] }
+  options = @stock(speaker).filter(
+    memory => @is_sayable(village, memory, meeting.people)
+      and not audience(memory, meeting.people, told).is_empty()
+  )
+
+  chatter = @temperaments[Int(speaker)].chatter
+  var ways = List<Told>()
+  if chatter < 100 or options.is_empty() {
+    ways.append(@explain(village, speaker, meetings[1..], said, told))
+  }
+
+  if chatter == 0 { return ways }
+  for memory in options {
+    hearers = audience(memory, meeting.people, told)
+    turn = said.first_items(hearers.size)
+    if turn.map(telling => telling.hearer) != hearers { continue }
+    if turn.any(each => each.story != turn[0].story or not @is_version(each, memory)) { continue }
+    for rest in @explain(village, speaker, meetings[1..], said[turn.size..], told) {
+      ways.push(rest + hearers.map(hearer => (memory, hearer)))
+    }
+  }
+
+  ways
+}
+
+// Checks that everyone said only what they might, and that whoever always speaks up did so if they
+// could. The village is as it was before the tick.
+fn Model.check_talk(edit self, village: Village, meetings: [Meeting], tellings: [Telling]) {
+  for speaker in everyone() {
+    attended = meetings.filter(meeting => meeting.people.has(speaker))
+    said = tellings.filter(telling => telling.teller == speaker)
+    held = (@memories + @lies).filter(memory => memory.end().person == speaker)
+    var histories = List<Told>()
+    for told in @histories[Int(speaker)] {
+      for way in @explain(village, speaker, attended, said, told) {
+        histories.push_unique(way.filter(((route, _)) => held.any(each => each.is_route(route))))
+      }
+    }
+
+    expect not histories.is_empty()
+    @histories[Int(speaker)] = histories
+  }
+}
+
 // Checks that the teller had this story to tell, and returns each way that the hearer may get it.
 fn Model.heard(self, telling: Telling, meetings: [Meeting]) -> List<Memory> {
   expect meetings.any(met => met.people.has(telling.teller) and met.people.has(telling.hearer))
 
-  lies = @lies.filter(lie => lie.source() == telling.teller and lie.deed == telling.deed)
-  options = if lies.is_empty() { @known(telling.teller, telling.deed) } else { lies }
-  routes = options.filter(
-    memory => memory.source() == telling.source
-      and not adds_detail(telling.story, memory.end().story)
+  routes = @stock(telling.teller).filter(
+    memory => @is_version(telling, memory)
       and memory.links.all(link => link.person != telling.hearer)
   )
 
@@ -285,6 +392,11 @@ fn Model.add_lie(edit self, liar: PersonId, deed: DeedId, story: Story) {
 
 fn Model.drop_lie(edit self, liar: PersonId, deed: DeedId) {
   @lies.retain(lie => lie.source() != liar or lie.deed != deed)
+  for edit told in @histories[Int(liar)] {
+    told.retain(
+      ((route, _)) => not (route.is_lie and route.source() == liar and route.deed == deed)
+    )
+  }
 }
 
 fn report_any_deed(edit village: Village, edit model: Model, edit rng: Rng) {
@@ -339,7 +451,9 @@ fn step(edit village: Village, edit model: Model, edit rng: Rng) -> Int {
     else => {
       meetings =
         List.filled_by(3, _ => Meeting { people: rng.sample(everyone(), 2 + rng.below(2)) })
+      before = village
       tellings = village.tick(meetings)
+      model.check_talk(before, meetings, tellings)
       model.tick(village, meetings, tellings)
       return tellings.size
     }
@@ -356,7 +470,7 @@ fn play(seed: u64, steps: Int) -> Int {
       chatter: any_percent(edit rng),
       trust: any_percent(edit rng),
       doubt: rng.below(50),
-      vagueness: rng.below(101),
+      vagueness: if rng.below(6) > 0 { rng.below(101) } else { 0 },
       embellishment: any_percent(edit rng),
       memory: rng.between(1, 30),
     })

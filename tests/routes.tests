@@ -130,6 +130,21 @@ test "a lesser route isn't passed on with a detail that isn't believed" {
   expect meet(edit village, [cleo, edda]).is_empty()
 }
 
+test "of two routes that tie exactly, the later is the lesser" {
+  var village = after_theft(each(0..10), vagueness: 0)
+  for (hearer, place) in [(bram, mill), (dov, PlaceId(2))] {
+    village.set_trust(hearer, ann, 100)
+    village.declare_lie(ann, deed, Story { ..bare_theft, place })
+    relay(edit village, [ann, hearer])
+  }
+
+  _ = village.tick([Meeting { people: [bram, cleo] }, Meeting { people: [dov, cleo] }])
+  expect village.accounts(cleo, deed).size == 2
+    and belief_of(village, cleo, deed).story.place == mill
+  expect meet(edit village, [cleo, edda]).map(telling => telling.story.place) == [mill]
+  expect meet(edit village, [cleo, edda]).is_empty()
+}
+
 test "the route behind a name fades by itself" {
   var village = small_village(Temperament { ..reliable, memory: 10 })
   _ = village.report_deed("stumble", Story { ..bare_theft, impact: 0 }, seen_by([ann]))
