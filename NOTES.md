@@ -1,10 +1,13 @@
 # Notes
 
 ## Open questions
-- **Is a place or a target lost along with the name that it came with?** Yes, for now. Leaving a
-  detail out never takes it back, but a villager still ignores versions that name someone other than
-  the doer they accept. So a telling with no place can cost them the place, if it also changes whom
-  they blame. After "Wren, at the mill" and then a more convincing "Dov", they believe just "Dov".
+- **May a change of blame cost a place that didn't come only with another name?** Yes, for now. The
+  owner's exception to rule 8 is for a place or a target that came only with another name, and the
+  owner also said that today's behavior stands. It goes further in two cases, so rule 8 covers them:
+  - One source said "someone, at the mill", and more convincingly "Wren, at the mill". If the
+    villager comes to blame Dov, the mill goes, since no weaker route replaces one that's ignored.
+  - One source said "someone, at the mill", and another "Dov, at the well", which is ignored while
+    Wren is blamed. If they come to blame Dov, or nobody, the well counts against the mill.
 
 ## Rules that must always hold
 1. **Chain.** Nobody knows of a deed without an unbroken chain of tellers, who really met, back to a
@@ -20,7 +23,9 @@
 6. **Refusals are harmless.** A call that's refused changes nothing.
 7. **Replay.** The same seed and the same calls give the same village, even across a saved game.
 8. **Nothing taken back.** Hearing a story again with a detail left out never makes a villager less
-   sure of that detail.
+   sure of that detail, however many sources they have. The one exception is a telling that changes
+   whom they blame. They ignore versions that name someone else, so they may then lose a place or a
+   target that came with another name, or that a version they no longer ignore contradicts.
 9. **Old saves.** A village that an earlier version saved still loads.
 
 ## Smaller rules

@@ -1,11 +1,10 @@
-// Draws the routes by which one source's story might reach someone, in any order.
+// Draws the routes by which a story might reach someone, in any order, from one source or several.
 
 import ./chain { Link }
 import ./story { PlaceId, Story }
 
 const deed = DeedId(0)
-const source = PersonId(10)
-const holder = PersonId(11)
+const holder = PersonId(20)
 
 // With so few values, routes often agree, differ and tie.
 type Few = Int where 0 <= it <= 2
@@ -23,9 +22,9 @@ fn Heard.story(self) -> Story {
   }
 }
 
-fn Heard.report(self) -> Report {
-  links =
-    [source, PersonId(@teller), holder].map(person => Link { person, tick: 0, story: @story() })
+fn Heard.report(self, source: Few = 0) -> Report {
+  people = [PersonId(10 + source), PersonId(@teller), holder]
+  links = people.map(person => Link { person, tick: 0, story: @story() })
   Report {
     chain: Chain { deed, origin: :witness, links },
     strength: weight.of_percent(20 * @fifths),
@@ -99,4 +98,77 @@ test "a telling with no target or place changes neither, unless it changes who's
   after = having_heard(routes + [Heard { ..again, target: 0, place: 0 }], trust).belief(deed)?.story
   if after?.doer != before.doer { return }
   expect after?.target == before.target and after?.place == before.place
+}
+
+fn having_heard_from(routes: [(Few, Heard)], trust: [Percent; 3]) -> Mind {
+  var mind = having_heard([], trust)
+  for (source, heard) in routes { _ = mind.learn(heard.report(source)) }
+  mind
+}
+
+test "among several sources, a telling that names nobody never changes who's suspected" (
+  routes: List<(Few, Heard)>,
+  source: Few,
+  again: Heard,
+  trust: [Percent; 3],
+) {
+  before = having_heard_from(routes, trust).belief(deed)
+  after = having_heard_from(routes + [(source, Heard { ..again, doer: 0 })], trust).belief(deed)
+  expect after?.suspect == before?.suspect and after?.story.doer == before?.story.doer
+}
+
+test "among several sources, a target or a place that's left out only changes with the blame" (
+  routes: List<(Few, Heard)>,
+  source: Few,
+  again: Heard,
+  trust: [Percent; 3],
+) {
+  before = having_heard_from(routes, trust).belief(deed)?.story else return
+  after = having_heard_from(routes + [(source, again)], trust).belief(deed)?.story
+  is_same_blame = after?.doer == before.doer
+  named = routes.map(((_, heard)) => heard).filter(heard => heard.doer > 0)
+  if again.target == 0 and (is_same_blame or named.all(heard => heard.target == 0)) {
+    expect after?.target == before.target
+  }
+
+  if again.place == 0 and (is_same_blame or named.all(heard => heard.place == 0)) {
+    expect after?.place == before.place
+  }
+}
+
+fn said(doer: Few, place: Few, fifths: Fifths) -> Heard {
+  Heard { teller: 0, fifths, doer, target: 0, place, impact: -40 }
+}
+
+// Whom someone blames and where they think that it happened, with 0 for neither.
+fn blame_and_place(routes: [(Few, Heard)]) -> (Int, Int) {
+  story = having_heard_from(routes, [100; 3]).belief(deed)?.story else panic("it was heard")
+  (story.doer.map(doer => Int(doer)) else 0, story.place.map(place => Int(place)) else 0)
+}
+
+test "a place that came only with another name goes when the blame moves" {
+  routes: List<(Few, Heard)> = [(0, said(1, 1, 2)), (1, said(2, 0, 1))]
+  expect blame_and_place(routes) == (0, 1)
+  expect blame_and_place(routes + [(1, said(2, 0, 4))]) == (2, 0)
+}
+
+test "a place that a second source gave with no name outlasts the blame" {
+  routes: List<(Few, Heard)> = [(0, said(1, 1, 2)), (1, said(0, 1, 2))]
+  expect blame_and_place(routes) == (1, 1)
+  expect blame_and_place(routes + [(0, said(2, 0, 3))]) == (2, 1)
+}
+
+// The next two are the open question in NOTES.md.
+test "a place goes with its best route's name, though a weaker route gave it with none" {
+  routes: List<(Few, Heard)> = [(0, said(0, 1, 2)), (0, said(1, 1, 3))]
+  expect blame_and_place(routes) == (1, 1)
+  expect blame_and_place(routes + [(0, said(2, 0, 4))]) == (2, 0)
+}
+
+test "a place that came with no name is lost to a rival that's no longer ignored" {
+  routes: List<(Few, Heard)> = [(0, said(0, 1, 2)), (1, said(2, 2, 2)), (2, said(1, 0, 3))]
+  expect blame_and_place(routes) == (1, 1)
+
+  (fifths, blamed) = each((4, 2), (3, 0))
+  expect blame_and_place(routes + [(1, said(2, 0, fifths))]) == (blamed, 0)
 }
