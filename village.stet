@@ -1,7 +1,6 @@
 // Spreads eyewitness accounts among villagers who forget, embellish and doubt. The game reports
 // deeds, witnesses and meetings, and asks what each villager believes.
 
-import bytes
 import ./src/attitude { Attitude, judge }
 import ./src/belief { Belief }
 import ./src/chain { Chain, Link }
@@ -289,12 +288,12 @@ export fn Village.accounts(self, villager: PersonId, deed: DeedId) -> List<Accou
 
 // Returns the whole village, for the game to keep in its own saved file.
 export fn Village.save(self) -> List<u8> {
-  bytes.encode(SavedVillage { minds: @minds, chronicle: @chronicle, now: @now, seed: @seed })
+  SavedVillage { minds: @minds, chronicle: @chronicle, now: @now, seed: @seed }.encode()
 }
 
 // Restores a saved village, which goes on exactly as the original would have.
 export fn Village.load(saved: [u8]) -> Village fails Problem {
-  contents = bytes.try_decode<SavedVillage>(saved) else fail :bad_save
+  contents = saving.decode(saved) else fail :bad_save
   if not contents.is_sound() { fail :bad_save }
   SavedVillage { minds, chronicle, now, seed } = take contents
   Village { minds, chronicle, now, seed }

@@ -14,6 +14,9 @@ const first_version: [u8] = embed "first-version.save"
 // This is `tangled_village()`, as the second version saved it. Never write it again.
 const second_version: [u8] = embed "second-version.save"
 
+// This is the same village, with the third version's checksum. Never write it again.
+const third_version: [u8] = embed "third-version.save"
+
 fn busy_village(temperament: Temperament = Temperament { chatter: 100 }) -> Village {
   var village = small_village(temperament)
   village.set_trust(cleo, bram, 90)
@@ -40,6 +43,10 @@ fn tangled_village() -> Village {
   village
 }
 
+fn contents_of(village: Village) -> SavedVillage {
+  saving.decode(village.save()) else panic("it was just saved")
+}
+
 test "a loaded village goes on exactly as the original does" {
   var original = busy_village(), loaded = Village.load(original.save())
   expect loaded == original
@@ -59,14 +66,17 @@ test "a save from the second version loads with all its routes" {
   expect village == tangled_village() and village.accounts(cleo, DeedId(0)).size == 2
 }
 
+test "a save from the third version loads" {
+  expect Village.load(third_version) == tangled_village()
+}
+
 test "a save that's cut short is refused" {
   saved = busy_village().save()
   for size in 0..saved.size { expect Village.load(saved[..size]) fails :bad_save }
 }
 
 test "a save with a broken chain is refused" {
-  var contents =
-    bytes.try_decode<SavedVillage>(busy_village().save()) else panic("it was just saved")
+  var contents = contents_of(busy_village())
   loses_record = each(true, false)
   if loses_record {
     contents.chronicle = Chronicle()
@@ -77,8 +87,27 @@ test "a save with a broken chain is refused" {
   expect Village.load(bytes.encode(contents)) fails :bad_save
 }
 
-test "a damaged save is refused, or else can be played on" {
-  saved = busy_village().save()
+test "a save with any byte changed, added or taken out is refused" {
+  saved = tangled_village().save()
+  for at in 0..saved.size {
+    (start, byte, rest) = (saved[..at], saved[at], saved[at + 1..])
+    expect Village.load(concat([start, rest])) fails :bad_save
+    expect Village.load(concat([start, [byte, byte], rest])) fails :bad_save
+    for flip in [u8(1), 16, 255] {
+      expect Village.load(concat([start, [byte ^ flip], rest])) fails :bad_save
+    }
+  }
+}
+
+test "damage to a save's mark doesn't pass it off as one with no checksum" {
+  var saved = tangled_village().save()
+  (at, flip) = (each(0..4), each(1..256))
+  saved[at] ^= u8(flip)
+  expect Village.load(saved) fails :bad_save
+}
+
+test "a damaged save with no checksum is refused, or else can be played on" {
+  saved = bytes.encode(contents_of(busy_village()))
   for at in 0..saved.size {
     for flip in [u8(1), 16, 255] {
       var damaged = copy saved
