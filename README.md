@@ -119,7 +119,7 @@ scores, that `accounts` lists every route in order, that a seed or a saved game 
 that the first version's saves still load, are tested. Random games also run beside a plain model of
 the chains, weights, certainties and details.
 
-`load` checks a save's checksum, and both ends of every chain. Saves from the first two versions have
+`load` checks a save's checksum, its record and every link of every chain. Saves from the first two versions have
 no checksum, so there it can't notice damage that leaves a plausible village. A few internal lookups are checked as the
 library runs, and a bug there would return an error and could close the village.
 

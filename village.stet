@@ -1,13 +1,18 @@
 // Spreads eyewitness accounts among villagers who forget, embellish and doubt. The game reports
 // deeds, witnesses and meetings, and asks what each villager believes.
 
+import bytes
 import ./src/attitude { Attitude, judge }
 import ./src/belief { Belief }
 import ./src/chain { Chain, Link }
 import ./src/chronicle { Chronicle, Deed }
 import ./src/gossip { Meeting, Telling, is_passed_on }
-import ./src/mind { Mind, Minds, Report, Temperament, chains_reach_holders, has_chain }
+import ./src/mind { Mind, Minds, Report, Temperament, has_chain }
 import ./src/saving { SavedVillage }
+import ./src/soundness {
+  copy_is_sound, has_sound_chains, has_sound_record, is_sound, is_sound_chain, names_villagers,
+  stays_sound,
+}
 import ./src/story { DeedId, PersonId, Sighting, Story }
 import ./src/weight { Percent }
 
@@ -48,11 +53,10 @@ pub type Village {
   now: Int = 0,
   seed: u64,
 }
-  // **Chain.** Each chain runs from a witness or a declared liar to the person who holds it.
-  claim chains_reach_holders(@minds)
-  claim every person: PersonId, chain: Chain {
-    if has_chain(@minds, person, chain) { @chronicle.vouches_for(chain) }
-  }
+  // **Chain** and **No framing.** Each chain runs unbroken from a witness or a declared liar to the
+  // person who holds it.
+  claim has_sound_chains(@minds, @chronicle, @now)
+  claim has_sound_record(@minds, @chronicle, @now)
   // Outside a tick, nobody gets a story unless they're its source.
   claim every method except [tick] {
     every person: PersonId, chain: Chain {
@@ -111,17 +115,25 @@ export fn Village.report_deed(edit self, action: Str, truth: Story, sightings: [
   witnesses = sightings.map(sighting => sighting.witness)
   @check_names(truth)
   @check_group(witnesses)
-  for sighting in sightings { @check_names(truth.as_seen(sighting.face)) }
+  for at, sighting in sightings {
+    invariant every each in sightings[..at] { names_villagers(truth.as_seen(each.face), @minds) }
+
+    @check_names(truth.as_seen(sighting.face))
+  }
 
   deed = @chronicle.add(Deed { action, tick: @now, truth, witnesses })
   for sighting in sightings {
+    invariant @minds.keys() == (old @minds).keys()
     invariant every person: PersonId, chain: Chain {
       if has_chain(@minds, person, chain) and not has_chain(old @minds, person, chain) {
         chain.links.size == 1
           and chain.last().person == person
           and chain.deed == deed
           and chain.origin == :witness
-          and sightings.any(each => each.witness == person)
+          and chain.last().tick == @now
+          and sightings.any(
+            each => each.witness == person and chain.last().story == truth.as_seen(each.face)
+          )
       }
     }
 
@@ -188,7 +200,14 @@ export fn Village.tick(edit self, meetings: [Meeting]) -> List<Telling> fails Pr
   for meeting in meetings { @check_group(meeting.people) }
 
   @now += 1
-  gossip.spread(edit @minds, meetings, @now, @seed)
+  tellings = gossip.spread(edit @minds, meetings, @now, @seed)
+  prove every person: PersonId, chain: Chain {
+    if has_chain(@minds, person, chain) { is_sound_chain(chain, old @minds, @chronicle, @now) }
+  } by {
+    if not has_chain(old @minds, person, chain) { stays_sound(chain, old @minds, @chronicle, @now) }
+  }
+
+  tellings
 }
 
 // Returns the record of a deed, whatever has been said about it since.
@@ -288,19 +307,37 @@ export fn Village.accounts(self, villager: PersonId, deed: DeedId) -> List<Accou
 
 // Returns the whole village, for the game to keep in its own saved file.
 export fn Village.save(self) -> List<u8> {
-  SavedVillage { minds: @minds, chronicle: @chronicle, now: @now, seed: @seed }.encode()
+  // **Replay.** Nothing is lost, and `load` has no reason to refuse it.
+  claim bytes.is_copy(Village.load(result).contents(), @contents())
+
+  saved = @contents().encode()
+  prove if saving.decode(saved) is some(loaded) { is_sound(loaded) } by {
+    if saving.decode(saved) is some(loaded) { copy_is_sound(@contents(), loaded) }
+  }
+
+  saved
 }
 
 // Restores a saved village, which goes on exactly as the original would have.
 export fn Village.load(saved: [u8]) -> Village fails Problem {
+  claim if saving.decode(saved) is some(contents) and is_sound(contents) {
+    succeeds and identical(result.contents(), contents)
+  } else {
+    fails
+  }
+
   contents = saving.decode(saved) else fail :bad_save
-  if not contents.is_sound() { fail :bad_save }
+  if not is_sound(contents) { fail :bad_save }
   SavedVillage { minds, chronicle, now, seed } = take contents
   Village { minds, chronicle, now, seed }
 }
 
+fn Village.contents(self) -> SavedVillage {
+  SavedVillage { minds: @minds, chronicle: @chronicle, now: @now, seed: @seed }
+}
+
 fn Village.start_lying(edit self, liar: PersonId, deed: DeedId, story: Story) {
-  proved require @chronicle.deed(deed) is not none
+  proved require @chronicle.deed(deed) is not none and names_villagers(story, @minds)
 
   @chronicle.add_liar(deed, liar)
   chain = Chain { deed, origin: :liar, links: [Link { person: liar, tick: @now, story }] }
@@ -325,9 +362,21 @@ fn Village.check_names(self, story: Story) fails Problem {
   if story.target is some(target) { @check_person(target) }
 }
 
+// Whether these are villagers, with none listed twice.
+spec fn Village.is_group(self, people: [PersonId]) -> Bool {
+  every at in 0..people.size {
+    @minds.has(people[at]) and every earlier in 0..at { people[earlier] != people[at] }
+  }
+}
+
 fn Village.check_group(self, people: [PersonId]) fails Problem {
+  claim succeeds == @is_group(people)
+
   var seen = Set<PersonId>()
-  for person in people {
+  for at, person in people {
+    invariant @is_group(people[..at])
+    invariant every other: PersonId { seen.has(other) == people[..at].has(other) }
+
     @check_person(person)
     if seen.has(person) { fail :listed_twice(person) }
     seen.add(person)

@@ -23,6 +23,18 @@ pub fn Chain.passed_through(self, person: PersonId) -> Bool {
   @links.any(link => link.person == person)
 }
 
+// Whether a story could have gone this way: to a new person at a later tick each time, and never
+// gaining a name or a place, or swapping good and bad.
+pub spec fn Chain.is_unbroken(self) -> Bool {
+  every later in 0..@links.size {
+    every earlier in 0..later {
+      @links[earlier].person != @links[later].person
+        and @links[earlier].tick < @links[later].tick
+        and @links[later].story.is_retelling_of(@links[earlier].story)
+    }
+  }
+}
+
 // The chain as its last teller held it.
 pub spec fn Chain.as_told(self) -> Chain {
   if @links.size == 1 { self } else { Chain { ..self, links: @links[..@links.size - 1] } }

@@ -30,10 +30,15 @@ pub fn Chronicle.new() -> Chronicle { Chronicle {} }
 pub fn Chronicle.deed(self, id: DeedId) -> read Deed? { @deeds.get(Int(id)) }
 
 // Whether the chain starts with one of its deed's witnesses or declared liars, as it says it does.
+// A witness gets the story when it happens, and can only be wrong about the doer.
 pub fn Chronicle.vouches_for(self, chain: Chain) -> Bool {
+  first = chain.links[0]
   @deed(chain.deed) is some(deed) and match chain.origin {
-    :witness => deed.witnesses.has(chain.links[0].person)
-    :liar => @liars.has((chain.deed, chain.links[0].person))
+    :witness => deed.witnesses.has(first.person)
+      and first.tick == deed.tick
+      and deed.truth is some(truth)
+      and first.story == Story { ..truth, doer: first.story.doer }
+    :liar => @liars.has((chain.deed, first.person)) and first.tick >= deed.tick
   }
 }
 

@@ -30,6 +30,7 @@ pub spec fn is_passed_on(chain: Chain, minds: Minds, meetings: [Meeting], tick: 
   told = chain.as_told()
   chain.links.size >= 2
     and has_chain(minds, told.last().person, told)
+    and not told.passed_through(chain.last().person)
     and meetings.any(
       meeting => meeting.people.has(told.last().person) and meeting.people.has(chain.last().person)
     )
@@ -40,6 +41,7 @@ pub spec fn is_passed_on(chain: Chain, minds: Minds, meetings: [Meeting], tick: 
 // Runs one tick. Memories fade before they take in what's said, so that it arrives fresh.
 pub fn spread(edit minds: Minds, meetings: [Meeting], tick: Int, seed: u64) -> List<Telling> {
   proved require chains_reach_holders(minds)
+  claim minds.keys() == (old minds).keys()
   claim every person: PersonId, chain: Chain {
     if has_chain(minds, person, chain) and not has_chain(old minds, person, chain) {
       chain.last().person == person and is_passed_on(chain, old minds, meetings, tick)
@@ -118,6 +120,7 @@ fn speak(
   claim every each in result {
     each.chain.links.size >= 2
       and mind.holds(each.chain.as_told())
+      and not each.chain.as_told().passed_through(each.chain.last().person)
       and meeting.people.has(each.chain.last().person)
       and each.chain.last().tick == tick
       and each.chain.last().story.is_retelling_of(each.chain.as_told().last().story)

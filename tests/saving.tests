@@ -1,11 +1,13 @@
 import bytes
-import /src/chronicle { Chronicle }
-import /src/mind { Temperament }
+import /src/chain { Chain, Link, Origin }
+import /src/chronicle { Chronicle, Deed }
+import /src/mind { Report, Temperament }
 import /src/saving { SavedVillage }
-import /src/story { DeedId, Sighting, Story }
+import /src/story { DeedId, PlaceId, Sighting, Story }
 import /village { Village }
 import ./cast {
-  ann, bram, cleo, dov, edda, meet, player, relay, reliable, seen_by, small_village, theft,
+  ann, bram, cleo, dov, edda, meet, player, relay, reliable, seen_by, small_village, stranger,
+  theft,
 }
 
 // This is `busy_village(reliable)`, as the library's first version saved it. Never write it again.
@@ -85,6 +87,84 @@ test "a save with a broken chain is refused" {
   }
 
   expect Village.load(bytes.encode(contents)) fails :bad_save
+}
+
+// Whether `busy_village` loads once the player has been given these links of its theft.
+fn loads_with(links: [Link], origin: Origin = :witness) -> Bool {
+  var contents = contents_of(busy_village())
+  chain = Chain { deed: DeedId(0), origin, links }
+  _ = contents.minds[player].learn(Report { chain, strength: 1 })
+  loads(contents)
+}
+
+// The answer is the same with a checksum that matches, and with none.
+fn loads(contents: SavedVillage) -> Bool {
+  _ = Village.load(each(contents.encode(), bytes.encode(contents))) catch :bad_save { return false }
+  true
+}
+
+const seen = Link { person: ann, tick: 0, story: theft }
+const passed = Link { person: bram, tick: 1, story: Story { ..theft, target: none, impact: -50 } }
+const held = Link { person: player, tick: 3, story: Story { ..passed.story, place: none } }
+
+test "a save is refused if no story could have passed through a chain's middle" {
+  expect loads_with([seen, passed, held])
+  expect not loads_with([
+    seen,
+    each(
+      Link { ..passed, person: stranger },
+      Link { ..passed, person: ann },
+      Link { ..passed, person: player },
+      Link { ..passed, tick: 0 },
+      Link { ..passed, tick: 3 },
+      Link { ..passed, story: Story { ..passed.story, doer: dov } },
+      Link { ..passed, story: Story { ..passed.story, doer: none } },
+      Link { ..passed, story: Story { ..passed.story, target: dov } },
+      Link { ..passed, story: Story { ..passed.story, place: PlaceId(2) } },
+      Link { ..passed, story: Story { ..passed.story, impact: -39 } },
+      Link { ..passed, story: Story { ..passed.story, impact: 50 } },
+    ),
+    held,
+  ])
+}
+
+test "a save is refused if a chain's ends don't fit the record or the time" {
+  expect not loads_with(
+    each(
+      [Link { ..seen, person: cleo }, held],
+      [Link { ..seen, tick: 1 }, held],
+      [Link { ..seen, story: Story { ..theft, impact: -30 } }, held],
+      [seen, Link { ..held, tick: 4 }],
+    )
+  )
+
+  lie = Link { ..seen, person: dov }
+  expect loads_with([lie, held], :liar)
+  expect not loads_with([Link { ..lie, tick: -1 }, held], :liar)
+  expect not loads_with([Link { ..lie, story: Story { ..theft, target: stranger } }, held], :liar)
+}
+
+test "a save is refused if its record has a stranger, the future or a witness to nothing" {
+  var contents = contents_of(busy_village())
+  real = Deed { action: "theft", tick: 3, truth: theft, witnesses: [ann] }
+  added = each(
+    real,
+    Deed { ..real, tick: 4 },
+    Deed { ..real, tick: -1 },
+    Deed { ..real, truth: none },
+    Deed { ..real, truth: Story { ..theft, doer: stranger } },
+    Deed { ..real, witnesses: [stranger] },
+  )
+
+  _ = contents.chronicle.add(added)
+  expect loads(contents) == (added == real)
+}
+
+test "a save is refused if it has a liar who's a stranger, or a lie about no deed" {
+  var contents = contents_of(busy_village())
+  (deed, liar) = each((DeedId(0), stranger), (DeedId(1), ann))
+  contents.chronicle.add_liar(deed, liar)
+  expect not loads(contents)
 }
 
 test "a save with any byte changed, added or taken out is refused" {

@@ -1,0 +1,145 @@
+// What's true of every village that a game can make. The village is proved to keep to these rules,
+// so `load` can refuse a save that breaks one, and never refuse a real one.
+
+part proofs/soundness
+
+import bytes
+import ./chain { Chain, Link }
+import ./chronicle { Chronicle, Deed }
+import ./mind { Mind, Minds, Reports, has_chain }
+import ./saving { SavedVillage }
+import ./story { PersonId, Story }
+
+pub spec fn names_villagers(story: Story, minds: Minds) -> Bool {
+  (if story.doer is some(doer) { minds.has(doer) })
+    and (if story.target is some(target) { minds.has(target) })
+}
+
+// Whether each chain runs unbroken, through villagers, from a witness or a declared liar to the
+// person who holds it.
+pub spec fn has_sound_chains(minds: Minds, chronicle: Chronicle, now: Int) -> Bool {
+  every person: PersonId, chain: Chain {
+    if has_chain(minds, person, chain) {
+      chain.last().person == person and is_sound_chain(chain, minds, chronicle, now)
+    }
+  }
+}
+
+pub spec fn is_sound_chain(chain: Chain, minds: Minds, chronicle: Chronicle, now: Int) -> Bool {
+  chronicle.vouches_for(chain)
+    and chain.is_unbroken()
+    and chain.last().tick <= now
+    and names_villagers(chain.links[0].story, minds)
+    and every link in chain.links { minds.has(link.person) }
+}
+
+// Whether the record is only of villagers and of the past, with no witness to an invented deed.
+pub spec fn has_sound_record(minds: Minds, chronicle: Chronicle, now: Int) -> Bool {
+  now >= 0
+    and (every deed in chronicle.deeds { is_sound_deed(deed, minds, now) })
+    and every (deed, liar) in chronicle.liars {
+      chronicle.deed(deed) is not none and minds.has(liar)
+    }
+}
+
+pub spec fn is_sound_deed(deed: Deed, minds: Minds, now: Int) -> Bool {
+  0 <= deed.tick <= now
+    and (every witness in deed.witnesses { minds.has(witness) })
+    and if deed.truth is some(truth) {
+      names_villagers(truth, minds)
+    } else {
+      deed.witnesses.is_empty()
+    }
+}
+
+// Checks those rules of a save, which may have no checksum.
+pub fn is_sound(saved: SavedVillage) -> Bool {
+  claim result
+    == (has_sound_record(saved.minds, saved.chronicle, saved.now)
+      and has_sound_chains(saved.minds, saved.chronicle, saved.now))
+
+  check_record(saved) and every person, mind in saved.minds { check_mind(saved, person, mind) }
+}
+
+fn check_record(saved: SavedVillage) -> Bool {
+  claim result == has_sound_record(saved.minds, saved.chronicle, saved.now)
+
+  saved.now >= 0
+    and saved.chronicle.deeds.all(deed => check_deed(saved, deed))
+    and saved.chronicle.liars.all(
+      ((deed, liar)) => saved.chronicle.deed(deed) is not none and saved.minds.has(liar)
+    )
+}
+
+fn check_deed(saved: SavedVillage, deed: Deed) -> Bool {
+  claim result == is_sound_deed(deed, saved.minds, saved.now)
+
+  if deed.tick < 0 or deed.tick > saved.now { return false }
+  truth = deed.truth else return deed.witnesses.is_empty()
+  check_names(saved, truth) and deed.witnesses.all(witness => saved.minds.has(witness))
+}
+
+fn check_names(saved: SavedVillage, story: Story) -> Bool {
+  if story.doer is some(doer) and not saved.minds.has(doer) { return false }
+  if story.target is some(target) { saved.minds.has(target) } else { true }
+}
+
+fn check_mind(saved: SavedVillage, holder: PersonId, mind: Mind) -> Bool {
+  claim result == every chain: Chain {
+    if mind.holds(chain) { check_chain(saved, holder, chain) }
+  }
+
+  mind.lies.all((_, lie) => check_chain(saved, holder, lie.chain))
+    and mind.memories.all((_, reports) => check_reports(saved, holder, reports))
+}
+
+fn check_reports(saved: SavedVillage, holder: PersonId, reports: Reports) -> Bool {
+  claim result == every _, routes in reports {
+    routes.all(report => check_chain(saved, holder, report.chain))
+  }
+
+  reports.all((_, routes) => routes.all(report => check_chain(saved, holder, report.chain)))
+}
+
+fn check_chain(saved: SavedVillage, holder: PersonId, chain: Chain) -> Bool {
+  claim result
+    == (chain.last().person == holder
+      and is_sound_chain(chain, saved.minds, saved.chronicle, saved.now))
+
+  chain.last().person == holder
+    and chain.last().tick <= saved.now
+    and saved.chronicle.vouches_for(chain)
+    and check_names(saved, chain.links[0].story)
+    and chain.links.all(link => saved.minds.has(link.person))
+    and check_links(chain)
+}
+
+fn check_links(chain: Chain) -> Bool {
+  claim result == chain.is_unbroken()
+
+  links = chain.links
+  for at in 1..links.size {
+    invariant every later in 0..at {
+      every earlier in 0..later {
+        links[earlier].person != links[later].person
+          and links[earlier].tick < links[later].tick
+          and links[later].story.is_retelling_of(links[earlier].story)
+      }
+    }
+
+    if not can_follow(links[at - 1], links[at]) { return false }
+    if any earlier in 0..at { links[earlier].person == links[at].person } { return false }
+  }
+
+  true
+}
+
+fn can_follow(teller: Link, hearer: Link) -> Bool {
+  claim result == (teller.tick < hearer.tick and hearer.story.is_retelling_of(teller.story))
+
+  (known, said) = (teller.story, hearer.story)
+  teller.tick < hearer.tick
+    and known.covers(said)
+    and said.impact.sign() == known.impact.sign()
+    and said.impact.abs() >= known.impact.abs()
+}
