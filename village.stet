@@ -65,6 +65,14 @@ pub type Village {
       }
     }
   }
+  // Nor does anyone become a source, unless the game says so.
+  claim every method except [report_deed, declare_lie, invent_deed, start_lying] {
+    every person: PersonId, chain: Chain {
+      if has_chain(@minds, person, chain) and chain.links.size == 1 {
+        has_chain(old @minds, person, chain)
+      }
+    }
+  }
   // **Record.** Deeds are only ever added, and only the game adds a deed or a liar.
   claim every method { (old @chronicle.deeds).is_prefix_of(@chronicle.deeds) }
   claim every method except [report_deed, invent_deed] { @chronicle.deeds == old @chronicle.deeds }
@@ -82,6 +90,31 @@ spec fn is_earned(attitude: Attitude, minds: Minds) -> Bool {
   minds.get(attitude.villager) is some(mind)
     and attitude.reasons.all(deed => mind.has_heard(deed, attitude.toward))
     and if attitude.reasons.is_empty() { attitude.score == 0 and attitude.stance == :neutral }
+}
+
+// Whether all that the witness has of the deed, as its source, is this sighting.
+spec fn has_seen(minds: Minds, deed: DeedId, seen: Sighting, truth: Story, tick: Int) -> Bool {
+  minds.get(seen.witness) is some(mind)
+    and mind.routes(deed, seen.witness) is some(routes)
+    and routes.later.is_empty()
+    and routes.first.strength * 100 == seen.clarity * weight.full
+    and routes.first.chain.origin == :witness
+    and routes.first.chain.links is [link]
+    and link.tick == tick
+    and link.story == Story { ..truth, doer: link.story.doer }
+    and match seen.face {
+      :recognized => link.story.doer == truth.doer
+      :hidden => link.story.doer is none
+      :mistaken_for(other) => link.story.doer == other
+    }
+}
+
+// Whether this very story, as of now, is what the liar has to tell of the deed.
+spec fn Village.is_lying(self, liar: PersonId, deed: DeedId, story: Story) -> Bool {
+  @minds.get(liar) is some(mind)
+    and mind.lies.get(deed) is some(lie)
+    and lie.chain.origin == :liar
+    and lie.chain.links == [Link { person: liar, tick: @now, story }]
 }
 
 // Makes an empty village. The same seed and the same calls always give the same results.
@@ -110,7 +143,20 @@ export fn Village.report_deed(edit self, action: Str, truth: Story, sightings: [
       and added.action == action
       and added.truth == truth
       and added.witnesses == sightings.map(each => each.witness)
+      and added.tick == @now
   }
+
+  // **Chain.** Each witness remembers just what the game said that they saw, and as clearly.
+  claim if succeeds {
+    every each in sightings { has_seen(@minds, result, each, truth, @now) }
+  }
+
+  claim succeeds
+    == (names_villagers(truth, old @minds)
+      and (old self).is_group(sightings.map(each => each.witness))
+      and every each in sightings {
+        if each.face is :mistaken_for(other) { (old @minds).has(other) }
+      })
 
   witnesses = sightings.map(sighting => sighting.witness)
   @check_names(truth)
@@ -121,9 +167,21 @@ export fn Village.report_deed(edit self, action: Str, truth: Story, sightings: [
     @check_names(truth.as_seen(sighting.face))
   }
 
+  // Nobody can have heard of a deed that isn't in the record yet.
+  prove every person, mind in @minds {
+    if mind.routes(DeedId(@chronicle.deeds.size), person) is some(routes) {
+      has_chain(@minds, person, routes.first.chain)
+    }
+  }
+
   deed = @chronicle.add(Deed { action, tick: @now, truth, witnesses })
-  for sighting in sightings {
+  for at, sighting in sightings {
     invariant @minds.keys() == (old @minds).keys()
+    invariant every each in sightings[..at] { has_seen(@minds, deed, each, truth, @now) }
+    invariant every each in sightings[at..] {
+      @minds[each.witness].routes(deed, each.witness) is none
+    }
+
     invariant every person: PersonId, chain: Chain {
       if has_chain(@minds, person, chain) and not has_chain(old @minds, person, chain) {
         chain.links.size == 1
@@ -153,6 +211,11 @@ export fn Village.report_deed(edit self, action: Str, truth: Story, sightings: [
 // about the deed.
 export fn Village.declare_lie(edit self, liar: PersonId, deed: DeedId, story: Story) fails Problem {
   claim every pair in @chronicle.liars { (old @chronicle.liars).has(pair) or pair == (deed, liar) }
+  claim if succeeds { @is_lying(liar, deed, story) }
+  claim succeeds
+    == ((old @minds).has(liar)
+      and @chronicle.deed(deed) is not none
+      and names_villagers(story, old @minds))
 
   @check_person(liar)
   @check_deed(deed)
@@ -171,6 +234,9 @@ export fn Village.invent_deed(edit self, liar: PersonId, action: Str, story: Sto
         (old @chronicle.liars).has(pair) or pair == (result, liar)
       }
   }
+
+  claim if succeeds { @is_lying(liar, result, story) }
+  claim succeeds == ((old @minds).has(liar) and names_villagers(story, old @minds))
 
   @check_person(liar)
   @check_names(story)
@@ -338,6 +404,7 @@ fn Village.contents(self) -> SavedVillage {
 
 fn Village.start_lying(edit self, liar: PersonId, deed: DeedId, story: Story) {
   proved require @chronicle.deed(deed) is not none and names_villagers(story, @minds)
+  claim @is_lying(liar, deed, story)
 
   @chronicle.add_liar(deed, liar)
   chain = Chain { deed, origin: :liar, links: [Link { person: liar, tick: @now, story }] }

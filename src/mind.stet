@@ -251,6 +251,10 @@ pub fn Mind.learn(edit self, take report: Report) -> Novelty {
 
   // **One voice.** A second route strengthens no other, and touches no other source.
   claim (result == :same_source) == (earlier is not none)
+  claim if earlier is none {
+    identical(@routes(heard.chain.deed, heard.chain.source()), Routes { first: heard })
+  }
+
   claim @routes(heard.chain.deed, heard.chain.source()) is some(now)
     and now.all(
       kept => identical(kept, heard)
@@ -330,6 +334,7 @@ fn fading(memory: Ticks, impact: Impact) -> Weight {
 }
 
 pub fn Mind.start_lying(edit self, take chain: Chain) {
+  claim @lies.get((old chain).deed) is some(lie) and lie.chain == old chain
   claim every held: Chain {
     if @holds(held) { (old self).holds(held) or held == old chain }
   }
