@@ -6,8 +6,8 @@ import ./src/attitude { Attitude, judge }
 import ./src/belief { Belief }
 import ./src/chain { Chain, Link }
 import ./src/chronicle { Chronicle, Deed }
-import ./src/gossip { Meeting, Telling, is_passed_on }
-import ./src/mind { Mind, Minds, Report, Temperament, has_chain }
+import ./src/gossip { Meeting, Telling, is_passed_on, is_within_worth }
+import ./src/mind { Mind, Minds, Report, Temperament, has_chain, recalls }
 import ./src/saving { SavedVillage }
 import ./src/soundness {
   copy_is_sound, has_sound_chains, has_sound_record, is_sound, is_sound_chain, names_villagers,
@@ -259,9 +259,26 @@ export fn Village.tick(edit self, meetings: [Meeting]) -> List<Telling> fails Pr
   // **Chain** and **No framing.** A story only moves by being retold at one of these meetings.
   claim every person: PersonId, chain: Chain {
     if has_chain(@minds, person, chain) and not has_chain(old @minds, person, chain) {
-      is_passed_on(chain, old @minds, meetings, @now)
+      succeeds
+        and is_passed_on(chain, old @minds, meetings, @now)
+        and result.any(telling => telling.gave(chain))
     }
   }
+
+  // Each telling was really said, and its hearer holds it or a route that's as good.
+  claim if succeeds {
+    every telling in result { telling.was_heard(old @minds, @minds, meetings, @now) }
+  }
+
+  // **One voice.** A memory only gains strength from its teller, and no more than that route's
+  // worth to them.
+  claim every person: PersonId, report: Report {
+    if recalls(@minds, person, report) and not recalls(old @minds, person, report) {
+      is_within_worth(report, old @minds)
+    }
+  }
+
+  claim succeeds == meetings.all(meeting => (old self).is_group(meeting.people))
 
   for meeting in meetings { @check_group(meeting.people) }
 

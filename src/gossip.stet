@@ -3,10 +3,11 @@
 import random { Rng }
 import ./chain { Chain, Link }
 import ./mind {
-  Mind, Minds, Novelty, Report, Routes, chains_reach_holders, has_chain, nothing_learned,
+  Mind, Minds, Novelty, Report, Routes, chains_reach_holders, has_chain, nothing_learned, recalls,
 }
 import ./retelling { retell }
 import ./story { DeedId, PersonId, Story }
+import ./weight { Weight }
 
 // People who are together for one tick. Each may tell one story, and the others hear it.
 pub data Meeting { people: List<PersonId> }
@@ -24,6 +25,15 @@ pub data Telling {
 // Even a deed that neither helps nor harms is worth a mention.
 const least_interest = 10
 
+// Whether this is the telling that gave its hearer that chain.
+pub spec fn Telling.gave(self, chain: Chain) -> Bool {
+  @teller == chain.teller()
+    and @hearer == chain.last().person
+    and @deed == chain.deed
+    and @source == chain.source()
+    and @story == chain.last().story
+}
+
 // Whether the chain is one that a teller holds, with one more link for a person who was with them
 // at one of these meetings, and who got a fair retelling of the teller's version.
 pub spec fn is_passed_on(chain: Chain, minds: Minds, meetings: [Meeting], tick: Int) -> Bool {
@@ -38,15 +48,73 @@ pub spec fn is_passed_on(chain: Chain, minds: Minds, meetings: [Meeting], tick: 
     and chain.last().story.is_retelling_of(told.last().story)
 }
 
+// Whether the teller has this chain to tell, and by itself it's worth that much to them.
+spec fn is_worth(teller: Mind, told: Chain, test: pure fn(Weight) -> Bool) -> Bool {
+  if teller.lies.get(told.deed) is some(lie) {
+    lie.chain == told and test(teller.weight_of(lie))
+  } else {
+    teller.has_route(
+      told.deed,
+      told.source(),
+      held => held.chain == told and test(teller.weight_of(held)),
+    )
+  }
+}
+
+// Whether the report's strength is just what its one route was worth to its teller.
+pub spec fn is_fairly_handed(report: Report, minds: Minds) -> Bool {
+  told = report.chain.as_told()
+  minds.get(told.last().person) is some(teller)
+    and is_worth(teller, told, worth => worth == report.strength)
+}
+
+// Whether it's no stronger than that.
+pub spec fn is_within_worth(report: Report, minds: Minds) -> Bool {
+  told = report.chain.as_told()
+  minds.get(told.last().person) is some(teller)
+    and is_worth(teller, told, worth => worth >= report.strength)
+}
+
+// Whether the telling is of a route that its teller had, and its hearer now has that route or one
+// as good.
+pub spec fn Telling.was_heard(
+  self,
+  before: Minds,
+  after: Minds,
+  meetings: [Meeting],
+  tick: Int,
+) -> Bool {
+  any report: Report {
+    @gave(report.chain)
+      and is_passed_on(report.chain, before, meetings, tick)
+      and is_fairly_handed(report, before)
+      and has_taken_in(after, report)
+  }
+}
+
+spec fn has_taken_in(minds: Minds, report: Report) -> Bool {
+  minds.get(report.chain.last().person) is some(hearer) and hearer.has_as_good_as(report)
+}
+
 // Runs one tick. Memories fade before they take in what's said, so that it arrives fresh.
 pub fn spread(edit minds: Minds, meetings: [Meeting], tick: Int, seed: u64) -> List<Telling> {
   proved require chains_reach_holders(minds)
   claim minds.keys() == (old minds).keys()
   claim every person: PersonId, chain: Chain {
     if has_chain(minds, person, chain) and not has_chain(old minds, person, chain) {
-      chain.last().person == person and is_passed_on(chain, old minds, meetings, tick)
+      chain.last().person == person
+        and is_passed_on(chain, old minds, meetings, tick)
+        and result.any(telling => telling.gave(chain))
     }
   }
+
+  claim every person: PersonId, report: Report {
+    if recalls(minds, person, report) and not recalls(old minds, person, report) {
+      is_within_worth(report, old minds)
+    }
+  }
+
+  claim every telling in result { telling.was_heard(old minds, minds, meetings, tick) }
 
   heard = converse(minds, meetings, tick, seed)
   note_told(edit minds, heard)
@@ -57,10 +125,12 @@ pub fn spread(edit minds: Minds, meetings: [Meeting], tick: Int, seed: u64) -> L
 fn converse(minds: Minds, meetings: [Meeting], tick: Int, seed: u64) -> List<Report> {
   proved require chains_reach_holders(minds)
   claim every report in result { is_passed_on(report.chain, minds, meetings, tick) }
+  claim every report in result { is_fairly_handed(report, minds) }
 
   var heard = List<Report>(), rng = random.stream(seed, tick)
   for meeting in meetings {
     invariant every report in heard { is_passed_on(report.chain, minds, meetings, tick) }
+    invariant every report in heard { is_fairly_handed(report, minds) }
 
     for speaker in meeting.people {
       mind = minds.get(speaker) else panic("the meetings were checked")
@@ -95,8 +165,23 @@ fn deliver(edit minds: Minds, take heard: List<Report>) -> List<Telling> {
     }
   }
 
+  claim every person: PersonId, kept: Report {
+    if recalls(minds, person, kept) and not recalls(old minds, person, kept) {
+      (old heard).any(report => report.chain == kept.chain and report.strength >= kept.strength)
+    }
+  }
+
+  claim result.size == (old heard).size
+  claim every at, report in old heard {
+    result[at].gave(report.chain) and has_taken_in(minds, report)
+  }
+
   var tellings = List<Telling>()
-  for report in take heard {
+  for at, report in take heard {
+    invariant tellings.size == at
+    invariant every done in 0..at { tellings[done].gave((old heard)[done].chain) }
+    invariant every done in 0..at { has_taken_in(minds, (old heard)[done]) }
+
     (deed, source, teller) = (report.chain.deed, report.chain.source(), teller_of(report.chain))
     link = report.chain.last()
     edit mind = minds.get(link.person) else panic("the meetings were checked")
@@ -126,14 +211,9 @@ fn speak(
       and each.chain.last().story.is_retelling_of(each.chain.as_told().last().story)
   }
 
-  // **One voice.** A story leaves no stronger than it came, whatever else its teller has heard.
+  // **One voice.** A story leaves with what its route is worth, whatever else its teller has heard.
   claim every each in result {
-    mind.lies.has(each.chain.deed)
-      or mind.has_route(
-        each.chain.deed,
-        each.chain.source(),
-        held => held.chain == each.chain.as_told() and each.strength <= held.strength,
-      )
+    is_worth(mind, each.chain.as_told(), worth => worth == each.strength)
   }
 
   if rng.below(100) >= mind.temperament.chatter { return [] }
@@ -163,12 +243,7 @@ fn speak(
 fn choose(speaker: PersonId, mind: Mind, meeting: Meeting, edit rng: Rng) -> read Report? {
   claim if result is some(chosen) { mind.holds(chosen.chain) }
   claim if result is some(chosen) {
-    mind.lies.has(chosen.chain.deed)
-      or mind.has_route(
-        chosen.chain.deed,
-        chosen.chain.source(),
-        held => held.chain == chosen.chain and held.strength == chosen.strength,
-      )
+    is_worth(mind, chosen.chain, worth => worth == mind.weight_of(chosen))
   }
 
   var best: read Report? = none, best_draw = -1

@@ -89,6 +89,12 @@ pub type Mind {
       if @holds(chain) { (old self).holds(chain) }
     }
   }
+  // **One voice.** Nothing else makes a memory stronger.
+  claim every method except [learn] {
+    every report: Report {
+      if @recalls(report) { (old self).recalls(report) }
+    }
+  }
 
 pub Mind is Bytes { is_saved = true }
 
@@ -108,9 +114,18 @@ pub spec fn Mind.holds(self, chain: Chain) -> Bool {
     or (@lies.get(chain.deed) is some(lie) and lie.chain == chain)
 }
 
+// Whether this person remembers the report's chain, at least as strongly.
+pub spec fn Mind.recalls(self, report: Report) -> Bool {
+  @has_route(
+    report.chain.deed,
+    report.chain.source(),
+    kept => kept.chain == report.chain and kept.strength >= report.strength,
+  )
+}
+
 // Whether this person remembers a route from the report's source that's at least as convincing, and
 // that has every name and place that the report has.
-spec fn Mind.has_as_good_as(self, report: Report) -> Bool {
+pub spec fn Mind.has_as_good_as(self, report: Report) -> Bool {
   said = report.chain.last().story
   @has_route(report.chain.deed, report.chain.source(), kept => {
     @weight_of(kept) >= @weight_of(report)
@@ -146,11 +161,18 @@ pub spec fn chains_reach_holders(minds: Minds) -> Bool {
   }
 }
 
-// Whether nobody has a story that they didn't have before.
+pub spec fn recalls(minds: Minds, person: PersonId, report: Report) -> Bool {
+  minds.get(person) is some(mind) and mind.recalls(report)
+}
+
+// Whether nobody has a story that they didn't have before, or remembers one more strongly.
 pub spec fn nothing_learned(before: Minds, after: Minds) -> Bool {
-  every person: PersonId, chain: Chain {
+  (every person: PersonId, chain: Chain {
     if has_chain(after, person, chain) { has_chain(before, person, chain) }
-  }
+  })
+    and every person: PersonId, report: Report {
+      if recalls(after, person, report) { recalls(before, person, report) }
+    }
 }
 
 // What a telling was to the one who heard it.
@@ -248,6 +270,9 @@ pub fn Mind.learn(edit self, take report: Report) -> Novelty {
   // **Nothing taken back.** No detail is lost or weakened, whichever route came first.
   claim @has_as_good_as(heard)
   claim if earlier is some(routes) { routes.all(route => @has_as_good_as(route)) }
+  claim every other: Report {
+    if before.has_as_good_as(other) { @has_as_good_as(other) }
+  }
 
   // **One voice.** A second route strengthens no other, and touches no other source.
   claim (result == :same_source) == (earlier is not none)
@@ -268,6 +293,12 @@ pub fn Mind.learn(edit self, take report: Report) -> Novelty {
 
   claim every chain: Chain {
     if @holds(chain) { (old self).holds(chain) or chain == heard.chain }
+  }
+
+  claim every other: Report {
+    if @recalls(other) {
+      before.recalls(other) or (other.chain == heard.chain and other.strength <= heard.strength)
+    }
   }
 
   (deed, source) = (report.chain.deed, report.chain.source())
@@ -295,19 +326,29 @@ pub fn Mind.fade(edit self) {
   for _, edit reports in @memories { fade_reports(edit reports, @temperament.memory) }
   @memories.retain((_, reports) => not reports.is_empty())
 
-  // The claim on Mind's methods takes a much longer search without this.
+  // The claims on Mind's methods take a much longer search without this.
   prove every deed, reports in @memories {
-    every source, routes in reports {
-      routes.all(report => (old self).has_route(deed, source, was => was.chain == report.chain))
+    (old @memories).get(deed) is some(were) and have_faded(were, reports)
+  }
+
+  prove every deed: DeedId, source: PersonId {
+    if @routes(deed, source) is some(routes) {
+      (old self).routes(deed, source) is some(were)
+        and routes.all(report => were.any(was => report.is_faded_from(was)))
     }
   }
 }
 
-fn fade_reports(edit reports: Reports, memory: Ticks) {
-  claim every source, routes in reports {
-    (old reports).get(source) is some(were)
-      and routes.all(report => were.any(was => was.chain == report.chain))
+spec fn have_faded(before: Reports, after: Reports) -> Bool {
+  opaque
+  every source, routes in after {
+    before.get(source) is some(were)
+      and routes.all(report => were.any(was => report.is_faded_from(was)))
   }
+}
+
+fn fade_reports(edit reports: Reports, memory: Ticks) {
+  claim have_faded(old reports, reports)
 
   for _, edit routes in reports { routes.fade(memory) }
   reports.retain((_, routes) => routes.first.strength > 0)
@@ -315,13 +356,17 @@ fn fade_reports(edit reports: Reports, memory: Ticks) {
 
 // Drops the routes that have faded away, except that one is left if they all have.
 fn Routes.fade(edit self, memory: Ticks) {
-  claim @all(report => (old self).any(was => was.chain == report.chain))
+  claim @all(report => (old self).any(was => report.is_faded_from(was)))
 
   @first.fade(memory)
   if @later.is_empty() { return }
   for edit report in @later { report.fade(memory) }
   @later.retain(report => report.strength > 0)
   if @first.strength == 0 and not @later.is_empty() { @first = @later.remove(0) }
+}
+
+spec fn Report.is_faded_from(self, was: Report) -> Bool {
+  @chain == was.chain and @strength <= was.strength
 }
 
 fn Report.fade(edit self, memory: Ticks) {
