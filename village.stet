@@ -7,7 +7,7 @@ import ./src/belief { Belief }
 import ./src/chain { Chain, Link }
 import ./src/chronicle { Chronicle, Deed }
 import ./src/gossip { Meeting, Telling, is_passed_on, is_within_worth }
-import ./src/mind { Mind, Minds, Report, Temperament, has_chain, recalls }
+import ./src/mind { Mind, Minds, Report, Routes, Temperament, has_chain, recalls }
 import ./src/saving { SavedVillage }
 import ./src/soundness {
   copy_is_sound, has_sound_chains, has_sound_record, is_sound, is_sound_chain, names_villagers,
@@ -306,6 +306,9 @@ export fn Village.belief(self, villager: PersonId, deed: DeedId) -> Belief? fail
     held.deed == deed and @minds[villager].bears_out(held)
   }
 
+  claim succeeds == (@minds.has(villager) and @chronicle.deed(deed) is not none)
+  claim if succeeds { result == @minds[villager].belief(deed) }
+
   // **One voice.** Someone who has a deed from one other person is no surer than their trust in
   // them.
   claim if succeeds
@@ -325,7 +328,17 @@ export fn Village.belief(self, villager: PersonId, deed: DeedId) -> Belief? fail
 // Returns what a villager makes of each deed that they know of, with the oldest deed first.
 export fn Village.beliefs(self, villager: PersonId) -> List<Belief> fails Problem {
   claim if succeeds {
-    every held in result { @minds[villager].bears_out(held) }
+    every held in result {
+      @minds[villager].bears_out(held) and held == @minds[villager].belief(held.deed)
+    }
+  }
+
+  // No deed is left out or listed twice.
+  claim succeeds == @minds.has(villager)
+  claim if succeeds {
+    (every deed, reports in @minds[villager].memories {
+      reports.is_empty() or result.any(held => held.deed == deed)
+    }) and every at in 1..result.size { Int(result[at - 1].deed) < Int(result[at].deed) }
   }
 
   @mind(villager).beliefs()
@@ -337,6 +350,11 @@ export fn Village.attitude(self, villager: PersonId, toward: PersonId) -> Attitu
     result.villager == villager and result.toward == toward and is_earned(result, @minds)
   }
 
+  claim succeeds == (@minds.has(villager) and @minds.has(toward))
+  claim if succeeds {
+    result == judge(villager, toward, @minds[villager].beliefs())
+  }
+
   mind = @mind(villager)
   @check_person(toward)
   judge(villager, toward, mind.beliefs())
@@ -346,6 +364,18 @@ export fn Village.attitude(self, villager: PersonId, toward: PersonId) -> Attitu
 export fn Village.reputation(self, person: PersonId) -> List<Attitude> fails Problem {
   claim if succeeds {
     every each in result { each.toward == person and is_earned(each, @minds) }
+  }
+
+  // Nobody is left out or listed twice, and each answers as they would if they were asked alone.
+  claim succeeds == @minds.has(person)
+  claim if succeeds {
+    result.map(each => each.villager) == @minds.keys().filter(other => other != person)
+  }
+
+  claim if succeeds {
+    every each in result {
+      each == judge(each.villager, person, @minds[each.villager].beliefs())
+    }
   }
 
   @check_person(person)
@@ -368,24 +398,50 @@ export fn Village.accounts(self, villager: PersonId, deed: DeedId) -> List<Accou
     }
   }
 
+  // No route is left out or listed twice, and each has its own weight.
+  claim succeeds == (@minds.has(villager) and @chronicle.deed(deed) is not none)
+  claim if succeeds and @minds[villager].memories.get(deed) is some(reports) {
+    result.size == reports.values().sum(routes => 1 + routes.later.size)
+      and every _, routes in reports { are_listed(routes, @minds[villager], result) }
+  }
+
+  claim if succeeds {
+    every at in 1..result.size { result[at - 1].weight >= result[at].weight }
+  }
+
   mind = @mind(villager)
   @check_deed(deed)
   reports = mind.memories.get(deed) else return []
   var accounts = List<Account>()
-  for _, routes in reports {
-    // A source's routes may round to one percent, so they're put in their exact order first.
-    var ranked = routes.list()
-    ranked.sort_with((a, b) => mind.voice(a).beats(mind.voice(b)))
-    for report in ranked {
-      accounts.push(Account {
-        chain: report.chain,
-        weight: weight.to_percent(mind.weight_of(report)),
-      })
-    }
-  }
-
+  for _, routes in reports { accounts.append(ranked_accounts(mind, routes)) }
   accounts.sort_by(account => -account.weight)
   accounts
+}
+
+spec fn are_listed(routes: Routes, mind: Mind, accounts: [Account]) -> Bool {
+  is_listed(routes.first, mind, accounts)
+    and every report in routes.later { is_listed(report, mind, accounts) }
+}
+
+spec fn is_listed(report: Report, mind: Mind, accounts: [Account]) -> Bool {
+  accounts.any(
+    account => account.chain == report.chain
+      and account.weight == weight.to_percent(mind.weight_of(report))
+  )
+}
+
+// A source's routes may round to one percent, so they're put in their exact order first.
+fn ranked_accounts(mind: Mind, routes: Routes) -> List<Account> {
+  claim result.size == 1 + routes.later.size
+  claim are_listed(routes, mind, result)
+  claim every account in result { routes.any(report => report.chain == account.chain) }
+
+  var ranked = routes.list()
+  ranked.sort_with((a, b) => mind.voice(a).beats(mind.voice(b)))
+  ranked.map(report => Account {
+    chain: report.chain,
+    weight: weight.to_percent(mind.weight_of(report)),
+  })
 }
 
 // Returns the whole village, for the game to keep in its own saved file.

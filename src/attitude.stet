@@ -16,16 +16,33 @@ pub data Attitude {
   reasons: List<DeedId>,
 }
 
+// What one belief adds to a score, in hundredths.
+spec fn weighs_on(villager: PersonId, toward: PersonId, held: Belief) -> Int {
+  blame = if held.story.doer == toward and held.suspect is some(suspect) {
+    suspect.certainty
+  } else {
+    0
+  }
+
+  held.story.impact * blame * if held.story.target == villager { 2 } else { 1 }
+}
+
 pub fn judge(villager: PersonId, toward: PersonId, beliefs: [Belief]) -> Attitude {
   claim result.villager == villager and result.toward == toward
   claim every deed in result.reasons {
     beliefs.any(each => each.deed == deed and each.story.doer == toward)
   }
 
+  claim result.reasons == beliefs.filter(each => each.story.doer == toward).map(each => each.deed)
+  claim result.score == beliefs.sum(each => weighs_on(villager, toward, each)) / 100
   claim if result.reasons.is_empty() { result.score == 0 and result.stance == :neutral }
 
   var hundredths = 0, reasons = List<DeedId>()
-  for held in beliefs {
+  for at, held in beliefs {
+    invariant hundredths == beliefs[..at].sum(each => weighs_on(villager, toward, each))
+    invariant reasons
+      == beliefs[..at].filter(each => each.story.doer == toward).map(each => each.deed)
+
     if held.story.doer != toward { continue }
     suspect = held.suspect else panic("a doer is a suspect who's believed")
     stake = if held.story.target == villager { 2 } else { 1 }

@@ -242,6 +242,7 @@ fn Mind.testimony(self, routes: Routes) -> Testimony {
 
 pub fn Mind.belief(self, deed: DeedId) -> Belief? {
   claim if result is some(held) { held.deed == deed and @bears_out(held) }
+  claim (result is not none) == (@memories.get(deed) is some(reports) and not reports.is_empty())
 
   // **One voice.** A lone source makes someone exactly as sure as its best route does.
   claim if result is some(held) and @memories.get(deed) is some(reports) and reports.size == 1 {
@@ -256,7 +257,12 @@ pub fn Mind.belief(self, deed: DeedId) -> Belief? {
 }
 
 pub fn Mind.beliefs(self) -> List<Belief> {
-  claim every held in result { @bears_out(held) }
+  claim every held in result { @bears_out(held) and @belief(held.deed) == held }
+  claim every deed, reports in @memories {
+    reports.is_empty() or result.any(held => held.deed == deed)
+  }
+
+  claim every at in 1..result.size { Int(result[at - 1].deed) < Int(result[at].deed) }
 
   @memories.filter_map((deed, _) => @belief(deed)).sorted_by(held => Int(held.deed))
 }
