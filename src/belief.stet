@@ -1,7 +1,7 @@
 // Weighs the versions of a deed that someone has heard against one another.
 
 import ./evidence { Evidence }
-import ./story { DeedId, Impact, PersonId, Story }
+import ./story { DeedId, Impact, PersonId, Story, Topic }
 import ./weight { Percent, Weight }
 
 // What one route says, and how far it's believed. Nothing here says whether it's true.
@@ -20,8 +20,30 @@ pub fn Testimony.new(voice: Voice) -> Testimony {
   Testimony { best: voice, doer: voice, target: voice, place: voice }
 }
 
+// The route that this source counts as on a topic, or none if it has nothing to say of it.
+pub spec fn Testimony.on(self, topic: Topic) -> Voice? {
+  voice = match topic {
+    :deed => @best
+    :doer => @doer
+    :target => @target
+    :place => @place
+  }
+
+  if voice.story.gives(topic) { voice } else { none }
+}
+
+// Which counts on a topic, of the route that has counted so far and one that's heard later.
+pub spec fn prevailing(held: Voice?, later: Voice, topic: Topic) -> Voice? {
+  stands = held is some(earlier)
+    and (earlier.weight > later.weight
+      or (earlier.weight == later.weight and earlier.strength >= later.strength))
+  if stands or not later.story.gives(topic) { held } else { later }
+}
+
 // Takes in another route from the same source. In a tie, the earlier stands.
 pub fn Testimony.add(edit self, voice: Voice) {
+  claim every topic: Topic { @on(topic) == prevailing((old self).on(topic), voice, topic) }
+
   if voice.beats(@best) { @best = voice }
   @doer = better(@doer, voice, story => story.doer is not none)
   @target = better(@target, voice, story => story.target is not none)

@@ -1,9 +1,11 @@
 // What one person remembers, and how far they trust the others.
 
+part proofs/mind
+
 import bytes { Bytes }
-import ./belief { Belief, Testimony, Voice }
+import ./belief { Belief, Testimony, Voice, prevailing }
 import ./chain { Chain }
-import ./story { DeedId, Impact, PersonId, Story }
+import ./story { DeedId, Impact, PersonId, Story, Topic }
 import ./weight { Percent, Weight }
 
 pub type Ticks = Int where it >= 1
@@ -228,6 +230,18 @@ spec fn Mind.is_best(self, voice: Voice, routes: Routes, gives: pure fn(Story) -
     })
 }
 
+// The most convincing of these routes that speaks of the topic, or the earliest in a tie.
+spec fn Mind.foremost(self, routes: [Report], topic: Topic) -> Voice? {
+  last = routes.last() else return none
+  prevailing(@foremost(routes[..routes.size - 1], topic), @voice(last), topic)
+}
+
+// The one route that a source counts as on a topic, if it has spoken of it.
+pub spec fn Mind.best_route(self, deed: DeedId, source: PersonId, topic: Topic) -> Voice? {
+  routes = try @routes(deed, source)
+  @foremost([routes.first] + routes.later, topic)
+}
+
 fn Mind.testimony(self, routes: Routes) -> Testimony {
   // **One voice** and **Nothing taken back.** A source counts as its best route for each thing.
   claim @is_best(result.best, routes, _ => true)
@@ -235,8 +249,19 @@ fn Mind.testimony(self, routes: Routes) -> Testimony {
   claim @is_best(result.target, routes, story => story.target is not none)
   claim @is_best(result.place, routes, story => story.place is not none)
 
+  claim every topic: Topic {
+    result.on(topic) == @foremost([routes.first] + routes.later, topic)
+  }
+
   var testimony = Testimony(@voice(routes.first))
-  for report in routes.later { testimony.add(@voice(report)) }
+  for at, report in routes.later {
+    invariant every topic: Topic {
+      testimony.on(topic) == @foremost([routes.first] + routes.later[..at], topic)
+    }
+
+    testimony.add(@voice(report))
+  }
+
   testimony
 }
 
@@ -280,6 +305,15 @@ pub fn Mind.learn(edit self, take report: Report) -> Novelty {
     if before.has_as_good_as(other) { @has_as_good_as(other) }
   }
 
+  // On each topic, the source counts as the better of this route and the one that it counted as.
+  claim every topic: Topic {
+    @best_route(heard.chain.deed, heard.chain.source(), topic) == prevailing(
+      before.best_route(heard.chain.deed, heard.chain.source(), topic),
+      before.voice(heard),
+      topic,
+    )
+  }
+
   // **One voice.** A second route strengthens no other, and touches no other source.
   claim (result == :same_source) == (earlier is not none)
   claim if earlier is none {
@@ -314,16 +348,38 @@ pub fn Mind.learn(edit self, take report: Report) -> Novelty {
     return novelty
   }
 
+  spec all = [known.first] + known.later
   voice = @voice(report)
   if known.any(held => @voice(held).story.covers(voice.story) and not voice.beats(@voice(held))) {
+    prove every topic: Topic {
+      prevailing(@foremost(all, topic), voice, topic) == @foremost(all, topic)
+    } by {
+      spare_route(self, all, voice, topic)
+    }
+
     return :same_source
   }
 
   var kept = known.list()
   kept.retain(held => not (voice.story.covers(@voice(held).story) and voice.beats(@voice(held))))
+  spec rest = kept
+  prove every topic: Topic {
+    prevailing(@foremost(rest, topic), voice, topic)
+      == prevailing(@foremost(all, topic), voice, topic)
+  } by {
+    dropped_routes(self, all, voice, topic)
+  }
+
   kept.push(report)
   first = kept.remove(0)
   @memories.get_or_insert(deed, Map()).put(source, Routes { first, later: kept })
+  prove @routes(deed, source) is some(now) and identical([now.first] + now.later, rest + [heard])
+  prove every topic: Topic {
+    @foremost(rest + [heard], topic) == before.foremost(rest + [heard], topic)
+  } by {
+    same_trust(before, self, rest + [heard], topic)
+  }
+
   :same_source
 }
 

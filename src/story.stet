@@ -35,6 +35,18 @@ pub fn Story.covers(self, other: Story) -> Bool {
     and (other.place is none or other.place == @place)
 }
 
+// What a story can speak of. Every story speaks of the deed itself.
+pub type Topic = deed | doer | target | place
+
+pub spec fn Story.gives(self, topic: Topic) -> Bool {
+  match topic {
+    :deed => true
+    :doer => @doer is not none
+    :target => @target is not none
+    :place => @place is not none
+  }
+}
+
 // A retelling may lose details and grow, but it adds no name or place, and never swaps good and
 // bad.
 pub spec fn Story.is_retelling_of(self, heard: Story) -> Bool {

@@ -1,0 +1,41 @@
+part of mind
+
+// Only trust decides which route is best.
+proof fn same_trust(a: Mind, b: Mind, routes: [Report], topic: Topic) {
+  require identical(a.trust, b.trust), a.temperament == b.temperament
+  claim a.foremost(routes, topic) == b.foremost(routes, topic)
+
+  if routes.size > 0 { same_trust(a, b, routes[..routes.size - 1], topic) }
+}
+
+// A route that a held one makes redundant wouldn't have counted on any topic.
+proof fn spare_route(mind: Mind, routes: [Report], voice: Voice, topic: Topic) {
+  require routes.any(
+    held => mind.voice(held).story.covers(voice.story) and not voice.beats(mind.voice(held))
+  )
+  claim prevailing(mind.foremost(routes, topic), voice, topic) == mind.foremost(routes, topic)
+
+  last = mind.voice(routes[routes.size - 1])
+  if not last.story.covers(voice.story) or voice.beats(last) {
+    spare_route(mind, routes[..routes.size - 1], voice, topic)
+  }
+}
+
+// Nor would the routes that a new one makes redundant.
+proof fn dropped_routes(mind: Mind, routes: [Report], voice: Voice, topic: Topic) {
+  spec kept = routes.filter(
+    held => not (voice.story.covers(mind.voice(held).story) and voice.beats(mind.voice(held)))
+  )
+  spec of_kept = mind.foremost(kept, topic)
+  spec of_all = mind.foremost(routes, topic)
+  claim of_kept == of_all
+    or (voice.story.gives(topic) and is_beaten(of_kept, voice) and is_beaten(of_all, voice))
+
+  if routes.size > 0 {
+    dropped_routes(mind, routes[..routes.size - 1], voice, topic)
+  }
+}
+
+spec fn is_beaten(held: Voice?, voice: Voice) -> Bool {
+  if held is some(earlier) { voice.beats(earlier) }
+}
