@@ -1,7 +1,7 @@
 // Weighs the versions of a deed that someone has heard against one another.
 
 import ./evidence { Evidence }
-import ./story { DeedId, Impact, PersonId, Story, Topic }
+import ./story { DeedId, Impact, PersonId, PlaceId, Story, Topic }
 import ./weight { Percent, Weight }
 
 // What one route says, and how far it's believed. Nothing here says whether it's true.
@@ -75,6 +75,9 @@ pub data Belief {
   suspect: Suspect?,
 }
 
+// What one source says of one detail.
+data Vote<T> { value: T, weight: Weight }
+
 data Lead<T> { value: T, certainty: Percent }
 
 // Each testimony has to be from a different source.
@@ -89,18 +92,10 @@ pub fn weigh(deed: DeedId, sources: [Testimony], doubt: Percent) -> Belief {
     result.certainty == weight.to_percent(sources[0].best.weight)
   }
 
-  suspect = lead(sources, source => source.doer, story => story.doer)
+  suspect = lead(sources.filter_map(source => doer_vote(source.doer)))
   doer = accepted(suspect, doubt)
-  target = lead(
-    sources,
-    source => source.target,
-    story => if is_credible(story, doer) { story.target } else { none },
-  )
-  place = lead(
-    sources,
-    source => source.place,
-    story => if is_credible(story, doer) { story.place } else { none },
-  )
+  target = lead(sources.filter_map(source => target_vote(source.target, doer)))
+  place = lead(sources.filter_map(source => place_vote(source.place, doer)))
   certainty = weight.to_percent(support(sources))
   Belief {
     deed,
@@ -116,6 +111,21 @@ pub fn weigh(deed: DeedId, sources: [Testimony], doubt: Percent) -> Belief {
   }
 }
 
+// A voice that leaves a detail out takes no side.
+fn doer_vote(voice: Voice) -> Vote<PersonId>? {
+  Vote { value: try voice.story.doer, weight: voice.weight }
+}
+
+fn target_vote(voice: Voice, doer: PersonId?) -> Vote<PersonId>? {
+  if not is_credible(voice.story, doer) { return none }
+  Vote { value: try voice.story.target, weight: voice.weight }
+}
+
+fn place_vote(voice: Voice, doer: PersonId?) -> Vote<PlaceId>? {
+  if not is_credible(voice.story, doer) { return none }
+  Vote { value: try voice.story.place, weight: voice.weight }
+}
+
 // A version that's wrong about the doer isn't relied on for the rest.
 fn is_credible(story: Story, doer: PersonId?) -> Bool { doer is none or story.fits(doer) }
 
@@ -128,27 +138,51 @@ fn support(sources: [Testimony]) -> Weight {
   total
 }
 
-// Finds the best supported value of one detail. A voice that leaves it out takes no side.
-fn lead<T: Key + Plain>(
-  sources: [Testimony],
-  voice_of: pure fn(Testimony) -> Voice,
-  detail: pure fn(Story) -> T?,
-) -> Lead<T>? {
+spec fn is_alone<T: Key + Plain>(votes: [Vote<T>], at: Int) -> Bool {
+  0 <= at < votes.size
+    and every other in 0..votes.size { other == at or votes[other].value != votes[at].value }
+}
+
+// Finds the best supported value of one detail.
+fn lead<T: Key + Plain>(votes: [Vote<T>]) -> Lead<T>? {
+  claim if result is some(found) { votes.any(vote => vote.value == found.value) }
+  claim if votes is [only] {
+    result is some(found) and found.certainty == weight.to_percent(only.weight)
+  }
+
   claim if result is some(found) {
-    sources.any(source => detail(voice_of(source).story) == found.value)
+    every at in 0..votes.size {
+      if is_alone(votes, at) and votes[at].value == found.value {
+        found.certainty <= weight.to_percent(votes[at].weight)
+      }
+    }
+  }
+
+  // Most details have one source, and that needs no table.
+  if votes is [only] {
+    return Lead { value: only.value, certainty: weight.to_percent(only.weight) }
   }
 
   var supports = Map<T, Evidence>()
-  for source in sources {
-    invariant every key, _ in supports { sources.any(each => detail(voice_of(each).story) == key) }
+  for done, vote in votes {
+    invariant every key, _ in supports {
+      any at in 0..done { votes[at].value == key }
+    }
 
-    voice = voice_of(source)
-    value = detail(voice.story) else continue
-    supports[value] = (supports.get(value) else Evidence()).plus(voice.weight)
+    invariant every at in 0..done {
+      if is_alone(votes, at) {
+        supports.get(votes[at].value) is some(total) and total.worth() == votes[at].weight
+      }
+    }
+
+    edit total = supports.get_or_insert(vote.value, Evidence())
+    total = total.plus(vote.weight)
   }
 
   var leader: T? = none, best = Evidence(), rival = Evidence()
   for value, total in supports {
+    invariant if leader is some(found) { supports.get(found) == best }
+
     if leader is none or total.beats(best) {
       (leader, best, rival) = (value, total, best)
     } else if total.beats(rival) {

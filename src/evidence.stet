@@ -5,13 +5,45 @@ import ./weight { Weight, full }
 // The doubt that the sources leave, which is `digits / full` divided by 10 for each of `zeros`. A
 // plain Weight would run out of digits at about 15 sources, and any two crowds would then tie.
 pub type Evidence { digits: Weight = full, zeros: Int = 0 }
+  claim @zeros >= 0
 
 pub fn Evidence.new() -> Evidence { Evidence {} }
 
+// How sure this would make someone if it had no rival.
+pub spec fn Evidence.worth(self) -> Int { full - shifted(@digits, @zeros) }
+
+spec fn shifted(number: Int, places: Int) -> Int {
+  decreases places
+
+  if places <= 0 { number } else { shifted(number / 10, places - 1) }
+}
+
+proof fn shifted_in_order(low: Int, more: Int, high: Int, fewer: Int) {
+  require 0 <= low <= high, 0 <= fewer <= more
+  decreases more
+  claim shifted(low, more) <= shifted(high, fewer)
+
+  if more > 0 {
+    shifted_in_order(
+      low / 10,
+      more - 1,
+      if fewer > 0 { high / 10 } else { high },
+      max(fewer - 1, 0),
+    )
+  }
+}
+
 // Independent sources leave only the doubt that all of them leave.
 pub fn Evidence.plus(self, source: Weight) -> Evidence {
+  claim if self == Evidence() { result.worth() == source }
+
   var product = @digits * (full - source), zeros = @zeros
   while 0 < product < full * full / 10 {
+    invariant zeros >= 0
+    invariant if self == Evidence() {
+      product % full == 0 and shifted(product / full, zeros) == full - source
+    }
+
     product *= 10
     zeros += 1
   }
@@ -27,8 +59,17 @@ pub fn Evidence.beats(self, rival: Evidence) -> Bool {
 // How sure this evidence makes someone once a rival's is set against it. A tie leaves nothing, and
 // a source of full weight can't be shaken.
 pub fn Evidence.margin(self, rival: Evidence) -> Weight {
+  claim result == 0 or result <= @worth()
+
   if not @beats(rival) { return 0 }
   var doubt = @digits * full / rival.digits
-  for _ in rival.zeros..@zeros { doubt /= 10 }
+  prove doubt >= @digits
+  proof shifted_in_order(@digits, @zeros, doubt, max(@zeros - rival.zeros, 0))
+  for place in rival.zeros..@zeros {
+    invariant doubt >= 0 and shifted(doubt, @zeros - place) >= shifted(@digits, @zeros)
+
+    doubt /= 10
+  }
+
   Weight.of(full - doubt) else panic("the stronger evidence leaves less doubt")
 }
