@@ -322,6 +322,16 @@ export fn Village.belief(self, villager: PersonId, deed: DeedId) -> Belief? fail
 
   mind = @mind(villager)
   @check_deed(deed)
+  prove every source: PersonId {
+    if mind.routes(deed, source) is some(routes) {
+      routes.all(report => has_chain(@minds, villager, report.chain))
+        and routes.all(
+          report => source == villager
+            or mind.weight_of(report) <= weight.of_percent(mind.trust_in(source))
+        )
+    }
+  }
+
   mind.belief(deed)
 }
 

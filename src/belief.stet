@@ -1,5 +1,7 @@
 // Weighs the versions of a deed that someone has heard against one another.
 
+part proofs/belief
+
 import ./evidence { Evidence }
 import ./story { DeedId, Impact, PersonId, PlaceId, Story, Topic }
 import ./weight { Percent, Weight }
@@ -80,6 +82,28 @@ data Vote<T> { value: T, weight: Weight }
 
 data Lead<T> { value: T, certainty: Percent }
 
+// The route that each source counts as on a topic, leaving out those with nothing to say of it.
+pub spec fn voices_on(sources: [Testimony], topic: Topic) -> [Voice] {
+  sources.filter_map(source => source.on(topic))
+}
+
+// Whether two beliefs agree on a topic, given the routes that both count on it. A target or a place
+// may differ only if one of those routes names a doer, and is ignored in one belief but not the
+// other.
+pub spec fn agree_on(a: Belief, b: Belief, topic: Topic, voices: [Voice]) -> Bool {
+  ignore_alike = every voice in voices { a.ignores(voice) == b.ignores(voice) }
+  match topic {
+    :deed => a.certainty == b.certainty and a.is_believed == b.is_believed
+    :doer => a.suspect == b.suspect and a.story.doer == b.story.doer
+    :target => if ignore_alike { a.story.target == b.story.target }
+    :place => if ignore_alike { a.story.place == b.story.place }
+  }
+}
+
+spec fn Belief.ignores(self, voice: Voice) -> Bool {
+  @story.doer is some(blamed) and voice.story.doer is some(named) and named != blamed
+}
+
 // Each testimony has to be from a different source.
 pub fn weigh(deed: DeedId, sources: [Testimony], doubt: Percent) -> Belief {
   require not sources.is_empty()
@@ -129,11 +153,22 @@ fn place_vote(voice: Voice, doer: PersonId?) -> Vote<PlaceId>? {
 // A version that's wrong about the doer isn't relied on for the rest.
 fn is_credible(story: Story, doer: PersonId?) -> Bool { doer is none or story.fits(doer) }
 
+// What independent voices come to together.
+spec fn confirmed(voices: [Voice]) -> Weight {
+  last = voices.last() else return 0
+  weight.combined(confirmed(voices[..voices.size - 1]), last.weight)
+}
+
 fn support(sources: [Testimony]) -> Weight {
+  claim result == confirmed(voices_on(sources, :deed))
   claim if sources.size == 1 { result == sources[0].best.weight }
 
   var total: Weight = 0
-  for source in sources { total = weight.combined(total, source.best.weight) }
+  for at, source in sources {
+    invariant total == confirmed(voices_on(sources[..at], :deed))
+
+    total = weight.combined(total, source.best.weight)
+  }
 
   total
 }

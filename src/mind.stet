@@ -1,9 +1,9 @@
 // What one person remembers, and how far they trust the others.
 
-part proofs/mind
+part laws, proofs/mind
 
 import bytes { Bytes }
-import ./belief { Belief, Testimony, Voice, prevailing }
+import ./belief { Belief, Testimony, Voice, agree_on, prevailing, voices_on }
 import ./chain { Chain }
 import ./story { DeedId, Impact, PersonId, Story, Topic }
 import ./weight { Percent, Weight }
@@ -242,6 +242,31 @@ pub spec fn Mind.best_route(self, deed: DeedId, source: PersonId, topic: Topic) 
   @foremost([routes.first] + routes.later, topic)
 }
 
+spec fn Mind.sources(self, deed: DeedId) -> [PersonId] {
+  if @memories.get(deed) is some(reports) { reports.keys() } else { [] }
+}
+
+// Each source's best route on a topic.
+pub spec fn Mind.best_routes(self, deed: DeedId, topic: Topic) -> [Voice] {
+  @sources(deed).filter_map(source => @best_route(deed, source, topic))
+}
+
+fn Mind.testimonies(self, deed: DeedId) -> List<Testimony> {
+  claim every topic: Topic { voices_on(result, topic) == @best_routes(deed, topic) }
+
+  reports = @memories.get(deed) else return []
+  sources = reports.map((_, routes) => @testimony(routes))
+  prove every topic: Topic { voices_on(sources, topic) == @best_routes(deed, topic) } by {
+    prove every at in 0..sources.size {
+      sources[at].on(topic) == @best_route(deed, @sources(deed)[at], topic)
+    }
+
+    voices_of_sources(self, deed, @sources(deed), sources, topic)
+  }
+
+  sources
+}
+
 fn Mind.testimony(self, routes: Routes) -> Testimony {
   // **One voice** and **Nothing taken back.** A source counts as its best route for each thing.
   claim @is_best(result.best, routes, _ => true)
@@ -277,7 +302,7 @@ pub fn Mind.belief(self, deed: DeedId) -> Belief? {
     }
   }
 
-  sources = (try @memories.get(deed)).map((_, routes) => @testimony(routes))
+  sources = @testimonies(deed)
   if sources.is_empty() { none } else { belief.weigh(deed, sources, @temperament.doubt) }
 }
 
@@ -313,6 +338,10 @@ pub fn Mind.learn(edit self, take report: Report) -> Novelty {
       topic,
     )
   }
+
+  claim @sources(heard.chain.deed)
+    == before.sources(heard.chain.deed) + if earlier is none { [heard.chain.source()] } else { [] }
+  claim identical(@trust, before.trust) and @temperament == before.temperament
 
   // **One voice.** A second route strengthens no other, and touches no other source.
   claim (result == :same_source) == (earlier is not none)

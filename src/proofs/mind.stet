@@ -39,3 +39,35 @@ proof fn dropped_routes(mind: Mind, routes: [Report], voice: Voice, topic: Topic
 spec fn is_beaten(held: Voice?, voice: Voice) -> Bool {
   if held is some(earlier) { voice.beats(earlier) }
 }
+
+proof fn voices_of_sources(
+  mind: Mind,
+  deed: DeedId,
+  sources: [PersonId],
+  said: [Testimony],
+  topic: Topic,
+) {
+  require said.size == sources.size
+  require every at in 0..said.size {
+    said[at].on(topic) == mind.best_route(deed, sources[at], topic)
+  }
+
+  claim voices_on(said, topic) == sources.filter_map(source => mind.best_route(deed, source, topic))
+
+  if said.size > 0 {
+    voices_of_sources(mind, deed, sources[..said.size - 1], said[..said.size - 1], topic)
+  }
+}
+
+proof fn same_best_routes(a: Mind, b: Mind, deed: DeedId, sources: [PersonId], topic: Topic) {
+  require every source in sources {
+    a.best_route(deed, source, topic) == b.best_route(deed, source, topic)
+  }
+
+  claim sources.filter_map(source => a.best_route(deed, source, topic))
+    == sources.filter_map(source => b.best_route(deed, source, topic))
+
+  if sources.size > 0 {
+    same_best_routes(a, b, deed, sources[..sources.size - 1], topic)
+  }
+}

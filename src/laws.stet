@@ -1,0 +1,58 @@
+// The rules that compare two beliefs. Each holds for any number of sources and routes.
+
+part of mind
+
+// **One voice.** Two people with the same doubt agree on a topic if they have the same best route
+// on it from each source. So a source's other routes add nothing, however many there are.
+pub proof fn only_best_routes_count(a: Mind, b: Mind, deed: DeedId, topic: Topic) {
+  require a.temperament.doubt == b.temperament.doubt
+  require a.best_routes(deed, topic) == b.best_routes(deed, topic)
+  claim if a.belief(deed) returns some(first) and b.belief(deed) returns some(second) {
+    agree_on(first, second, topic, a.best_routes(deed, topic))
+  }
+
+  if a.belief(deed) returns some(_) and b.belief(deed) returns some(_) {
+    belief.same_voices(deed, a.testimonies(deed), b.testimonies(deed), a.temperament.doubt, topic)
+  }
+}
+
+// **One voice** and **Nothing taken back.** A telling changes nothing that's believed on a topic if
+// it leaves that out, or is no more convincing than a route from its source that gave it.
+pub fn hearing_again(take mind: Mind, report: Report, topic: Topic) -> ProofOnly<Bool> {
+  claim result
+
+  (deed, source) = (report.chain.deed, report.chain.source())
+  spec before = mind
+  spec adds_nothing = not report.chain.last().story.gives(topic)
+    or (before.best_route(deed, source, topic) is some(held)
+      and not before.voice(report).beats(held))
+
+  earlier = mind.belief(deed)
+  _ = mind.learn(report)
+  later = mind.belief(deed)
+  prove if adds_nothing {
+    mind.best_routes(deed, topic) == before.best_routes(deed, topic)
+  } by {
+    prove every other in before.sources(deed) {
+      mind.best_route(deed, other, topic) == before.best_route(deed, other, topic)
+    } by {
+      if other != source and before.routes(deed, other) is some(routes) {
+        same_trust(before, mind, [routes.first] + routes.later, topic)
+      }
+    }
+
+    same_best_routes(before, mind, deed, before.sources(deed), topic)
+  }
+
+  prove if adds_nothing and earlier is some(first) {
+    later is some(second) and agree_on(first, second, topic, before.best_routes(deed, topic))
+  } by {
+    only_best_routes_count(before, mind, deed, topic)
+  }
+
+  proof_only(
+    if adds_nothing and earlier is some(first) {
+      later is some(second) and agree_on(first, second, topic, before.best_routes(deed, topic))
+    }
+  )
+}

@@ -1,0 +1,43 @@
+part of belief
+
+// Nothing but the voices on a topic decides it.
+pub proof fn same_voices(
+  deed: DeedId,
+  a: [Testimony],
+  b: [Testimony],
+  doubt: Percent,
+  topic: Topic,
+) {
+  require not a.is_empty(), not b.is_empty(), voices_on(a, topic) == voices_on(b, topic)
+  require weigh(deed, a, doubt) returns _, weigh(deed, b, doubt) returns _
+  claim agree_on(weigh(deed, a, doubt), weigh(deed, b, doubt), topic, voices_on(a, topic))
+
+  (of_a, of_b) = (weigh(deed, a, doubt), weigh(deed, b, doubt))
+  votes_of_voices(a, of_a.story.doer)
+  votes_of_voices(b, of_b.story.doer)
+  voices = voices_on(a, topic)
+  if every voice in voices { of_a.ignores(voice) == of_b.ignores(voice) } {
+    same_votes(voices, of_a.story.doer, of_b.story.doer)
+  }
+}
+
+proof fn votes_of_voices(sources: [Testimony], doer: PersonId?) {
+  claim sources.filter_map(source => doer_vote(source.doer))
+    == voices_on(sources, :doer).filter_map(voice => doer_vote(voice))
+  claim sources.filter_map(source => target_vote(source.target, doer))
+    == voices_on(sources, :target).filter_map(voice => target_vote(voice, doer))
+  claim sources.filter_map(source => place_vote(source.place, doer))
+    == voices_on(sources, :place).filter_map(voice => place_vote(voice, doer))
+
+  if sources.size > 0 { votes_of_voices(sources[..sources.size - 1], doer) }
+}
+
+proof fn same_votes(voices: [Voice], a: PersonId?, b: PersonId?) {
+  require every voice in voices { is_credible(voice.story, a) == is_credible(voice.story, b) }
+  claim voices.filter_map(voice => target_vote(voice, a))
+    == voices.filter_map(voice => target_vote(voice, b))
+  claim voices.filter_map(voice => place_vote(voice, a))
+    == voices.filter_map(voice => place_vote(voice, b))
+
+  if voices.size > 0 { same_votes(voices[..voices.size - 1], a, b) }
+}
