@@ -104,6 +104,43 @@ spec fn Belief.ignores(self, voice: Voice) -> Bool {
   @story.doer is some(blamed) and voice.story.doer is some(named) and named != blamed
 }
 
+// Whether one of the voices says it, and is worth that much unless another says it too.
+spec fn is_voiced(voices: [Voice], says: pure fn(Story) -> Bool, percent: Int) -> Bool {
+  is_confirmed = voices.count(voice => says(voice.story)) > 1
+  voices.any(
+    voice => says(voice.story) and (is_confirmed or percent <= weight.to_percent(voice.weight))
+  )
+}
+
+// Whether each name and place in the belief was given by a source, and one that only one source
+// gave is no surer than that source makes it.
+pub spec fn Belief.rests_on(
+  self,
+  doers: [Voice],
+  targets: [Voice],
+  places: [Voice],
+  doubt: Percent,
+) -> Bool {
+  (if @suspect is some(suspect) {
+    is_voiced(doers, story => story.doer == suspect.person, suspect.certainty)
+  })
+    and (if @story.doer is some(doer) {
+      @suspect is some(suspect) and suspect.person == doer and suspect.certainty > doubt
+    })
+    and (if @story.target is some(target) {
+      is_voiced(targets, story => story.target == target, doubt + 1)
+    })
+    and (if @story.place is some(place) {
+      is_voiced(places, story => story.place == place, doubt + 1)
+    })
+}
+
+// Whether it's only thought good or bad if one of these voices says so.
+pub spec fn Belief.leans_with(self, voices: [Voice]) -> Bool {
+  (if @story.impact < 0 { voices.any(voice => voice.story.impact < 0) })
+    and (if @story.impact > 0 { voices.any(voice => voice.story.impact > 0) })
+}
+
 // Each testimony has to be from a different source.
 pub fn weigh(deed: DeedId, sources: [Testimony], doubt: Percent) -> Belief {
   require not sources.is_empty()
@@ -116,10 +153,31 @@ pub fn weigh(deed: DeedId, sources: [Testimony], doubt: Percent) -> Belief {
     result.certainty == weight.to_percent(sources[0].best.weight)
   }
 
+  claim result.rests_on(
+    voices_on(sources, :doer),
+    voices_on(sources, :target),
+    voices_on(sources, :place),
+    doubt,
+  )
+  claim result.leans_with(voices_on(sources, :deed))
+
   suspect = lead(sources.filter_map(source => doer_vote(source.doer)))
   doer = accepted(suspect, doubt)
   target = lead(sources.filter_map(source => target_vote(source.target, doer)))
   place = lead(sources.filter_map(source => place_vote(source.place, doer)))
+  proof votes_of_voices(sources, doer)
+  proof if suspect is some(found) {
+    doer_is_voiced(voices_on(sources, :doer), found.value, found.certainty)
+  }
+
+  proof if target is some(found) {
+    target_is_voiced(voices_on(sources, :target), doer, found.value, found.certainty)
+  }
+
+  proof if place is some(found) {
+    place_is_voiced(voices_on(sources, :place), doer, found.value, found.certainty)
+  }
+
   certainty = weight.to_percent(support(sources))
   Belief {
     deed,
@@ -173,24 +231,21 @@ fn support(sources: [Testimony]) -> Weight {
   total
 }
 
-spec fn is_alone<T: Key + Plain>(votes: [Vote<T>], at: Int) -> Bool {
-  0 <= at < votes.size
-    and every other in 0..votes.size { other == at or votes[other].value != votes[at].value }
+// Whether there's a vote for the value, which is worth that much unless there's another.
+spec fn is_voted<T: Key + Plain>(votes: [Vote<T>], value: T, percent: Int) -> Bool {
+  is_confirmed = votes.count(vote => vote.value == value) > 1
+  votes.any(
+    vote => vote.value == value and (is_confirmed or percent <= weight.to_percent(vote.weight))
+  )
 }
 
 // Finds the best supported value of one detail.
 fn lead<T: Key + Plain>(votes: [Vote<T>]) -> Lead<T>? {
-  claim if result is some(found) { votes.any(vote => vote.value == found.value) }
+  claim if result is some(found) { is_voted(votes, found.value, found.certainty) }
   claim if votes is [only] {
-    result is some(found) and found.certainty == weight.to_percent(only.weight)
-  }
-
-  claim if result is some(found) {
-    every at in 0..votes.size {
-      if is_alone(votes, at) and votes[at].value == found.value {
-        found.certainty <= weight.to_percent(votes[at].weight)
-      }
-    }
+    result is some(found)
+      and found.value == only.value
+      and found.certainty == weight.to_percent(only.weight)
   }
 
   // Most details have one source, and that needs no table.
@@ -200,14 +255,15 @@ fn lead<T: Key + Plain>(votes: [Vote<T>]) -> Lead<T>? {
 
   var supports = Map<T, Evidence>()
   for done, vote in votes {
-    invariant every key, _ in supports {
-      any at in 0..done { votes[at].value == key }
+    invariant every key: T {
+      supports.has(key) == (votes[..done].count(each => each.value == key) > 0)
     }
 
-    invariant every at in 0..done {
-      if is_alone(votes, at) {
-        supports.get(votes[at].value) is some(total) and total.worth() == votes[at].weight
-      }
+    invariant every key, total in supports {
+      votes.any(
+        each => each.value == key
+          and (votes[..done].count(other => other.value == key) > 1 or total.worth() == each.weight)
+      )
     }
 
     edit total = supports.get_or_insert(vote.value, Evidence())
@@ -235,9 +291,14 @@ fn accepted<T: Plain>(found: Lead<T>?, doubt: Percent) -> T? {
 // Each source counts as its best route. If none has any weight, there's no reason to think well or
 // ill of it.
 fn mean_impact(sources: [Testimony], doer: PersonId?) -> Impact {
+  claim if result < 0 { sources.any(source => source.best.story.impact < 0) }
+  claim if result > 0 { sources.any(source => source.best.story.impact > 0) }
+
   var sum: i128 = 0, total: i128 = 0
   for source in sources {
     invariant -100 * total <= sum <= 100 * total
+    invariant if sum < 0 { sources.any(each => each.best.story.impact < 0) }
+    invariant if sum > 0 { sources.any(each => each.best.story.impact > 0) }
 
     voice = source.best
     if not is_credible(voice.story, doer) { continue }

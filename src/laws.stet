@@ -1,6 +1,26 @@
-// The rules that compare two beliefs. Each holds for any number of sources and routes.
+// What a source's routes can do to a belief. Each law holds for any number of sources and routes.
 
 part of mind
+
+// A source's best route on a topic is one that's remembered, and none that speaks of it is worth
+// more.
+pub proof fn best_route_is_best(mind: Mind, deed: DeedId, source: PersonId, topic: Topic) {
+  spec best = mind.best_route(deed, source, topic)
+  claim if best is some(voice) {
+    voice.story.gives(topic) and mind.has_route(deed, source, report => mind.voice(report) == voice)
+  }
+
+  claim not mind.has_route(
+    deed,
+    source,
+    report => report.chain.last().story.gives(topic)
+      and if best is some(voice) { mind.weight_of(report) > voice.weight },
+  )
+
+  if mind.routes(deed, source) is some(routes) {
+    foremost_is_best(mind, [routes.first] + routes.later, topic)
+  }
+}
 
 // **One voice.** Two people with the same doubt agree on a topic if they have the same best route
 // on it from each source. So a source's other routes add nothing, however many there are.

@@ -302,6 +302,16 @@ pub fn Mind.belief(self, deed: DeedId) -> Belief? {
     }
   }
 
+  // **One voice** and **No framing.** These hold for any number of sources.
+  claim if result is some(held) {
+    held.rests_on(
+      @best_routes(deed, :doer),
+      @best_routes(deed, :target),
+      @best_routes(deed, :place),
+      @temperament.doubt,
+    ) and held.leans_with(@best_routes(deed, :deed))
+  }
+
   sources = @testimonies(deed)
   if sources.is_empty() { none } else { belief.weigh(deed, sources, @temperament.doubt) }
 }
@@ -389,6 +399,33 @@ pub fn Mind.learn(edit self, take report: Report) -> Novelty {
     return :same_source
   }
 
+  routes = @joined(known, report)
+  spec joined = [routes.first] + routes.later
+  @memories.get_or_insert(deed, Map()).put(source, routes)
+  prove every topic: Topic { @foremost(joined, topic) == before.foremost(joined, topic) } by {
+    same_trust(before, self, joined, topic)
+  }
+
+  :same_source
+}
+
+// Adds a route, and drops those that it makes redundant.
+fn Mind.joined(self, known: Routes, take report: Report) -> Routes {
+  spec heard = old report
+  spec all = [known.first] + known.later
+  claim result.any(kept => identical(kept, heard))
+  claim result.all(kept => identical(kept, heard) or known.any(held => identical(kept, held)))
+  claim known.all(
+    held => result.any(kept => identical(kept, held))
+      or (heard.chain.last().story.covers(held.chain.last().story)
+        and @weight_of(heard) >= @weight_of(held))
+  )
+  claim every topic: Topic {
+    @foremost([result.first] + result.later, topic)
+      == prevailing(@foremost(all, topic), @voice(heard), topic)
+  }
+
+  voice = @voice(report)
   var kept = known.list()
   kept.retain(held => not (voice.story.covers(@voice(held).story) and voice.beats(@voice(held))))
   spec rest = kept
@@ -401,15 +438,8 @@ pub fn Mind.learn(edit self, take report: Report) -> Novelty {
 
   kept.push(report)
   first = kept.remove(0)
-  @memories.get_or_insert(deed, Map()).put(source, Routes { first, later: kept })
-  prove @routes(deed, source) is some(now) and identical([now.first] + now.later, rest + [heard])
-  prove every topic: Topic {
-    @foremost(rest + [heard], topic) == before.foremost(rest + [heard], topic)
-  } by {
-    same_trust(before, self, rest + [heard], topic)
-  }
-
-  :same_source
+  prove identical([first] + kept, rest + [heard])
+  Routes { first, later: kept }
 }
 
 // Lets one tick pass. What has faded away is forgotten completely, along with who told it.

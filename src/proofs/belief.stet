@@ -41,3 +41,39 @@ proof fn same_votes(voices: [Voice], a: PersonId?, b: PersonId?) {
 
   if voices.size > 0 { same_votes(voices[..voices.size - 1], a, b) }
 }
+
+proof fn doer_is_voiced(voices: [Voice], value: PersonId, percent: Int) {
+  spec votes = voices.filter_map(voice => doer_vote(voice))
+  claim votes.count(vote => vote.value == value) <= voices.count(voice => voice.story.doer == value)
+  claim if is_voted(votes, value, percent) {
+    is_voiced(voices, story => story.doer == value, percent)
+  }
+
+  if voices.size > 0 { doer_is_voiced(voices[..voices.size - 1], value, percent) }
+}
+
+proof fn target_is_voiced(voices: [Voice], doer: PersonId?, value: PersonId, percent: Int) {
+  spec votes = voices.filter_map(voice => target_vote(voice, doer))
+  claim votes.count(vote => vote.value == value)
+    <= voices.count(voice => voice.story.target == value)
+  claim if is_voted(votes, value, percent) {
+    is_voiced(voices, story => story.target == value, percent)
+  }
+
+  if voices.size > 0 {
+    target_is_voiced(voices[..voices.size - 1], doer, value, percent)
+  }
+}
+
+proof fn place_is_voiced(voices: [Voice], doer: PersonId?, value: PlaceId, percent: Int) {
+  spec votes = voices.filter_map(voice => place_vote(voice, doer))
+  claim votes.count(vote => vote.value == value)
+    <= voices.count(voice => voice.story.place == value)
+  claim if is_voted(votes, value, percent) {
+    is_voiced(voices, story => story.place == value, percent)
+  }
+
+  if voices.size > 0 {
+    place_is_voiced(voices[..voices.size - 1], doer, value, percent)
+  }
+}

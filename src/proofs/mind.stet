@@ -1,5 +1,20 @@
 part of mind
 
+proof fn foremost_is_best(mind: Mind, routes: [Report], topic: Topic) {
+  spec best = mind.foremost(routes, topic)
+  claim if best is some(voice) {
+    voice.story.gives(topic) and routes.any(report => mind.voice(report) == voice)
+  }
+
+  claim every report in routes {
+    if report.chain.last().story.gives(topic) {
+      best is some(voice) and voice.weight >= mind.weight_of(report)
+    }
+  }
+
+  if routes.size > 0 { foremost_is_best(mind, routes[..routes.size - 1], topic) }
+}
+
 // Only trust decides which route is best.
 proof fn same_trust(a: Mind, b: Mind, routes: [Report], topic: Topic) {
   require identical(a.trust, b.trust), a.temperament == b.temperament
