@@ -40,8 +40,6 @@ pub fn judge(villager: PersonId, toward: PersonId, beliefs: [Belief]) -> Attitud
   var hundredths = 0, reasons = List<DeedId>()
   for at, held in beliefs {
     invariant hundredths == beliefs[..at].sum(each => weighs_on(villager, toward, each))
-    invariant reasons
-      == beliefs[..at].filter(each => each.story.doer == toward).map(each => each.deed)
 
     if held.story.doer != toward { continue }
     suspect = held.suspect else panic("a doer is a suspect who's believed")

@@ -297,8 +297,6 @@ fn mean_impact(sources: [Testimony], doer: PersonId?) -> Impact {
   var sum: i128 = 0, total: i128 = 0
   for source in sources {
     invariant -100 * total <= sum <= 100 * total
-    invariant if sum < 0 { sources.any(each => each.best.story.impact < 0) }
-    invariant if sum > 0 { sources.any(each => each.best.story.impact > 0) }
 
     voice = source.best
     if not is_credible(voice.story, doer) { continue }

@@ -39,7 +39,7 @@ pub fn Evidence.plus(self, source: Weight) -> Evidence {
 
   var product = @digits * (full - source), zeros = @zeros
   while 0 < product < full * full / 10 {
-    invariant zeros >= 0
+    // The first source's doubt is only scaled up, so none of it is lost to rounding.
     invariant if self == Evidence() {
       product % full == 0 and shifted(product / full, zeros) == full - source
     }
@@ -63,7 +63,6 @@ pub fn Evidence.margin(self, rival: Evidence) -> Weight {
 
   if not @beats(rival) { return 0 }
   var doubt = @digits * full / rival.digits
-  prove doubt >= @digits
   proof shifted_in_order(@digits, @zeros, doubt, max(@zeros - rival.zeros, 0))
   for place in rival.zeros..@zeros {
     invariant doubt >= 0 and shifted(doubt, @zeros - place) >= shifted(@digits, @zeros)

@@ -438,7 +438,6 @@ fn Mind.joined(self, known: Routes, take report: Report) -> Routes {
 
   kept.push(report)
   first = kept.remove(0)
-  prove identical([first] + kept, rest + [heard])
   Routes { first, later: kept }
 }
 

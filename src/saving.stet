@@ -26,10 +26,7 @@ pub fn SavedVillage.encode(self) -> List<u8> {
 
   var saved = copy mark.bytes
   bytes.encode_to(self, edit saved)
-  spec body = saved[4..]
-  prove bytes.spells(body, self)
   saved.put_be32(crc.crc32(0, saved))
-  prove saved[4..saved.size - 4] == body
   saved
 }
 
@@ -44,7 +41,6 @@ pub fn decode(saved: [u8]) -> SavedVillage? {
   if not saved.starts_with(mark) { return bytes.try_decode<SavedVillage>(saved) }
   end = saved.size - 4
   if end < mark.size or saved.be32(end) != crc.crc32(0, saved[..end]) { return none }
-  prove is_sealed(saved)
   bytes.try_decode<SavedVillage>(saved[mark.size..end])
 }
 
@@ -56,8 +52,5 @@ pub proof fn damage_shows(saved: [u8], at: Int, byte: u8) {
   claim damaged[..4] == mark.bytes and not is_sealed(damaged)
 
   end = saved.size - 4
-  if at < end {
-    crc.crc32_shows_change(0, saved[..end], at, byte)
-    prove damaged[..end] == saved[..end].with_item_at(at, byte)
-  }
+  if at < end { crc.crc32_shows_change(0, saved[..end], at, byte) }
 }

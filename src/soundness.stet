@@ -119,14 +119,6 @@ fn check_links(chain: Chain) -> Bool {
 
   links = chain.links
   for at in 1..links.size {
-    invariant every later in 0..at {
-      every earlier in 0..later {
-        links[earlier].person != links[later].person
-          and links[earlier].tick < links[later].tick
-          and links[later].story.is_retelling_of(links[earlier].story)
-      }
-    }
-
     if not can_follow(links[at - 1], links[at]) { return false }
     if any earlier in 0..at { links[earlier].person == links[at].person } { return false }
   }

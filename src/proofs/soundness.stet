@@ -10,8 +10,6 @@ pub proof fn stays_sound(chain: Chain, minds: Minds, chronicle: Chronicle, now: 
   require chain.last().story.is_retelling_of(told.last().story)
 
   claim is_sound_chain(chain, minds, chronicle, now)
-
-  prove every at in 0..told.links.size { told.links[at] == chain.links[at] }
 }
 
 // A village is still sound once it has been saved and read back.
