@@ -257,6 +257,9 @@ fn choose(speaker: PersonId, mind: Mind, meeting: Meeting, edit rng: Rng) -> rea
     for _, routes in reports {
       for index in 0..routes.size() {
         report = routes.at(index)
+
+        // The claims above take a much longer search without this.
+        prove is_worth(mind, report.chain, worth => worth == mind.weight_of(report))
         draw = rng.below(interest(mind, report) + 1)
         if draw > best_draw
             and suits(report, meeting)

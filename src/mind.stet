@@ -253,6 +253,9 @@ pub spec fn Mind.best_routes(self, deed: DeedId, topic: Topic) -> [Voice] {
 
 fn Mind.testimonies(self, deed: DeedId) -> List<Testimony> {
   claim every topic: Topic { voices_on(result, topic) == @best_routes(deed, topic) }
+  claim every source in result {
+    if source.doer.story.doer is some(named) { @has_heard(deed, named) }
+  }
 
   reports = @memories.get(deed) else return []
   sources = reports.map((_, routes) => @testimony(routes))
@@ -324,7 +327,18 @@ pub fn Mind.beliefs(self) -> List<Belief> {
 
   claim every at in 1..result.size { Int(result[at - 1].deed) < Int(result[at].deed) }
 
-  @memories.filter_map((deed, _) => @belief(deed)).sorted_by(held => Int(held.deed))
+  var beliefs = List<Belief>()
+  for deed, _ in @memories {
+    invariant every held in beliefs { not _rest.has(held.deed) }
+    invariant every later in 0..beliefs.size {
+      every earlier in 0..later { beliefs[earlier].deed != beliefs[later].deed }
+    }
+
+    if @belief(deed) is some(held) { beliefs.push(held) }
+  }
+
+  beliefs.sort_by(held => Int(held.deed))
+  beliefs
 }
 
 // A route is only dropped for another from its source that's as convincing and has all its details.
