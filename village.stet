@@ -122,6 +122,8 @@ export fn Village.new(seed: u64) -> Village { Village { seed } }
 
 // Adds someone who knows nothing yet. The player has to be added too.
 export fn Village.add_person(edit self, person: PersonId, temperament: Temperament) fails Problem {
+  claim succeeds == not (old @minds).has(person)
+
   if @minds.has(person) { fail :already_added(person) }
   @minds[person] = Mind(temperament)
 }
@@ -417,6 +419,7 @@ export fn Village.accounts(self, villager: PersonId, deed: DeedId) -> List<Accou
 
   // No route is left out or listed twice, and each has its own weight.
   claim succeeds == (@minds.has(villager) and @chronicle.deed(deed) is not none)
+  claim if succeeds and not @minds[villager].memories.has(deed) { result.is_empty() }
   claim if succeeds and @minds[villager].memories.get(deed) is some(reports) {
     result.size == reports.values().sum(routes => 1 + routes.later.size)
       and every _, routes in reports { are_listed(routes, @minds[villager], result) }

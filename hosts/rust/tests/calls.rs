@@ -112,6 +112,17 @@ fn a_saved_game_goes_on_where_it_left_off() {
 }
 
 #[test]
+fn a_save_with_an_altered_record_is_refused() {
+    let mut village = small_village();
+    village.report_deed("theft", &theft(), &[Sighting::with_defaults(ANN)]).unwrap();
+    let mut saved = village.save().unwrap();
+
+    let at = saved.windows(5).position(|word| word == b"theft").unwrap();
+    saved[at..at + 5].copy_from_slice(b"feast");
+    assert!(matches!(Village::load(&saved), Err(stet::Error::Failed(Problem::BadSave))));
+}
+
+#[test]
 fn several_threads_can_ask_at_once() {
     let mut village = small_village();
     village.report_deed("theft", &theft(), &[Sighting::with_defaults(ANN)]).unwrap();
