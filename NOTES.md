@@ -59,4 +59,5 @@
 - A witness who's fully certain can't be talked round, until their memory begins to fade.
 - A liar never forgets or believes their lie, but blurs and embellishes it like any other story.
   Stopping a lie doesn't take it back from those who heard it.
+- A save that's written now can't be loaded by a version from before saves had a checksum.
 - Percents are rounded to the nearest, and an attitude's score toward zero.

@@ -66,9 +66,10 @@ fn main() -> Result<(), Box<dyn std::error::Error>> {
   they've already heard, so exposing a liar works at once.
 - **Confirmation.** Two sources at 80% make 96%. One source by two routes makes the better of the
   two.
-- **Details.** Leaving out a detail doesn't take it back. For each of the doer, the target and the
-  place, a source counts as its most convincing route that gives that detail. If its routes differ,
-  the more convincing stands, with no rival. Any route that's believed may be passed on.
+- **Details.** Leaving out a detail doesn't take it back, unless the telling changes who's blamed.
+  For each of the doer, the target and the place, a source counts as its most convincing route that
+  gives that detail. If its routes differ, the more convincing stands, with no rival. Any route
+  that's believed may be passed on.
 - **Conflict.** Rival versions count against each other. With 80% for Ann and 50% for Bram, a
   villager is (80 − 50) / (100 − 50) = 60% sure that it was Ann. They accept only what beats their
   `doubt`.
@@ -96,32 +97,64 @@ A weaker route that gives a different name or place is listed too, though it doe
 adds nothing to a better route may have been dropped.
 
 ## What's proved
+These hold for any number of people, sources and routes. They're about calls that return, and they
+take a route's weight as the library works it out. That's proved to be no more than the route's
+strength in memory, or for hearsay, than the hearer's trust in its source. The exact figure is only
+tested.
+
 - **Chain.** Every story that someone holds starts with a listed witness or a declared liar of that
-  deed, and ends with them. It gains a link only in a tick, when someone who held it is at a meeting
-  with the hearer. Beliefs and accounts are only ever of stories that the villager holds.
-- **One voice.** Taking in a route strengthens no other, and changes no other source's. For the deed
-  and for each detail, a source is given the weight of its best route that speaks of it. Someone
-  with one source is as sure of the deed as its best route makes them, and if it's another person,
-  no surer than their trust in that person. A speaker never makes a story stronger than the route
-  that they tell, though handing that strength to the hearer unchanged is only tested.
-- **Nothing taken back.** After a villager takes in a route, it and each earlier route from its
-  source are matched by one that they still hold, which is as convincing and has all the same names
-  and places. Turning those weights into how sure they are of a detail is only tested.
+  deed, goes to a new villager at a later tick each time, and ends with them. A witness starts with
+  just what the game said that they saw, as clearly, and a liar with just the declared story. A
+  chain gains a link only in a tick, when someone who held it is at a meeting with the hearer.
+- **Tellings.** Each chain that's new after a tick has a telling in what the tick returned. Each
+  telling is of a route that its teller held, and its hearer then holds that route, or one from its
+  source that's as convincing and has the same names and places.
+- **One voice.** A hearer is handed just the weight that the one route had for its teller, and
+  hearing it strengthens no other. How sure someone is of the deed, the doer, the target or the
+  place depends on no route but each source's best for it, apart from whom they blame. A name or a
+  place that only one source gave is no surer than that route. Someone with one source is exactly as
+  sure of the deed as its best route makes them. What two or more sources come to together, and how
+  much a rival takes off, are only tested.
+- **Nothing taken back.** Taking in a telling that leaves out a detail, or that's no more convincing
+  than a route from its source that gave it, changes nothing that's believed of that detail. The
+  exception is a target or a place, when the telling changes who's blamed, and so makes a source's
+  best route for it start or stop being ignored. This is proved of each telling, and the same tick
+  also fades memories.
 - **Record.** No call changes or removes a recorded deed, and a tick adds no deed and no liar.
-- **Earned reputation.** Each reason for an attitude is a story that names that person, and that
-  this villager remembers. With no reasons, the attitude is neutral.
-- **No framing.** A retelling never adds or changes a name or a place, or swaps good and bad.
-- **Refusals.** A call that fails with a `Problem` changes nothing.
+- **Earned reputation.** An attitude's reasons are just the deeds that this villager puts down to
+  that person, and they remember a story of each that names them. Its score is the sum that's given
+  above. With no reasons, it's neutral. Where the other stances begin is only tested.
+- **No framing.** Nowhere along a chain is a name or a place added or changed, or good and bad
+  swapped. A belief has only names and places that its holder remembers from some source, and is
+  only good or bad if some source's story is.
+- **Whole answers.** `reputation` lists everyone else once, `beliefs` each remembered deed once and
+  in order, and `accounts` each remembered route once, with its weight and the highest first.
+- **Refusals.** A call that fails with a `Problem` changes nothing. Adding a person, reporting a
+  deed, declaring a lie, a tick and every question are refused only for a stranger, an unknown deed,
+  or someone who's added or listed twice.
+- **Saves.** Whatever `save` returns, `load` accepts, and gives back the same contents. It refuses a
+  save in which any one byte after the first four has changed.
+
+The laws behind One voice and Nothing taken back are in src/laws.stet, and the rules that every
+village keeps are in src/soundness.stet.
 
 ## What's only tested, or checked as it runs
-That stories spread at all, which ones are chosen, the arithmetic of several sources, fading and
-scores, that `accounts` lists every route in order, that a seed or a saved game replays exactly, and
-that the first version's saves still load, are tested. Random games also run beside a plain model of
-the chains, weights, certainties and details.
+Random games run beside a plain model, in tests/model.tests. It checks who may say what to whom,
+that someone who always speaks up does so, how much a story may grow, fading, the exact weights and
+certainties, the believed impact, attitudes, and the order of a source's routes in `accounts`.
 
-`load` checks a save's checksum, its record and every link of every chain. Saves from the first two versions have
-no checksum, so there it can't notice damage that leaves a plausible village. A few internal lookups are checked as the
-library runs, and a bug there would return an error and could close the village.
+Other tests cover which story is chosen, how often details slip, that a seed or a loaded game goes
+on exactly as the original would, that a save with other damage is refused, and that a real save
+from each earlier version still loads.
+
+`load` checks a save's checksum, which catches accidents but not a forger. It also checks every link
+of every chain, that each witness's story matches the record apart from the doer, and that the
+record is only of villagers and the past. Saves from the first two versions have no checksum, so
+damage that keeps those rules can pass in one, such as a changed action or one teller for another.
+Saving it again gives it a checksum.
+
+A few internal lookups are checked as the library runs, and a bug there would return an error and
+could close the village.
 
 ## Speed
 A tick takes time in proportion to all that's remembered. In hosts/rust/examples/town.rs, each
