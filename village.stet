@@ -208,8 +208,6 @@ export fn Village.report_deed(edit self, action: Str, truth: Story, sightings: [
   // The claim on Village takes a much longer search without this.
   prove every person: PersonId, chain: Chain {
     if has_chain(@minds, person, chain) { is_sound_chain(chain, old @minds, @chronicle, @now) }
-  } by {
-    cases has_chain(old @minds, person, chain)
   }
 
   deed
