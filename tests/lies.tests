@@ -47,6 +47,21 @@ test "exposing a liar lets the truth win" {
   expect belief_of(village, cleo, deed).story.doer == player
 }
 
+test "an exposed liar's version isn't repeated, until they're trusted again" {
+  var village = small_village()
+  deed = village.report_deed("theft", theft, seen_by([ann]))
+  praise = Story { ..theft, impact: 90 }
+  village.declare_lie(bram, deed, praise)
+  relay(edit village, [bram, ann])
+  village.set_trust(ann, bram, 0)
+  expect meet(edit village, [ann, cleo]).map(telling => telling.story) == [theft]
+  expect meet(edit village, [ann, cleo]).is_empty()
+
+  village.set_trust(ann, bram, 80)
+  expect meet(edit village, [ann, cleo]).map(telling => telling.story) == [praise]
+  expect village.accounts(cleo, deed).map(account => account.weight) == [80, 64]
+}
+
 test "a liar who stops tells what they know, but the lie lives on" {
   var village = small_village()
   deed = village.report_deed("theft", theft, seen_by([ann]))
