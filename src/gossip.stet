@@ -75,8 +75,23 @@ pub spec fn is_within_worth(report: Report, minds: Minds) -> Bool {
     and is_worth(teller, told, worth => worth >= report.strength)
 }
 
-// Whether the telling is of a route that its teller had, and its hearer now has that route or one
-// as good.
+// Whether the chain is the teller's declared lie, or else they give it some weight, believe that
+// the deed happened, and blame anyone whom it names.
+spec fn stands_by(teller: Mind, told: Chain) -> Bool {
+  teller.lies.has(told.deed)
+    or (is_worth(teller, told, worth => worth > 0)
+      and teller.belief(told.deed) returns _
+      and teller.belief(told.deed) is some(held)
+      and held.is_believed
+      and if told.last().story.doer is some(named) { held.story.doer == named })
+}
+
+spec fn is_meant(chain: Chain, minds: Minds) -> Bool {
+  minds.get(chain.as_told().last().person) is some(teller) and stands_by(teller, chain.as_told())
+}
+
+// Whether the telling is of a route that its teller had and stood by, and its hearer now has that
+// route or one as good.
 pub spec fn Telling.was_heard(
   self,
   before: Minds,
@@ -88,6 +103,7 @@ pub spec fn Telling.was_heard(
     @gave(report.chain)
       and is_passed_on(report.chain, before, meetings, tick)
       and is_fairly_handed(report, before)
+      and is_meant(report.chain, before)
       and has_taken_in(after, report)
   }
 }
@@ -126,11 +142,13 @@ fn converse(minds: Minds, meetings: [Meeting], tick: Int, seed: u64) -> List<Rep
   proved require chains_reach_holders(minds)
   claim every report in result { is_passed_on(report.chain, minds, meetings, tick) }
   claim every report in result { is_fairly_handed(report, minds) }
+  claim every report in result { is_meant(report.chain, minds) }
 
   var heard = List<Report>(), rng = random.stream(seed, tick)
   for meeting in meetings {
     invariant every report in heard { is_passed_on(report.chain, minds, meetings, tick) }
     invariant every report in heard { is_fairly_handed(report, minds) }
+    invariant every report in heard { is_meant(report.chain, minds) }
 
     for speaker in meeting.people {
       mind = minds.get(speaker) else panic("the meetings were checked")
@@ -216,6 +234,8 @@ fn speak(
     is_worth(mind, each.chain.as_told(), worth => worth == each.strength)
   }
 
+  claim every each in result { stands_by(mind, each.chain.as_told()) }
+
   if rng.below(100) >= mind.temperament.chatter { return [] }
   report = choose(speaker, mind, meeting, edit rng) else return []
 
@@ -241,7 +261,7 @@ fn speak(
 
 // Each report draws a number up to its interest, and the highest that can be told here wins.
 fn choose(speaker: PersonId, mind: Mind, meeting: Meeting, edit rng: Rng) -> read Report? {
-  claim if result is some(chosen) { mind.holds(chosen.chain) }
+  claim if result is some(chosen) { mind.holds(chosen.chain) and stands_by(mind, chosen.chain) }
   claim if result is some(chosen) {
     is_worth(mind, chosen.chain, worth => worth == mind.weight_of(chosen))
   }

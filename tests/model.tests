@@ -87,6 +87,7 @@ fn Model.is_sayable(self, village: Village, memory: Memory, people: [PersonId]) 
   held = village.belief(speaker, memory.deed) else panic("they remember it")
   is_foremost = @best_of_each(@known(speaker, memory.deed)).has(memory)
   accused.is_empty()
+    and @worth(memory) > 0
     and held.is_believed
     and (story.doer is none or story.doer == held.story.doer)
     and (is_foremost or not adds_detail(story, held.story))
