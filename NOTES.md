@@ -52,7 +52,8 @@
 - Of two routes with the same weight, the one that's stronger in memory is the more convincing, and
   after that, the one that was heard first.
 - A hearer weighs their trust in the last teller and in the source, but not in those between.
-- A story that isn't trusted is still remembered, and comes to be believed if trust rises.
+- A story that isn't trusted is still remembered, and comes to be believed if trust rises. While a
+  route has no weight at all, it isn't passed on.
 - Once a villager accepts a doer, they ignore the details of versions that name someone else. The
   impact that they believe is the mean of the rest, by weight. If a source's best route for a detail
   or for the impact is ignored, no weaker route takes its place.

@@ -108,7 +108,9 @@ tested.
   chain gains a link only in a tick, when someone who held it is at a meeting with the hearer.
 - **Tellings.** Each chain that's new after a tick has a telling in what the tick returned. Each
   telling is of a route that its teller held, and its hearer then holds that route, or one from its
-  source that's as convincing and has the same names and places.
+  source that's as convincing and has the same names and places. Unless it's a declared lie, the
+  teller gives that route some weight, believes in the deed, and blames anyone that it names as the
+  doer.
 - **One voice.** A hearer is handed just the weight that the one route had for its teller, and
   hearing it strengthens no other. How sure someone is of the deed, the doer, the target or the
   place depends on no route but each source's best for it, apart from whom they blame. A name or a

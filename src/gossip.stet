@@ -304,14 +304,16 @@ fn suits(report: Report, meeting: Meeting) -> Bool {
     and not meeting.people.any(person => person != holder.person and holder.story.accuses(person))
 }
 
-// Lies aside, people only repeat what they believe, and they don't confess. A source's lesser
-// routes are only kept for their details, so for one of those they have to believe every detail.
+// Lies aside, people only repeat what they believe, and they don't confess. Believing the deed from
+// others doesn't save a route that has no weight. A source's lesser routes are only kept for their
+// details, so for one of those they have to believe every detail.
 fn would_repeat(speaker: PersonId, mind: Mind, routes: Routes, index: Int) -> Bool {
   require 0 <= index < routes.size()
 
   report = routes.at(index)
   story = report.chain.last().story
   not story.accuses(speaker)
+    and mind.weight_of(report) > 0
     and mind.belief(report.chain.deed) is some(held)
     and held.is_believed
     and story.fits(held.story.doer)
