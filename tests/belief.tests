@@ -1,8 +1,9 @@
 import /src/gossip { Meeting }
+import /src/mind { Temperament }
 import /src/story { DeedId, Sighting }
 import ./cast {
-  ann, belief_of, bram, cleo, dov, edda, meet, player, relay, seen_by, small_village, stranger,
-  theft,
+  ann, belief_of, bram, cleo, dov, edda, meet, player, relay, reliable, seen_by, small_village,
+  stranger, theft,
 }
 
 test "one witness heard by three routes is no surer than by one" {
@@ -20,6 +21,20 @@ test "two witnesses are surer than one" {
   deed = village.report_deed("theft", theft, seen_by([ann, bram]))
   _ = village.tick([Meeting { people: [ann, cleo] }, Meeting { people: [bram, cleo] }])
   expect belief_of(village, cleo, deed).certainty == 96
+}
+
+test "nobody is blamed for a deed that isn't believed to have happened" {
+  // The two sources come to a hair under 95.5%.
+  var village = small_village(Temperament { ..reliable, doubt: 95 })
+  deed = village.report_deed("theft", theft, seen_by([ann, bram]))
+  village.set_trust(cleo, ann, 10)
+  village.set_trust(cleo, bram, 95)
+  _ = village.tick([Meeting { people: [ann, cleo] }, Meeting { people: [bram, cleo] }])
+  _ = village.tick([])
+
+  held = belief_of(village, cleo, deed)
+  expect held.is_believed == (village.attitude(cleo, player).stance == :wary)
+  expect held.suspect?.certainty == held.certainty
 }
 
 test "a teller who has two sources passes on the weight of one at a time" {
