@@ -1,3 +1,4 @@
+import random { Rng }
 import ./story { PlaceId }
 
 const ann = PersonId(1)
@@ -81,4 +82,32 @@ test "a larger crowd outweighs a smaller one, however large both are" {
 test "a lone source's name is exactly as sure as the source" (worth: Weight) {
   held = weigh(DeedId(0), [lone(by_ann, worth)], 30)
   expect held.suspect?.certainty == held.certainty
+}
+
+// Weights at or just under a multiple of 5% often add up to where a percent rounds either way.
+fn edgy_source(story: Story, edit rng: Rng) -> Testimony {
+  lone(story, weight.of_percent(5 * rng.between(1, 19)) - rng.below(3))
+}
+
+const in_full = Story { ..by_ann, target: bram, place: PlaceId(1) }
+
+test "no detail is surer than the deed itself, however the sources round" (seed: u64) {
+  var rng = random.new(seed)
+  stories = [in_full, in_full, by_ann, by_bram, vague]
+  for _ in 0..100 {
+    sources = List.filled_by(rng.between(1, 4), _ => edgy_source(stories[rng.below(5)], edit rng))
+    certainty = weigh(DeedId(0), sources, 0).certainty
+    doubted = weigh(DeedId(0), sources, certainty)
+    expect not doubted.is_believed and vague.covers(doubted.story)
+    expect (doubted.suspect?.certainty else 0) <= certainty
+  }
+}
+
+test "a name that every source gives is just as sure as the deed" (seed: u64) {
+  var rng = random.new(seed)
+  for _ in 0..100 {
+    sources = List.filled_by(rng.between(1, 4), _ => edgy_source(by_ann, edit rng))
+    held = weigh(DeedId(0), sources, 30)
+    expect held.suspect?.certainty == held.certainty
+  }
 }
