@@ -178,7 +178,7 @@ pub fn weigh(deed: DeedId, sources: [Testimony], doubt: Percent) -> Belief {
     place_is_voiced(voices_on(sources, :place), doer, found.value, found.certainty)
   }
 
-  certainty = weight.to_percent(support(sources))
+  certainty = weight.to_percent(support(sources).margin(Evidence()))
   Belief {
     deed,
     certainty,
@@ -212,20 +212,21 @@ fn place_vote(voice: Voice, doer: PersonId?) -> Vote<PlaceId>? {
 fn is_credible(story: Story, doer: PersonId?) -> Bool { doer is none or story.fits(doer) }
 
 // What independent voices come to together.
-spec fn confirmed(voices: [Voice]) -> Weight {
-  last = voices.last() else return 0
-  weight.combined(confirmed(voices[..voices.size - 1]), last.weight)
+spec fn confirmed(voices: [Voice]) -> Evidence {
+  last = voices.last() else return Evidence()
+  confirmed(voices[..voices.size - 1]).plus(last.weight)
 }
 
-fn support(sources: [Testimony]) -> Weight {
+// The deed's sources are added up just as a detail's are, so rounding can't put a detail ahead.
+fn support(sources: [Testimony]) -> Evidence {
   claim result == confirmed(voices_on(sources, :deed))
-  claim if sources.size == 1 { result == sources[0].best.weight }
+  claim if sources.size == 1 { result.worth() == sources[0].best.weight }
 
-  var total: Weight = 0
+  var total = Evidence()
   for at, source in sources {
     invariant total == confirmed(voices_on(sources[..at], :deed))
 
-    total = weight.combined(total, source.best.weight)
+    total = total.plus(source.best.weight)
   }
 
   total

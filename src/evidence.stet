@@ -60,6 +60,7 @@ pub fn Evidence.beats(self, rival: Evidence) -> Bool {
 // a source of full weight can't be shaken.
 pub fn Evidence.margin(self, rival: Evidence) -> Weight {
   claim result == 0 or result <= @worth()
+  claim if rival == Evidence() { result == @worth() }
 
   if not @beats(rival) { return 0 }
   var doubt = @digits * full / rival.digits

@@ -10,6 +10,3 @@ pub fn of_percent(percent: Percent) -> Weight { percent * (full / 100) }
 
 // Rounds to the nearest.
 pub fn to_percent(weight: Weight) -> Percent { (weight + full / 200) / (full / 100) }
-
-// Two independent sources together leave only the doubt that both of them leave.
-pub fn combined(a: Weight, b: Weight) -> Weight { full - ((full - a) * (full - b)).ceil_div(full) }
