@@ -1,0 +1,70 @@
+//! Checks that a tick's time grows no faster than what's remembered.
+use std::time::{Duration, Instant};
+use stet_village::*;
+
+const PLAYER: PersonId = PersonId(0);
+const DOV: PersonId = PersonId(1);
+const SPEAKER: PersonId = PersonId(2);
+const HEARER: PersonId = PersonId(3);
+
+const THEFT: Story = Story { doer: Some(PLAYER), target: None, place: None, impact: -40 };
+
+fn steady() -> Temperament {
+    Temperament {
+        chatter: 100,
+        trust: 75,
+        doubt: 30,
+        vagueness: 0,
+        embellishment: 0,
+        memory: 1 << 30,
+    }
+}
+
+fn pair(one: PersonId, other: PersonId) -> Meeting {
+    Meeting { people: vec![one, other] }
+}
+
+fn village_of(speaker: Temperament) -> Village {
+    let mut village = Village::new(1).unwrap();
+    village.add_person(SPEAKER, &speaker).unwrap();
+    for person in [PLAYER, DOV, HEARER] {
+        village.add_person(person, &steady()).unwrap();
+    }
+    village
+}
+
+/// The speaker has heard of one deed from this many witnesses, who take the faces in turn.
+fn with_sources(size: i64, speaker: Temperament, faces: &[Face]) -> Village {
+    let mut village = village_of(speaker);
+    let (mut sightings, mut meetings) = (vec![], vec![]);
+    for (witness, face) in (10..10 + size).map(PersonId).zip(faces.iter().cloned().cycle()) {
+        village.add_person(witness, &steady()).unwrap();
+        sightings.push(Sighting { witness, clarity: 100, face });
+        meetings.push(pair(witness, SPEAKER));
+    }
+    village.report_deed("theft", &THEFT, &sightings).unwrap();
+    village.tick(&meetings).unwrap();
+    village
+}
+
+/// The least of several runs, since a busy machine only ever adds time.
+fn time_to_talk(mut village: Village) -> Duration {
+    let time = |_| {
+        let start = Instant::now();
+        village.tick(&[pair(SPEAKER, HEARER)]).unwrap();
+        start.elapsed()
+    };
+    (0..9).map(time).min().unwrap()
+}
+
+/// With 40 times as much to remember, a tick should take about 40 times as long, and not 1,600.
+fn assert_in_proportion(village: impl Fn(i64) -> Village) {
+    let (small, large) = (time_to_talk(village(100)), time_to_talk(village(4000)));
+    assert!(large < small * 400, "a tick went from {small:?} to {large:?}");
+}
+
+#[test]
+fn a_speaker_who_is_torn_between_two_names() {
+    let faces = [Face::Recognized, Face::MistakenFor(DOV)];
+    assert_in_proportion(|size| with_sources(size, steady(), &faces));
+}
