@@ -68,3 +68,37 @@ fn a_speaker_who_is_torn_between_two_names() {
     let faces = [Face::Recognized, Face::MistakenFor(DOV)];
     assert_in_proportion(|size| with_sources(size, steady(), &faces));
 }
+
+#[test]
+fn a_speaker_who_doubts_or_believes_many_sources() {
+    for doubt in [100, 30] {
+        let speaker = Temperament { doubt, ..steady() };
+        assert_in_proportion(|size| with_sources(size, speaker, &[Face::Recognized]));
+    }
+}
+
+#[test]
+fn a_speaker_with_many_routes_from_one_source() {
+    assert_in_proportion(|size| {
+        let mut village = village_of(steady());
+        let deed = village.invent_deed(DOV, "theft", &THEFT).unwrap();
+        for place in (0..size).map(PlaceId) {
+            village.declare_lie(DOV, deed, &Story { place: Some(place), ..THEFT }).unwrap();
+            village.tick(&[pair(DOV, SPEAKER)]).unwrap();
+        }
+        village
+    });
+}
+
+#[test]
+fn a_speaker_who_doubts_or_believes_many_deeds() {
+    for doubt in [100, 30] {
+        assert_in_proportion(|size| {
+            let mut village = village_of(Temperament { doubt, ..steady() });
+            for _ in 0..size {
+                village.report_deed("theft", &THEFT, &[Sighting::with_defaults(SPEAKER)]).unwrap();
+            }
+            village
+        });
+    }
+}
