@@ -159,8 +159,9 @@ A few internal lookups are checked as the library runs, and a bug there would re
 could close the village.
 
 ## Speed
-A tick takes time in proportion to all that's remembered. In hosts/rust/examples/town.rs, each
-person remembers over 200 deeds and everyone meets in every tick:
+A tick takes time in proportion to all that's remembered, and a speaker looks through their memory
+again at each meeting that they attend. In hosts/rust/examples/town.rs, each person remembers over
+200 deeds and everyone meets in every tick:
 
 | People | A tick | One person's beliefs | A whole reputation |
 |-:|-:|-:|-:|

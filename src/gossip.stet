@@ -1,6 +1,7 @@
 // Chooses what people tell one another when they meet.
 
 import random { Rng }
+import ./belief { Belief }
 import ./chain { Chain, Link }
 import ./mind {
   Mind, Minds, Novelty, Report, Routes, chains_reach_holders, has_chain, nothing_learned, recalls,
@@ -273,17 +274,31 @@ fn choose(speaker: PersonId, mind: Mind, meeting: Meeting, edit rng: Rng) -> rea
   }
 
   for deed, reports in mind.memories {
+    invariant if best is some(chosen) { stands_by(mind, chosen.chain) }
+
     if mind.lies.has(deed) { continue }
+
+    // Weighing a deed visits all its routes, so it's done at most once, when one of them needs it.
+    var weighed: Belief? = none
     for _, routes in reports {
+      invariant weighed is none or weighed == mind.belief(deed)
+      invariant if best is some(chosen) { stands_by(mind, chosen.chain) }
+
+      foremost = most_convincing(mind, routes)
       for index in 0..routes.size() {
+        invariant weighed is none or weighed == mind.belief(deed)
+        invariant if best is some(chosen) { stands_by(mind, chosen.chain) }
+
         report = routes.at(index)
 
         // The claims above take a much longer search without this.
         prove is_worth(mind, report.chain, worth => worth == mind.weight_of(report))
         draw = rng.below(interest(mind, report) + 1)
-        if draw > best_draw
-            and suits(report, meeting)
-            and would_repeat(speaker, mind, routes, index) {
+        if draw <= best_draw or not suits(report, meeting) { continue }
+        held = weighed else mind.belief(deed) else panic("a deed with a route is remembered")
+        weighed = held
+        if would_repeat(speaker, mind, held, report, index == foremost) {
+          prove stands_by(mind, report.chain) by { prove report.chain.deed == deed }
           (best, best_draw) = (report, draw)
         }
       }
@@ -307,17 +322,19 @@ fn suits(report: Report, meeting: Meeting) -> Bool {
 // Lies aside, people only repeat what they believe, and they don't confess. Believing the deed from
 // others doesn't save a route that has no weight. A source's lesser routes are only kept for their
 // details, so for one of those they have to believe every detail.
-fn would_repeat(speaker: PersonId, mind: Mind, routes: Routes, index: Int) -> Bool {
-  require 0 <= index < routes.size()
-
-  report = routes.at(index)
+fn would_repeat(
+  speaker: PersonId,
+  mind: Mind,
+  held: Belief,
+  report: Report,
+  is_foremost: Bool,
+) -> Bool {
   story = report.chain.last().story
   not story.accuses(speaker)
     and mind.weight_of(report) > 0
-    and mind.belief(report.chain.deed) is some(held)
     and held.is_believed
     and story.fits(held.story.doer)
-    and (held.story.covers(story) or index == most_convincing(mind, routes))
+    and (is_foremost or held.story.covers(story))
 }
 
 // In a tie, it's the route that was heard first.
