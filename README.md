@@ -131,9 +131,10 @@ tested.
   only good or bad if some source's story is.
 - **Whole answers.** `reputation` lists everyone else once, `beliefs` each remembered deed once and
   in order, and `accounts` each remembered route once, with its weight and the highest first.
-- **Refusals.** A call that fails with a `Problem` changes nothing. Adding a person, reporting a
-  deed, declaring a lie, a tick and every question are refused only for a stranger, an unknown deed,
-  or someone who's added or listed twice.
+- **Settings.** A new person knows nothing, and has the temperament that the game gave. `set_trust`
+  sets just that one villager's trust in that one person, and `stop_lying` ends that lie.
+- **Refusals.** A call that fails with a `Problem` changes nothing. Apart from `load`, a call only
+  fails with one for a stranger, an unknown deed, or someone who's added or listed twice.
 - **Saves.** Whatever `save` returns, `load` accepts, and gives back the same contents. It refuses a
   save in which any one byte after the first four has changed.
 

@@ -123,6 +123,13 @@ export fn Village.new(seed: u64) -> Village { Village { seed } }
 // Adds someone who knows nothing yet. The player has to be added too.
 export fn Village.add_person(edit self, person: PersonId, temperament: Temperament) fails Problem {
   claim succeeds == not (old @minds).has(person)
+  claim if succeeds {
+    @minds.get(person) is some(added)
+      and added.temperament == temperament
+      and added.memories.is_empty()
+      and added.lies.is_empty()
+      and every other: PersonId { added.trust_in(other) == temperament.trust }
+  }
 
   if @minds.has(person) { fail :already_added(person) }
   @minds[person] = Mind(temperament)
@@ -131,6 +138,15 @@ export fn Village.add_person(edit self, person: PersonId, temperament: Temperame
 // Sets how far a villager takes another's word, including what that person has already said.
 export fn Village.set_trust(edit self, villager: PersonId, other: PersonId, trust: Percent)
     fails Problem {
+  claim succeeds == ((old @minds).has(villager) and (old @minds).has(other))
+  claim if succeeds { @minds[villager].trust_in(other) == trust }
+  claim every person, mind in old @minds {
+    every trusted: PersonId {
+      (person == villager and trusted == other)
+        or @minds[person].trust_in(trusted) == mind.trust_in(trusted)
+    }
+  }
+
   @check_person(other)
   edit mind = @minds.get(villager) else fail :unknown_person(villager)
   mind.set_trust(other, trust)
@@ -235,6 +251,8 @@ export fn Village.invent_deed(edit self, liar: PersonId, action: Str, story: Sto
     fails Problem {
   claim if succeeds {
     @chronicle.deed(result) is some(added)
+      and added.action == action
+      and added.tick == @now
       and added.truth is none
       and added.witnesses.is_empty()
       and every pair in @chronicle.liars {
@@ -255,6 +273,9 @@ export fn Village.invent_deed(edit self, liar: PersonId, action: Str, story: Sto
 // Has someone stop telling their lie about a deed, if they have one. Those who have heard it keep
 // it.
 export fn Village.stop_lying(edit self, liar: PersonId, deed: DeedId) fails Problem {
+  claim succeeds == ((old @minds).has(liar) and @chronicle.deed(deed) is not none)
+  claim if succeeds { not @minds[liar].lies.has(deed) }
+
   @check_deed(deed)
   edit mind = @minds.get(liar) else fail :unknown_person(liar)
   mind.stop_lying(deed)

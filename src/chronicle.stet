@@ -32,6 +32,12 @@ pub fn Chronicle.deed(self, id: DeedId) -> read Deed? { @deeds.get(Int(id)) }
 // Whether the chain starts with one of its deed's witnesses or declared liars, as it says it does.
 // A witness gets the story when it happens, and can only be wrong about the doer.
 pub fn Chronicle.vouches_for(self, chain: Chain) -> Bool {
+  // **Chain.** The village's claims rest on this function, and so does the check of a save.
+  claim if result {
+    @liars.has((chain.deed, chain.links[0].person))
+      or @deeds[Int(chain.deed)].witnesses.has(chain.links[0].person)
+  }
+
   first = chain.links[0]
   @deed(chain.deed) is some(deed) and match chain.origin {
     :witness => deed.witnesses.has(first.person)
