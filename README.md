@@ -120,8 +120,9 @@ tested.
 - **Nothing taken back.** Taking in a telling that leaves out a detail, or that's no more convincing
   than a route from its source that gave it, changes nothing that's believed of that detail. The
   exception is a target or a place, when the telling changes who's blamed, and so makes a source's
-  best route for it start or stop being ignored. This is proved of each telling, and the same tick
-  also fades memories.
+  best route for it start or stop being ignored. This is proved of each telling. Only a tick
+  weakens a memory, and after one, everyone still has each route less what has faded from it, or
+  one as good. How fast it fades is only tested.
 - **Record.** No call changes or removes a recorded deed, and a tick adds no deed and no liar.
 - **Earned reputation.** An attitude's reasons are just the deeds that this villager puts down to
   that person, and they remember a story of each that names them. Its score is the sum that's given

@@ -6,7 +6,7 @@ import ./src/attitude { Attitude, judge }
 import ./src/belief { Belief }
 import ./src/chain { Chain, Link }
 import ./src/chronicle { Chronicle, Deed }
-import ./src/gossip { Meeting, Telling, is_passed_on, is_within_worth }
+import ./src/gossip { Meeting, Telling, is_passed_on, is_within_worth, only_fades }
 import ./src/mind { Mind, Minds, Report, Routes, Temperament, has_chain, recalls }
 import ./src/saving { SavedVillage }
 import ./src/soundness {
@@ -71,6 +71,12 @@ pub type Village {
       if has_chain(@minds, person, chain) and chain.links.size == 1 {
         has_chain(old @minds, person, chain)
       }
+    }
+  }
+  // **Nothing taken back.** Outside a tick, no memory is lost or weakened.
+  claim every method except [tick] {
+    every person: PersonId, report: Report {
+      if recalls(old @minds, person, report) { recalls(@minds, person, report) }
     }
   }
   // **Record.** Deeds are only ever added, and only the game adds a deed or a liar.
@@ -305,6 +311,9 @@ export fn Village.tick(edit self, meetings: [Meeting]) -> List<Telling> fails Pr
       is_within_worth(report, old @minds)
     }
   }
+
+  // **Nothing taken back.** Whatever is said, a route only loses what fades from it.
+  claim if succeeds { only_fades(old @minds, @minds) }
 
   claim succeeds == meetings.all(meeting => (old self).is_group(meeting.people))
 

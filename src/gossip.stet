@@ -4,7 +4,8 @@ import random { Rng }
 import ./belief { Belief }
 import ./chain { Chain, Link }
 import ./mind {
-  Mind, Minds, Novelty, Report, Routes, chains_reach_holders, has_chain, nothing_learned, recalls,
+  Mind, Minds, Novelty, Report, Routes, chains_reach_holders, has_chain, nothing_learned,
+  recalled_is_as_good, recalls,
 }
 import ./retelling { retell }
 import ./story { DeedId, PersonId, Story }
@@ -113,6 +114,17 @@ spec fn has_taken_in(minds: Minds, report: Report) -> Bool {
   minds.get(report.chain.last().person) is some(hearer) and hearer.has_as_good_as(report)
 }
 
+// Whether everyone has each route that they had, less one tick's fading, or else one as good.
+pub spec fn only_fades(before: Minds, after: Minds) -> Bool {
+  every person: PersonId, report: Report {
+    if before.get(person) is some(earlier)
+        and earlier.recalls(report)
+        and earlier.a_tick_later(report) is some(left) {
+      after.get(person) is some(later) and later.has_as_good_as(left)
+    }
+  }
+}
+
 // Runs one tick. Memories fade before they take in what's said, so that it arrives fresh.
 pub fn spread(edit minds: Minds, meetings: [Meeting], tick: Int, seed: u64) -> List<Telling> {
   proved require chains_reach_holders(minds)
@@ -132,6 +144,7 @@ pub fn spread(edit minds: Minds, meetings: [Meeting], tick: Int, seed: u64) -> L
   }
 
   claim every telling in result { telling.was_heard(old minds, minds, meetings, tick) }
+  claim only_fades(old minds, minds)
 
   heard = converse(minds, meetings, tick, seed)
   note_told(edit minds, heard)
@@ -160,11 +173,23 @@ fn converse(minds: Minds, meetings: [Meeting], tick: Int, seed: u64) -> List<Rep
   heard
 }
 
+spec fn nothing_lost(before: Minds, after: Minds) -> Bool {
+  every person: PersonId, report: Report {
+    if before.get(person) is some(earlier) and earlier.recalls(report) {
+      after.get(person) is some(later)
+        and later.recalls(report)
+        and later.temperament == earlier.temperament
+    }
+  }
+}
+
 fn note_told(edit minds: Minds, heard: [Report]) {
   claim nothing_learned(old minds, minds)
+  claim nothing_lost(old minds, minds)
 
   for report in heard {
     invariant nothing_learned(old minds, minds)
+    invariant nothing_lost(old minds, minds)
 
     edit mind = minds.get(teller_of(report.chain)) else panic("the meetings were checked")
     mind.note_told(report.chain)
@@ -173,8 +198,23 @@ fn note_told(edit minds: Minds, heard: [Report]) {
 
 fn fade(edit minds: Minds) {
   claim nothing_learned(old minds, minds)
+  claim only_fades(old minds, minds)
 
   for _, edit mind in minds { mind.fade() }
+  prove every person: PersonId, report: Report {
+    if (old minds).get(person) is some(earlier)
+        and earlier.recalls(report)
+        and earlier.a_tick_later(report) is some(left) {
+      minds.get(person) is some(later) and later.has_as_good_as(left)
+    }
+  } by {
+    if (old minds).get(person) is some(earlier)
+        and earlier.recalls(report)
+        and earlier.a_tick_later(report) is some(left) {
+      prove recalls(minds, person, left)
+      recalled_is_as_good(minds[person], left)
+    }
+  }
 }
 
 fn deliver(edit minds: Minds, take heard: List<Report>) -> List<Telling> {
@@ -187,6 +227,12 @@ fn deliver(edit minds: Minds, take heard: List<Report>) -> List<Telling> {
   claim every person: PersonId, kept: Report {
     if recalls(minds, person, kept) and not recalls(old minds, person, kept) {
       (old heard).any(report => report.chain == kept.chain and report.strength >= kept.strength)
+    }
+  }
+
+  claim every person: PersonId, kept: Report {
+    if (old minds).get(person) is some(mind) and mind.has_as_good_as(kept) {
+      minds.get(person) is some(later) and later.has_as_good_as(kept)
     }
   }
 

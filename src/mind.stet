@@ -455,8 +455,33 @@ fn Mind.joined(self, known: Routes, take report: Report) -> Routes {
   Routes { first, later: kept }
 }
 
+// What's left of a report after one tick, unless it has faded away.
+pub spec fn Mind.a_tick_later(self, report: Report) -> Report? {
+  faded(report, @temperament.memory)
+}
+
+spec fn faded(report: Report, memory: Ticks) -> Report? {
+  strength = report.strength - fading(memory, report.chain.last().story.impact)
+  if strength > 0 { Report { ..report, strength } } else { none }
+}
+
+spec fn Routes.recalls(self, report: Report) -> Bool {
+  @any(kept => kept.chain == report.chain and kept.strength >= report.strength)
+}
+
+spec fn is_among(report: Report, reports: Reports) -> Bool {
+  opaque
+  reports.get(report.chain.source()) is some(routes) and routes.recalls(report)
+}
+
 // Lets one tick pass. What has faded away is forgotten completely, along with who told it.
 pub fn Mind.fade(edit self) {
+  claim every report: Report {
+    if (old self).recalls(report) and (old self).a_tick_later(report) is some(left) {
+      @recalls(left)
+    }
+  }
+
   for _, edit reports in @memories { fade_reports(edit reports, @temperament.memory) }
   @memories.retain((_, reports) => not reports.is_empty())
 
@@ -465,12 +490,15 @@ pub fn Mind.fade(edit self) {
     (old @memories).get(deed) is some(were) and have_faded(were, reports)
   }
 
-  prove every deed: DeedId, source: PersonId {
-    if @routes(deed, source) is some(routes) {
-      (old self).routes(deed, source) is some(were)
-        and routes.all(report => were.any(was => report.is_faded_from(was)))
+  prove every deed, reports in @memories {
+    every source, routes in reports {
+      routes.all(report => report.chain.deed == deed and report.chain.source() == source)
     }
+  } by {
+    stays_filed(deed, (old @memories)[deed], reports)
   }
+
+  proof nothing_gained(old self, self)
 }
 
 spec fn have_faded(before: Reports, after: Reports) -> Bool {
@@ -483,6 +511,11 @@ spec fn have_faded(before: Reports, after: Reports) -> Bool {
 
 fn fade_reports(edit reports: Reports, memory: Ticks) {
   claim have_faded(old reports, reports)
+  claim every report: Report {
+    if is_among(report, old reports) and faded(report, memory) is some(left) {
+      is_among(left, reports)
+    }
+  }
 
   for _, edit routes in reports { routes.fade(memory) }
   reports.retain((_, routes) => routes.first.strength > 0)
@@ -491,6 +524,11 @@ fn fade_reports(edit reports: Reports, memory: Ticks) {
 // Drops the routes that have faded away, except that one is left if they all have.
 fn Routes.fade(edit self, memory: Ticks) {
   claim @all(report => (old self).any(was => report.is_faded_from(was)))
+  claim every report: Report {
+    if (old self).recalls(report) and faded(report, memory) is some(left) { @recalls(left) }
+  }
+
+  claim @first.strength > 0 or @later.is_empty()
 
   @first.fade(memory)
   if @later.is_empty() { return }

@@ -15,6 +15,47 @@ proof fn foremost_is_best(mind: Mind, routes: [Report], topic: Topic) {
   if routes.size > 0 { foremost_is_best(mind, routes[..routes.size - 1], topic) }
 }
 
+// Fading leaves each report under its own deed and source.
+proof fn stays_filed(deed: DeedId, before: Reports, after: Reports) {
+  require have_faded(before, after)
+  require every source, routes in before {
+    routes.all(report => report.chain.deed == deed and report.chain.source() == source)
+  }
+
+  claim every source, routes in after {
+    routes.all(report => report.chain.deed == deed and report.chain.source() == source)
+  }
+}
+
+// Nor does it give anyone a chain, or a stronger memory of one.
+proof fn nothing_gained(before: Mind, after: Mind) {
+  require identical(before.lies, after.lies)
+  require every deed, reports in after.memories {
+    before.memories.get(deed) is some(were) and have_faded(were, reports)
+  }
+
+  claim every chain: Chain {
+    if after.holds(chain) { before.holds(chain) }
+  }
+
+  claim every report: Report {
+    if after.recalls(report) { before.recalls(report) }
+  }
+
+  prove every deed: DeedId, source: PersonId {
+    if after.routes(deed, source) is some(routes) {
+      before.routes(deed, source) is some(were)
+        and routes.all(report => were.any(was => report.is_faded_from(was)))
+    }
+  }
+}
+
+// A stronger memory of the same chain is worth no less.
+pub proof fn recalled_is_as_good(mind: Mind, report: Report) {
+  require mind.recalls(report)
+  claim mind.has_as_good_as(report)
+}
+
 // Only trust decides which route is best.
 proof fn same_trust(a: Mind, b: Mind, routes: [Report], topic: Topic) {
   require identical(a.trust, b.trust), a.temperament == b.temperament
