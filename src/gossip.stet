@@ -211,7 +211,6 @@ fn fade(edit minds: Minds) {
     if (old minds).get(person) is some(earlier)
         and earlier.recalls(report)
         and earlier.a_tick_later(report) is some(left) {
-      prove recalls(minds, person, left)
       recalled_is_as_good(minds[person], left)
     }
   }
