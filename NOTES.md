@@ -9,6 +9,18 @@
   - One source said "someone, at the mill", and another "Dov, at the well", which is ignored while
     Wren is blamed. If they come to blame Dov, or nobody, the well counts against the mill.
 
+  The first needs only a mistaken witness, and the second needs a liar. The alternative is to ignore
+  only the name in a version that blames someone else, and still count its place and target.
+- **May a villager pass on a version that they think is partly wrong?** Yes, for now, if it's its
+  source's most convincing route and they believe the deed and its doer. So someone who's sure of
+  the mill may repeat a liar's "at the well", and someone who thinks it a crime may repeat that it
+  was a good turn. The alternative is to repeat only what they believe in full, but then someone
+  who's torn over the place couldn't say who did it either.
+- **Should a clear sight be proof against gossip?** It isn't, for now. A memory has always begun to
+  fade by the time that anything is heard, so enough sources outweigh it. With ordinary
+  temperaments, five liars talk a witness to a theft round in the next tick. The alternative is that
+  a witness believes their own eyes for as long as the sight by itself beats their doubt.
+
 ## Rules that must always hold
 1. **Chain.** Nobody knows of a deed without an unbroken chain of tellers, who really met, back to a
    witness or a declared liar. Every chain that's shown is one that the story really travelled, with
@@ -57,7 +69,9 @@
 - Once a villager accepts a doer, they ignore the details of versions that name someone else. The
   impact that they believe is the mean of the rest, by weight. If a source's best route for a detail
   or for the impact is ignored, no weaker route takes its place.
-- A witness who's fully certain can't be talked round, until their memory begins to fade.
+- Only the strongest rival counts against a name or a place.
+- Nobody is surer of a detail than that the deed happened.
+- The half by which a story may grow is rounded up, so an impact of 1 can become 2.
 - A liar never forgets or believes their lie, but blurs and embellishes it like any other story.
   Stopping a lie doesn't take it back from those who heard it.
 - A save that's written now can't be loaded by a version from before saves had a checksum.

@@ -147,7 +147,8 @@ Random games run beside a plain model, in tests/model.tests. It checks who may s
 that someone who always speaks up does so, how much a story may grow, fading, the exact weights and
 certainties, the believed impact, attitudes, and the order of a source's routes in `accounts`.
 
-Other tests cover which story is chosen, how often details slip, that a seed or a loaded game goes
+Other tests cover which story is chosen, how often details slip, that no detail is surer than its
+deed, that a tick's time keeps in proportion to what's remembered, that a seed or a loaded game goes
 on exactly as the original would, that a save with other damage is refused, and that a real save
 from each earlier version still loads.
 
@@ -155,10 +156,10 @@ from each earlier version still loads.
 of every chain, that each witness's story matches the record apart from the doer, and that the
 record is only of villagers and the past. Saves from the first two versions have no checksum, so
 damage that keeps those rules can pass in one, such as a changed action or one teller for another.
-Saving it again gives it a checksum.
+About one changed byte in ten does. Saving it again gives it a checksum.
 
 A few internal lookups are checked as the library runs, and a bug there would return an error and
-could close the village.
+could close the village. So could a forged save whose clock is about to overflow.
 
 ## Speed
 A tick takes time in proportion to all that's remembered, and a speaker looks through their memory

@@ -1,7 +1,8 @@
-import /src/story { DeedId, Story }
+import /src/mind { Temperament }
+import /src/story { DeedId, PersonId, PlaceId, Story }
 import ./cast {
-  ann, belief_of, bram, cleo, dov, meet, player, relay, route, seen_by, small_village, stranger,
-  theft,
+  ann, belief_of, bram, cleo, dov, meet, player, relay, reliable, route, seen_by, small_village,
+  stranger, theft,
 }
 
 const framing = Story { ..theft, doer: dov }
@@ -60,6 +61,34 @@ test "an exposed liar's version isn't repeated, until they're trusted again" {
   village.set_trust(ann, bram, 80)
   expect meet(edit village, [ann, cleo]).map(telling => telling.story) == [praise]
   expect village.accounts(cleo, deed).map(account => account.weight) == [80, 64]
+}
+
+// This is an open question in NOTES.md, and so is the next.
+test "a version is passed on by someone who believes its doer, but not the rest of it" {
+  var village = small_village()
+  deed = village.report_deed("theft", theft, seen_by([ann]))
+  praise = Story { ..theft, place: PlaceId(2), impact: 10 }
+  village.declare_lie(bram, deed, praise)
+  relay(edit village, [bram, ann])
+  held = belief_of(village, ann, deed).story
+  expect held.place == theft.place and held.impact < 0
+
+  said = meet(edit village, [ann, cleo]) + meet(edit village, [ann, cleo])
+  expect Set.of(said.map(telling => telling.story)) == Set.of([theft, praise])
+}
+
+test "five liars talk an ordinary witness round in one tick, and three don't" {
+  (count, blamed) = each((3, player), (5, dov))
+  var village = small_village(Temperament {})
+  deed = village.report_deed("theft", theft, seen_by([ann]))
+  liars = List.filled_by(count, at => PersonId(10 + at))
+  for liar in liars {
+    village.add_person(liar, reliable)
+    village.declare_lie(liar, deed, framing)
+  }
+
+  _ = meet(edit village, liars + [ann])
+  expect belief_of(village, ann, deed).story.doer == blamed
 }
 
 test "a liar who stops tells what they know, but the lie lives on" {
