@@ -1,25 +1,16 @@
 # Notes
 
 ## Open questions
-- **May a change of blame cost a place that didn't come only with another name?** Yes, for now. The
-  owner's exception to rule 8 is for a place or a target that came only with another name, and the
-  owner also said that today's behavior stands. It goes further in two cases, so rule 8 covers them:
-  - One source said "someone, at the mill", and more convincingly "Wren, at the mill". If the
-    villager comes to blame Dov, the mill goes, since no weaker route replaces one that's ignored.
-  - One source said "someone, at the mill", and another "Dov, at the well", which is ignored while
-    Wren is blamed. If they come to blame Dov, or nobody, the well counts against the mill.
-
-  The first needs only a mistaken witness, and the second needs a liar. The alternative is to ignore
-  only the name in a version that blames someone else, and still count its place and target.
-- **May a villager pass on a version that they think is partly wrong?** Yes, for now, if it's its
-  source's most convincing route and they believe the deed and its doer. So someone who's sure of
-  the mill may repeat a liar's "at the well", and someone who thinks it a crime may repeat that it
-  was a good turn. The alternative is to repeat only what they believe in full, but then someone
-  who's torn over the place couldn't say who did it either.
-- **Should a clear sight be proof against gossip?** It isn't, for now. A memory has always begun to
-  fade by the time that anything is heard, so enough sources outweigh it. With ordinary
-  temperaments, five liars talk a witness to a theft round in the next tick. The alternative is that
-  a witness believes their own eyes for as long as the sight by itself beats their doubt.
+- **Should a confession bring back a true story that the lie had displaced?** It doesn't, for now.
+  Ann sees a hooded thief, and lies that it was Dov. Her lie has all that her true story has, so
+  Cleo, who hears both before the confession, may keep only the lie. The confession then leaves her
+  16% sure of the theft, and not 80%. Keeping both routes would change games that have no denials.
+  The alternative is to keep the displaced route out of sight until a confession arrives.
+- **What does someone say who has both a lie and a denial of one deed?** Both, for now. So a liar may
+  pass on an alibi for the person whom they accuse. One who lies again after confessing may still
+  tell the confession, and tells the lie at full weight, since they never believed it anyway. The
+  exception is a false alibi, which also silences its voucher's own lie if that names the same doer.
+  The alternative is that a lie takes the place of a deed's denials, as it does of its stories.
 
 ## Rules that must always hold
 1. **Chain.** Nobody knows of a deed without an unbroken chain of tellers, who really met, back to a
@@ -39,6 +30,15 @@
    whom they blame. They ignore versions that name someone else, so they may then lose a place or a
    target that came with another name, or that a version they no longer ignore contradicts.
 9. **Old saves.** A village that an earlier version saved still loads.
+10. **Word of mouth.** A denial sways nobody without an unbroken chain of real meetings back to
+    whoever gave it, and by itself gives nobody a belief in a deed.
+11. **One denial.** One source's denial counts once, however many routes bring it, and never alters
+    the record of what happened.
+12. **No backfire.** Hearing an alibi never makes anyone surer that its subject did it, or changes
+    how sure they are that it happened. Hearing a confession never makes anyone surer that it
+    happened.
+13. **Games without denials.** These play exactly as they did before there were denials, seed for
+    seed.
 
 ## Smaller rules
 - The doer and the victim know of a deed only if the game lists them as witnesses.
@@ -50,17 +50,19 @@
   removed: someone who dies or leaves just stops being in meetings.
 - A person who's listed twice in one meeting, or as a witness of one deed, gets the call refused.
   One person may be at several meetings in a tick, and may then tell the same story at each.
-- Nobody is accused to their face, or told what they did themselves. Nobody confesses to harm,
+- Nobody is accused to their face, or told what they did themselves. Nobody owns up to harm,
   unless the game declares that as their lie.
 - A story never goes back to someone in its chain, even if they've forgotten it.
 - A teller tells someone each route's version in one tick only, unless the teller has since got it
   by a better route, forgotten it and heard it again, or had the lie declared again.
 - Someone who's torn over the doer passes on only versions that name nobody.
-- A route other than its source's most convincing is passed on only if the teller believes every
-  name and place in it.
+- A villager may pass on a version that they think partly wrong, if it's its source's most
+  convincing route and they believe the deed and its doer. Any other route is passed on only if they
+  believe every name and place in it.
+- Enough sources can talk a witness round, even from a clear sight.
 - A route is dropped only if another from its source is at least as convincing and has all its names
-  and places. It doesn't come back if trust changes later. A weaker route with a different name or
-  place is kept, and stands if trust or fading makes it the more convincing.
+  and places. It doesn't come back if trust changes or a confession arrives later. A weaker route
+  with a different name or place is kept, and stands if it becomes the more convincing.
 - Of two routes with the same weight, the one that's stronger in memory is the more convincing, and
   after that, the one that was heard first.
 - A hearer weighs their trust in the last teller and in the source, but not in those between.
@@ -76,3 +78,29 @@
   Stopping a lie doesn't take it back from those who heard it.
 - A save that's written now can't be loaded by a version from before saves had a checksum.
 - Percents are rounded to the nearest, and an attitude's score toward zero.
+
+### Denials
+- An alibi comes off its subject's support as a rival's would, down to zero, before names are
+  compared. Different vouchers add up as sources do. A name that's cleared may still be the
+  `suspect`, at 0%.
+- An alibi is a liar's if the record says that its subject did the deed, and otherwise a witness's.
+  A false voucher doesn't count their own alibi, though they count other people's. While they hold
+  it, they tell no story of the deed that has its subject as the doer.
+- A confession stops the lie. For its holders, each route of that liar's lies about that deed loses
+  the confession's share of its weight, even if its teller had taken a share off too. That weight is
+  the one that's shown, compared and passed on. What the liar witnessed, and their alibis, keep
+  theirs.
+- A confession is about its liar. Its origin is a witness, since it's true and at first hand.
+- A denial starts at 100% with its source alone, and giving it again starts it afresh.
+- It's weighed by trust as a story is. Only a source's best route is kept, and as with a story, one
+  that was dropped doesn't come back if trust changes.
+- It has the interest of the gravest story, fades as slowly, and is never blurred.
+- Telling it takes the speaker's turn. It's told only while its weight, as a whole percent, beats
+  their doubt, but it counts at any weight.
+- It's told only to those who remembered a story of the deed when the tick began, in front of anyone.
+  The rules on telling twice and going back along a chain apply.
+- Whoever forgets their last story of a deed forgets its denials, except their own confession. One
+  that they're told in that very tick is kept only if they hear a story of the deed in it too.
+- A liar's own lie isn't a story that they remember, so it doesn't let them vouch or hear a denial.
+- Nobody may vouch for themselves, or without remembering a story of the deed. Only someone who has
+  had a lie declared about a deed may confess, and a false alibi isn't such a lie.

@@ -158,7 +158,7 @@ test "a place that a second source gave with no name outlasts the blame" {
   expect blame_and_place(routes + [(0, said(2, 0, 3))]) == (2, 1)
 }
 
-// The next two are the open question in NOTES.md.
+// The next two show how far the exception to rule 8 in NOTES.md goes.
 test "a place goes with its best route's name, though a weaker route gave it with none" {
   routes: List<(Few, Heard)> = [(0, said(0, 1, 2)), (0, said(1, 1, 3))]
   expect blame_and_place(routes) == (1, 1)

@@ -63,7 +63,6 @@ test "an exposed liar's version isn't repeated, until they're trusted again" {
   expect village.accounts(cleo, deed).map(account => account.weight) == [80, 64]
 }
 
-// This is an open question in NOTES.md, and so is the next.
 test "a version is passed on by someone who believes its doer, but not the rest of it" {
   var village = small_village()
   deed = village.report_deed("theft", theft, seen_by([ann]))
