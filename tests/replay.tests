@@ -1,0 +1,50 @@
+// Pins down how games without denials play, seed for seed.
+
+import crc
+import random { Rng }
+import /src/gossip { Meeting }
+import /src/mind { Temperament }
+import /src/story { DeedId, PersonId, PlaceId, Story }
+import /village { Village }
+import ./cast { seen_by }
+
+fn any_story(edit rng: Rng) -> Story {
+  Story {
+    doer: PersonId(rng.below(2)),
+    target: PersonId(rng.below(2)),
+    place: PlaceId(rng.below(2)),
+    impact: rng.between(-100, 100),
+  }
+}
+
+// A checksum of all that's said in a random game, and of what people make of it along the way.
+fn fingerprint(seed: u64) -> u32 {
+  var rng = random.new(seed), village = Village(seed), sum: u32 = 0
+  var people = List.filled_by(12, at => PersonId(at))
+  for person in people { village.add_person(person, Temperament { memory: 20 }) }
+  for round in 0..20 {
+    _ = village.report_deed("deed", any_story(edit rng), seen_by(people[..3]))
+    deed = DeedId(rng.below(round + 1))
+    village.declare_lie(people[0], deed, any_story(edit rng))
+    village.stop_lying(people[1], deed)
+    village.set_trust(people[2], people[3], rng.below(101))
+    for _ in 0..8 {
+      rng.shuffle(edit people)
+      said = village.tick(people.chunks(3).map(group => Meeting { people: group }))
+      for each in said {
+        sum = crc.crc32(sum, "{Int(each.hearer)} {Int(each.source)} {each.story.impact};")
+      }
+    }
+
+    scores = village.reputation(PersonId(0)).map(attitude => attitude.score)
+    weights = people.flat_map(person => village.accounts(person, deed).map(each => each.weight))
+    sum = crc.crc32(sum, "{scores} {weights}")
+  }
+
+  sum
+}
+
+// These are from the last version that had no denials. Never write them again.
+test "a game without denials plays as it always has" {
+  expect [fingerprint(1), fingerprint(2), fingerprint(3)] == [3912193670, 699780106, 906732002]
+}
