@@ -77,8 +77,8 @@ pub data Belief {
   suspect: Suspect?,
 }
 
-// What one source says of one detail.
-data Vote<T> { value: T, weight: Weight }
+// What one source says of one detail, or whom one voucher clears.
+pub data Vote<T> { value: T, weight: Weight }
 
 data Lead<T> { value: T, certainty: Percent }
 
@@ -141,8 +141,13 @@ pub spec fn Belief.leans_with(self, voices: [Voice]) -> Bool {
     and (if @story.impact > 0 { voices.any(voice => voice.story.impact > 0) })
 }
 
-// Each testimony has to be from a different source.
-pub fn weigh(deed: DeedId, sources: [Testimony], doubt: Percent) -> Belief {
+// Each testimony has to be from a different source, and so has each alibi for one person.
+pub fn weigh(
+  deed: DeedId,
+  sources: [Testimony],
+  alibis: [Vote<PersonId>],
+  doubt: Percent,
+) -> Belief {
   require not sources.is_empty()
   claim result.deed == deed
   claim if result.story.doer is some(named) {
@@ -161,10 +166,10 @@ pub fn weigh(deed: DeedId, sources: [Testimony], doubt: Percent) -> Belief {
   )
   claim result.leans_with(voices_on(sources, :deed))
 
-  suspect = lead(sources.filter_map(source => doer_vote(source.doer)))
+  suspect = lead(sources.filter_map(source => doer_vote(source.doer)), alibis)
   doer = accepted(suspect, doubt)
-  target = lead(sources.filter_map(source => target_vote(source.target, doer)))
-  place = lead(sources.filter_map(source => place_vote(source.place, doer)))
+  target = lead(sources.filter_map(source => target_vote(source.target, doer)), [])
+  place = lead(sources.filter_map(source => place_vote(source.place, doer)), [])
   proof votes_of_voices(sources, doer)
   proof if suspect is some(found) {
     doer_is_voiced(voices_on(sources, :doer), found.value, found.certainty)
@@ -240,20 +245,42 @@ spec fn is_voted<T: Key + Plain>(votes: [Vote<T>], value: T, percent: Int) -> Bo
   )
 }
 
-// Finds the best supported value of one detail.
-fn lead<T: Key + Plain>(votes: [Vote<T>]) -> Lead<T>? {
+// Finds the best supported value of one detail, once the votes against each are taken off it.
+fn lead<T: Key + Plain>(votes: [Vote<T>], against: [Vote<T>]) -> Lead<T>? {
   claim if result is some(found) { is_voted(votes, found.value, found.certainty) }
-  claim if votes is [only] {
+  claim if votes is [only] and against.is_empty() {
     result is some(found)
       and found.value == only.value
       and found.certainty == weight.to_percent(only.weight)
   }
 
   // Most details have one source, and that needs no table.
-  if votes is [only] {
+  if votes is [only] and against.is_empty() {
     return Lead { value: only.value, certainty: weight.to_percent(only.weight) }
   }
 
+  var supports = tally(votes)
+  denied = tally(against)
+  for value, edit total in supports {
+    if denied.get(value) is some(alibi) { total = total.less(alibi) }
+  }
+
+  var leader: T? = none, best = Evidence(), rival = Evidence()
+  for value, total in supports {
+    invariant if leader is some(found) { supports.get(found) == best }
+
+    if leader is none or total.beats(best) {
+      (leader, best, rival) = (value, total, best)
+    } else if total.beats(rival) {
+      rival = total
+    }
+  }
+
+  Lead { value: try leader, certainty: weight.to_percent(best.margin(rival)) }
+}
+
+// Adds up the votes for each value.
+fn tally<T: Key + Plain>(votes: [Vote<T>]) -> Map<T, Evidence> {
   var supports = Map<T, Evidence>()
   for done, vote in votes {
     invariant every key: T {
@@ -271,18 +298,7 @@ fn lead<T: Key + Plain>(votes: [Vote<T>]) -> Lead<T>? {
     total = total.plus(vote.weight)
   }
 
-  var leader: T? = none, best = Evidence(), rival = Evidence()
-  for value, total in supports {
-    invariant if leader is some(found) { supports.get(found) == best }
-
-    if leader is none or total.beats(best) {
-      (leader, best, rival) = (value, total, best)
-    } else if total.beats(rival) {
-      rival = total
-    }
-  }
-
-  Lead { value: try leader, certainty: weight.to_percent(best.margin(rival)) }
+  supports
 }
 
 fn accepted<T: Plain>(found: Lead<T>?, doubt: Percent) -> T? {

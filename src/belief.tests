@@ -12,8 +12,10 @@ fn lone(story: Story, worth: Weight) -> Testimony {
   Testimony(Voice { story, weight: worth, strength: worth })
 }
 
-fn weighed(said: [(Story, Int)]) -> Belief {
-  weigh(DeedId(0), said.map(((story, percent)) => lone(story, weight.of_percent(percent))), 30)
+fn weighed(said: [(Story, Int)], alibis: [(PersonId, Int)] = []) -> Belief {
+  sources = said.map(((story, percent)) => lone(story, weight.of_percent(percent)))
+  against = alibis.map(((value, percent)) => Vote { value, weight: weight.of_percent(percent) })
+  weigh(DeedId(0), sources, against, 30)
 }
 
 test "a story is believed only above the listener's doubt" {
@@ -80,7 +82,7 @@ test "a larger crowd outweighs a smaller one, however large both are" {
 }
 
 test "a lone source's name is exactly as sure as the source" (worth: Weight) {
-  held = weigh(DeedId(0), [lone(by_ann, worth)], 30)
+  held = weigh(DeedId(0), [lone(by_ann, worth)], [], 30)
   expect held.suspect?.certainty == held.certainty
 }
 
@@ -96,8 +98,8 @@ test "no detail is surer than the deed itself, however the sources round" (seed:
   stories = [in_full, in_full, by_ann, by_bram, vague]
   for _ in 0..100 {
     sources = List.filled_by(rng.between(1, 4), _ => edgy_source(stories[rng.below(5)], edit rng))
-    certainty = weigh(DeedId(0), sources, 0).certainty
-    doubted = weigh(DeedId(0), sources, certainty)
+    certainty = weigh(DeedId(0), sources, [], 0).certainty
+    doubted = weigh(DeedId(0), sources, [], certainty)
     expect not doubted.is_believed and vague.covers(doubted.story)
     expect (doubted.suspect?.certainty else 0) <= certainty
   }
@@ -107,7 +109,34 @@ test "a name that every source gives is just as sure as the deed" (seed: u64) {
   var rng = random.new(seed)
   for _ in 0..100 {
     sources = List.filled_by(rng.between(1, 4), _ => edgy_source(by_ann, edit rng))
-    held = weigh(DeedId(0), sources, 30)
+    held = weigh(DeedId(0), sources, [], 30)
     expect held.suspect?.certainty == held.certainty
   }
+}
+
+test "an alibi takes as much off a name as a rival would" (support: Percent, alibi: Percent) {
+  held = weighed([(by_ann, support)], [(ann, alibi)])
+  rivaled = weighed([(by_ann, support), (by_bram, alibi)])
+  expect held.certainty == support
+  expect held.suspect?.certainty == if alibi < support { rivaled.suspect?.certainty } else { 0 }
+}
+
+test "an alibi comes off before names are compared, and stops at zero" {
+  said = [(by_ann, 70), (by_bram, 80)]
+  expect weighed(said, [(bram, 60)]).suspect == Suspect { person: ann, certainty: 40 }
+  expect weighed(said, [(bram, each(80, 95, 100))]).suspect
+    == Suspect { person: ann, certainty: 70 }
+}
+
+test "vouchers add up as sources do, and only for the person whom they clear" {
+  expect weighed([(by_ann, 90)], [(ann, 50), (bram, 95), (ann, 50)]).suspect?.certainty == 60
+}
+
+test "a crowd of vouchers cancels as large a crowd of accusers, and no more" {
+  size = each(1, 20, 1000)
+  (accusers, vouchers) = (List.filled(size, (by_ann, 75)), List.filled(size, (ann, 75)))
+  expect weighed(accusers, vouchers).suspect?.certainty == 0
+
+  said = accusers + accusers + List.filled(size, (by_bram, 75)) + [(by_ann, 75)]
+  expect weighed(said, vouchers).suspect == Suspect { person: ann, certainty: 75 }
 }

@@ -6,6 +6,8 @@ import ./weight { Weight, full }
 // plain Weight would run out of digits at about 15 sources, and any two crowds would then tie.
 pub type Evidence { digits: Weight = full, zeros: Int = 0 }
   claim @zeros >= 0
+  // Unless there's no doubt left, it's written in just one way.
+  claim @digits == 0 or full / 10 <= @digits < full or (@digits == full and @zeros == 0)
 
 pub fn Evidence.new() -> Evidence { Evidence {} }
 
@@ -72,4 +74,16 @@ pub fn Evidence.margin(self, rival: Evidence) -> Weight {
   }
 
   Weight.of(full - doubt) else panic("the stronger evidence leaves less doubt")
+}
+
+// What's left of this evidence once an alibi's is taken off it. It's worth what `margin` gives, but
+// keeps its digits, since it has yet to meet its rivals.
+pub fn Evidence.less(self, alibi: Evidence) -> Evidence {
+  claim result.worth() <= @worth()
+
+  if not @beats(alibi) { return Evidence() }
+  if @digits == 0 { return self }
+  (digits, zeros) = (@digits * full / alibi.digits, @zeros - alibi.zeros)
+  if digits < full { return Evidence { digits, zeros } }
+  Evidence { digits: digits / 10, zeros: zeros - 1 }
 }

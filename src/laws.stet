@@ -32,7 +32,14 @@ pub proof fn only_best_routes_count(a: Mind, b: Mind, deed: DeedId, topic: Topic
   }
 
   if a.belief(deed) returns some(_) and b.belief(deed) returns some(_) {
-    belief.same_voices(deed, a.testimonies(deed), b.testimonies(deed), a.temperament.doubt, topic)
+    belief.same_voices(
+      deed,
+      a.testimonies(deed),
+      b.testimonies(deed),
+      [],
+      a.temperament.doubt,
+      topic,
+    )
   }
 }
 

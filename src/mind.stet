@@ -316,7 +316,7 @@ pub fn Mind.belief(self, deed: DeedId) -> Belief? {
   }
 
   sources = @testimonies(deed)
-  if sources.is_empty() { none } else { belief.weigh(deed, sources, @temperament.doubt) }
+  if sources.is_empty() { none } else { belief.weigh(deed, sources, [], @temperament.doubt) }
 }
 
 pub fn Mind.beliefs(self) -> List<Belief> {

@@ -5,14 +5,20 @@ pub proof fn same_voices(
   deed: DeedId,
   a: [Testimony],
   b: [Testimony],
+  alibis: [Vote<PersonId>],
   doubt: Percent,
   topic: Topic,
 ) {
   require not a.is_empty(), not b.is_empty(), voices_on(a, topic) == voices_on(b, topic)
-  require weigh(deed, a, doubt) returns _, weigh(deed, b, doubt) returns _
-  claim agree_on(weigh(deed, a, doubt), weigh(deed, b, doubt), topic, voices_on(a, topic))
+  require weigh(deed, a, alibis, doubt) returns _, weigh(deed, b, alibis, doubt) returns _
+  claim agree_on(
+    weigh(deed, a, alibis, doubt),
+    weigh(deed, b, alibis, doubt),
+    topic,
+    voices_on(a, topic),
+  )
 
-  (of_a, of_b) = (weigh(deed, a, doubt), weigh(deed, b, doubt))
+  (of_a, of_b) = (weigh(deed, a, alibis, doubt), weigh(deed, b, alibis, doubt))
   votes_of_voices(a, of_a.story.doer)
   votes_of_voices(b, of_b.story.doer)
   voices = voices_on(a, topic)
