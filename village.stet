@@ -6,6 +6,7 @@ import ./src/attitude { Attitude, judge }
 import ./src/belief { Belief }
 import ./src/chain { Chain, Link }
 import ./src/chronicle { Chronicle, Deed }
+import ./src/denial { Denial, DenialLink }
 import ./src/gossip { Meeting, Telling, is_passed_on, is_within_worth, only_fades }
 import ./src/mind { Mind, Minds, Report, Routes, Temperament, has_chain, recalls }
 import ./src/saving { SavedVillage }
@@ -26,6 +27,10 @@ pub type Problem =
   | already_added(PersonId)
   | listed_twice(PersonId)
   | bad_save
+  // Nobody can vouch for themselves.
+  | own_alibi(PersonId)
+  // A voucher has to remember some story of the deed.
+  | knows_nothing(PersonId)
 
 Problem is Shown {
   fn text(self) -> Text {
@@ -35,6 +40,8 @@ Problem is Shown {
       :already_added(person) => "person {Int(person)} is already in the village"
       :listed_twice(person) => "person {Int(person)} is listed twice"
       :bad_save => "that isn't a saved village, or it's damaged"
+      :own_alibi(person) => "person {Int(person)} can't vouch for themselves"
+      :knows_nothing(person) => "person {Int(person)} remembers no story of that deed"
     }
   }
 }
@@ -43,6 +50,13 @@ Problem is Shown {
 pub data Account {
   chain: Chain,
   // How far the villager would believe it if they had heard nothing else.
+  weight: Percent,
+}
+
+// One source's denial of a deed, by the best route that has brought it to a villager.
+pub data DenialAccount {
+  denial: Denial,
+  // How convincing it is to the villager.
   weight: Percent,
 }
 
@@ -287,6 +301,23 @@ export fn Village.stop_lying(edit self, liar: PersonId, deed: DeedId) fails Prob
   mind.stop_lying(deed)
 }
 
+// Has a villager vouch that someone else didn't do a deed. Only they know of the alibi until they
+// tell it, and giving it again starts it afresh. If the record says that the subject did it, the
+// voucher isn't fooled, but stops naming them.
+export fn Village.vouch(edit self, voucher: PersonId, deed: DeedId, subject: PersonId)
+    fails Problem {
+  @check_person(voucher)
+  @check_deed(deed)
+  @check_person(subject)
+  if voucher == subject { fail :own_alibi(voucher) }
+  if not @mind(voucher).remembers(deed) { fail :knows_nothing(voucher) }
+
+  origin = @chronicle.origin_of_alibi(deed, subject)
+  link = DenialLink { person: voucher, tick: @now }
+  edit mind = @minds.get(voucher) else panic("the voucher was checked")
+  mind.give(Denial { deed, kind: :alibi, about: subject, origin, chain: [link] })
+}
+
 // Moves time on by one tick, in which these meetings take place, and returns what was said. People
 // speak from what they knew when the tick began, so a story travels at most one step in it.
 export fn Village.tick(edit self, meetings: [Meeting]) -> List<Telling> fails Problem {
@@ -490,6 +521,21 @@ fn ranked_accounts(mind: Mind, routes: Routes) -> List<Account> {
     chain: report.chain,
     weight: weight.to_percent(mind.weight_of(report)),
   })
+}
+
+// Returns the denials of a deed that a villager holds, with the most convincing first.
+export fn Village.denials(self, villager: PersonId, deed: DeedId) -> List<DenialAccount>
+    fails Problem {
+  mind = @mind(villager)
+  @check_deed(deed)
+  filed = mind.denials.by_deed.get(deed) else return []
+  var accounts = filed.map((_, held) => DenialAccount {
+    denial: held.denial,
+    weight: weight.to_percent(mind.weight_of_denial(held)),
+  })
+
+  accounts.sort_by(account => -account.weight)
+  accounts
 }
 
 // Returns the whole village, for the game to keep in its own saved file.

@@ -1,7 +1,7 @@
 // The record of what really happened. It can be added to, but nothing in it can be changed.
 
 import bytes { Bytes }
-import ./chain { Chain }
+import ./chain { Chain, Origin }
 import ./story { DeedId, PersonId, Story }
 
 // A deed as the game reported it.
@@ -46,6 +46,11 @@ pub fn Chronicle.vouches_for(self, chain: Chain) -> Bool {
       and first.story == Story { ..truth, doer: first.story.doer }
     :liar => @liars.has((chain.deed, first.person)) and first.tick >= deed.tick
   }
+}
+
+// An alibi is a lie only if the record says that its subject did the deed.
+pub fn Chronicle.origin_of_alibi(self, deed: DeedId, subject: PersonId) -> Origin {
+  if @deed(deed)?.truth?.doer == subject { :liar } else { :witness }
 }
 
 pub fn Chronicle.add(edit self, take deed: Deed) -> DeedId {

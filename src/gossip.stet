@@ -149,6 +149,7 @@ pub fn spread(edit minds: Minds, meetings: [Meeting], tick: Int, seed: u64) -> L
   heard = converse(minds, meetings, tick, seed)
   note_told(edit minds, heard)
   fade(edit minds)
+  for _, edit mind in minds { mind.fade_denials() }
   deliver(edit minds, heard)
 }
 

@@ -1,11 +1,12 @@
 // What one person remembers, and how far they trust the others.
 
-part laws, proofs/mind
+part laws, mind_denials, proofs/mind
 
 import bytes { Bytes }
-import ./belief { Belief, Testimony, Voice, agree_on, prevailing, voices_on }
+import ./belief { Belief, Testimony, Voice, Vote, agree_on, prevailing, voices_on }
 import ./chain { Chain }
-import ./story { DeedId, Impact, PersonId, Story, Topic }
+import ./denial { Denial, Denials, HeldDenial }
+import ./story { DeedId, Impact, PersonId, Story, Topic, gravest }
 import ./weight { Percent, Weight }
 
 pub type Ticks = Int where it >= 1
@@ -77,6 +78,7 @@ pub type Mind {
   pub readonly memories: Map<DeedId, Reports> = Map(),
   // What they say of a deed in place of what they know. They neither believe these nor forget them.
   pub readonly lies: Map<DeedId, Report> = Map(),
+  pub readonly denials: Denials = Denials(),
 }
   // **One voice.** Each report is filed under its own deed and source.
   claim every deed, reports in @memories {
@@ -206,10 +208,18 @@ pub fn Mind.weight_of(self, report: Report) -> Weight {
   }
 
   teller = report.chain.teller() else return report.strength
+  @hearsay(report.strength, teller, report.chain.source())
+}
 
+fn Mind.hearsay(self, strength: Weight, teller: PersonId, source: PersonId) -> Weight {
   // A good friend can't make a story worth more than its source's own word.
-  limit = weight.of_percent(min(@trust_in(report.chain.source()), best_hearsay))
-  min(report.strength * @trust_in(teller) / 100, limit)
+  limit = weight.of_percent(min(@trust_in(source), best_hearsay))
+  min(strength * @trust_in(teller) / 100, limit)
+}
+
+// Whether this person remembers any story of the deed. Their own lie isn't one.
+pub fn Mind.remembers(self, deed: DeedId) -> Bool {
+  @memories.get(deed) is some(reports) and not reports.is_empty()
 }
 
 pub fn Mind.routes(self, deed: DeedId, source: PersonId) -> read Routes? {
@@ -316,7 +326,11 @@ pub fn Mind.belief(self, deed: DeedId) -> Belief? {
   }
 
   sources = @testimonies(deed)
-  if sources.is_empty() { none } else { belief.weigh(deed, sources, [], @temperament.doubt) }
+  if sources.is_empty() {
+    none
+  } else {
+    belief.weigh(deed, sources, @alibis(deed), @temperament.doubt)
+  }
 }
 
 pub fn Mind.beliefs(self) -> List<Belief> {

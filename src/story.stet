@@ -14,6 +14,9 @@ pub type DeedId = distinct Int
 // How good or bad a deed is, from -100 for an atrocity to 100 for saving the village.
 pub type Impact = Int where -100 <= it <= 100
 
+// No deed is bigger than this, for good or ill.
+pub const gravest: Impact = 100
+
 // One version of a deed. A detail that's missing isn't known, or doesn't apply.
 pub data Story {
   doer: PersonId?,

@@ -1,0 +1,37 @@
+// How someone weighs, keeps and forgets denials.
+
+part of mind
+
+// A denial is weighed by trust just as a story is.
+pub fn Mind.weight_of_denial(self, held: HeldDenial) -> Weight {
+  teller = held.denial.teller() else return held.strength
+  @hearsay(held.strength, teller, held.denial.source())
+}
+
+// The alibis that count for this person, who isn't fooled by a false one of their own.
+fn Mind.alibis(self, deed: DeedId) -> List<Vote<PersonId>> {
+  filed = @denials.by_deed.get(deed) else return []
+  filed.filter_map((_, held) => @as_alibi(held))
+}
+
+fn Mind.as_alibi(self, held: HeldDenial) -> Vote<PersonId>? {
+  denial = held.denial
+  if denial.kind != :alibi or (denial.is_own() and denial.origin == :liar) { return none }
+  Vote { value: denial.about, weight: @weight_of_denial(held) }
+}
+
+// Starts a denial of this person's own, or starts it afresh.
+pub fn Mind.give(edit self, take denial: Denial) {
+  @denials.put(HeldDenial { denial, strength: weight.full })
+}
+
+// Lets one tick pass, once the stories have faded.
+pub fn Mind.fade_denials(edit self) {
+  for deed in @denials.by_deed.keys() { @forget_idle_denials(deed) }
+  @denials.fade(fading(@temperament.memory, gravest))
+}
+
+// Someone with no story of a deed has nothing to set its denials against.
+pub fn Mind.forget_idle_denials(edit self, deed: DeedId) {
+  if not @remembers(deed) { @denials.forget(deed) }
+}
