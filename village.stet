@@ -7,7 +7,7 @@ import ./src/belief { Belief }
 import ./src/chain { Chain, Link }
 import ./src/chronicle { Chronicle, Deed }
 import ./src/denial { Denial, DenialLink }
-import ./src/gossip { Meeting, Telling, is_passed_on, is_within_worth, only_fades }
+import ./src/gossip { Meeting, Talk, is_passed_on, is_within_worth, only_fades }
 import ./src/mind { Mind, Minds, Report, Routes, Temperament, has_chain, recalls }
 import ./src/saving { SavedVillage }
 import ./src/soundness {
@@ -319,20 +319,20 @@ export fn Village.vouch(edit self, voucher: PersonId, deed: DeedId, subject: Per
 }
 
 // Moves time on by one tick, in which these meetings take place, and returns what was said. People
-// speak from what they knew when the tick began, so a story travels at most one step in it.
-export fn Village.tick(edit self, meetings: [Meeting]) -> List<Telling> fails Problem {
+// speak from what they knew when the tick began, so a story or a denial travels at most one step.
+export fn Village.tick(edit self, meetings: [Meeting]) -> Talk fails Problem {
   // **Chain** and **No framing.** A story only moves by being retold at one of these meetings.
   claim every person: PersonId, chain: Chain {
     if has_chain(@minds, person, chain) and not has_chain(old @minds, person, chain) {
       succeeds
         and is_passed_on(chain, old @minds, meetings, @now)
-        and result.any(telling => telling.gave(chain))
+        and result.stories.any(telling => telling.gave(chain))
     }
   }
 
   // Each telling was really said, and its hearer holds it or a route that's as good.
   claim if succeeds {
-    every telling in result { telling.was_heard(old @minds, @minds, meetings, @now) }
+    every telling in result.stories { telling.was_heard(old @minds, @minds, meetings, @now) }
   }
 
   // **One voice.** A memory only gains strength from its teller, and no more than that route's

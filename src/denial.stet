@@ -35,6 +35,14 @@ pub fn Denial.teller(self) -> PersonId? { @chain.get(@chain.size - 2)?.person }
 
 pub fn Denial.is_own(self) -> Bool { @chain.size == 1 }
 
+pub fn Denial.passed_through(self, person: PersonId) -> Bool {
+  @chain.any(link => link.person == person)
+}
+
+pub fn Denial.extended(self, link: DenialLink) -> Denial {
+  Denial { ..self, chain: @chain + [link] }
+}
+
 // Two denials of a deed that agree in these are the same one, whatever their routes.
 pub data DenialKey { kind: DenialKind, about: PersonId, source: PersonId }
 
@@ -68,6 +76,13 @@ pub fn Denials.get(self, deed: DeedId, key: DenialKey) -> read HeldDenial? {
 pub fn Denials.put(edit self, take held: HeldDenial) {
   (deed, key) = (held.denial.deed, held.denial.key())
   @by_deed.get_or_insert(deed, Map()).put(key, held)
+}
+
+// Notes that a denial was passed on, given what its hearer gets.
+pub fn Denials.note_told(edit self, heard: Denial) {
+  edit filed = @by_deed.get(heard.deed) else panic("a teller has a denial of the deed")
+  edit held = filed.get(heard.key()) else panic("a teller holds the denial")
+  held.told.add(heard.last().person)
 }
 
 // Takes this much off each denial, and forgets those that have nothing left.

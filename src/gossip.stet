@@ -3,18 +3,20 @@
 import random { Rng }
 import ./belief { Belief }
 import ./chain { Chain, Link }
+import ./denial { HeldDenial }
+import ./denial_gossip { DenialTelling }
 import ./mind {
   Mind, Minds, Novelty, Report, Routes, chains_reach_holders, has_chain, nothing_learned,
   recalled_is_as_good, recalls,
 }
 import ./retelling { retell }
-import ./story { DeedId, PersonId, Story }
+import ./story { DeedId, Impact, PersonId, Story }
 import ./weight { Weight }
 
-// People who are together for one tick. Each may tell one story, and the others hear it.
+// People who are together for one tick. Each may tell one story or denial, and the others hear it.
 pub data Meeting { people: List<PersonId> }
 
-// Something that was said during a tick, for the game to act out if the player is near.
+// A story that was told during a tick, for the game to act out if the player is near.
 pub data Telling {
   teller: PersonId,
   hearer: PersonId,
@@ -23,6 +25,9 @@ pub data Telling {
   story: Story,
   novelty: Novelty,
 }
+
+// All that was said during a tick.
+pub data Talk { stories: List<Telling>, denials: List<DenialTelling> }
 
 // Even a deed that neither helps nor harms is worth a mention.
 const least_interest = 10
@@ -126,14 +131,14 @@ pub spec fn only_fades(before: Minds, after: Minds) -> Bool {
 }
 
 // Runs one tick. Memories fade before they take in what's said, so that it arrives fresh.
-pub fn spread(edit minds: Minds, meetings: [Meeting], tick: Int, seed: u64) -> List<Telling> {
+pub fn spread(edit minds: Minds, meetings: [Meeting], tick: Int, seed: u64) -> Talk {
   proved require chains_reach_holders(minds)
   claim minds.keys() == (old minds).keys()
   claim every person: PersonId, chain: Chain {
     if has_chain(minds, person, chain) and not has_chain(old minds, person, chain) {
       chain.last().person == person
         and is_passed_on(chain, old minds, meetings, tick)
-        and result.any(telling => telling.gave(chain))
+        and result.stories.any(telling => telling.gave(chain))
     }
   }
 
@@ -143,23 +148,28 @@ pub fn spread(edit minds: Minds, meetings: [Meeting], tick: Int, seed: u64) -> L
     }
   }
 
-  claim every telling in result { telling.was_heard(old minds, minds, meetings, tick) }
+  claim every telling in result.stories { telling.was_heard(old minds, minds, meetings, tick) }
   claim only_fades(old minds, minds)
 
-  heard = converse(minds, meetings, tick, seed)
+  Heard { stories: heard, denials: denied } = converse(minds, meetings, tick, seed)
   note_told(edit minds, heard)
   fade(edit minds)
-  for _, edit mind in minds { mind.fade_denials() }
-  deliver(edit minds, heard)
+  denials = denial_gossip.deliver(edit minds, denied)
+  stories = deliver(edit minds, heard)
+  denial_gossip.forget_idle(edit minds, denied)
+  Talk { stories, denials }
 }
 
-fn converse(minds: Minds, meetings: [Meeting], tick: Int, seed: u64) -> List<Report> {
-  proved require chains_reach_holders(minds)
-  claim every report in result { is_passed_on(report.chain, minds, meetings, tick) }
-  claim every report in result { is_fairly_handed(report, minds) }
-  claim every report in result { is_meant(report.chain, minds) }
+// The stories and denials that were told, as each hearer gets them.
+data Heard { stories: List<Report>, denials: List<HeldDenial> }
 
-  var heard = List<Report>(), rng = random.stream(seed, tick)
+fn converse(minds: Minds, meetings: [Meeting], tick: Int, seed: u64) -> Heard {
+  proved require chains_reach_holders(minds)
+  claim every report in result.stories { is_passed_on(report.chain, minds, meetings, tick) }
+  claim every report in result.stories { is_fairly_handed(report, minds) }
+  claim every report in result.stories { is_meant(report.chain, minds) }
+
+  var heard = List<Report>(), denied = List<HeldDenial>(), rng = random.stream(seed, tick)
   for meeting in meetings {
     invariant every report in heard { is_passed_on(report.chain, minds, meetings, tick) }
     invariant every report in heard { is_fairly_handed(report, minds) }
@@ -167,11 +177,19 @@ fn converse(minds: Minds, meetings: [Meeting], tick: Int, seed: u64) -> List<Rep
 
     for speaker in meeting.people {
       mind = minds.get(speaker) else panic("the meetings were checked")
-      heard.append(speak(speaker, mind, meeting, tick, edit rng))
+      if rng.below(100) >= mind.temperament.chatter { continue }
+
+      denial = denial_gossip.choose(mind, minds, meeting, edit rng)
+      story = speak(speaker, mind, meeting, tick, denial?.draw else -1, edit rng)
+      if story.is_empty() and denial is some(chosen) {
+        denied.append(denial_gossip.tell(mind, chosen.held, minds, meeting, tick))
+      }
+
+      heard.append(story)
     }
   }
 
-  heard
+  Heard { stories: heard, denials: denied }
 }
 
 spec fn nothing_lost(before: Minds, after: Minds) -> Bool {
@@ -259,12 +277,13 @@ fn deliver(edit minds: Minds, take heard: List<Report>) -> List<Telling> {
 
 fn teller_of(chain: Chain) -> PersonId { chain.teller() else panic("hearsay has a teller") }
 
-// Gives one person their turn at a meeting, and returns the report that each hearer gets.
+// Has someone tell a story, if one beats the draw, and returns the report that each hearer gets.
 fn speak(
   speaker: PersonId,
   mind: Mind,
   meeting: Meeting,
   tick: Int,
+  draw_to_beat: Int,
   edit rng: Rng,
 ) -> List<Report> {
   claim every each in result {
@@ -283,8 +302,7 @@ fn speak(
 
   claim every each in result { stands_by(mind, each.chain.as_told()) }
 
-  if rng.below(100) >= mind.temperament.chatter { return [] }
-  report = choose(speaker, mind, meeting, edit rng) else return []
+  report = choose(speaker, mind, meeting, draw_to_beat, edit rng) else return []
 
   story = retell(
     report.chain.last().story,
@@ -307,16 +325,22 @@ fn speak(
 }
 
 // Each report draws a number up to its interest, and the highest that can be told here wins.
-fn choose(speaker: PersonId, mind: Mind, meeting: Meeting, edit rng: Rng) -> read Report? {
+fn choose(
+  speaker: PersonId,
+  mind: Mind,
+  meeting: Meeting,
+  draw_to_beat: Int,
+  edit rng: Rng,
+) -> read Report? {
   claim if result is some(chosen) { mind.holds(chosen.chain) and stands_by(mind, chosen.chain) }
   claim if result is some(chosen) {
     is_worth(mind, chosen.chain, worth => worth == mind.weight_of(chosen))
   }
 
-  var best: read Report? = none, best_draw = -1
+  var best: read Report? = none, best_draw = draw_to_beat
   for _, lie in mind.lies {
     draw = rng.below(interest(mind, lie) + 1)
-    if draw > best_draw and suits(lie, meeting) { (best, best_draw) = (lie, draw) }
+    if draw > best_draw and suits(mind, lie, meeting) { (best, best_draw) = (lie, draw) }
   }
 
   for deed, reports in mind.memories {
@@ -340,7 +364,7 @@ fn choose(speaker: PersonId, mind: Mind, meeting: Meeting, edit rng: Rng) -> rea
         // The claims above take a much longer search without this.
         prove is_worth(mind, report.chain, worth => worth == mind.weight_of(report))
         draw = rng.below(interest(mind, report) + 1)
-        if draw <= best_draw or not suits(report, meeting) { continue }
+        if draw <= best_draw or not suits(mind, report, meeting) { continue }
         held = weighed else mind.belief(deed) else panic("a deed with a route is remembered")
         weighed = held
         if would_repeat(speaker, mind, held, report, index == foremost) {
@@ -355,17 +379,21 @@ fn choose(speaker: PersonId, mind: Mind, meeting: Meeting, edit rng: Rng) -> rea
 }
 
 fn interest(mind: Mind, report: Report) -> Int {
-  (least_interest + report.chain.last().story.impact.abs()) * mind.weight_of(report)
+  interest_in(report.chain.last().story.impact, mind.weight_of(report))
 }
 
-// Somebody here has to be worth telling, and people are only accused behind their backs.
-fn suits(report: Report, meeting: Meeting) -> Bool {
+pub fn interest_in(impact: Impact, worth: Weight) -> Int { (least_interest + impact.abs()) * worth }
+
+// Somebody here has to be worth telling, and people are only accused behind their backs. Nobody
+// gives away their own false alibi.
+fn suits(mind: Mind, report: Report, meeting: Meeting) -> Bool {
   holder = report.chain.last()
   meeting.people.any(person => is_for(report, person))
     and not meeting.people.any(person => person != holder.person and holder.story.accuses(person))
+    and not mind.is_covering_up(report.chain)
 }
 
-// Lies aside, people only repeat what they believe, and they don't confess. Believing the deed from
+// Lies aside, people only repeat what they believe, and they don't own up. Believing the deed from
 // others doesn't save a route that has no weight. A source's lesser routes are only kept for their
 // details, so for one of those they have to believe every detail.
 fn would_repeat(

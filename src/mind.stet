@@ -5,7 +5,7 @@ part laws, mind_denials, proofs/mind
 import bytes { Bytes }
 import ./belief { Belief, Testimony, Voice, Vote, agree_on, prevailing, voices_on }
 import ./chain { Chain }
-import ./denial { Denial, Denials, HeldDenial }
+import ./denial { Denial, DenialKey, Denials, HeldDenial }
 import ./story { DeedId, Impact, PersonId, Story, Topic, gravest }
 import ./weight { Percent, Weight }
 

@@ -20,10 +20,28 @@ fn Mind.as_alibi(self, held: HeldDenial) -> Vote<PersonId>? {
   Vote { value: denial.about, weight: @weight_of_denial(held) }
 }
 
+// Whether this person has given a false alibi to the doer in a story that they hold.
+pub fn Mind.is_covering_up(self, chain: Chain) -> Bool {
+  holder = chain.last()
+  holder.story.doer is some(about)
+    and @denials.get(chain.deed, DenialKey { kind: :alibi, about, source: holder.person })
+      is some(held)
+    and held.denial.origin == :liar
+}
+
 // Starts a denial of this person's own, or starts it afresh.
 pub fn Mind.give(edit self, take denial: Denial) {
   @denials.put(HeldDenial { denial, strength: weight.full })
 }
+
+// Keeps the more convincing of two routes, as for a story. In a tie, the earlier stands.
+pub fn Mind.learn_denial(edit self, heard: HeldDenial) {
+  is_spare = @denials.get(heard.denial.deed, heard.denial.key()) is some(held)
+    and (@weight_of_denial(held), held.strength) >= (@weight_of_denial(heard), heard.strength)
+  if not is_spare { @denials.put(heard) }
+}
+
+pub fn Mind.note_denial_told(edit self, heard: Denial) { @denials.note_told(heard) }
 
 // Lets one tick pass, once the stories have faded.
 pub fn Mind.fade_denials(edit self) {

@@ -32,9 +32,9 @@ pub fn small_village(temperament: Temperament = reliable, seed: u64 = 1) -> Vill
   village
 }
 
-// Runs a tick that has one meeting.
+// Runs a tick that has one meeting, and returns the stories that were told.
 pub fn meet(edit village: Village, people: [PersonId]) -> List<Telling> {
-  village.tick([Meeting { people }])
+  village.tick([Meeting { people }]).stories
 }
 
 // Has each person meet the next, with a tick for each pair.

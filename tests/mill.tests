@@ -1,6 +1,6 @@
 // The village in which the tests of denials take place.
 
-import /src/gossip { Meeting }
+import /src/gossip { Meeting, Talk }
 import /src/mind { Temperament }
 import /src/story { DeedId, PersonId, Story }
 import /village { Village }
@@ -39,12 +39,17 @@ pub fn after_theft(seed: Int = 1, unusual: [(PersonId, Temperament)] = []) -> Vi
   village
 }
 
+pub fn talk(edit village: Village, people: [PersonId]) -> Talk {
+  village.tick([Meeting { people }])
+}
+
 // The two meet alone until the teller has nothing left to say. Returns how many things they said.
 pub fn tell(edit village: Village, teller: PersonId, hearer: PersonId) -> Int {
   var turns = 0
   loop {
-    said = village.tick([Meeting { people: [teller, hearer] }])
-    if said.all(each => each.teller != teller) { return turns }
+    said = talk(edit village, [teller, hearer])
+    tellers = said.stories.map(each => each.teller) + said.denials.map(each => each.teller)
+    if not tellers.has(teller) { return turns }
     turns += 1
   }
 }
@@ -67,6 +72,10 @@ pub fn blame(village: Village, villager: PersonId) -> (PersonId, Int)? {
 
 pub fn certainty(village: Village, villager: PersonId) -> Int {
   belief_of(village, villager, deed).certainty
+}
+
+pub fn score(village: Village, villager: PersonId, toward: PersonId) -> Int {
+  village.attitude(villager, toward).score
 }
 
 // The weight and the chain of each of someone's denials.

@@ -453,7 +453,7 @@ fn step(edit village: Village, edit model: Model, edit rng: Rng) -> Int {
       meetings =
         List.filled_by(3, _ => Meeting { people: rng.sample(everyone(), 2 + rng.below(2)) })
       before = village
-      tellings = village.tick(meetings)
+      tellings = village.tick(meetings).stories
       model.check_talk(before, meetings, tellings)
       model.tick(village, meetings, tellings)
       return tellings.size

@@ -31,7 +31,7 @@ fn fingerprint(seed: u64) -> u32 {
     for _ in 0..8 {
       rng.shuffle(edit people)
       said = village.tick(people.chunks(3).map(group => Meeting { people: group }))
-      for each in said {
+      for each in said.stories {
         sum = crc.crc32(sum, "{Int(each.hearer)} {Int(each.source)} {each.story.impact};")
       }
     }

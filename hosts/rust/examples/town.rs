@@ -33,7 +33,7 @@ fn main() -> Result<(), Box<dyn Error>> {
         village.report_deed("deed", &story, &sightings)?;
 
         let meetings: Vec<_> = people.chunks(3).map(|p| Meeting { people: p.to_vec() }).collect();
-        tellings += village.tick(&meetings)?.len();
+        tellings += village.tick(&meetings)?.stories.len();
     }
     println!("{:.1?} a tick, {tellings} tellings", start.elapsed() / ticks as u32);
 

@@ -70,7 +70,7 @@ fn words(story: &Story) -> String {
 
 fn pass_hours(village: &mut Village, hours: u32, dice: &mut u64) -> Result<()> {
     for _ in 0..hours {
-        for telling in village.tick(&wander(dice))? {
+        for telling in village.tick(&wander(dice))?.stories {
             // The game could act out repeats too, but they'd fill the page.
             if telling.novelty != Novelty::SameSource {
                 let (teller, hearer) = (name(telling.teller), name(telling.hearer));

@@ -47,7 +47,7 @@ fn a_refusal_says_why_and_leaves_the_village_usable() {
 }
 
 fn meet(village: &mut Village, people: &[PersonId]) -> Vec<Telling> {
-    village.tick(&[Meeting { people: people.to_vec() }]).unwrap()
+    village.tick(&[Meeting { people: people.to_vec() }]).unwrap().stories
 }
 
 #[test]
