@@ -31,6 +31,8 @@ pub type Problem =
   | own_alibi(PersonId)
   // A voucher has to remember some story of the deed.
   | knows_nothing(PersonId)
+  // Only someone who has had a lie declared about a deed can confess.
+  | never_lied(PersonId)
 
 Problem is Shown {
   fn text(self) -> Text {
@@ -42,6 +44,7 @@ Problem is Shown {
       :bad_save => "that isn't a saved village, or it's damaged"
       :own_alibi(person) => "person {Int(person)} can't vouch for themselves"
       :knows_nothing(person) => "person {Int(person)} remembers no story of that deed"
+      :never_lied(person) => "person {Int(person)} has never had a lie declared about that deed"
     }
   }
 }
@@ -316,6 +319,19 @@ export fn Village.vouch(edit self, voucher: PersonId, deed: DeedId, subject: Per
   link = DenialLink { person: voucher, tick: @now }
   edit mind = @minds.get(voucher) else panic("the voucher was checked")
   mind.give(Denial { deed, kind: :alibi, about: subject, origin, chain: [link] })
+}
+
+// Has a liar admit to lying about a deed, and stops the lie. Only they know of the confession until
+// they tell it, and giving it again starts it afresh.
+export fn Village.confess(edit self, liar: PersonId, deed: DeedId) fails Problem {
+  @check_person(liar)
+  @check_deed(deed)
+  if not @chronicle.liars.has((deed, liar)) { fail :never_lied(liar) }
+
+  link = DenialLink { person: liar, tick: @now }
+  edit mind = @minds.get(liar) else panic("the liar was checked")
+  mind.stop_lying(deed)
+  mind.give(Denial { deed, kind: :confession, about: liar, origin: :witness, chain: [link] })
 }
 
 // Moves time on by one tick, in which these meetings take place, and returns what was said. People

@@ -96,7 +96,9 @@ fn fade_each(edit filed: DeedDenials, loss: Weight) {
   filed.retain((_, held) => held.strength > 0)
 }
 
-// Forgets the denials of a deed.
+// Forgets the denials of a deed, except the holder's own confession.
 pub fn Denials.forget(edit self, deed: DeedId) {
-  if edit @by_deed.get(deed) is some(filed) { filed.clear() }
+  if edit @by_deed.get(deed) is some(filed) {
+    filed.retain((_, held) => held.denial.kind == :confession and held.denial.is_own())
+  }
 }

@@ -200,7 +200,7 @@ pub fn Mind.trust_in(self, person: PersonId) -> Percent {
 }
 
 // How far this person would believe a report by itself. It's worked out afresh each time, so that
-// losing trust in someone also discredits what they've already said.
+// losing trust in someone, or hearing their confession, also discredits what they've already said.
 pub fn Mind.weight_of(self, report: Report) -> Weight {
   claim result <= report.strength
   claim if report.chain.links.size > 1 {
@@ -208,7 +208,9 @@ pub fn Mind.weight_of(self, report: Report) -> Weight {
   }
 
   teller = report.chain.teller() else return report.strength
-  @hearsay(report.strength, teller, report.chain.source())
+  worth = @hearsay(report.strength, teller, report.chain.source())
+  if report.chain.origin == :witness { return worth }
+  weight.less_share(worth, @confessed(report.chain.deed, report.chain.source()))
 }
 
 fn Mind.hearsay(self, strength: Weight, teller: PersonId, source: PersonId) -> Weight {

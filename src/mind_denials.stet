@@ -8,6 +8,13 @@ pub fn Mind.weight_of_denial(self, held: HeldDenial) -> Weight {
   @hearsay(held.strength, teller, held.denial.source())
 }
 
+// How far this person believes a liar's confession about a deed, which is 0 if they don't hold it.
+fn Mind.confessed(self, deed: DeedId, liar: PersonId) -> Weight {
+  held =
+    @denials.get(deed, DenialKey { kind: :confession, about: liar, source: liar }) else return 0
+  @weight_of_denial(held)
+}
+
 // The alibis that count for this person, who isn't fooled by a false one of their own.
 fn Mind.alibis(self, deed: DeedId) -> List<Vote<PersonId>> {
   filed = @denials.by_deed.get(deed) else return []

@@ -10,3 +10,6 @@ pub fn of_percent(percent: Percent) -> Weight { percent * (full / 100) }
 
 // Rounds to the nearest.
 pub fn to_percent(weight: Weight) -> Percent { (weight + full / 200) / (full / 100) }
+
+// What's left of a weight once it has lost a share.
+pub fn less_share(weight: Weight, share: Weight) -> Weight { weight * (full - share) / full }
