@@ -11,8 +11,8 @@ import ./src/gossip { Meeting, Talk, is_passed_on, is_within_worth, only_fades }
 import ./src/mind { Mind, Minds, Report, Routes, Temperament, has_chain, recalls }
 import ./src/saving { SavedVillage }
 import ./src/soundness {
-  copy_is_sound, has_sound_chains, has_sound_record, is_sound, is_sound_chain, names_villagers,
-  stays_sound,
+  copy_is_sound, has_sound_chains, has_sound_denials, has_sound_record, is_sound, is_sound_chain,
+  names_villagers, stays_sound,
 }
 import ./src/story { DeedId, PersonId, Sighting, Story }
 import ./src/weight { Percent }
@@ -73,6 +73,8 @@ pub type Village {
   // **Chain** and **No framing.** Each chain runs unbroken from a witness or a declared liar to the
   // person who holds it.
   claim has_sound_chains(@minds, @chronicle, @now)
+  // **Word of mouth.** So does each denial's, from someone who could have given it.
+  claim has_sound_denials(@minds, @chronicle, @now)
   claim has_sound_record(@minds, @chronicle, @now)
   // Outside a tick, nobody gets a story unless they're its source.
   claim every method except [tick] {

@@ -2,6 +2,7 @@
 
 import bytes { Bytes }
 import ./chain { Chain, Origin }
+import ./denial { Denial }
 import ./story { DeedId, PersonId, Story }
 
 // A deed as the game reported it.
@@ -51,6 +52,18 @@ pub fn Chronicle.vouches_for(self, chain: Chain) -> Bool {
 // An alibi is a lie only if the record says that its subject did the deed.
 pub fn Chronicle.origin_of_alibi(self, deed: DeedId, subject: PersonId) -> Origin {
   if @deed(deed)?.truth?.doer == subject { :liar } else { :witness }
+}
+
+// Whether the denial's source could have given it, with the origin that it has.
+pub fn Chronicle.allows(self, denial: Denial) -> Bool {
+  first = denial.chain[0]
+  @deed(denial.deed) is some(deed) and first.tick >= deed.tick and match denial.kind {
+    :alibi =>
+      denial.about != first.person and denial.origin == @origin_of_alibi(denial.deed, denial.about)
+    :confession => denial.about == first.person
+      and denial.origin == :witness
+      and @liars.has((denial.deed, first.person))
+  }
 }
 
 pub fn Chronicle.add(edit self, take deed: Deed) -> DeedId {

@@ -43,6 +43,15 @@ pub fn Denial.extended(self, link: DenialLink) -> Denial {
   Denial { ..self, chain: @chain + [link] }
 }
 
+// Whether a denial could have gone this way: to a new person at a later tick each time.
+pub spec fn Denial.is_unbroken(self) -> Bool {
+  every later in 0..@chain.size {
+    every earlier in 0..later {
+      @chain[earlier].person != @chain[later].person and @chain[earlier].tick < @chain[later].tick
+    }
+  }
+}
+
 // Two denials of a deed that agree in these are the same one, whatever their routes.
 pub data DenialKey { kind: DenialKind, about: PersonId, source: PersonId }
 
@@ -70,6 +79,11 @@ pub fn Denials.new() -> Denials { Denials {} }
 
 pub fn Denials.get(self, deed: DeedId, key: DenialKey) -> read HeldDenial? {
   (try @by_deed.get(deed)).get(key)
+}
+
+// Whether it's held by this very chain.
+pub spec fn Denials.holds(self, denial: Denial) -> Bool {
+  @get(denial.deed, denial.key()) is some(held) and held.denial == denial
 }
 
 // Files a denial, in place of any other route of it.

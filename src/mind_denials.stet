@@ -2,6 +2,10 @@
 
 part of mind
 
+pub spec fn has_denial(minds: Minds, person: PersonId, denial: Denial) -> Bool {
+  minds.get(person) is some(mind) and mind.denials.holds(denial)
+}
+
 // A denial is weighed by trust just as a story is.
 pub fn Mind.weight_of_denial(self, held: HeldDenial) -> Weight {
   teller = held.denial.teller() else return held.strength

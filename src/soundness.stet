@@ -6,7 +6,8 @@ part proofs/soundness
 import bytes
 import ./chain { Chain, Link }
 import ./chronicle { Chronicle, Deed }
-import ./mind { Mind, Minds, Reports, has_chain }
+import ./denial { DeedDenials, Denial, Denials }
+import ./mind { Mind, Minds, Reports, has_chain, has_denial }
 import ./saving { SavedVillage }
 import ./story { PersonId, Story }
 
@@ -33,6 +34,24 @@ pub spec fn is_sound_chain(chain: Chain, minds: Minds, chronicle: Chronicle, now
     and every link in chain.links { minds.has(link.person) }
 }
 
+// Whether each denial runs unbroken, through villagers, from someone who could have given it to the
+// person who holds it.
+pub spec fn has_sound_denials(minds: Minds, chronicle: Chronicle, now: Int) -> Bool {
+  every person: PersonId, denial: Denial {
+    if has_denial(minds, person, denial) {
+      denial.last().person == person and is_sound_denial(denial, minds, chronicle, now)
+    }
+  }
+}
+
+pub spec fn is_sound_denial(denial: Denial, minds: Minds, chronicle: Chronicle, now: Int) -> Bool {
+  chronicle.allows(denial)
+    and denial.is_unbroken()
+    and denial.last().tick <= now
+    and minds.has(denial.about)
+    and every link in denial.chain { minds.has(link.person) }
+}
+
 // Whether the record is only of villagers and of the past, with no witness to an invented deed.
 pub spec fn has_sound_record(minds: Minds, chronicle: Chronicle, now: Int) -> Bool {
   now >= 0
@@ -56,9 +75,12 @@ pub spec fn is_sound_deed(deed: Deed, minds: Minds, now: Int) -> Bool {
 pub fn is_sound(saved: SavedVillage) -> Bool {
   claim result
     == (has_sound_record(saved.minds, saved.chronicle, saved.now)
-      and has_sound_chains(saved.minds, saved.chronicle, saved.now))
+      and has_sound_chains(saved.minds, saved.chronicle, saved.now)
+      and has_sound_denials(saved.minds, saved.chronicle, saved.now))
 
-  check_record(saved) and every person, mind in saved.minds { check_mind(saved, person, mind) }
+  check_record(saved)
+    and (every person, mind in saved.minds { check_mind(saved, person, mind) })
+    and every person, mind in saved.minds { check_denials(saved, person, mind.denials) }
 }
 
 fn check_record(saved: SavedVillage) -> Bool {
@@ -134,4 +156,43 @@ fn can_follow(teller: Link, hearer: Link) -> Bool {
     and known.covers(said)
     and said.impact.sign() == known.impact.sign()
     and said.impact.abs() >= known.impact.abs()
+}
+
+fn check_denials(saved: SavedVillage, holder: PersonId, denials: Denials) -> Bool {
+  claim result == every denial: Denial {
+    if denials.holds(denial) { check_denial(saved, holder, denial) }
+  }
+
+  denials.by_deed.all((_, filed) => check_deed_denials(saved, holder, filed))
+}
+
+fn check_deed_denials(saved: SavedVillage, holder: PersonId, filed: DeedDenials) -> Bool {
+  claim result == every _, held in filed { check_denial(saved, holder, held.denial) }
+
+  filed.all((_, held) => check_denial(saved, holder, held.denial))
+}
+
+fn check_denial(saved: SavedVillage, holder: PersonId, denial: Denial) -> Bool {
+  claim result
+    == (denial.last().person == holder
+      and is_sound_denial(denial, saved.minds, saved.chronicle, saved.now))
+
+  denial.last().person == holder
+    and denial.last().tick <= saved.now
+    and saved.chronicle.allows(denial)
+    and saved.minds.has(denial.about)
+    and denial.chain.all(link => saved.minds.has(link.person))
+    and check_denial_links(denial)
+}
+
+fn check_denial_links(denial: Denial) -> Bool {
+  claim result == denial.is_unbroken()
+
+  links = denial.chain
+  for at in 1..links.size {
+    if links[at - 1].tick >= links[at].tick { return false }
+    if any earlier in 0..at { links[earlier].person == links[at].person } { return false }
+  }
+
+  true
 }

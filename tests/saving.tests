@@ -1,9 +1,10 @@
 import bytes
 import /src/chain { Chain, Link, Origin }
 import /src/chronicle { Chronicle, Deed }
+import /src/denial { Denial, DenialLink }
 import /src/mind { Report, Temperament }
 import /src/saving { SavedVillage }
-import /src/story { DeedId, PlaceId, Sighting, Story }
+import /src/story { DeedId, PersonId, PlaceId, Sighting, Story }
 import /village { Village }
 import ./cast {
   ann, bram, cleo, dov, edda, meet, player, relay, reliable, seen_by, small_village, stranger,
@@ -18,6 +19,9 @@ const second_version: [u8] = embed "second-version.save"
 
 // This is the same village, with the third version's checksum. Never write it again.
 const third_version: [u8] = embed "third-version.save"
+
+// This is `denying_village()`, as the first version with denials saved it. Never write it again.
+const fourth_version: [u8] = embed "fourth-version.save"
 
 fn busy_village(temperament: Temperament = Temperament { chatter: 100 }) -> Village {
   var village = small_village(temperament)
@@ -45,12 +49,22 @@ fn tangled_village() -> Village {
   village
 }
 
+// A true alibi, a false one and a confession have each been told.
+fn denying_village() -> Village {
+  var village = tangled_village()
+  village.vouch(bram, DeedId(0), dov)
+  village.vouch(cleo, DeedId(0), player)
+  village.confess(ann, DeedId(0))
+  for _ in 0..3 { _ = meet(edit village, [ann, bram, cleo]) }
+  village
+}
+
 fn contents_of(village: Village) -> SavedVillage {
   saving.decode(village.save()) else panic("it was just saved")
 }
 
 test "a loaded village goes on exactly as the original does" {
-  var original = busy_village(), loaded = Village.load(original.save())
+  var original = each(busy_village(), denying_village()), loaded = Village.load(original.save())
   expect loaded == original
   for _ in 0..5 {
     expect meet(edit loaded, [ann, bram, cleo, dov]) == meet(edit original, [ann, bram, cleo, dov])
@@ -70,6 +84,11 @@ test "a save from the second version loads with all its routes" {
 
 test "a save from the third version loads" {
   expect Village.load(third_version) == tangled_village()
+}
+
+test "a save from the fourth version loads with its denials" {
+  village = Village.load(fourth_version)
+  expect village == denying_village() and village.denials(cleo, DeedId(0)).size == 3
 }
 
 test "a save that's cut short is refused" {
@@ -167,6 +186,45 @@ test "a save is refused if it has a liar who's a stranger, or a lie about no dee
   expect not loads(contents)
 }
 
+fn by_way_of(steps: [(PersonId, Int)]) -> List<DenialLink> {
+  steps.map(((person, tick)) => DenialLink { person, tick })
+}
+
+const alibi = Denial {
+  deed: DeedId(0),
+  kind: :alibi,
+  about: edda,
+  origin: :witness,
+  chain: by_way_of([(dov, 0), (bram, 1), (cleo, 3)]),
+}
+
+const confession = Denial { ..alibi, kind: :confession, about: dov }
+
+test "a save is refused if nobody could have given a denial, or passed it on that way" {
+  possible = [alibi, confession, Denial { ..alibi, about: player, origin: :liar }]
+  impossible = [
+    Denial { ..alibi, deed: DeedId(1) },
+    Denial { ..alibi, about: dov },
+    Denial { ..alibi, about: stranger },
+    Denial { ..alibi, about: player },
+    Denial { ..alibi, origin: :liar },
+    Denial { ..confession, about: edda },
+    Denial { ..confession, origin: :liar },
+    Denial { ..confession, about: cleo, chain: by_way_of([(cleo, 3)]) },
+    Denial { ..alibi, chain: by_way_of([(dov, 0), (bram, 1)]) },
+    Denial { ..alibi, chain: by_way_of([(dov, -1), (cleo, 3)]) },
+    Denial { ..alibi, chain: by_way_of([(dov, 0), (cleo, 4)]) },
+    Denial { ..alibi, chain: by_way_of([(dov, 3), (cleo, 3)]) },
+    Denial { ..alibi, chain: by_way_of([(dov, 0), (stranger, 1), (cleo, 3)]) },
+    Denial { ..alibi, chain: by_way_of([(cleo, 0), (bram, 1), (cleo, 3)]) },
+  ]
+
+  denial = each(possible[..] + impossible)
+  var contents = contents_of(busy_village())
+  contents.minds[cleo].give(denial)
+  expect loads(contents) == possible.has(denial)
+}
+
 test "a save with any byte changed, added or taken out is refused" {
   saved = tangled_village().save()
   for at in 0..saved.size {
@@ -187,7 +245,7 @@ test "damage to a save's mark doesn't pass it off as one with no checksum" {
 }
 
 test "a damaged save with no checksum is refused, or else can be played on" {
-  saved = bytes.encode(contents_of(busy_village()))
+  saved = bytes.encode(contents_of(each(busy_village(), denying_village())))
   for at in 0..saved.size {
     for flip in [u8(1), 16, 255] {
       var damaged = copy saved
