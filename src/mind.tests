@@ -1,6 +1,7 @@
 // Draws the routes by which a story might reach someone, in any order, from one source or several.
 
 import ./chain { Link }
+import ./denial { DenialKind, DenialLink }
 import ./story { PlaceId, Story }
 
 const deed = DeedId(0)
@@ -171,4 +172,52 @@ test "a place that came with no name is lost to a rival that's no longer ignored
 
   (fifths, blamed) = each((4, 2), (3, 0))
   expect blame_and_place(routes + [(1, said(2, 0, fifths))]) == (blamed, 0)
+}
+
+// An alibi is for a doer that `Heard` can name, and a confession is by one of its sources.
+data Denied { kind: DenialKind, about: Few, source: Few, teller: Few, strength: Weight }
+
+fn Denied.held(self) -> HeldDenial {
+  source = PersonId(10 + @source)
+  chain = [source, PersonId(@teller), holder].map(person => DenialLink { person, tick: 0 })
+  about = if @kind == :alibi { PersonId(@about) } else { source }
+  HeldDenial {
+    denial: Denial { deed, kind: @kind, about, origin: :witness, chain },
+    strength: @strength,
+  }
+}
+
+fn suspicion(held: Belief, person: PersonId) -> Int {
+  if held.suspect is some(suspect) and suspect.person == person { suspect.certainty } else { 0 }
+}
+
+test "a denial never backfires, and a second route that's no better changes nothing" (
+  routes: List<(Few, Heard, Bool)>,
+  denials: List<Denied>,
+  trust: [Percent; 3],
+) {
+  var mind = having_heard([], trust)
+  for (source, heard, is_lie) in routes {
+    var report = heard.report(source)
+    if is_lie { report.chain.origin = :liar }
+    _ = mind.learn(report)
+  }
+
+  for denied in denials {
+    (earlier, about) = (mind.belief(deed), denied.held().denial.about)
+    mind.learn_denial(denied.held())
+    later = mind.belief(deed)
+    mind.learn_denial(Denied { ..denied, strength: denied.strength / 2 }.held())
+    expect mind.belief(deed) == later and (later is none) == routes.is_empty()
+
+    before = earlier else continue
+    after = later else panic("a denial takes no story away")
+    match denied.kind {
+      :alibi => {
+        expect after.certainty == before.certainty
+        expect suspicion(after, about) <= suspicion(before, about)
+      }
+      :confession => expect after.certainty <= before.certainty
+    }
+  }
 }

@@ -6,7 +6,9 @@ import random { Rng }
 import /src/belief { Belief }
 import /src/chain { Link }
 import /src/chronicle { Deed }
-import /src/gossip { Meeting, Telling }
+import /src/denial { Denial, DenialLink }
+import /src/denial_gossip { DenialTelling }
+import /src/gossip { Meeting, Talk, Telling }
 import /src/mind { Temperament }
 import /src/story { DeedId, Face, PersonId, PlaceId, Sighting, Story }
 import /village { Village }
@@ -28,12 +30,36 @@ fn Memory.detail(self, at: Int) -> Int? { details(@end().story)[at] }
 // Each route that someone has passed on, with who heard it.
 type Told = List<(Memory, PersonId)>
 
+// A denial as one person holds it.
+data Word { denial: Denial, strength: Int = billion, told: List<PersonId> = [] }
+
+fn Word.people(self) -> List<PersonId> { @denial.chain.map(link => link.person) }
+fn Word.source(self) -> PersonId { @people()[0] }
+fn Word.holder(self) -> PersonId { @people().reversed()[0] }
+
+// Whether one person holds both, and they differ only in their routes.
+fn Word.is_same(self, other: Word) -> Bool {
+  @holder() == other.holder()
+    and @source() == other.source()
+    and (@denial.deed, @denial.kind, @denial.about)
+      == (other.denial.deed, other.denial.kind, other.denial.about)
+}
+
+fn Word.is_told_in(self, telling: DenialTelling) -> Bool {
+  @holder() == telling.teller
+    and @source() == telling.source
+    and (@denial.deed, @denial.kind, @denial.about) == (telling.deed, telling.kind, telling.about)
+}
+
 data Model {
   temperaments: List<Temperament> = [],
   trust: Map<(PersonId, PersonId), Int> = Map(),
   deeds: List<Deed> = [],
   memories: List<Memory> = [],
   lies: List<Memory> = [],
+  // Everyone who has ever lied, and about what.
+  liars: List<(PersonId, DeedId)> = [],
+  words: List<Word> = [],
   // For each person, every Told that would explain what they've said so far.
   histories: List<List<Told>> = List.filled(population, [[]]),
   now: Int = 0,
@@ -43,11 +69,30 @@ fn Model.trust_between(self, hearer: PersonId, other: PersonId) -> Int {
   @trust.get((hearer, other)) else @temperaments[Int(hearer)].trust
 }
 
+// What something is worth to the last of the people that it has passed through.
+fn Model.trusted(self, people: [PersonId], strength: Int) -> Int {
+  if people.size == 1 { return strength }
+  (hearer, teller) = (people[people.size - 1], people[people.size - 2])
+  limit = min(@trust_between(hearer, people[0]), 95) * billion / 100
+  min(strength * @trust_between(hearer, teller) / 100, limit)
+}
+
+fn Model.force(self, word: Word) -> Int { @trusted(word.people(), word.strength) }
+
+fn Model.denials(self, person: PersonId, deed: DeedId) -> List<Word> {
+  @words.filter(word => word.denial.deed == deed and word.holder() == person)
+}
+
 fn Model.worth(self, memory: Memory) -> Int {
-  if memory.links.size == 1 { return memory.strength }
-  (hearer, teller) = (memory.end().person, memory.links[memory.links.size - 2].person)
-  limit = min(@trust_between(hearer, memory.source()), 95) * billion / 100
-  min(memory.strength * @trust_between(hearer, teller) / 100, limit)
+  var worth = @trusted(memory.links.map(link => link.person), memory.strength)
+  if not memory.is_lie or memory.links.size == 1 { return worth }
+  for word in @denials(memory.end().person, memory.deed) {
+    if word.denial.kind == :confession and word.source() == memory.source() {
+      worth -= (worth * @force(word)).ceil_div(billion)
+    }
+  }
+
+  worth
 }
 
 fn Model.known(self, person: PersonId, deed: DeedId) -> List<Memory> {
@@ -80,6 +125,13 @@ fn Model.stock(self, person: PersonId) -> List<Memory> {
 fn Model.is_sayable(self, village: Village, memory: Memory, people: [PersonId]) -> Bool {
   (speaker, story) = (memory.end().person, memory.end().story)
   accused = people.filter(person => story.impact < 0 and story.doer == person)
+  is_covered_up = @denials(speaker, memory.deed).any(
+    word => word.source() == speaker
+      and word.denial.origin == :liar
+      and story.doer == word.denial.about
+  )
+
+  if is_covered_up { return false }
   if memory.is_lie and memory.source() == speaker {
     return accused.all(person => person == speaker)
   }
@@ -101,6 +153,16 @@ fn audience(memory: Memory, people: [PersonId], told: Told) -> List<PersonId> {
   )
 }
 
+// Those among these people whom its holder would tell a denial.
+fn Model.listeners(self, word: Word, people: [PersonId]) -> List<PersonId> {
+  doubt = @temperaments[Int(word.holder())].doubt
+  if @force(word) * 200 < (doubt * 2 + 1) * billion { return [] }
+  people.filter(
+    person => not (word.people() + word.told).has(person)
+      and not @known(person, word.denial.deed).is_empty()
+  )
+}
+
 // Whether this could be how its holder put the memory.
 fn Model.is_version(self, telling: Telling, memory: Memory) -> Bool {
   (temperament, story) = (@temperaments[Int(telling.teller)], memory.end().story)
@@ -114,34 +176,48 @@ fn Model.is_version(self, telling: Telling, memory: Memory) -> Bool {
 }
 
 // Returns each way that one turn at each of these meetings could give just these tellings, as what
-// the speaker would then have told. In a turn, they tell one version to all whom it's for.
+// the speaker would then have told. In a turn, they tell one version or denial to all whom it's
+// for.
 fn Model.explain(
   self,
   village: Village,
   speaker: PersonId,
   meetings: [Meeting],
   said: [Telling],
+  denied: [DenialTelling],
   told: Told,
 ) -> List<Told> {
-  meeting = meetings.first() else return if said.is_empty() { [told] } else { [] }
+  meeting = meetings.first()
+    else return if said.is_empty() and denied.is_empty() { [told] } else { [] }
   options = @stock(speaker).filter(
     memory => @is_sayable(village, memory, meeting.people)
       and not audience(memory, meeting.people, told).is_empty()
   )
 
+  words = @words.filter(
+    word => word.holder() == speaker and not @listeners(word, meeting.people).is_empty()
+  )
   chatter = @temperaments[Int(speaker)].chatter
   var ways = List<Told>()
-  if chatter < 100 or options.is_empty() {
-    ways.append(@explain(village, speaker, meetings[1..], said, told))
+  if chatter < 100 or (options.is_empty() and words.is_empty()) {
+    ways.append(@explain(village, speaker, meetings[1..], said, denied, told))
   }
 
   if chatter == 0 { return ways }
+  for word in words {
+    hearers = @listeners(word, meeting.people)
+    turn = denied.first_items(hearers.size)
+    if turn.map(telling => telling.hearer) == hearers and turn.all(each => word.is_told_in(each)) {
+      ways.append(@explain(village, speaker, meetings[1..], said, denied[turn.size..], told))
+    }
+  }
+
   for memory in options {
     hearers = audience(memory, meeting.people, told)
     turn = said.first_items(hearers.size)
     if turn.map(telling => telling.hearer) != hearers { continue }
     if turn.any(each => each.story != turn[0].story or not @is_version(each, memory)) { continue }
-    for rest in @explain(village, speaker, meetings[1..], said[turn.size..], told) {
+    for rest in @explain(village, speaker, meetings[1..], said[turn.size..], denied, told) {
       ways.push(rest + hearers.map(hearer => (memory, hearer)))
     }
   }
@@ -151,14 +227,15 @@ fn Model.explain(
 
 // Checks that everyone said only what they might, and that whoever always speaks up did so if they
 // could. The village is as it was before the tick.
-fn Model.check_talk(edit self, village: Village, meetings: [Meeting], tellings: [Telling]) {
+fn Model.check_talk(edit self, village: Village, meetings: [Meeting], talk: Talk) {
   for speaker in everyone() {
     attended = meetings.filter(meeting => meeting.people.has(speaker))
-    said = tellings.filter(telling => telling.teller == speaker)
+    said = talk.stories.filter(telling => telling.teller == speaker)
+    denied = talk.denials.filter(telling => telling.teller == speaker)
     held = (@memories + @lies).filter(memory => memory.end().person == speaker)
     var histories = List<Told>()
     for told in @histories[Int(speaker)] {
-      for way in @explain(village, speaker, attended, said, told) {
+      for way in @explain(village, speaker, attended, said, denied, told) {
         histories.push_unique(way.filter(((route, _)) => held.any(each => each.is_route(route))))
       }
     }
@@ -202,8 +279,46 @@ fn Model.after(self, known: [Memory], memory: Memory) -> List<Memory> {
   kept + [memory]
 }
 
-fn Model.tick(edit self, village: Village, meetings: [Meeting], tellings: [Telling]) {
+// Fades and passes on denials, once the stories have faded.
+fn Model.spread_denials(edit self, tellings: [DenialTelling]) {
+  var heard = List<Word>()
+  for telling in tellings {
+    at = @words.find_where(word => word.is_told_in(telling)) else panic("its teller holds it")
+    @words[at].told.push(telling.hearer)
+    chain = @words[at].denial.chain + [DenialLink { person: telling.hearer, tick: @now }]
+    heard.push(Word { denial: Denial { ..@words[at].denial, chain }, strength: @force(@words[at]) })
+  }
+
+  for edit word in @words {
+    word.strength -= billion.ceil_div(5 * @temperaments[Int(word.holder())].memory)
+  }
+
+  @forget_denials()
+  for at, word in heard {
+    earlier = @words.filter(held => held.is_same(word))
+    expect tellings[at].is_new == earlier.is_empty()
+    if earlier.all(held => (@force(word), word.strength) > (@force(held), held.strength)) {
+      @hold(word)
+    }
+  }
+}
+
+fn Model.hold(edit self, word: Word) {
+  @words.retain(held => not held.is_same(word))
+  @words.push(word)
+}
+
+fn Model.forget_denials(edit self) {
+  @words = @words.filter(word => {
+    is_own_confession = word.denial.kind == :confession and word.denial.about == word.holder()
+    word.strength > 0
+      and (is_own_confession or not @known(word.holder(), word.denial.deed).is_empty())
+  })
+}
+
+fn Model.tick(edit self, village: Village, meetings: [Meeting], talk: Talk) {
   @now += 1
+  tellings = talk.stories
   heard = tellings.map(telling => @heard(telling, meetings))
   for edit memory in @memories {
     span = @temperaments[Int(memory.end().person)].memory * (25 + memory.end().story.impact.abs())
@@ -211,6 +326,7 @@ fn Model.tick(edit self, village: Village, meetings: [Meeting], tellings: [Telli
   }
 
   @memories.retain(memory => memory.strength > 0)
+  @spread_denials(talk.denials)
   for (hearer, deed) in Set.of(tellings.map(telling => (telling.hearer, telling.deed))) {
     var outcomes: List<List<Memory>> = [@known(hearer, deed)]
     for at, telling in tellings {
@@ -228,6 +344,8 @@ fn Model.tick(edit self, village: Village, meetings: [Meeting], tellings: [Telli
     @memories.retain(memory => memory.end().person != hearer or memory.deed != deed)
     @memories.extend(outcome)
   }
+
+  @forget_denials()
 }
 
 // The best of these routes from each source, or the earliest in a tie.
@@ -248,17 +366,31 @@ fn Model.chance(self, memories: [Memory]) -> F64 {
   1.0 - all_wrong
 }
 
+// What one person's routes of a deed come to for one value of a detail, less the alibis for a doer.
+fn Model.support(self, memories: [Memory], at: Int, value: Int) -> F64 {
+  support = @chance(memories.filter(each => each.detail(at) == value))
+  if at > 0 { return support }
+
+  var all_wrong = 1.0
+  for word in @denials(memories[0].end().person, memories[0].deed) {
+    is_own_lie = word.denial.origin == :liar and word.source() == word.holder()
+    if word.denial.kind == :alibi and Int(word.denial.about) == value and not is_own_lie {
+      all_wrong *= 1.0 - F64(@force(word)) / F64(billion)
+    }
+  }
+
+  if 1.0 - support >= all_wrong { 0.0 } else { 1.0 - (1.0 - support) / all_wrong }
+}
+
 // How sure these routes make someone of one value of a detail, once its best rival is set against
 // it.
 fn Model.margin(self, memories: [Memory], at: Int, value: Int) -> F64 {
   var rival = 0.0
   for other in 0..population {
-    if other != value {
-      rival = max(rival, @chance(memories.filter(each => each.detail(at) == other)))
-    }
+    if other != value { rival = max(rival, @support(memories, at, other)) }
   }
 
-  (@chance(memories.filter(each => each.detail(at) == value)) - rival) / (1.0 - rival)
+  (@support(memories, at, value) - rival) / (1.0 - rival)
 }
 
 // The library rounds to a whole percent.
@@ -328,6 +460,15 @@ fn Model.compare(self, village: Village, person: PersonId, deed: DeedId) {
   }
 }
 
+fn Model.compare_denials(self, village: Village, person: PersonId, deed: DeedId) {
+  (shown, words) = (village.denials(person, deed), @denials(person, deed))
+  expect shown.size == words.size and shown.map(account => -account.weight).is_sorted()
+  for word in words {
+    chance = F64(@force(word)) / F64(billion)
+    expect shown.any(account => account.denial == word.denial and rounds_to(chance, account.weight))
+  }
+}
+
 // Checks how a villager feels about someone, given beliefs that `compare` has checked.
 fn compare_attitude(village: Village, villager: PersonId, toward: PersonId, beliefs: [Belief]) {
   blamed = beliefs.filter(held => held.story.doer == toward)
@@ -351,7 +492,10 @@ fn Model.compare_all(self, village: Village) {
   deeds = List.filled_by(@deeds.size, at => DeedId(at))
   expect deeds.map(deed => village.what_happened(deed)) == @deeds
   for person in everyone() {
-    for deed in deeds { @compare(village, person, deed) }
+    for deed in deeds {
+      @compare(village, person, deed)
+      @compare_denials(village, person, deed)
+    }
 
     beliefs = deeds.filter_map(deed => village.belief(person, deed))
     expect village.beliefs(person) == beliefs
@@ -388,6 +532,7 @@ fn any_percent(edit rng: Rng) -> Int { [0, 100, 100, 75, rng.between(0, 100)][rn
 fn Model.add_lie(edit self, liar: PersonId, deed: DeedId, story: Story) {
   links = [Link { person: liar, tick: @now, story }]
   @drop_lie(liar, deed)
+  @liars.push_unique((liar, deed))
   @lies.push(Memory { deed, is_lie: true, links, strength: billion })
 }
 
@@ -425,8 +570,48 @@ fn report_any_deed(edit village: Village, edit model: Model, edit rng: Rng) {
   }
 }
 
-// Takes one random step in both, and returns how many tellings it had.
-fn step(edit village: Village, edit model: Model, edit rng: Rng) -> Int {
+fn vouch_for_anyone(edit village: Village, edit model: Model, edit rng: Rng) {
+  (person, deed) = (anyone(edit rng), DeedId(rng.below(model.deeds.size)))
+  known = model.known(person, deed)
+  about = rng.choice(known)?.end().story.doer else anyone(edit rng)
+  if about == person {
+    expect village.vouch(person, deed, about) fails :own_alibi(_)
+  } else if known.is_empty() {
+    expect village.vouch(person, deed, about) fails :knows_nothing(_)
+  } else {
+    village.vouch(person, deed, about)
+    is_false = model.deeds[Int(deed)].truth?.doer == about
+    chain = [DenialLink { person, tick: model.now }]
+    model.hold(Word {
+      denial: Denial {
+        deed,
+        kind: :alibi,
+        about,
+        origin: if is_false { :liar } else { :witness },
+        chain,
+      },
+    })
+  }
+}
+
+fn confess_to_anything(edit village: Village, edit model: Model, edit rng: Rng) {
+  anything = (anyone(edit rng), DeedId(rng.below(model.deeds.size)))
+  (person, deed) = model.liars.get(rng.below(model.liars.size + 1)) else anything
+  if not model.liars.has((person, deed)) {
+    expect village.confess(person, deed) fails :never_lied(_)
+    return
+  }
+
+  village.confess(person, deed)
+  model.drop_lie(person, deed)
+  chain = [DenialLink { person, tick: model.now }]
+  model.hold(Word {
+    denial: Denial { deed, kind: :confession, about: person, origin: :witness, chain },
+  })
+}
+
+// Takes one random step in both, and returns what was said in it.
+fn step(edit village: Village, edit model: Model, edit rng: Rng) -> Talk {
   (person, story) = (anyone(edit rng), any_story(edit rng))
   deed = DeedId(rng.below(model.deeds.size))
   match rng.below(20) {
@@ -453,19 +638,19 @@ fn step(edit village: Village, edit model: Model, edit rng: Rng) -> Int {
       meetings =
         List.filled_by(3, _ => Meeting { people: rng.sample(everyone(), 2 + rng.below(2)) })
       before = village
-      tellings = village.tick(meetings).stories
-      model.check_talk(before, meetings, tellings)
-      model.tick(village, meetings, tellings)
-      return tellings.size
+      talk = village.tick(meetings)
+      model.check_talk(before, meetings, talk)
+      model.tick(village, meetings, talk)
+      return talk
     }
   }
 
-  0
+  Talk { stories: [], denials: [] }
 }
 
-// Returns how many tellings the game had.
-fn play(seed: u64, steps: Int) -> Int {
-  var rng = random.new(seed), village = Village(seed), model = Model {}, tellings = 0
+// Returns what was said at each step.
+fn play(seed: u64, steps: Int, has_denials: Bool = false) -> List<Talk> {
+  var rng = random.new(seed), village = Village(seed), model = Model {}, talks = List<Talk>()
   for person in everyone() {
     model.temperaments.push(Temperament {
       chatter: any_percent(edit rng),
@@ -481,15 +666,27 @@ fn play(seed: u64, steps: Int) -> Int {
 
   report_any_deed(edit village, edit model, edit rng)
   for _ in 0..steps {
-    tellings += step(edit village, edit model, edit rng)
+    if has_denials and rng.below(2) == 0 { vouch_for_anyone(edit village, edit model, edit rng) }
+    if has_denials and rng.below(5) == 0 { confess_to_anything(edit village, edit model, edit rng) }
+    if has_denials { model.compare_all(village) }
+    talks.push(step(edit village, edit model, edit rng))
     model.compare_all(village)
   }
 
-  tellings
+  talks
 }
 
 test "a short game agrees with the model" (seed: u64) { _ = play(seed, 15) }
 
 test "a long game agrees with the model, and has plenty of gossip" {
-  expect play(u64(each(0..5)), 150) > 50
+  expect play(u64(each(0..5)), 150).sum(talk => talk.stories.size) > 50
+}
+
+test "a short game with denials agrees with the model" (seed: u64) {
+  _ = play(seed, 15, has_denials: true)
+}
+
+test "a long game with denials agrees with the model, and has both kinds told" {
+  told = play(u64(each(0..5)), 150, has_denials: true).flat_map(talk => talk.denials)
+  expect told.any(each => each.kind == :alibi) and told.any(each => each.kind == :confession)
 }
