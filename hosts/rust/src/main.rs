@@ -1,5 +1,6 @@
-//! A tiny game: you steal a hen, a friend lies for you, and word gets around. The game moves
-//! people about and words their lines. The library decides what they say and believe.
+//! A tiny game: you steal a hen, a friend lies for you, and word gets around, until word of
+//! mouth clears the man who was framed. The game moves people about and words their lines. The
+//! library decides what they say and believe.
 use std::error::Error;
 use stet_village::*;
 
@@ -42,6 +43,9 @@ fn settle(seed: u64) -> Result<Village> {
         };
         village.add_person(person, &temperament)?;
     }
+    for friend in [CLEO, EDDA, HOB] {
+        village.set_trust(friend, FINN, 95)?;
+    }
     Ok(village)
 }
 
@@ -68,14 +72,27 @@ fn words(story: &Story) -> String {
     format!("{doer} stole {loot}{from}{at}")
 }
 
+fn denial_words(told: &DenialTelling) -> String {
+    let source = if told.source == told.teller { "I" } else { name(told.source) };
+    match told.kind {
+        DenialKind::Alibi => format!("{source} can swear that it wasn't {}", name(told.about)),
+        DenialKind::Confession => format!("{source} lied about it"),
+    }
+}
+
 fn pass_hours(village: &mut Village, hours: u32, dice: &mut u64) -> Result<()> {
     for _ in 0..hours {
-        for telling in village.tick(&wander(dice))?.stories {
+        let talk = village.tick(&wander(dice))?;
+        for telling in talk.stories {
             // The game could act out repeats too, but they'd fill the page.
             if telling.novelty != Novelty::SameSource {
                 let (teller, hearer) = (name(telling.teller), name(telling.hearer));
                 println!("  {teller} to {hearer}: \"{}!\"", words(&telling.story));
             }
+        }
+        for told in talk.denials.iter().filter(|told| told.is_new) {
+            let (teller, hearer) = (name(told.teller), name(told.hearer));
+            println!("  {teller} to {hearer}: \"{}.\"", denial_words(told));
         }
     }
     Ok(())
@@ -113,6 +130,24 @@ fn show_chains(village: &Village, villager: PersonId, deed: DeedId) -> Result<()
     Ok(())
 }
 
+/// Shows what each villager thinks of Dov, and which denials have reached them.
+fn show_denials(village: &Village, deed: DeedId) -> Result<()> {
+    for attitude in village.reputation(DOV)?.iter().filter(|each| each.villager != PLAYER) {
+        let denials = village.denials(attitude.villager, deed)?;
+        let heard: Vec<_> = denials.iter().map(denial_route).collect();
+        let heard = if heard.is_empty() { "hasn't heard yet".into() } else { heard.join("; ") };
+        let stance = format!("{:?}", attitude.stance).to_lowercase();
+        println!("  {:<6}{stance:<8}{:>4}  {heard}", name(attitude.villager), attitude.score);
+    }
+    Ok(())
+}
+
+fn denial_route(DenialAccount { denial, weight }: &DenialAccount) -> String {
+    let route: Vec<_> = denial.chain.iter().map(|link| name(link.person)).collect();
+    let kind = format!("{:?}", denial.kind).to_lowercase();
+    format!("{kind} {weight}% by {}", route.join(" > "))
+}
+
 fn main() -> Result<()> {
     let seed = std::env::args().nth(1).map_or(Ok(1), |text| text.parse())?;
     let (mut village, mut dice) = (settle(seed)?, seed);
@@ -133,10 +168,21 @@ fn main() -> Result<()> {
     println!("\nWhere Edda got it from:");
     show_chains(&village, EDDA, theft)?;
 
-    println!("\nDov comes home with an alibi, and nobody trusts Finn again.");
-    for villager in villagers() {
-        village.set_trust(villager, FINN, 0)?;
-    }
+    println!("\nWhat they think of Dov:");
+    show_denials(&village, theft)?;
+
+    println!("\nBram remembers seeing Dov off to the fair, and vouches for him.");
+    village.vouch(BRAM, theft, DOV)?;
+    pass_hours(&mut village, 1, &mut dice)?;
+    println!("\nWhat they think of Dov an hour later:");
+    show_denials(&village, theft)?;
+
+    println!("\nFinn loses his nerve, and confesses.");
+    village.confess(FINN, theft)?;
+    pass_hours(&mut village, 16, &mut dice)?;
+    println!("\nWhat they think of Dov by dusk:");
+    show_denials(&village, theft)?;
+    println!("\nAnd of you:");
     show_opinions(&village, theft)?;
 
     let record = village.what_happened(theft)?.truth.ok_or("the theft was real")?;

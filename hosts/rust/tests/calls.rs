@@ -91,6 +91,28 @@ fn a_slander_can_be_traced_to_its_liar() {
 }
 
 #[test]
+fn a_denial_is_told_apart_from_stories_and_comes_with_its_chain() {
+    let mut village = small_village();
+    let deed = village.invent_deed(ANN, "theft", &theft()).unwrap();
+    meet(&mut village, &[ANN, BRAM]);
+    village.confess(ANN, deed).unwrap();
+
+    let talk = village.tick(&[Meeting { people: vec![ANN, BRAM, PLAYER] }]).unwrap();
+    assert!(talk.stories.is_empty());
+    assert!(matches!(
+        talk.denials[..],
+        [DenialTelling { hearer: BRAM, kind: DenialKind::Confession, about: ANN, .. }]
+    ));
+
+    let account = &village.denials(BRAM, deed).unwrap()[0];
+    let route: Vec<_> = account.denial.chain.iter().map(|link| link.person).collect();
+    assert_eq!((account.weight, route), (80, vec![ANN, BRAM]));
+
+    let error = village.vouch(CLEO, deed, PLAYER).unwrap_err();
+    assert_eq!(error.to_string(), "person 3 remembers no story of that deed");
+}
+
+#[test]
 fn only_those_who_have_heard_turn_on_the_player() {
     let mut village = small_village();
     village.report_deed("theft", &theft(), &[Sighting::with_defaults(ANN)]).unwrap();

@@ -21,3 +21,26 @@ fn a_seed_gives_the_same_story_every_time() {
     assert_eq!(play("1"), play("1"));
     assert_ne!(play("1"), play("2"));
 }
+
+/// The rows under a heading, one for each villager.
+fn table<'a>(page: &'a str, heading: &str) -> Vec<&'a str> {
+    let rows = page.lines().skip_while(|line| *line != heading).skip(1);
+    rows.take_while(|line| !line.is_empty()).collect()
+}
+
+#[test]
+fn dov_is_cleared_by_word_of_mouth() {
+    let page = play("1");
+    let before = table(&page, "What they think of Dov:");
+    assert!(before.iter().any(|row| !row.contains("neutral")));
+    assert!(before.iter().all(|row| row.ends_with("hasn't heard yet")));
+
+    let soon = table(&page, "What they think of Dov an hour later:");
+    assert!(soon.iter().any(|row| row.contains("alibi") && row.contains("by Bram > ")));
+    assert!(soon.iter().any(|row| !row.contains("neutral") && row.ends_with("hasn't heard yet")));
+
+    let dusk = table(&page, "What they think of Dov by dusk:");
+    assert!(dusk.iter().any(|row| row.contains("confession") && row.contains("by Finn > ")));
+    assert!(dusk.iter().all(|row| row.contains("neutral    0")));
+    assert!(dusk.contains(&"  Ivy   neutral    0  hasn't heard yet"));
+}

@@ -102,3 +102,25 @@ fn a_speaker_who_doubts_or_believes_many_deeds() {
         });
     }
 }
+
+#[test]
+fn a_speaker_with_many_alibis_and_confessions() {
+    assert_in_proportion(|size| {
+        let mut village = with_sources(size, steady(), &[Face::Recognized]);
+        let sources = (10..10 + size).map(PersonId);
+        let meetings: Vec<_> = sources.clone().map(|source| pair(source, SPEAKER)).collect();
+        for source in sources.clone() {
+            village.declare_lie(source, DeedId(0), &Story { doer: Some(DOV), ..THEFT }).unwrap();
+        }
+        village.tick(&meetings).unwrap();
+        for source in sources {
+            village.confess(source, DeedId(0)).unwrap();
+            village.vouch(source, DeedId(0), DOV).unwrap();
+        }
+        for _ in 0..2 {
+            village.tick(&meetings).unwrap();
+        }
+        assert!(village.denials(SPEAKER, DeedId(0)).unwrap().len() as i64 > size);
+        village
+    });
+}
