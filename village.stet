@@ -7,12 +7,13 @@ import ./src/belief { Belief }
 import ./src/chain { Chain, Link }
 import ./src/chronicle { Chronicle, Deed }
 import ./src/denial { Denial, DenialLink }
+import ./src/denial_gossip { is_relayed }
 import ./src/gossip { Meeting, Talk, is_passed_on, is_within_worth, only_fades }
-import ./src/mind { Mind, Minds, Report, Routes, Temperament, has_chain, recalls }
+import ./src/mind { Mind, Minds, Report, Routes, Temperament, has_chain, has_denial, recalls }
 import ./src/saving { SavedVillage }
 import ./src/soundness {
-  copy_is_sound, has_sound_chains, has_sound_denials, has_sound_record, is_sound, is_sound_chain,
-  names_villagers, stays_sound,
+  copy_has_sound_denials, copy_is_sound, denial_stays_sound, has_sound_chains, has_sound_denials,
+  has_sound_record, is_sound, is_sound_chain, is_sound_denial, names_villagers, stays_sound,
 }
 import ./src/story { DeedId, PersonId, Sighting, Story }
 import ./src/weight { Percent }
@@ -364,19 +365,37 @@ export fn Village.tick(edit self, meetings: [Meeting]) -> Talk fails Problem {
   // **Nothing taken back.** Whatever is said, a route only loses what fades from it.
   claim if succeeds { only_fades(old @minds, @minds) }
 
+  // **Word of mouth.** A denial only moves by being told at one of these meetings, and that's
+  // reported.
+  claim every person: PersonId, denial: Denial {
+    if has_denial(@minds, person, denial) and not has_denial(old @minds, person, denial) {
+      succeeds
+        and is_relayed(denial, old @minds, meetings, @now)
+        and result.denials.any(telling => telling.gave(denial))
+    }
+  }
+
   claim succeeds == meetings.all(meeting => (old self).is_group(meeting.people))
 
   for meeting in meetings { @check_group(meeting.people) }
 
   @now += 1
-  tellings = gossip.spread(edit @minds, meetings, @now, @seed)
+  talk = gossip.spread(edit @minds, meetings, @now, @seed)
   prove every person: PersonId, chain: Chain {
     if has_chain(@minds, person, chain) { is_sound_chain(chain, old @minds, @chronicle, @now) }
   } by {
     if not has_chain(old @minds, person, chain) { stays_sound(chain, old @minds, @chronicle, @now) }
   }
 
-  tellings
+  prove every person: PersonId, denial: Denial {
+    if has_denial(@minds, person, denial) { is_sound_denial(denial, old @minds, @chronicle, @now) }
+  } by {
+    if not has_denial(old @minds, person, denial) {
+      denial_stays_sound(denial, old @minds, @chronicle, @now)
+    }
+  }
+
+  talk
 }
 
 // Returns the record of a deed, whatever has been said about it since.
@@ -563,7 +582,10 @@ export fn Village.save(self) -> List<u8> {
 
   saved = @contents().encode()
   prove if saving.decode(saved) is some(loaded) { is_sound(loaded) } by {
-    if saving.decode(saved) is some(loaded) { copy_is_sound(@contents(), loaded) }
+    if saving.decode(saved) is some(loaded) {
+      copy_is_sound(@contents(), loaded)
+      copy_has_sound_denials(@contents(), loaded)
+    }
   }
 
   saved

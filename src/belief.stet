@@ -245,6 +245,12 @@ spec fn is_voted<T: Key + Plain>(votes: [Vote<T>], value: T, percent: Int) -> Bo
   )
 }
 
+// The same, for the evidence that the votes come to.
+spec fn is_backed<T: Key + Plain>(votes: [Vote<T>], value: T, total: Evidence) -> Bool {
+  is_confirmed = votes.count(vote => vote.value == value) > 1
+  votes.any(vote => vote.value == value and (is_confirmed or total.worth() <= vote.weight))
+}
+
 // Finds the best supported value of one detail, once the votes against each are taken off it.
 fn lead<T: Key + Plain>(votes: [Vote<T>], against: [Vote<T>]) -> Lead<T>? {
   claim if result is some(found) { is_voted(votes, found.value, found.certainty) }
@@ -281,6 +287,8 @@ fn lead<T: Key + Plain>(votes: [Vote<T>], against: [Vote<T>]) -> Lead<T>? {
 
 // Adds up the votes for each value.
 fn tally<T: Key + Plain>(votes: [Vote<T>]) -> Map<T, Evidence> {
+  claim every key, total in result { is_backed(votes, key, total) }
+
   var supports = Map<T, Evidence>()
   for done, vote in votes {
     invariant every key: T {

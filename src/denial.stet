@@ -43,6 +43,11 @@ pub fn Denial.extended(self, link: DenialLink) -> Denial {
   Denial { ..self, chain: @chain + [link] }
 }
 
+// The denial as its last teller held it.
+pub spec fn Denial.as_told(self) -> Denial {
+  if @chain.size == 1 { self } else { Denial { ..self, chain: @chain[..@chain.size - 1] } }
+}
+
 // Whether a denial could have gone this way: to a new person at a later tick each time.
 pub spec fn Denial.is_unbroken(self) -> Bool {
   every later in 0..@chain.size {
@@ -72,6 +77,8 @@ pub type Denials { pub readonly by_deed: Map<DeedId, DeedDenials> = Map() }
   claim every deed, filed in @by_deed {
     every key, held in filed { held.denial.deed == deed and held.denial.key() == key }
   }
+  // **Word of mouth.** There's only one way to come by a denial.
+  claim every method except [put] { @is_within(old self) }
 
 pub Denials is Bytes
 
@@ -84,6 +91,12 @@ pub fn Denials.get(self, deed: DeedId, key: DenialKey) -> read HeldDenial? {
 // Whether it's held by this very chain.
 pub spec fn Denials.holds(self, denial: Denial) -> Bool {
   @get(denial.deed, denial.key()) is some(held) and held.denial == denial
+}
+
+pub spec fn Denials.is_within(self, other: Denials) -> Bool {
+  every denial: Denial {
+    if @holds(denial) { other.holds(denial) }
+  }
 }
 
 // Files a denial, in place of any other route of it.
@@ -106,6 +119,10 @@ pub fn Denials.fade(edit self, loss: Weight) {
 }
 
 fn fade_each(edit filed: DeedDenials, loss: Weight) {
+  claim every key, held in filed {
+    (old filed).get(key) is some(was) and was.denial == held.denial
+  }
+
   for _, edit held in filed { held.strength = max(held.strength - loss, 0) }
   filed.retain((_, held) => held.strength > 0)
 }

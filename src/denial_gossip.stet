@@ -3,7 +3,7 @@
 import random { Rng }
 import ./denial { Denial, DenialKind, DenialLink, HeldDenial }
 import ./gossip { Meeting, interest_in }
-import ./mind { Mind, Minds }
+import ./mind { Mind, Minds, has_denial, no_denial_learned, no_worse_off, same_stories }
 import ./story { DeedId, PersonId, gravest }
 import ./weight
 
@@ -21,12 +21,46 @@ pub data DenialTelling {
   is_new: Bool,
 }
 
+// Whether this is the telling that gave its hearer that denial.
+pub spec fn DenialTelling.gave(self, denial: Denial) -> Bool {
+  @teller == denial.teller()
+    and @hearer == denial.last().person
+    and @deed == denial.deed
+    and @source == denial.source()
+    and @kind == denial.kind
+    and @about == denial.about
+}
+
+// Whether the denial is one that a teller holds, with one more link for a person who remembers the
+// deed and was with them at one of these meetings.
+pub spec fn is_relayed(denial: Denial, minds: Minds, meetings: [Meeting], tick: Int) -> Bool {
+  (told, hearer) = (denial.as_told(), denial.last().person)
+  denial.chain.size >= 2
+    and has_denial(minds, told.last().person, told)
+    and not told.passed_through(hearer)
+    and meetings.any(
+      meeting => meeting.people.has(told.last().person) and meeting.people.has(hearer)
+    )
+    and denial.last().tick == tick
+    and minds.get(hearer) is some(mind)
+    and mind.remembers(denial.deed)
+}
+
+// Whether each denial's chain ends with the person who holds it.
+pub spec fn denials_reach_holders(minds: Minds) -> Bool {
+  every person: PersonId, denial: Denial {
+    if has_denial(minds, person, denial) { denial.last().person == person }
+  }
+}
+
 // The denial that a speaker would tell, and the number that a story has to beat.
 pub data Choice { held: read HeldDenial, draw: Int }
 
 // Each denial that can be told here draws a number up to its interest, and the highest wins. The
 // others draw nothing, so they don't change what anyone else says.
 pub fn choose(speaker: Mind, minds: Minds, meeting: Meeting, edit rng: Rng) -> Choice? {
+  claim if result is some(chosen) { speaker.denials.holds(chosen.held.denial) }
+
   var best: Choice? = none
   for _, filed in speaker.denials.by_deed {
     for _, held in filed {
@@ -58,6 +92,14 @@ pub fn tell(
   meeting: Meeting,
   tick: Int,
 ) -> List<HeldDenial> {
+  claim every each in result {
+    each.denial.chain.size >= 2
+      and each.denial.as_told() == held.denial
+      and each.denial.last().tick == tick
+      and meeting.people.has(each.denial.last().person)
+      and is_for(held, each.denial.last().person, minds)
+  }
+
   strength = speaker.weight_of_denial(held)
   var heard = List<HeldDenial>()
   for person in meeting.people {
@@ -71,19 +113,56 @@ pub fn tell(
 
 // Fades everyone's denials, and then hands over those that were told, so that they arrive fresh.
 pub fn deliver(edit minds: Minds, heard: [HeldDenial]) -> List<DenialTelling> {
-  for held in heard {
-    edit mind = minds.get(teller_of(held.denial)) else panic("the meetings were checked")
-    mind.note_denial_told(held.denial)
-  }
+  claim same_stories(old minds, minds)
+  claim only_from(heard, old minds, minds)
+  claim result.size == heard.size and every at, held in heard { result[at].gave(held.denial) }
 
-  for _, edit mind in minds { mind.fade_denials() }
+  note_told(edit minds, heard)
+  fade(edit minds)
 
   var tellings = List<DenialTelling>()
-  for held in heard { tellings.push(hand_over(edit minds, held)) }
+  for at, held in heard {
+    invariant same_stories(old minds, minds)
+    invariant only_from(heard, old minds, minds)
+    invariant tellings.size == at
+      and every done in 0..at { tellings[done].gave(heard[done].denial) }
+
+    tellings.push(hand_over(edit minds, held))
+  }
+
   tellings
 }
 
+// Whether each denial that someone has gained is one of these, and was meant for them.
+spec fn only_from(heard: [HeldDenial], before: Minds, after: Minds) -> Bool {
+  every person: PersonId, denial: Denial {
+    if has_denial(after, person, denial) and not has_denial(before, person, denial) {
+      denial.last().person == person and heard.any(held => held.denial == denial)
+    }
+  }
+}
+
+fn note_told(edit minds: Minds, heard: [HeldDenial]) {
+  claim same_stories(old minds, minds) and no_denial_learned(old minds, minds)
+
+  for held in heard {
+    invariant same_stories(old minds, minds) and no_denial_learned(old minds, minds)
+
+    edit mind = minds.get(teller_of(held.denial)) else panic("the meetings were checked")
+    mind.note_denial_told(held.denial)
+  }
+}
+
+fn fade(edit minds: Minds) {
+  claim same_stories(old minds, minds) and no_denial_learned(old minds, minds)
+
+  for _, edit mind in minds { mind.fade_denials() }
+}
+
 fn hand_over(edit minds: Minds, held: HeldDenial) -> DenialTelling {
+  claim same_stories(old minds, minds) and only_from([held], old minds, minds)
+  claim result.gave(held.denial)
+
   denial = held.denial
   hearer = denial.last().person
   edit listener = minds.get(hearer) else panic("the meetings were checked")
@@ -104,7 +183,13 @@ fn teller_of(denial: Denial) -> PersonId { denial.teller() else panic("hearsay h
 
 // A hearer's last story of the deed may have faded in this very tick.
 pub fn forget_idle(edit minds: Minds, heard: [HeldDenial]) {
+  claim same_stories(old minds, minds) and no_denial_learned(old minds, minds)
+  claim no_worse_off(old minds, minds)
+
   for held in heard {
+    invariant same_stories(old minds, minds) and no_denial_learned(old minds, minds)
+    invariant no_worse_off(old minds, minds)
+
     edit mind = minds.get(held.denial.last().person) else panic("the meetings were checked")
     mind.forget_idle_denials(held.denial.deed)
   }

@@ -1,13 +1,16 @@
 // Chooses what people tell one another when they meet.
 
+part proofs/gossip
+
 import random { Rng }
 import ./belief { Belief }
 import ./chain { Chain, Link }
-import ./denial { HeldDenial }
-import ./denial_gossip { DenialTelling }
+import ./denial { Denial, HeldDenial }
+import ./denial_gossip { DenialTelling, denials_reach_holders, is_relayed }
 import ./mind {
-  Mind, Minds, Novelty, Report, Routes, chains_reach_holders, has_chain, nothing_learned,
-  recalled_is_as_good, recalls,
+  Mind, Minds, Novelty, Report, Routes, chains_reach_holders, has_chain, has_denial,
+  no_denial_learned, no_worse_off, nothing_learned, recalled_is_as_good, recalls, same_denials,
+  same_stories,
 }
 import ./retelling { retell }
 import ./story { DeedId, Impact, PersonId, Story }
@@ -133,7 +136,7 @@ pub spec fn only_fades(before: Minds, after: Minds) -> Bool {
 // Runs one tick. Memories fade before they take in what's said, so that it arrives fresh. Denials
 // arrive before stories, so that no route is dropped for a lie that's confessed in the same tick.
 pub fn spread(edit minds: Minds, meetings: [Meeting], tick: Int, seed: u64) -> Talk {
-  proved require chains_reach_holders(minds)
+  proved require chains_reach_holders(minds), denials_reach_holders(minds)
   claim minds.keys() == (old minds).keys()
   claim every person: PersonId, chain: Chain {
     if has_chain(minds, person, chain) and not has_chain(old minds, person, chain) {
@@ -151,13 +154,31 @@ pub fn spread(edit minds: Minds, meetings: [Meeting], tick: Int, seed: u64) -> T
 
   claim every telling in result.stories { telling.was_heard(old minds, minds, meetings, tick) }
   claim only_fades(old minds, minds)
+  claim every person: PersonId, denial: Denial {
+    if has_denial(minds, person, denial) and not has_denial(old minds, person, denial) {
+      denial.last().person == person
+        and is_relayed(denial, old minds, meetings, tick)
+        and result.denials.any(telling => telling.gave(denial))
+    }
+  }
 
   Heard { stories: heard, denials: denied } = converse(minds, meetings, tick, seed)
   note_told(edit minds, heard)
   fade(edit minds)
+  proof learns_no_denial(old minds, minds)
+
+  spec faded = minds
   denials = denial_gossip.deliver(edit minds, denied)
+  proof learns_no_story(faded, minds)
+  proof fading_stands(old minds, faded, minds)
+
+  spec warned = minds
   stories = deliver(edit minds, heard)
+  proof learns_no_denial(warned, minds)
+
+  spec told = minds
   denial_gossip.forget_idle(edit minds, denied)
+  proof learns_no_story(told, minds)
   Talk { stories, denials }
 }
 
@@ -165,13 +186,15 @@ pub fn spread(edit minds: Minds, meetings: [Meeting], tick: Int, seed: u64) -> T
 data Heard { stories: List<Report>, denials: List<HeldDenial> }
 
 fn converse(minds: Minds, meetings: [Meeting], tick: Int, seed: u64) -> Heard {
-  proved require chains_reach_holders(minds)
+  proved require chains_reach_holders(minds), denials_reach_holders(minds)
+  claim every held in result.denials { is_relayed(held.denial, minds, meetings, tick) }
   claim every report in result.stories { is_passed_on(report.chain, minds, meetings, tick) }
   claim every report in result.stories { is_fairly_handed(report, minds) }
   claim every report in result.stories { is_meant(report.chain, minds) }
 
   var heard = List<Report>(), denied = List<HeldDenial>(), rng = random.stream(seed, tick)
   for meeting in meetings {
+    invariant every held in denied { is_relayed(held.denial, minds, meetings, tick) }
     invariant every report in heard { is_passed_on(report.chain, minds, meetings, tick) }
     invariant every report in heard { is_fairly_handed(report, minds) }
     invariant every report in heard { is_meant(report.chain, minds) }
@@ -206,6 +229,7 @@ spec fn nothing_lost(before: Minds, after: Minds) -> Bool {
 fn note_told(edit minds: Minds, heard: [Report]) {
   claim nothing_learned(old minds, minds)
   claim nothing_lost(old minds, minds)
+  claim same_denials(old minds, minds)
 
   for report in heard {
     invariant nothing_learned(old minds, minds)
@@ -216,24 +240,22 @@ fn note_told(edit minds: Minds, heard: [Report]) {
   }
 }
 
-fn fade(edit minds: Minds) {
-  claim nothing_learned(old minds, minds)
-  claim only_fades(old minds, minds)
-
-  for _, edit mind in minds { mind.fade() }
-  prove every person: PersonId, report: Report {
-    if (old minds).get(person) is some(earlier)
+spec fn all_faded(before: Minds, after: Minds) -> Bool {
+  every person: PersonId, report: Report {
+    if before.get(person) is some(earlier)
         and earlier.recalls(report)
         and earlier.a_tick_later(report) is some(left) {
-      minds.get(person) is some(later) and later.has_as_good_as(left)
-    }
-  } by {
-    if (old minds).get(person) is some(earlier)
-        and earlier.recalls(report)
-        and earlier.a_tick_later(report) is some(left) {
-      recalled_is_as_good(minds[person], left)
+      after.get(person) is some(later) and later.recalls(left)
     }
   }
+}
+
+fn fade(edit minds: Minds) {
+  claim nothing_learned(old minds, minds)
+  claim all_faded(old minds, minds)
+  claim same_denials(old minds, minds)
+
+  for _, edit mind in minds { mind.fade() }
 }
 
 fn deliver(edit minds: Minds, take heard: List<Report>) -> List<Telling> {
@@ -249,11 +271,8 @@ fn deliver(edit minds: Minds, take heard: List<Report>) -> List<Telling> {
     }
   }
 
-  claim every person: PersonId, kept: Report {
-    if (old minds).get(person) is some(mind) and mind.has_as_good_as(kept) {
-      minds.get(person) is some(later) and later.has_as_good_as(kept)
-    }
-  }
+  claim no_worse_off(old minds, minds)
+  claim same_denials(old minds, minds)
 
   claim result.size == (old heard).size
   claim every at, report in old heard {

@@ -23,10 +23,12 @@ pub proof fn best_route_is_best(mind: Mind, deed: DeedId, source: PersonId, topi
 }
 
 // **One voice.** Two people with the same doubt agree on a topic if they have the same best route
-// on it from each source. So a source's other routes add nothing, however many there are.
+// on it from each source, and for the doer, the same alibis. So a source's other routes add
+// nothing, however many there are.
 pub proof fn only_best_routes_count(a: Mind, b: Mind, deed: DeedId, topic: Topic) {
   require a.temperament.doubt == b.temperament.doubt
   require a.best_routes(deed, topic) == b.best_routes(deed, topic)
+  require if topic == :doer { a.counted_alibis(deed) == b.counted_alibis(deed) }
   claim if a.belief(deed) returns some(first) and b.belief(deed) returns some(second) {
     agree_on(first, second, topic, a.best_routes(deed, topic))
   }
@@ -36,7 +38,8 @@ pub proof fn only_best_routes_count(a: Mind, b: Mind, deed: DeedId, topic: Topic
       deed,
       a.testimonies(deed),
       b.testimonies(deed),
-      [],
+      a.alibis(deed),
+      b.alibis(deed),
       a.temperament.doubt,
       topic,
     )

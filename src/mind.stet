@@ -179,6 +179,15 @@ pub spec fn nothing_learned(before: Minds, after: Minds) -> Bool {
     }
 }
 
+// Whether everyone has each route that they had, or one as good.
+pub spec fn no_worse_off(before: Minds, after: Minds) -> Bool {
+  every person: PersonId, kept: Report {
+    if before.get(person) is some(mind) and mind.has_as_good_as(kept) {
+      after.get(person) is some(later) and later.has_as_good_as(kept)
+    }
+  }
+}
+
 // What a telling was to the one who heard it.
 pub type Novelty =
   // They knew nothing of this deed.
@@ -382,6 +391,7 @@ pub fn Mind.learn(edit self, take report: Report) -> Novelty {
   claim @sources(heard.chain.deed)
     == before.sources(heard.chain.deed) + if earlier is none { [heard.chain.source()] } else { [] }
   claim identical(@trust, before.trust) and @temperament == before.temperament
+  claim identical(@denials, before.denials)
 
   // **One voice.** A second route strengthens no other, and touches no other source.
   claim (result == :same_source) == (earlier is not none)

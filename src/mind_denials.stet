@@ -6,6 +6,29 @@ pub spec fn has_denial(minds: Minds, person: PersonId, denial: Denial) -> Bool {
   minds.get(person) is some(mind) and mind.denials.holds(denial)
 }
 
+// Whether everyone has just the stories, the lies and the temperament that they had.
+pub spec fn same_stories(before: Minds, after: Minds) -> Bool {
+  after.keys() == before.keys() and every person, mind in before {
+    after.get(person) is some(later)
+      and identical(later.memories, mind.memories)
+      and identical(later.lies, mind.lies)
+      and later.temperament == mind.temperament
+  }
+}
+
+// Whether everyone has just the denials that they had.
+pub spec fn same_denials(before: Minds, after: Minds) -> Bool {
+  after.keys() == before.keys() and every person, mind in before {
+    after.get(person) is some(later) and identical(later.denials, mind.denials)
+  }
+}
+
+pub spec fn no_denial_learned(before: Minds, after: Minds) -> Bool {
+  every person: PersonId, denial: Denial {
+    if has_denial(after, person, denial) { has_denial(before, person, denial) }
+  }
+}
+
 // A denial is weighed by trust just as a story is.
 pub fn Mind.weight_of_denial(self, held: HeldDenial) -> Weight {
   teller = held.denial.teller() else return held.strength
@@ -20,9 +43,21 @@ fn Mind.confessed(self, deed: DeedId, liar: PersonId) -> Weight {
 }
 
 // The alibis that count for this person, who isn't fooled by a false one of their own.
-fn Mind.alibis(self, deed: DeedId) -> List<Vote<PersonId>> {
+pub spec fn Mind.counted_alibis(self, deed: DeedId) -> [Vote<PersonId>] {
   filed = @denials.by_deed.get(deed) else return []
-  filed.filter_map((_, held) => @as_alibi(held))
+  filed.values().filter_map(held => @as_alibi(held))
+}
+
+fn Mind.alibis(self, deed: DeedId) -> List<Vote<PersonId>> {
+  claim result == @counted_alibis(deed)
+
+  filed = @denials.by_deed.get(deed) else return []
+  var alibis = List<Vote<PersonId>>()
+  for _, held in filed {
+    if @as_alibi(held) is some(alibi) { alibis.push(alibi) }
+  }
+
+  alibis
 }
 
 fn Mind.as_alibi(self, held: HeldDenial) -> Vote<PersonId>? {
@@ -56,11 +91,18 @@ pub fn Mind.note_denial_told(edit self, heard: Denial) { @denials.note_told(hear
 
 // Lets one tick pass, once the stories have faded.
 pub fn Mind.fade_denials(edit self) {
+  claim @denials.is_within(old @denials)
+
   for deed in @denials.by_deed.keys() { @forget_idle_denials(deed) }
   @denials.fade(fading(@temperament.memory, gravest))
 }
 
 // Someone with no story of a deed has nothing to set its denials against.
 pub fn Mind.forget_idle_denials(edit self, deed: DeedId) {
+  claim @denials.is_within(old @denials)
+  claim every report: Report {
+    if (old self).has_as_good_as(report) { @has_as_good_as(report) }
+  }
+
   if not @remembers(deed) { @denials.forget(deed) }
 }

@@ -5,20 +5,22 @@ pub proof fn same_voices(
   deed: DeedId,
   a: [Testimony],
   b: [Testimony],
-  alibis: [Vote<PersonId>],
+  alibis_a: [Vote<PersonId>],
+  alibis_b: [Vote<PersonId>],
   doubt: Percent,
   topic: Topic,
 ) {
   require not a.is_empty(), not b.is_empty(), voices_on(a, topic) == voices_on(b, topic)
-  require weigh(deed, a, alibis, doubt) returns _, weigh(deed, b, alibis, doubt) returns _
+  require if topic == :doer { alibis_a == alibis_b }
+  require weigh(deed, a, alibis_a, doubt) returns _, weigh(deed, b, alibis_b, doubt) returns _
   claim agree_on(
-    weigh(deed, a, alibis, doubt),
-    weigh(deed, b, alibis, doubt),
+    weigh(deed, a, alibis_a, doubt),
+    weigh(deed, b, alibis_b, doubt),
     topic,
     voices_on(a, topic),
   )
 
-  (of_a, of_b) = (weigh(deed, a, alibis, doubt), weigh(deed, b, alibis, doubt))
+  (of_a, of_b) = (weigh(deed, a, alibis_a, doubt), weigh(deed, b, alibis_b, doubt))
   votes_of_voices(a, of_a.story.doer)
   votes_of_voices(b, of_b.story.doer)
   voices = voices_on(a, topic)

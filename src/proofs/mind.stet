@@ -56,9 +56,11 @@ pub proof fn recalled_is_as_good(mind: Mind, report: Report) {
   claim mind.has_as_good_as(report)
 }
 
-// Only trust decides which route is best.
+// Only trust and confessions decide which route is best.
 proof fn same_trust(a: Mind, b: Mind, routes: [Report], topic: Topic) {
-  require identical(a.trust, b.trust), a.temperament == b.temperament
+  require identical(a.trust, b.trust),
+    identical(a.denials, b.denials),
+    a.temperament == b.temperament
   claim a.foremost(routes, topic) == b.foremost(routes, topic)
 
   if routes.size > 0 { same_trust(a, b, routes[..routes.size - 1], topic) }

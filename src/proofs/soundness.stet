@@ -12,6 +12,17 @@ pub proof fn stays_sound(chain: Chain, minds: Minds, chronicle: Chronicle, now: 
   claim is_sound_chain(chain, minds, chronicle, now)
 }
 
+// So is a sound denial.
+pub proof fn denial_stays_sound(denial: Denial, minds: Minds, chronicle: Chronicle, now: Int) {
+  spec told = denial.as_told()
+
+  require denial.chain.size >= 2, is_sound_denial(told, minds, chronicle, now)
+  require minds.has(denial.last().person), not told.passed_through(denial.last().person)
+  require told.last().tick < denial.last().tick <= now
+
+  claim is_sound_denial(denial, minds, chronicle, now)
+}
+
 // A village is still sound once it has been saved and read back.
 pub proof fn copy_is_sound(saved: SavedVillage, loaded: SavedVillage) {
   require bytes.is_copy(some(loaded), saved)
@@ -52,4 +63,31 @@ proof fn copy_holds(saved: Mind, loaded: Mind, chain: Chain) {
       prove every at in 0..were.later.size { were.later[at].chain == routes.later[at].chain }
     }
   }
+}
+
+pub proof fn copy_has_sound_denials(saved: SavedVillage, loaded: SavedVillage) {
+  require bytes.is_copy(some(loaded), saved)
+  require has_sound_denials(saved.minds, saved.chronicle, saved.now)
+  claim has_sound_denials(loaded.minds, loaded.chronicle, loaded.now)
+
+  prove loaded.now == saved.now
+  prove loaded.chronicle.deeds == saved.chronicle.deeds
+  prove loaded.chronicle.liars == saved.chronicle.liars
+  prove loaded.minds.keys() == saved.minds.keys()
+  prove every person: PersonId { loaded.minds.has(person) == saved.minds.has(person) }
+  prove every person: PersonId, denial: Denial {
+    if has_denial(loaded.minds, person, denial) { has_denial(saved.minds, person, denial) }
+  } by {
+    if loaded.minds.get(person) is some(after) and saved.minds.get(person) is some(before) {
+      copy_holds_denial(before.denials, after.denials, denial)
+    }
+  }
+}
+
+proof fn copy_holds_denial(saved: Denials, loaded: Denials, denial: Denial) {
+  require bytes.is_copy(some(loaded), saved), loaded.holds(denial)
+  claim saved.holds(denial)
+
+  prove saved.by_deed.has(denial.deed)
+  prove saved.by_deed[denial.deed].has(denial.key())
 }
