@@ -9,7 +9,9 @@ import ./src/chronicle { Chronicle, Deed }
 import ./src/denial { Denial, DenialLink }
 import ./src/denial_gossip { is_relayed }
 import ./src/gossip { Meeting, Talk, is_passed_on, is_within_worth, only_fades }
-import ./src/mind { Mind, Minds, Report, Routes, Temperament, has_chain, has_denial, recalls }
+import ./src/mind {
+  Mind, Minds, Report, Routes, Temperament, has_chain, has_denial, no_denial_learned, recalls,
+}
 import ./src/saving { SavedVillage }
 import ./src/soundness {
   copy_has_sound_denials, copy_is_sound, denial_stays_sound, has_sound_chains, has_sound_denials,
@@ -93,6 +95,8 @@ pub type Village {
       }
     }
   }
+  // **Word of mouth.** Outside a tick, nobody gets a denial except by giving it.
+  claim every method except [tick, vouch, confess] { no_denial_learned(old @minds, @minds) }
   // **Nothing taken back.** Outside a tick, no memory is lost or weakened.
   claim every method except [tick] {
     every person: PersonId, report: Report {
@@ -141,6 +145,21 @@ spec fn Village.is_lying(self, liar: PersonId, deed: DeedId, story: Story) -> Bo
     and mind.lies.get(deed) is some(lie)
     and lie.chain.origin == :liar
     and lie.chain.links == [Link { person: liar, tick: @now, story }]
+}
+
+// Whether the giver now holds this denial afresh, has gained no other, and is the only one changed.
+spec fn has_given(before: Minds, after: Minds, giver: PersonId, denial: Denial) -> Bool {
+  after.get(giver) is some(mind)
+    and mind.denials.get(denial.deed, denial.key()) is some(held)
+    and held.denial == denial
+    and held.strength == weight.full
+    and held.told.is_empty()
+    and (every other: Denial {
+      if mind.denials.holds(other) { other == denial or has_denial(before, giver, other) }
+    })
+    and every person: PersonId {
+      person == giver or identical(after.get(person), before.get(person))
+    }
 }
 
 // Makes an empty village. The same seed and the same calls always give the same results.
@@ -312,6 +331,23 @@ export fn Village.stop_lying(edit self, liar: PersonId, deed: DeedId) fails Prob
 // voucher isn't fooled, but stops naming them.
 export fn Village.vouch(edit self, voucher: PersonId, deed: DeedId, subject: PersonId)
     fails Problem {
+  claim succeeds
+    == ((old @minds).get(voucher) is some(known)
+      and known.remembers(deed)
+      and @chronicle.deed(deed) is not none
+      and (old @minds).has(subject)
+      and subject != voucher)
+
+  claim if succeeds {
+    has_given(old @minds, @minds, voucher, Denial {
+      deed,
+      kind: :alibi,
+      about: subject,
+      origin: if @chronicle.deeds[Int(deed)].truth?.doer == subject { :liar } else { :witness },
+      chain: [DenialLink { person: voucher, tick: @now }],
+    })
+  }
+
   @check_person(voucher)
   @check_deed(deed)
   @check_person(subject)
@@ -327,6 +363,18 @@ export fn Village.vouch(edit self, voucher: PersonId, deed: DeedId, subject: Per
 // Has a liar admit to lying about a deed, and stops the lie. Only they know of the confession until
 // they tell it, and giving it again starts it afresh.
 export fn Village.confess(edit self, liar: PersonId, deed: DeedId) fails Problem {
+  claim succeeds == @chronicle.liars.has((deed, liar))
+  claim if succeeds { not @minds[liar].lies.has(deed) }
+  claim if succeeds {
+    has_given(old @minds, @minds, liar, Denial {
+      deed,
+      kind: :confession,
+      about: liar,
+      origin: :witness,
+      chain: [DenialLink { person: liar, tick: @now }],
+    })
+  }
+
   @check_person(liar)
   @check_deed(deed)
   if not @chronicle.liars.has((deed, liar)) { fail :never_lied(liar) }
@@ -563,6 +611,20 @@ fn ranked_accounts(mind: Mind, routes: Routes) -> List<Account> {
 // Returns the denials of a deed that a villager holds, with the most convincing first.
 export fn Village.denials(self, villager: PersonId, deed: DeedId) -> List<DenialAccount>
     fails Problem {
+  claim succeeds == (@minds.has(villager) and @chronicle.deed(deed) is not none)
+
+  // **Word of mouth.** These are just the denials that the villager holds.
+  claim if succeeds {
+    every denial: Denial {
+      result.any(account => account.denial == denial)
+        == (denial.deed == deed and has_denial(@minds, villager, denial))
+    }
+  }
+
+  claim if succeeds {
+    every at in 1..result.size { result[at - 1].weight >= result[at].weight }
+  }
+
   mind = @mind(villager)
   @check_deed(deed)
   filed = mind.denials.by_deed.get(deed) else return []

@@ -95,6 +95,7 @@ pub fn tell(
   claim every each in result {
     each.denial.chain.size >= 2
       and each.denial.as_told() == held.denial
+      and each.strength == speaker.weight_of_denial(held)
       and each.denial.last().tick == tick
       and meeting.people.has(each.denial.last().person)
       and is_for(held, each.denial.last().person, minds)

@@ -31,6 +31,9 @@ pub spec fn no_denial_learned(before: Minds, after: Minds) -> Bool {
 
 // A denial is weighed by trust just as a story is.
 pub fn Mind.weight_of_denial(self, held: HeldDenial) -> Weight {
+  claim result <= held.strength
+  claim held.denial.is_own() or result <= weight.of_percent(@trust_in(held.denial.source()))
+
   teller = held.denial.teller() else return held.strength
   @hearsay(held.strength, teller, held.denial.source())
 }
@@ -82,6 +85,19 @@ pub fn Mind.give(edit self, take denial: Denial) {
 
 // Keeps the more convincing of two routes, as for a story. In a tie, the earlier stands.
 pub fn Mind.learn_denial(edit self, heard: HeldDenial) {
+  spec earlier = (old @denials).get(heard.denial.deed, heard.denial.key())
+
+  // **One denial.** Two routes are worth just what the better is, and touch no other denial.
+  claim @denials.get(heard.denial.deed, heard.denial.key()) is some(kept)
+    and @weight_of_denial(kept) == max(
+      @weight_of_denial(heard),
+      if earlier is some(was) { @weight_of_denial(was) } else { 0 },
+    )
+  claim every deed: DeedId, key: DenialKey {
+    (deed == heard.denial.deed and key == heard.denial.key())
+      or identical(@denials.get(deed, key), (old @denials).get(deed, key))
+  }
+
   is_spare = @denials.get(heard.denial.deed, heard.denial.key()) is some(held)
     and (@weight_of_denial(held), held.strength) >= (@weight_of_denial(heard), heard.strength)
   if not is_spare { @denials.put(heard) }
