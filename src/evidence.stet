@@ -1,5 +1,7 @@
 // Adds up the sources for one version of a story, to set it against a rival's.
 
+part proofs/evidence
+
 import ./weight { Weight, full }
 
 // The doubt that the sources leave, which is `digits / full` divided by 10 for each of `zeros`. A
@@ -38,9 +40,12 @@ proof fn shifted_in_order(low: Int, more: Int, high: Int, fewer: Int) {
 // Independent sources leave only the doubt that all of them leave.
 pub fn Evidence.plus(self, source: Weight) -> Evidence {
   claim if self == Evidence() { result.worth() == source }
+  claim result.exact() == @exact().plus(source)
 
   var product = @digits * (full - source), zeros = @zeros
   while 0 < product < full * full / 10 {
+    invariant scaled(product, zeros) == scaled(@digits * (full - source), @zeros)
+
     // The first source's doubt is only scaled up, so none of it is lost to rounding.
     invariant if self == Evidence() {
       product % full == 0 and shifted(product / full, zeros) == full - source
@@ -63,11 +68,16 @@ pub fn Evidence.beats(self, rival: Evidence) -> Bool {
 pub fn Evidence.margin(self, rival: Evidence) -> Weight {
   claim result == 0 or result <= @worth()
   claim if rival == Evidence() { result == @worth() }
+  claim weight.to_percent(result) == @exact().less(rival.exact()).percent()
 
   if not @beats(rival) { return 0 }
   var doubt = @digits * full / rival.digits
   proof shifted_in_order(@digits, @zeros, doubt, max(@zeros - rival.zeros, 0))
+  proof stays_zero(@zeros)
   for place in rival.zeros..@zeros {
+    invariant shifted(doubt, @zeros - place)
+      == shifted(@digits * full / rival.digits, @zeros - rival.zeros)
+    invariant if @digits == 0 { doubt == 0 }
     invariant doubt >= 0 and shifted(doubt, @zeros - place) >= shifted(@digits, @zeros)
 
     doubt /= 10
@@ -80,6 +90,7 @@ pub fn Evidence.margin(self, rival: Evidence) -> Weight {
 // keeps its digits, since it has yet to meet its rivals.
 pub fn Evidence.less(self, alibi: Evidence) -> Evidence {
   claim result.worth() <= @worth()
+  claim result.exact() == @exact().less(alibi.exact())
 
   if not @beats(alibi) { return Evidence() }
   if @digits == 0 { return self }
