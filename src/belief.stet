@@ -2,7 +2,7 @@
 
 part proofs/belief
 
-import ./evidence { Evidence }
+import ./evidence { Evidence, Exact, less_in_order, nothing, percent_in_order }
 import ./story { DeedId, Impact, PersonId, PlaceId, Story, Topic }
 import ./weight { Percent, Weight }
 
@@ -75,6 +75,11 @@ pub data Belief {
   story: Story,
   // Their best guess at the doer, even if it's too weak to be in `story`.
   suspect: Suspect?,
+}
+
+// How sure they are that this person did it.
+pub spec fn Belief.suspicion_of(self, person: PersonId) -> Int {
+  if @suspect is some(suspect) and suspect.person == person { suspect.certainty } else { 0 }
 }
 
 // What one source says of one detail, or whom one voucher clears.
@@ -165,6 +170,7 @@ pub fn weigh(
     doubt,
   )
   claim result.leans_with(voices_on(sources, :deed))
+  claim result.certainty == confirmed(voices_on(sources, :deed)).percent()
 
   suspect = lead(sources.filter_map(source => doer_vote(source.doer)), alibis)
   doer = accepted(suspect, doubt)
@@ -217,19 +223,21 @@ fn place_vote(voice: Voice, doer: PersonId?) -> Vote<PlaceId>? {
 fn is_credible(story: Story, doer: PersonId?) -> Bool { doer is none or story.fits(doer) }
 
 // What independent voices come to together.
-spec fn confirmed(voices: [Voice]) -> Evidence {
-  last = voices.last() else return Evidence()
+pub spec fn confirmed(voices: [Voice]) -> Exact {
+  claim result.is_valid()
+
+  last = voices.last() else return nothing()
   confirmed(voices[..voices.size - 1]).plus(last.weight)
 }
 
 // The deed's sources are added up just as a detail's are, so rounding can't put a detail ahead.
 fn support(sources: [Testimony]) -> Evidence {
-  claim result == confirmed(voices_on(sources, :deed))
+  claim result.exact() == confirmed(voices_on(sources, :deed))
   claim if sources.size == 1 { result.worth() == sources[0].best.weight }
 
   var total = Evidence()
   for at, source in sources {
-    invariant total == confirmed(voices_on(sources[..at], :deed))
+    invariant total.exact() == confirmed(voices_on(sources[..at], :deed))
 
     total = total.plus(source.best.weight)
   }
@@ -251,9 +259,45 @@ spec fn is_backed<T: Key + Plain>(votes: [Vote<T>], value: T, total: Evidence) -
   votes.any(vote => vote.value == value and (is_confirmed or total.worth() <= vote.weight))
 }
 
+// What the votes for one value come to together.
+pub spec fn summed<T: Key + Plain>(votes: [Vote<T>], value: T) -> Exact {
+  claim result.is_valid()
+
+  last = votes.last() else return nothing()
+  rest = summed(votes[..votes.size - 1], value)
+  if last.value == value { rest.plus(last.weight) } else { rest }
+}
+
+spec fn net<T: Key + Plain>(votes: [Vote<T>], against: [Vote<T>], value: T) -> Exact {
+  summed(votes, value).less(summed(against, value))
+}
+
+// Whether `rival` is the most that any other value has left, and the lead is just what its own
+// value has over that.
+spec fn leads_by<T: Key + Plain>(
+  found: Lead<T>,
+  rival: Exact,
+  votes: [Vote<T>],
+  against: [Vote<T>],
+) -> Bool {
+  best = net(votes, against, found.value)
+  (every other: T {
+    other == found.value or net(votes, against, other).is_at_most(rival)
+  })
+    and (rival == nothing()
+      or any other: T { other != found.value and net(votes, against, other) == rival })
+    and rival.is_at_most(best)
+    and found.certainty == best.less(rival).percent()
+}
+
 // Finds the best supported value of one detail, once the votes against each are taken off it.
 fn lead<T: Key + Plain>(votes: [Vote<T>], against: [Vote<T>]) -> Lead<T>? {
   claim if result is some(found) { is_voted(votes, found.value, found.certainty) }
+  claim (result is none) == votes.is_empty()
+  claim if result is some(found) {
+    any rival: Exact { leads_by(found, rival, votes, against) }
+  }
+
   claim if votes is [only] and against.is_empty() {
     result is some(found)
       and found.value == only.value
@@ -262,35 +306,82 @@ fn lead<T: Key + Plain>(votes: [Vote<T>], against: [Vote<T>]) -> Lead<T>? {
 
   // Most details have one source, and that needs no table.
   if votes is [only] and against.is_empty() {
-    return Lead { value: only.value, certainty: weight.to_percent(only.weight) }
+    found = Lead { value: only.value, certainty: weight.to_percent(only.weight) }
+    prove leads_by(found, nothing(), votes, against) by { evidence.lone_source(only.weight) }
+    return found
   }
 
-  var supports = tally(votes)
-  denied = tally(against)
-  for value, edit total in supports {
-    if denied.get(value) is some(alibi) { total = total.less(alibi) }
-  }
-
+  supports = net_tally(votes, against)
+  spec var second: T? = none
   var leader: T? = none, best = Evidence(), rival = Evidence()
   for value, total in supports {
-    invariant if leader is some(found) { supports.get(found) == best }
+    invariant if leader is some(found) {
+      supports.get(found) == best and not _rest.has(found)
+    } else {
+      best == Evidence() and second is none
+    }
+
+    invariant if second is some(other) {
+      supports.get(other) == rival and leader != other
+    } else {
+      rival == Evidence()
+    }
+
+    invariant not rival.beats(best)
+    invariant every other, held in supports {
+      _rest.has(other) or leader == other or (leader is not none and not held.beats(rival))
+    }
 
     if leader is none or total.beats(best) {
+      spec second = leader
       (leader, best, rival) = (value, total, best)
     } else if total.beats(rival) {
+      spec second = value
       rival = total
     }
   }
 
-  Lead { value: try leader, certainty: weight.to_percent(best.margin(rival)) }
+  found = Lead { value: try leader, certainty: weight.to_percent(best.margin(rival)) }
+  prove leads_by(found, rival.exact(), votes, against)
+  found
+}
+
+spec fn total_in<T: Key + Plain>(totals: Map<T, Evidence>, value: T) -> Exact {
+  if totals.get(value) is some(total) { total.exact() } else { nothing() }
+}
+
+// What each value has left, once the votes against it are taken off.
+fn net_tally<T: Key + Plain>(votes: [Vote<T>], against: [Vote<T>]) -> Map<T, Evidence> {
+  claim every key, total in result { is_backed(votes, key, total) }
+  claim every vote in votes { result.has(vote.value) }
+  claim every value: T { total_in(result, value) == net(votes, against, value) }
+
+  var supports = tally(votes)
+  spec gross = supports
+  denied = tally(against)
+  for value, alibi in denied {
+    invariant every key: T { supports.has(key) == gross.has(key) }
+    invariant every key, total in supports { is_backed(votes, key, total) }
+    invariant every key: T {
+      total_in(supports, key)
+        == if _rest.has(key) { total_in(gross, key) } else { net(votes, against, key) }
+    }
+
+    if edit supports.get(value) is some(total) { total = total.less(alibi) }
+  }
+
+  supports
 }
 
 // Adds up the votes for each value.
 fn tally<T: Key + Plain>(votes: [Vote<T>]) -> Map<T, Evidence> {
   claim every key, total in result { is_backed(votes, key, total) }
+  claim every value: T { total_in(result, value) == summed(votes, value) }
+  claim every vote in votes { result.has(vote.value) }
 
   var supports = Map<T, Evidence>()
   for done, vote in votes {
+    invariant every value: T { total_in(supports, value) == summed(votes[..done], value) }
     invariant every key: T {
       supports.has(key) == (votes[..done].count(each => each.value == key) > 0)
     }

@@ -1,4 +1,4 @@
-// What a source's routes can do to a belief. Each law holds for any number of sources and routes.
+// What routes and denials can do to a belief. Each law holds for any number of them.
 
 part of mind
 
@@ -85,4 +85,42 @@ pub fn hearing_again(take mind: Mind, report: Report, topic: Topic) -> ProofOnly
       later is some(second) and agree_on(first, second, topic, before.best_routes(deed, topic))
     }
   )
+}
+
+// **No backfire.** Hearing an alibi never makes anyone surer that its subject did it, or changes
+// how sure they are that it happened. Hearing a confession never makes them surer that it happened.
+// Neither gives them a belief in the deed.
+pub fn hearing_a_denial(take mind: Mind, heard: HeldDenial) -> ProofOnly<Bool> {
+  require not heard.denial.is_own()
+  claim result
+
+  (deed, about) = (heard.denial.deed, heard.denial.about)
+  spec before = mind
+  earlier = mind.belief(deed)
+  mind.learn_denial(heard)
+  later = mind.belief(deed)
+  first = earlier else return proof_only(later is none)
+  second = later else return proof_only(false)
+
+  match heard.denial.kind {
+    :alibi => {
+      proof same_weights(before, mind, deed, :deed)
+      proof same_weights(before, mind, deed, :doer)
+      proof alibis_grow(before, mind, before.denials_of(deed), mind.denials_of(deed), about)
+      proof no_more_suspected(before, mind, deed, about)
+      proof_only(
+        second.certainty == first.certainty
+          and second.suspicion_of(about) <= first.suspicion_of(about)
+      )
+    }
+    :confession => {
+      proof lies_weigh_less(before, mind)
+      proof less_confirmed(before, mind, deed, before.sources(deed))
+      proof percent_in_order(
+        confirmed(mind.best_routes(deed, :deed)),
+        confirmed(before.best_routes(deed, :deed)),
+      )
+      proof_only(second.certainty <= first.certainty)
+    }
+  }
 }

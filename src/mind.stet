@@ -1,11 +1,14 @@
 // What one person remembers, and how far they trust the others.
 
-part laws, mind_denials, proofs/mind
+part laws, mind_denials, proofs/denials, proofs/mind
 
 import bytes { Bytes }
-import ./belief { Belief, Testimony, Voice, Vote, agree_on, prevailing, voices_on }
+import ./belief {
+  Belief, Testimony, Voice, Vote, agree_on, confirmed, only_clears, prevailing, summed, voices_on,
+}
 import ./chain { Chain }
 import ./denial { Denial, DenialKey, Denials, HeldDenial }
+import ./evidence { percent_in_order, plus_in_order }
 import ./story { DeedId, Impact, PersonId, Story, Topic, gravest }
 import ./weight { Percent, Weight }
 
@@ -334,6 +337,10 @@ pub fn Mind.belief(self, deed: DeedId) -> Belief? {
       @best_routes(deed, :place),
       @temperament.doubt,
     ) and held.leans_with(@best_routes(deed, :deed))
+  }
+
+  claim if result is some(held) {
+    held.certainty == confirmed(@best_routes(deed, :deed)).percent()
   }
 
   sources = @testimonies(deed)

@@ -45,10 +45,13 @@ fn Mind.confessed(self, deed: DeedId, liar: PersonId) -> Weight {
   @weight_of_denial(held)
 }
 
+spec fn Mind.denials_of(self, deed: DeedId) -> [HeldDenial] {
+  if @denials.by_deed.get(deed) is some(filed) { filed.values() } else { [] }
+}
+
 // The alibis that count for this person, who isn't fooled by a false one of their own.
 pub spec fn Mind.counted_alibis(self, deed: DeedId) -> [Vote<PersonId>] {
-  filed = @denials.by_deed.get(deed) else return []
-  filed.values().filter_map(held => @as_alibi(held))
+  @denials_of(deed).filter_map(held => @as_alibi(held))
 }
 
 fn Mind.alibis(self, deed: DeedId) -> List<Vote<PersonId>> {

@@ -85,3 +85,78 @@ proof fn place_is_voiced(voices: [Voice], doer: PersonId?, value: PlaceId, perce
     place_is_voiced(voices[..voices.size - 1], doer, value, percent)
   }
 }
+
+// More for one person's alibi never makes anyone surer that they did it.
+pub proof fn stronger_alibi(
+  deed: DeedId,
+  a: [Testimony],
+  b: [Testimony],
+  fewer: [Vote<PersonId>],
+  more: [Vote<PersonId>],
+  doubt: Percent,
+  subject: PersonId,
+) {
+  require not a.is_empty(), not b.is_empty(), voices_on(a, :doer) == voices_on(b, :doer)
+  require weigh(deed, a, fewer, doubt) returns _, weigh(deed, b, more, doubt) returns _
+  require only_clears(fewer, more, subject)
+  claim weigh(deed, b, more, doubt).suspicion_of(subject)
+    <= weigh(deed, a, fewer, doubt).suspicion_of(subject)
+
+  votes_of_voices(a, none)
+  votes_of_voices(b, none)
+  votes = a.filter_map(source => doer_vote(source.doer))
+  if lead(votes, fewer) is some(before) and lead(votes, more) is some(after) {
+    prove every first: Exact, second: Exact {
+      if leads_by(before, first, votes, fewer)
+          and leads_by(after, second, votes, more)
+          and after.value == subject {
+        after.certainty <= if before.value == subject { before.certainty } else { 0 }
+      }
+    } by {
+      smaller_lead(votes, fewer, more, before, first, after, second)
+    }
+  }
+}
+
+// Whether the later alibis come to no less for the subject, and to the same for everyone else.
+pub spec fn only_clears(
+  earlier: [Vote<PersonId>],
+  later: [Vote<PersonId>],
+  subject: PersonId,
+) -> Bool {
+  summed(earlier, subject).is_at_most(summed(later, subject)) and every other: PersonId {
+    other == subject or summed(earlier, other) == summed(later, other)
+  }
+}
+
+proof fn smaller_lead(
+  votes: [Vote<PersonId>],
+  fewer: [Vote<PersonId>],
+  more: [Vote<PersonId>],
+  before: Lead<PersonId>,
+  first: Exact,
+  after: Lead<PersonId>,
+  second: Exact,
+) {
+  require leads_by(before, first, votes, fewer), leads_by(after, second, votes, more)
+  require only_clears(fewer, more, after.value)
+  claim after.certainty <= if before.value == after.value { before.certainty } else { 0 }
+
+  subject = after.value
+  (accused, was, now) =
+    (summed(votes, subject), net(votes, fewer, subject), net(votes, more, subject))
+  less_in_order(accused, summed(more, subject), accused, summed(fewer, subject))
+  prove every other: PersonId {
+    other == subject or net(votes, fewer, other) == net(votes, more, other)
+  }
+
+  prove first.is_valid() and second.is_valid()
+  if before.value == subject {
+    less_in_order(now, second, was, first)
+    percent_in_order(now.less(second), was.less(first))
+  } else {
+    prove was.is_at_most(first)
+    prove net(votes, more, before.value).is_at_most(second)
+    prove now.is_at_most(second)
+  }
+}

@@ -55,6 +55,22 @@ pub spec fn Exact.less(self, other: Exact) -> Exact {
   }
 }
 
+pub proof fn lone_source(source: Weight) {
+  claim nothing().plus(source).percent() == weight.to_percent(source)
+
+  scaled_exactly(full - source, 0)
+}
+
+proof fn scaled_exactly(digits: Int, zeros: Int) {
+  require digits >= 0, zeros >= 0
+  decreases full - digits
+
+  spec total = scaled(digits * full, zeros)
+  claim shifted(total.digits, total.zeros) == shifted(digits, zeros)
+
+  if 0 < digits < full / 10 { scaled_exactly(digits * 10, zeros + 1) }
+}
+
 // Rounding never puts weaker evidence ahead of stronger, in any of these three.
 pub proof fn percent_in_order(weak: Exact, strong: Exact) {
   require weak.is_valid(), strong.is_valid(), weak.is_at_most(strong)
