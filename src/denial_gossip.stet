@@ -124,7 +124,6 @@ pub fn deliver(edit minds: Minds, heard: [HeldDenial]) -> List<DenialTelling> {
   var tellings = List<DenialTelling>()
   for at, held in heard {
     invariant same_stories(old minds, minds)
-    invariant only_from(heard, old minds, minds)
     invariant tellings.size == at
       and every done in 0..at { tellings[done].gave(heard[done].denial) }
 

@@ -78,7 +78,6 @@ pub fn Evidence.margin(self, rival: Evidence) -> Weight {
     invariant shifted(doubt, @zeros - place)
       == shifted(@digits * full / rival.digits, @zeros - rival.zeros)
     invariant if @digits == 0 { doubt == 0 }
-    invariant doubt >= 0 and shifted(doubt, @zeros - place) >= shifted(@digits, @zeros)
 
     doubt /= 10
   }

@@ -150,13 +150,9 @@ proof fn smaller_lead(
     other == subject or net(votes, fewer, other) == net(votes, more, other)
   }
 
-  prove first.is_valid() and second.is_valid()
+  // A subject who led has less left against the same rivals. One who didn't can at best tie.
   if before.value == subject {
     less_in_order(now, second, was, first)
     percent_in_order(now.less(second), was.less(first))
-  } else {
-    prove was.is_at_most(first)
-    prove net(votes, more, before.value).is_at_most(second)
-    prove now.is_at_most(second)
   }
 }

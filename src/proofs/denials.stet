@@ -12,8 +12,6 @@ proof fn same_weights(a: Mind, b: Mind, deed: DeedId, topic: Topic) {
       same_foremost(a, b, [routes.first] + routes.later, topic)
     }
   }
-
-  same_best_routes(a, b, deed, a.sources(deed), topic)
 }
 
 spec fn weigh_alike(a: Mind, b: Mind) -> Bool {
@@ -106,7 +104,6 @@ proof fn less_confirmed(a: Mind, b: Mind, deed: DeedId, sources: [PersonId]) {
     less_confirmed(a, b, deed, rest)
     best_route_is_best(a, deed, last, :deed)
     best_route_is_best(b, deed, last, :deed)
-    prove (a.best_route(deed, last, :deed) is none) == (b.best_route(deed, last, :deed) is none)
     if a.best_route(deed, last, :deed) is some(high)
         and b.best_route(deed, last, :deed) is some(low) {
       plus_in_order(

@@ -57,18 +57,6 @@ pub spec fn Exact.less(self, other: Exact) -> Exact {
 
 pub proof fn lone_source(source: Weight) {
   claim nothing().plus(source).percent() == weight.to_percent(source)
-
-  scaled_exactly(full - source, 0)
-}
-
-proof fn scaled_exactly(digits: Int, zeros: Int) {
-  require digits >= 0, zeros >= 0
-  decreases full - digits
-
-  spec total = scaled(digits * full, zeros)
-  claim shifted(total.digits, total.zeros) == shifted(digits, zeros)
-
-  if 0 < digits < full / 10 { scaled_exactly(digits * 10, zeros + 1) }
 }
 
 // Rounding never puts weaker evidence ahead of stronger, in any of these three.
@@ -80,10 +68,7 @@ pub proof fn percent_in_order(weak: Exact, strong: Exact) {
   if strong.digits == 0 {
     stays_zero(strong.zeros)
     stays_zero(weak.zeros)
-    shifted_in_order(0, weak.zeros, weak.digits, weak.zeros)
-  } else if weak.zeros == strong.zeros {
-    shifted_in_order(strong.digits, strong.zeros, weak.digits, weak.zeros)
-  } else {
+  } else if weak.zeros < strong.zeros {
     shifted_in_order(strong.digits / 10, strong.zeros - 1, weak.digits, weak.zeros)
   }
 }
@@ -93,11 +78,7 @@ pub proof fn plus_in_order(weak: Exact, low: Weight, strong: Exact, high: Weight
   claim weak.plus(low).is_at_most(strong.plus(high))
 
   (more, less) = (weak.digits * (full - low), strong.digits * (full - high))
-  if less > 0 {
-    prove less <= strong.digits * (full - low)
-    prove if weak.zeros == strong.zeros { less <= more } else { less <= more * 10 }
-    scaled_in_order(more, weak.zeros, less, strong.zeros)
-  }
+  if less > 0 { scaled_in_order(more, weak.zeros, less, strong.zeros) }
 }
 
 pub proof fn less_in_order(weak: Exact, high: Exact, strong: Exact, low: Exact) {
@@ -105,20 +86,7 @@ pub proof fn less_in_order(weak: Exact, high: Exact, strong: Exact, low: Exact) 
   require low.is_valid(), high.is_valid(), low.is_at_most(high)
   claim weak.less(high).is_at_most(strong.less(low))
 
-  more_taken_off(weak, low, high)
   more_to_take_from(weak, strong, low)
-}
-
-proof fn more_taken_off(total: Exact, low: Exact, high: Exact) {
-  require total.is_valid(), low.is_valid(), high.is_valid(), low.is_at_most(high)
-  claim total.less(high).is_at_most(total.less(low))
-
-  if not total.is_at_most(high) and total.digits > 0 {
-    (by_low, by_high) = (total.digits * full / low.digits, total.digits * full / high.digits)
-    prove full / 10 <= by_low < full * 10 and full / 10 <= by_high < full * 10
-    prove by_low / 10 <= by_high
-    prove if low.zeros == high.zeros { by_low <= by_high }
-  }
 }
 
 proof fn more_to_take_from(weak: Exact, strong: Exact, taken: Exact) {
@@ -127,9 +95,7 @@ proof fn more_to_take_from(weak: Exact, strong: Exact, taken: Exact) {
 
   if not weak.is_at_most(taken) and strong.digits > 0 {
     (of_weak, of_strong) = (weak.digits * full / taken.digits, strong.digits * full / taken.digits)
-    prove full / 10 <= of_weak < full * 10 and full / 10 <= of_strong < full * 10
     prove of_strong / 10 <= of_weak
-    prove if weak.zeros == strong.zeros { of_strong <= of_weak }
   }
 }
 

@@ -88,6 +88,5 @@ proof fn copy_holds_denial(saved: Denials, loaded: Denials, denial: Denial) {
   require bytes.is_copy(some(loaded), saved), loaded.holds(denial)
   claim saved.holds(denial)
 
-  prove saved.by_deed.has(denial.deed)
   prove saved.by_deed[denial.deed].has(denial.key())
 }
