@@ -76,31 +76,22 @@
 - The half by which a story may grow is rounded up, so an impact of 1 can become 2.
 - A liar never forgets or believes their lie, but blurs and embellishes it like any other story.
   Stopping a lie doesn't take it back from those who heard it.
-- A save that's written now can't be loaded by a version from before saves had a checksum.
+- A save that's written now can't be loaded by a version from before there were denials.
 - Percents are rounded to the nearest, and an attitude's score toward zero.
 
 ### Denials
-- An alibi comes off its subject's support as a rival's would, down to zero, before names are
-  compared. Different vouchers add up as sources do. A name that's cleared may still be the
-  `suspect`, at 0%.
-- An alibi is a liar's if the record says that its subject did the deed, and otherwise a witness's.
-  A false voucher doesn't count their own alibi, though they count other people's. While they hold
-  it, they tell no story of the deed that has its subject as the doer.
-- A confession stops the lie. For its holders, each route of that liar's lies about that deed loses
-  the confession's share of its weight, even if its teller had taken a share off too. That weight is
-  the one that's shown, compared and passed on. What the liar witnessed, and their alibis, keep
-  theirs.
+README.md has the main rules.
+- A name that's cleared may still be the `suspect`, at 0%.
+- A false voucher counts other people's alibis for the same person, and may still tell a story that
+  has that person as its target.
+- An alibi for an invented deed is a witness's.
 - A confession is about its liar. Its origin is a witness, since it's true and at first hand.
-- A denial starts at 100% with its source alone, and giving it again starts it afresh.
-- It's weighed by trust as a story is. Only a source's best route is kept, and as with a story, one
-  that was dropped doesn't come back if trust changes.
-- It has the interest of the gravest story, fades as slowly, and is never blurred.
-- Telling it takes the speaker's turn. It's told only while its weight, as a whole percent, beats
-  their doubt, but it counts at any weight.
-- It's told only to those who remembered a story of the deed when the tick began, in front of anyone.
-  The rules on telling twice and going back along a chain apply.
-- Whoever forgets their last story of a deed forgets its denials, except their own confession. One
-  that they're told in that very tick is kept only if they hear a story of the deed in it too.
+- A holder takes the confession's share off a lie even if its teller had taken a share off too.
+- Only a denial's best route is kept. As with a story, one that was dropped doesn't come back if
+  trust changes.
+- A denial's weight has to beat its teller's doubt as a whole percent.
+- The rules on telling twice and going back along a chain apply, unless the denial is given again.
+- Someone who's told a denial in the very tick that their last story of the deed fades keeps it only
+  if they hear another story of the deed in that tick. The tick reports it either way.
 - A liar's own lie isn't a story that they remember, so it doesn't let them vouch or hear a denial.
-- Nobody may vouch for themselves, or without remembering a story of the deed. Only someone who has
-  had a lie declared about a deed may confess, and a false alibi isn't such a lie.
+- A liar who has stopped may still confess. A false alibi can't be confessed to.

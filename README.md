@@ -7,7 +7,7 @@ what.
 
 ## Try it
 You need Stet, cargo and a C compiler. This builds the crate, and plays a small game about a stolen
-hen. Another number gives another day's gossip.
+hen, and how the man who was framed for it is cleared. Another number gives another day's gossip.
 
     stet release village.stet --lib rust -o dist/rust
     cargo run --manifest-path hosts/rust/Cargo.toml -- 1
@@ -45,12 +45,14 @@ fn main() -> Result<(), Box<dyn std::error::Error>> {
 | Who lives here, and who trusts whom | `add_person`, `set_trust` |
 | What happened, and who saw it how well | `report_deed` |
 | Who is lying | `declare_lie`, `invent_deed`, `stop_lying` |
-| Who is together now | `tick`, which returns what they said |
+| Who gives an alibi, or admits to lying | `vouch`, `confess` |
+| Who is together now | `tick`, which returns the `stories` and the `denials` that they told |
 
 | The game asks | With |
 |-|-|
 | What someone thinks happened | `belief`, `beliefs` |
 | Who told them, and what was said at each step | `accounts` |
+| Which denials have reached them, and through whom | `denials` |
 | How they feel about somebody, or how everyone does | `attitude`, `reputation` |
 | What really happened | `what_happened` |
 | For the whole village as bytes, and back | `save`, `load` |
@@ -77,6 +79,24 @@ fn main() -> Result<(), Box<dyn std::error::Error>> {
 - **Attitude.** Each deed that they put down to someone adds its impact times their certainty, and
   counts double for its target. They're wary from −10 and hostile from −50, and friendly from 10 and
   devoted from 50.
+
+## How a name is cleared
+- **Alibi.** `vouch(greta, theft, dov)` has Greta say that Dov didn't do it. Its holders take it off
+  his support as they would a rival's, down to zero, and only then compare names. So 80% for Dov
+  under an alibi of 64% leaves 44%. Different vouchers add up as sources do.
+- **False alibi.** If the record says that he did it, the alibi's origin is a liar. Greta doesn't
+  count it, but tells no story of the deed with him as the doer while she holds it.
+- **Confession.** `confess(finn, theft)` stops Finn's lie. For its holders, every route of his lies
+  about that deed loses the confession's share of its weight, so 80% under 80% leaves 16%. That's
+  the weight that's shown, compared and passed on. What he witnessed, and his alibis, keep theirs.
+- **Travel.** A denial starts at 100% with its source alone, and giving it again starts it afresh.
+  It's weighed by trust as a story is, and counts as its best route. It's as interesting and as
+  lasting as the gravest story, and is never blurred.
+- **Telling.** It takes the speaker's turn, and is told only while its weight beats their doubt,
+  though it counts at any weight. It goes only to those who already remember a story of the deed,
+  and may be said in front of anyone.
+- **Forgetting.** Whoever forgets their last story of a deed forgets its denials, except their own
+  confession.
 
 NOTES.md has the smaller rules.
 
@@ -107,17 +127,17 @@ tested.
   just what the game said that they saw, as clearly, and a liar with just the declared story. A
   chain gains a link only in a tick, when someone who held it is at a meeting with the hearer.
 - **Tellings.** Each chain that's new after a tick has a telling in what the tick returned. Each
-  telling is of a route that its teller held, and its hearer then holds that route, or one from its
+  story told is a route that its teller held, and its hearer then holds that route, or one from its
   source that's as convincing and has the same names and places. Unless it's a declared lie, the
   teller gives that route some weight, believes in the deed, and blames anyone that it names as the
   doer.
 - **One voice.** A hearer is handed just the weight that the one route had for its teller, and
   hearing it strengthens no other. How sure someone is of the deed, the doer, the target or the
-  place depends on no route but each source's best for it, apart from whom they blame. A name or a
-  place that only one source gave is no surer than that route. Someone with one source is exactly as
-  sure of the deed as its best route makes them. What two or more sources come to together, and how
-  much a rival takes off, are only tested.
-- **Nothing taken back.** Taking in a telling that leaves out a detail, or that's no more convincing
+  place depends on no route but each source's best for it, apart from whom they blame and, for the
+  doer, their alibis. A name or a place that only one source gave is no surer than that route.
+  Someone with one source is exactly as sure of the deed as its best route makes them. What two or
+  more sources come to together, and how much a rival takes off, are only tested.
+- **Nothing taken back.** Taking in a story that leaves out a detail, or that's no more convincing
   than a route from its source that gave it, changes nothing that's believed of that detail. The
   exception is a target or a place, when the telling changes who's blamed, and so makes a source's
   best route for it start or stop being ignored. This is proved of each telling. Only a tick
@@ -130,12 +150,26 @@ tested.
 - **No framing.** Nowhere along a chain is a name or a place added or changed, or good and bad
   swapped. A belief has only names and places that its holder remembers from some source, and is
   only good or bad if some source's story is.
+- **Word of mouth.** Every denial that someone holds goes from its source to a new villager at a
+  later tick each time, and ends with them. Only `vouch` and `confess` start one, at 100%, and they
+  change nobody but its source. Its chain gains a link only in a tick, which reports it, when
+  someone who held it is at a meeting with a hearer who remembered the deed. Nobody has a belief in
+  a deed without a story of it.
+- **One denial.** A villager holds at most one route of each denial. Taking in another leaves it
+  worth just what the better of the two is, and changes no other denial.
+- **No backfire.** Taking in an alibi never makes anyone surer that its subject did it, or changes
+  how sure they are that it happened. Taking in a confession never makes them surer that it
+  happened. This is proved of each telling, with its rounding. How much either takes off, who
+  chooses to tell one, and how denials fade and are forgotten are only tested.
 - **Whole answers.** `reputation` lists everyone else once, `beliefs` each remembered deed once and
   in order, and `accounts` each remembered route once, with its weight and the highest first.
+  `denials` lists just those that are held, with the highest weight first.
 - **Settings.** A new person knows nothing, and has the temperament that the game gave. `set_trust`
-  sets just that one villager's trust in that one person, and `stop_lying` ends that lie.
+  sets just that one villager's trust in that one person, and `stop_lying` or `confess` ends that
+  lie.
 - **Refusals.** A call that fails with a `Problem` changes nothing. Apart from `load`, a call only
-  fails with one for a stranger, an unknown deed, or someone who's added or listed twice.
+  fails with one for a stranger, an unknown deed, someone who's added or listed twice, vouching for
+  oneself or with no story of the deed, or confessing with no lie ever declared about it.
 - **Saves.** Whatever `save` returns, `load` accepts, and gives back the same contents. It refuses a
   save in which any one byte after the first four has changed.
 
@@ -143,20 +177,22 @@ The laws behind One voice and Nothing taken back are in src/laws.stet, and the r
 village keeps are in src/soundness.stet.
 
 ## What's only tested, or checked as it runs
-Random games run beside a plain model, in tests/model.tests. It checks who may say what to whom,
-that someone who always speaks up does so, how much a story may grow, fading, the exact weights and
-certainties, the believed impact, attitudes, and the order of a source's routes in `accounts`.
+Random games, with and without denials, run beside a plain model in tests/model.tests. It checks who
+may say what to whom, that someone who always speaks up does so, how much a story may grow, fading,
+the exact weights and certainties, the believed impact, attitudes, and the order of a source's
+routes in `accounts`.
 
 Other tests cover which story is chosen, how often details slip, that no detail is surer than its
 deed, that a tick's time keeps in proportion to what's remembered, that a seed or a loaded game goes
-on exactly as the original would, that a save with other damage is refused, and that a real save
-from each earlier version still loads.
+on exactly as the original would, that games without denials play as they did before there were any,
+that a save with other damage is refused, and that a real save from each earlier version still loads.
 
 `load` checks a save's checksum, which catches accidents but not a forger. It also checks every link
-of every chain, that each witness's story matches the record apart from the doer, and that the
-record is only of villagers and the past. Saves from the first two versions have no checksum, so
-damage that keeps those rules can pass in one, such as a changed action or one teller for another.
-About one changed byte in ten does. Saving it again gives it a checksum.
+of every chain, that each witness's story matches the record apart from the doer, that each denial's
+origin and each confession fit the record, and that the record is only of villagers and the past.
+Saves from the first two versions have no checksum, so damage that keeps those rules can pass in
+one, such as a changed action or one teller for another. About one changed byte in ten does. Saving
+it again gives it a checksum.
 
 A few internal lookups are checked as the library runs, and a bug there would return an error and
 could close the village. So could a forged save whose clock is about to overflow.
