@@ -1,16 +1,12 @@
 # Notes
 
 ## Open questions
-- **Should a confession bring back a true story that the lie had displaced?** It doesn't, for now.
-  Ann sees a hooded thief, and lies that it was Dov. Her lie has all that her true story has, so
-  Cleo, who hears both before the confession, may keep only the lie. The confession then leaves her
-  16% sure of the theft, and not 80%. Keeping both routes would change games that have no denials.
-  The alternative is to keep the displaced route out of sight until a confession arrives.
-- **What does someone say who has both a lie and a denial of one deed?** Both, for now. So a liar may
-  pass on an alibi for the person whom they accuse. One who lies again after confessing may still
-  tell the confession, and tells the lie at full weight, since they never believed it anyway. The
-  exception is a false alibi, which also silences its voucher's own lie if that names the same doer.
-  The alternative is that a lie takes the place of a deed's denials, as it does of its stories.
+- **What's the answer when someone believes a name or a place that their first account lacks?** It's
+  left out, for now. Bram has it from Ann that someone stole (80%), and from Hob that it was Wren
+  (50%). He blames Wren, but answers that someone did it. The ticket has him name Wren by Ann's chain
+  and at its weight, but she never said that, which breaks Chain and No framing. Whoever then met Hob
+  would count his word twice, which breaks One voice. The alternative that keeps those rules is to
+  answer from the best account that has the name, with its chain and its lower weight.
 
 ## Rules that must always hold
 1. **Chain.** Nobody knows of a deed without an unbroken chain of tellers, who really met, back to a
@@ -39,6 +35,10 @@
     happened.
 13. **Games without denials.** These play exactly as they did before there were denials, seed for
     seed.
+14. **Straight answers.** Someone who's asked speaks of no other deed in that turn, and gives no name
+    or place that they don't believe, unless it's their declared lie.
+15. **Games without questions.** These play exactly as they did before there were questions, seed for
+    seed, and about as fast.
 
 ## Smaller rules
 - The doer and the victim know of a deed only if the game lists them as witnesses.
@@ -53,10 +53,10 @@
 - Nobody is accused to their face, or told what they did themselves. Nobody owns up to harm,
   unless the game declares that as their lie.
 - A story never goes back to someone in its chain, even if they've forgotten it.
-- A teller tells someone each route's version in one tick only, unless the teller has since got it
-  by a better route, forgotten it and heard it again, or had the lie declared again.
-- Someone who's torn over the doer passes on only versions that name nobody.
-- A villager may pass on a version that they think partly wrong, if it's its source's most
+- A teller tells someone each route's version in one tick only, unless the teller is asked, or has
+  since got it by a better route, forgotten it and heard it again, or had the lie declared again.
+- Unless they're asked, someone who's torn over the doer passes on only versions that name nobody.
+- Unasked, a villager may pass on a version that they think partly wrong, if it's its source's most
   convincing route and they believe the deed and its doer. Any other route is passed on only if they
   believe every name and place in it.
 - Enough sources can talk a witness round, even from a clear sight.
@@ -74,8 +74,8 @@
 - Only the strongest rival counts against a name or a place.
 - Nobody is surer of a detail than that the deed happened.
 - The half by which a story may grow is rounded up, so an impact of 1 can become 2.
-- A liar never forgets or believes their lie, but blurs and embellishes it like any other story.
-  Stopping a lie doesn't take it back from those who heard it.
+- A liar never forgets or believes their lie, but blurs and embellishes it like any other story,
+  unless they're asked. Stopping a lie doesn't take it back from those who heard it.
 - A save that's written now can't be loaded by a version from before there were denials.
 - Percents are rounded to the nearest, and an attitude's score toward zero.
 
@@ -95,3 +95,20 @@ README.md has the main rules.
   if they hear another story of the deed in that tick. The tick reports it either way.
 - A liar's own lie isn't a story that they remember, so it doesn't let them vouch or hear a denial.
 - A liar who has stopped may still confess. A false alibi can't be confessed to.
+- Someone with both a lie and a denial of one deed may tell both. So a liar may pass on an alibi for
+  the person whom they accuse, and one who lies again after confessing may still tell the confession,
+  and tells the lie at full weight. But a false alibi silences its voucher's own lie if that names
+  the same doer.
+- A true story that a lie displaced ought to count again once the lie is confessed. It doesn't yet,
+  since the owner has left that repair for later.
+
+### Questions
+README.md has the main rules.
+- Everyone at the meeting hears the answer, since the game doesn't say who asked. One who's in its
+  chain, or whom it names as the doer of a deed that did no harm, is left out, and the rest still hear.
+- An answer that names nobody may be given in front of the doer, by the doer, or by a false voucher,
+  even if its account names the doer.
+- An answer counts as telling its account even if it left some of that out.
+- If the first account can't be given, no other takes its place. That includes one with no weight at
+  all, which can only be first when every account rounds to 0%.
+- A question holds for its own meeting. At another in the same tick, that person talks as usual.
