@@ -69,6 +69,16 @@ test "a lie that's declared again fools only those who haven't heard the confess
   expect weights(village, hob) == [(:liar, 80)]
 }
 
+test "someone with both a lie and a denial of one deed tells both" {
+  var village = after_theft(each(0..5))
+  _ = tell(edit village, ann, cleo)
+  frame_dov(edit village, [])
+  village.confess(finn, deed)
+  frame_dov(edit village, [cleo])
+  expect weights(village, cleo) == [(:witness, 80), (:liar, 16)]
+  expect denials_of(village, cleo) == [(80, [finn, cleo])]
+}
+
 test "a confessed lie is passed on at what's left of its weight" {
   var village = after_theft()
   village.declare_lie(finn, deed, truth)
@@ -121,7 +131,7 @@ test "a true story that comes in the same tick as the confession isn't dropped f
   expect weights(village, cleo) == [(:witness, 64), (:liar, 16)]
 }
 
-// This is an open question in NOTES.md.
+// README.md gives this as a limit. The repair is left for later.
 test "a confession doesn't bring back a route that the lie displaced" {
   var village = after_hooded_theft()
   _ = tell(edit village, ann, cleo)

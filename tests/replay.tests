@@ -1,4 +1,4 @@
-// Pins down how games without denials play, seed for seed.
+// Pins down how games without denials, and games without questions, play, seed for seed.
 
 import crc
 import random { Rng }
@@ -18,7 +18,7 @@ fn any_story(edit rng: Rng) -> Story {
 }
 
 // A checksum of all that's said in a random game, and of what people make of it along the way.
-fn fingerprint(seed: u64) -> u32 {
+fn fingerprint(seed: u64, has_denials: Bool = false) -> u32 {
   var rng = random.new(seed), village = Village(seed), sum: u32 = 0
   var people = List.filled_by(12, at => PersonId(at))
   for person in people { village.add_person(person, Temperament { memory: 20 }) }
@@ -28,11 +28,24 @@ fn fingerprint(seed: u64) -> u32 {
     village.declare_lie(people[0], deed, any_story(edit rng))
     village.stop_lying(people[1], deed)
     village.set_trust(people[2], people[3], rng.below(101))
+    if has_denials {
+      village.vouch(
+        people[1],
+        DeedId(round),
+        PersonId(if people[1] == PersonId(0) { 1 } else { 0 }),
+      )
+      if round % 3 == 0 { village.confess(people[0], deed) }
+    }
+
     for _ in 0..8 {
       rng.shuffle(edit people)
       said = village.tick(people.chunks(3).map(group => Meeting { people: group }))
       for each in said.stories {
         sum = crc.crc32(sum, "{Int(each.hearer)} {Int(each.source)} {each.story.impact};")
+      }
+
+      for each in said.denials {
+        sum = crc.crc32(sum, "{Int(each.hearer)} {Int(each.source)} {each.kind};")
       }
     }
 
@@ -47,4 +60,10 @@ fn fingerprint(seed: u64) -> u32 {
 // These are from the last version that had no denials. Never write them again.
 test "a game without denials plays as it always has" {
   expect [fingerprint(1), fingerprint(2), fingerprint(3)] == [3912193670, 699780106, 906732002]
+}
+
+// These are from the last version that had no questions. Never write them again.
+test "a game with denials and no questions plays as it always has" {
+  expect [u64(1), 2, 3].map(seed => fingerprint(seed, has_denials: true))
+    == [3267996811, 2177688056, 963078281]
 }
