@@ -404,13 +404,17 @@ fn interest(mind: Mind, report: Report) -> Int {
 
 pub fn interest_in(impact: Impact, worth: Weight) -> Int { (least_interest + impact.abs()) * worth }
 
-// Somebody here has to be worth telling, and people are only accused behind their backs. Nobody
-// gives away their own false alibi.
+// Somebody here has to be worth telling.
 fn suits(mind: Mind, report: Report, meeting: Meeting) -> Bool {
   holder = report.chain.last()
   meeting.people.any(person => is_for(report, person))
-    and not meeting.people.any(person => person != holder.person and holder.story.accuses(person))
-    and not mind.is_covering_up(report.chain)
+    and may_say(holder.person, mind, report.chain.deed, holder.story, meeting)
+}
+
+// People are only accused behind their backs, and nobody gives away their own false alibi.
+fn may_say(speaker: PersonId, mind: Mind, deed: DeedId, story: Story, meeting: Meeting) -> Bool {
+  not meeting.people.any(person => person != speaker and story.accuses(person))
+    and not mind.is_covering_up(speaker, deed, story)
 }
 
 // Lies aside, people only repeat what they believe, and they don't own up. Believing the deed from
@@ -441,10 +445,13 @@ fn most_convincing(mind: Mind, routes: Routes) -> Int {
   best
 }
 
-// A story never goes back to someone that it came through, or twice to one hearer. Nor does anyone
-// need telling what they did themselves.
+// A story isn't told twice to one hearer.
 fn is_for(report: Report, person: PersonId) -> Bool {
-  not report.told.has(person)
-    and not report.chain.passed_through(person)
-    and report.chain.last().story.doer != person
+  not report.told.has(person) and may_hear(person, report.chain, report.chain.last().story)
+}
+
+// A story never goes back to someone that it came through. Nor does anyone need telling what they
+// did themselves.
+fn may_hear(person: PersonId, chain: Chain, story: Story) -> Bool {
+  not chain.passed_through(person) and story.doer != person
 }

@@ -72,12 +72,10 @@ fn Mind.as_alibi(self, held: HeldDenial) -> Vote<PersonId>? {
   Vote { value: denial.about, weight: @weight_of_denial(held) }
 }
 
-// Whether this person has given a false alibi to the doer in a story that they hold.
-pub fn Mind.is_covering_up(self, chain: Chain) -> Bool {
-  holder = chain.last()
-  holder.story.doer is some(about)
-    and @denials.get(chain.deed, DenialKey { kind: :alibi, about, source: holder.person })
-      is some(held)
+// Whether this person, the speaker, has given a false alibi to the story's doer.
+pub fn Mind.is_covering_up(self, speaker: PersonId, deed: DeedId, story: Story) -> Bool {
+  story.doer is some(about)
+    and @denials.get(deed, DenialKey { kind: :alibi, about, source: speaker }) is some(held)
     and held.denial.origin == :liar
 }
 
