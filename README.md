@@ -29,7 +29,7 @@ fn main() -> Result<(), Box<dyn std::error::Error>> {
 
     let story = Story { doer: Some(player), target: None, place: None, impact: -40 };
     let theft = village.report_deed("theft", &story, &[Sighting::with_defaults(ann)])?;
-    village.tick(&[Meeting { people: vec![ann, bram] }])?;
+    village.tick(&[Meeting { people: vec![ann, bram], question: None }])?;
 
     println!("{:?}", village.attitude(bram, player)?.stance); // Wary
     println!("{:?}", village.attitude(cleo, player)?.stance); // Neutral

@@ -3,6 +3,7 @@
 part proofs/gossip
 
 import random { Rng }
+import ./answer { answer }
 import ./belief { Belief }
 import ./chain { Chain, Link }
 import ./denial { Denial, HeldDenial }
@@ -17,7 +18,15 @@ import ./story { DeedId, Impact, PersonId, Story }
 import ./weight { Weight }
 
 // People who are together for one tick. Each may tell one story or denial, and the others hear it.
-pub data Meeting { people: List<PersonId> }
+pub data Meeting { people: List<PersonId>, question: Question? = none }
+
+// Asks someone at a meeting about a deed. Their answer takes their turn, even if they say nothing.
+pub data Question { deed: DeedId, asked: PersonId }
+
+// The deed that this person is asked about here, if they're asked.
+pub fn Meeting.asks(self, person: PersonId) -> DeedId? {
+  if @question is some(question) and question.asked == person { question.deed } else { none }
+}
 
 // A story that was told during a tick, for the game to act out if the player is near.
 pub data Telling {
@@ -201,6 +210,11 @@ fn converse(minds: Minds, meetings: [Meeting], tick: Int, seed: u64) -> Heard {
 
     for speaker in meeting.people {
       mind = minds.get(speaker) else panic("the meetings were checked")
+      if meeting.asks(speaker) is some(deed) {
+        heard.append(answer(speaker, mind, deed, meeting, tick))
+        continue
+      }
+
       if rng.below(100) >= mind.temperament.chatter { continue }
 
       denial = denial_gossip.choose(mind, minds, meeting, edit rng)
@@ -412,7 +426,13 @@ fn suits(mind: Mind, report: Report, meeting: Meeting) -> Bool {
 }
 
 // People are only accused behind their backs, and nobody gives away their own false alibi.
-fn may_say(speaker: PersonId, mind: Mind, deed: DeedId, story: Story, meeting: Meeting) -> Bool {
+pub fn may_say(
+  speaker: PersonId,
+  mind: Mind,
+  deed: DeedId,
+  story: Story,
+  meeting: Meeting,
+) -> Bool {
   not meeting.people.any(person => person != speaker and story.accuses(person))
     and not mind.is_covering_up(speaker, deed, story)
 }
@@ -436,7 +456,7 @@ fn would_repeat(
 }
 
 // In a tie, it's the route that was heard first.
-fn most_convincing(mind: Mind, routes: Routes) -> Int {
+pub fn most_convincing(mind: Mind, routes: Routes) -> Int {
   var best = 0
   for index in 1..routes.size() {
     if mind.voice(routes.at(index)).beats(mind.voice(routes.at(best))) { best = index }
@@ -452,6 +472,6 @@ fn is_for(report: Report, person: PersonId) -> Bool {
 
 // A story never goes back to someone that it came through. Nor does anyone need telling what they
 // did themselves.
-fn may_hear(person: PersonId, chain: Chain, story: Story) -> Bool {
+pub fn may_hear(person: PersonId, chain: Chain, story: Story) -> Bool {
   not chain.passed_through(person) and story.doer != person
 }

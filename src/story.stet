@@ -38,6 +38,16 @@ pub fn Story.covers(self, other: Story) -> Bool {
     and (other.place is none or other.place == @place)
 }
 
+// This story with just the names and the place that the other has too.
+pub fn Story.narrowed_to(self, other: Story) -> Story {
+  Story {
+    doer: if @doer == other.doer { @doer } else { none },
+    target: if @target == other.target { @target } else { none },
+    place: if @place == other.place { @place } else { none },
+    impact: @impact,
+  }
+}
+
 // What a story can speak of. Every story speaks of the deed itself.
 pub type Topic = deed | doer | target | place
 

@@ -19,7 +19,7 @@ fn main() -> Result<(), Box<dyn Error>> {
     };
     village.report_deed("arson", &story, &people.iter().map(sight).collect::<Vec<_>>())?;
 
-    let (start, meetings) = (Instant::now(), [Meeting { people }]);
+    let (start, meetings) = (Instant::now(), [Meeting { people, question: None }]);
     for _ in 0..100 {
         village.tick(&meetings)?;
     }

@@ -32,7 +32,8 @@ fn main() -> Result<(), Box<dyn Error>> {
         let sightings: Vec<_> = people[2..5].iter().map(|&p| Sighting::with_defaults(p)).collect();
         village.report_deed("deed", &story, &sightings)?;
 
-        let meetings: Vec<_> = people.chunks(3).map(|p| Meeting { people: p.to_vec() }).collect();
+        let meetings: Vec<_> =
+            people.chunks(3).map(|p| Meeting { people: p.to_vec(), question: None }).collect();
         tellings += village.tick(&meetings)?.stories.len();
     }
     println!("{:.1?} a tick, {tellings} tellings", start.elapsed() / ticks as u32);

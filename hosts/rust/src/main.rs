@@ -51,7 +51,7 @@ fn settle(seed: u64) -> Result<Village> {
 
 /// Sends everyone but the hermit and Dov, who's away at the fair, to one of the places.
 fn wander(dice: &mut u64) -> Vec<Meeting> {
-    let mut meetings = vec![Meeting { people: vec![] }; PLACES.len()];
+    let mut meetings = vec![Meeting { people: vec![], question: None }; PLACES.len()];
     for person in villagers().filter(|&person| person != HERMIT && person != DOV) {
         *dice = dice.wrapping_mul(6364136223846793005).wrapping_add(1442695040888963407);
         meetings[(*dice >> 33) as usize % PLACES.len()].people.push(person);

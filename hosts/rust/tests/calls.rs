@@ -47,7 +47,7 @@ fn a_refusal_says_why_and_leaves_the_village_usable() {
 }
 
 fn meet(village: &mut Village, people: &[PersonId]) -> Vec<Telling> {
-    village.tick(&[Meeting { people: people.to_vec() }]).unwrap().stories
+    village.tick(&[Meeting { people: people.to_vec(), question: None }]).unwrap().stories
 }
 
 #[test]
@@ -97,7 +97,8 @@ fn a_denial_is_told_apart_from_stories_and_comes_with_its_chain() {
     meet(&mut village, &[ANN, BRAM]);
     village.confess(ANN, deed).unwrap();
 
-    let talk = village.tick(&[Meeting { people: vec![ANN, BRAM, PLAYER] }]).unwrap();
+    let talk =
+        village.tick(&[Meeting { people: vec![ANN, BRAM, PLAYER], question: None }]).unwrap();
     assert!(talk.stories.is_empty());
     assert!(matches!(
         talk.denials[..],

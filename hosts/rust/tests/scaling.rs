@@ -21,7 +21,7 @@ fn steady() -> Temperament {
 }
 
 fn pair(one: PersonId, other: PersonId) -> Meeting {
-    Meeting { people: vec![one, other] }
+    Meeting { people: vec![one, other], question: None }
 }
 
 fn village_of(speaker: Temperament) -> Village {

@@ -1,0 +1,176 @@
+import /src/gossip { Meeting, Question, Talk, Telling }
+import /src/mind { Temperament }
+import /src/story { DeedId, PersonId, PlaceId, Sighting, Story }
+import /village { Village }
+import ./cast { ann, belief_of, bram, cleo, dov, edda, route, seen_by, theft }
+import ./mill {
+  blame, certainty, deed, denials_of, finn, greta, hob, quiet_village, score, steady, talk, tell,
+  wren,
+}
+
+const silence = Talk { stories: [], denials: [] }
+const nameless = Story { ..theft, doer: none }
+const framing = Story { ..theft, doer: dov }
+const rescue = Story { doer: dov, target: none, place: none, impact: 30 }
+
+// Wren has stolen from Edda at the mill.
+fn robbed(
+  seed: Int = 1,
+  sightings: [Sighting] = [Sighting { witness: ann }],
+  unusual: [(PersonId, Temperament)] = [],
+) -> Village {
+  var village = quiet_village(seed, unusual)
+  village.add_person(edda, steady)
+  _ = village.report_deed("theft", theft, sightings)
+  village
+}
+
+fn ask_among(edit village: Village, people: [PersonId], asked: PersonId) -> Talk {
+  village.tick([Meeting { people, question: Question { deed, asked } }])
+}
+
+// The two meet alone for one tick. Returns all that's said in it.
+fn ask(edit village: Village, asker: PersonId, asked: PersonId) -> Talk {
+  ask_among(edit village, [asker, asked], asked)
+}
+
+fn stories(said: Talk) -> List<Story> { said.stories.map(telling => telling.story) }
+
+// The weight and the chain of each of someone's accounts.
+fn accounts_of(village: Village, villager: PersonId) -> List<(Int, List<PersonId>)> {
+  village.accounts(villager, deed).map(account => (Int(account.weight), route(account)))
+}
+
+test "a silent, vague and boastful witness gives a straight answer, and gives it again" {
+  shy = Temperament { ..steady, chatter: 0, vagueness: 100, embellishment: 100 }
+  var village = robbed(each(0..20), unusual: [(ann, shy)])
+  expect talk(edit village, [ann, cleo]) == silence
+
+  told = Telling { teller: ann, hearer: cleo, deed, source: ann, story: theft, novelty: :news }
+  for telling in [told, Telling { ..told, novelty: :same_source }] {
+    expect ask(edit village, cleo, ann) == Talk { stories: [telling], denials: [] }
+    expect certainty(village, cleo) == 80 and accounts_of(village, cleo) == [(80, [ann, cleo])]
+    expect score(village, cleo, wren) == -32
+  }
+}
+
+test "someone who's asked speaks of no other deed, however grave" {
+  var village = robbed(each(0..20))
+  murder = village.report_deed("murder", Story { ..theft, doer: hob, impact: -100 }, seen_by([ann]))
+  for _ in 0..3 {
+    expect ask(edit village, cleo, ann).stories.map(each => each.deed) == [deed]
+  }
+
+  expect village.belief(cleo, murder) is none
+}
+
+test "an answer is one telling, with the chain and weight of the most convincing account" {
+  var village = robbed(each(0..5), seen_by([ann, hob]))
+  village.set_trust(bram, hob, 50)
+  for teller in [hob, ann] { _ = tell(edit village, teller, bram) }
+  expect blame(village, bram) == (wren, 90)
+
+  expect stories(ask(edit village, cleo, bram)) == [theft]
+  expect accounts_of(village, cleo) == [(64, [ann, bram, cleo])]
+  expect score(village, cleo, wren) == -25
+}
+
+test "an answer leaves out a name that's been cleared, and a liar answers with their lie" {
+  var village = robbed(each(0..20))
+  village.declare_lie(finn, deed, framing)
+  for hearer in [bram, greta] { _ = tell(edit village, finn, hearer) }
+  village.vouch(greta, deed, dov)
+  _ = tell(edit village, greta, bram)
+  expect blame(village, bram) is none
+
+  expect stories(ask(edit village, cleo, bram)) == [nameless]
+  expect certainty(village, cleo) == 64 and accounts_of(village, cleo) == [(64, [finn, bram, cleo])]
+  expect belief_of(village, cleo, deed).suspect is none and denials_of(village, cleo).is_empty()
+
+  expect stories(ask(edit village, cleo, finn)) == [framing]
+  expect blame(village, cleo) == (dov, 80) and score(village, cleo, dov) == -32
+}
+
+test "someone with no chatter answers, but not back along the chain" {
+  var village = robbed(each(0..5))
+  _ = tell(edit village, ann, cleo)
+  _ = ask(edit village, bram, cleo)
+  expect blame(village, bram) == (wren, 64)
+  expect accounts_of(village, bram) == [(64, [ann, cleo, bram])]
+  expect ask(edit village, ann, cleo) == silence
+}
+
+test "someone who knows only of another deed says nothing" {
+  var village = robbed(each(0..5))
+  _ = village.report_deed("rescue", rescue, seen_by([hob]))
+  expect ask(edit village, cleo, hob) == silence
+}
+
+test "someone who doesn't believe the deed says nothing" {
+  var village = robbed(each(0..5))
+  village.set_trust(bram, ann, 20)
+  _ = tell(edit village, ann, bram)
+  expect ask(edit village, cleo, bram) == silence
+}
+
+test "nobody answers by accusing someone to their face" {
+  var village = robbed(each(0..5))
+  expect ask(edit village, wren, ann) == silence
+  expect ask_among(edit village, [cleo, wren, ann], ann) == silence
+}
+
+test "a false voucher says nothing, and doesn't answer with the alibi" {
+  var village = robbed(each(0..5))
+  village.vouch(ann, deed, wren)
+  expect ask(edit village, cleo, ann) == silence
+
+  var informed = robbed(1, seen_by([ann, cleo]))
+  informed.vouch(ann, deed, wren)
+  expect ask(edit informed, cleo, ann) == silence
+}
+
+test "the others take their turns, and an answer counts as having told them" {
+  var village = robbed(each(0..20))
+  rescued = village.report_deed("rescue", rescue, seen_by([bram]))
+  said = ask_among(edit village, [ann, bram, cleo], ann)
+  expect said.stories.map(each => (each.teller, each.hearer, each.deed))
+    == [(ann, bram, deed), (ann, cleo, deed), (bram, ann, rescued), (bram, cleo, rescued)]
+  expect blame(village, bram) == (wren, 80) and blame(village, cleo) == (wren, 80)
+
+  for people in [[ann, bram][..], [ann, cleo], [ann, bram, cleo]] {
+    expect not talk(edit village, people).stories
+      .any(each => each.teller == ann and each.deed == deed)
+  }
+}
+
+// This is the open question in NOTES.md.
+test "a name from another source isn't put in the first account's chain, or counted twice" {
+  var village = robbed(1, [Sighting { witness: ann, face: :hidden }, Sighting { witness: hob }])
+  village.set_trust(bram, hob, 50)
+  for teller in [hob, ann] { _ = tell(edit village, teller, bram) }
+  expect blame(village, bram) == (wren, 50)
+
+  expect stories(ask(edit village, cleo, bram)) == [nameless]
+  expect accounts_of(village, cleo) == [(64, [ann, bram, cleo])]
+  expect Village.load(village.save()) == village
+
+  _ = ask(edit village, cleo, hob)
+  expect blame(village, cleo) == (wren, 80)
+}
+
+test "an answer gives neither version of a detail on which the first account is outvoted" {
+  var village = robbed(1, seen_by([ann, hob]))
+  village.declare_lie(finn, deed, Story {
+    doer: dov,
+    target: greta,
+    place: PlaceId(2),
+    impact: -70,
+  })
+
+  for teller in [finn, ann, hob] { _ = tell(edit village, teller, bram) }
+  expect belief_of(village, bram, deed).story == theft
+
+  expect stories(ask(edit village, cleo, bram))
+    == [Story { doer: none, target: none, place: none, impact: -70 }]
+  expect accounts_of(village, cleo) == [(64, [finn, bram, cleo])]
+}
