@@ -36,6 +36,8 @@ pub type Problem =
   | knows_nothing(PersonId)
   // Only someone who has had a lie declared about a deed can confess.
   | never_lied(PersonId)
+  // A question has to be put to someone who's at its meeting.
+  | not_at_meeting(PersonId)
 
 Problem is Shown {
   fn text(self) -> Text {
@@ -48,6 +50,7 @@ Problem is Shown {
       :own_alibi(person) => "person {Int(person)} can't vouch for themselves"
       :knows_nothing(person) => "person {Int(person)} remembers no story of that deed"
       :never_lied(person) => "person {Int(person)} has never had a lie declared about that deed"
+      :not_at_meeting(person) => "person {Int(person)} is asked at a meeting that they aren't at"
     }
   }
 }
@@ -423,9 +426,9 @@ export fn Village.tick(edit self, meetings: [Meeting]) -> Talk fails Problem {
     }
   }
 
-  claim succeeds == meetings.all(meeting => (old self).is_group(meeting.people))
+  claim succeeds == meetings.all(meeting => (old self).is_possible(meeting))
 
-  for meeting in meetings { @check_group(meeting.people) }
+  for meeting in meetings { @check_meeting(meeting) }
 
   @now += 1
   talk = gossip.spread(edit @minds, meetings, @now, @seed)
@@ -696,6 +699,23 @@ fn Village.check_person(self, person: PersonId) fails Problem {
 fn Village.check_names(self, story: Story) fails Problem {
   if story.doer is some(doer) { @check_person(doer) }
   if story.target is some(target) { @check_person(target) }
+}
+
+// Whether it's a group, and any question is about a recorded deed and put to one of them.
+spec fn Village.is_possible(self, meeting: Meeting) -> Bool {
+  @is_group(meeting.people)
+    and if meeting.question is some(question) {
+      @chronicle.deed(question.deed) is not none and meeting.people.has(question.asked)
+    }
+}
+
+fn Village.check_meeting(self, meeting: Meeting) fails Problem {
+  claim succeeds == @is_possible(meeting)
+
+  @check_group(meeting.people)
+  question = meeting.question else return
+  @check_deed(question.deed)
+  if not meeting.people.has(question.asked) { fail :not_at_meeting(question.asked) }
 }
 
 // Whether these are villagers, with none listed twice.

@@ -2,7 +2,7 @@ import /src/gossip { Meeting, Question, Talk, Telling }
 import /src/mind { Temperament }
 import /src/story { DeedId, PersonId, PlaceId, Sighting, Story }
 import /village { Village }
-import ./cast { ann, belief_of, bram, cleo, dov, edda, route, seen_by, theft }
+import ./cast { ann, belief_of, bram, cleo, dov, edda, route, seen_by, stranger, theft }
 import ./mill {
   blame, certainty, deed, denials_of, finn, greta, hob, quiet_village, score, steady, talk, tell,
   wren,
@@ -173,4 +173,17 @@ test "an answer gives neither version of a detail on which the first account is 
   expect stories(ask(edit village, cleo, bram))
     == [Story { doer: none, target: none, place: none, impact: -70 }]
   expect accounts_of(village, cleo) == [(64, [finn, bram, cleo])]
+}
+
+test "a question about an unknown deed, or put to someone who isn't there, refuses the whole tick" {
+  var village = robbed()
+  saved = village.save()
+  (chat, pair) = (Meeting { people: [ann, bram] }, Meeting { people: [cleo, hob] })
+  unknown = Question { deed: DeedId(each(-1, 1)), asked: hob }
+  expect village.tick([chat, Meeting { ..pair, question: unknown }]) fails :unknown_deed(_)
+  expect village.save() == saved
+
+  absent = Question { deed, asked: each(ann, stranger) }
+  expect village.tick([chat, Meeting { ..pair, question: absent }]) fails :not_at_meeting(_)
+  expect village.save() == saved and village.belief(bram, deed) is none
 }
