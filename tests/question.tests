@@ -187,3 +187,80 @@ test "a question about an unknown deed, or put to someone who isn't there, refus
   expect village.tick([chat, Meeting { ..pair, question: absent }]) fails :not_at_meeting(_)
   expect village.save() == saved and village.belief(bram, deed) is none
 }
+
+test "a liar answers just as declared, whatever they know and however they usually talk" {
+  boastful = Temperament { ..steady, chatter: 0, vagueness: 100, embellishment: 100 }
+  var village = robbed(each(0..20), unusual: [(ann, boastful)])
+  village.declare_lie(ann, deed, framing)
+  for _ in 0..2 { expect stories(ask(edit village, cleo, ann)) == [framing] }
+  expect ask(edit village, dov, ann) == silence
+
+  village.confess(ann, deed)
+  said = ask(edit village, cleo, ann)
+  expect stories(said) == [theft] and said.denials.is_empty()
+}
+
+test "nobody owns up when they're asked, unless that's their lie" {
+  var village = robbed(1, seen_by([wren]))
+  expect ask(edit village, cleo, wren) == silence
+  village.declare_lie(wren, deed, theft)
+  expect stories(ask(edit village, cleo, wren)) == [theft]
+}
+
+test "an answer passes over its chain and the doer of a good deed, and the rest hear it" {
+  var village = quiet_village()
+  _ = village.report_deed("rescue", rescue, seen_by([ann]))
+  _ = tell(edit village, ann, cleo)
+  said = ask_among(edit village, [ann, dov, cleo, wren], cleo)
+  expect said.stories.filter(each => each.teller == cleo).map(each => each.hearer) == [wren]
+}
+
+test "someone who's torn over the doer names nobody, and so may answer the doer or vouch for them" {
+  var village =
+    robbed(1, [Sighting { witness: ann }, Sighting { witness: hob, face: :mistaken_for(dov) }])
+
+  for teller in [ann, hob] { _ = tell(edit village, teller, cleo) }
+  if each(false, true) { village.vouch(cleo, deed, wren) }
+  expect stories(ask(edit village, wren, cleo)) == [nameless]
+  expect accounts_of(village, wren) == [(64, [ann, cleo, wren])]
+}
+
+test "the impact is the first account's, and not the one that's believed" {
+  var village = robbed()
+  village.declare_lie(finn, deed, Story { ..theft, impact: -80 })
+  for teller in [ann, finn] { _ = tell(edit village, teller, cleo) }
+  expect belief_of(village, cleo, deed).story.impact == -60
+  expect stories(ask(edit village, bram, cleo)) == [theft]
+}
+
+test "of two accounts that show one weight, the first listed answers, and no other stands in" {
+  var village = robbed(1, seen_by([ann, hob]))
+
+  // Hob's is fresher, and so a little weightier.
+  for teller in [ann, hob] { _ = tell(edit village, teller, cleo) }
+  expect accounts_of(village, cleo) == [(80, [ann, cleo]), (80, [hob, cleo])]
+  expect ask(edit village, bram, cleo).stories.map(each => each.source) == [ann]
+  expect ask(edit village, ann, cleo).stories.all(each => each.teller != cleo)
+}
+
+test "a first account with no weight isn't passed on, though others make the deed believed" {
+  glimpses = [ann, hob, greta].map(witness => Sighting { witness, clarity: 1 })
+  credulous = Temperament { ..steady, doubt: 0, trust: 40 }
+  var village = robbed(1, glimpses, [ann, hob, greta, bram].map(person => (person, credulous)))
+  village.set_trust(bram, ann, 0)
+  for teller in [ann, hob, greta] { _ = ask(edit village, bram, teller) }
+  expect belief_of(village, bram, deed).is_believed
+  expect accounts_of(village, bram)[0] == (0, [ann, bram])
+  expect ask(edit village, cleo, bram) == silence
+}
+
+test "a question holds only for its own meeting" {
+  var village = robbed(each(0..5))
+  rescued = village.report_deed("rescue", rescue, seen_by([hob]))
+  said = village.tick([
+    Meeting { people: [cleo, hob], question: Question { deed, asked: hob } },
+    Meeting { people: [wren, hob] },
+  ])
+
+  expect said.stories.map(each => (each.hearer, each.deed)) == [(wren, rescued)]
+}
