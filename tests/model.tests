@@ -8,7 +8,7 @@ import /src/chain { Link }
 import /src/chronicle { Deed }
 import /src/denial { Denial, DenialLink }
 import /src/denial_gossip { DenialTelling }
-import /src/gossip { Meeting, Talk, Telling }
+import /src/gossip { Meeting, Question, Talk, Telling }
 import /src/mind { Temperament }
 import /src/story { DeedId, Face, PersonId, PlaceId, Sighting, Story }
 import /village { Village }
@@ -120,18 +120,21 @@ fn Model.stock(self, person: PersonId) -> List<Memory> {
   )
 }
 
+// Whether this person has given a false alibi to the story's doer.
+fn Model.is_shielding(self, speaker: PersonId, deed: DeedId, story: Story) -> Bool {
+  @denials(speaker, deed).any(
+    word => word.source() == speaker
+      and word.denial.origin == :liar
+      and story.doer == word.denial.about
+  )
+}
+
 // Whether its holder would say this among these people. Their beliefs are the village's, which
 // `compare` has checked.
 fn Model.is_sayable(self, village: Village, memory: Memory, people: [PersonId]) -> Bool {
   (speaker, story) = (memory.end().person, memory.end().story)
   accused = people.filter(person => story.impact < 0 and story.doer == person)
-  is_covered_up = @denials(speaker, memory.deed).any(
-    word => word.source() == speaker
-      and word.denial.origin == :liar
-      and story.doer == word.denial.about
-  )
-
-  if is_covered_up { return false }
+  if @is_shielding(speaker, memory.deed, story) { return false }
   if memory.is_lie and memory.source() == speaker {
     return accused.all(person => person == speaker)
   }
@@ -151,6 +154,48 @@ fn audience(memory: Memory, people: [PersonId], told: Told) -> List<PersonId> {
       and memory.links.all(link => link.person != person)
       and not told.any(((route, hearer)) => route.is_route(memory) and hearer == person)
   )
+}
+
+// What someone who's asked says, by which of their routes, and to whom.
+data Answer { route: Memory, story: Story, hearers: List<PersonId> }
+
+// The answer to a meeting's question, if this person is asked there and can give one. Their beliefs
+// and accounts are the village's, which `compare` has checked.
+fn Model.answer(self, village: Village, speaker: PersonId, meeting: Meeting) -> Answer? {
+  Question { deed, asked } = try meeting.question
+  if asked != speaker { return none }
+  lie = @lies.first_where(each => each.source() == speaker and each.deed == deed)
+  route = lie else try @first_listed(village, speaker, deed)
+  var story = route.end().story
+  if lie is none {
+    held = try village.belief(speaker, deed)
+    if not held.is_believed or @worth(route) == 0 { return none }
+
+    // It's what they believe, less anything that would be new to the chain.
+    story = Story { ..held.story, impact: story.impact }
+    if details(story)[0] != route.detail(0) { story.doer = none }
+    if details(story)[1] != route.detail(1) { story.target = none }
+    if details(story)[2] != route.detail(2) { story.place = none }
+  }
+
+  accused = meeting.people.filter(person => story.impact < 0 and story.doer == person)
+  if accused.any(person => person != speaker or lie is none) { return none }
+  if @is_shielding(speaker, deed, story) { return none }
+  hearers = meeting.people.filter(
+    person => story.doer != person and route.links.all(link => link.person != person)
+  )
+
+  Answer { route, story, hearers }
+}
+
+fn Model.first_listed(self, village: Village, person: PersonId, deed: DeedId) -> Memory? {
+  chain = (try village.accounts(person, deed).first()).chain
+  @known(person, deed)
+    .first_where(memory => memory.links == chain.links and memory.is_lie == (chain.origin == :liar))
+}
+
+fn Answer.is_told_in(self, telling: Telling) -> Bool {
+  (telling.deed, telling.source, telling.story) == (@route.deed, @route.source(), @story)
 }
 
 // Those among these people whom its holder would tell a denial.
@@ -189,6 +234,16 @@ fn Model.explain(
 ) -> List<Told> {
   meeting = meetings.first()
     else return if said.is_empty() and denied.is_empty() { [told] } else { [] }
+  if meeting.question?.asked == speaker {
+    answer = @answer(village, speaker, meeting)
+      else return @explain(village, speaker, meetings[1..], said, denied, told)
+    turn = said.first_items(answer.hearers.size)
+    if turn.map(telling => telling.hearer) != answer.hearers { return [] }
+    if not turn.all(telling => answer.is_told_in(telling)) { return [] }
+    return @explain(village, speaker, meetings[1..], said[turn.size..], denied, told)
+      .map(rest => rest + answer.hearers.map(hearer => (answer.route, hearer)))
+  }
+
   options = @stock(speaker).filter(
     memory => @is_sayable(village, memory, meeting.people)
       and not audience(memory, meeting.people, told).is_empty()
@@ -246,13 +301,19 @@ fn Model.check_talk(edit self, village: Village, meetings: [Meeting], talk: Talk
 }
 
 // Checks that the teller had this story to tell, and returns each way that the hearer may get it.
-fn Model.heard(self, telling: Telling, meetings: [Meeting]) -> List<Memory> {
-  expect meetings.any(met => met.people.has(telling.teller) and met.people.has(telling.hearer))
-
-  routes = @stock(telling.teller).filter(
-    memory => @is_version(telling, memory)
+// The village is as it was before the tick.
+fn Model.heard(self, village: Village, telling: Telling, meetings: [Meeting]) -> List<Memory> {
+  together =
+    meetings.filter(met => met.people.has(telling.teller) and met.people.has(telling.hearer))
+  var routes = @stock(telling.teller).filter(
+    memory => together.any(met => met.question?.asked != telling.teller)
+      and @is_version(telling, memory)
       and memory.links.all(link => link.person != telling.hearer)
   )
+
+  for answer in together.filter_map(met => @answer(village, telling.teller, met)) {
+    if answer.is_told_in(telling) { routes.push_unique(answer.route) }
+  }
 
   expect not routes.is_empty()
 
@@ -316,10 +377,10 @@ fn Model.forget_denials(edit self) {
   })
 }
 
-fn Model.tick(edit self, village: Village, meetings: [Meeting], talk: Talk) {
+fn Model.tick(edit self, before: Village, village: Village, meetings: [Meeting], talk: Talk) {
   @now += 1
   tellings = talk.stories
-  heard = tellings.map(telling => @heard(telling, meetings))
+  heard = tellings.map(telling => @heard(before, telling, meetings))
   for edit memory in @memories {
     span = @temperaments[Int(memory.end().person)].memory * (25 + memory.end().story.impact.abs())
     memory.strength -= (billion * 25).ceil_div(span)
@@ -610,8 +671,15 @@ fn confess_to_anything(edit village: Village, edit model: Model, edit rng: Rng) 
   })
 }
 
+fn any_meeting(model: Model, has_questions: Bool, edit rng: Rng) -> Meeting {
+  people = rng.sample(everyone(), 2 + rng.below(2))
+  if not has_questions or rng.below(2) == 0 { return Meeting { people } }
+  asked = people[rng.below(people.size)]
+  Meeting { people, question: Question { deed: DeedId(rng.below(model.deeds.size)), asked } }
+}
+
 // Takes one random step in both, and returns what was said in it.
-fn step(edit village: Village, edit model: Model, edit rng: Rng) -> Talk {
+fn step(edit village: Village, edit model: Model, has_questions: Bool, edit rng: Rng) -> Talk {
   (person, story) = (anyone(edit rng), any_story(edit rng))
   deed = DeedId(rng.below(model.deeds.size))
   match rng.below(20) {
@@ -635,12 +703,11 @@ fn step(edit village: Village, edit model: Model, edit rng: Rng) -> Talk {
     }
     7 => village = Village.load(village.save())
     else => {
-      meetings =
-        List.filled_by(3, _ => Meeting { people: rng.sample(everyone(), 2 + rng.below(2)) })
+      meetings = List.filled_by(3, _ => any_meeting(model, has_questions, edit rng))
       before = village
       talk = village.tick(meetings)
       model.check_talk(before, meetings, talk)
-      model.tick(village, meetings, talk)
+      model.tick(before, village, meetings, talk)
       return talk
     }
   }
@@ -649,7 +716,12 @@ fn step(edit village: Village, edit model: Model, edit rng: Rng) -> Talk {
 }
 
 // Returns what was said at each step.
-fn play(seed: u64, steps: Int, has_denials: Bool = false) -> List<Talk> {
+fn play(
+  seed: u64,
+  steps: Int,
+  has_denials: Bool = false,
+  has_questions: Bool = false,
+) -> List<Talk> {
   var rng = random.new(seed), village = Village(seed), model = Model {}, talks = List<Talk>()
   for person in everyone() {
     model.temperaments.push(Temperament {
@@ -669,7 +741,7 @@ fn play(seed: u64, steps: Int, has_denials: Bool = false) -> List<Talk> {
     if has_denials and rng.below(2) == 0 { vouch_for_anyone(edit village, edit model, edit rng) }
     if has_denials and rng.below(5) == 0 { confess_to_anything(edit village, edit model, edit rng) }
     if has_denials { model.compare_all(village) }
-    talks.push(step(edit village, edit model, edit rng))
+    talks.push(step(edit village, edit model, has_questions, edit rng))
     model.compare_all(village)
   }
 
@@ -689,4 +761,12 @@ test "a short game with denials agrees with the model" (seed: u64) {
 test "a long game with denials agrees with the model, and has both kinds told" {
   told = play(u64(each(0..5)), 150, has_denials: true).flat_map(talk => talk.denials)
   expect told.any(each => each.kind == :alibi) and told.any(each => each.kind == :confession)
+}
+
+test "a short game with questions agrees with the model" (seed: u64, has_denials: Bool) {
+  _ = play(seed, 15, has_denials, has_questions: true)
+}
+
+test "a long game with questions agrees with the model" {
+  _ = play(u64(each(0..5)), 150, has_denials: each(false, true), has_questions: true)
 }
