@@ -98,6 +98,20 @@ fn pass_hours(village: &mut Village, hours: u32, dice: &mut u64) -> Result<()> {
     Ok(())
 }
 
+/// Takes someone aside for an hour, to ask them about a deed.
+fn ask(village: &mut Village, asker: PersonId, asked: PersonId, deed: DeedId) -> Result<()> {
+    println!("  {} to {}: \"What do you know of the theft?\"", name(asker), name(asked));
+    let question = Some(Question { deed, asked });
+    let talk = village.tick(&[Meeting { people: vec![asker, asked], question }])?;
+    match talk.stories.iter().find(|telling| telling.teller == asked) {
+        Some(answer) => {
+            println!("  {} to {}: \"{}.\"", name(asked), name(asker), words(&answer.story))
+        }
+        None => println!("  {} says nothing.", name(asked)),
+    }
+    Ok(())
+}
+
 fn opinion(belief: Option<Belief>) -> String {
     match belief {
         None => "knows nothing of it".into(),
@@ -184,6 +198,9 @@ fn main() -> Result<()> {
     show_denials(&village, theft)?;
     println!("\nAnd of you:");
     show_opinions(&village, theft)?;
+
+    println!("\nDov comes home from the fair, and asks around.");
+    ask(&mut village, DOV, ANN, theft)?;
 
     let record = village.what_happened(theft)?.truth.ok_or("the theft was real")?;
     println!("\nWhat really happened: {}.", words(&record));

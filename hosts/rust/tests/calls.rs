@@ -114,6 +114,26 @@ fn a_denial_is_told_apart_from_stories_and_comes_with_its_chain() {
 }
 
 #[test]
+fn a_player_with_no_chatter_reports_what_they_saw_when_asked() {
+    let (mut village, player) = (small_village(), PersonId(4));
+    village
+        .add_person(player, &Temperament { chatter: 0, ..Temperament::with_defaults() })
+        .unwrap();
+    let story = Story { doer: Some(BRAM), ..theft() };
+    let deed = village.report_deed("theft", &story, &[Sighting::with_defaults(player)]).unwrap();
+    assert!(meet(&mut village, &[player, ANN]).is_empty());
+
+    let question = Some(Question { deed, asked: player });
+    let elsewhere = Meeting { people: vec![CLEO, ANN], question };
+    let error = village.tick(&[elsewhere]).unwrap_err();
+    assert_eq!(error.to_string(), "person 4 is asked at a meeting that they aren't at");
+
+    let talk = village.tick(&[Meeting { people: vec![player, ANN], question }]).unwrap();
+    let told: Vec<_> = talk.stories.iter().map(|each| (each.hearer, &each.story)).collect();
+    assert_eq!(told, [(ANN, &story)]);
+}
+
+#[test]
 fn only_those_who_have_heard_turn_on_the_player() {
     let mut village = small_village();
     village.report_deed("theft", &theft(), &[Sighting::with_defaults(ANN)]).unwrap();

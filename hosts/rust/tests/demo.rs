@@ -44,3 +44,17 @@ fn dov_is_cleared_by_word_of_mouth() {
     assert!(dusk.iter().all(|row| row.contains("neutral    0")));
     assert!(dusk.contains(&"  Ivy   neutral    0  hasn't heard yet"));
 }
+
+#[test]
+fn dov_asks_the_witness_and_gets_a_straight_answer() {
+    for seed in 0..20 {
+        let page = play(&seed.to_string());
+        assert_eq!(
+            table(&page, "Dov comes home from the fair, and asks around."),
+            [
+                "  Dov to Ann: \"What do you know of the theft?\"",
+                "  Ann to Dov: \"Wren stole a hen from Edda at the mill.\"",
+            ]
+        );
+    }
+}

@@ -48,10 +48,10 @@ fn with_sources(size: i64, speaker: Temperament, faces: &[Face]) -> Village {
 }
 
 /// The least of several runs, since a busy machine only ever adds time.
-fn time_to_talk(mut village: Village) -> Duration {
+fn time_to_talk(mut village: Village, question: Option<Question>) -> Duration {
     let time = |_| {
         let start = Instant::now();
-        village.tick(&[pair(SPEAKER, HEARER)]).unwrap();
+        village.tick(&[Meeting { question, ..pair(SPEAKER, HEARER) }]).unwrap();
         start.elapsed()
     };
     (0..9).map(time).min().unwrap()
@@ -59,8 +59,10 @@ fn time_to_talk(mut village: Village) -> Duration {
 
 /// With 40 times as much to remember, a tick should take about 40 times as long, and not 1,600.
 fn assert_in_proportion(village: impl Fn(i64) -> Village) {
-    let (small, large) = (time_to_talk(village(100)), time_to_talk(village(4000)));
-    assert!(large < small * 400, "a tick went from {small:?} to {large:?}");
+    for question in [None, Some(Question { deed: DeedId(0), asked: SPEAKER })] {
+        let [small, large] = [100, 4000].map(|size| time_to_talk(village(size), question));
+        assert!(large < small * 400, "a tick with {question:?} went from {small:?} to {large:?}");
+    }
 }
 
 #[test]
