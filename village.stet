@@ -401,6 +401,7 @@ export fn Village.tick(edit self, meetings: [Meeting]) -> Talk fails Problem {
   }
 
   // Each telling was really said, and its hearer holds it or a route that's as good.
+  // **Straight answers.** If its teller was asked, it's of that deed, and is what they believe.
   claim if succeeds {
     every telling in result.stories { telling.was_heard(old @minds, @minds, meetings, @now) }
   }
@@ -424,6 +425,11 @@ export fn Village.tick(edit self, meetings: [Meeting]) -> Talk fails Problem {
         and is_relayed(denial, old @minds, meetings, @now)
         and result.denials.any(telling => telling.gave(denial))
     }
+  }
+
+  // **Straight answers.** A denial is never an answer.
+  claim if succeeds {
+    every telling in result.denials { telling.was_unasked(meetings) }
   }
 
   claim succeeds == meetings.all(meeting => (old self).is_possible(meeting))

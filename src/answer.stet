@@ -1,10 +1,32 @@
 // Works out what someone says when they're asked about a deed.
 
-import ./chain { Link }
-import ./gossip { Meeting, may_hear, may_say, most_convincing }
+import ./chain { Chain, Link }
+import ./gossip { Meeting, is_worth, may_hear, may_say, most_convincing }
 import ./mind { Mind, Report }
 import ./story { DeedId, PersonId, Story }
 import ./weight
+
+// Whether the chain ends with the teller's lie just as it was declared. Or if they have none,
+// whether they believe the deed, give the route some weight, keep its impact, and give just those
+// of its names and places that they believe.
+pub spec fn is_straight(teller: Mind, chain: Chain) -> Bool {
+  (known, said) = (chain.as_told().last().story, chain.last().story)
+  if teller.lies.get(chain.deed) is some(lie) {
+    said == lie.chain.last().story
+  } else {
+    is_worth(teller, chain.as_told(), worth => worth > 0)
+      and teller.belief(chain.deed) returns _
+      and teller.belief(chain.deed) is some(held)
+      and held.is_believed
+      and said.impact == known.impact
+      and (said.doer is none or said.doer == held.story.doer)
+      and (said.target is none or said.target == held.story.target)
+      and (said.place is none or said.place == held.story.place)
+      and (if known.doer == held.story.doer { said.doer == known.doer })
+      and (if known.target == held.story.target { said.target == known.target })
+      and (if known.place == held.story.place { said.place == known.place })
+  }
+}
 
 // Has someone answer a question, if they can, and returns the report that each hearer gets.
 pub fn answer(
@@ -14,10 +36,27 @@ pub fn answer(
   meeting: Meeting,
   tick: Int,
 ) -> List<Report> {
+  // **Chain** and **No framing.** An answer is a retelling like any other.
+  claim every each in result {
+    each.chain.links.size >= 2
+      and mind.holds(each.chain.as_told())
+      and not each.chain.as_told().passed_through(each.chain.last().person)
+      and meeting.people.has(each.chain.last().person)
+      and each.chain.last().tick == tick
+      and each.chain.last().story.is_retelling_of(each.chain.as_told().last().story)
+  }
+
+  // **One voice.** It leaves with what its one route is worth.
+  claim every each in result {
+    is_worth(mind, each.chain.as_told(), worth => worth == each.strength)
+  }
+
+  // **Straight answers.**
+  claim every each in result { each.chain.deed == deed and is_straight(mind, each.chain) }
+
   Reply { account, story } = reply(speaker, mind, deed) else return []
   if not may_say(speaker, mind, deed, story, meeting) { return [] }
 
-  // As in any telling, the speaker's other sources add nothing to its strength.
   strength = mind.weight_of(account)
   var heard = List<Report>()
   for person in meeting.people {
@@ -51,6 +90,11 @@ fn reply(speaker: PersonId, mind: Mind, deed: DeedId) -> Reply? {
 // The route that `Village.accounts` lists first. Sources are compared by the percent that's shown
 // there, and in a tie it's the one that was heard first.
 fn first_account(mind: Mind, deed: DeedId) -> read Report? {
+  claim if result is some(chosen) {
+    chosen.chain.deed == deed
+      and mind.has_route(deed, chosen.chain.source(), report => identical(report, chosen))
+  }
+
   var first: read Report? = none, highest = -1
   for _, routes in try mind.memories.get(deed) {
     report = routes.at(most_convincing(mind, routes))

@@ -31,16 +31,27 @@ pub spec fn DenialTelling.gave(self, denial: Denial) -> Bool {
     and @about == denial.about
 }
 
+// Whether the two were together at one of these meetings at which the teller wasn't asked anything.
+spec fn met_unasked(teller: PersonId, hearer: PersonId, meetings: [Meeting]) -> Bool {
+  meetings.any(
+    meeting => meeting.people.has(teller)
+      and meeting.people.has(hearer)
+      and meeting.question?.asked != teller
+  )
+}
+
+pub spec fn DenialTelling.was_unasked(self, meetings: [Meeting]) -> Bool {
+  met_unasked(@teller, @hearer, meetings)
+}
+
 // Whether the denial is one that a teller holds, with one more link for a person who remembers the
-// deed and was with them at one of these meetings.
+// deed and was with them at one of these meetings, where the teller wasn't asked anything.
 pub spec fn is_relayed(denial: Denial, minds: Minds, meetings: [Meeting], tick: Int) -> Bool {
   (told, hearer) = (denial.as_told(), denial.last().person)
   denial.chain.size >= 2
     and has_denial(minds, told.last().person, told)
     and not told.passed_through(hearer)
-    and meetings.any(
-      meeting => meeting.people.has(told.last().person) and meeting.people.has(hearer)
-    )
+    and met_unasked(told.last().person, hearer, meetings)
     and denial.last().tick == tick
     and minds.get(hearer) is some(mind)
     and mind.remembers(denial.deed)

@@ -3,7 +3,7 @@
 part proofs/gossip
 
 import random { Rng }
-import ./answer { answer }
+import ./answer { answer, is_straight }
 import ./belief { Belief }
 import ./chain { Chain, Link }
 import ./denial { Denial, HeldDenial }
@@ -68,7 +68,7 @@ pub spec fn is_passed_on(chain: Chain, minds: Minds, meetings: [Meeting], tick: 
 }
 
 // Whether the teller has this chain to tell, and by itself it's worth that much to them.
-spec fn is_worth(teller: Mind, told: Chain, test: pure fn(Weight) -> Bool) -> Bool {
+pub spec fn is_worth(teller: Mind, told: Chain, test: pure fn(Weight) -> Bool) -> Bool {
   if teller.lies.get(told.deed) is some(lie) {
     lie.chain == told and test(teller.weight_of(lie))
   } else {
@@ -105,12 +105,24 @@ spec fn stands_by(teller: Mind, told: Chain) -> Bool {
       and if told.last().story.doer is some(named) { held.story.doer == named })
 }
 
-spec fn is_meant(chain: Chain, minds: Minds) -> Bool {
-  minds.get(chain.as_told().last().person) is some(teller) and stands_by(teller, chain.as_told())
+// Whether, at a meeting with its hearer, its teller was either asked about this very deed and gave
+// a straight answer, or wasn't asked and stands by the route.
+spec fn is_meant(chain: Chain, minds: Minds, meetings: [Meeting]) -> Bool {
+  speaker = chain.as_told().last().person
+  minds.get(speaker) is some(teller)
+    and meetings.any(
+      meeting => meeting.people.has(speaker)
+        and meeting.people.has(chain.last().person)
+        and if meeting.question is some(question) and question.asked == speaker {
+          chain.deed == question.deed and is_straight(teller, chain)
+        } else {
+          stands_by(teller, chain.as_told())
+        }
+    )
 }
 
-// Whether the telling is of a route that its teller had and stood by, and its hearer now has that
-// route or one as good.
+// Whether the telling is of a route that its teller had, they meant what they said, and its hearer
+// now has that route or one as good.
 pub spec fn Telling.was_heard(
   self,
   before: Minds,
@@ -122,7 +134,7 @@ pub spec fn Telling.was_heard(
     @gave(report.chain)
       and is_passed_on(report.chain, before, meetings, tick)
       and is_fairly_handed(report, before)
-      and is_meant(report.chain, before)
+      and is_meant(report.chain, before, meetings)
       and has_taken_in(after, report)
   }
 }
@@ -171,6 +183,8 @@ pub fn spread(edit minds: Minds, meetings: [Meeting], tick: Int, seed: u64) -> T
     }
   }
 
+  claim every telling in result.denials { telling.was_unasked(meetings) }
+
   Heard { stories: heard, denials: denied } = converse(minds, meetings, tick, seed)
   note_told(edit minds, heard)
   fade(edit minds)
@@ -199,14 +213,14 @@ fn converse(minds: Minds, meetings: [Meeting], tick: Int, seed: u64) -> Heard {
   claim every held in result.denials { is_relayed(held.denial, minds, meetings, tick) }
   claim every report in result.stories { is_passed_on(report.chain, minds, meetings, tick) }
   claim every report in result.stories { is_fairly_handed(report, minds) }
-  claim every report in result.stories { is_meant(report.chain, minds) }
+  claim every report in result.stories { is_meant(report.chain, minds, meetings) }
 
   var heard = List<Report>(), denied = List<HeldDenial>(), rng = random.stream(seed, tick)
   for meeting in meetings {
     invariant every held in denied { is_relayed(held.denial, minds, meetings, tick) }
     invariant every report in heard { is_passed_on(report.chain, minds, meetings, tick) }
     invariant every report in heard { is_fairly_handed(report, minds) }
-    invariant every report in heard { is_meant(report.chain, minds) }
+    invariant every report in heard { is_meant(report.chain, minds, meetings) }
 
     for speaker in meeting.people {
       mind = minds.get(speaker) else panic("the meetings were checked")
