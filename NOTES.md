@@ -3,10 +3,12 @@
 ## Open questions
 - **What's the answer when someone believes a name or a place that their first account lacks?** It's
   left out, for now. Bram has it from Ann that someone stole (80%), and from Hob that it was Wren
-  (50%). He blames Wren, but answers that someone did it. The ticket has him name Wren by Ann's chain
-  and at its weight, but she never said that, which breaks Chain and No framing. Whoever then met Hob
-  would count his word twice, which breaks One voice. The alternative that keeps those rules is to
-  answer from the best account that has the name, with its chain and its lower weight.
+  (50%). He blames Wren, but answers that someone did it. The ticket has him name Wren by Ann's
+  chain and at its weight, but she never said that, which breaks Chain and No framing. Whoever then
+  met Hob would count his word twice, which breaks One voice. The alternative that keeps those rules
+  is to answer from the best account that has the name, with its chain and its lower weight. It
+  matters: in a random town of ordinary villagers, about one answer in four lacks a believed detail,
+  and one in twenty lacks the doer. In five of six such cases, some other account has every detail.
 
 ## Rules that must always hold
 1. **Chain.** Nobody knows of a deed without an unbroken chain of tellers, who really met, back to a
@@ -35,10 +37,10 @@
     happened.
 13. **Games without denials.** These play exactly as they did before there were denials, seed for
     seed.
-14. **Straight answers.** Someone who's asked speaks of no other deed in that turn, and gives no name
-    or place that they don't believe, unless it's their declared lie.
-15. **Games without questions.** These play exactly as they did before there were questions, seed for
-    seed, and about as fast.
+14. **Straight answers.** Someone who's asked speaks of no other deed in that turn, and gives no
+    name or place that they don't believe, unless it's their declared lie.
+15. **Games without questions.** These play exactly as they did before there were questions, seed
+    for seed, and about as fast.
 
 ## Smaller rules
 - The doer and the victim know of a deed only if the game lists them as witnesses.
@@ -96,16 +98,17 @@ README.md has the main rules.
 - A liar's own lie isn't a story that they remember, so it doesn't let them vouch or hear a denial.
 - A liar who has stopped may still confess. A false alibi can't be confessed to.
 - Someone with both a lie and a denial of one deed may tell both. So a liar may pass on an alibi for
-  the person whom they accuse, and one who lies again after confessing may still tell the confession,
-  and tells the lie at full weight. But a false alibi silences its voucher's own lie if that names
-  the same doer.
+  the person whom they accuse, and one who lies again after confessing may still tell the
+  confession, and tells the lie at full weight. But a false alibi silences its voucher's own lie if
+  that names the same doer.
 - A true story that a lie displaced ought to count again once the lie is confessed. It doesn't yet,
   since the owner has left that repair for later.
 
 ### Questions
 README.md has the main rules.
 - Everyone at the meeting hears the answer, since the game doesn't say who asked. One who's in its
-  chain, or whom it names as the doer of a deed that did no harm, is left out, and the rest still hear.
+  chain, or whom it names as the doer of a deed that did no harm, is left out, and the rest still
+  hear.
 - An answer that names nobody may be given in front of the doer, by the doer, or by a false voucher,
   even if its account names the doer.
 - An answer counts as telling its account even if it left some of that out.

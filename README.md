@@ -7,7 +7,8 @@ what.
 
 ## Try it
 You need Stet, cargo and a C compiler. This builds the crate, and plays a small game about a stolen
-hen, and how the man who was framed for it is cleared. Another number gives another day's gossip.
+hen, and how the man who was framed for it is cleared and asks who did it. Another number gives
+another day's gossip.
 
     stet release village.stet --lib rust -o dist/rust
     cargo run --manifest-path hosts/rust/Cargo.toml -- 1
@@ -47,6 +48,7 @@ fn main() -> Result<(), Box<dyn std::error::Error>> {
 | Who is lying | `declare_lie`, `invent_deed`, `stop_lying` |
 | Who gives an alibi, or admits to lying | `vouch`, `confess` |
 | Who is together now | `tick`, which returns the `stories` and the `denials` that they told |
+| Who is asked about a deed | A meeting's `question` |
 
 | The game asks | With |
 |-|-|
@@ -89,6 +91,10 @@ fn main() -> Result<(), Box<dyn std::error::Error>> {
 - **Confession.** `confess(finn, theft)` stops Finn's lie. For its holders, every route of his lies
   about that deed loses the confession's share of its weight, so 80% under 80% leaves 16%. That's
   the weight that's shown, compared and passed on. What he witnessed, and his alibis, keep theirs.
+- **A limit.** A confession doesn't yet bring back a true story that the lie displaced. Say that Ann
+  sees a hooded thief, and lies that it was Dov. Her lie has all that her true story has, so Cleo,
+  who hears both before the confession, may keep only the lie. The confession then leaves her 16%
+  sure of the theft, and not 80%, until she hears the true story again. Asking Ann gets her that.
 - **Travel.** A denial starts at 100% with its source alone, and giving it again starts it afresh.
   It's weighed by trust as a story is, and counts as its best route. It's as interesting and as
   lasting as the gravest story, and is never blurred.
@@ -97,6 +103,29 @@ fn main() -> Result<(), Box<dyn std::error::Error>> {
   and may be said in front of anyone.
 - **Forgetting.** Whoever forgets their last story of a deed forgets its denials, except their own
   confession.
+
+## Asking about a deed
+A meeting may have one question, which is put to someone who's there:
+
+```rust
+let question = Some(Question { deed: theft, asked: ann });
+let talk = village.tick(&[Meeting { people: vec![cleo, ann], question }])?;
+```
+
+- **The turn.** The answer is that person's turn, whatever their chatter and whomever they've told
+  before. So the player can report what they saw by being asked. The others talk as usual.
+- **The answer.** It's one telling, in the tick's `stories`, with nothing blurred or embellished. It
+  takes its chain, weight and impact from the first of their `accounts`, and counts as having told
+  the hearers that account. A liar answers with their lie as it was declared. A denial is never an
+  answer.
+- **Its details.** It has the doer, the target and the place that they believe, if that account
+  gives them. One that they have only from another account is left out, since no chain may gain a
+  name or a place. The top of NOTES.md has more on this.
+- **Silence.** They say nothing if they don't believe the deed, or if the answer would accuse
+  someone to their face, own up to harm or give away their false alibi. Nobody hears it who's in its
+  chain, or whom it names as the doer.
+- **Refusal.** The whole tick is refused if the deed is unknown, or the person isn't at that
+  meeting.
 
 NOTES.md has the smaller rules.
 
@@ -129,8 +158,13 @@ tested.
 - **Tellings.** Each chain that's new after a tick has a telling in what the tick returned. Each
   story told is a route that its teller held, and its hearer then holds that route, or one from its
   source that's as convincing and has the same names and places. Unless it's a declared lie, the
-  teller gives that route some weight, believes in the deed, and blames anyone that it names as the
-  doer.
+  teller gives that route some weight, believes in the deed, and blames anyone whom they name as the
+  doer. Unless it's an answer, that goes for anyone whom the route names.
+- **Straight answers.** Whatever someone tells a hearer whom they met only where they were asked is
+  a story of the deed that they were asked about, and never a denial. It's their lie just as it was
+  declared, if they have one. Otherwise it has its route's impact, and just those of that route's
+  names and places that they believe. When they answer, who hears it, and that it's one telling from
+  their first account are only tested.
 - **One voice.** A hearer is handed just the weight that the one route had for its teller, and
   hearing it strengthens no other. How sure someone is of the deed, the doer, the target or the
   place depends on no route but each source's best for it, apart from whom they blame and, for the
@@ -169,7 +203,8 @@ tested.
   lie.
 - **Refusals.** A call that fails with a `Problem` changes nothing. Apart from `load`, a call only
   fails with one for a stranger, an unknown deed, someone who's added or listed twice, vouching for
-  oneself or with no story of the deed, or confessing with no lie ever declared about it.
+  oneself or with no story of the deed, confessing with no lie ever declared about it, or asking
+  someone who isn't at the meeting.
 - **Saves.** Whatever `save` returns, `load` accepts, and gives back the same contents. It refuses a
   save in which any one byte after the first four has changed.
 
@@ -177,15 +212,16 @@ The laws behind One voice and Nothing taken back are in src/laws.stet, and the r
 village keeps are in src/soundness.stet.
 
 ## What's only tested, or checked as it runs
-Random games, with and without denials, run beside a plain model in tests/model.tests. It checks who
-may say what to whom, that someone who always speaks up does so, how much a story may grow, fading,
-the exact weights and certainties, the believed impact, attitudes, and the order of a source's
-routes in `accounts`.
+Random games, with and without denials and questions, run beside a plain model in tests/model.tests.
+It checks who may say what to whom, that someone who always speaks up does so, the exact answer to
+each question, how much a story may grow, fading, the exact weights and certainties, the believed
+impact, attitudes, and the order of a source's routes in `accounts`.
 
 Other tests cover which story is chosen, how often details slip, that no detail is surer than its
 deed, that a tick's time keeps in proportion to what's remembered, that a seed or a loaded game goes
-on exactly as the original would, that games without denials play as they did before there were any,
-that a save with other damage is refused, and that a real save from each earlier version still loads.
+on exactly as the original would, that games without denials or without questions play as they did
+before there were any, that a save with other damage is refused, and that a real save from each
+earlier version still loads.
 
 `load` checks a save's checksum, which catches accidents but not a forger. It also checks every link
 of every chain, that each witness's story matches the record apart from the doer, that each denial's

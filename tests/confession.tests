@@ -1,5 +1,5 @@
 import /src/chain { Origin }
-import /src/gossip { Meeting }
+import /src/gossip { Meeting, Question }
 import /src/mind { Temperament }
 import /src/story { DeedId, PersonId, Sighting, Story }
 import /village { Village }
@@ -140,6 +140,9 @@ test "a confession doesn't bring back a route that the lie displaced" {
   village.confess(ann, deed)
   _ = tell(edit village, ann, cleo)
   expect weights(village, cleo) == [(:liar, 16)]
+
+  _ = village.tick([Meeting { people: [ann, cleo], question: Question { deed, asked: ann } }])
+  expect weights(village, cleo) == [(:witness, 80), (:liar, 16)]
 }
 
 test "only someone who has had a lie declared about the deed can confess" {
