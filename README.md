@@ -146,44 +146,52 @@ A weaker route that gives a different name or place is listed too, though it doe
 adds nothing to a better route may have been dropped.
 
 ## What's proved
-These hold for any number of people, sources and routes. They're about calls that return, and they
-take a route's weight as the library works it out. That's proved to be no more than the route's
-strength in memory, or for hearsay, than the hearer's trust in its source. The exact figure is only
-tested.
+These hold for any number of people, sources and routes, and for every call that returns. They share
+three gaps, which tests cover:
+
+- **The figures.** A route's weight is proved to be no more than its strength in memory, and for
+  hearsay, no more than the hearer's trust in its source. The exact weight is only tested. So are
+  what several sources come to, how much a rival or a denial takes off, how fast memories fade,
+  whether someone is sure enough to believe a deed, and how good or bad they think it was.
+- **Who speaks.** The proofs limit what can be said, but a silent village would meet them. Who
+  speaks up or answers, which story or denial they choose, and who at the meeting hears it are only
+  tested. That includes never accusing someone to their face.
+- **Denials in a tick.** One denial and No backfire are proved of the step in which a villager takes
+  in one denial. It's only tested that a tick puts each denial told through that step, at its
+  teller's weight, and that denials otherwise just fade and are forgotten.
+
+The rules are:
 
 - **Chain.** Every story that someone holds starts with a listed witness or a declared liar of that
   deed, goes to a new villager at a later tick each time, and ends with them. A witness starts with
   just what the game said that they saw, as clearly, and a liar with just the declared story. A
   chain gains a link only in a tick, when someone who held it is at a meeting with the hearer.
-- **Tellings.** Each chain that's new after a tick has a telling in what the tick returned. Each
-  story told is a route that its teller held, and its hearer then holds that route, or one from its
-  source that's as convincing and has the same names and places. Unless it's a declared lie, the
-  teller gives that route some weight, believes in the deed, and blames anyone whom they name as the
-  doer. Unless it's an answer, that goes for anyone whom the route names.
-- **Straight answers.** Whatever someone tells a hearer whom they met only where they were asked is
-  a story of the deed that they were asked about, and never a denial. It's their lie just as it was
-  declared, if they have one. Otherwise it has its route's impact, and just those of that route's
-  names and places that they believe. When they answer, who hears it, and that it's one telling from
-  their first account are only tested.
+- **Tellings.** A tick reports a telling for each chain that it adds. Each story told is a route
+  that its teller held. Its hearer then holds that route, or one from the same source that's as
+  convincing and has all its names and places. Lies aside, people only tell of a deed that they
+  believe, by a route that has some weight, and only name a doer whom they blame.
+- **Straight answers.** At a meeting where someone is asked, they tell no denial, and speak of no
+  other deed. A liar's answer is their lie, just as it was declared. Anyone else's has the impact of
+  one of their accounts, and just those of its names and places that they believe. That it's one
+  telling, and from their first account, is only tested.
 - **One voice.** A hearer is handed just the weight that the one route had for its teller, and
-  hearing it strengthens no other. How sure someone is of the deed, the doer, the target or the
-  place depends on no route but each source's best for it, apart from whom they blame and, for the
-  doer, their alibis. A name or a place that only one source gave is no surer than that route.
-  Someone with one source is exactly as sure of the deed as its best route makes them. What two or
-  more sources come to together, and how much a rival takes off, are only tested.
-- **Nothing taken back.** Taking in a story that leaves out a detail, or that's no more convincing
-  than a route from its source that gave it, changes nothing that's believed of that detail. The
-  exception is a target or a place, when the telling changes who's blamed, and so makes a source's
-  best route for it start or stop being ignored. This is proved of each telling. Only a tick
-  weakens a memory, and after one, everyone still has each route less what has faded from it, or
-  one as good. How fast it fades is only tested.
+  hearing it strengthens no other. For the deed and for each detail, only a source's best route
+  counts, though a target or a place also depends on who's blamed. A name or a place that only one
+  source gave is no surer than that route. Someone with one source is exactly as sure of the deed as
+  its best route makes them.
+- **Nothing taken back.** Taking in a story changes nothing that's believed of a detail if the story
+  leaves it out, or is no more convincing than a route from the same source that gave it. The
+  exception is a story that changes who's blamed, which may change the target or the place too. Only
+  a tick weakens a memory. After one, everyone still has each route less what has faded, or one as
+  good.
 - **Record.** No call changes or removes a recorded deed, and a tick adds no deed and no liar.
 - **Earned reputation.** An attitude's reasons are just the deeds that this villager puts down to
   that person, and they remember a story of each that names them. Its score is the sum that's given
   above. With no reasons, it's neutral. Where the other stances begin is only tested.
 - **No framing.** Nowhere along a chain is a name or a place added or changed, or good and bad
   swapped. A belief has only names and places that its holder remembers from some source, and is
-  only good or bad if some source's story is.
+  only good or bad if some source's story is. That story needn't name the doer, so a nameless lie
+  can still make someone's good deed count against them.
 - **Word of mouth.** Every denial that someone holds goes from its source to a new villager at a
   later tick each time, and ends with them. Only `vouch` and `confess` start one, at 100%, and they
   change nobody but its source. Its chain gains a link only in a tick, which reports it, when
@@ -193,14 +201,14 @@ tested.
   worth just what the better of the two is, and changes no other denial.
 - **No backfire.** Taking in an alibi never makes anyone surer that its subject did it, or changes
   how sure they are that it happened. Taking in a confession never makes them surer that it
-  happened. This is proved of each telling, with its rounding. How much either takes off, who
-  chooses to tell one, and how denials fade and are forgotten are only tested.
-- **Whole answers.** `reputation` lists everyone else once, `beliefs` each remembered deed once and
-  in order, and `accounts` each remembered route once, with its weight and the highest first.
-  `denials` lists just those that are held, with the highest weight first.
+  happened.
+- **Whole answers.** `reputation` lists everyone else once, and `beliefs` each remembered deed once
+  and in order. `accounts` lists each remembered route once, with its weight, and `denials` just
+  those that are held. Both put the highest percent first. The order within one percent isn't
+  proved, and that a denial's percent is its weight is only tested.
 - **Settings.** A new person knows nothing, and has the temperament that the game gave. `set_trust`
   sets just that one villager's trust in that one person, and `stop_lying` or `confess` ends that
-  lie.
+  lie. That trust, temperaments and lies otherwise stay as they were set is only tested.
 - **Refusals.** A call that fails with a `Problem` changes nothing. Apart from `load`, a call only
   fails with one for a stranger, an unknown deed, someone who's added or listed twice, vouching for
   oneself or with no story of the deed, confessing with no lie ever declared about it, or asking
