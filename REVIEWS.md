@@ -73,3 +73,86 @@ All of it went through the Rust crate, from callers that aren't committed.
   tests caught each: a denial that's heard twice becomes the hearer's at full strength, a deed is
   believed whatever the doubt, `denials` shows the wrong weight, a lie ends once it's told, and
   every believed impact is 100 or −100.
+
+## 2027-01-09, a second review, at 7c00062
+This one looked where the first didn't: whole villages over time, several liars, short memories, and
+the sample game's words. It found one bug in the library and a small one in the sample game. There
+was no panic, lost data or refused save.
+
+The cases use the cast above. An *ordinary village* is 40 people with the default temperament, who
+meet in random threes in every tick. Its figures are for 100 seeds.
+
+### Bugs
+1. **A liar comes to believe their own lie, once a second liar tells it.**
+   - **Input.** Finn invents an assault by Wren, with impact −60. Hob is declared to tell the very
+     same story, and tells Finn. Then Finn confesses, and Cleo asks him about it.
+   - **The right answer.** Finn doesn't believe an assault that he made up, so he scores Wren 0 and
+     says nothing to Cleo. NOTES.md says that a liar never believes their lie, and `declare_lie`
+     that they don't come to believe it.
+   - **What it did.** Finn is 80% sure of it, and scores Wren −48. After confessing, he answers with
+     the story that he invented, by the chain Hob, Finn, Cleo, and she scores Wren −38. His
+     confession, when he tells her that too, leaves her at −38.
+   - It needs no staging. In an ordinary village with those two liars, Finn had turned against Wren
+     by tick 48 on every seed, and on every seed he accused Wren again after confessing.
+   - The rule may only mean that a liar's own telling doesn't sway them. If so, NOTES.md and
+     `declare_lie` need to say that, since a game that bribes two people will meet this.
+2. **The sample game says "hasn't heard yet" of someone who has heard, and forgotten.**
+   - **Input.** Run it with seed 4.
+   - **The right answer.** Hob isn't shown as yet to hear. The game has just printed both denials
+     being told to him, and `Hob to Bram: "Finn lied about it."`
+   - **What it did.** The table at dusk says `Hob   neutral    0  hasn't heard yet`. There are 68
+     such rows in seeds 1 to 200. The library's answer is right, and only the words are wrong.
+
+### For the owner to decide
+Each of these follows the rules as they're written, but could hurt a game. The worst come first.
+
+1. **One public event can silence all lesser news, until that news is forgotten.** Each witness's
+   story is told separately to each hearer, even to those who saw it themselves. In an ordinary
+   village, some people see a fire, and 24 ticks later Ann alone sees Wren's theft:
+
+   | Who saw the fire | Its impact | Blame Wren 48 ticks later | Ever blame Wren |
+   |-|-:|-:|-:|
+   | There was none | | 40 | 40 |
+   | 1 villager | −60 | 40 | 40 |
+   | 10 | −60 | 6 | 24 |
+   | All 40 | −60 | 2 | 2 |
+   | All 40 | −100 | 1 | 1 |
+
+   The counts are means, and include Ann. When all 40 saw the fire of −60, it was over 99.9% of all
+   that was told in the next 200 ticks, and on 61 seeds the theft wasn't mentioned once. A good deed
+   of +60 does the same. So a player who saves the village in front of everyone can then steal in
+   plain sight. Should a deed stay as interesting to someone who's already sure of it?
+2. **The player can lie, but can never take it back or clear a friend.** With the chatter of 0 that
+   the docs advise, the player only speaks when asked, and a denial is never an answer. Wren sees
+   the theft, is declared to lie that it was Dov, and is asked by Bram, who scores Dov −32. `confess`
+   and `vouch` for Wren are both accepted. After 100 more questions and 100 more meetings, Bram has
+   no denial, and still scores Dov −32. No call changes a person's chatter.
+3. **A thief can be talked out of their own deed.** NOTES.md lets a witness be talked round, and the
+   doer is no exception. Wren has a memory of 200, and is the theft's clear witness. After 24 ticks,
+   three liars say that it was Dov. Wren is then 85% sure of Dov, and scores him −34.
+4. **Hearing a story again can make someone forget it sooner.** Cleo has a memory of 200, and trusts
+   Bram 50 and Hob 100. Hob trusts Ann 41. Ann tells both, and Bram tells Cleo, who is 40% sure. She
+   blames Wren for 95 ticks, and remembers for 413. If Hob tells her too, his 41% replaces Bram's
+   route, though it's fainter in memory. She then blames Wren for 53 ticks, and remembers for 213.
+5. **Where trust is 100, a rumor outlives everyone's memory.** A story doesn't fade in the tick that
+   it's told, so the longest chain is the most convincing. Among 1,000 otherwise ordinary villagers
+   with a memory of 10, Ann's own sight lasts 26 ticks. Wren was still blamed at tick 240, and
+   chains reached 268 people. With 200 villagers and a memory of 200, a chain ran through all of
+   them, while at trust 99 none passed 7.
+
+### What was tried
+All of it went through the released Rust crate, from callers that aren't committed.
+
+- **Denials in a tick,** which README.md says are only tested. 20,000 random games had memories from
+  1 to 200, and told 1.6 million denials. Each tick was compared with a silent one from the same
+  save. No denial backfired, outlived its deed or went to someone who knew nothing. Nobody lost a
+  name to a nameless story, or was accused to their face.
+- **Clearing a name.** In an ordinary village, a confession after six ticks of lying took those who
+  blamed Wren from 28 to about 1, within 48 ticks.
+- **Size and time.** 200,000 people, 200,000 lies by one liar, 300 vouchers at one meeting and a
+  save of 4.7 GB all work. Ticks are quick again once a great deal is forgotten. A game of 200,000
+  ticks, with refused calls and loads on other threads, kept its speed and stayed under 20 MB.
+- **Odd input.** The largest and smallest ids and seeds work, as does the largest memory. A file of
+  zeros is refused, and so is a save with any length of its start or end zeroed.
+- **Builds.** `stet build` and `stet release` play 1,000 games alike, and README.md's example prints
+  what it says.
