@@ -58,3 +58,11 @@ fn dov_asks_the_witness_and_gets_a_straight_answer() {
         );
     }
 }
+
+#[test]
+fn hob_is_not_shown_as_yet_to_hear_what_he_has_forgotten() {
+    let page = play("4");
+    assert!(page.contains("to Hob: \"Finn lied about it.\""));
+    let dusk = table(&page, "What they think of Dov by dusk:");
+    assert!(!dusk.contains(&"  Hob   neutral    0  hasn't heard yet"));
+}
