@@ -1,5 +1,5 @@
 //! Runs the demo as a player would.
-use std::process::Command;
+use std::{collections::HashSet, process::Command};
 
 fn play(seed: &str) -> String {
     let output = Command::new(env!("CARGO_BIN_EXE_hen_thief")).arg(seed).output().unwrap();
@@ -65,4 +65,37 @@ fn hob_is_not_shown_as_yet_to_hear_what_he_has_forgotten() {
     assert!(page.contains("to Hob: \"Finn lied about it.\""));
     let dusk = table(&page, "What they think of Dov by dusk:");
     assert!(!dusk.contains(&"  Hob   neutral    0  hasn't heard yet"));
+}
+
+/// Who hears a denial in this line, or gives one.
+fn learns_of_a_denial(line: &str) -> Option<&str> {
+    if line.ends_with("vouches for him.") || line.ends_with("confesses.") {
+        return line.split(' ').next();
+    }
+    let (people, said) = line.split_once(": ")?;
+    let is_denial = said.contains("can swear that") || said.contains("lied about it");
+    people.rsplit(' ').next().filter(|_| is_denial)
+}
+
+#[test]
+fn what_each_villager_is_said_to_have_heard_fits_the_page_so_far() {
+    let mut forgotten = 0;
+    for seed in 1..=200 {
+        let page = play(&seed.to_string());
+        let (mut informed, mut is_of_dov) = (HashSet::new(), false);
+        for line in page.lines() {
+            informed.extend(learns_of_a_denial(line));
+            if !line.starts_with(' ') {
+                is_of_dov = line.starts_with("What they think of Dov");
+            } else if is_of_dov {
+                let has_heard = informed.contains(line.split_whitespace().next().unwrap());
+                assert_eq!(line.ends_with("hasn't heard yet"), !has_heard, "seed {seed}: {line}");
+                if has_heard && !line.contains("% by ") {
+                    assert!(line.ends_with("heard, but has forgotten"), "seed {seed}: {line}");
+                    forgotten += 1;
+                }
+            }
+        }
+    }
+    assert!(forgotten > 0);
 }
