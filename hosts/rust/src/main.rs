@@ -1,7 +1,7 @@
 //! A tiny game: you steal a hen, a friend lies for you, and word gets around, until word of
 //! mouth clears the man who was framed. The game moves people about and words their lines. The
 //! library decides what they say and believe.
-use std::error::Error;
+use std::{collections::HashSet, error::Error};
 use stet_village::*;
 
 type Result<T> = std::result::Result<T, Box<dyn Error>>;
@@ -80,7 +80,15 @@ fn denial_words(told: &DenialTelling) -> String {
     }
 }
 
-fn pass_hours(village: &mut Village, hours: u32, dice: &mut u64) -> Result<()> {
+/// Those who have ever been told a denial. The library only knows who still remembers one.
+type Informed = HashSet<PersonId>;
+
+fn pass_hours(
+    village: &mut Village,
+    hours: u32,
+    dice: &mut u64,
+    informed: &mut Informed,
+) -> Result<()> {
     for _ in 0..hours {
         let talk = village.tick(&wander(dice))?;
         for telling in talk.stories {
@@ -93,6 +101,7 @@ fn pass_hours(village: &mut Village, hours: u32, dice: &mut u64) -> Result<()> {
         for told in talk.denials.iter().filter(|told| told.is_new) {
             let (teller, hearer) = (name(told.teller), name(told.hearer));
             println!("  {teller} to {hearer}: \"{}.\"", denial_words(told));
+            informed.insert(told.hearer);
         }
     }
     Ok(())
@@ -145,11 +154,16 @@ fn show_chains(village: &Village, villager: PersonId, deed: DeedId) -> Result<()
 }
 
 /// Shows what each villager thinks of Dov, and which denials have reached them.
-fn show_denials(village: &Village, deed: DeedId) -> Result<()> {
+fn show_denials(village: &Village, deed: DeedId, informed: &Informed) -> Result<()> {
     for attitude in village.reputation(DOV)?.iter().filter(|each| each.villager != PLAYER) {
         let denials = village.denials(attitude.villager, deed)?;
-        let heard: Vec<_> = denials.iter().map(denial_route).collect();
-        let heard = if heard.is_empty() { "hasn't heard yet".into() } else { heard.join("; ") };
+        let heard = if !denials.is_empty() {
+            denials.iter().map(denial_route).collect::<Vec<_>>().join("; ")
+        } else if informed.contains(&attitude.villager) {
+            "heard, but has forgotten".into()
+        } else {
+            "hasn't heard yet".into()
+        };
         let stance = format!("{:?}", attitude.stance).to_lowercase();
         println!("  {:<6}{stance:<8}{:>4}  {heard}", name(attitude.villager), attitude.score);
     }
@@ -164,38 +178,38 @@ fn denial_route(DenialAccount { denial, weight }: &DenialAccount) -> String {
 
 fn main() -> Result<()> {
     let seed = std::env::args().nth(1).map_or(Ok(1), |text| text.parse())?;
-    let (mut village, mut dice) = (settle(seed)?, seed);
+    let (mut village, mut dice, mut informed) = (settle(seed)?, seed, Informed::new());
 
     println!("You are Wren. You steal a hen. Ann sees you, and Bram sees a hooded figure.");
     let truth = Story { doer: Some(PLAYER), target: Some(EDDA), place: Some(MILL), impact: -30 };
     let hooded = Sighting { witness: BRAM, clarity: 70, face: Face::Hidden };
     let theft = village.report_deed("theft", &truth, &[Sighting::with_defaults(ANN), hooded])?;
-    pass_hours(&mut village, 4, &mut dice)?;
+    pass_hours(&mut village, 4, &mut dice, &mut informed)?;
     println!("\nBy noon:");
     show_opinions(&village, theft)?;
 
     println!("\nYou pay Finn to swear that it was Dov, who's away at the fair.");
     village.declare_lie(FINN, theft, &Story { doer: Some(DOV), ..truth })?;
-    pass_hours(&mut village, 12, &mut dice)?;
+    pass_hours(&mut village, 12, &mut dice, &mut informed)?;
     println!("\nBy midnight:");
     show_opinions(&village, theft)?;
     println!("\nWhere Edda got it from:");
     show_chains(&village, EDDA, theft)?;
 
     println!("\nWhat they think of Dov:");
-    show_denials(&village, theft)?;
+    show_denials(&village, theft, &informed)?;
 
     println!("\nBram remembers seeing Dov off to the fair, and vouches for him.");
     village.vouch(BRAM, theft, DOV)?;
-    pass_hours(&mut village, 1, &mut dice)?;
+    pass_hours(&mut village, 1, &mut dice, &mut informed)?;
     println!("\nWhat they think of Dov an hour later:");
-    show_denials(&village, theft)?;
+    show_denials(&village, theft, &informed)?;
 
     println!("\nFinn loses his nerve, and confesses.");
     village.confess(FINN, theft)?;
-    pass_hours(&mut village, 16, &mut dice)?;
+    pass_hours(&mut village, 16, &mut dice, &mut informed)?;
     println!("\nWhat they think of Dov by dusk:");
-    show_denials(&village, theft)?;
+    show_denials(&village, theft, &informed)?;
     println!("\nAnd of you:");
     show_opinions(&village, theft)?;
 
