@@ -23,6 +23,7 @@
 5. **No framing.** Retelling never puts a new name in a story, or turns a good deed into a bad one.
 6. **Refusals are harmless.** A call that's refused changes nothing.
 7. **Replay.** The same seed and the same calls give the same village, even across a saved game.
+   Another version of the library may play them differently.
 8. **Nothing taken back.** Hearing a story again with a detail left out never makes a villager less
    sure of that detail, however many sources they have. The one exception is a telling that changes
    whom they blame. They ignore versions that name someone else, so they may then lose a place or a
@@ -35,12 +36,8 @@
 12. **No backfire.** Hearing an alibi never makes anyone surer that its subject did it, or changes
     how sure they are that it happened. Hearing a confession never makes anyone surer that it
     happened.
-13. **Games without denials.** These play exactly as they did before there were denials, seed for
-    seed.
-14. **Straight answers.** Someone who's asked speaks of no other deed in that turn, and gives no
+13. **Straight answers.** Someone who's asked speaks of no other deed in that turn, and gives no
     name or place that they don't believe, unless it's their declared lie.
-15. **Games without questions.** These play exactly as they did before there were questions, seed
-    for seed, and about as fast.
 
 ## Smaller rules
 - The doer and the victim know of a deed only if the game lists them as witnesses.

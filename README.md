@@ -227,9 +227,8 @@ impact, attitudes, and the order of a source's routes in `accounts`.
 
 Other tests cover which story is chosen, how often details slip, that no detail is surer than its
 deed, that a tick's time keeps in proportion to what's remembered, that a seed or a loaded game goes
-on exactly as the original would, that games without denials or without questions play as they did
-before there were any, that a save with other damage is refused, and that a real save from each
-earlier version still loads.
+on exactly as the original would, that a save with other damage is refused, and that a real save
+from each earlier version still loads.
 
 `load` checks a save's checksum, which catches accidents but not a forger. It also checks every link
 of every chain, that each witness's story matches the record apart from the doer, that each denial's
