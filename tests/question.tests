@@ -7,39 +7,9 @@ import ./mill {
   blame, certainty, deed, denials_of, finn, greta, hob, quiet_village, score, steady, talk, tell,
   wren,
 }
+import ./robbery { accounts_of, ask, ask_among, framing, nameless, robbed, silence, stories }
 
-const silence = Talk { stories: [], denials: [] }
-const nameless = Story { ..theft, doer: none }
-const framing = Story { ..theft, doer: dov }
 const rescue = Story { doer: dov, target: none, place: none, impact: 30 }
-
-// Wren has stolen from Edda at the mill.
-fn robbed(
-  seed: Int = 1,
-  sightings: [Sighting] = [Sighting { witness: ann }],
-  unusual: [(PersonId, Temperament)] = [],
-) -> Village {
-  var village = quiet_village(seed, unusual)
-  village.add_person(edda, steady)
-  _ = village.report_deed("theft", theft, sightings)
-  village
-}
-
-fn ask_among(edit village: Village, people: [PersonId], asked: PersonId) -> Talk {
-  village.tick([Meeting { people, question: Question { deed, asked } }])
-}
-
-// The two meet alone for one tick. Returns all that's said in it.
-fn ask(edit village: Village, asker: PersonId, asked: PersonId) -> Talk {
-  ask_among(edit village, [asker, asked], asked)
-}
-
-fn stories(said: Talk) -> List<Story> { said.stories.map(telling => telling.story) }
-
-// The weight and the chain of each of someone's accounts.
-fn accounts_of(village: Village, villager: PersonId) -> List<(Int, List<PersonId>)> {
-  village.accounts(villager, deed).map(account => (Int(account.weight), route(account)))
-}
 
 test "a silent, vague and boastful witness gives a straight answer, and gives it again" {
   shy = Temperament { ..steady, chatter: 0, vagueness: 100, embellishment: 100 }
