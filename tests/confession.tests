@@ -1,13 +1,14 @@
 import /src/chain { Origin }
-import /src/gossip { Meeting, Question }
+import /src/gossip { Meeting }
 import /src/mind { Temperament }
 import /src/story { DeedId, PersonId, Sighting, Story }
 import /village { Village }
-import ./cast { ann, belief_of, bram, cleo, dov, stranger }
+import ./cast { ann, belief_of, bram, cleo, dov, stranger, theft }
 import ./mill {
   after_theft, blame, certainty, deed, denials_of, finn, frame_dov, framing, hob, quiet_village,
   score, steady, tell, truth, wait, wren,
 }
+import ./robbery { nameless, robbed }
 
 fn weights(village: Village, villager: PersonId) -> List<(Origin, Int)> {
   village.accounts(villager, deed).map(account => (account.chain.origin, Int(account.weight)))
@@ -131,18 +132,32 @@ test "a true story that comes in the same tick as the confession isn't dropped f
   expect weights(village, cleo) == [(:witness, 64), (:liar, 16)]
 }
 
-// README.md gives this as a limit. The repair is left for later.
-test "a confession doesn't bring back a route that the lie displaced" {
-  var village = after_hooded_theft()
+test "a confession brings back the true story, whenever that was heard" {
+  var village = robbed(each(0..40), [Sighting { witness: ann, face: :hidden }])
+  if each(true, false) { _ = tell(edit village, ann, cleo) }
+  village.declare_lie(ann, deed, Story { ..theft, doer: dov })
   _ = tell(edit village, ann, cleo)
-  village.declare_lie(ann, deed, framing)
-  _ = tell(edit village, ann, cleo)
+  expect score(village, cleo, dov) == -32
+
   village.confess(ann, deed)
   _ = tell(edit village, ann, cleo)
-  expect weights(village, cleo) == [(:liar, 16)]
-
-  _ = village.tick([Meeting { people: [ann, cleo], question: Question { deed, asked: ann } }])
   expect weights(village, cleo) == [(:witness, 80), (:liar, 16)]
+  expect certainty(village, cleo) == 80 and belief_of(village, cleo, deed).story == nameless
+  expect score(village, cleo, dov) == 0
+}
+
+test "confessing to an exaggeration doesn't clear the guilty" {
+  var village = robbed(each(0..5))
+  _ = tell(edit village, ann, cleo)
+  expect score(village, cleo, wren) == -32
+
+  village.declare_lie(ann, deed, Story { ..theft, impact: -90 })
+  _ = tell(edit village, ann, cleo)
+  expect score(village, cleo, wren) == -72 and certainty(village, cleo) == 80
+
+  village.confess(ann, deed)
+  _ = tell(edit village, ann, cleo)
+  expect score(village, cleo, wren) == -32 and certainty(village, cleo) == 80
 }
 
 test "only someone who has had a lie declared about the deed can confess" {
