@@ -131,11 +131,12 @@ pub spec fn Mind.recalls(self, report: Report) -> Bool {
 }
 
 // Whether this person remembers a route from the report's source that's at least as convincing, and
-// that has every name and place that the report has.
+// that has every name and place that the report has. A lie is never as good as what was witnessed.
 pub spec fn Mind.has_as_good_as(self, report: Report) -> Bool {
   said = report.chain.last().story
   @has_route(report.chain.deed, report.chain.source(), kept => {
     @weight_of(kept) >= @weight_of(report)
+      and (if report.chain.origin == :witness { kept.chain.origin == :witness })
       and (said.doer is none or said.doer == kept.chain.last().story.doer)
       and (said.target is none or said.target == kept.chain.last().story.target)
       and (said.place is none or said.place == kept.chain.last().story.place)
@@ -384,6 +385,13 @@ pub fn Mind.learn(edit self, take report: Report) -> Novelty {
   claim if earlier is some(routes) { routes.all(route => @has_as_good_as(route)) }
   claim every other: Report {
     if before.has_as_good_as(other) { @has_as_good_as(other) }
+  }
+
+  // **Lies erase nothing.** Every account that began with a witness outlasts the hearing of a lie.
+  claim if heard.chain.origin == :liar {
+    every other: Report {
+      if other.chain.origin == :witness and before.recalls(other) { @recalls(other) }
+    }
   }
 
   // On each topic, the source counts as the better of this route and the one that it counted as.

@@ -174,6 +174,32 @@ test "a place that came with no name is lost to a rival that's no longer ignored
   expect blame_and_place(routes + [(1, said(2, 0, fifths))]) == (blamed, 0)
 }
 
+// Each route comes with its source, and whether it began as a lie.
+fn having_heard_lies(routes: [(Few, Heard, Bool)], trust: [Percent; 3]) -> Mind {
+  var mind = having_heard([], trust)
+  for (source, heard, is_lie) in routes {
+    var report = heard.report(source)
+    if is_lie { report.chain.origin = :liar }
+    _ = mind.learn(report)
+  }
+
+  mind
+}
+
+fn Mind.witnessed(self, source: Few) -> List<Report> {
+  routes = @routes(deed, PersonId(10 + source)) else return []
+  routes.list().filter(report => report.chain.origin == :witness)
+}
+
+test "whenever lies are heard, just the same is kept of what was witnessed" (
+  routes: List<(Few, Heard, Bool)>,
+  trust: [Percent; 3],
+) {
+  misled = having_heard_lies(routes, trust)
+  spared = having_heard_lies(routes.filter(((_, _, is_lie)) => not is_lie), trust)
+  for source in 0..=2 { expect misled.witnessed(source) == spared.witnessed(source) }
+}
+
 // An alibi is for a doer that `Heard` can name, and a confession is by one of its sources.
 data Denied { kind: DenialKind, about: Few, source: Few, teller: Few, strength: Weight }
 
@@ -196,13 +222,7 @@ test "a denial never backfires, and a second route that's no better changes noth
   denials: List<Denied>,
   trust: [Percent; 3],
 ) {
-  var mind = having_heard([], trust)
-  for (source, heard, is_lie) in routes {
-    var report = heard.report(source)
-    if is_lie { report.chain.origin = :liar }
-    _ = mind.learn(report)
-  }
-
+  var mind = having_heard_lies(routes, trust)
   for denied in denials {
     (earlier, about) = (mind.belief(deed), denied.held().denial.about)
     mind.learn_denial(denied.held())

@@ -322,12 +322,13 @@ fn Model.heard(self, village: Village, telling: Telling, meetings: [Meeting]) ->
 }
 
 // Returns what the hearer knows after this, given what they knew. A route goes only if it adds no
-// detail to one that's better, or as good and earlier.
+// detail to one that's better, or as good and earlier. What was witnessed never goes for a lie.
 fn Model.after(self, known: [Memory], memory: Memory) -> List<Memory> {
   is_spare = known.any(
     held => held.source() == memory.source()
       and not @is_better(memory, held)
       and not adds_detail(memory.end().story, held.end().story)
+      and not (held.is_lie and not memory.is_lie)
   )
 
   if is_spare { return known }
@@ -335,6 +336,7 @@ fn Model.after(self, known: [Memory], memory: Memory) -> List<Memory> {
     held => held.source() != memory.source()
       or not @is_better(memory, held)
       or adds_detail(held.end().story, memory.end().story)
+      or (memory.is_lie and not held.is_lie)
   )
 
   kept + [memory]

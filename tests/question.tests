@@ -1,8 +1,8 @@
 import /src/gossip { Meeting, Question, Talk, Telling }
 import /src/mind { Temperament }
-import /src/story { DeedId, PersonId, PlaceId, Sighting, Story }
+import /src/story { DeedId, PlaceId, Sighting, Story }
 import /village { Village }
-import ./cast { ann, belief_of, bram, cleo, dov, edda, route, seen_by, stranger, theft }
+import ./cast { ann, belief_of, bram, cleo, dov, seen_by, stranger, theft }
 import ./mill {
   blame, certainty, deed, denials_of, finn, greta, hob, quiet_village, score, steady, talk, tell,
   wren,
