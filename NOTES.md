@@ -38,6 +38,8 @@
     happened.
 13. **Straight answers.** Someone who's asked speaks of no other deed in that turn, and gives no
     name or place that they don't believe, unless it's their declared lie.
+14. **Lies erase nothing.** Hearing a lie never makes anyone lose an account that began with a
+    witness.
 
 ## Smaller rules
 - The doer and the victim know of a deed only if the game lists them as witnesses.
@@ -60,8 +62,9 @@
   believe every name and place in it.
 - Enough sources can talk a witness round, even from a clear sight.
 - A route is dropped only if another from its source is at least as convincing and has all its names
-  and places. It doesn't come back if trust changes or a confession arrives later. A weaker route
-  with a different name or place is kept, and stands if it becomes the more convincing.
+  and places, and what was witnessed is never dropped for a lie. A dropped route doesn't come back
+  if trust changes or a confession fades. A weaker route with a different name or place is kept, and
+  stands if it becomes the more convincing.
 - Of two routes with the same weight, the one that's stronger in memory is the more convincing, and
   after that, the one that was heard first.
 - A hearer weighs their trust in the last teller and in the source, but not in those between.
@@ -98,8 +101,7 @@ README.md has the main rules.
   the person whom they accuse, and one who lies again after confessing may still tell the
   confession, and tells the lie at full weight. But a false alibi silences its voucher's own lie if
   that names the same doer.
-- A true story that a lie displaced ought to count again once the lie is confessed. It doesn't yet,
-  since the owner has left that repair for later.
+- A true story that an earlier version dropped for a lie stays lost in its save.
 
 ### Questions
 README.md has the main rules.

@@ -91,10 +91,9 @@ fn main() -> Result<(), Box<dyn std::error::Error>> {
 - **Confession.** `confess(finn, theft)` stops Finn's lie. For its holders, every route of his lies
   about that deed loses the confession's share of its weight, so 80% under 80% leaves 16%. That's
   the weight that's shown, compared and passed on. What he witnessed, and his alibis, keep theirs.
-- **A limit.** A confession doesn't yet bring back a true story that the lie displaced. Say that Ann
-  sees a hooded thief, and lies that it was Dov. Her lie has all that her true story has, so Cleo,
-  who hears both before the confession, may keep only the lie. The confession then leaves her 16%
-  sure of the theft, and not 80%, until she hears the true story again. Asking Ann gets her that.
+- **The true story.** What a liar witnessed is kept beside their lie, whichever is heard first, and
+  counts again once the lie is discounted. Say that Ann sees a hooded thief, and lies that it was
+  Dov. Cleo hears both, and the confession. She's 80% sure of the theft, and Ann is still one source.
 - **Travel.** A denial starts at 100% with its source alone, and giving it again starts it afresh.
   It's weighed by trust as a story is, and counts as its best route. It's as interesting and as
   lasting as the gravest story, and is never blurred.
@@ -143,7 +142,7 @@ sure that it happened, and 64% sure that it was the player:
 | 64 | Ann, Bram, Cleo | The player |
 
 A weaker route that gives a different name or place is listed too, though it doesn't count. One that
-adds nothing to a better route may have been dropped.
+adds nothing to a better route may have been dropped, but never a witness's for a lie.
 
 ## What's proved
 These hold for any number of people, sources and routes, and for every call that returns. They share
@@ -184,6 +183,9 @@ The rules are:
   exception is a story that changes who's blamed, which may change the target or the place too. Only
   a tick weakens a memory. After one, everyone still has each route less what has faded, or one as
   good.
+- **Lies erase nothing.** Taking in a lie leaves every account that began with a witness in place.
+  Wherever these rules let another route stand in for such an account, that began with the witness
+  too.
 - **Record.** No call changes or removes a recorded deed, and a tick adds no deed and no liar.
 - **Earned reputation.** An attitude's reasons are just the deeds that this villager puts down to
   that person, and they remember a story of each that names them. Its score is the sum that's given

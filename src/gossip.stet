@@ -155,7 +155,7 @@ pub spec fn only_fades(before: Minds, after: Minds) -> Bool {
 }
 
 // Runs one tick. Memories fade before they take in what's said, so that it arrives fresh. Denials
-// arrive before stories, so that no route is dropped for a lie that's confessed in the same tick.
+// arrive before stories, so a lie that's confessed in the same tick is already discounted.
 pub fn spread(edit minds: Minds, meetings: [Meeting], tick: Int, seed: u64) -> Talk {
   proved require chains_reach_holders(minds), denials_reach_holders(minds)
   claim minds.keys() == (old minds).keys()

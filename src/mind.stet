@@ -41,6 +41,13 @@ pub data Report {
   told: Set<PersonId> = Set(),
 }
 
+// Whether this could stand in for another route from its source, if it were as convincing. A lie
+// can't for what was witnessed, which has to count again if the lie is discounted.
+fn Report.covers(self, other: Report) -> Bool {
+  @chain.last().story.covers(other.chain.last().story)
+    and (@chain.origin == :witness or other.chain.origin == :liar)
+}
+
 // The routes that are remembered of one source's story, in the order that they were heard. Every
 // tick visits them all, and most stories have just one. So it's held in place, with `later` beside
 // the fields that a tick reads. With a plain list, ticks took a third longer.
@@ -374,7 +381,7 @@ pub fn Mind.beliefs(self) -> List<Belief> {
   beliefs
 }
 
-// A route is only dropped for another from its source that's as convincing and has all its details.
+// A route is only dropped for another from its source that's as convincing and covers it.
 pub fn Mind.learn(edit self, take report: Report) -> Novelty {
   spec heard = old report
   spec before = old self
@@ -444,11 +451,11 @@ pub fn Mind.learn(edit self, take report: Report) -> Novelty {
 
   spec all = [known.first] + known.later
   voice = @voice(report)
-  if known.any(held => @voice(held).story.covers(voice.story) and not voice.beats(@voice(held))) {
+  if known.any(held => held.covers(report) and not voice.beats(@voice(held))) {
     prove every topic: Topic {
       prevailing(@foremost(all, topic), voice, topic) == @foremost(all, topic)
     } by {
-      spare_route(self, all, voice, topic)
+      spare_route(self, all, report, topic)
     }
 
     return :same_source
@@ -472,8 +479,7 @@ fn Mind.joined(self, known: Routes, take report: Report) -> Routes {
   claim result.all(kept => identical(kept, heard) or known.any(held => identical(kept, held)))
   claim known.all(
     held => result.any(kept => identical(kept, held))
-      or (heard.chain.last().story.covers(held.chain.last().story)
-        and @weight_of(heard) >= @weight_of(held))
+      or (heard.covers(held) and @weight_of(heard) >= @weight_of(held))
   )
   claim every topic: Topic {
     @foremost([result.first] + result.later, topic)
@@ -482,13 +488,13 @@ fn Mind.joined(self, known: Routes, take report: Report) -> Routes {
 
   voice = @voice(report)
   var kept = known.list()
-  kept.retain(held => not (voice.story.covers(@voice(held).story) and voice.beats(@voice(held))))
+  kept.retain(held => not (report.covers(held) and voice.beats(@voice(held))))
   spec rest = kept
   prove every topic: Topic {
     prevailing(@foremost(rest, topic), voice, topic)
       == prevailing(@foremost(all, topic), voice, topic)
   } by {
-    dropped_routes(self, all, voice, topic)
+    dropped_routes(self, all, report, topic)
   }
 
   kept.push(report)

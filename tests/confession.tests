@@ -114,19 +114,15 @@ test "a liar's own confession outlasts their last story, until it fades" {
   expect denials_of(village, ann).is_empty()
 }
 
-fn after_hooded_theft() -> Village {
-  var village = quiet_village()
-  _ = village.report_deed("theft", truth, [Sighting { witness: ann, face: :hidden }])
-  village
-}
-
 test "a true story that comes in the same tick as the confession isn't dropped for the lie" {
-  var village = after_hooded_theft()
+  var village = quiet_village(1, [(ann, Temperament { ..steady, memory: 10 })])
+  _ = village.report_deed("theft", truth, [Sighting { witness: ann, face: :hidden }])
   _ = tell(edit village, ann, bram)
   village.declare_lie(ann, deed, framing)
   _ = tell(edit village, ann, cleo)
-  village.stop_lying(ann, deed)
-  _ = tell(edit village, ann, cleo)
+
+  // Ann forgets what she saw, so that she has only her confession to tell.
+  wait(edit village, 30)
   village.confess(ann, deed)
   _ = village.tick([Meeting { people: [bram, cleo] }, Meeting { people: [ann, cleo] }])
   expect weights(village, cleo) == [(:witness, 64), (:liar, 16)]

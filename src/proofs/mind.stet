@@ -54,6 +54,12 @@ proof fn nothing_gained(before: Mind, after: Mind) {
 pub proof fn recalled_is_as_good(mind: Mind, report: Report) {
   require mind.recalls(report)
   claim mind.has_as_good_as(report)
+
+  prove every kept: Report {
+    if kept.chain == report.chain and kept.strength >= report.strength {
+      mind.weight_of(kept) >= mind.weight_of(report)
+    }
+  }
 }
 
 // Only trust and confessions decide which route is best.
@@ -67,30 +73,30 @@ proof fn same_trust(a: Mind, b: Mind, routes: [Report], topic: Topic) {
 }
 
 // A route that a held one makes redundant wouldn't have counted on any topic.
-proof fn spare_route(mind: Mind, routes: [Report], voice: Voice, topic: Topic) {
-  require routes.any(
-    held => mind.voice(held).story.covers(voice.story) and not voice.beats(mind.voice(held))
-  )
+proof fn spare_route(mind: Mind, routes: [Report], heard: Report, topic: Topic) {
+  spec voice = mind.voice(heard)
+
+  require routes.any(held => held.covers(heard) and not voice.beats(mind.voice(held)))
+
   claim prevailing(mind.foremost(routes, topic), voice, topic) == mind.foremost(routes, topic)
 
-  last = mind.voice(routes[routes.size - 1])
-  if not last.story.covers(voice.story) or voice.beats(last) {
-    spare_route(mind, routes[..routes.size - 1], voice, topic)
+  last = routes[routes.size - 1]
+  if not last.covers(heard) or voice.beats(mind.voice(last)) {
+    spare_route(mind, routes[..routes.size - 1], heard, topic)
   }
 }
 
 // Nor would the routes that a new one makes redundant.
-proof fn dropped_routes(mind: Mind, routes: [Report], voice: Voice, topic: Topic) {
-  spec kept = routes.filter(
-    held => not (voice.story.covers(mind.voice(held).story) and voice.beats(mind.voice(held)))
-  )
+proof fn dropped_routes(mind: Mind, routes: [Report], heard: Report, topic: Topic) {
+  spec voice = mind.voice(heard)
+  spec kept = routes.filter(held => not (heard.covers(held) and voice.beats(mind.voice(held))))
   spec of_kept = mind.foremost(kept, topic)
   spec of_all = mind.foremost(routes, topic)
   claim of_kept == of_all
     or (voice.story.gives(topic) and is_beaten(of_kept, voice) and is_beaten(of_all, voice))
 
   if routes.size > 0 {
-    dropped_routes(mind, routes[..routes.size - 1], voice, topic)
+    dropped_routes(mind, routes[..routes.size - 1], heard, topic)
   }
 }
 
