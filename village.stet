@@ -82,6 +82,17 @@ pub type Village {
   // **Word of mouth.** So does each denial's, from someone who could have given it.
   claim has_sound_denials(@minds, @chronicle, @now)
   claim has_sound_record(@minds, @chronicle, @now)
+  // **Liars aren't fooled.** No lie that's heard has any weight with someone who has ever been
+  // declared to lie about that deed.
+  claim every person, mind in @minds {
+    every report: Report {
+      if @chronicle.liars.has((report.chain.deed, person))
+          and report.chain.origin == :liar
+          and report.chain.links.size > 1 {
+        mind.weight_of(report) == 0
+      }
+    }
+  }
   // Outside a tick, nobody gets a story unless they're its source.
   claim every method except [tick] {
     every person: PersonId, chain: Chain {

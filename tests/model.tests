@@ -86,6 +86,7 @@ fn Model.denials(self, person: PersonId, deed: DeedId) -> List<Word> {
 fn Model.worth(self, memory: Memory) -> Int {
   var worth = @trusted(memory.links.map(link => link.person), memory.strength)
   if not memory.is_lie or memory.links.size == 1 { return worth }
+  if @liars.has((memory.end().person, memory.deed)) { return 0 }
   for word in @denials(memory.end().person, memory.deed) {
     if word.denial.kind == :confession and word.source() == memory.source() {
       worth -= (worth * @force(word)).ceil_div(billion)
