@@ -40,6 +40,8 @@
     name or place that they don't believe, unless it's their declared lie.
 14. **Lies erase nothing.** Hearing a lie never makes anyone lose an account that began with a
     witness.
+15. **Liars aren't fooled.** For someone who has ever been declared to lie about a deed, no story of
+    it that began as anyone's lie has any weight, even in an old save.
 
 ## Smaller rules
 - The doer and the victim know of a deed only if the game lists them as witnesses.
@@ -76,9 +78,12 @@
 - Only the strongest rival counts against a name or a place.
 - Nobody is surer of a detail than that the deed happened.
 - The half by which a story may grow is rounded up, so an impact of 1 can become 2.
-- A liar never forgets or believes their lie, but blurs and embellishes it like any other story,
-  unless they're asked. Stopping a lie doesn't take it back from those who heard it.
-- A save that's written now can't be loaded by a version from before there were denials.
+- A liar never forgets their lie, but blurs and embellishes it like any other story, unless they're
+  asked. Stopping a lie doesn't take it back from those who heard it.
+- A liar still remembers the lies that they hear, as accounts at 0%, and so may vouch or hear a
+  denial. Giving a false alibi doesn't make someone a declared liar, and liars believe one as anyone
+  would.
+- A save that's written now can't be loaded by an earlier version.
 - Percents are rounded to the nearest, and an attitude's score toward zero.
 
 ### Denials

@@ -77,6 +77,10 @@ fn main() -> Result<(), Box<dyn std::error::Error>> {
 - **Conflict.** Rival versions count against each other. With 80% for Ann and 50% for Bram, a
   villager is (80 − 50) / (100 − 50) = 60% sure that it was Ann. They accept only what beats their
   `doubt`.
+- **Liars.** Once someone has been declared to lie about a deed, no story of it that began as
+  anyone's lie has any weight with them. That includes those that they'd already heard, and lasts
+  after they stop or confess. They weigh witnesses' stories as anyone does, and tell their own lie
+  at full weight.
 - **Forgetting.** Each memory fades steadily until it's gone, and graver deeds fade more slowly.
 - **Attitude.** Each deed that they put down to someone adds its impact times their certainty, and
   counts double for its target. They're wary from −10 and hostile from −50, and friendly from 10 and
@@ -125,6 +129,10 @@ let talk = village.tick(&[Meeting { people: vec![cleo, ann], question }])?;
   chain, or whom it names as the doer.
 - **Refusal.** The whole tick is refused if the deed is unknown, or the person isn't at that
   meeting.
+
+## Limits
+- **A liar sees through a rival's lie too.** If Finn frames Dov and Hob frames Bram for the same
+  deed, neither is taken in by the other, though they had no way to know.
 
 NOTES.md has the smaller rules.
 
@@ -186,6 +194,8 @@ The rules are:
 - **Lies erase nothing.** Taking in a lie leaves every account that began with a witness in place.
   Wherever these rules let another route stand in for such an account, that began with the witness
   too.
+- **Liars aren't fooled.** A lie that someone has heard has no weight with them if they've ever been
+  declared to lie about that deed. That holds of every village that `load` accepts too.
 - **Record.** No call changes or removes a recorded deed, and a tick adds no deed and no liar.
 - **Earned reputation.** An attitude's reasons are just the deeds that this villager puts down to
   that person, and they remember a story of each that names them. Its score is the sum that's given
@@ -234,7 +244,8 @@ from each earlier version still loads.
 
 `load` checks a save's checksum, which catches accidents but not a forger. It also checks every link
 of every chain, that each witness's story matches the record apart from the doer, that each denial's
-origin and each confession fit the record, and that the record is only of villagers and the past.
+origin and each confession fit the record, that it agrees with each villager on what they've lied
+about, and that it's only of villagers and the past.
 Saves from the first two versions have no checksum, so damage that keeps those rules can pass in
 one, such as a changed action or one teller for another. About one changed byte in ten does. Saving
 it again gives it a checksum.

@@ -15,7 +15,8 @@ import ./src/mind {
 import ./src/saving { SavedVillage }
 import ./src/soundness {
   copy_has_sound_denials, copy_is_sound, denial_stays_sound, has_sound_chains, has_sound_denials,
-  has_sound_record, is_sound, is_sound_chain, is_sound_denial, names_villagers, stays_sound,
+  has_sound_record, is_sound, is_sound_chain, is_sound_denial, liars_know, names_villagers,
+  stays_sound,
 }
 import ./src/story { DeedId, PersonId, Sighting, Story }
 import ./src/weight { Percent }
@@ -82,6 +83,7 @@ pub type Village {
   // **Word of mouth.** So does each denial's, from someone who could have given it.
   claim has_sound_denials(@minds, @chronicle, @now)
   claim has_sound_record(@minds, @chronicle, @now)
+  claim liars_know(@minds, @chronicle)
   // **Liars aren't fooled.** No lie that's heard has any weight with someone who has ever been
   // declared to lie about that deed.
   claim every person, mind in @minds {
@@ -289,8 +291,8 @@ export fn Village.report_deed(edit self, action: Str, truth: Story, sightings: [
 }
 
 // Declares that someone will tell this story of a deed, as if they had seen it, in place of
-// anything that they know. They don't come to believe it. It replaces any earlier lie of theirs
-// about the deed.
+// anything that they know. It replaces any earlier lie of theirs about the deed. From now on, no
+// story of the deed that began as anyone's lie has any weight with them.
 export fn Village.declare_lie(edit self, liar: PersonId, deed: DeedId, story: Story) fails Problem {
   claim every pair in @chronicle.liars { (old @chronicle.liars).has(pair) or pair == (deed, liar) }
   claim if succeeds { @is_lying(liar, deed, story) }

@@ -88,6 +88,8 @@ pub type Mind {
   pub readonly memories: Map<DeedId, Reports> = Map(),
   // What they say of a deed in place of what they know. They neither believe these nor forget them.
   pub readonly lies: Map<DeedId, Report> = Map(),
+  // The deeds that they've ever lied about, as the record has it.
+  pub readonly lied_about: Set<DeedId> = Set(),
   pub readonly denials: Denials = Denials(),
 }
   // **One voice.** Each report is filed under its own deed and source.
@@ -169,6 +171,10 @@ pub spec fn has_chain(minds: Minds, person: PersonId, chain: Chain) -> Bool {
   minds.get(person) is some(mind) and mind.holds(chain)
 }
 
+pub spec fn has_lied(minds: Minds, person: PersonId, deed: DeedId) -> Bool {
+  minds.get(person) is some(mind) and mind.lied_about.has(deed)
+}
+
 // Whether each chain ends with the person who holds it.
 pub spec fn chains_reach_holders(minds: Minds) -> Bool {
   every person: PersonId, chain: Chain {
@@ -221,6 +227,7 @@ pub fn Mind.trust_in(self, person: PersonId) -> Percent {
 
 // How far this person would believe a report by itself. It's worked out afresh each time, so that
 // losing trust in someone, or hearing their confession, also discredits what they've already said.
+// Someone who has lied about a deed sees through every lie that they hear of it.
 pub fn Mind.weight_of(self, report: Report) -> Weight {
   claim result <= report.strength
   claim if report.chain.links.size > 1 {
@@ -230,6 +237,7 @@ pub fn Mind.weight_of(self, report: Report) -> Weight {
   teller = report.chain.teller() else return report.strength
   worth = @hearsay(report.strength, teller, report.chain.source())
   if report.chain.origin == :witness { return worth }
+  if @lied_about.has(report.chain.deed) { return 0 }
   weight.less_share(worth, @confessed(report.chain.deed, report.chain.source()))
 }
 
@@ -413,7 +421,7 @@ pub fn Mind.learn(edit self, take report: Report) -> Novelty {
   claim @sources(heard.chain.deed)
     == before.sources(heard.chain.deed) + if earlier is none { [heard.chain.source()] } else { [] }
   claim identical(@trust, before.trust) and @temperament == before.temperament
-  claim identical(@denials, before.denials)
+  claim identical(@denials, before.denials) and identical(@lied_about, before.lied_about)
 
   // **One voice.** A second route strengthens no other, and touches no other source.
   claim (result == :same_source) == (earlier is not none)
@@ -605,7 +613,10 @@ pub fn Mind.start_lying(edit self, take chain: Chain) {
 
   deed = chain.deed
   @lies[deed] = Report { chain, strength: weight.full }
+  @note_lied(deed)
 }
+
+pub fn Mind.note_lied(edit self, deed: DeedId) { @lied_about.add(deed) }
 
 pub fn Mind.stop_lying(edit self, deed: DeedId) { _ = @lies.swap_remove(deed) }
 

@@ -7,7 +7,24 @@ import ./mind { Minds }
 
 pub data SavedVillage { minds: Minds, chronicle: Chronicle, now: Int, seed: u64 }
 
-pub SavedVillage is Bytes { is_saved = true }
+pub SavedVillage is Bytes {
+  is_saved = true
+  version = 2
+
+  // Only the record used to say who had lied about what.
+  fn upgrade(take old: SavedVillageV1) -> SavedVillage {
+    var minds = take old.minds
+    for (deed, liar) in old.chronicle.liars {
+      if edit minds.get(liar) is some(mind) { mind.note_lied(deed) }
+    }
+
+    SavedVillage { minds, chronicle: old.chronicle, now: old.now, seed: old.seed }
+  }
+}
+
+data SavedVillageV1 { minds: Minds, chronicle: Chronicle, now: Int, seed: u64 }
+
+pub SavedVillageV1 is Bytes
 
 // A save is this mark, the village, and a checksum of both. The first two versions saved just the
 // village, which never begins like this.

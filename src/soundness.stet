@@ -7,9 +7,9 @@ import bytes
 import ./chain { Chain, Link }
 import ./chronicle { Chronicle, Deed }
 import ./denial { DeedDenials, Denial, Denials }
-import ./mind { Mind, Minds, Reports, has_chain, has_denial }
+import ./mind { Mind, Minds, Reports, has_chain, has_denial, has_lied }
 import ./saving { SavedVillage }
-import ./story { PersonId, Story }
+import ./story { DeedId, PersonId, Story }
 
 pub spec fn names_villagers(story: Story, minds: Minds) -> Bool {
   (if story.doer is some(doer) { minds.has(doer) })
@@ -61,6 +61,13 @@ pub spec fn has_sound_record(minds: Minds, chronicle: Chronicle, now: Int) -> Bo
     }
 }
 
+// Whether everyone knows just which deeds the record says that they've lied about.
+pub spec fn liars_know(minds: Minds, chronicle: Chronicle) -> Bool {
+  every person: PersonId, deed: DeedId {
+    has_lied(minds, person, deed) == chronicle.liars.has((deed, person))
+  }
+}
+
 pub spec fn is_sound_deed(deed: Deed, minds: Minds, now: Int) -> Bool {
   0 <= deed.tick <= now
     and (every witness in deed.witnesses { minds.has(witness) })
@@ -75,10 +82,12 @@ pub spec fn is_sound_deed(deed: Deed, minds: Minds, now: Int) -> Bool {
 pub fn is_sound(saved: SavedVillage) -> Bool {
   claim result
     == (has_sound_record(saved.minds, saved.chronicle, saved.now)
+      and liars_know(saved.minds, saved.chronicle)
       and has_sound_chains(saved.minds, saved.chronicle, saved.now)
       and has_sound_denials(saved.minds, saved.chronicle, saved.now))
 
   check_record(saved)
+    and check_liars(saved)
     and (every person, mind in saved.minds { check_mind(saved, person, mind) })
     and every person, mind in saved.minds { check_denials(saved, person, mind.denials) }
 }
@@ -91,6 +100,14 @@ fn check_record(saved: SavedVillage) -> Bool {
     and saved.chronicle.liars.all(
       ((deed, liar)) => saved.chronicle.deed(deed) is not none and saved.minds.has(liar)
     )
+}
+
+fn check_liars(saved: SavedVillage) -> Bool {
+  claim result == liars_know(saved.minds, saved.chronicle)
+
+  liars = saved.chronicle.liars
+  liars.all(((deed, liar)) => saved.minds.get(liar) is some(mind) and mind.lied_about.has(deed))
+    and saved.minds.all((person, mind) => mind.lied_about.all(deed => liars.has((deed, person))))
 }
 
 fn check_deed(saved: SavedVillage, deed: Deed) -> Bool {

@@ -186,6 +186,14 @@ test "a save is refused if it has a liar who's a stranger, or a lie about no dee
   expect not loads(contents)
 }
 
+test "a save is refused if someone and the record disagree on whether they've lied" {
+  var contents = contents_of(busy_village())
+  (is_recorded, is_known) = (each(false, true), each(false, true))
+  if is_recorded { contents.chronicle.add_liar(DeedId(0), ann) }
+  if is_known { contents.minds[ann].note_lied(DeedId(0)) }
+  expect loads(contents) == (is_recorded == is_known)
+}
+
 fn by_way_of(steps: [(PersonId, Int)]) -> List<DenialLink> {
   steps.map(((person, tick)) => DenialLink { person, tick })
 }

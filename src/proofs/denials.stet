@@ -89,6 +89,7 @@ proof fn no_more_suspected(a: Mind, b: Mind, deed: DeedId, subject: PersonId) {
 
 proof fn lies_weigh_less(a: Mind, b: Mind) {
   require identical(a.trust, b.trust), a.temperament == b.temperament
+  require identical(a.lied_about, b.lied_about)
   require every deed: DeedId, liar: PersonId { a.confessed(deed, liar) <= b.confessed(deed, liar) }
   claim every report: Report { b.weight_of(report) <= a.weight_of(report) }
 }

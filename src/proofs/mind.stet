@@ -62,10 +62,11 @@ pub proof fn recalled_is_as_good(mind: Mind, report: Report) {
   }
 }
 
-// Only trust and confessions decide which route is best.
+// Only trust, confessions and one's own lies decide which route is best.
 proof fn same_trust(a: Mind, b: Mind, routes: [Report], topic: Topic) {
   require identical(a.trust, b.trust),
     identical(a.denials, b.denials),
+    identical(a.lied_about, b.lied_about),
     a.temperament == b.temperament
   claim a.foremost(routes, topic) == b.foremost(routes, topic)
 
