@@ -2,7 +2,7 @@ import /src/gossip { Meeting, Question, Talk, Telling }
 import /src/mind { Temperament }
 import /src/story { DeedId, PlaceId, Sighting, Story }
 import /village { Village }
-import ./cast { ann, belief_of, bram, cleo, dov, seen_by, stranger, theft }
+import ./cast { ann, belief_of, bram, cleo, dov, edda, seen_by, stranger, theft }
 import ./mill {
   blame, certainty, deed, denials_of, finn, greta, hob, quiet_village, score, steady, talk, tell,
   wren,
@@ -10,6 +10,7 @@ import ./mill {
 import ./robbery { accounts_of, ask, ask_among, framing, nameless, robbed, silence, stories }
 
 const rescue = Story { doer: dov, target: none, place: none, impact: 30 }
+const hooded_and_clear = [Sighting { witness: ann, face: :hidden }, Sighting { witness: hob }]
 
 test "a silent, vague and boastful witness gives a straight answer, and gives it again" {
   shy = Temperament { ..steady, chatter: 0, vagueness: 100, embellishment: 100 }
@@ -113,36 +114,74 @@ test "the others take their turns, and an answer counts as having told them" {
   }
 }
 
-// This is the open question in NOTES.md.
-test "a name from another source isn't put in the first account's chain, or counted twice" {
-  var village = robbed(1, [Sighting { witness: ann, face: :hidden }, Sighting { witness: hob }])
+test "a witness who saw a hood answers with the name that they've since been told" {
+  var village = robbed(each(0..5), hooded_and_clear)
+  _ = tell(edit village, hob, ann)
+  expect stories(ask(edit village, cleo, ann)) == [theft]
+  expect accounts_of(village, cleo) == [(64, [hob, ann, cleo])]
+  expect score(village, cleo, wren) == -25
+}
+
+test "an account with the name answers, though one without it is listed first at the same percent" {
+  var village = robbed(each(0..5), [
+    Sighting { witness: ann, clarity: 96, face: :hidden },
+    Sighting { witness: hob },
+  ])
+  for teller in [ann, hob] {
+    village.set_trust(cleo, teller, 100)
+    _ = tell(edit village, teller, cleo)
+  }
+
+  expect accounts_of(village, cleo) == [(95, [ann, cleo]), (95, [hob, cleo])]
+  _ = ask(edit village, bram, cleo)
+  expect blame(village, bram) == (wren, 76) and score(village, bram, wren) == -30
+  expect accounts_of(village, bram) == [(76, [hob, cleo, bram])]
+}
+
+test "a name from a weaker source goes by its own chain, and isn't counted twice" {
+  var village = robbed(1, hooded_and_clear)
   village.set_trust(bram, hob, 50)
   for teller in [hob, ann] { _ = tell(edit village, teller, bram) }
   expect blame(village, bram) == (wren, 50)
 
-  expect stories(ask(edit village, cleo, bram)) == [nameless]
-  expect accounts_of(village, cleo) == [(64, [ann, bram, cleo])]
+  expect stories(ask(edit village, cleo, bram)) == [theft]
+  expect accounts_of(village, cleo) == [(40, [hob, bram, cleo])]
   expect Village.load(village.save()) == village
 
   _ = ask(edit village, cleo, hob)
   expect blame(village, cleo) == (wren, 80)
 }
 
-test "an answer gives neither version of a detail on which the first account is outvoted" {
-  var village = robbed(1, seen_by([ann, hob]))
-  village.declare_lie(finn, deed, Story {
-    doer: dov,
-    target: greta,
-    place: PlaceId(2),
-    impact: -70,
-  })
+test "if the account with the name can't be given, one without it doesn't take its place" {
+  var village = robbed(1, hooded_and_clear)
+  for teller in [ann, hob] { _ = tell(edit village, teller, cleo) }
+  expect ask(edit village, each(wren, hob), cleo).stories.all(each => each.teller != cleo)
+}
 
-  for teller in [finn, ann, hob] { _ = tell(edit village, teller, bram) }
-  expect belief_of(village, bram, deed).story == theft
+test "an answer leaves out a target and a place that its account lacks, or is outvoted on" {
+  var village = robbed(1, [ann, hob].map(witness => Sighting { witness, face: :hidden }))
+  bare = Story { doer: dov, target: none, place: none, impact: -70 }
+  village.declare_lie(finn, deed, each(bare, Story { ..bare, target: greta, place: PlaceId(2) }))
+  for teller in [ann, hob, finn] { _ = tell(edit village, teller, bram) }
+  expect belief_of(village, bram, deed).story == Story { ..framing, impact: -50 }
 
-  expect stories(ask(edit village, cleo, bram))
-    == [Story { doer: none, target: none, place: none, impact: -70 }]
+  expect stories(ask(edit village, cleo, bram)) == [bare]
   expect accounts_of(village, cleo) == [(64, [finn, bram, cleo])]
+}
+
+test "an answer takes nothing from a lie that its teller rejects" {
+  var village = quiet_village(each(0..5))
+  village.add_person(edda, steady)
+  good_turn = Story { ..theft, impact: 30 }
+  _ = village.report_deed("good turn", good_turn, seen_by([ann, hob]))
+  village.declare_lie(finn, deed, Story { ..framing, impact: -100 })
+  for teller in [finn, ann, hob] { _ = tell(edit village, teller, bram) }
+  _ = tell(edit village, ann, cleo)
+  expect score(village, cleo, wren) == 24
+
+  said = ask(edit village, cleo, bram)
+  expect said.stories.map(each => (each.source, each.story)) == [(ann, good_turn)]
+  expect score(village, cleo, wren) == 24
 }
 
 test "a question about an unknown deed, or put to someone who isn't there, refuses the whole tick" {
@@ -195,7 +234,7 @@ test "someone who's torn over the doer names nobody, and so may answer the doer 
   expect accounts_of(village, wren) == [(64, [ann, cleo, wren])]
 }
 
-test "the impact is the first account's, and not the one that's believed" {
+test "the impact is the account's, and not the one that's believed" {
   var village = robbed()
   village.declare_lie(finn, deed, Story { ..theft, impact: -80 })
   for teller in [ann, finn] { _ = tell(edit village, teller, cleo) }
