@@ -7,8 +7,8 @@ import ./story { DeedId, PersonId, Story }
 import ./weight
 
 // Whether the chain ends with the teller's lie just as it was declared. Or if they have none,
-// whether they believe the deed, give the route some weight, keep its impact, and give just those
-// of its names and places that they believe.
+// whether they believe the deed, give the route some weight, keep its impact, name just whom they
+// blame, and give its target and its place just if they believe them.
 pub spec fn is_straight(teller: Mind, chain: Chain) -> Bool {
   (known, said) = (chain.as_told().last().story, chain.last().story)
   if teller.lies.get(chain.deed) is some(lie) {
@@ -19,10 +19,9 @@ pub spec fn is_straight(teller: Mind, chain: Chain) -> Bool {
       and teller.belief(chain.deed) is some(held)
       and held.is_believed
       and said.impact == known.impact
-      and (said.doer is none or said.doer == held.story.doer)
+      and said.doer == held.story.doer
       and (said.target is none or said.target == held.story.target)
       and (said.place is none or said.place == held.story.place)
-      and (if known.doer == held.story.doer { said.doer == known.doer })
       and (if known.target == held.story.target { said.target == known.target })
       and (if known.place == held.story.place { said.place == known.place })
   }

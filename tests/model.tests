@@ -172,9 +172,8 @@ fn Model.answer(self, village: Village, speaker: PersonId, meeting: Meeting) -> 
     held = try village.belief(speaker, deed)
     if not held.is_believed or @worth(route) == 0 { return none }
 
-    // It's what they believe, less anything that would be new to the chain.
+    // It's what they believe, less a target or a place that would be new to the chain.
     story = Story { ..held.story, impact: story.impact }
-    if details(story)[0] != route.detail(0) { story.doer = none }
     if details(story)[1] != route.detail(1) { story.target = none }
     if details(story)[2] != route.detail(2) { story.place = none }
   }
@@ -189,8 +188,11 @@ fn Model.answer(self, village: Village, speaker: PersonId, meeting: Meeting) -> 
   Answer { route, story, hearers }
 }
 
+// The first listed account that names whom they blame, or the first of all if they blame nobody.
 fn Model.first_listed(self, village: Village, person: PersonId, deed: DeedId) -> Memory? {
-  chain = (try village.accounts(person, deed).first()).chain
+  blamed = village.belief(person, deed)?.story.doer
+  chains = village.accounts(person, deed).map(account => account.chain)
+  chain = try chains.first_where(each => blamed is none or each.last().story.doer == blamed)
   @known(person, deed)
     .first_where(memory => memory.links == chain.links and memory.is_lie == (chain.origin == :liar))
 }
