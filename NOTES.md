@@ -1,14 +1,7 @@
 # Notes
 
 ## Open questions
-- **What's the answer when someone believes a name or a place that their first account lacks?** It's
-  left out, for now. Bram has it from Ann that someone stole (80%), and from Hob that it was Wren
-  (50%). He blames Wren, but answers that someone did it. The ticket has him name Wren by Ann's
-  chain and at its weight, but she never said that, which breaks Chain and No framing. Whoever then
-  met Hob would count his word twice, which breaks One voice. The alternative that keeps those rules
-  is to answer from the best account that has the name, with its chain and its lower weight. It
-  matters: in a random town of ordinary villagers, about one answer in four lacks a believed detail,
-  and one in twenty lacks the doer. In five of six such cases, some other account has every detail.
+There are none.
 
 ## Rules that must always hold
 1. **Chain.** Nobody knows of a deed without an unbroken chain of tellers, who really met, back to a
@@ -37,7 +30,8 @@
     how sure they are that it happened. Hearing a confession never makes anyone surer that it
     happened.
 13. **Straight answers.** Someone who's asked speaks of no other deed in that turn, and gives no
-    name or place that they don't believe, unless it's their declared lie.
+    name or place that they don't believe, unless it's their declared lie. Lies aside, if they blame
+    somebody, they name them or say nothing.
 14. **Lies erase nothing.** Hearing a lie never makes anyone lose an account that began with a
     witness.
 15. **Liars aren't fooled.** For someone who has ever been declared to lie about a deed, no story of
@@ -113,9 +107,9 @@ README.md has the main rules.
 - Everyone at the meeting hears the answer, since the game doesn't say who asked. One who's in its
   chain, or whom it names as the doer of a deed that did no harm, is left out, and the rest still
   hear.
-- An answer that names nobody may be given in front of the doer, by the doer, or by a false voucher,
-  even if its account names the doer.
+- Someone who blames nobody may answer in front of the doer, or as the doer or a false voucher, even
+  if their account names the doer.
 - An answer counts as telling its account even if it left some of that out.
-- If the first account can't be given, no other takes its place. That includes one with no weight at
-  all, which can only be first when every account rounds to 0%.
+- An account with no weight at all can't be given as an answer. It's only picked when all the others
+  that could be round to 0%.
 - A question holds for its own meeting. At another in the same tick, that person talks as usual.

@@ -118,15 +118,15 @@ let talk = village.tick(&[Meeting { people: vec![cleo, ann], question }])?;
 - **The turn.** The answer is that person's turn, whatever their chatter and whomever they've told
   before. So the player can report what they saw by being asked. The others talk as usual.
 - **The answer.** It's one telling, in the tick's `stories`, with nothing blurred or embellished. It
-  takes its chain, weight and impact from the first of their `accounts`, and counts as having told
-  the hearers that account. A liar answers with their lie as it was declared. A denial is never an
-  answer.
-- **Its details.** It has the doer, the target and the place that they believe, if that account
-  gives them. One that they have only from another account is left out, since no chain may gain a
-  name or a place. The top of NOTES.md has more on this.
+  takes its chain, weight and impact from the first of their `accounts` that names the doer whom
+  they blame, or from the first of all if they blame nobody. It counts as having told the hearers
+  that account. A liar answers with their lie as it was declared. A denial is never an answer.
+- **Its details.** It names whomever they blame. It has the target and the place that they believe,
+  if that account gives them. One that they have only from another account is left out, since no
+  chain may gain a name or a place.
 - **Silence.** They say nothing if they don't believe the deed, or if the answer would accuse
   someone to their face, own up to harm or give away their false alibi. Nobody hears it who's in its
-  chain, or whom it names as the doer.
+  chain, or whom it names as the doer. If it can't be given, no other account takes its place.
 - **Refusal.** The whole tick is refused if the deed is unknown, or the person isn't at that
   meeting.
 
@@ -140,6 +140,11 @@ NOTES.md has the smaller rules.
 `accounts` lists every route that a villager remembers, with the most convincing first, so a source
 may appear more than once. A source's first account is what it counts for on the deed and its
 impact. For a detail, look at its first account whose last link gives that detail.
+
+Accounts that show the same percent are in the order that their sources were first heard, even if a
+later one is a little weightier. A source that was forgotten counts from when it's heard again. One
+source's are in the order of their exact weights, then of their strength in memory, and then as they
+were heard.
 
 Say that Cleo heard the name through Bram, and then Ann told her only that someone did it. She's 80%
 sure that it happened, and 64% sure that it was the player:
@@ -178,9 +183,10 @@ The rules are:
   convincing and has all its names and places. Lies aside, people only tell of a deed that they
   believe, by a route that has some weight, and only name a doer whom they blame.
 - **Straight answers.** At a meeting where someone is asked, they tell no denial, and speak of no
-  other deed. A liar's answer is their lie, just as it was declared. Anyone else's has the impact of
-  one of their accounts, and just those of its names and places that they believe. That it's one
-  telling, and from their first account, is only tested.
+  other deed. A liar's answer is their lie, just as it was declared. Anyone else's names just whom
+  they blame, if anyone. It has the impact of one of their accounts, which gives that name, and just
+  those of its other details that they believe. That it's one telling, and from the first such
+  account, is only tested.
 - **One voice.** A hearer is handed just the weight that the one route had for its teller, and
   hearing it strengthens no other. For the deed and for each detail, only a source's best route
   counts, though a target or a place also depends on who's blamed. A name or a place that only one

@@ -574,7 +574,8 @@ export fn Village.reputation(self, person: PersonId) -> List<Attitude> fails Pro
 
 // Returns what a villager has seen or heard of a deed, with one account for each route that they
 // remember. The most convincing comes first. A source may have several, and for each detail it
-// counts as the first of them that gives that detail.
+// counts as the first of them that gives that detail. Within one percent, sources are in the order
+// that they were first heard.
 export fn Village.accounts(self, villager: PersonId, deed: DeedId) -> List<Account> fails Problem {
   // **Chain.** These are chains that the villager really holds.
   claim if succeeds {

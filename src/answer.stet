@@ -1,7 +1,7 @@
 // Works out what someone says when they're asked about a deed.
 
 import ./chain { Chain, Link }
-import ./gossip { Meeting, is_worth, may_hear, may_say, most_convincing }
+import ./gossip { Meeting, is_worth, may_hear, may_say }
 import ./mind { Mind, Report }
 import ./story { DeedId, PersonId, Story }
 import ./weight
@@ -77,29 +77,43 @@ fn reply(speaker: PersonId, mind: Mind, deed: DeedId) -> Reply? {
   }
 
   held = try mind.belief(deed)
-  account = try first_account(mind, deed)
+  account = try first_account(mind, deed, held.story.doer)
 
-  // A detail that they have from another route stays out, even though they believe it. By this
-  // chain, it would be put in the mouth of a source who never said it, and could count twice.
+  // A target or a place that they have from another route stays out, even though they believe it.
+  // By this chain, it would be put in the mouth of a source who never said it, and could count
+  // twice.
   story = account.chain.last().story.narrowed_to(held.story)
   if not held.is_believed or mind.weight_of(account) == 0 or story.accuses(speaker) { return none }
   Reply { account, story }
 }
 
-// The route that `Village.accounts` lists first. Sources are compared by the percent that's shown
-// there, and in a tie it's the one that was heard first.
-fn first_account(mind: Mind, deed: DeedId) -> read Report? {
+// The first route that `Village.accounts` lists with this doer, or the first of all if there's none
+// to blame.
+fn first_account(mind: Mind, deed: DeedId, blamed: PersonId?) -> read Report? {
   claim if result is some(chosen) {
     chosen.chain.deed == deed
       and mind.has_route(deed, chosen.chain.source(), report => identical(report, chosen))
+      and (blamed is none or chosen.chain.last().story.doer == blamed)
   }
 
-  var first: read Report? = none, highest = -1
+  var first: read Report? = none
   for _, routes in try mind.memories.get(deed) {
-    report = routes.at(most_convincing(mind, routes))
-    percent = weight.to_percent(mind.weight_of(report))
-    if percent > highest { (first, highest) = (report, percent) }
+    for index in 0..routes.size() {
+      report = routes.at(index)
+      if blamed is not none and report.chain.last().story.doer != blamed { continue }
+      if first is some(earlier) and not is_listed_ahead(mind, report, earlier) { continue }
+      first = report
+    }
   }
 
   first
+}
+
+// One source's routes are compared exactly, and different sources by the percent that's shown.
+fn is_listed_ahead(mind: Mind, later: Report, earlier: Report) -> Bool {
+  if later.chain.source() == earlier.chain.source() {
+    mind.voice(later).beats(mind.voice(earlier))
+  } else {
+    weight.to_percent(mind.weight_of(later)) > weight.to_percent(mind.weight_of(earlier))
+  }
 }

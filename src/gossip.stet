@@ -470,7 +470,7 @@ fn would_repeat(
 }
 
 // In a tie, it's the route that was heard first.
-pub fn most_convincing(mind: Mind, routes: Routes) -> Int {
+fn most_convincing(mind: Mind, routes: Routes) -> Int {
   var best = 0
   for index in 1..routes.size() {
     if mind.voice(routes.at(index)).beats(mind.voice(routes.at(best))) { best = index }

@@ -252,6 +252,19 @@ test "of two accounts that show one weight, the first listed answers, and no oth
   expect ask(edit village, ann, cleo).stories.all(each => each.teller != cleo)
 }
 
+test "a source keeps its place among those at one percent when another route comes from it" {
+  var village = robbed(1, seen_by([ann, hob]))
+  for asked in [ann, hob] { _ = ask(edit village, cleo, asked) }
+  village.declare_lie(ann, deed, theft)
+  _ = ask(edit village, cleo, ann)
+  expect village.accounts(cleo, deed)
+      .map(each => (each.weight, each.chain.source(), each.chain.origin))
+    == [(80, ann, :liar), (80, ann, :witness), (80, hob, :witness)]
+
+  _ = ask(edit village, bram, cleo)
+  expect village.accounts(bram, deed).map(each => each.chain.origin) == [:liar]
+}
+
 test "a first account with no weight isn't passed on, though others make the deed believed" {
   glimpses = [ann, hob, greta].map(witness => Sighting { witness, clarity: 1 })
   credulous = Temperament { ..steady, doubt: 0, trust: 40 }
