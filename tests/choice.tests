@@ -1,12 +1,12 @@
 // Which deed someone speaks of, when they have several accounts of each.
 
-import random
-import /src/gossip { Meeting }
+import random { Rng }
+import /src/gossip { Meeting, Question }
 import /src/mind { Temperament }
-import /src/story { DeedId, PersonId, Story }
+import /src/story { DeedId, PersonId, Sighting, Story }
 import /village { Village }
 import ./cast { ann, bram, cleo, dov, edda, seen_by, theft }
-import ./mill { deed, finn, greta, hob, talk, tell, wren }
+import ./mill { deed, finn, greta, hob, quiet_village, steady, talk, tell, wait, wren }
 import ./robbery { accounts_of, robbed }
 
 const fire = Story { doer: none, target: none, place: none, impact: -60 }
@@ -67,4 +67,77 @@ test "the theft and every account of the fire get told in time" {
   expect tell(edit village, ann, cleo) == 7
   expect accounts_of(village, cleo) == [(80, [ann, cleo])]
   expect village.accounts(cleo, DeedId(1)).size == 6
+}
+
+// Ann has up to six accounts of each of three deeds, a lie about a fourth, and perhaps an alibi.
+// Some accounts came from Cleo, name her or have been told to her already.
+fn with_any_news(edit rng: Rng) -> Village {
+  var village = quiet_village(1, [(ann, Temperament { ..steady, doubt: 0 })])
+  for _ in 0..3 {
+    others = rng.sample([bram, dov, finn, greta, hob], rng.below(5)) + [cleo]
+    story = Story { ..fire, impact: rng.between(-100, 100) }
+    sightings = ([ann] + others).map(witness => Sighting { witness, clarity: rng.between(35, 100) })
+    news = village.report_deed("news", story, sightings)
+    if rng.below(2) == 0 {
+      doer: PersonId? = if rng.below(2) == 0 { cleo } else { none }
+      village.declare_lie(others[0], news, Story { ..story, doer, impact: rng.between(-100, 100) })
+    }
+
+    _ = village.tick(others.map(asked => Meeting {
+      people: [asked, ann],
+      question: Question { deed: news, asked },
+    }))
+  }
+
+  _ = village.invent_deed(ann, "tale", Story { ..fire, impact: -20 })
+  if rng.below(2) == 0 { village.vouch(ann, deed, dov) }
+  village
+}
+
+// How interesting the best of Ann's accounts of a deed is, of those that she can tell Cleo.
+fn top_interest(village: Village, news: DeedId) -> Int {
+  known = village.accounts(cleo, news).map(account => account.chain.source())
+  var top = 0
+  for account in village.accounts(ann, news) {
+    story = account.chain.last().story
+    if known.has(account.chain.source()) or story.doer == cleo { continue }
+    top = max(top, (10 + story.impact.abs()) * account.weight)
+  }
+
+  top
+}
+
+// The chance that one of these wins, if each draws a number up to its interest.
+fn chance_of_winning(interests: [Int], at: Int) -> F64 {
+  var total = 0.0
+  for draw in 0..interests[at] {
+    var chance = 1.0
+    for other, interest in interests {
+      if other != at and draw < interest { chance *= F64(draw) / F64(interest) }
+    }
+
+    total += chance / F64(interests[at])
+  }
+
+  total
+}
+
+test "each deed is told as often as its most interesting account would be alone, and a denial too" {
+  var rng = random.new(u64(each(0..40))), village = with_any_news(edit rng)
+  interests = List.filled_by(3, at => top_interest(village, DeedId(at)))
+    + [(10 + 20) * 100, village.denials(ann, deed).size * (10 + 100) * 100]
+
+  // Each tick draws afresh, and Ann's memory is too good to fade much in this many.
+  var wins = [0; 5]
+  for _ in 0..1000 {
+    var trial = copy village
+    said = talk(edit trial, [ann, cleo])
+    for telling in said.stories { wins[Int(telling.deed)] += 1 }
+    wins[4] += said.denials.size
+    wait(edit village, 1)
+  }
+
+  for at, won in wins {
+    expect (F64(won) / 1000.0 - chance_of_winning(interests, at)).abs() < 0.06
+  }
 }
