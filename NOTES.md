@@ -36,6 +36,8 @@ There are none.
     witness.
 15. **Liars aren't fooled.** For someone who has ever been declared to lie about a deed, no story of
     it that began as anyone's lie has any weight, even in an old save.
+16. **One chance.** A deed that's believed is no likelier to be told for having more accounts, only
+    for having a more interesting one. Every account that can be told still gets told in time.
 
 ## Smaller rules
 - The doer and the victim know of a deed only if the game lists them as witnesses.
@@ -52,6 +54,9 @@ There are none.
 - A story never goes back to someone in its chain, even if they've forgotten it.
 - A teller tells someone each route's version in one tick only, unless the teller is asked, or has
   since got it by a better route, forgotten it and heard it again, or had the lie declared again.
+- An account's interest is its weight times 10 more than the size of its impact. Each deed, lie and
+  denial draws a number up to its interest, and the highest is told. A deed's is that of its most
+  interesting account that can be told there. If it wins, those accounts draw in the same way.
 - Unless they're asked, someone who's torn over the doer passes on only versions that name nobody.
 - Unasked, a villager may pass on a version that they think partly wrong, if it's its source's most
   convincing route and they believe the deed and its doer. Any other route is passed on only if they

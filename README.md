@@ -63,8 +63,10 @@ fn main() -> Result<(), Box<dyn std::error::Error>> {
 
 ## How a rumor works
 - **Telling.** At a meeting, each person may tell one story that they believe, and the others hear
-  it. Grave and convincing stories tend to come first. A teller may drop the place, the target or
-  the doer, and may make the deed up to half as big again.
+  it. Grave and convincing stories tend to come first. A deed has the chance that the most
+  interesting of its accounts that can be told there would have alone, so a fire that forty people
+  saw doesn't crowd out a theft. A teller may drop the place, the target or the doer, and may make
+  the deed up to half as big again.
 - **Trust.** A story is worth what it was to its teller, times the hearer's trust in that teller.
   It's never worth more than their trust in its source, or than 95%. Changing trust reweighs what
   they've already heard, so exposing a liar works at once.
@@ -243,10 +245,11 @@ It checks who may say what to whom, that someone who always speaks up does so, t
 each question, how much a story may grow, fading, the exact weights and certainties, the believed
 impact, attitudes, and the order of a source's routes in `accounts`.
 
-Other tests cover which story is chosen, how often details slip, that no detail is surer than its
-deed, that a tick's time keeps in proportion to what's remembered, that a seed or a loaded game goes
-on exactly as the original would, that a save with other damage is refused, and that a real save
-from each earlier version still loads.
+Other tests cover which story is chosen, that more accounts don't make a deed likelier to be told,
+how often details slip, that no detail is surer than its deed, that a tick's time keeps in
+proportion to what's remembered, that a seed or a loaded game goes on exactly as the original would,
+that a save with other damage is refused, and that a real save from each earlier version still
+loads.
 
 `load` checks a save's checksum, which catches accidents but not a forger. It also checks every link
 of every chain, that each witness's story matches the record apart from the doer, that each denial's

@@ -9,7 +9,7 @@ import ./chain { Chain, Link }
 import ./denial { Denial, HeldDenial }
 import ./denial_gossip { DenialTelling, denials_reach_holders, is_relayed }
 import ./mind {
-  Mind, Minds, Novelty, Report, Routes, chains_reach_holders, has_chain, has_denial,
+  Mind, Minds, Novelty, Report, Reports, Routes, chains_reach_holders, has_chain, has_denial,
   no_denial_learned, no_worse_off, nothing_learned, recalled_is_as_good, recalls, same_denials,
   same_stories,
 }
@@ -43,6 +43,9 @@ pub data Talk { stories: List<Telling>, denials: List<DenialTelling> }
 
 // Even a deed that neither helps nor harms is worth a mention.
 const least_interest = 10
+
+// Luck is a share of a deed's interest, out of this much. Their product has to fit in an Int.
+const luckiest = 10_000_000
 
 // Whether this is the telling that gave its hearer that chain.
 pub spec fn Telling.gave(self, chain: Chain) -> Bool {
@@ -232,7 +235,7 @@ fn converse(minds: Minds, meetings: [Meeting], tick: Int, seed: u64) -> Heard {
       if rng.below(100) >= mind.temperament.chatter { continue }
 
       denial = denial_gossip.choose(mind, minds, meeting, edit rng)
-      story = speak(speaker, mind, meeting, tick, denial?.draw else -1, edit rng)
+      story = speak(mind, meeting, tick, denial?.draw else -1, edit rng)
       if story.is_empty() and denial is some(chosen) {
         denied.append(denial_gossip.tell(mind, chosen.held, minds, meeting, tick))
       }
@@ -327,7 +330,6 @@ fn teller_of(chain: Chain) -> PersonId { chain.teller() else panic("hearsay has 
 
 // Has someone tell a story, if one beats the draw, and returns the report that each hearer gets.
 fn speak(
-  speaker: PersonId,
   mind: Mind,
   meeting: Meeting,
   tick: Int,
@@ -350,7 +352,7 @@ fn speak(
 
   claim every each in result { stands_by(mind, each.chain.as_told()) }
 
-  report = choose(speaker, mind, meeting, draw_to_beat, edit rng) else return []
+  report = choose(mind, meeting, draw_to_beat, edit rng) else return []
 
   story = retell(
     report.chain.last().story,
@@ -372,53 +374,82 @@ fn speak(
   heard
 }
 
-// Each report draws a number up to its interest, and the highest that can be told here wins.
-fn choose(
-  speaker: PersonId,
-  mind: Mind,
-  meeting: Meeting,
-  draw_to_beat: Int,
-  edit rng: Rng,
-) -> read Report? {
-  claim if result is some(chosen) { mind.holds(chosen.chain) and stands_by(mind, chosen.chain) }
-  claim if result is some(chosen) {
-    is_worth(mind, chosen.chain, worth => worth == mind.weight_of(chosen))
-  }
+// Each deed draws one number, up to the interest of its best account that can be told here, and the
+// highest wins. Only then do that deed's accounts draw against one another.
+fn choose(mind: Mind, meeting: Meeting, draw_to_beat: Int, edit rng: Rng) -> read Report? {
+  claim if result is some(chosen) { is_tellable(mind, chosen) }
 
-  var best: read Report? = none, best_draw = draw_to_beat
+  var best_lie: read Report? = none, best_draw = draw_to_beat
   for _, lie in mind.lies {
     draw = rng.below(interest(mind, lie) + 1)
-    if draw > best_draw and suits(mind, lie, meeting) { (best, best_draw) = (lie, draw) }
+    if draw > best_draw and suits(mind, lie, meeting) { (best_lie, best_draw) = (lie, draw) }
   }
 
+  var best: Lead? = none
   for deed, reports in mind.memories {
-    invariant if best is some(chosen) { stands_by(mind, chosen.chain) }
-
     if mind.lies.has(deed) { continue }
 
-    // Weighing a deed visits all its routes, so it's done at most once, when one of them needs it.
-    var weighed: Belief? = none
-    for _, routes in reports {
+    // With one stroke of luck for all its accounts, the most interesting of them draws highest.
+    luck = rng.below(luckiest)
+    lead =
+      leading_account(mind, deed, reports, none, meeting, best_draw, top => top * luck / luckiest)
+    if lead is some(found) { (best, best_draw) = (found, found.draw) }
+  }
+
+  held = best?.held else return best_lie
+  reports = mind.memories.get(held.deed) else panic("a deed that's believed is remembered")
+  lead = leading_account(mind, held.deed, reports, held, meeting, -1, top => rng.below(top + 1))
+  (try lead).report
+}
+
+spec fn is_tellable(mind: Mind, report: Report) -> Bool {
+  mind.holds(report.chain)
+    and stands_by(mind, report.chain)
+    and is_worth(mind, report.chain, worth => worth == mind.weight_of(report))
+}
+
+// An account that can be told, what it drew, and what its holder makes of the deed.
+data Lead { report: read Report, draw: Int, held: Belief }
+
+// Each of a deed's accounts draws by its interest, and the highest that can be told here leads, if
+// it beats the draw.
+fn leading_account(
+  mind: Mind,
+  deed: DeedId,
+  reports: Reports,
+  take weighed: Belief?,
+  meeting: Meeting,
+  draw_to_beat: Int,
+  draw_up_to: fn(Int) -> Int,
+) -> Lead? {
+  proved require identical(mind.memories.get(deed), some(reports)), not mind.lies.has(deed)
+  proved require weighed is none or weighed == mind.belief(deed)
+  claim if result is some(lead) {
+    is_tellable(mind, lead.report) and lead.held == mind.belief(deed)
+  }
+
+  // Weighing a deed visits all its routes, so it's done at most once, when one of them needs it.
+  var best: Lead? = none
+  for _, routes in reports {
+    invariant weighed is none or weighed == mind.belief(deed)
+    invariant if best is some(lead) { is_tellable(mind, lead.report) and lead.held == weighed }
+
+    foremost = most_convincing(mind, routes)
+    for index in 0..routes.size() {
       invariant weighed is none or weighed == mind.belief(deed)
-      invariant if best is some(chosen) { stands_by(mind, chosen.chain) }
+      invariant if best is some(lead) { is_tellable(mind, lead.report) and lead.held == weighed }
 
-      foremost = most_convincing(mind, routes)
-      for index in 0..routes.size() {
-        invariant weighed is none or weighed == mind.belief(deed)
-        invariant if best is some(chosen) { stands_by(mind, chosen.chain) }
+      report = routes.at(index)
 
-        report = routes.at(index)
-
-        // The claims above take a much longer search without this.
-        prove is_worth(mind, report.chain, worth => worth == mind.weight_of(report))
-        draw = rng.below(interest(mind, report) + 1)
-        if draw <= best_draw or not suits(mind, report, meeting) { continue }
-        held = weighed else mind.belief(deed) else panic("a deed with a route is remembered")
-        weighed = held
-        if would_repeat(speaker, mind, held, report, index == foremost) {
-          prove stands_by(mind, report.chain) by { prove report.chain.deed == deed }
-          (best, best_draw) = (report, draw)
-        }
+      // The claims above take a much longer search without this.
+      prove is_worth(mind, report.chain, worth => worth == mind.weight_of(report))
+      draw = draw_up_to(interest(mind, report))
+      if draw <= (best?.draw else draw_to_beat) or not suits(mind, report, meeting) { continue }
+      held = weighed else mind.belief(deed) else panic("a deed with a route is remembered")
+      weighed = held
+      if would_repeat(mind, held, report, index == foremost) {
+        prove stands_by(mind, report.chain) by { prove report.chain.deed == deed }
+        best = Lead { report, draw, held }
       }
     }
   }
@@ -454,14 +485,8 @@ pub fn may_say(
 // Lies aside, people only repeat what they believe, and they don't own up. Believing the deed from
 // others doesn't save a route that has no weight. A source's lesser routes are only kept for their
 // details, so for one of those they have to believe every detail.
-fn would_repeat(
-  speaker: PersonId,
-  mind: Mind,
-  held: Belief,
-  report: Report,
-  is_foremost: Bool,
-) -> Bool {
-  story = report.chain.last().story
+fn would_repeat(mind: Mind, held: Belief, report: Report, is_foremost: Bool) -> Bool {
+  (speaker, story) = (report.chain.last().person, report.chain.last().story)
   not story.accuses(speaker)
     and mind.weight_of(report) > 0
     and held.is_believed
