@@ -135,6 +135,11 @@ let talk = village.tick(&[Meeting { people: vec![cleo, ann], question }])?;
 ## Limits
 - **A liar sees through a rival's lie too.** If Finn frames Dov and Hob frames Bram for the same
   deed, neither is taken in by the other, though they had no way to know.
+- **A player with no chatter can't pass on an alibi or a confession.** `vouch` and `confess` accept
+  one, but such a player only speaks when asked, and a denial is never an answer. So they can lie,
+  and never take it back.
+- **Blame can return as a denial fades.** A denial takes less off a story as it weakens. If the
+  story outlasts it, a cleared name may be blamed again with nothing more said.
 
 NOTES.md has the smaller rules.
 
