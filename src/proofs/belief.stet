@@ -146,9 +146,6 @@ proof fn smaller_lead(
   (accused, was, now) =
     (summed(votes, subject), net(votes, fewer, subject), net(votes, more, subject))
   less_in_order(accused, summed(more, subject), accused, summed(fewer, subject))
-  prove every other: PersonId {
-    other == subject or net(votes, fewer, other) == net(votes, more, other)
-  }
 
   // A subject who led has less left against the same rivals. One who didn't can at best tie.
   if before.value == subject {
