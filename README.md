@@ -99,7 +99,8 @@ fn main() -> Result<(), Box<dyn std::error::Error>> {
   the weight that's shown, compared and passed on. What he witnessed, and his alibis, keep theirs.
 - **The true story.** What a liar witnessed is kept beside their lie, whichever is heard first, and
   counts again once the lie is discounted. Say that Ann sees a hooded thief, and lies that it was
-  Dov. Cleo hears both, and the confession. She's 80% sure of the theft, and Ann is still one source.
+  Dov. Cleo hears both, and the confession. She's 80% sure of the theft, and Ann is still one
+  source.
 - **Travel.** A denial starts at 100% with its source alone, and giving it again starts it afresh.
   It's weighed by trust as a story is, and counts as its best route. It's as interesting and as
   lasting as the gravest story, and is never blurred.
@@ -258,11 +259,10 @@ loads.
 
 `load` checks a save's checksum, which catches accidents but not a forger. It also checks every link
 of every chain, that each witness's story matches the record apart from the doer, that each denial's
-origin and each confession fit the record, that it agrees with each villager on what they've lied
-about, and that it's only of villagers and the past.
-Saves from the first two versions have no checksum, so damage that keeps those rules can pass in
-one, such as a changed action or one teller for another. About one changed byte in ten does. Saving
-it again gives it a checksum.
+origin and each confession fit the record, and that the record is only of villagers and the past,
+and agrees with each villager on what they've lied about. Saves from the first two versions have no
+checksum, so damage that keeps those rules can pass in one, such as a changed action or one teller
+for another. About one changed byte in ten does. Saving it again gives it a checksum.
 
 A few internal lookups are checked as the library runs, and a bug there would return an error and
 could close the village. So could a forged save whose clock is about to overflow.

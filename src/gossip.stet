@@ -399,7 +399,8 @@ fn choose(mind: Mind, meeting: Meeting, draw_to_beat: Int, edit rng: Rng) -> rea
   held = best?.held else return best_lie
   reports = mind.memories.get(held.deed) else panic("a deed that's believed is remembered")
   lead = leading_account(mind, held.deed, reports, held, meeting, -1, top => rng.below(top + 1))
-  (try lead).report
+    else panic("the deed won with an account that can be told")
+  lead.report
 }
 
 spec fn is_tellable(mind: Mind, report: Report) -> Bool {
@@ -412,7 +413,7 @@ spec fn is_tellable(mind: Mind, report: Report) -> Bool {
 data Lead { report: read Report, draw: Int, held: Belief }
 
 // Each of a deed's accounts draws by its interest, and the highest that can be told here leads, if
-// it beats the draw.
+// it beats the draw. `weighed` is the speaker's belief, if the caller already has it.
 fn leading_account(
   mind: Mind,
   deed: DeedId,
