@@ -3,10 +3,9 @@ import /src/gossip { Meeting }
 import /src/mind { Temperament }
 import /src/story { DeedId, Story }
 import /village { DenialAccount, Village }
-import ./cast { ann, bram, cleo, dov, seen_by, stranger }
-import ./mill {
-  after_theft, blame, certainty, deed, denials_of, finn, frame_dov, greta, hob, quiet_village,
-  score, steady, tell, truth, wait, wren,
+import ./helpers {
+  after_theft, ann, blame, bram, certainty, cleo, deed, denials_of, dov, finn, frame_dov, greta,
+  hob, nameless, quiet_village, score, seen_by, steady, stranger, tell, theft, wait, wren,
 }
 
 test "an alibi starts at full weight, and sways only its voucher" {
@@ -25,19 +24,19 @@ test "an alibi for the real doer is a liar's, and doesn't fool its voucher" {
   var village = after_theft()
   village.vouch(ann, deed, wren)
   expect village.denials(ann, deed)[0].denial.origin == :liar
-  expect blame(village, ann) == (wren, 100) and village.what_happened(deed).truth == truth
+  expect blame(village, ann) == (wren, 100) and village.what_happened(deed).truth == theft
 }
 
 test "an alibi for a deed that never happened is a witness's" {
   var village = quiet_village()
-  _ = village.invent_deed(finn, "theft", truth)
+  _ = village.invent_deed(finn, "theft", theft)
   _ = tell(edit village, finn, greta)
   village.vouch(greta, deed, wren)
   expect village.denials(greta, deed)[0].denial.origin == :witness and blame(village, greta) is none
 }
 
 test "an alibi fades as the gravest story does, and goes with the last story of its deed" {
-  var village = after_theft(1, [(ann, Temperament { ..steady, memory: 10 })])
+  var village = after_theft(1, unusual: [(ann, Temperament { ..steady, memory: 10 })])
   village.vouch(ann, deed, dov)
   wait(edit village, 25)
   expect denials_of(village, ann) == [(50, [ann])]
@@ -110,7 +109,7 @@ test "an alibi counts once by two routes, even across a save" {
 
 test "two false alibis outweigh two witnesses" {
   var village = quiet_village(each(0..5))
-  _ = village.report_deed("theft", truth, seen_by([ann, bram]))
+  _ = village.report_deed("theft", theft, seen_by([ann, bram]))
   for witness in [ann, bram] { _ = tell(edit village, witness, cleo) }
   expect blame(village, cleo) == (wren, 96)
 
@@ -128,11 +127,11 @@ test "two false alibis outweigh two witnesses" {
 }
 
 test "a false voucher names the doer again once the alibi has faded" {
-  var village = after_theft(1, [(greta, Temperament { ..steady, memory: 2 })])
+  var village = after_theft(1, unusual: [(greta, Temperament { ..steady, memory: 2 })])
   _ = tell(edit village, ann, greta)
   village.vouch(greta, deed, wren)
   for tick in 1..=11 {
-    village.declare_lie(finn, deed, truth)
+    village.declare_lie(finn, deed, theft)
     said = village.tick([Meeting { people: [finn, greta] }, Meeting { people: [greta, cleo] }])
     expect said.stories.any(each => each.hearer == cleo) == (tick == 11)
   }
@@ -140,7 +139,7 @@ test "a false voucher names the doer again once the alibi has faded" {
 
 test "a false voucher still tells a story that names nobody, and counts another's false alibi" {
   var village = after_theft()
-  village.declare_lie(finn, deed, Story { ..truth, doer: none })
+  village.declare_lie(finn, deed, nameless)
   for teller in [ann, finn] { _ = tell(edit village, teller, greta) }
   village.vouch(greta, deed, wren)
   expect tell(edit village, greta, cleo) == 2

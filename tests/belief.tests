@@ -1,13 +1,13 @@
 import /src/gossip { Meeting }
 import /src/mind { Temperament }
 import /src/story { DeedId, Sighting }
-import ./cast {
-  ann, belief_of, bram, cleo, dov, edda, meet, player, relay, reliable, seen_by, small_village,
-  stranger, theft,
+import ./helpers {
+  ann, belief_of, bram, cleo, dov, edda, meet, relay, seen_by, steady, stranger, theft, village_of,
+  wren,
 }
 
 test "one witness heard by three routes is no surer than by one" {
-  var village = small_village()
+  var village = village_of(steady)
   deed = village.report_deed("theft", theft, seen_by([ann]))
   _ = meet(edit village, [ann, bram, cleo, dov])
   for teller in [bram, cleo, dov] {
@@ -17,7 +17,7 @@ test "one witness heard by three routes is no surer than by one" {
 }
 
 test "two witnesses are surer than one" {
-  var village = small_village()
+  var village = village_of(steady)
   deed = village.report_deed("theft", theft, seen_by([ann, bram]))
   _ = village.tick([Meeting { people: [ann, cleo] }, Meeting { people: [bram, cleo] }])
   expect belief_of(village, cleo, deed).certainty == 96
@@ -25,7 +25,7 @@ test "two witnesses are surer than one" {
 
 test "nobody is blamed for a deed that isn't believed to have happened" {
   // The two sources come to a hair under 95.5%.
-  var village = small_village(Temperament { ..reliable, doubt: 95 })
+  var village = village_of(Temperament { ..steady, doubt: 95, memory: Int.max_value() })
   deed = village.report_deed("theft", theft, seen_by([ann, bram]))
   village.set_trust(cleo, ann, 10)
   village.set_trust(cleo, bram, 95)
@@ -33,12 +33,12 @@ test "nobody is blamed for a deed that isn't believed to have happened" {
   _ = village.tick([])
 
   held = belief_of(village, cleo, deed)
-  expect held.is_believed == (village.attitude(cleo, player).stance == :wary)
+  expect held.is_believed == (village.attitude(cleo, wren).stance == :wary)
   expect held.suspect?.certainty == held.certainty
 }
 
 test "a teller who has two sources passes on the weight of one at a time" {
-  var village = small_village()
+  var village = village_of(steady)
   deed = village.report_deed("theft", theft, seen_by([ann, bram]))
   _ = village.tick([Meeting { people: [ann, cleo] }, Meeting { people: [bram, cleo] }])
   relay(edit village, [cleo, dov])
@@ -48,7 +48,7 @@ test "a teller who has two sources passes on the weight of one at a time" {
 }
 
 test "someone who doubts a story keeps it to themselves" {
-  var village = small_village()
+  var village = village_of(steady)
   deed = village.report_deed("theft", theft, seen_by([ann]))
   village.set_trust(bram, ann, 30)
   relay(edit village, [ann, bram, cleo])
@@ -56,14 +56,14 @@ test "someone who doubts a story keeps it to themselves" {
 }
 
 test "trust settles a conflict, and only the winning version is passed on" {
-  var village = small_village()
+  var village = village_of(steady)
   sightings = [Sighting { witness: ann }, Sighting { witness: bram, face: :mistaken_for(edda) }]
   deed = village.report_deed("theft", theft, sightings)
   _ = village.tick([Meeting { people: [ann, cleo] }, Meeting { people: [bram, cleo] }])
   expect belief_of(village, cleo, deed).story.doer is none
   expect meet(edit village, [cleo, dov]).is_empty()
 
-  (trusted, blamed) = each((ann, player), (bram, edda))
+  (trusted, blamed) = each((ann, wren), (bram, edda))
   village.set_trust(cleo, trusted, 95)
   relay(edit village, [cleo, dov, cleo, dov])
   expect belief_of(village, cleo, deed).story.doer == blamed
@@ -71,7 +71,7 @@ test "trust settles a conflict, and only the winning version is passed on" {
 }
 
 test "beliefs are listed by the deed's age, and not by when it was heard" {
-  var village = small_village()
+  var village = village_of(steady)
   first = village.report_deed("theft", theft, seen_by([ann]))
   second = village.report_deed("theft", theft, seen_by([bram]))
   relay(edit village, [ann, bram])
@@ -80,6 +80,6 @@ test "beliefs are listed by the deed's age, and not by when it was heard" {
 }
 
 test "a stranger has no beliefs to ask for" {
-  expect small_village().beliefs(stranger) fails :unknown_person(_)
-  expect small_village().belief(ann, DeedId(0)) fails :unknown_deed(_)
+  expect village_of(steady).beliefs(stranger) fails :unknown_person(_)
+  expect village_of(steady).belief(ann, DeedId(0)) fails :unknown_deed(_)
 }

@@ -5,9 +5,10 @@ import /src/gossip { Meeting, Question }
 import /src/mind { Temperament }
 import /src/story { DeedId, PersonId, Sighting, Story }
 import /village { Village }
-import ./cast { ann, bram, cleo, dov, edda, seen_by, theft }
-import ./mill { deed, finn, greta, hob, quiet_village, steady, talk, tell, wait, wren }
-import ./robbery { accounts_of, robbed }
+import ./helpers {
+  accounts_of, after_theft, ann, bram, cleo, deed, dov, edda, finn, greta, hob, quiet_village,
+  seen_by, steady, talk, tell, theft, wait, wren,
+}
 
 const fire = Story { doer: none, target: none, place: none, impact: -60 }
 
@@ -43,7 +44,7 @@ test "word of a theft gets around a village that has all seen something bigger" 
 
 // Ann has seen the theft, and has an account of a fire from each of these, who include her.
 fn after_fire(seed: Int, witnesses: [PersonId]) -> Village {
-  var village = robbed(seed)
+  var village = after_theft(seed)
   _ = village.report_deed("fire", fire, seen_by(witnesses))
   _ = village.tick(witnesses[1..].map(witness => Meeting { people: [witness, ann] }))
   village

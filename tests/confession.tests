@@ -3,12 +3,10 @@ import /src/gossip { Meeting }
 import /src/mind { Temperament }
 import /src/story { DeedId, PersonId, Sighting, Story }
 import /village { Village }
-import ./cast { ann, belief_of, bram, cleo, dov, stranger, theft }
-import ./mill {
-  after_theft, blame, certainty, deed, denials_of, finn, frame_dov, framing, hob, quiet_village,
-  score, steady, tell, truth, wait, wren,
+import ./helpers {
+  after_theft, ann, belief_of, blame, bram, certainty, cleo, deed, denials_of, dov, finn, frame_dov,
+  framing, hob, nameless, quiet_village, score, steady, stranger, tell, theft, wait, wren,
 }
-import ./robbery { nameless, robbed }
 
 fn weights(village: Village, villager: PersonId) -> List<(Origin, Int)> {
   village.accounts(villager, deed).map(account => (account.chain.origin, Int(account.weight)))
@@ -16,7 +14,7 @@ fn weights(village: Village, villager: PersonId) -> List<(Origin, Int)> {
 
 test "a confession undoes an invented deed, for those whom it reaches" {
   var village = quiet_village(each(0..5))
-  _ = village.invent_deed(finn, "assault", Story { ..truth, impact: -60 })
+  _ = village.invent_deed(finn, "assault", Story { ..theft, impact: -60 })
   for hearer in [bram, cleo] { _ = tell(edit village, finn, hearer) }
   village.confess(finn, deed)
   expect score(village, bram, wren) == -48 and score(village, cleo, wren) == -48
@@ -82,7 +80,7 @@ test "someone with both a lie and a denial of one deed tells both" {
 
 test "a confessed lie is passed on at what's left of its weight" {
   var village = after_theft()
-  village.declare_lie(finn, deed, truth)
+  village.declare_lie(finn, deed, theft)
   for teller in [ann, finn] { _ = tell(edit village, teller, bram) }
   village.confess(finn, deed)
   _ = tell(edit village, finn, bram) + tell(edit village, bram, cleo)
@@ -93,7 +91,7 @@ test "a confessed lie is passed on at what's left of its weight" {
 
 test "a confession leaves the liar's alibis, and their lies about other deeds" {
   var village = after_theft()
-  tale = village.invent_deed(finn, "assault", truth)
+  tale = village.invent_deed(finn, "assault", theft)
   _ = tell(edit village, ann, finn)
   frame_dov(edit village, [cleo])
   village.vouch(finn, deed, wren)
@@ -104,7 +102,7 @@ test "a confession leaves the liar's alibis, and their lies about other deeds" {
 }
 
 test "a liar's own confession outlasts their last story, until it fades" {
-  var village = after_theft(1, [(ann, Temperament { ..steady, memory: 10 })])
+  var village = after_theft(1, unusual: [(ann, Temperament { ..steady, memory: 10 })])
   village.declare_lie(ann, deed, framing)
   village.confess(ann, deed)
   village.vouch(ann, deed, dov)
@@ -116,7 +114,7 @@ test "a liar's own confession outlasts their last story, until it fades" {
 
 test "a true story that comes in the same tick as the confession isn't dropped for the lie" {
   var village = quiet_village(1, [(ann, Temperament { ..steady, memory: 10 })])
-  _ = village.report_deed("theft", truth, [Sighting { witness: ann, face: :hidden }])
+  _ = village.report_deed("theft", theft, [Sighting { witness: ann, face: :hidden }])
   _ = tell(edit village, ann, bram)
   village.declare_lie(ann, deed, framing)
   _ = tell(edit village, ann, cleo)
@@ -129,9 +127,9 @@ test "a true story that comes in the same tick as the confession isn't dropped f
 }
 
 test "a confession brings back the true story, whenever that was heard" {
-  var village = robbed(each(0..40), [Sighting { witness: ann, face: :hidden }])
+  var village = after_theft(each(0..40), [Sighting { witness: ann, face: :hidden }])
   if each(true, false) { _ = tell(edit village, ann, cleo) }
-  village.declare_lie(ann, deed, Story { ..theft, doer: dov })
+  village.declare_lie(ann, deed, framing)
   _ = tell(edit village, ann, cleo)
   expect score(village, cleo, dov) == -32
 
@@ -143,7 +141,7 @@ test "a confession brings back the true story, whenever that was heard" {
 }
 
 test "confessing to an exaggeration doesn't clear the guilty" {
-  var village = robbed(each(0..5))
+  var village = after_theft(each(0..5))
   _ = tell(edit village, ann, cleo)
   expect score(village, cleo, wren) == -32
 
@@ -160,7 +158,7 @@ test "only someone who has had a lie declared about the deed can confess" {
   var village = after_theft()
   _ = tell(edit village, ann, bram)
   village.vouch(bram, deed, wren)
-  _ = village.invent_deed(hob, "assault", truth)
+  _ = village.invent_deed(hob, "assault", theft)
   saved = village.save()
   for person in [ann, bram, hob] { expect village.confess(person, deed) fails :never_lied(_) }
   expect village.confess(stranger, deed) fails :unknown_person(_)

@@ -5,15 +5,14 @@ import /src/gossip { Meeting }
 import /src/mind { Temperament }
 import /src/story { PersonId, Story }
 import /village { Village }
-import ./cast { ann, bram, cleo, dov, seen_by }
-import ./mill {
-  after_theft, blame, deed, denials_of, finn, frame_dov, greta, hob, steady, talk, tell, truth,
-  wait,
+import ./helpers {
+  after_theft, ann, blame, bram, cleo, deed, denials_of, dov, finn, frame_dov, greta, hob, seen_by,
+  steady, talk, tell, theft, wait,
 }
 
 // Finn has accused Dov to four people, and Greta has vouched for him.
 fn after_alibi(seed: Int = 1, unusual: [(PersonId, Temperament)] = []) -> Village {
-  var village = after_theft(seed, unusual)
+  var village = after_theft(seed, unusual: unusual)
   frame_dov(edit village, [greta, cleo, bram, hob])
   village.vouch(greta, deed, dov)
   village
@@ -80,7 +79,7 @@ test "a denial takes the speaker's turn, as often as the gravest story does" {
   var denials = 0
   for seed in 0..400 {
     var village = after_alibi(seed)
-    _ = village.report_deed("murder", Story { ..truth, impact: -100 }, seen_by([greta]))
+    _ = village.report_deed("murder", Story { ..theft, impact: -100 }, seen_by([greta]))
     said = talk(edit village, [greta, cleo])
     expect said.stories.size + said.denials.size == 1
     denials += said.denials.size

@@ -1,13 +1,12 @@
 import /src/gossip { Meeting, Telling }
 import /src/mind { Temperament }
 import /src/story { Story }
-import ./cast {
-  ann, bram, cleo, dov, meet, player, relay, reliable, route, seen_by, small_village, stranger,
-  theft,
+import ./helpers {
+  ann, bram, cleo, dov, meet, relay, route, seen_by, steady, stranger, theft, village_of, wren,
 }
 
 test "a story passes from one person to the next, and is believed less at each step" {
-  var village = small_village()
+  var village = village_of(steady)
   deed = village.report_deed("theft", theft, seen_by([ann]))
   expect meet(edit village, [ann, bram])
     == [Telling { teller: ann, hearer: bram, deed, source: ann, story: theft, novelty: :news }]
@@ -20,21 +19,21 @@ test "a story passes from one person to the next, and is believed less at each s
 }
 
 test "a story travels one step in a tick" {
-  var village = small_village()
+  var village = village_of(steady)
   deed = village.report_deed("theft", theft, seen_by([ann]))
   _ = village.tick([Meeting { people: [ann, bram] }, Meeting { people: [bram, cleo] }])
   expect village.accounts(bram, deed).size == 1 and village.accounts(cleo, deed).is_empty()
 }
 
 test "a whole group hears a story, and it's neither repeated nor told back" {
-  var village = small_village()
+  var village = village_of(steady)
   _ = village.report_deed("theft", theft, seen_by([ann]))
   expect meet(edit village, [ann, bram, cleo]).map(telling => telling.hearer) == [bram, cleo]
   expect meet(edit village, [ann, bram]).is_empty()
 }
 
 test "of two routes from one source, the more convincing is kept" {
-  var village = small_village()
+  var village = village_of(steady)
   deed = village.report_deed("theft", theft, seen_by([ann]))
   relay(edit village, [ann, bram, cleo])
   expect meet(edit village, [ann, cleo])[0].novelty == :same_source
@@ -45,7 +44,7 @@ test "of two routes from one source, the more convincing is kept" {
 }
 
 test "a second witness is a new source, and the more trusted is listed first" {
-  var village = small_village()
+  var village = village_of(steady)
   deed = village.report_deed("theft", theft, seen_by([ann, bram]))
   village.set_trust(cleo, bram, 100)
   relay(edit village, [ann, cleo])
@@ -54,7 +53,7 @@ test "a second witness is a new source, and the more trusted is listed first" {
 }
 
 test "losing trust in the teller or the source discredits what was already heard" {
-  var village = small_village()
+  var village = village_of(steady)
   deed = village.report_deed("theft", theft, seen_by([ann]))
   relay(edit village, [ann, bram, cleo])
   (distrusted, weight) = each((bram, 8), (ann, 10))
@@ -63,23 +62,23 @@ test "losing trust in the teller or the source discredits what was already heard
 }
 
 test "nobody is accused to their face, and nobody confesses" {
-  var village = small_village()
-  _ = village.report_deed("theft", theft, seen_by([ann, player]))
-  expect meet(edit village, [ann, bram, player]).is_empty()
-  expect meet(edit village, [player, bram]).is_empty()
+  var village = village_of(steady)
+  _ = village.report_deed("theft", theft, seen_by([ann, wren]))
+  expect meet(edit village, [ann, bram, wren]).is_empty()
+  expect meet(edit village, [wren, bram]).is_empty()
 }
 
 test "a good deed is praised in front of its doer, who isn't told of it" {
-  var village = small_village()
+  var village = village_of(steady)
   _ = village.report_deed("rescue", Story { ..theft, impact: 50 }, seen_by([ann]))
-  expect meet(edit village, [ann, bram, player]).map(telling => telling.hearer) == [bram]
+  expect meet(edit village, [ann, bram, wren]).map(telling => telling.hearer) == [bram]
 }
 
 test "chatter is the chance of speaking up" {
   (chatter, low, high) = each((0, 0, 0), (30, 40, 80), (100, 200, 200))
   var spoke = 0
   for seed in 0..200 {
-    var village = small_village(Temperament { ..reliable, chatter }, u64(seed))
+    var village = village_of(Temperament { ..steady, chatter }, seed)
     _ = village.report_deed("theft", theft, seen_by([ann]))
     spoke += meet(edit village, [ann, bram]).size
   }
@@ -90,7 +89,7 @@ test "chatter is the chance of speaking up" {
 test "a scandal is usually told before a trifle" {
   var scandals = 0
   for seed in 0..200 {
-    var village = small_village(seed: u64(seed))
+    var village = village_of(steady, seed)
     _ = village.report_deed("rudeness", Story { ..theft, impact: -5 }, seen_by([ann]))
     murder = village.report_deed("murder", Story { ..theft, impact: -90 }, seen_by([ann]))
     if meet(edit village, [ann, bram])[0].deed == murder { scandals += 1 }
@@ -100,13 +99,13 @@ test "a scandal is usually told before a trifle" {
 }
 
 test "an empty or lonely meeting is quiet" {
-  var village = small_village()
+  var village = village_of(steady)
   _ = village.report_deed("theft", theft, seen_by([ann]))
   expect meet(edit village, []).is_empty() and meet(edit village, [ann]).is_empty()
 }
 
 test "a bad meeting or a stranger's trust is refused, and changes nothing" {
-  var village = small_village()
+  var village = village_of(steady)
   _ = village.report_deed("theft", theft, seen_by([ann]))
   before = village
   good = Meeting { people: [ann, bram] }
@@ -118,7 +117,7 @@ test "a bad meeting or a stranger's trust is refused, and changes nothing" {
 }
 
 test "a story grows along its chain, and what was said earlier stays as it was" {
-  var village = small_village(Temperament { ..reliable, embellishment: 100 })
+  var village = village_of(Temperament { ..steady, embellishment: 100 })
   deed = village.report_deed("theft", theft, seen_by([ann]))
   relay(edit village, [ann, bram, cleo])
 
@@ -129,7 +128,7 @@ test "a story grows along its chain, and what was said earlier stays as it was" 
 }
 
 test "a vague teller's hearers all get the same blurred story" {
-  var village = small_village(Temperament { ..reliable, vagueness: 100 }, u64(each(0..10)))
+  var village = village_of(Temperament { ..steady, vagueness: 100 }, each(0..10))
   _ = village.report_deed("theft", theft, seen_by([ann]))
   tellings = meet(edit village, [ann, bram, cleo])
   expect tellings[0].story == tellings[1].story and tellings[0].story.place is none

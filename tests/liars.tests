@@ -2,9 +2,10 @@
 
 import /src/story { Story }
 import /village { Village }
-import ./cast { ann, belief_of, bram, cleo, dov, edda, theft }
-import ./mill { blame, certainty, deed, finn, hob, quiet_village, score, steady, tell, wren }
-import ./robbery { accounts_of, ask, framing, robbed, silence }
+import ./helpers {
+  accounts_of, after_theft, ann, ask, belief_of, blame, bram, certainty, cleo, deed, dov, edda,
+  finn, framing, hob, quiet_village, score, silence, steady, tell, theft, wren,
+}
 
 const assault = Story { doer: wren, target: edda, place: none, impact: -60 }
 
@@ -14,7 +15,6 @@ const fooled_liars: [u8] = embed "fooled-liars.save"
 
 test "a liar doesn't believe their own tale from an accomplice, even after confessing" {
   var village = quiet_village(each(0..5))
-  village.add_person(edda, steady)
   _ = village.invent_deed(finn, "assault", assault)
   village.declare_lie(hob, deed, assault)
   _ = tell(edit village, hob, finn)
@@ -26,7 +26,7 @@ test "a liar doesn't believe their own tale from an accomplice, even after confe
 }
 
 test "a liar believes a witness over an accomplice, and still tells the lie at full weight" {
-  var village = robbed(each(0..5))
+  var village = after_theft(each(0..5))
   for liar in [finn, hob] { village.declare_lie(liar, deed, framing) }
   _ = tell(edit village, hob, finn)
   expect score(village, finn, dov) == 0
@@ -43,7 +43,7 @@ test "a liar believes a witness over an accomplice, and still tells the lie at f
 }
 
 test "a new liar sees through a rival's lie that they'd already heard, but only of that deed" {
-  var village = robbed(each(0..5))
+  var village = after_theft(each(0..5))
   village.declare_lie(hob, deed, framing)
   tale = village.invent_deed(hob, "assault", assault)
   _ = tell(edit village, hob, finn)

@@ -1,14 +1,12 @@
 import /src/mind { Temperament }
 import /src/story { DeedId, PersonId, PlaceId, Story }
-import ./cast {
-  ann, belief_of, bram, cleo, dov, meet, player, relay, reliable, route, seen_by, small_village,
-  stranger, theft,
+import ./helpers {
+  ann, belief_of, bram, cleo, dov, framing, meet, relay, route, seen_by, steady, stranger, theft,
+  village_of, wren,
 }
 
-const framing = Story { ..theft, doer: dov }
-
 test "an invented deed spreads like a real one, with its liar at the head of the chain" {
-  var village = small_village()
+  var village = village_of(steady)
   deed = village.invent_deed(ann, "theft", theft)
   relay(edit village, [ann, bram, cleo])
 
@@ -19,7 +17,7 @@ test "an invented deed spreads like a real one, with its liar at the head of the
 }
 
 test "a lying witness tells only the lie, and still believes their own eyes" {
-  var village = small_village()
+  var village = village_of(steady)
   deed = village.report_deed("theft", theft, seen_by([ann]))
   village.declare_lie(ann, deed, framing)
   expect meet(edit village, [ann, bram]).map(telling => telling.story) == [framing]
@@ -28,7 +26,7 @@ test "a lying witness tells only the lie, and still believes their own eyes" {
 }
 
 test "someone who changes their story is still one source" {
-  var village = small_village()
+  var village = village_of(steady)
   deed = village.report_deed("theft", theft, seen_by([ann]))
   relay(edit village, [ann, bram])
   village.declare_lie(ann, deed, framing)
@@ -38,18 +36,18 @@ test "someone who changes their story is still one source" {
 }
 
 test "exposing a liar lets the truth win" {
-  var village = small_village()
+  var village = village_of(steady)
   deed = village.report_deed("theft", theft, seen_by([ann]))
   village.declare_lie(bram, deed, framing)
   village.set_trust(cleo, bram, 95)
   relay(edit village, [ann, cleo, bram])
   expect belief_of(village, cleo, deed).story.doer == dov
   village.set_trust(cleo, bram, 0)
-  expect belief_of(village, cleo, deed).story.doer == player
+  expect belief_of(village, cleo, deed).story.doer == wren
 }
 
 test "an exposed liar's version isn't repeated, until they're trusted again" {
-  var village = small_village()
+  var village = village_of(steady)
   deed = village.report_deed("theft", theft, seen_by([ann]))
   praise = Story { ..theft, impact: 90 }
   village.declare_lie(bram, deed, praise)
@@ -64,7 +62,7 @@ test "an exposed liar's version isn't repeated, until they're trusted again" {
 }
 
 test "a version is passed on by someone who believes its doer, but not the rest of it" {
-  var village = small_village()
+  var village = village_of(steady)
   deed = village.report_deed("theft", theft, seen_by([ann]))
   praise = Story { ..theft, place: PlaceId(2), impact: 10 }
   village.declare_lie(bram, deed, praise)
@@ -77,12 +75,12 @@ test "a version is passed on by someone who believes its doer, but not the rest 
 }
 
 test "five liars talk an ordinary witness round in one tick, and three don't" {
-  (count, blamed) = each((3, player), (5, dov))
-  var village = small_village(Temperament {})
+  (count, blamed) = each((3, wren), (5, dov))
+  var village = village_of(Temperament {})
   deed = village.report_deed("theft", theft, seen_by([ann]))
   liars = List.filled_by(count, at => PersonId(10 + at))
   for liar in liars {
-    village.add_person(liar, reliable)
+    village.add_person(liar, steady)
     village.declare_lie(liar, deed, framing)
   }
 
@@ -91,7 +89,7 @@ test "five liars talk an ordinary witness round in one tick, and three don't" {
 }
 
 test "a liar who stops tells what they know, but the lie lives on" {
-  var village = small_village()
+  var village = village_of(steady)
   deed = village.report_deed("theft", theft, seen_by([ann]))
   village.declare_lie(ann, deed, framing)
   relay(edit village, [ann, bram])
@@ -102,7 +100,7 @@ test "a liar who stops tells what they know, but the lie lives on" {
 }
 
 test "a liar won't slander someone to their face, but may take the blame" {
-  var village = small_village()
+  var village = village_of(steady)
   deed = village.invent_deed(ann, "theft", framing)
   expect meet(edit village, [ann, bram, dov]).is_empty()
   village.declare_lie(ann, deed, Story { ..theft, doer: ann })
@@ -110,7 +108,7 @@ test "a liar won't slander someone to their face, but may take the blame" {
 }
 
 test "a lie that names a stranger or an unknown deed is refused, and changes nothing" {
-  var village = small_village()
+  var village = village_of(steady)
   deed = village.report_deed("theft", theft, [])
   before = village
   odd = Story { ..theft, doer: stranger }

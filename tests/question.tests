@@ -2,19 +2,18 @@ import /src/gossip { Meeting, Question, Talk, Telling }
 import /src/mind { Temperament }
 import /src/story { DeedId, PlaceId, Sighting, Story }
 import /village { Village }
-import ./cast { ann, belief_of, bram, cleo, dov, edda, seen_by, stranger, theft }
-import ./mill {
-  blame, certainty, deed, denials_of, finn, greta, hob, quiet_village, score, steady, talk, tell,
-  wren,
+import ./helpers {
+  accounts_of, after_theft, ann, ask, ask_among, belief_of, blame, bram, certainty, cleo, deed,
+  denials_of, dov, edda, finn, framing, greta, hob, nameless, quiet_village, score, seen_by,
+  silence, steady, stories, stranger, talk, tell, theft, wren,
 }
-import ./robbery { accounts_of, ask, ask_among, framing, nameless, robbed, silence, stories }
 
 const rescue = Story { doer: dov, target: none, place: none, impact: 30 }
 const hooded_and_clear = [Sighting { witness: ann, face: :hidden }, Sighting { witness: hob }]
 
 test "a silent, vague and boastful witness gives a straight answer, and gives it again" {
   shy = Temperament { ..steady, chatter: 0, vagueness: 100, embellishment: 100 }
-  var village = robbed(each(0..20), unusual: [(ann, shy)])
+  var village = after_theft(each(0..20), unusual: [(ann, shy)])
   expect talk(edit village, [ann, cleo]) == silence
 
   told = Telling { teller: ann, hearer: cleo, deed, source: ann, story: theft, novelty: :news }
@@ -26,7 +25,7 @@ test "a silent, vague and boastful witness gives a straight answer, and gives it
 }
 
 test "someone who's asked speaks of no other deed, however grave" {
-  var village = robbed(each(0..20))
+  var village = after_theft(each(0..20))
   murder = village.report_deed("murder", Story { ..theft, doer: hob, impact: -100 }, seen_by([ann]))
   for _ in 0..3 {
     expect ask(edit village, cleo, ann).stories.map(each => each.deed) == [deed]
@@ -36,7 +35,7 @@ test "someone who's asked speaks of no other deed, however grave" {
 }
 
 test "an answer is one telling, with the chain and weight of the most convincing account" {
-  var village = robbed(each(0..5), seen_by([ann, hob]))
+  var village = after_theft(each(0..5), seen_by([ann, hob]))
   village.set_trust(bram, hob, 50)
   for teller in [hob, ann] { _ = tell(edit village, teller, bram) }
   expect blame(village, bram) == (wren, 90)
@@ -47,7 +46,7 @@ test "an answer is one telling, with the chain and weight of the most convincing
 }
 
 test "an answer leaves out a name that's been cleared, and a liar answers with their lie" {
-  var village = robbed(each(0..20))
+  var village = after_theft(each(0..20))
   village.declare_lie(finn, deed, framing)
   for hearer in [bram, greta] { _ = tell(edit village, finn, hearer) }
   village.vouch(greta, deed, dov)
@@ -63,7 +62,7 @@ test "an answer leaves out a name that's been cleared, and a liar answers with t
 }
 
 test "someone with no chatter answers, but not back along the chain" {
-  var village = robbed(each(0..5))
+  var village = after_theft(each(0..5))
   _ = tell(edit village, ann, cleo)
   _ = ask(edit village, bram, cleo)
   expect blame(village, bram) == (wren, 64)
@@ -72,36 +71,36 @@ test "someone with no chatter answers, but not back along the chain" {
 }
 
 test "someone who knows only of another deed says nothing" {
-  var village = robbed(each(0..5))
+  var village = after_theft(each(0..5))
   _ = village.report_deed("rescue", rescue, seen_by([hob]))
   expect ask(edit village, cleo, hob) == silence
 }
 
 test "someone who doesn't believe the deed says nothing" {
-  var village = robbed(each(0..5))
+  var village = after_theft(each(0..5))
   village.set_trust(bram, ann, 20)
   _ = tell(edit village, ann, bram)
   expect ask(edit village, cleo, bram) == silence
 }
 
 test "nobody answers by accusing someone to their face" {
-  var village = robbed(each(0..5))
+  var village = after_theft(each(0..5))
   expect ask(edit village, wren, ann) == silence
   expect ask_among(edit village, [cleo, wren, ann], ann) == silence
 }
 
 test "a false voucher says nothing, and doesn't answer with the alibi" {
-  var village = robbed(each(0..5))
+  var village = after_theft(each(0..5))
   village.vouch(ann, deed, wren)
   expect ask(edit village, cleo, ann) == silence
 
-  var informed = robbed(1, seen_by([ann, cleo]))
+  var informed = after_theft(1, seen_by([ann, cleo]))
   informed.vouch(ann, deed, wren)
   expect ask(edit informed, cleo, ann) == silence
 }
 
 test "the others take their turns, and an answer counts as having told them" {
-  var village = robbed(each(0..20))
+  var village = after_theft(each(0..20))
   rescued = village.report_deed("rescue", rescue, seen_by([bram]))
   said = ask_among(edit village, [ann, bram, cleo], ann)
   expect said.stories.map(each => (each.teller, each.hearer, each.deed))
@@ -115,7 +114,7 @@ test "the others take their turns, and an answer counts as having told them" {
 }
 
 test "a witness who saw a hood answers with the name that they've since been told" {
-  var village = robbed(each(0..5), hooded_and_clear)
+  var village = after_theft(each(0..5), hooded_and_clear)
   _ = tell(edit village, hob, ann)
   expect stories(ask(edit village, cleo, ann)) == [theft]
   expect accounts_of(village, cleo) == [(64, [hob, ann, cleo])]
@@ -123,7 +122,7 @@ test "a witness who saw a hood answers with the name that they've since been tol
 }
 
 test "an account with the name answers, though one without it is listed first at the same percent" {
-  var village = robbed(each(0..5), [
+  var village = after_theft(each(0..5), [
     Sighting { witness: ann, clarity: 96, face: :hidden },
     Sighting { witness: hob },
   ])
@@ -139,7 +138,7 @@ test "an account with the name answers, though one without it is listed first at
 }
 
 test "a name from a weaker source goes by its own chain, and isn't counted twice" {
-  var village = robbed(1, hooded_and_clear)
+  var village = after_theft(1, hooded_and_clear)
   village.set_trust(bram, hob, 50)
   for teller in [hob, ann] { _ = tell(edit village, teller, bram) }
   expect blame(village, bram) == (wren, 50)
@@ -153,13 +152,13 @@ test "a name from a weaker source goes by its own chain, and isn't counted twice
 }
 
 test "if the account with the name can't be given, one without it doesn't take its place" {
-  var village = robbed(1, hooded_and_clear)
+  var village = after_theft(1, hooded_and_clear)
   for teller in [ann, hob] { _ = tell(edit village, teller, cleo) }
   expect ask(edit village, each(wren, hob), cleo).stories.all(each => each.teller != cleo)
 }
 
 test "an answer leaves out a target and a place that its account lacks, or is outvoted on" {
-  var village = robbed(1, [ann, hob].map(witness => Sighting { witness, face: :hidden }))
+  var village = after_theft(1, [ann, hob].map(witness => Sighting { witness, face: :hidden }))
   bare = Story { doer: dov, target: none, place: none, impact: -70 }
   village.declare_lie(finn, deed, each(bare, Story { ..bare, target: greta, place: PlaceId(2) }))
   for teller in [ann, hob, finn] { _ = tell(edit village, teller, bram) }
@@ -171,7 +170,6 @@ test "an answer leaves out a target and a place that its account lacks, or is ou
 
 test "an answer takes nothing from a lie that its teller rejects" {
   var village = quiet_village(each(0..5))
-  village.add_person(edda, steady)
   good_turn = Story { ..theft, impact: 30 }
   _ = village.report_deed("good turn", good_turn, seen_by([ann, hob]))
   village.declare_lie(finn, deed, Story { ..framing, impact: -100 })
@@ -185,7 +183,7 @@ test "an answer takes nothing from a lie that its teller rejects" {
 }
 
 test "a question about an unknown deed, or put to someone who isn't there, refuses the whole tick" {
-  var village = robbed()
+  var village = after_theft()
   saved = village.save()
   (chat, pair) = (Meeting { people: [ann, bram] }, Meeting { people: [cleo, hob] })
   unknown = Question { deed: DeedId(each(-1, 1)), asked: hob }
@@ -199,7 +197,7 @@ test "a question about an unknown deed, or put to someone who isn't there, refus
 
 test "a liar answers just as declared, whatever they know and however they usually talk" {
   boastful = Temperament { ..steady, chatter: 0, vagueness: 100, embellishment: 100 }
-  var village = robbed(each(0..20), unusual: [(ann, boastful)])
+  var village = after_theft(each(0..20), unusual: [(ann, boastful)])
   village.declare_lie(ann, deed, framing)
   for _ in 0..2 { expect stories(ask(edit village, cleo, ann)) == [framing] }
   expect ask(edit village, dov, ann) == silence
@@ -210,7 +208,7 @@ test "a liar answers just as declared, whatever they know and however they usual
 }
 
 test "nobody owns up when they're asked, unless that's their lie" {
-  var village = robbed(1, seen_by([wren]))
+  var village = after_theft(1, seen_by([wren]))
   expect ask(edit village, cleo, wren) == silence
   village.declare_lie(wren, deed, theft)
   expect stories(ask(edit village, cleo, wren)) == [theft]
@@ -226,7 +224,7 @@ test "an answer passes over its chain and the doer of a good deed, and the rest 
 
 test "someone who's torn over the doer names nobody, and so may answer the doer or vouch for them" {
   var village =
-    robbed(1, [Sighting { witness: ann }, Sighting { witness: hob, face: :mistaken_for(dov) }])
+    after_theft(1, [Sighting { witness: ann }, Sighting { witness: hob, face: :mistaken_for(dov) }])
 
   for teller in [ann, hob] { _ = tell(edit village, teller, cleo) }
   if each(false, true) { village.vouch(cleo, deed, wren) }
@@ -235,7 +233,7 @@ test "someone who's torn over the doer names nobody, and so may answer the doer 
 }
 
 test "the impact is the account's, and not the one that's believed" {
-  var village = robbed()
+  var village = after_theft()
   village.declare_lie(finn, deed, Story { ..theft, impact: -80 })
   for teller in [ann, finn] { _ = tell(edit village, teller, cleo) }
   expect belief_of(village, cleo, deed).story.impact == -60
@@ -243,7 +241,7 @@ test "the impact is the account's, and not the one that's believed" {
 }
 
 test "of two accounts that show one weight, the first listed answers, and no other stands in" {
-  var village = robbed(1, seen_by([ann, hob]))
+  var village = after_theft(1, seen_by([ann, hob]))
 
   // Hob's is fresher, and so a little weightier.
   for teller in [ann, hob] { _ = tell(edit village, teller, cleo) }
@@ -253,7 +251,7 @@ test "of two accounts that show one weight, the first listed answers, and no oth
 }
 
 test "a source keeps its place among those at one percent when another route comes from it" {
-  var village = robbed(1, seen_by([ann, hob]))
+  var village = after_theft(1, seen_by([ann, hob]))
   for asked in [ann, hob] { _ = ask(edit village, cleo, asked) }
   village.declare_lie(ann, deed, theft)
   _ = ask(edit village, cleo, ann)
@@ -268,7 +266,7 @@ test "a source keeps its place among those at one percent when another route com
 test "a first account with no weight isn't passed on, though others make the deed believed" {
   glimpses = [ann, hob, greta].map(witness => Sighting { witness, clarity: 1 })
   credulous = Temperament { ..steady, doubt: 0, trust: 40 }
-  var village = robbed(1, glimpses, [ann, hob, greta, bram].map(person => (person, credulous)))
+  var village = after_theft(1, glimpses, [ann, hob, greta, bram].map(person => (person, credulous)))
   village.set_trust(bram, ann, 0)
   for teller in [ann, hob, greta] { _ = ask(edit village, bram, teller) }
   expect belief_of(village, bram, deed).is_believed
@@ -277,7 +275,7 @@ test "a first account with no weight isn't passed on, though others make the dee
 }
 
 test "a question holds only for its own meeting" {
-  var village = robbed(each(0..5))
+  var village = after_theft(each(0..5))
   rescued = village.report_deed("rescue", rescue, seen_by([hob]))
   said = village.tick([
     Meeting { people: [cleo, hob], question: Question { deed, asked: hob } },

@@ -1,9 +1,9 @@
 import /src/chronicle { Deed }
 import /src/story { DeedId, Story }
-import ./cast { ann, bram, reliable, seen_by, small_village, stranger, theft }
+import ./helpers { ann, bram, seen_by, steady, stranger, theft, village_of }
 
 test "a deed is recorded as it was reported" {
-  var village = small_village()
+  var village = village_of(steady)
   first = village.report_deed("theft", theft, seen_by([ann, bram]))
   second = village.report_deed("gift", Story { ..theft, impact: 10 }, [])
 
@@ -14,16 +14,16 @@ test "a deed is recorded as it was reported" {
 
 test "a deed that was never reported has no record" {
   id = DeedId(each(-1, 0))
-  expect small_village().what_happened(id) fails :unknown_deed(_)
+  expect village_of(steady).what_happened(id) fails :unknown_deed(_)
 }
 
 test "nobody is added twice" {
-  var village = small_village()
-  expect village.add_person(ann, reliable) fails :already_added(_)
+  var village = village_of(steady)
+  expect village.add_person(ann, steady) fails :already_added(_)
 }
 
 test "a deed with a stranger or a repeated witness is refused, and changes nothing" {
-  var village = small_village()
+  var village = village_of(steady)
   expect village.report_deed("theft", Story { ..theft, doer: stranger }, []) fails :unknown_person(
     _
   )
@@ -34,5 +34,5 @@ test "a deed with a stranger or a repeated witness is refused, and changes nothi
   ) fails :unknown_person(_)
   expect village.report_deed("theft", theft, seen_by([ann, stranger])) fails :unknown_person(_)
   expect village.report_deed("theft", theft, seen_by([ann, bram, ann])) fails :listed_twice(_)
-  expect village == small_village()
+  expect village == village_of(steady)
 }

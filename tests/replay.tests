@@ -6,7 +6,7 @@ import /src/gossip { Meeting }
 import /src/mind { Temperament }
 import /src/story { DeedId, PersonId, PlaceId, Story }
 import /village { Village }
-import ./cast { seen_by }
+import ./helpers { seen_by }
 
 fn any_story(edit rng: Rng) -> Story {
   Story {

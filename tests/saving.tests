@@ -6,12 +6,9 @@ import /src/mind { Report, Temperament }
 import /src/saving { SavedVillage }
 import /src/story { DeedId, PersonId, PlaceId, Sighting, Story }
 import /village { Village }
-import ./cast {
-  ann, bram, cleo, dov, edda, meet, player, relay, reliable, seen_by, small_village, stranger,
-  theft,
-}
+import ./helpers { ann, bram, cleo, dov, edda, meet, relay, seen_by, steady, stranger, theft, wren }
 
-// This is `busy_village(reliable)`, as the library's first version saved it. Never write it again.
+// This is `busy_village(unfading)`, as the library's first version saved it. Never write it again.
 const first_version: [u8] = embed "first-version.save"
 
 // This is `tangled_village()`, as the second version saved it. Never write it again.
@@ -23,8 +20,17 @@ const third_version: [u8] = embed "third-version.save"
 // This is `denying_village()`, as the first version with denials saved it. Never write it again.
 const fourth_version: [u8] = embed "fourth-version.save"
 
+// The old saves were written with just these six people, who had the longest memory.
+const unfading = Temperament { ..steady, memory: Int.max_value() }
+
+fn six_people(temperament: Temperament, seed: u64 = 1) -> Village {
+  var village = Village(seed)
+  for person in [wren, ann, bram, cleo, dov, edda] { village.add_person(person, temperament) }
+  village
+}
+
 fn busy_village(temperament: Temperament = Temperament { chatter: 100 }) -> Village {
-  var village = small_village(temperament)
+  var village = six_people(temperament)
   village.set_trust(cleo, bram, 90)
   deed = village.report_deed("theft", theft, seen_by([ann]))
   village.declare_lie(dov, deed, Story { ..theft, doer: edda })
@@ -34,7 +40,7 @@ fn busy_village(temperament: Temperament = Temperament { chatter: 100 }) -> Vill
 
 // Cleo has two routes from Ann, and there's an invented deed and each kind of face.
 fn tangled_village(seed: u64 = 1) -> Village {
-  var village = small_village(seed: seed)
+  var village = six_people(unfading, seed)
   deed = village.report_deed("theft", theft, [
     Sighting { witness: ann },
     Sighting { witness: dov, clarity: 70, face: :hidden },
@@ -44,8 +50,8 @@ fn tangled_village(seed: u64 = 1) -> Village {
   relay(edit village, [ann, bram, cleo])
   village.declare_lie(ann, deed, Story { ..theft, doer: none })
   relay(edit village, [ann, cleo])
-  _ = village.invent_deed(player, "rescue", Story { ..theft, impact: 60 })
-  relay(edit village, [player, bram])
+  _ = village.invent_deed(wren, "rescue", Story { ..theft, impact: 60 })
+  relay(edit village, [wren, bram])
   village
 }
 
@@ -53,7 +59,7 @@ fn tangled_village(seed: u64 = 1) -> Village {
 fn denying_village(seed: u64 = 1) -> Village {
   var village = tangled_village(seed)
   village.vouch(bram, DeedId(0), dov)
-  village.vouch(cleo, DeedId(0), player)
+  village.vouch(cleo, DeedId(0), wren)
   village.confess(ann, DeedId(0))
   for _ in 0..3 { _ = meet(edit village, [ann, bram, cleo]) }
   village
@@ -74,7 +80,7 @@ test "a loaded village goes on exactly as the original does" {
 }
 
 test "a save from the first version loads with nothing lost" {
-  expect Village.load(first_version) == busy_village(reliable)
+  expect Village.load(first_version) == busy_village(unfading)
 }
 
 test "a save from the second version loads with all its routes" {
@@ -108,17 +114,17 @@ test "a save with a broken chain is refused" {
   if loses_record {
     contents.chronicle = Chronicle()
   } else {
-    contents.minds[player] = contents.minds[bram]
+    contents.minds[wren] = contents.minds[bram]
   }
 
   expect Village.load(bytes.encode(contents)) fails :bad_save
 }
 
-// Whether `busy_village` loads once the player has been given these links of its theft.
+// Whether `busy_village` loads once Wren has been given these links of its theft.
 fn loads_with(links: [Link], origin: Origin = :witness) -> Bool {
   var contents = contents_of(busy_village())
   chain = Chain { deed: DeedId(0), origin, links }
-  _ = contents.minds[player].learn(Report { chain, strength: 1 })
+  _ = contents.minds[wren].learn(Report { chain, strength: 1 })
   loads(contents)
 }
 
@@ -130,7 +136,7 @@ fn loads(contents: SavedVillage) -> Bool {
 
 const seen = Link { person: ann, tick: 0, story: theft }
 const passed = Link { person: bram, tick: 1, story: Story { ..theft, target: none, impact: -50 } }
-const held = Link { person: player, tick: 3, story: Story { ..passed.story, place: none } }
+const held = Link { person: wren, tick: 3, story: Story { ..passed.story, place: none } }
 
 test "a save is refused if no story could have passed through a chain's middle" {
   expect loads_with([seen, passed, held])
@@ -139,7 +145,7 @@ test "a save is refused if no story could have passed through a chain's middle" 
     each(
       Link { ..passed, person: stranger },
       Link { ..passed, person: ann },
-      Link { ..passed, person: player },
+      Link { ..passed, person: wren },
       Link { ..passed, tick: 0 },
       Link { ..passed, tick: 3 },
       Link { ..passed, story: Story { ..passed.story, doer: dov } },
@@ -215,12 +221,12 @@ const alibi = Denial {
 const confession = Denial { ..alibi, kind: :confession, about: dov }
 
 test "a save is refused if nobody could have given a denial, or passed it on that way" {
-  possible = [alibi, confession, Denial { ..alibi, about: player, origin: :liar }]
+  possible = [alibi, confession, Denial { ..alibi, about: wren, origin: :liar }]
   impossible = [
     Denial { ..alibi, deed: DeedId(1) },
     Denial { ..alibi, about: dov },
     Denial { ..alibi, about: stranger },
-    Denial { ..alibi, about: player },
+    Denial { ..alibi, about: wren },
     Denial { ..alibi, origin: :liar },
     Denial { ..confession, about: edda },
     Denial { ..confession, origin: :liar },

@@ -1,9 +1,9 @@
 import /src/chain { Link }
 import /src/story { DeedId, Sighting, Story }
-import ./cast { ann, bram, cleo, dov, edda, player, seen_by, small_village, stranger, theft }
+import ./helpers { ann, bram, cleo, dov, edda, seen_by, steady, stranger, theft, village_of, wren }
 
 test "a witness is the source of their own account" {
-  var village = small_village()
+  var village = village_of(steady)
   deed = village.report_deed("theft", theft, [Sighting { witness: ann, clarity: 60 }])
 
   [account] = village.accounts(ann, deed) else panic("Ann has one account")
@@ -12,13 +12,13 @@ test "a witness is the source of their own account" {
 }
 
 test "only the witnesses know, and not even the doer or the target" {
-  var village = small_village()
+  var village = village_of(steady)
   deed = village.report_deed("theft", theft, seen_by([ann]))
-  expect village.accounts(each(player, edda, bram), deed).is_empty()
+  expect village.accounts(each(wren, edda, bram), deed).is_empty()
 }
 
 test "a witness may miss the doer's face, or mistake it" {
-  var village = small_village()
+  var village = village_of(steady)
   deed = village.report_deed("theft", theft, [
     Sighting { witness: bram, face: :hidden },
     Sighting { witness: cleo, face: :mistaken_for(dov) },
@@ -30,13 +30,13 @@ test "a witness may miss the doer's face, or mistake it" {
 }
 
 test "the doer can't be mistaken for a stranger" {
-  var village = small_village()
+  var village = village_of(steady)
   sightings = [Sighting { witness: ann }, Sighting { witness: bram, face: :mistaken_for(stranger) }]
   expect village.report_deed("theft", theft, sightings) fails :unknown_person(_)
-  expect village == small_village()
+  expect village == village_of(steady)
 }
 
 test "asking about a stranger or an unknown deed is refused" {
-  expect small_village().accounts(stranger, DeedId(0)) fails :unknown_person(_)
-  expect small_village().accounts(ann, DeedId(0)) fails :unknown_deed(_)
+  expect village_of(steady).accounts(stranger, DeedId(0)) fails :unknown_person(_)
+  expect village_of(steady).accounts(ann, DeedId(0)) fails :unknown_deed(_)
 }
