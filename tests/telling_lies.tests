@@ -1,3 +1,5 @@
+// How a declared lie is told, and what it does to those who hear it.
+
 import /src/mind { Temperament }
 import /src/story { DeedId, PersonId, PlaceId, Story }
 import ./helpers {
