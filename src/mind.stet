@@ -53,7 +53,7 @@ fn Report.covers(self, other: Report) -> Bool {
 // the fields that a tick reads. With a plain list, ticks took a third longer.
 pub data Routes { later: List<Report> = [], first: Report }
 
-// Earlier saves have a lone report in its place.
+// A save in format 1 has a lone report in its place. saving.stet lists the formats.
 pub Routes is Bytes {
   version = 2
   fn upgrade(take old: Report) -> Routes { Routes { first: old } }

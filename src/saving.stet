@@ -1,4 +1,16 @@
 // What goes in a saved game.
+//
+// There have been five formats. All of them load, and tests/format-N.save is a real save in each.
+//
+//   Format  What it added                  How a reader tells
+//   1       One route from each source     -
+//   2       Several routes from a source   `Routes` is at version 2
+//   3       A mark and a checksum          The save begins with the mark
+//   4       Denials                        `Mind` has `denials`
+//   5       Liars know that they've lied   `SavedVillage` is at version 2
+//
+// A format is of a whole save, and its number isn't written there. A `version` is Stet's count for
+// one record, which only goes up when that record needs an `upgrade`.
 
 import bytes { Bytes }
 import crc
@@ -11,7 +23,7 @@ pub SavedVillage is Bytes {
   is_saved = true
   version = 2
 
-  // Only the record used to say who had lied about what.
+  // Before format 5, only the record said who had lied about what.
   fn upgrade(take old: SavedVillageV1) -> SavedVillage {
     var minds = take old.minds
     for (deed, liar) in old.chronicle.liars {
@@ -22,11 +34,14 @@ pub SavedVillage is Bytes {
   }
 }
 
+// Formats 1 to 4. The fields are the same as today's, but each mind is read with an empty
+// `lied_about`. A default can't fill that in from the record, so it takes an upgrade, and an
+// upgrade needs a type to start from.
 data SavedVillageV1 { minds: Minds, chronicle: Chronicle, now: Int, seed: u64 }
 
 pub SavedVillageV1 is Bytes
 
-// A save is this mark, the village, and a checksum of both. The first two versions saved just the
+// A save is this mark, the village, and a checksum of both. Formats 1 and 2 are just the
 // village, which never begins like this.
 const mark = "WGAV"
 

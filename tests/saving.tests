@@ -8,19 +8,15 @@ import /src/story { DeedId, PersonId, PlaceId, Sighting, Story }
 import /village { Village }
 import ./helpers { ann, bram, cleo, dov, edda, meet, relay, seen_by, steady, stranger, theft, wren }
 
-// This is `busy_village(unfading)`, as the library's first version saved it. Never write it again.
-const first_version: [u8] = embed "first-version.save"
+// Each of these is a real save, in one of the formats that src/saving.stet lists. Never write one
+// again.
+const format_1: [u8] = embed "format-1.save"
+const format_2: [u8] = embed "format-2.save"
+const format_3: [u8] = embed "format-3.save"
+const format_4: [u8] = embed "format-4.save"
+const format_5: [u8] = embed "format-5.save"
 
-// This is `tangled_village()`, as the second version saved it. Never write it again.
-const second_version: [u8] = embed "second-version.save"
-
-// This is the same village, with the third version's checksum. Never write it again.
-const third_version: [u8] = embed "third-version.save"
-
-// This is `denying_village()`, as the first version with denials saved it. Never write it again.
-const fourth_version: [u8] = embed "fourth-version.save"
-
-// The old saves were written with just these six people, who had the longest memory.
+// Those were written with just these six people, who had the longest memory.
 const unfading = Temperament { ..steady, memory: Int.max_value() }
 
 fn six_people(temperament: Temperament, seed: u64 = 1) -> Village {
@@ -79,21 +75,19 @@ test "a loaded village goes on exactly as the original does" {
   expect loaded.save() == original.save()
 }
 
-test "a save from the first version loads with nothing lost" {
-  expect Village.load(first_version) == busy_village(unfading)
+test "a save in format 1 loads with nothing lost" {
+  expect Village.load(format_1) == busy_village(unfading)
 }
 
-test "a save from the second version loads with all its routes" {
-  village = Village.load(second_version)
+test "a save in format 2 loads with all its routes" {
+  village = Village.load(format_2)
   expect village == tangled_village() and village.accounts(cleo, DeedId(0)).size == 2
 }
 
-test "a save from the third version loads" {
-  expect Village.load(third_version) == tangled_village()
-}
+test "a save in format 3 loads" { expect Village.load(format_3) == tangled_village() }
 
-test "a save from the fourth version loads with its denials" {
-  village = Village.load(fourth_version)
+test "a save in format 4 loads with its denials" {
+  village = Village.load(format_4)
   expect village.denials(cleo, DeedId(0)).size == 3
 
   // People chose what to say in that game, and it now takes another seed to have them say the same.
@@ -101,6 +95,11 @@ test "a save from the fourth version loads with its denials" {
   expect any seed in 0..5000 {
     SavedVillage { ..contents_of(denying_village(u64(seed))), seed: 1 } == loaded
   }
+}
+
+test "a save in format 5 loads, and is what's written today" {
+  expect Village.load(format_5) == Village.load(format_4)
+  expect Village.load(format_4).save() == format_5
 }
 
 test "a save that's cut short is refused" {

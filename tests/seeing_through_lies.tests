@@ -10,8 +10,8 @@ import ./helpers {
 const assault = Story { doer: wren, target: edda, place: none, impact: -60 }
 
 // Finn and Hob have told each other and Bram of an assault that Finn invented, and Finn has
-// confessed. It's from the last version in which liars could be fooled. Never write it again.
-const fooled_liars: [u8] = embed "fooled-liars.save"
+// confessed. It's in format 4, when liars could still be fooled. Never write it again.
+const fooled_liars: [u8] = embed "format-4-fooled-liars.save"
 
 test "a liar doesn't believe their own tale from an accomplice, even after confessing" {
   var village = quiet_village(each(0..5))
