@@ -1,12 +1,15 @@
 import bytes
 import /src/chain { Chain, Link, Origin }
 import /src/chronicle { Chronicle, Deed }
-import /src/denial { Denial, DenialLink }
-import /src/mind { Report, Temperament }
+import /src/denial { Denial, DenialLink, HeldDenial }
+import /src/mind { Mind, Report, Temperament }
 import /src/saving { SavedVillage }
 import /src/story { DeedId, PersonId, PlaceId, Sighting, Story }
 import /village { Village }
-import ./helpers { ann, bram, cleo, dov, edda, meet, relay, seen_by, steady, stranger, theft, wren }
+import ./helpers {
+  framing, nameless, ann, bram, cleo, dov, edda, meet, relay, seen_by, steady, stranger, theft,
+  wren,
+}
 
 // Each of these is a real save, in one of the formats that src/saving.stet lists. Never write one
 // again.
@@ -19,8 +22,8 @@ const format_5: [u8] = embed "format-5.save"
 // Those were written with just these six people, who had the longest memory.
 const unfading = Temperament { ..steady, memory: Int.max_value() }
 
-fn six_people(temperament: Temperament, seed: u64 = 1) -> Village {
-  var village = Village(seed)
+fn six_people(temperament: Temperament) -> Village {
+  var village = Village(1)
   for person in [wren, ann, bram, cleo, dov, edda] { village.add_person(person, temperament) }
   village
 }
@@ -34,9 +37,11 @@ fn busy_village(temperament: Temperament = Temperament { chatter: 100 }) -> Vill
   village
 }
 
+const rescue = Story { ..theft, impact: 60 }
+
 // Cleo has two routes from Ann, and there's an invented deed and each kind of face.
-fn tangled_village(seed: u64 = 1) -> Village {
-  var village = six_people(unfading, seed)
+fn tangled_village() -> Village {
+  var village = six_people(unfading)
   deed = village.report_deed("theft", theft, [
     Sighting { witness: ann },
     Sighting { witness: dov, clarity: 70, face: :hidden },
@@ -46,14 +51,14 @@ fn tangled_village(seed: u64 = 1) -> Village {
   relay(edit village, [ann, bram, cleo])
   village.declare_lie(ann, deed, Story { ..theft, doer: none })
   relay(edit village, [ann, cleo])
-  _ = village.invent_deed(wren, "rescue", Story { ..theft, impact: 60 })
+  _ = village.invent_deed(wren, "rescue", rescue)
   relay(edit village, [wren, bram])
   village
 }
 
 // A true alibi, a false one and a confession have each been told.
-fn denying_village(seed: u64 = 1) -> Village {
-  var village = tangled_village(seed)
+fn denying_village() -> Village {
+  var village = tangled_village()
   village.vouch(bram, DeedId(0), dov)
   village.vouch(cleo, DeedId(0), wren)
   village.confess(ann, DeedId(0))
@@ -86,15 +91,77 @@ test "a save in format 2 loads with all its routes" {
 
 test "a save in format 3 loads" { expect Village.load(format_3) == tangled_village() }
 
-test "a save in format 4 loads with its denials" {
+// Ann's sight of the theft, as it reached the last of these people at the last of these ticks.
+fn anns_chain(steps: [(PersonId, Int)]) -> Chain {
+  links = steps.map(((person, tick)) => Link { person, tick, story: theft })
+  Chain { deed: DeedId(0), origin: :witness, links }
+}
+
+// The same, for the rescue that Wren invented.
+fn wrens_chain(steps: [(PersonId, Int)]) -> Chain {
+  links = steps.map(((person, tick)) => Link { person, tick, story: rescue })
+  Chain { deed: DeedId(1), origin: :liar, links }
+}
+
+// All that format-4.save holds. It's one way that `denying_village` can go, but people chose what
+// to say in it, so it's written out and not played. A memory here loses 1 in each tick.
+fn format_4_contents() -> SavedVillage {
+  var chronicle = Chronicle()
+  _ = chronicle.add(Deed { action: "theft", tick: 0, truth: theft, witnesses: [ann, dov, edda] })
+  _ = chronicle.add(Deed { action: "rescue", tick: 3, truth: none, witnesses: [] })
+  chronicle.add_liar(DeedId(0), ann)
+  chronicle.add_liar(DeedId(1), wren)
+
+  var minds = Map.of([wren, ann, bram, cleo, dov, edda], person => (person, Mind(unfading)))
+  minds[ann].note_lied(DeedId(0))
+  minds[wren].start_lying(wrens_chain([(wren, 3)]))
+  minds[wren].note_told(wrens_chain([(wren, 3), (bram, 4)]))
+  for report in format_4_stories() { _ = minds[report.chain.last().person].learn(report) }
+  for kept in format_4_denials() { minds[kept.denial.last().person].learn_denial(kept) }
+  SavedVillage { minds, chronicle, now: 7, seed: 1 }
+}
+
+fn format_4_stories() -> List<Report> {
+  sight = anns_chain([(ann, 0)])
+  rows: List<(Chain, Int, List<PersonId>)> = [
+    (sight, 999_999_993, [bram, cleo]),
+    (anns_chain([(ann, 0), (bram, 1)]), 999_999_994, [cleo]),
+    (anns_chain([(ann, 0), (cleo, 7)]), 999_999_994, []),
+    (Chain { ..sight, links: [Link { person: dov, tick: 0, story: nameless }] }, 699_999_993, []),
+    (Chain { ..sight, links: [Link { person: edda, tick: 0, story: framing }] }, 999_999_993, []),
+    (wrens_chain([(wren, 3), (bram, 4)]), 999_999_997, [ann, cleo]),
+    (wrens_chain([(wren, 3), (bram, 4), (ann, 6)]), 799_999_998, []),
+    (wrens_chain([(wren, 3), (bram, 4), (cleo, 6)]), 799_999_998, []),
+  ]
+
+  rows.map(((chain, strength, told)) => Report { chain, strength, told: Set.of(told) })
+}
+
+fn format_4_denials() -> List<HeldDenial> {
+  confessed = Denial { ..confession, about: ann }
+  (for_dov, for_wren) =
+    (Denial { ..alibi, about: dov }, Denial { ..alibi, about: wren, origin: :liar })
+  rows: List<(Denial, List<(PersonId, Int)>, Int, List<PersonId>)> = [
+    (confessed, [(ann, 4)], 999_999_997, [bram, cleo]),
+    (confessed, [(ann, 4), (bram, 5)], 999_999_998, [cleo]),
+    (confessed, [(ann, 4), (cleo, 5)], 999_999_998, [bram]),
+    (for_dov, [(bram, 4)], 999_999_997, [ann, cleo]),
+    (for_dov, [(bram, 4), (ann, 5)], 999_999_998, [cleo]),
+    (for_dov, [(bram, 4), (cleo, 5)], 999_999_998, [ann]),
+    (for_wren, [(cleo, 4)], 999_999_997, []),
+  ]
+
+  rows.map(((denial, steps, strength, told)) => HeldDenial {
+    denial: Denial { ..denial, chain: by_way_of(steps) },
+    strength,
+    told: Set.of(told),
+  })
+}
+
+test "a save in format 4 loads with its denials, and all else that it holds" {
   village = Village.load(format_4)
   expect village.denials(cleo, DeedId(0)).size == 3
-
-  // People chose what to say in that game, and it now takes another seed to have them say the same.
-  loaded = contents_of(village)
-  expect any seed in 0..5000 {
-    SavedVillage { ..contents_of(denying_village(u64(seed))), seed: 1 } == loaded
-  }
+  expect contents_of(village) == format_4_contents()
 }
 
 test "a save in format 5 loads, and is what's written today" {
