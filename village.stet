@@ -10,7 +10,7 @@ import ./src/denial { Denial, DenialLink }
 import ./src/denial_gossip { is_relayed }
 import ./src/gossip { Meeting, Talk, is_passed_on, is_within_worth, only_fades }
 import ./src/mind {
-  Mind, Minds, Report, Routes, Temperament, has_chain, has_denial, no_denial_learned, recalls,
+  Mind, Minds, Route, Routes, Temperament, has_chain, has_denial, no_denial_learned, recalls,
 }
 import ./src/saving { SavedVillage }
 import ./src/soundness {
@@ -87,11 +87,11 @@ pub type Village {
   // **Liars aren't fooled.** No lie that's heard has any weight with someone who has ever been
   // declared to lie about that deed.
   claim every person, mind in @minds {
-    every report: Report {
-      if @chronicle.liars.has((report.chain.deed, person))
-          and report.chain.origin == :liar
-          and report.chain.links.size > 1 {
-        mind.weight_of(report) == 0
+    every route: Route {
+      if @chronicle.liars.has((route.chain.deed, person))
+          and route.chain.origin == :liar
+          and route.chain.links.size > 1 {
+        mind.weight_of(route) == 0
       }
     }
   }
@@ -115,8 +115,8 @@ pub type Village {
   claim every method except [tick, vouch, confess] { no_denial_learned(old @minds, @minds) }
   // **Nothing taken back.** Outside a tick, no memory is lost or weakened.
   claim every method except [tick] {
-    every person: PersonId, report: Report {
-      if recalls(old @minds, person, report) { recalls(@minds, person, report) }
+    every person: PersonId, route: Route {
+      if recalls(old @minds, person, route) { recalls(@minds, person, route) }
     }
   }
   // **Record.** Deeds are only ever added, and only the game adds a deed or a liar.
@@ -276,7 +276,7 @@ export fn Village.report_deed(edit self, action: Str, truth: Story, sightings: [
 
     link = Link { person: sighting.witness, tick: @now, story: truth.as_seen(sighting.face) }
     edit mind = @minds.get(sighting.witness) else panic("the witnesses were checked")
-    _ = mind.learn(Report {
+    _ = mind.learn(Route {
       chain: Chain { deed, origin: :witness, links: [link] },
       strength: weight.of_percent(sighting.clarity),
     })
@@ -421,9 +421,9 @@ export fn Village.tick(edit self, meetings: [Meeting]) -> Talk fails Problem {
 
   // **One voice.** A memory only gains strength from its teller, and no more than that route's
   // worth to them.
-  claim every person: PersonId, report: Report {
-    if recalls(@minds, person, report) and not recalls(old @minds, person, report) {
-      is_within_worth(report, old @minds)
+  claim every person: PersonId, route: Route {
+    if recalls(@minds, person, route) and not recalls(old @minds, person, route) {
+      is_within_worth(route, old @minds)
     }
   }
 
@@ -488,9 +488,9 @@ export fn Village.belief(self, villager: PersonId, deed: DeedId) -> Belief? fail
   // them.
   claim if succeeds
       and result is some(held)
-      and @minds[villager].memories.get(deed) is some(reports)
-      and reports.size == 1 {
-    every source, _ in reports {
+      and @minds[villager].memories.get(deed) is some(sources)
+      and sources.size == 1 {
+    every source, _ in sources {
       source == villager or held.certainty <= @minds[villager].trust_in(source)
     }
   }
@@ -499,10 +499,10 @@ export fn Village.belief(self, villager: PersonId, deed: DeedId) -> Belief? fail
   @check_deed(deed)
   prove every source: PersonId {
     if mind.routes(deed, source) is some(routes) {
-      routes.all(report => has_chain(@minds, villager, report.chain))
+      routes.all(route => has_chain(@minds, villager, route.chain))
         and routes.all(
-          report => source == villager
-            or mind.weight_of(report) <= weight.of_percent(mind.trust_in(source))
+          route => source == villager
+            or mind.weight_of(route) <= weight.of_percent(mind.trust_in(source))
         )
     }
   }
@@ -521,8 +521,8 @@ export fn Village.beliefs(self, villager: PersonId) -> List<Belief> fails Proble
   // No deed is left out or listed twice.
   claim succeeds == @minds.has(villager)
   claim if succeeds {
-    (every deed, reports in @minds[villager].memories {
-      reports.is_empty() or result.any(held => held.deed == deed)
+    (every deed, sources in @minds[villager].memories {
+      sources.is_empty() or result.any(held => held.deed == deed)
     }) and every at in 1..result.size { Int(result[at - 1].deed) < Int(result[at].deed) }
   }
 
@@ -587,9 +587,9 @@ export fn Village.accounts(self, villager: PersonId, deed: DeedId) -> List<Accou
   // No route is left out or listed twice, and each has its own weight.
   claim succeeds == (@minds.has(villager) and @chronicle.deed(deed) is not none)
   claim if succeeds and not @minds[villager].memories.has(deed) { result.is_empty() }
-  claim if succeeds and @minds[villager].memories.get(deed) is some(reports) {
-    result.size == reports.values().sum(routes => 1 + routes.later.size)
-      and every _, routes in reports { are_listed(routes, @minds[villager], result) }
+  claim if succeeds and @minds[villager].memories.get(deed) is some(sources) {
+    result.size == sources.values().sum(routes => 1 + routes.later.size)
+      and every _, routes in sources { are_listed(routes, @minds[villager], result) }
   }
 
   claim if succeeds {
@@ -598,22 +598,22 @@ export fn Village.accounts(self, villager: PersonId, deed: DeedId) -> List<Accou
 
   mind = @mind(villager)
   @check_deed(deed)
-  reports = mind.memories.get(deed) else return []
+  sources = mind.memories.get(deed) else return []
   var accounts = List<Account>()
-  for _, routes in reports { accounts.append(ranked_accounts(mind, routes)) }
+  for _, routes in sources { accounts.append(ranked_accounts(mind, routes)) }
   accounts.sort_by(account => -account.weight)
   accounts
 }
 
 spec fn are_listed(routes: Routes, mind: Mind, accounts: [Account]) -> Bool {
   is_listed(routes.first, mind, accounts)
-    and every report in routes.later { is_listed(report, mind, accounts) }
+    and every route in routes.later { is_listed(route, mind, accounts) }
 }
 
-spec fn is_listed(report: Report, mind: Mind, accounts: [Account]) -> Bool {
+spec fn is_listed(route: Route, mind: Mind, accounts: [Account]) -> Bool {
   accounts.any(
-    account => account.chain == report.chain
-      and account.weight == weight.to_percent(mind.weight_of(report))
+    account => account.chain == route.chain
+      and account.weight == weight.to_percent(mind.weight_of(route))
   )
 }
 
@@ -621,13 +621,13 @@ spec fn is_listed(report: Report, mind: Mind, accounts: [Account]) -> Bool {
 fn ranked_accounts(mind: Mind, routes: Routes) -> List<Account> {
   claim result.size == 1 + routes.later.size
   claim are_listed(routes, mind, result)
-  claim every account in result { routes.any(report => report.chain == account.chain) }
+  claim every account in result { routes.any(route => route.chain == account.chain) }
 
   var ranked = routes.list()
   ranked.sort_with((a, b) => mind.voice(a).beats(mind.voice(b)))
-  ranked.map(report => Account {
-    chain: report.chain,
-    weight: weight.to_percent(mind.weight_of(report)),
+  ranked.map(route => Account {
+    chain: route.chain,
+    weight: weight.to_percent(mind.weight_of(route)),
   })
 }
 

@@ -2,7 +2,7 @@
 
 import ./chain { Chain, Link }
 import ./gossip { Meeting, is_worth, may_hear, may_say }
-import ./mind { Mind, Report }
+import ./mind { Mind, Route }
 import ./story { DeedId, PersonId, Story }
 import ./weight
 
@@ -27,14 +27,14 @@ pub spec fn is_straight(teller: Mind, chain: Chain) -> Bool {
   }
 }
 
-// Has someone answer a question, if they can, and returns the report that each hearer gets.
+// Has someone answer a question, if they can, and returns the route that each hearer gets.
 pub fn answer(
   speaker: PersonId,
   mind: Mind,
   deed: DeedId,
   meeting: Meeting,
   tick: Int,
-) -> List<Report> {
+) -> List<Route> {
   // **Chain** and **No framing.** An answer is a retelling like any other.
   claim every each in result {
     each.chain.links.size >= 2
@@ -53,56 +53,54 @@ pub fn answer(
   // **Straight answers.**
   claim every each in result { each.chain.deed == deed and is_straight(mind, each.chain) }
 
-  Reply { account, story } = reply(speaker, mind, deed) else return []
+  Reply { route, story } = reply(speaker, mind, deed) else return []
   if not may_say(speaker, mind, deed, story, meeting) { return [] }
 
-  strength = mind.weight_of(account)
-  var heard = List<Report>()
+  strength = mind.weight_of(route)
+  var heard = List<Route>()
   for person in meeting.people {
-    if may_hear(person, account.chain, story) {
-      heard.push(Report { chain: account.chain.extended(Link { person, tick, story }), strength })
+    if may_hear(person, route.chain, story) {
+      heard.push(Route { chain: route.chain.extended(Link { person, tick, story }), strength })
     }
   }
 
   heard
 }
 
-// What someone would say, whoever was there, and the account or the lie whose chain it takes.
-data Reply { account: read Report, story: Story }
+// What someone would say, whoever was there, and the route or the lie whose chain it takes.
+data Reply { route: read Route, story: Story }
 
 // Lies aside, people only answer what they believe, and they don't own up.
 fn reply(speaker: PersonId, mind: Mind, deed: DeedId) -> Reply? {
-  if mind.lies.get(deed) is some(lie) {
-    return Reply { account: lie, story: lie.chain.last().story }
-  }
+  if mind.lies.get(deed) is some(lie) { return Reply { route: lie, story: lie.chain.last().story } }
 
   held = try mind.belief(deed)
-  account = try first_account(mind, deed, held.story.doer)
+  route = try first_account(mind, deed, held.story.doer)
 
   // A target or a place that they have from another route stays out, even though they believe it.
   // By this chain, it would be put in the mouth of a source who never said it, and could count
   // twice.
-  story = account.chain.last().story.narrowed_to(held.story)
-  if not held.is_believed or mind.weight_of(account) == 0 or story.accuses(speaker) { return none }
-  Reply { account, story }
+  story = route.chain.last().story.narrowed_to(held.story)
+  if not held.is_believed or mind.weight_of(route) == 0 or story.accuses(speaker) { return none }
+  Reply { route, story }
 }
 
 // The first route that `Village.accounts` lists with this doer, or the first of all if there's none
 // to blame.
-fn first_account(mind: Mind, deed: DeedId, blamed: PersonId?) -> read Report? {
+fn first_account(mind: Mind, deed: DeedId, blamed: PersonId?) -> read Route? {
   claim if result is some(chosen) {
     chosen.chain.deed == deed
-      and mind.has_route(deed, chosen.chain.source(), report => identical(report, chosen))
+      and mind.has_route(deed, chosen.chain.source(), route => identical(route, chosen))
       and (blamed is none or chosen.chain.last().story.doer == blamed)
   }
 
-  var first: read Report? = none
+  var first: read Route? = none
   for _, routes in try mind.memories.get(deed) {
     for index in 0..routes.size() {
-      report = routes.at(index)
-      if blamed is not none and report.chain.last().story.doer != blamed { continue }
-      if first is some(earlier) and not is_listed_ahead(mind, report, earlier) { continue }
-      first = report
+      route = routes.at(index)
+      if blamed is not none and route.chain.last().story.doer != blamed { continue }
+      if first is some(earlier) and not is_listed_ahead(mind, route, earlier) { continue }
+      first = route
     }
   }
 
@@ -110,7 +108,7 @@ fn first_account(mind: Mind, deed: DeedId, blamed: PersonId?) -> read Report? {
 }
 
 // One source's routes are compared exactly, and different sources by the percent that's shown.
-fn is_listed_ahead(mind: Mind, later: Report, earlier: Report) -> Bool {
+fn is_listed_ahead(mind: Mind, later: Route, earlier: Route) -> Bool {
   if later.chain.source() == earlier.chain.source() {
     mind.voice(later).beats(mind.voice(earlier))
   } else {

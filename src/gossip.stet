@@ -9,7 +9,7 @@ import ./chain { Chain, Link }
 import ./denial { Denial, HeldDenial }
 import ./denial_gossip { DenialTelling, denials_reach_holders, is_relayed }
 import ./mind {
-  Mind, Minds, Novelty, Report, Reports, Routes, chains_reach_holders, has_chain, has_denial,
+  Mind, Minds, Novelty, Route, Sources, Routes, chains_reach_holders, has_chain, has_denial,
   no_denial_learned, no_worse_off, nothing_learned, recalled_is_as_good, recalls, same_denials,
   same_stories,
 }
@@ -83,18 +83,18 @@ pub spec fn is_worth(teller: Mind, told: Chain, test: pure fn(Weight) -> Bool) -
   }
 }
 
-// Whether the report's strength is just what its one route was worth to its teller.
-pub spec fn is_fairly_handed(report: Report, minds: Minds) -> Bool {
-  told = report.chain.as_told()
+// Whether its strength is just what its teller's one route was worth to them.
+pub spec fn is_fairly_handed(route: Route, minds: Minds) -> Bool {
+  told = route.chain.as_told()
   minds.get(told.last().person) is some(teller)
-    and is_worth(teller, told, worth => worth == report.strength)
+    and is_worth(teller, told, worth => worth == route.strength)
 }
 
 // Whether it's no stronger than that.
-pub spec fn is_within_worth(report: Report, minds: Minds) -> Bool {
-  told = report.chain.as_told()
+pub spec fn is_within_worth(route: Route, minds: Minds) -> Bool {
+  told = route.chain.as_told()
   minds.get(told.last().person) is some(teller)
-    and is_worth(teller, told, worth => worth >= report.strength)
+    and is_worth(teller, told, worth => worth >= route.strength)
 }
 
 // Whether the chain is the teller's declared lie, or else they give it some weight, believe that
@@ -133,25 +133,25 @@ pub spec fn Telling.was_heard(
   meetings: [Meeting],
   tick: Int,
 ) -> Bool {
-  any report: Report {
-    @gave(report.chain)
-      and is_passed_on(report.chain, before, meetings, tick)
-      and is_fairly_handed(report, before)
-      and is_meant(report.chain, before, meetings)
-      and has_taken_in(after, report)
+  any route: Route {
+    @gave(route.chain)
+      and is_passed_on(route.chain, before, meetings, tick)
+      and is_fairly_handed(route, before)
+      and is_meant(route.chain, before, meetings)
+      and has_taken_in(after, route)
   }
 }
 
-spec fn has_taken_in(minds: Minds, report: Report) -> Bool {
-  minds.get(report.chain.last().person) is some(hearer) and hearer.has_as_good_as(report)
+spec fn has_taken_in(minds: Minds, route: Route) -> Bool {
+  minds.get(route.chain.last().person) is some(hearer) and hearer.has_as_good_as(route)
 }
 
 // Whether everyone has each route that they had, less one tick's fading, or else one as good.
 pub spec fn only_fades(before: Minds, after: Minds) -> Bool {
-  every person: PersonId, report: Report {
+  every person: PersonId, route: Route {
     if before.get(person) is some(earlier)
-        and earlier.recalls(report)
-        and earlier.a_tick_later(report) is some(left) {
+        and earlier.recalls(route)
+        and earlier.a_tick_later(route) is some(left) {
       after.get(person) is some(later) and later.has_as_good_as(left)
     }
   }
@@ -170,9 +170,9 @@ pub fn spread(edit minds: Minds, meetings: [Meeting], tick: Int, seed: u64) -> T
     }
   }
 
-  claim every person: PersonId, report: Report {
-    if recalls(minds, person, report) and not recalls(old minds, person, report) {
-      is_within_worth(report, old minds)
+  claim every person: PersonId, route: Route {
+    if recalls(minds, person, route) and not recalls(old minds, person, route) {
+      is_within_worth(route, old minds)
     }
   }
 
@@ -209,21 +209,21 @@ pub fn spread(edit minds: Minds, meetings: [Meeting], tick: Int, seed: u64) -> T
 }
 
 // The stories and denials that were told, as each hearer gets them.
-data Heard { stories: List<Report>, denials: List<HeldDenial> }
+data Heard { stories: List<Route>, denials: List<HeldDenial> }
 
 fn converse(minds: Minds, meetings: [Meeting], tick: Int, seed: u64) -> Heard {
   proved require chains_reach_holders(minds), denials_reach_holders(minds)
   claim every held in result.denials { is_relayed(held.denial, minds, meetings, tick) }
-  claim every report in result.stories { is_passed_on(report.chain, minds, meetings, tick) }
-  claim every report in result.stories { is_fairly_handed(report, minds) }
-  claim every report in result.stories { is_meant(report.chain, minds, meetings) }
+  claim every route in result.stories { is_passed_on(route.chain, minds, meetings, tick) }
+  claim every route in result.stories { is_fairly_handed(route, minds) }
+  claim every route in result.stories { is_meant(route.chain, minds, meetings) }
 
-  var heard = List<Report>(), denied = List<HeldDenial>(), rng = random.stream(seed, tick)
+  var heard = List<Route>(), denied = List<HeldDenial>(), rng = random.stream(seed, tick)
   for meeting in meetings {
     invariant every held in denied { is_relayed(held.denial, minds, meetings, tick) }
-    invariant every report in heard { is_passed_on(report.chain, minds, meetings, tick) }
-    invariant every report in heard { is_fairly_handed(report, minds) }
-    invariant every report in heard { is_meant(report.chain, minds, meetings) }
+    invariant every route in heard { is_passed_on(route.chain, minds, meetings, tick) }
+    invariant every route in heard { is_fairly_handed(route, minds) }
+    invariant every route in heard { is_meant(route.chain, minds, meetings) }
 
     for speaker in meeting.people {
       mind = minds.get(speaker) else panic("the meetings were checked")
@@ -248,34 +248,34 @@ fn converse(minds: Minds, meetings: [Meeting], tick: Int, seed: u64) -> Heard {
 }
 
 spec fn nothing_lost(before: Minds, after: Minds) -> Bool {
-  every person: PersonId, report: Report {
-    if before.get(person) is some(earlier) and earlier.recalls(report) {
+  every person: PersonId, route: Route {
+    if before.get(person) is some(earlier) and earlier.recalls(route) {
       after.get(person) is some(later)
-        and later.recalls(report)
+        and later.recalls(route)
         and later.temperament == earlier.temperament
     }
   }
 }
 
-fn note_told(edit minds: Minds, heard: [Report]) {
+fn note_told(edit minds: Minds, heard: [Route]) {
   claim nothing_learned(old minds, minds)
   claim nothing_lost(old minds, minds)
   claim same_denials(old minds, minds)
 
-  for report in heard {
+  for route in heard {
     invariant nothing_learned(old minds, minds)
     invariant nothing_lost(old minds, minds)
 
-    edit mind = minds.get(teller_of(report.chain)) else panic("the meetings were checked")
-    mind.note_told(report.chain)
+    edit mind = minds.get(teller_of(route.chain)) else panic("the meetings were checked")
+    mind.note_told(route.chain)
   }
 }
 
 spec fn all_faded(before: Minds, after: Minds) -> Bool {
-  every person: PersonId, report: Report {
+  every person: PersonId, route: Route {
     if before.get(person) is some(earlier)
-        and earlier.recalls(report)
-        and earlier.a_tick_later(report) is some(left) {
+        and earlier.recalls(route)
+        and earlier.a_tick_later(route) is some(left) {
       after.get(person) is some(later) and later.recalls(left)
     }
   }
@@ -289,16 +289,16 @@ fn fade(edit minds: Minds) {
   for _, edit mind in minds { mind.fade() }
 }
 
-fn deliver(edit minds: Minds, take heard: List<Report>) -> List<Telling> {
+fn deliver(edit minds: Minds, take heard: List<Route>) -> List<Telling> {
   claim every person: PersonId, chain: Chain {
     if has_chain(minds, person, chain) and not has_chain(old minds, person, chain) {
-      chain.last().person == person and (old heard).any(report => report.chain == chain)
+      chain.last().person == person and (old heard).any(route => route.chain == chain)
     }
   }
 
-  claim every person: PersonId, kept: Report {
+  claim every person: PersonId, kept: Route {
     if recalls(minds, person, kept) and not recalls(old minds, person, kept) {
-      (old heard).any(report => report.chain == kept.chain and report.strength >= kept.strength)
+      (old heard).any(route => route.chain == kept.chain and route.strength >= kept.strength)
     }
   }
 
@@ -306,20 +306,18 @@ fn deliver(edit minds: Minds, take heard: List<Report>) -> List<Telling> {
   claim same_denials(old minds, minds)
 
   claim result.size == (old heard).size
-  claim every at, report in old heard {
-    result[at].gave(report.chain) and has_taken_in(minds, report)
-  }
+  claim every at, route in old heard { result[at].gave(route.chain) and has_taken_in(minds, route) }
 
   var tellings = List<Telling>()
-  for at, report in take heard {
+  for at, route in take heard {
     invariant tellings.size == at
     invariant every done in 0..at { tellings[done].gave((old heard)[done].chain) }
     invariant every done in 0..at { has_taken_in(minds, (old heard)[done]) }
 
-    (deed, source, teller) = (report.chain.deed, report.chain.source(), teller_of(report.chain))
-    link = report.chain.last()
+    (deed, source, teller) = (route.chain.deed, route.chain.source(), teller_of(route.chain))
+    link = route.chain.last()
     edit mind = minds.get(link.person) else panic("the meetings were checked")
-    novelty = mind.learn(report)
+    novelty = mind.learn(route)
     tellings.push(Telling { teller, hearer: link.person, deed, source, story: link.story, novelty })
   }
 
@@ -328,14 +326,8 @@ fn deliver(edit minds: Minds, take heard: List<Report>) -> List<Telling> {
 
 fn teller_of(chain: Chain) -> PersonId { chain.teller() else panic("hearsay has a teller") }
 
-// Has someone tell a story, if one beats the draw, and returns the report that each hearer gets.
-fn speak(
-  mind: Mind,
-  meeting: Meeting,
-  tick: Int,
-  draw_to_beat: Int,
-  edit rng: Rng,
-) -> List<Report> {
+// Has someone tell a story, if one beats the draw, and returns the route that each hearer gets.
+fn speak(mind: Mind, meeting: Meeting, tick: Int, draw_to_beat: Int, edit rng: Rng) -> List<Route> {
   claim every each in result {
     each.chain.links.size >= 2
       and mind.holds(each.chain.as_told())
@@ -352,22 +344,22 @@ fn speak(
 
   claim every each in result { stands_by(mind, each.chain.as_told()) }
 
-  report = choose(mind, meeting, draw_to_beat, edit rng) else return []
+  route = choose(mind, meeting, draw_to_beat, edit rng) else return []
 
   story = retell(
-    report.chain.last().story,
-    report.strength,
+    route.chain.last().story,
+    route.strength,
     mind.temperament.vagueness,
     mind.temperament.embellishment,
     edit rng,
   )
 
   // The speaker's other sources are left out, or a hearer who met those too would count them twice.
-  strength = mind.weight_of(report)
-  var heard = List<Report>()
+  strength = mind.weight_of(route)
+  var heard = List<Route>()
   for person in meeting.people {
-    if is_for(report, person) {
-      heard.push(Report { chain: report.chain.extended(Link { person, tick, story }), strength })
+    if is_for(route, person) {
+      heard.push(Route { chain: route.chain.extended(Link { person, tick, story }), strength })
     }
   }
 
@@ -376,81 +368,81 @@ fn speak(
 
 // Each deed draws one number, up to the interest of its best account that can be told here, and the
 // highest wins. Only then do that deed's accounts draw against one another.
-fn choose(mind: Mind, meeting: Meeting, draw_to_beat: Int, edit rng: Rng) -> read Report? {
+fn choose(mind: Mind, meeting: Meeting, draw_to_beat: Int, edit rng: Rng) -> read Route? {
   claim if result is some(chosen) { is_tellable(mind, chosen) }
 
-  var best_lie: read Report? = none, best_draw = draw_to_beat
+  var best_lie: read Route? = none, best_draw = draw_to_beat
   for _, lie in mind.lies {
     draw = rng.below(interest(mind, lie) + 1)
     if draw > best_draw and suits(mind, lie, meeting) { (best_lie, best_draw) = (lie, draw) }
   }
 
   var best: Lead? = none
-  for deed, reports in mind.memories {
+  for deed, sources in mind.memories {
     if mind.lies.has(deed) { continue }
 
     // With one stroke of luck for all its accounts, the most interesting of them draws highest.
     luck = rng.below(luckiest)
     lead =
-      leading_account(mind, deed, reports, none, meeting, best_draw, top => top * luck / luckiest)
+      leading_account(mind, deed, sources, none, meeting, best_draw, top => top * luck / luckiest)
     if lead is some(found) { (best, best_draw) = (found, found.draw) }
   }
 
   held = best?.held else return best_lie
-  reports = mind.memories.get(held.deed) else panic("a deed that's believed is remembered")
-  lead = leading_account(mind, held.deed, reports, held, meeting, -1, top => rng.below(top + 1))
+  sources = mind.memories.get(held.deed) else panic("a deed that's believed is remembered")
+  lead = leading_account(mind, held.deed, sources, held, meeting, -1, top => rng.below(top + 1))
     else panic("the deed won with an account that can be told")
-  lead.report
+  lead.route
 }
 
-spec fn is_tellable(mind: Mind, report: Report) -> Bool {
-  mind.holds(report.chain)
-    and stands_by(mind, report.chain)
-    and is_worth(mind, report.chain, worth => worth == mind.weight_of(report))
+spec fn is_tellable(mind: Mind, route: Route) -> Bool {
+  mind.holds(route.chain)
+    and stands_by(mind, route.chain)
+    and is_worth(mind, route.chain, worth => worth == mind.weight_of(route))
 }
 
 // An account that can be told, what it drew, and what its holder makes of the deed.
-data Lead { report: read Report, draw: Int, held: Belief }
+data Lead { route: read Route, draw: Int, held: Belief }
 
 // Each of a deed's accounts draws by its interest, and the highest that can be told here leads, if
 // it beats the draw. `weighed` is the speaker's belief, if the caller already has it.
 fn leading_account(
   mind: Mind,
   deed: DeedId,
-  reports: Reports,
+  sources: Sources,
   take weighed: Belief?,
   meeting: Meeting,
   draw_to_beat: Int,
   draw_up_to: fn(Int) -> Int,
 ) -> Lead? {
-  proved require identical(mind.memories.get(deed), some(reports)), not mind.lies.has(deed)
+  proved require identical(mind.memories.get(deed), some(sources)), not mind.lies.has(deed)
   proved require weighed is none or weighed == mind.belief(deed)
   claim if result is some(lead) {
-    is_tellable(mind, lead.report) and lead.held == mind.belief(deed)
+    is_tellable(mind, lead.route) and lead.held == mind.belief(deed)
   }
 
   // Weighing a deed visits all its routes, so it's done at most once, when one of them needs it.
   var best: Lead? = none
-  for _, routes in reports {
+  for _, routes in sources {
     invariant weighed is none or weighed == mind.belief(deed)
-    invariant if best is some(lead) { is_tellable(mind, lead.report) and lead.held == weighed }
+    invariant if best is some(lead) { is_tellable(mind, lead.route) and lead.held == weighed }
 
     foremost = most_convincing(mind, routes)
     for index in 0..routes.size() {
       invariant weighed is none or weighed == mind.belief(deed)
-      invariant if best is some(lead) { is_tellable(mind, lead.report) and lead.held == weighed }
+      invariant if best is some(lead) { is_tellable(mind, lead.route) and lead.held == weighed }
 
-      report = routes.at(index)
+      route = routes.at(index)
 
       // The claims above take a much longer search without this.
-      prove is_worth(mind, report.chain, worth => worth == mind.weight_of(report))
-      draw = draw_up_to(interest(mind, report))
-      if draw <= (best?.draw else draw_to_beat) or not suits(mind, report, meeting) { continue }
+      prove is_worth(mind, route.chain, worth => worth == mind.weight_of(route))
+      draw = draw_up_to(interest(mind, route))
+      if draw <= (best?.draw else draw_to_beat) or not suits(mind, route, meeting) { continue }
       held = weighed else mind.belief(deed) else panic("a deed with a route is remembered")
       weighed = held
-      if would_repeat(mind, held, report, index == foremost) {
-        prove stands_by(mind, report.chain) by { prove report.chain.deed == deed }
-        best = Lead { report, draw, held }
+      if would_repeat(mind, held, route, index == foremost) {
+        prove stands_by(mind, route.chain) by { prove route.chain.deed == deed }
+        best = Lead { route, draw, held }
       }
     }
   }
@@ -458,17 +450,17 @@ fn leading_account(
   best
 }
 
-fn interest(mind: Mind, report: Report) -> Int {
-  interest_in(report.chain.last().story.impact, mind.weight_of(report))
+fn interest(mind: Mind, route: Route) -> Int {
+  interest_in(route.chain.last().story.impact, mind.weight_of(route))
 }
 
 pub fn interest_in(impact: Impact, worth: Weight) -> Int { (least_interest + impact.abs()) * worth }
 
 // Somebody here has to be worth telling.
-fn suits(mind: Mind, report: Report, meeting: Meeting) -> Bool {
-  holder = report.chain.last()
-  meeting.people.any(person => is_for(report, person))
-    and may_say(holder.person, mind, report.chain.deed, holder.story, meeting)
+fn suits(mind: Mind, route: Route, meeting: Meeting) -> Bool {
+  holder = route.chain.last()
+  meeting.people.any(person => is_for(route, person))
+    and may_say(holder.person, mind, route.chain.deed, holder.story, meeting)
 }
 
 // People are only accused behind their backs, and nobody gives away their own false alibi.
@@ -486,10 +478,10 @@ pub fn may_say(
 // Lies aside, people only repeat what they believe, and they don't own up. Believing the deed from
 // others doesn't save a route that has no weight. A source's lesser routes are only kept for their
 // details, so for one of those they have to believe every detail.
-fn would_repeat(mind: Mind, held: Belief, report: Report, is_foremost: Bool) -> Bool {
-  (speaker, story) = (report.chain.last().person, report.chain.last().story)
+fn would_repeat(mind: Mind, held: Belief, route: Route, is_foremost: Bool) -> Bool {
+  (speaker, story) = (route.chain.last().person, route.chain.last().story)
   not story.accuses(speaker)
-    and mind.weight_of(report) > 0
+    and mind.weight_of(route) > 0
     and held.is_believed
     and story.fits(held.story.doer)
     and (is_foremost or held.story.covers(story))
@@ -506,8 +498,8 @@ fn most_convincing(mind: Mind, routes: Routes) -> Int {
 }
 
 // A story isn't told twice to one hearer.
-fn is_for(report: Report, person: PersonId) -> Bool {
-  not report.told.has(person) and may_hear(person, report.chain, report.chain.last().story)
+fn is_for(route: Route, person: PersonId) -> Bool {
+  not route.told.has(person) and may_hear(person, route.chain, route.chain.last().story)
 }
 
 // A story never goes back to someone that it came through. Nor does anyone need telling what they

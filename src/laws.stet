@@ -7,14 +7,14 @@ part of mind
 pub proof fn best_route_is_best(mind: Mind, deed: DeedId, source: PersonId, topic: Topic) {
   spec best = mind.best_route(deed, source, topic)
   claim if best is some(voice) {
-    voice.story.gives(topic) and mind.has_route(deed, source, report => mind.voice(report) == voice)
+    voice.story.gives(topic) and mind.has_route(deed, source, route => mind.voice(route) == voice)
   }
 
   claim not mind.has_route(
     deed,
     source,
-    report => report.chain.last().story.gives(topic)
-      and if best is some(voice) { mind.weight_of(report) > voice.weight },
+    route => route.chain.last().story.gives(topic)
+      and if best is some(voice) { mind.weight_of(route) > voice.weight },
   )
 
   if mind.routes(deed, source) is some(routes) {
@@ -48,17 +48,17 @@ pub proof fn only_best_routes_count(a: Mind, b: Mind, deed: DeedId, topic: Topic
 
 // **One voice** and **Nothing taken back.** A telling changes nothing that's believed on a topic if
 // it leaves that out, or is no more convincing than a route from its source that gave it.
-pub fn hearing_again(take mind: Mind, report: Report, topic: Topic) -> ProofOnly<Bool> {
+pub fn hearing_again(take mind: Mind, route: Route, topic: Topic) -> ProofOnly<Bool> {
   claim result
 
-  (deed, source) = (report.chain.deed, report.chain.source())
+  (deed, source) = (route.chain.deed, route.chain.source())
   spec before = mind
-  spec adds_nothing = not report.chain.last().story.gives(topic)
+  spec adds_nothing = not route.chain.last().story.gives(topic)
     or (before.best_route(deed, source, topic) is some(held)
-      and not before.voice(report).beats(held))
+      and not before.voice(route).beats(held))
 
   earlier = mind.belief(deed)
-  _ = mind.learn(report)
+  _ = mind.learn(route)
   later = mind.belief(deed)
   prove if adds_nothing {
     mind.best_routes(deed, topic) == before.best_routes(deed, topic)

@@ -32,8 +32,9 @@ pub data Temperament {
   memory: Ticks = 200,
 }
 
-// One source's story of one deed, as somebody remembers it from one route.
-pub data Report {
+// One source's story of one deed, as somebody remembers it from one chain of tellers. The game is
+// shown each as an `Account`.
+pub data Route {
   chain: Chain,
   // How sure its teller was, or how clearly a witness saw it, less what has faded since.
   strength: Weight,
@@ -43,7 +44,7 @@ pub data Report {
 
 // Whether this could stand in for another route from its source, if it were as convincing. A lie
 // can't for what was witnessed, which has to count again if the lie is discounted.
-fn Report.covers(self, other: Report) -> Bool {
+fn Route.covers(self, other: Route) -> Bool {
   @chain.last().story.covers(other.chain.last().story)
     and (@chain.origin == :witness or other.chain.origin == :liar)
 }
@@ -51,51 +52,51 @@ fn Report.covers(self, other: Report) -> Bool {
 // The routes that are remembered of one source's story, in the order that they were heard. Every
 // tick visits them all, and most stories have just one. So it's held in place, with `later` beside
 // the fields that a tick reads. With a plain list, ticks took a third longer.
-pub data Routes { later: List<Report> = [], first: Report }
+pub data Routes { later: List<Route> = [], first: Route }
 
-// A save in format 1 has a lone report in its place. saving.stet lists the formats.
+// A save in format 1 has a lone route in its place. saving.stet lists the formats.
 pub Routes is Bytes {
   version = 2
-  fn upgrade(take old: Report) -> Routes { Routes { first: old } }
+  fn upgrade(take old: Route) -> Routes { Routes { first: old } }
 }
 
-pub Report is Bytes
+pub Route is Bytes
 
 pub fn Routes.size(self) -> Int { 1 + @later.size }
 
-pub fn Routes.at(self, index: Int) -> read Report {
+pub fn Routes.at(self, index: Int) -> read Route {
   require 0 <= index <= @later.size
 
   if index == 0 { @first } else { @later[index - 1] }
 }
 
-pub fn Routes.any(self, test: pure fn(Report) -> Bool) -> Bool {
+pub fn Routes.any(self, test: pure fn(Route) -> Bool) -> Bool {
   test(@first) or any at in 0..@later.size { test(@later[at]) }
 }
 
-pub fn Routes.all(self, test: pure fn(Report) -> Bool) -> Bool {
+pub fn Routes.all(self, test: pure fn(Route) -> Bool) -> Bool {
   test(@first) and every at in 0..@later.size { test(@later[at]) }
 }
 
-pub fn Routes.list(self) -> List<Report> { [@first] + @later }
+pub fn Routes.list(self) -> List<Route> { [@first] + @later }
 
-// The reports of one deed, by their source, who counts once however many routes it has.
-pub type Reports = Map<PersonId, Routes>
+// The routes of one deed, by their source, who counts once however many there are.
+pub type Sources = Map<PersonId, Routes>
 
 pub type Mind {
   pub readonly temperament: Temperament,
   trust: Map<PersonId, Percent> = Map(),
-  pub readonly memories: Map<DeedId, Reports> = Map(),
+  pub readonly memories: Map<DeedId, Sources> = Map(),
   // What they say of a deed in place of what they know. They neither believe these nor forget them.
-  pub readonly lies: Map<DeedId, Report> = Map(),
+  pub readonly lies: Map<DeedId, Route> = Map(),
   // The deeds that they've ever lied about, as the record has it.
   pub readonly lied_about: Set<DeedId> = Set(),
   pub readonly denials: Denials = Denials(),
 }
-  // **One voice.** Each report is filed under its own deed and source.
-  claim every deed, reports in @memories {
-    every source, routes in reports {
-      routes.all(report => report.chain.deed == deed and report.chain.source() == source)
+  // **One voice.** Each route is filed under its own deed and source.
+  claim every deed, sources in @memories {
+    every source, routes in sources {
+      routes.all(route => route.chain.deed == deed and route.chain.source() == source)
     }
   }
   claim every deed, lie in @lies { lie.chain.deed == deed }
@@ -107,8 +108,8 @@ pub type Mind {
   }
   // **One voice.** Nothing else makes a memory stronger.
   claim every method except [learn] {
-    every report: Report {
-      if @recalls(report) { (old self).recalls(report) }
+    every route: Route {
+      if @recalls(route) { (old self).recalls(route) }
     }
   }
 
@@ -119,33 +120,33 @@ pub spec fn Mind.has_route(
   self,
   deed: DeedId,
   source: PersonId,
-  test: pure fn(Report) -> Bool,
+  test: pure fn(Route) -> Bool,
 ) -> Bool {
   @routes(deed, source) is some(routes) and routes.any(test)
 }
 
 // Whether this person has a story by this very chain, as a memory or as a lie.
 pub spec fn Mind.holds(self, chain: Chain) -> Bool {
-  @has_route(chain.deed, chain.source(), report => report.chain == chain)
+  @has_route(chain.deed, chain.source(), route => route.chain == chain)
     or (@lies.get(chain.deed) is some(lie) and lie.chain == chain)
 }
 
-// Whether this person remembers the report's chain, at least as strongly.
-pub spec fn Mind.recalls(self, report: Report) -> Bool {
+// Whether this person remembers the route's chain, at least as strongly.
+pub spec fn Mind.recalls(self, route: Route) -> Bool {
   @has_route(
-    report.chain.deed,
-    report.chain.source(),
-    kept => kept.chain == report.chain and kept.strength >= report.strength,
+    route.chain.deed,
+    route.chain.source(),
+    kept => kept.chain == route.chain and kept.strength >= route.strength,
   )
 }
 
-// Whether this person remembers a route from the report's source that's at least as convincing, and
-// that has every name and place that the report has. A lie is never as good as what was witnessed.
-pub spec fn Mind.has_as_good_as(self, report: Report) -> Bool {
-  said = report.chain.last().story
-  @has_route(report.chain.deed, report.chain.source(), kept => {
-    @weight_of(kept) >= @weight_of(report)
-      and (if report.chain.origin == :witness { kept.chain.origin == :witness })
+// Whether this person remembers a route from this one's source that's at least as convincing, and
+// that has every name and place that this one has. A lie is never as good as what was witnessed.
+pub spec fn Mind.has_as_good_as(self, route: Route) -> Bool {
+  said = route.chain.last().story
+  @has_route(route.chain.deed, route.chain.source(), kept => {
+    @weight_of(kept) >= @weight_of(route)
+      and (if route.chain.origin == :witness { kept.chain.origin == :witness })
       and (said.doer is none or said.doer == kept.chain.last().story.doer)
       and (said.target is none or said.target == kept.chain.last().story.target)
       and (said.place is none or said.place == kept.chain.last().story.place)
@@ -154,14 +155,14 @@ pub spec fn Mind.has_as_good_as(self, report: Report) -> Bool {
 
 // Whether this person remembers a story of the deed that names this doer.
 pub spec fn Mind.has_heard(self, deed: DeedId, doer: PersonId) -> Bool {
-  @memories.get(deed) is some(reports)
-    and any _, routes in reports { routes.any(report => report.chain.last().story.doer == doer) }
+  @memories.get(deed) is some(sources)
+    and any _, routes in sources { routes.any(route => route.chain.last().story.doer == doer) }
 }
 
 // Whether this person remembers a story of the belief's deed, and one that names its doer.
 pub spec fn Mind.bears_out(self, held: Belief) -> Bool {
-  @memories.get(held.deed) is some(reports)
-    and not reports.is_empty()
+  @memories.get(held.deed) is some(sources)
+    and not sources.is_empty()
     and if held.story.doer is some(doer) { @has_heard(held.deed, doer) }
 }
 
@@ -182,8 +183,8 @@ pub spec fn chains_reach_holders(minds: Minds) -> Bool {
   }
 }
 
-pub spec fn recalls(minds: Minds, person: PersonId, report: Report) -> Bool {
-  minds.get(person) is some(mind) and mind.recalls(report)
+pub spec fn recalls(minds: Minds, person: PersonId, route: Route) -> Bool {
+  minds.get(person) is some(mind) and mind.recalls(route)
 }
 
 // Whether nobody has a story that they didn't have before, or remembers one more strongly.
@@ -191,14 +192,14 @@ pub spec fn nothing_learned(before: Minds, after: Minds) -> Bool {
   (every person: PersonId, chain: Chain {
     if has_chain(after, person, chain) { has_chain(before, person, chain) }
   })
-    and every person: PersonId, report: Report {
-      if recalls(after, person, report) { recalls(before, person, report) }
+    and every person: PersonId, route: Route {
+      if recalls(after, person, route) { recalls(before, person, route) }
     }
 }
 
 // Whether everyone has each route that they had, or one as good.
 pub spec fn no_worse_off(before: Minds, after: Minds) -> Bool {
-  every person: PersonId, kept: Report {
+  every person: PersonId, kept: Route {
     if before.get(person) is some(mind) and mind.has_as_good_as(kept) {
       after.get(person) is some(later) and later.has_as_good_as(kept)
     }
@@ -225,20 +226,20 @@ pub fn Mind.trust_in(self, person: PersonId) -> Percent {
   @trust.get(person) else @temperament.trust
 }
 
-// How far this person would believe a report by itself. It's worked out afresh each time, so that
+// How far this person would believe a route by itself. It's worked out afresh each time, so that
 // losing trust in someone, or hearing their confession, also discredits what they've already said.
 // Someone who has lied about a deed sees through every lie that they hear of it.
-pub fn Mind.weight_of(self, report: Report) -> Weight {
-  claim result <= report.strength
-  claim if report.chain.links.size > 1 {
-    result <= weight.of_percent(@trust_in(report.chain.source()))
+pub fn Mind.weight_of(self, route: Route) -> Weight {
+  claim result <= route.strength
+  claim if route.chain.links.size > 1 {
+    result <= weight.of_percent(@trust_in(route.chain.source()))
   }
 
-  teller = report.chain.teller() else return report.strength
-  worth = @hearsay(report.strength, teller, report.chain.source())
-  if report.chain.origin == :witness { return worth }
-  if @lied_about.has(report.chain.deed) { return 0 }
-  weight.less_share(worth, @confessed(report.chain.deed, report.chain.source()))
+  teller = route.chain.teller() else return route.strength
+  worth = @hearsay(route.strength, teller, route.chain.source())
+  if route.chain.origin == :witness { return worth }
+  if @lied_about.has(route.chain.deed) { return 0 }
+  weight.less_share(worth, @confessed(route.chain.deed, route.chain.source()))
 }
 
 fn Mind.hearsay(self, strength: Weight, teller: PersonId, source: PersonId) -> Weight {
@@ -249,29 +250,27 @@ fn Mind.hearsay(self, strength: Weight, teller: PersonId, source: PersonId) -> W
 
 // Whether this person remembers any story of the deed. Their own lie isn't one.
 pub fn Mind.remembers(self, deed: DeedId) -> Bool {
-  @memories.get(deed) is some(reports) and not reports.is_empty()
+  @memories.get(deed) is some(sources) and not sources.is_empty()
 }
 
 pub fn Mind.routes(self, deed: DeedId, source: PersonId) -> read Routes? {
   (try @memories.get(deed)).get(source)
 }
 
-pub fn Mind.voice(self, report: Report) -> Voice {
-  Voice { story: report.chain.last().story, weight: @weight_of(report), strength: report.strength }
+pub fn Mind.voice(self, route: Route) -> Voice {
+  Voice { story: route.chain.last().story, weight: @weight_of(route), strength: route.strength }
 }
 
 // Whether the voice is one of these routes, and as convincing as any of them that gives the detail.
 spec fn Mind.is_best(self, voice: Voice, routes: Routes, gives: pure fn(Story) -> Bool) -> Bool {
-  routes.any(
-    report => report.chain.last().story == voice.story and @weight_of(report) == voice.weight
-  )
-    and routes.all(report => if gives(report.chain.last().story) {
-      gives(voice.story) and @weight_of(report) <= voice.weight
+  routes.any(route => route.chain.last().story == voice.story and @weight_of(route) == voice.weight)
+    and routes.all(route => if gives(route.chain.last().story) {
+      gives(voice.story) and @weight_of(route) <= voice.weight
     })
 }
 
 // The most convincing of these routes that speaks of the topic, or the earliest in a tie.
-spec fn Mind.foremost(self, routes: [Report], topic: Topic) -> Voice? {
+spec fn Mind.foremost(self, routes: [Route], topic: Topic) -> Voice? {
   last = routes.last() else return none
   prevailing(@foremost(routes[..routes.size - 1], topic), @voice(last), topic)
 }
@@ -283,7 +282,7 @@ pub spec fn Mind.best_route(self, deed: DeedId, source: PersonId, topic: Topic) 
 }
 
 spec fn Mind.sources(self, deed: DeedId) -> [PersonId] {
-  if @memories.get(deed) is some(reports) { reports.keys() } else { [] }
+  if @memories.get(deed) is some(sources) { sources.keys() } else { [] }
 }
 
 // Each source's best route on a topic.
@@ -297,17 +296,17 @@ fn Mind.testimonies(self, deed: DeedId) -> List<Testimony> {
     if source.doer.story.doer is some(named) { @has_heard(deed, named) }
   }
 
-  reports = @memories.get(deed) else return []
-  sources = reports.map((_, routes) => @testimony(routes))
-  prove every topic: Topic { voices_on(sources, topic) == @best_routes(deed, topic) } by {
-    prove every at in 0..sources.size {
-      sources[at].on(topic) == @best_route(deed, @sources(deed)[at], topic)
+  sources = @memories.get(deed) else return []
+  testimonies = sources.map((_, routes) => @testimony(routes))
+  prove every topic: Topic { voices_on(testimonies, topic) == @best_routes(deed, topic) } by {
+    prove every at in 0..testimonies.size {
+      testimonies[at].on(topic) == @best_route(deed, @sources(deed)[at], topic)
     }
 
-    voices_of_sources(self, deed, @sources(deed), sources, topic)
+    voices_of_sources(self, deed, @sources(deed), testimonies, topic)
   }
 
-  sources
+  testimonies
 }
 
 fn Mind.testimony(self, routes: Routes) -> Testimony {
@@ -322,12 +321,12 @@ fn Mind.testimony(self, routes: Routes) -> Testimony {
   }
 
   var testimony = Testimony(@voice(routes.first))
-  for at, report in routes.later {
+  for at, route in routes.later {
     invariant every topic: Topic {
       testimony.on(topic) == @foremost([routes.first] + routes.later[..at], topic)
     }
 
-    testimony.add(@voice(report))
+    testimony.add(@voice(route))
   }
 
   testimony
@@ -335,13 +334,13 @@ fn Mind.testimony(self, routes: Routes) -> Testimony {
 
 pub fn Mind.belief(self, deed: DeedId) -> Belief? {
   claim if result is some(held) { held.deed == deed and @bears_out(held) }
-  claim (result is not none) == (@memories.get(deed) is some(reports) and not reports.is_empty())
+  claim (result is not none) == (@memories.get(deed) is some(sources) and not sources.is_empty())
 
   // **One voice.** A lone source makes someone exactly as sure as its best route does.
-  claim if result is some(held) and @memories.get(deed) is some(reports) and reports.size == 1 {
-    every _, routes in reports {
-      routes.any(report => held.certainty == weight.to_percent(@weight_of(report)))
-        and routes.all(report => held.certainty >= weight.to_percent(@weight_of(report)))
+  claim if result is some(held) and @memories.get(deed) is some(sources) and sources.size == 1 {
+    every _, routes in sources {
+      routes.any(route => held.certainty == weight.to_percent(@weight_of(route)))
+        and routes.all(route => held.certainty >= weight.to_percent(@weight_of(route)))
     }
   }
 
@@ -359,18 +358,18 @@ pub fn Mind.belief(self, deed: DeedId) -> Belief? {
     held.certainty == confirmed(@best_routes(deed, :deed)).percent()
   }
 
-  sources = @testimonies(deed)
-  if sources.is_empty() {
+  testimonies = @testimonies(deed)
+  if testimonies.is_empty() {
     none
   } else {
-    belief.weigh(deed, sources, @alibis(deed), @temperament.doubt)
+    belief.weigh(deed, testimonies, @alibis(deed), @temperament.doubt)
   }
 }
 
 pub fn Mind.beliefs(self) -> List<Belief> {
   claim every held in result { @bears_out(held) and @belief(held.deed) == held }
-  claim every deed, reports in @memories {
-    reports.is_empty() or result.any(held => held.deed == deed)
+  claim every deed, sources in @memories {
+    sources.is_empty() or result.any(held => held.deed == deed)
   }
 
   claim every at in 1..result.size { Int(result[at - 1].deed) < Int(result[at].deed) }
@@ -390,21 +389,21 @@ pub fn Mind.beliefs(self) -> List<Belief> {
 }
 
 // A route is only dropped for another from its source that's as convincing and covers it.
-pub fn Mind.learn(edit self, take report: Report) -> Novelty {
-  spec heard = old report
+pub fn Mind.learn(edit self, take route: Route) -> Novelty {
+  spec heard = old route
   spec before = old self
   spec earlier = before.routes(heard.chain.deed, heard.chain.source())
 
   // **Nothing taken back.** No detail is lost or weakened, whichever route came first.
   claim @has_as_good_as(heard)
-  claim if earlier is some(routes) { routes.all(route => @has_as_good_as(route)) }
-  claim every other: Report {
+  claim if earlier is some(routes) { routes.all(held => @has_as_good_as(held)) }
+  claim every other: Route {
     if before.has_as_good_as(other) { @has_as_good_as(other) }
   }
 
   // **Lies erase nothing.** Every account that began with a witness outlasts the hearing of a lie.
   claim if heard.chain.origin == :liar {
-    every other: Report {
+    every other: Route {
       if other.chain.origin == :witness and before.recalls(other) { @recalls(other) }
     }
   }
@@ -432,7 +431,7 @@ pub fn Mind.learn(edit self, take report: Report) -> Novelty {
   claim @routes(heard.chain.deed, heard.chain.source()) is some(now)
     and now.all(
       kept => identical(kept, heard)
-        or before.has_route(heard.chain.deed, heard.chain.source(), route => identical(kept, route))
+        or before.has_route(heard.chain.deed, heard.chain.source(), held => identical(kept, held))
     )
 
   claim every other_deed: DeedId, other_source: PersonId {
@@ -444,32 +443,32 @@ pub fn Mind.learn(edit self, take report: Report) -> Novelty {
     if @holds(chain) { (old self).holds(chain) or chain == heard.chain }
   }
 
-  claim every other: Report {
+  claim every other: Route {
     if @recalls(other) {
       before.recalls(other) or (other.chain == heard.chain and other.strength <= heard.strength)
     }
   }
 
-  (deed, source) = (report.chain.deed, report.chain.source())
+  (deed, source) = (route.chain.deed, route.chain.source())
   known = @routes(deed, source) else {
     novelty: Novelty = if @memories.has(deed) { :new_source } else { :news }
-    @memories.get_or_insert(deed, Map()).put(source, Routes { first: report })
+    @memories.get_or_insert(deed, Map()).put(source, Routes { first: route })
     return novelty
   }
 
   spec all = [known.first] + known.later
-  voice = @voice(report)
-  if known.any(held => held.covers(report) and not voice.beats(@voice(held))) {
+  voice = @voice(route)
+  if known.any(held => held.covers(route) and not voice.beats(@voice(held))) {
     prove every topic: Topic {
       prevailing(@foremost(all, topic), voice, topic) == @foremost(all, topic)
     } by {
-      spare_route(self, all, report, topic)
+      spare_route(self, all, route, topic)
     }
 
     return :same_source
   }
 
-  routes = @joined(known, report)
+  routes = @joined(known, route)
   spec joined = [routes.first] + routes.later
   @memories.get_or_insert(deed, Map()).put(source, routes)
   prove every topic: Topic { @foremost(joined, topic) == before.foremost(joined, topic) } by {
@@ -480,8 +479,8 @@ pub fn Mind.learn(edit self, take report: Report) -> Novelty {
 }
 
 // Adds a route, and drops those that it makes redundant.
-fn Mind.joined(self, known: Routes, take report: Report) -> Routes {
-  spec heard = old report
+fn Mind.joined(self, known: Routes, take route: Route) -> Routes {
+  spec heard = old route
   spec all = [known.first] + known.later
   claim result.any(kept => identical(kept, heard))
   claim result.all(kept => identical(kept, heard) or known.any(held => identical(kept, held)))
@@ -494,109 +493,105 @@ fn Mind.joined(self, known: Routes, take report: Report) -> Routes {
       == prevailing(@foremost(all, topic), @voice(heard), topic)
   }
 
-  voice = @voice(report)
+  voice = @voice(route)
   var kept = known.list()
-  kept.retain(held => not (report.covers(held) and voice.beats(@voice(held))))
+  kept.retain(held => not (route.covers(held) and voice.beats(@voice(held))))
   spec rest = kept
   prove every topic: Topic {
     prevailing(@foremost(rest, topic), voice, topic)
       == prevailing(@foremost(all, topic), voice, topic)
   } by {
-    dropped_routes(self, all, report, topic)
+    dropped_routes(self, all, route, topic)
   }
 
-  kept.push(report)
+  kept.push(route)
   first = kept.remove(0)
   Routes { first, later: kept }
 }
 
-// What's left of a report after one tick, unless it has faded away.
-pub spec fn Mind.a_tick_later(self, report: Report) -> Report? {
-  faded(report, @temperament.memory)
+// What's left of a route after one tick, unless it has faded away.
+pub spec fn Mind.a_tick_later(self, route: Route) -> Route? { faded(route, @temperament.memory) }
+
+spec fn faded(route: Route, memory: Ticks) -> Route? {
+  strength = route.strength - fading(memory, route.chain.last().story.impact)
+  if strength > 0 { Route { ..route, strength } } else { none }
 }
 
-spec fn faded(report: Report, memory: Ticks) -> Report? {
-  strength = report.strength - fading(memory, report.chain.last().story.impact)
-  if strength > 0 { Report { ..report, strength } } else { none }
+spec fn Routes.recalls(self, route: Route) -> Bool {
+  @any(kept => kept.chain == route.chain and kept.strength >= route.strength)
 }
 
-spec fn Routes.recalls(self, report: Report) -> Bool {
-  @any(kept => kept.chain == report.chain and kept.strength >= report.strength)
-}
-
-spec fn is_among(report: Report, reports: Reports) -> Bool {
+spec fn is_among(route: Route, sources: Sources) -> Bool {
   opaque
-  reports.get(report.chain.source()) is some(routes) and routes.recalls(report)
+  sources.get(route.chain.source()) is some(routes) and routes.recalls(route)
 }
 
 // Lets one tick pass. What has faded away is forgotten completely, along with who told it.
 pub fn Mind.fade(edit self) {
-  claim every report: Report {
-    if (old self).recalls(report) and (old self).a_tick_later(report) is some(left) {
-      @recalls(left)
-    }
+  claim every route: Route {
+    if (old self).recalls(route) and (old self).a_tick_later(route) is some(left) { @recalls(left) }
   }
 
-  for _, edit reports in @memories { fade_reports(edit reports, @temperament.memory) }
-  @memories.retain((_, reports) => not reports.is_empty())
+  for _, edit sources in @memories { fade_sources(edit sources, @temperament.memory) }
+  @memories.retain((_, sources) => not sources.is_empty())
 
   // The claims on Mind's methods take a much longer search without this.
-  prove every deed, reports in @memories {
-    (old @memories).get(deed) is some(were) and have_faded(were, reports)
+  prove every deed, sources in @memories {
+    (old @memories).get(deed) is some(were) and have_faded(were, sources)
   }
 
-  prove every deed, reports in @memories {
-    every source, routes in reports {
-      routes.all(report => report.chain.deed == deed and report.chain.source() == source)
+  prove every deed, sources in @memories {
+    every source, routes in sources {
+      routes.all(route => route.chain.deed == deed and route.chain.source() == source)
     }
   } by {
-    stays_filed(deed, (old @memories)[deed], reports)
+    stays_filed(deed, (old @memories)[deed], sources)
   }
 
   proof nothing_gained(old self, self)
 }
 
-spec fn have_faded(before: Reports, after: Reports) -> Bool {
+spec fn have_faded(before: Sources, after: Sources) -> Bool {
   opaque
   every source, routes in after {
     before.get(source) is some(were)
-      and routes.all(report => were.any(was => report.is_faded_from(was)))
+      and routes.all(route => were.any(was => route.is_faded_from(was)))
   }
 }
 
-fn fade_reports(edit reports: Reports, memory: Ticks) {
-  claim have_faded(old reports, reports)
-  claim every report: Report {
-    if is_among(report, old reports) and faded(report, memory) is some(left) {
-      is_among(left, reports)
+fn fade_sources(edit sources: Sources, memory: Ticks) {
+  claim have_faded(old sources, sources)
+  claim every route: Route {
+    if is_among(route, old sources) and faded(route, memory) is some(left) {
+      is_among(left, sources)
     }
   }
 
-  for _, edit routes in reports { routes.fade(memory) }
-  reports.retain((_, routes) => routes.first.strength > 0)
+  for _, edit routes in sources { routes.fade(memory) }
+  sources.retain((_, routes) => routes.first.strength > 0)
 }
 
 // Drops the routes that have faded away, except that one is left if they all have.
 fn Routes.fade(edit self, memory: Ticks) {
-  claim @all(report => (old self).any(was => report.is_faded_from(was)))
-  claim every report: Report {
-    if (old self).recalls(report) and faded(report, memory) is some(left) { @recalls(left) }
+  claim @all(route => (old self).any(was => route.is_faded_from(was)))
+  claim every route: Route {
+    if (old self).recalls(route) and faded(route, memory) is some(left) { @recalls(left) }
   }
 
   claim @first.strength > 0 or @later.is_empty()
 
   @first.fade(memory)
   if @later.is_empty() { return }
-  for edit report in @later { report.fade(memory) }
-  @later.retain(report => report.strength > 0)
+  for edit route in @later { route.fade(memory) }
+  @later.retain(route => route.strength > 0)
   if @first.strength == 0 and not @later.is_empty() { @first = @later.remove(0) }
 }
 
-spec fn Report.is_faded_from(self, was: Report) -> Bool {
+spec fn Route.is_faded_from(self, was: Route) -> Bool {
   @chain == was.chain and @strength <= was.strength
 }
 
-fn Report.fade(edit self, memory: Ticks) {
+fn Route.fade(edit self, memory: Ticks) {
   @strength = max(@strength - fading(memory, @chain.last().story.impact), 0)
 }
 
@@ -612,7 +607,7 @@ pub fn Mind.start_lying(edit self, take chain: Chain) {
   }
 
   deed = chain.deed
-  @lies[deed] = Report { chain, strength: weight.full }
+  @lies[deed] = Route { chain, strength: weight.full }
   @note_lied(deed)
 }
 
@@ -628,14 +623,14 @@ pub fn Mind.note_told(edit self, heard: Chain) {
     return
   }
 
-  edit reports = @memories.get(heard.deed) else panic("a teller knows the deed")
-  edit routes = reports.get(heard.source()) else panic("a teller knows the source")
+  edit sources = @memories.get(heard.deed) else panic("a teller knows the deed")
+  edit routes = sources.get(heard.source()) else panic("a teller knows the source")
   if routes.first.chain.leads_to(heard) {
     routes.first.told.add(hearer)
     return
   }
 
-  edit report = routes.later.first_where(held => held.chain.leads_to(heard))
+  edit route = routes.later.first_where(held => held.chain.leads_to(heard))
     else panic("a teller holds the route")
-  report.told.add(hearer)
+  route.told.add(hearer)
 }

@@ -23,10 +23,10 @@ fn Heard.story(self) -> Story {
   }
 }
 
-fn Heard.report(self, source: Few = 0) -> Report {
+fn Heard.route(self, source: Few = 0) -> Route {
   people = [PersonId(10 + source), PersonId(@teller), holder]
   links = people.map(person => Link { person, tick: 0, story: @story() })
-  Report {
+  Route {
     chain: Chain { deed, origin: :witness, links },
     strength: weight.of_percent(20 * @fifths),
   }
@@ -39,15 +39,15 @@ fn Mind.trust_tellers(edit self, trust: [Percent; 3]) {
 fn having_heard(routes: [Heard], trust: [Percent; 3]) -> Mind {
   var mind = Mind(Temperament { memory: 4 })
   mind.trust_tellers(trust)
-  for heard in routes { _ = mind.learn(heard.report()) }
+  for heard in routes { _ = mind.learn(heard.route()) }
   mind
 }
 
-fn Mind.percent_for(self, heard: Heard) -> Percent { weight.to_percent(@weight_of(heard.report())) }
+fn Mind.percent_for(self, heard: Heard) -> Percent { weight.to_percent(@weight_of(heard.route())) }
 
 // The route's story, unless it's too weak to believe or names someone other than the accepted doer.
-fn Mind.relied_on(self, route: read Heard?, held: Belief) -> Story? {
-  heard = try route
+fn Mind.relied_on(self, best: read Heard?, held: Belief) -> Story? {
+  heard = try best
   is_rejected = heard.doer > 0 and held.story.doer is some(doer) and doer != PersonId(heard.doer)
   if is_rejected or @percent_for(heard) <= @temperament.doubt { none } else { heard.story() }
 }
@@ -57,11 +57,11 @@ test "the deed and each detail count as the best route that gave them" (
   trust: [Percent; 3],
 ) {
   mind = having_heard(routes, trust)
-  ranked = routes.sorted_by(heard => (-mind.weight_of(heard.report()), -heard.fifths))
+  ranked = routes.sorted_by(heard => (-mind.weight_of(heard.route()), -heard.fifths))
   best = ranked.first() else return
   held = mind.belief(deed) else panic("it was heard")
   expect held.certainty == mind.percent_for(best)
-  expect held.story.impact == if mind.weight_of(best.report()) > 0 { best.impact } else { 0 }
+  expect held.story.impact == if mind.weight_of(best.route()) > 0 { best.impact } else { 0 }
 
   named = ranked.first_where(heard => heard.doer > 0)
   expect held.suspect?.person == named?.story().doer
@@ -103,7 +103,7 @@ test "a telling with no target or place changes neither, unless it changes who's
 
 fn having_heard_from(routes: [(Few, Heard)], trust: [Percent; 3]) -> Mind {
   var mind = having_heard([], trust)
-  for (source, heard) in routes { _ = mind.learn(heard.report(source)) }
+  for (source, heard) in routes { _ = mind.learn(heard.route(source)) }
   mind
 }
 
@@ -178,17 +178,17 @@ test "a place that came with no name is lost to a rival that's no longer ignored
 fn having_heard_lies(routes: [(Few, Heard, Bool)], trust: [Percent; 3]) -> Mind {
   var mind = having_heard([], trust)
   for (source, heard, is_lie) in routes {
-    var report = heard.report(source)
-    if is_lie { report.chain.origin = :liar }
-    _ = mind.learn(report)
+    var route = heard.route(source)
+    if is_lie { route.chain.origin = :liar }
+    _ = mind.learn(route)
   }
 
   mind
 }
 
-fn Mind.witnessed(self, source: Few) -> List<Report> {
+fn Mind.witnessed(self, source: Few) -> List<Route> {
   routes = @routes(deed, PersonId(10 + source)) else return []
-  routes.list().filter(report => report.chain.origin == :witness)
+  routes.list().filter(route => route.chain.origin == :witness)
 }
 
 test "whenever lies are heard, just the same is kept of what was witnessed" (

@@ -117,8 +117,8 @@ pub fn Mind.fade_denials(edit self) {
 // Someone with no story of a deed has nothing to set its denials against.
 pub fn Mind.forget_idle_denials(edit self, deed: DeedId) {
   claim @denials.is_within(old @denials)
-  claim every report: Report {
-    if (old self).has_as_good_as(report) { @has_as_good_as(report) }
+  claim every route: Route {
+    if (old self).has_as_good_as(route) { @has_as_good_as(route) }
   }
 
   if not @remembers(deed) { @denials.forget(deed) }

@@ -7,7 +7,7 @@ import bytes
 import ./chain { Chain, Link }
 import ./chronicle { Chronicle, Deed }
 import ./denial { DeedDenials, Denial, Denials }
-import ./mind { Mind, Minds, Reports, has_chain, has_denial, has_lied }
+import ./mind { Mind, Minds, Sources, has_chain, has_denial, has_lied }
 import ./saving { SavedVillage }
 import ./story { DeedId, PersonId, Story }
 
@@ -129,15 +129,14 @@ fn check_mind(saved: SavedVillage, holder: PersonId, mind: Mind) -> Bool {
   }
 
   mind.lies.all((_, lie) => check_chain(saved, holder, lie.chain))
-    and mind.memories.all((_, reports) => check_reports(saved, holder, reports))
+    and mind.memories.all((_, sources) => check_sources(saved, holder, sources))
 }
 
-fn check_reports(saved: SavedVillage, holder: PersonId, reports: Reports) -> Bool {
-  claim result == every _, routes in reports {
-    routes.all(report => check_chain(saved, holder, report.chain))
-  }
+fn check_sources(saved: SavedVillage, holder: PersonId, sources: Sources) -> Bool {
+  claim result
+    == every _, routes in sources { routes.all(route => check_chain(saved, holder, route.chain)) }
 
-  reports.all((_, routes) => routes.all(report => check_chain(saved, holder, report.chain)))
+  sources.all((_, routes) => routes.all(route => check_chain(saved, holder, route.chain)))
 }
 
 fn check_chain(saved: SavedVillage, holder: PersonId, chain: Chain) -> Bool {

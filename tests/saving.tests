@@ -2,7 +2,7 @@ import bytes
 import /src/chain { Chain, Link, Origin }
 import /src/chronicle { Chronicle, Deed }
 import /src/denial { Denial, DenialLink, HeldDenial }
-import /src/mind { Mind, Report, Temperament }
+import /src/mind { Mind, Route, Temperament }
 import /src/saving { SavedVillage }
 import /src/story { DeedId, PersonId, PlaceId, Sighting, Story }
 import /village { Village }
@@ -116,12 +116,12 @@ fn format_4_contents() -> SavedVillage {
   minds[ann].note_lied(DeedId(0))
   minds[wren].start_lying(wrens_chain([(wren, 3)]))
   minds[wren].note_told(wrens_chain([(wren, 3), (bram, 4)]))
-  for report in format_4_stories() { _ = minds[report.chain.last().person].learn(report) }
+  for route in format_4_stories() { _ = minds[route.chain.last().person].learn(route) }
   for kept in format_4_denials() { minds[kept.denial.last().person].learn_denial(kept) }
   SavedVillage { minds, chronicle, now: 7, seed: 1 }
 }
 
-fn format_4_stories() -> List<Report> {
+fn format_4_stories() -> List<Route> {
   sight = anns_chain([(ann, 0)])
   rows: List<(Chain, Int, List<PersonId>)> = [
     (sight, 999_999_993, [bram, cleo]),
@@ -134,7 +134,7 @@ fn format_4_stories() -> List<Report> {
     (wrens_chain([(wren, 3), (bram, 4), (cleo, 6)]), 799_999_998, []),
   ]
 
-  rows.map(((chain, strength, told)) => Report { chain, strength, told: Set.of(told) })
+  rows.map(((chain, strength, told)) => Route { chain, strength, told: Set.of(told) })
 }
 
 fn format_4_denials() -> List<HeldDenial> {
@@ -190,7 +190,7 @@ test "a save with a broken chain is refused" {
 fn loads_with(links: [Link], origin: Origin = :witness) -> Bool {
   var contents = contents_of(busy_village())
   chain = Chain { deed: DeedId(0), origin, links }
-  _ = contents.minds[wren].learn(Report { chain, strength: 1 })
+  _ = contents.minds[wren].learn(Route { chain, strength: 1 })
   loads(contents)
 }
 

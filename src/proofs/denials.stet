@@ -15,10 +15,10 @@ proof fn same_weights(a: Mind, b: Mind, deed: DeedId, topic: Topic) {
 }
 
 spec fn weigh_alike(a: Mind, b: Mind) -> Bool {
-  every report: Report { a.weight_of(report) == b.weight_of(report) }
+  every route: Route { a.weight_of(route) == b.weight_of(route) }
 }
 
-proof fn same_foremost(a: Mind, b: Mind, routes: [Report], topic: Topic) {
+proof fn same_foremost(a: Mind, b: Mind, routes: [Route], topic: Topic) {
   require weigh_alike(a, b)
   claim a.foremost(routes, topic) == b.foremost(routes, topic)
 
@@ -91,12 +91,12 @@ proof fn lies_weigh_less(a: Mind, b: Mind) {
   require identical(a.trust, b.trust), a.temperament == b.temperament
   require identical(a.lied_about, b.lied_about)
   require every deed: DeedId, liar: PersonId { a.confessed(deed, liar) <= b.confessed(deed, liar) }
-  claim every report: Report { b.weight_of(report) <= a.weight_of(report) }
+  claim every route: Route { b.weight_of(route) <= a.weight_of(route) }
 }
 
 proof fn less_confirmed(a: Mind, b: Mind, deed: DeedId, sources: [PersonId]) {
   require identical(a.memories, b.memories)
-  require every report: Report { b.weight_of(report) <= a.weight_of(report) }
+  require every route: Route { b.weight_of(route) <= a.weight_of(route) }
   claim confirmed(sources.filter_map(source => b.best_route(deed, source, :deed)))
     .is_at_most(confirmed(sources.filter_map(source => a.best_route(deed, source, :deed))))
 

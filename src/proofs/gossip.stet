@@ -5,16 +5,16 @@ proof fn fading_stands(before: Minds, faded: Minds, after: Minds) {
   require all_faded(before, faded), same_stories(faded, after)
   claim only_fades(before, after)
 
-  prove every person: PersonId, report: Report {
+  prove every person: PersonId, route: Route {
     if before.get(person) is some(earlier)
-        and earlier.recalls(report)
-        and earlier.a_tick_later(report) is some(left) {
+        and earlier.recalls(route)
+        and earlier.a_tick_later(route) is some(left) {
       after.get(person) is some(later) and later.has_as_good_as(left)
     }
   } by {
     if before.get(person) is some(earlier)
-        and earlier.recalls(report)
-        and earlier.a_tick_later(report) is some(left) {
+        and earlier.recalls(route)
+        and earlier.a_tick_later(route) is some(left) {
       recalled_is_as_good(after[person], left)
     }
   }

@@ -1,69 +1,69 @@
 part of mind
 
-proof fn foremost_is_best(mind: Mind, routes: [Report], topic: Topic) {
+proof fn foremost_is_best(mind: Mind, routes: [Route], topic: Topic) {
   spec best = mind.foremost(routes, topic)
   claim if best is some(voice) {
-    voice.story.gives(topic) and routes.any(report => mind.voice(report) == voice)
+    voice.story.gives(topic) and routes.any(route => mind.voice(route) == voice)
   }
 
-  claim every report in routes {
-    if report.chain.last().story.gives(topic) {
-      best is some(voice) and voice.weight >= mind.weight_of(report)
+  claim every route in routes {
+    if route.chain.last().story.gives(topic) {
+      best is some(voice) and voice.weight >= mind.weight_of(route)
     }
   }
 
   if routes.size > 0 { foremost_is_best(mind, routes[..routes.size - 1], topic) }
 }
 
-// Fading leaves each report under its own deed and source.
-proof fn stays_filed(deed: DeedId, before: Reports, after: Reports) {
+// Fading leaves each route under its own deed and source.
+proof fn stays_filed(deed: DeedId, before: Sources, after: Sources) {
   require have_faded(before, after)
   require every source, routes in before {
-    routes.all(report => report.chain.deed == deed and report.chain.source() == source)
+    routes.all(route => route.chain.deed == deed and route.chain.source() == source)
   }
 
   claim every source, routes in after {
-    routes.all(report => report.chain.deed == deed and report.chain.source() == source)
+    routes.all(route => route.chain.deed == deed and route.chain.source() == source)
   }
 }
 
 // Nor does it give anyone a chain, or a stronger memory of one.
 proof fn nothing_gained(before: Mind, after: Mind) {
   require identical(before.lies, after.lies)
-  require every deed, reports in after.memories {
-    before.memories.get(deed) is some(were) and have_faded(were, reports)
+  require every deed, sources in after.memories {
+    before.memories.get(deed) is some(were) and have_faded(were, sources)
   }
 
   claim every chain: Chain {
     if after.holds(chain) { before.holds(chain) }
   }
 
-  claim every report: Report {
-    if after.recalls(report) { before.recalls(report) }
+  claim every route: Route {
+    if after.recalls(route) { before.recalls(route) }
   }
 
   prove every deed: DeedId, source: PersonId {
     if after.routes(deed, source) is some(routes) {
       before.routes(deed, source) is some(were)
-        and routes.all(report => were.any(was => report.is_faded_from(was)))
+        and routes.all(route => were.any(was => route.is_faded_from(was)))
     }
   }
 }
 
 // A stronger memory of the same chain is worth no less.
-pub proof fn recalled_is_as_good(mind: Mind, report: Report) {
-  require mind.recalls(report)
-  claim mind.has_as_good_as(report)
+pub proof fn recalled_is_as_good(mind: Mind, route: Route) {
+  require mind.recalls(route)
+  claim mind.has_as_good_as(route)
 
-  prove every kept: Report {
-    if kept.chain == report.chain and kept.strength >= report.strength {
-      mind.weight_of(kept) >= mind.weight_of(report)
+  prove every kept: Route {
+    if kept.chain == route.chain and kept.strength >= route.strength {
+      mind.weight_of(kept) >= mind.weight_of(route)
     }
   }
 }
 
 // Only trust, confessions and one's own lies decide which route is best.
-proof fn same_trust(a: Mind, b: Mind, routes: [Report], topic: Topic) {
+proof fn same_trust(a: Mind, b: Mind, routes: [Route], topic: Topic) {
   require identical(a.trust, b.trust),
     identical(a.denials, b.denials),
     identical(a.lied_about, b.lied_about),
@@ -74,7 +74,7 @@ proof fn same_trust(a: Mind, b: Mind, routes: [Report], topic: Topic) {
 }
 
 // A route that a held one makes redundant wouldn't have counted on any topic.
-proof fn spare_route(mind: Mind, routes: [Report], heard: Report, topic: Topic) {
+proof fn spare_route(mind: Mind, routes: [Route], heard: Route, topic: Topic) {
   spec voice = mind.voice(heard)
 
   require routes.any(held => held.covers(heard) and not voice.beats(mind.voice(held)))
@@ -88,7 +88,7 @@ proof fn spare_route(mind: Mind, routes: [Report], heard: Report, topic: Topic) 
 }
 
 // Nor would the routes that a new one makes redundant.
-proof fn dropped_routes(mind: Mind, routes: [Report], heard: Report, topic: Topic) {
+proof fn dropped_routes(mind: Mind, routes: [Route], heard: Route, topic: Topic) {
   spec voice = mind.voice(heard)
   spec kept = routes.filter(held => not (heard.covers(held) and voice.beats(mind.voice(held))))
   spec of_kept = mind.foremost(kept, topic)

@@ -53,9 +53,9 @@ proof fn copy_holds(saved: Mind, loaded: Mind, chain: Chain) {
     prove saved.lies.get(chain.deed) is some(was) and was.chain == lie.chain
   }
 
-  if loaded.memories.get(chain.deed) is some(reports) {
+  if loaded.memories.get(chain.deed) is some(sources) {
     prove saved.memories.has(chain.deed)
-    if reports.get(chain.source()) is some(routes) {
+    if sources.get(chain.source()) is some(routes) {
       prove saved.memories[chain.deed].has(chain.source())
       were = saved.memories[chain.deed][chain.source()]
       prove were.later.size == routes.later.size
