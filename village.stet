@@ -9,9 +9,9 @@ import ./src/chronicle { Chronicle, Deed }
 import ./src/denial { Denial, DenialLink }
 import ./src/denial_gossip { is_relayed }
 import ./src/gossip { Meeting, Talk, is_passed_on, is_within_worth, only_fades }
-import ./src/mind {
-  Mind, Minds, Route, Routes, Temperament, has_chain, has_denial, no_denial_learned, recalls,
-}
+import ./src/mind { Mind }
+import ./src/minds { Minds, has_chain, has_denial, no_denial_learned, recalls }
+import ./src/route { Route, Routes }
 import ./src/saving { SavedVillage }
 import ./src/soundness {
   copy_has_sound_denials, copy_is_sound, denial_stays_sound, has_sound_chains, has_sound_denials,
@@ -19,6 +19,7 @@ import ./src/soundness {
   stays_sound,
 }
 import ./src/story { DeedId, PersonId, Sighting, Story }
+import ./src/temperament { Temperament }
 import ./src/weight { Percent }
 
 // A panic would cost the game its village.

@@ -2,7 +2,8 @@
 
 import ./chain { Chain, Link }
 import ./gossip { Meeting, is_worth, may_hear, may_say }
-import ./mind { Mind, Route }
+import ./mind { Mind }
+import ./route { Route }
 import ./story { DeedId, PersonId, Story }
 import ./weight
 

@@ -1,5 +1,4 @@
 import random { Rng }
-import ./story { PlaceId }
 
 const ann = PersonId(1)
 const bram = PersonId(2)

@@ -3,7 +3,8 @@
 import random { Rng }
 import ./denial { Denial, DenialKind, DenialLink, HeldDenial }
 import ./gossip { Meeting, interest_in }
-import ./mind { Mind, Minds, has_denial, no_denial_learned, no_worse_off, same_stories }
+import ./mind { Mind }
+import ./minds { Minds, has_denial, no_denial_learned, no_worse_off, same_stories }
 import ./story { DeedId, PersonId, gravest }
 import ./weight
 
@@ -55,13 +56,6 @@ pub spec fn is_relayed(denial: Denial, minds: Minds, meetings: [Meeting], tick: 
     and denial.last().tick == tick
     and minds.get(hearer) is some(mind)
     and mind.remembers(denial.deed)
-}
-
-// Whether each denial's chain ends with the person who holds it.
-pub spec fn denials_reach_holders(minds: Minds) -> Bool {
-  every person: PersonId, denial: Denial {
-    if has_denial(minds, person, denial) { denial.last().person == person }
-  }
 }
 
 // The denial that a speaker would tell, and the number that a story has to beat.

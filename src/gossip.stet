@@ -7,13 +7,14 @@ import ./answer { answer, is_straight }
 import ./belief { Belief }
 import ./chain { Chain, Link }
 import ./denial { Denial, HeldDenial }
-import ./denial_gossip { DenialTelling, denials_reach_holders, is_relayed }
-import ./mind {
-  Mind, Minds, Novelty, Route, Sources, Routes, chains_reach_holders, has_chain, has_denial,
-  no_denial_learned, no_worse_off, nothing_learned, recalled_is_as_good, recalls, same_denials,
-  same_stories,
+import ./denial_gossip { DenialTelling, is_relayed }
+import ./mind { Mind, Novelty, recalled_is_as_good }
+import ./minds {
+  Minds, chains_reach_holders, denials_reach_holders, has_chain, has_denial, no_denial_learned,
+  no_worse_off, nothing_learned, recalls, same_denials, same_stories,
 }
 import ./retelling { retell }
+import ./route { Route, Routes, Sources }
 import ./story { DeedId, Impact, PersonId, Story }
 import ./weight { Weight }
 

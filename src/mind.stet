@@ -9,79 +9,10 @@ import ./belief {
 import ./chain { Chain }
 import ./denial { Denial, DenialKey, Denials, HeldDenial }
 import ./evidence { percent_in_order, plus_in_order }
-import ./story { DeedId, Impact, PersonId, Story, Topic, gravest }
+import ./route { Route, Routes, Sources, fade_sources, faded, have_faded }
+import ./story { DeedId, PersonId, Story, Topic, gravest }
+import ./temperament { Temperament, fading }
 import ./weight { Percent, Weight }
-
-pub type Ticks = Int where it >= 1
-
-// How someone treats news. The defaults make an ordinary villager.
-pub data Temperament {
-  // The chance that they speak up at a meeting. Give the player 0.
-  chatter: Percent = 60,
-  // How far they take the word of anyone for whom `set_trust` hasn't been called.
-  trust: Percent = 75,
-  // They only believe what they're more certain of than this.
-  doubt: Percent = 30,
-  // The chance that they leave out the place when they tell a fresh story. They lose the target
-  // half as often, and the doer a quarter as often.
-  vagueness: Percent = 20,
-  // The chance that they make a story bigger as they tell it.
-  embellishment: Percent = 20,
-  // How long they remember a trifle that they saw clearly. The gravest deeds last five times as
-  // long, and hearsay starts fainter, so it goes sooner.
-  memory: Ticks = 200,
-}
-
-// One source's story of one deed, as somebody remembers it from one chain of tellers. The game is
-// shown each as an `Account`.
-pub data Route {
-  chain: Chain,
-  // How sure its teller was, or how clearly a witness saw it, less what has faded since.
-  strength: Weight,
-  // Those whom the holder has passed it on to.
-  told: Set<PersonId> = Set(),
-}
-
-// Whether this could stand in for another route from its source, if it were as convincing. A lie
-// can't for what was witnessed, which has to count again if the lie is discounted.
-fn Route.covers(self, other: Route) -> Bool {
-  @chain.last().story.covers(other.chain.last().story)
-    and (@chain.origin == :witness or other.chain.origin == :liar)
-}
-
-// The routes that are remembered of one source's story, in the order that they were heard. Every
-// tick visits them all, and most stories have just one. So it's held in place, with `later` beside
-// the fields that a tick reads. With a plain list, ticks took a third longer.
-pub data Routes { later: List<Route> = [], first: Route }
-
-// A save in format 1 has a lone route in its place. saving.stet lists the formats.
-pub Routes is Bytes {
-  version = 2
-  fn upgrade(take old: Route) -> Routes { Routes { first: old } }
-}
-
-pub Route is Bytes
-
-pub fn Routes.size(self) -> Int { 1 + @later.size }
-
-pub fn Routes.at(self, index: Int) -> read Route {
-  require 0 <= index <= @later.size
-
-  if index == 0 { @first } else { @later[index - 1] }
-}
-
-pub fn Routes.any(self, test: pure fn(Route) -> Bool) -> Bool {
-  test(@first) or any at in 0..@later.size { test(@later[at]) }
-}
-
-pub fn Routes.all(self, test: pure fn(Route) -> Bool) -> Bool {
-  test(@first) and every at in 0..@later.size { test(@later[at]) }
-}
-
-pub fn Routes.list(self) -> List<Route> { [@first] + @later }
-
-// The routes of one deed, by their source, who counts once however many there are.
-pub type Sources = Map<PersonId, Routes>
 
 pub type Mind {
   pub readonly temperament: Temperament,
@@ -164,46 +95,6 @@ pub spec fn Mind.bears_out(self, held: Belief) -> Bool {
   @memories.get(held.deed) is some(sources)
     and not sources.is_empty()
     and if held.story.doer is some(doer) { @has_heard(held.deed, doer) }
-}
-
-pub type Minds = Map<PersonId, Mind>
-
-pub spec fn has_chain(minds: Minds, person: PersonId, chain: Chain) -> Bool {
-  minds.get(person) is some(mind) and mind.holds(chain)
-}
-
-pub spec fn has_lied(minds: Minds, person: PersonId, deed: DeedId) -> Bool {
-  minds.get(person) is some(mind) and mind.lied_about.has(deed)
-}
-
-// Whether each chain ends with the person who holds it.
-pub spec fn chains_reach_holders(minds: Minds) -> Bool {
-  every person: PersonId, chain: Chain {
-    if has_chain(minds, person, chain) { chain.last().person == person }
-  }
-}
-
-pub spec fn recalls(minds: Minds, person: PersonId, route: Route) -> Bool {
-  minds.get(person) is some(mind) and mind.recalls(route)
-}
-
-// Whether nobody has a story that they didn't have before, or remembers one more strongly.
-pub spec fn nothing_learned(before: Minds, after: Minds) -> Bool {
-  (every person: PersonId, chain: Chain {
-    if has_chain(after, person, chain) { has_chain(before, person, chain) }
-  })
-    and every person: PersonId, route: Route {
-      if recalls(after, person, route) { recalls(before, person, route) }
-    }
-}
-
-// Whether everyone has each route that they had, or one as good.
-pub spec fn no_worse_off(before: Minds, after: Minds) -> Bool {
-  every person: PersonId, kept: Route {
-    if before.get(person) is some(mind) and mind.has_as_good_as(kept) {
-      after.get(person) is some(later) and later.has_as_good_as(kept)
-    }
-  }
 }
 
 // What a telling was to the one who heard it.
@@ -509,22 +400,8 @@ fn Mind.joined(self, known: Routes, take route: Route) -> Routes {
   Routes { first, later: kept }
 }
 
-// What's left of a route after one tick, unless it has faded away.
+// What this person has left of a route after one tick, if anything.
 pub spec fn Mind.a_tick_later(self, route: Route) -> Route? { faded(route, @temperament.memory) }
-
-spec fn faded(route: Route, memory: Ticks) -> Route? {
-  strength = route.strength - fading(memory, route.chain.last().story.impact)
-  if strength > 0 { Route { ..route, strength } } else { none }
-}
-
-spec fn Routes.recalls(self, route: Route) -> Bool {
-  @any(kept => kept.chain == route.chain and kept.strength >= route.strength)
-}
-
-spec fn is_among(route: Route, sources: Sources) -> Bool {
-  opaque
-  sources.get(route.chain.source()) is some(routes) and routes.recalls(route)
-}
 
 // Lets one tick pass. What has faded away is forgotten completely, along with who told it.
 pub fn Mind.fade(edit self) {
@@ -549,55 +426,6 @@ pub fn Mind.fade(edit self) {
   }
 
   proof nothing_gained(old self, self)
-}
-
-spec fn have_faded(before: Sources, after: Sources) -> Bool {
-  opaque
-  every source, routes in after {
-    before.get(source) is some(were)
-      and routes.all(route => were.any(was => route.is_faded_from(was)))
-  }
-}
-
-fn fade_sources(edit sources: Sources, memory: Ticks) {
-  claim have_faded(old sources, sources)
-  claim every route: Route {
-    if is_among(route, old sources) and faded(route, memory) is some(left) {
-      is_among(left, sources)
-    }
-  }
-
-  for _, edit routes in sources { routes.fade(memory) }
-  sources.retain((_, routes) => routes.first.strength > 0)
-}
-
-// Drops the routes that have faded away, except that one is left if they all have.
-fn Routes.fade(edit self, memory: Ticks) {
-  claim @all(route => (old self).any(was => route.is_faded_from(was)))
-  claim every route: Route {
-    if (old self).recalls(route) and faded(route, memory) is some(left) { @recalls(left) }
-  }
-
-  claim @first.strength > 0 or @later.is_empty()
-
-  @first.fade(memory)
-  if @later.is_empty() { return }
-  for edit route in @later { route.fade(memory) }
-  @later.retain(route => route.strength > 0)
-  if @first.strength == 0 and not @later.is_empty() { @first = @later.remove(0) }
-}
-
-spec fn Route.is_faded_from(self, was: Route) -> Bool {
-  @chain == was.chain and @strength <= was.strength
-}
-
-fn Route.fade(edit self, memory: Ticks) {
-  @strength = max(@strength - fading(memory, @chain.last().story.impact), 0)
-}
-
-// Each 25 points of impact make a story last as long again as a trifle does.
-fn fading(memory: Ticks, impact: Impact) -> Weight {
-  (weight.full * 25).ceil_div(25 + impact.abs()).ceil_div(memory)
 }
 
 pub fn Mind.start_lying(edit self, take chain: Chain) {

@@ -2,7 +2,7 @@
 
 import ./chain { Link }
 import ./denial { DenialKind, DenialLink }
-import ./story { PlaceId, Story }
+import ./story { Impact, PlaceId }
 
 const deed = DeedId(0)
 const holder = PersonId(20)

@@ -2,33 +2,6 @@
 
 part of mind
 
-pub spec fn has_denial(minds: Minds, person: PersonId, denial: Denial) -> Bool {
-  minds.get(person) is some(mind) and mind.denials.holds(denial)
-}
-
-// Whether everyone has just the stories, the lies and the temperament that they had.
-pub spec fn same_stories(before: Minds, after: Minds) -> Bool {
-  after.keys() == before.keys() and every person, mind in before {
-    after.get(person) is some(later)
-      and identical(later.memories, mind.memories)
-      and identical(later.lies, mind.lies)
-      and later.temperament == mind.temperament
-  }
-}
-
-// Whether everyone has just the denials that they had.
-pub spec fn same_denials(before: Minds, after: Minds) -> Bool {
-  after.keys() == before.keys() and every person, mind in before {
-    after.get(person) is some(later) and identical(later.denials, mind.denials)
-  }
-}
-
-pub spec fn no_denial_learned(before: Minds, after: Minds) -> Bool {
-  every person: PersonId, denial: Denial {
-    if has_denial(after, person, denial) { has_denial(before, person, denial) }
-  }
-}
-
 // A denial is weighed by trust just as a story is.
 pub fn Mind.weight_of_denial(self, held: HeldDenial) -> Weight {
   claim result <= held.strength

@@ -15,7 +15,7 @@
 import bytes { Bytes }
 import crc
 import ./chronicle { Chronicle }
-import ./mind { Minds }
+import ./minds { Minds }
 
 pub data SavedVillage { minds: Minds, chronicle: Chronicle, now: Int, seed: u64 }
 

@@ -7,7 +7,9 @@ import bytes
 import ./chain { Chain, Link }
 import ./chronicle { Chronicle, Deed }
 import ./denial { DeedDenials, Denial, Denials }
-import ./mind { Mind, Minds, Sources, has_chain, has_denial, has_lied }
+import ./mind { Mind }
+import ./minds { Minds, has_chain, has_denial, has_lied }
+import ./route { Sources }
 import ./saving { SavedVillage }
 import ./story { DeedId, PersonId, Story }
 

@@ -1,7 +1,7 @@
 import /src/denial { Denial, DenialLink }
 import /src/gossip { Meeting }
-import /src/mind { Temperament }
-import /src/story { DeedId, Story }
+import /src/story { DeedId }
+import /src/temperament { Temperament }
 import /village { DenialAccount, Village }
 import ./helpers {
   after_theft, ann, blame, bram, certainty, cleo, deed, denials_of, dov, finn, frame_dov, greta,

@@ -1,6 +1,6 @@
 import /src/attitude { Attitude }
-import /src/mind { Temperament }
 import /src/story { Sighting, Story }
+import /src/temperament { Temperament }
 import ./helpers {
   ann, bram, cleo, dov, edda, finn, greta, hob, relay, seen_by, steady, stranger, theft, village_of,
   wait, wren,

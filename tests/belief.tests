@@ -1,6 +1,6 @@
 import /src/gossip { Meeting }
-import /src/mind { Temperament }
 import /src/story { DeedId, Sighting }
+import /src/temperament { Temperament }
 import ./helpers {
   ann, belief_of, bram, cleo, dov, edda, meet, relay, seen_by, steady, stranger, theft, village_of,
   wren,

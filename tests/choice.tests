@@ -2,8 +2,8 @@
 
 import random { Rng }
 import /src/gossip { Meeting, Question }
-import /src/mind { Temperament }
 import /src/story { DeedId, PersonId, Sighting, Story }
+import /src/temperament { Temperament }
 import /village { Village }
 import ./helpers {
   accounts_of, after_theft, ann, bram, cleo, deed, dov, edda, finn, greta, hob, quiet_village,

@@ -1,7 +1,7 @@
 import /src/chain { Origin }
 import /src/gossip { Meeting }
-import /src/mind { Temperament }
 import /src/story { DeedId, PersonId, Sighting, Story }
+import /src/temperament { Temperament }
 import /village { Village }
 import ./helpers {
   after_theft, ann, belief_of, blame, bram, certainty, cleo, deed, denials_of, dov, finn, frame_dov,

@@ -1,8 +1,8 @@
 // Games in which several rules meet, and the outcome is easy to change by accident.
 
 import /src/gossip { Meeting, Question }
-import /src/mind { Temperament }
 import /src/story { Sighting, Story }
+import /src/temperament { Temperament }
 import ./helpers {
   accounts_of, after_theft, ann, ask, belief_of, blame, bram, certainty, cleo, deed, denials_of,
   dov, finn, frame_dov, framing, greta, hob, nameless, score, seen_by, silence, silent, steady,

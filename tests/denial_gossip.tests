@@ -2,8 +2,8 @@
 
 import /src/denial_gossip { DenialTelling }
 import /src/gossip { Meeting }
-import /src/mind { Temperament }
 import /src/story { PersonId, Story }
+import /src/temperament { Temperament }
 import /village { Village }
 import ./helpers {
   after_theft, ann, blame, bram, cleo, deed, denials_of, dov, finn, frame_dov, greta, hob, seen_by,

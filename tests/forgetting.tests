@@ -1,5 +1,5 @@
-import /src/mind { Temperament }
 import /src/story { Story }
+import /src/temperament { Temperament }
 import /village { Village }
 import ./helpers {
   ann, belief_of, bram, meet, relay, route, seen_by, steady, theft, village_of, wait,

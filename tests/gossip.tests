@@ -1,6 +1,6 @@
 import /src/gossip { Meeting, Telling }
-import /src/mind { Temperament }
 import /src/story { Story }
+import /src/temperament { Temperament }
 import ./helpers {
   ann, bram, cleo, dov, meet, relay, route, seen_by, steady, stranger, theft, village_of, wren,
 }

@@ -4,8 +4,8 @@
 
 import /src/belief { Belief }
 import /src/gossip { Meeting, Question, Talk, Telling }
-import /src/mind { Temperament }
 import /src/story { DeedId, PersonId, PlaceId, Sighting, Story }
+import /src/temperament { Temperament }
 import /village { Account, Village }
 
 // Wren is the player.

@@ -9,8 +9,8 @@ import /src/chronicle { Deed }
 import /src/denial { Denial, DenialLink }
 import /src/denial_gossip { DenialTelling }
 import /src/gossip { Meeting, Question, Talk, Telling }
-import /src/mind { Temperament }
 import /src/story { DeedId, Face, PersonId, PlaceId, Sighting, Story }
+import /src/temperament { Temperament }
 import /village { Village }
 
 const population = 6

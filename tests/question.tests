@@ -1,6 +1,6 @@
 import /src/gossip { Meeting, Question, Talk, Telling }
-import /src/mind { Temperament }
 import /src/story { DeedId, PlaceId, Sighting, Story }
+import /src/temperament { Temperament }
 import /village { Village }
 import ./helpers {
   accounts_of, after_theft, ann, ask, ask_among, belief_of, blame, bram, certainty, cleo, deed,

@@ -3,8 +3,8 @@
 import crc
 import random { Rng }
 import /src/gossip { Meeting }
-import /src/mind { Temperament }
 import /src/story { DeedId, PersonId, PlaceId, Story }
+import /src/temperament { Temperament }
 import /village { Village }
 import ./helpers { seen_by }
 

@@ -2,8 +2,8 @@
 
 import random
 import /src/gossip { Meeting }
-import /src/mind { Temperament }
-import /src/story { DeedId, PersonId, PlaceId, Story }
+import /src/story { PersonId, PlaceId, Story }
+import /src/temperament { Temperament }
 import /village { Village }
 import ./helpers {
   ann, belief_of, bram, cleo, deed, dov, edda, meet, mill, relay, route, seen_by, silent, steady,

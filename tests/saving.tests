@@ -2,9 +2,11 @@ import bytes
 import /src/chain { Chain, Link, Origin }
 import /src/chronicle { Chronicle, Deed }
 import /src/denial { Denial, DenialLink, HeldDenial }
-import /src/mind { Mind, Route, Temperament }
+import /src/mind { Mind }
+import /src/route { Route }
 import /src/saving { SavedVillage }
 import /src/story { DeedId, PersonId, PlaceId, Sighting, Story }
+import /src/temperament { Temperament }
 import /village { Village }
 import ./helpers {
   framing, nameless, ann, bram, cleo, dov, edda, meet, relay, seen_by, steady, stranger, theft,

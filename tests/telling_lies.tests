@@ -1,7 +1,7 @@
 // How a declared lie is told, and what it does to those who hear it.
 
-import /src/mind { Temperament }
 import /src/story { DeedId, PersonId, PlaceId, Story }
+import /src/temperament { Temperament }
 import ./helpers {
   ann, belief_of, bram, cleo, dov, framing, meet, relay, route, seen_by, steady, stranger, theft,
   village_of, wren,
