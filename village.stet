@@ -2,6 +2,7 @@
 // deeds, witnesses and meetings, and asks what each villager believes.
 
 import bytes
+import ./src/account { Account, are_listed, list_accounts }
 import ./src/attitude { Attitude, judge }
 import ./src/belief { Belief }
 import ./src/chain { Chain, Link }
@@ -11,7 +12,7 @@ import ./src/denial_gossip { is_relayed }
 import ./src/gossip { Meeting, Talk, is_passed_on, is_within_worth, only_fades }
 import ./src/mind { Mind }
 import ./src/minds { Minds, has_chain, has_denial, no_denial_learned, recalls }
-import ./src/route { Route, Routes }
+import ./src/route { Route }
 import ./src/saving { SavedVillage }
 import ./src/soundness {
   copy_has_sound_denials, copy_is_sound, denial_stays_sound, has_sound_chains, has_sound_denials,
@@ -55,13 +56,6 @@ Problem is Shown {
       :not_at_meeting(person) => "person {Int(person)} is asked at a meeting that they aren't at"
     }
   }
-}
-
-// One source's story of a deed, as it reached a villager by one route.
-pub data Account {
-  chain: Chain,
-  // How far the villager would believe it if they had heard nothing else.
-  weight: Percent,
 }
 
 // One source's denial of a deed, by the best route that has brought it to a villager.
@@ -600,36 +594,7 @@ export fn Village.accounts(self, villager: PersonId, deed: DeedId) -> List<Accou
   mind = @mind(villager)
   @check_deed(deed)
   sources = mind.memories.get(deed) else return []
-  var accounts = List<Account>()
-  for _, routes in sources { accounts.append(ranked_accounts(mind, routes)) }
-  accounts.sort_by(account => -account.weight)
-  accounts
-}
-
-spec fn are_listed(routes: Routes, mind: Mind, accounts: [Account]) -> Bool {
-  is_listed(routes.first, mind, accounts)
-    and every route in routes.later { is_listed(route, mind, accounts) }
-}
-
-spec fn is_listed(route: Route, mind: Mind, accounts: [Account]) -> Bool {
-  accounts.any(
-    account => account.chain == route.chain
-      and account.weight == weight.to_percent(mind.weight_of(route))
-  )
-}
-
-// A source's routes may round to one percent, so they're put in their exact order first.
-fn ranked_accounts(mind: Mind, routes: Routes) -> List<Account> {
-  claim result.size == 1 + routes.later.size
-  claim are_listed(routes, mind, result)
-  claim every account in result { routes.any(route => route.chain == account.chain) }
-
-  var ranked = routes.list()
-  ranked.sort_with((a, b) => mind.voice(a).beats(mind.voice(b)))
-  ranked.map(route => Account {
-    chain: route.chain,
-    weight: weight.to_percent(mind.weight_of(route)),
-  })
+  list_accounts(mind, sources)
 }
 
 // Returns the denials of a deed that a villager holds, with the most convincing first.

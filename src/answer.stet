@@ -1,11 +1,11 @@
 // Works out what someone says when they're asked about a deed.
 
+import ./account { first_listed }
 import ./chain { Chain, Link }
 import ./gossip { Meeting, is_worth, may_hear, may_say }
 import ./mind { Mind }
 import ./route { Route }
 import ./story { DeedId, PersonId, Story }
-import ./weight
 
 // Whether the chain ends with the teller's lie just as it was declared. Or if they have none,
 // whether they believe the deed, give the route some weight, keep its impact, name just whom they
@@ -76,7 +76,7 @@ fn reply(speaker: PersonId, mind: Mind, deed: DeedId) -> Reply? {
   if mind.lies.get(deed) is some(lie) { return Reply { route: lie, story: lie.chain.last().story } }
 
   held = try mind.belief(deed)
-  route = try first_account(mind, deed, held.story.doer)
+  route = try first_listed(mind, deed, held.story.doer)
 
   // A target or a place that they have from another route stays out, even though they believe it.
   // By this chain, it would be put in the mouth of a source who never said it, and could count
@@ -84,35 +84,4 @@ fn reply(speaker: PersonId, mind: Mind, deed: DeedId) -> Reply? {
   story = route.chain.last().story.narrowed_to(held.story)
   if not held.is_believed or mind.weight_of(route) == 0 or story.accuses(speaker) { return none }
   Reply { route, story }
-}
-
-// The first route that `Village.accounts` lists with this doer, or the first of all if there's none
-// to blame.
-fn first_account(mind: Mind, deed: DeedId, blamed: PersonId?) -> read Route? {
-  claim if result is some(chosen) {
-    chosen.chain.deed == deed
-      and mind.has_route(deed, chosen.chain.source(), route => identical(route, chosen))
-      and (blamed is none or chosen.chain.last().story.doer == blamed)
-  }
-
-  var first: read Route? = none
-  for _, routes in try mind.memories.get(deed) {
-    for index in 0..routes.size() {
-      route = routes.at(index)
-      if blamed is not none and route.chain.last().story.doer != blamed { continue }
-      if first is some(earlier) and not is_listed_ahead(mind, route, earlier) { continue }
-      first = route
-    }
-  }
-
-  first
-}
-
-// One source's routes are compared exactly, and different sources by the percent that's shown.
-fn is_listed_ahead(mind: Mind, later: Route, earlier: Route) -> Bool {
-  if later.chain.source() == earlier.chain.source() {
-    mind.voice(later).beats(mind.voice(earlier))
-  } else {
-    weight.to_percent(mind.weight_of(later)) > weight.to_percent(mind.weight_of(earlier))
-  }
 }

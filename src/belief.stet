@@ -4,15 +4,14 @@ part proofs/belief
 
 import ./evidence { Evidence, Exact, less_in_order, nothing, percent_in_order }
 import ./story { DeedId, Impact, PersonId, PlaceId, Story, Topic }
-import ./weight { Percent, Weight }
+import ./weight { Conviction, Percent, Weight }
 
 // What one route says, and how far it's believed. Nothing here says whether it's true.
 pub data Voice { story: Story, weight: Weight, strength: Weight }
 
-// Whether this is the more convincing. Of two that trust holds to one weight, the stronger lasts.
-pub fn Voice.beats(self, other: Voice) -> Bool {
-  (@weight, @strength) > (other.weight, other.strength)
-}
+pub fn Voice.conviction(self) -> Conviction { Conviction { weight: @weight, strength: @strength } }
+
+pub fn Voice.beats(self, other: Voice) -> Bool { @conviction() > other.conviction() }
 
 // All that one source counts for: its most convincing route, and for each detail, the most
 // convincing of those that give it, if any does.

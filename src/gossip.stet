@@ -3,6 +3,7 @@
 part proofs/gossip
 
 import random { Rng }
+import ./account { first_of_source }
 import ./answer { answer, is_straight }
 import ./belief { Belief }
 import ./chain { Chain, Link }
@@ -14,7 +15,7 @@ import ./minds {
   no_worse_off, nothing_learned, recalls, same_denials, same_stories,
 }
 import ./retelling { retell }
-import ./route { Route, Routes, Sources }
+import ./route { Route, Sources }
 import ./story { DeedId, Impact, PersonId, Story }
 import ./weight { Weight }
 
@@ -428,7 +429,7 @@ fn leading_account(
     invariant weighed is none or weighed == mind.belief(deed)
     invariant if best is some(lead) { is_tellable(mind, lead.route) and lead.held == weighed }
 
-    foremost = most_convincing(mind, routes)
+    foremost = first_of_source(mind, routes)
     for index in 0..routes.size() {
       invariant weighed is none or weighed == mind.belief(deed)
       invariant if best is some(lead) { is_tellable(mind, lead.route) and lead.held == weighed }
@@ -486,16 +487,6 @@ fn would_repeat(mind: Mind, held: Belief, route: Route, is_foremost: Bool) -> Bo
     and held.is_believed
     and story.fits(held.story.doer)
     and (is_foremost or held.story.covers(story))
-}
-
-// In a tie, it's the route that was heard first.
-fn most_convincing(mind: Mind, routes: Routes) -> Int {
-  var best = 0
-  for index in 1..routes.size() {
-    if mind.voice(routes.at(index)).beats(mind.voice(routes.at(best))) { best = index }
-  }
-
-  best
 }
 
 // A story isn't told twice to one hearer.

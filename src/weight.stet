@@ -6,6 +6,12 @@ pub type Percent = Int where 0 <= it <= 100
 pub const full = 1_000_000_000
 pub type Weight = Int where 0 <= it <= full
 
+// How convincing a route or a denial is to its holder. Weight comes first, and of two that trust
+// holds to one weight, the stronger in memory is the more convincing, since it lasts.
+pub data Conviction { weight: Weight, strength: Weight }
+
+pub Conviction is Ordered
+
 pub fn of_percent(percent: Percent) -> Weight { percent * (full / 100) }
 
 // Rounds to the nearest.

@@ -2,11 +2,12 @@
 // Start from `after_theft`, or from `quiet_village` if the test needs another deed. Use
 // `village_of` where Wren or Cleo has to speak up, or where everyone needs another temperament.
 
+import /src/account { Account }
 import /src/belief { Belief }
 import /src/gossip { Meeting, Question, Talk, Telling }
 import /src/story { DeedId, PersonId, PlaceId, Sighting, Story }
 import /src/temperament { Temperament }
-import /village { Account, Village }
+import /village { Village }
 
 // Wren is the player.
 pub const wren = PersonId(0)

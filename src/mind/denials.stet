@@ -11,6 +11,10 @@ pub fn Mind.weight_of_denial(self, held: HeldDenial) -> Weight {
   @hearsay(held.strength, teller, held.denial.source())
 }
 
+fn Mind.conviction_of_denial(self, held: HeldDenial) -> Conviction {
+  Conviction { weight: @weight_of_denial(held), strength: held.strength }
+}
+
 // How far this person believes a liar's confession about a deed, which is 0 if they don't hold it.
 fn Mind.confessed(self, deed: DeedId, liar: PersonId) -> Weight {
   held =
@@ -73,7 +77,7 @@ pub fn Mind.learn_denial(edit self, heard: HeldDenial) {
   }
 
   is_spare = @denials.get(heard.denial.deed, heard.denial.key()) is some(held)
-    and (@weight_of_denial(held), held.strength) >= (@weight_of_denial(heard), heard.strength)
+    and @conviction_of_denial(held) >= @conviction_of_denial(heard)
   if not is_spare { @denials.put(heard) }
 }
 
