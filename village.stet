@@ -583,7 +583,7 @@ export fn Village.accounts(self, villager: PersonId, deed: DeedId) -> List<Accou
   claim succeeds == (@minds.has(villager) and @chronicle.deed(deed) is not none)
   claim if succeeds and not @minds[villager].memories.has(deed) { result.is_empty() }
   claim if succeeds and @minds[villager].memories.get(deed) is some(sources) {
-    result.size == sources.values().sum(routes => 1 + routes.later.size)
+    result.size == sources.values().sum(routes => routes.size())
       and every _, routes in sources { are_listed(routes, @minds[villager], result) }
   }
 

@@ -35,20 +35,17 @@ fn rank_of(mind: Mind, route: Route, earlier_sources: Size) -> Rank {
 }
 
 pub spec fn are_listed(routes: Routes, mind: Mind, accounts: [Account]) -> Bool {
-  is_listed(routes.first, mind, accounts)
-    and every route in routes.later { is_listed(route, mind, accounts) }
-}
-
-spec fn is_listed(route: Route, mind: Mind, accounts: [Account]) -> Bool {
-  accounts.any(
-    account => account.chain == route.chain
-      and account.weight == weight.to_percent(mind.weight_of(route))
+  routes.all(
+    route => accounts.any(
+      account => account.chain == route.chain
+        and account.weight == weight.to_percent(mind.weight_of(route))
+    )
   )
 }
 
 // Returns an account for each route, in order.
 pub fn list_accounts(mind: Mind, sources: Sources) -> List<Account> {
-  claim result.size == sources.values().sum(routes => 1 + routes.later.size)
+  claim result.size == sources.values().sum(routes => routes.size())
   claim every _, routes in sources { are_listed(routes, mind, result) }
   claim every account in result {
     any _, routes in sources { routes.any(route => route.chain == account.chain) }
@@ -81,7 +78,7 @@ spec fn are_ranked(routes: Routes, mind: Mind, ranked: [Ranked]) -> Bool {
 }
 
 fn ranked_routes(mind: Mind, routes: Routes, earlier_sources: Size) -> List<Ranked> {
-  claim result.size == 1 + routes.later.size
+  claim result.size == routes.size()
   claim are_ranked(routes, mind, result)
   claim every each in result { routes.any(route => route.chain == each.route.chain) }
 

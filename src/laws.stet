@@ -17,9 +17,7 @@ pub proof fn best_route_is_best(mind: Mind, deed: DeedId, source: PersonId, topi
       and if best is some(voice) { mind.weight_of(route) > voice.weight },
   )
 
-  if mind.routes(deed, source) is some(routes) {
-    foremost_is_best(mind, [routes.first] + routes.later, topic)
-  }
+  if mind.routes(deed, source) is some(routes) { foremost_is_best(mind, routes.as_heard(), topic) }
 }
 
 // **One voice.** Two people with the same doubt agree on a topic if they have the same best route
@@ -67,7 +65,7 @@ pub fn hearing_again(take mind: Mind, route: Route, topic: Topic) -> ProofOnly<B
       mind.best_route(deed, other, topic) == before.best_route(deed, other, topic)
     } by {
       if other != source and before.routes(deed, other) is some(routes) {
-        same_trust(before, mind, [routes.first] + routes.later, topic)
+        same_trust(before, mind, routes.as_heard(), topic)
       }
     }
 

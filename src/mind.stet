@@ -99,12 +99,13 @@ pub fn Mind.note_told(edit self, heard: Chain) {
 
   edit sources = @memories.get(heard.deed) else panic("a teller knows the deed")
   edit routes = sources.get(heard.source()) else panic("a teller knows the source")
-  if routes.first.chain.leads_to(heard) {
-    routes.first.told.add(hearer)
-    return
+  for index in 0..routes.size() {
+    edit route = routes.at(index)
+    if route.chain.leads_to(heard) {
+      route.told.add(hearer)
+      return
+    }
   }
 
-  edit route = routes.later.first_where(held => held.chain.leads_to(heard))
-    else panic("a teller holds the route")
-  route.told.add(hearer)
+  panic("a teller holds the route")
 }

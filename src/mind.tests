@@ -188,7 +188,9 @@ fn having_heard_lies(routes: [(Few, Heard, Bool)], trust: [Percent; 3]) -> Mind 
 
 fn Mind.witnessed(self, source: Few) -> List<Route> {
   routes = @routes(deed, PersonId(10 + source)) else return []
-  routes.list().filter(route => route.chain.origin == :witness)
+  List
+    .filled_by(routes.size(), index => routes.at(index))
+    .filter(route => route.chain.origin == :witness)
 }
 
 test "whenever lies are heard, just the same is kept of what was witnessed" (

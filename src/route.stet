@@ -25,7 +25,8 @@ pub fn Route.covers(self, other: Route) -> Bool {
 
 // The routes that are remembered of one source's story, in the order that they were heard. Every
 // tick visits them all, and most stories have just one. So it's held in place, with `later` beside
-// the fields that a tick reads. With a plain list, ticks took a third longer.
+// the fields that a tick reads. With a plain list, ticks took a third longer. Other code walks
+// them by `size` and `at`, and needn't know that.
 pub data Routes { later: List<Route> = [], first: Route }
 
 // A save in format 1 has a lone route in its place. saving.stet lists the formats.
@@ -38,7 +39,7 @@ pub Route is Bytes
 
 pub fn Routes.size(self) -> Int { 1 + @later.size }
 
-pub fn Routes.at(self, index: Int) -> read Route {
+pub fn Routes.at(self, index: Int) -> edit Route {
   require 0 <= index <= @later.size
 
   if index == 0 { @first } else { @later[index - 1] }
@@ -52,7 +53,18 @@ pub fn Routes.all(self, test: pure fn(Route) -> Bool) -> Bool {
   test(@first) and every at in 0..@later.size { test(@later[at]) }
 }
 
-pub fn Routes.list(self) -> List<Route> { [@first] + @later }
+pub spec fn Routes.as_heard(self) -> [Route] { [@first] + @later }
+
+// These routes less those that pass the test, and then one more.
+pub fn Routes.replacing(self, is_dropped: pure fn(Route) -> Bool, take added: Route) -> Routes {
+  claim identical(result.as_heard(), @as_heard().filter(held => not is_dropped(held)) + [old added])
+
+  var kept = [@first] + @later
+  kept.retain(held => not is_dropped(held))
+  kept.push(added)
+  first = kept.remove(0)
+  Routes { first, later: kept }
+}
 
 // The routes of one deed, by their source, who counts once however many there are.
 pub type Sources = Map<PersonId, Routes>

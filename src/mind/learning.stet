@@ -92,7 +92,7 @@ pub fn Mind.learn(edit self, take route: Route) -> Novelty {
     return novelty
   }
 
-  spec all = [known.first] + known.later
+  spec all = known.as_heard()
   voice = @voice(route)
   if known.any(held => held.covers(route) and not voice.beats(@voice(held))) {
     prove every topic: Topic {
@@ -105,7 +105,7 @@ pub fn Mind.learn(edit self, take route: Route) -> Novelty {
   }
 
   routes = @joined(known, route)
-  spec joined = [routes.first] + routes.later
+  spec joined = routes.as_heard()
   @memories.get_or_insert(deed, Map()).put(source, routes)
   prove every topic: Topic { @foremost(joined, topic) == before.foremost(joined, topic) } by {
     same_trust(before, self, joined, topic)
@@ -117,7 +117,7 @@ pub fn Mind.learn(edit self, take route: Route) -> Novelty {
 // Adds a route, and drops those that it makes redundant.
 fn Mind.joined(self, known: Routes, take route: Route) -> Routes {
   spec heard = old route
-  spec all = [known.first] + known.later
+  spec all = known.as_heard()
   claim result.any(kept => identical(kept, heard))
   claim result.all(kept => identical(kept, heard) or known.any(held => identical(kept, held)))
   claim known.all(
@@ -125,14 +125,11 @@ fn Mind.joined(self, known: Routes, take route: Route) -> Routes {
       or (heard.covers(held) and @weight_of(heard) >= @weight_of(held))
   )
   claim every topic: Topic {
-    @foremost([result.first] + result.later, topic)
-      == prevailing(@foremost(all, topic), @voice(heard), topic)
+    @foremost(result.as_heard(), topic) == prevailing(@foremost(all, topic), @voice(heard), topic)
   }
 
   voice = @voice(route)
-  var kept = known.list()
-  kept.retain(held => not (route.covers(held) and voice.beats(@voice(held))))
-  spec rest = kept
+  spec rest = all.filter(held => not (route.covers(held) and voice.beats(@voice(held))))
   prove every topic: Topic {
     prevailing(@foremost(rest, topic), voice, topic)
       == prevailing(@foremost(all, topic), voice, topic)
@@ -140,7 +137,5 @@ fn Mind.joined(self, known: Routes, take route: Route) -> Routes {
     dropped_routes(self, all, route, topic)
   }
 
-  kept.push(route)
-  first = kept.remove(0)
-  Routes { first, later: kept }
+  known.replacing(held => route.covers(held) and voice.beats(@voice(held)), route)
 }

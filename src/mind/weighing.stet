@@ -61,7 +61,7 @@ spec fn Mind.foremost(self, routes: [Route], topic: Topic) -> Voice? {
 // The one route that a source counts as on a topic, if it has spoken of it.
 pub spec fn Mind.best_route(self, deed: DeedId, source: PersonId, topic: Topic) -> Voice? {
   routes = try @routes(deed, source)
-  @foremost([routes.first] + routes.later, topic)
+  @foremost(routes.as_heard(), topic)
 }
 
 spec fn Mind.sources(self, deed: DeedId) -> [PersonId] {
@@ -99,17 +99,15 @@ fn Mind.testimony(self, routes: Routes) -> Testimony {
   claim @is_best(result.target, routes, story => story.target is not none)
   claim @is_best(result.place, routes, story => story.place is not none)
 
-  claim every topic: Topic {
-    result.on(topic) == @foremost([routes.first] + routes.later, topic)
-  }
+  claim every topic: Topic { result.on(topic) == @foremost(routes.as_heard(), topic) }
 
-  var testimony = Testimony(@voice(routes.first))
-  for at, route in routes.later {
+  var testimony = Testimony(@voice(routes.at(0)))
+  for index in 1..routes.size() {
     invariant every topic: Topic {
-      testimony.on(topic) == @foremost([routes.first] + routes.later[..at], topic)
+      testimony.on(topic) == @foremost(routes.as_heard()[..index], topic)
     }
 
-    testimony.add(@voice(route))
+    testimony.add(@voice(routes.at(index)))
   }
 
   testimony

@@ -8,9 +8,7 @@ proof fn same_weights(a: Mind, b: Mind, deed: DeedId, topic: Topic) {
   prove every source in a.sources(deed) {
     a.best_route(deed, source, topic) == b.best_route(deed, source, topic)
   } by {
-    if a.routes(deed, source) is some(routes) {
-      same_foremost(a, b, [routes.first] + routes.later, topic)
-    }
+    if a.routes(deed, source) is some(routes) { same_foremost(a, b, routes.as_heard(), topic) }
   }
 }
 
