@@ -65,7 +65,7 @@ pub fn hearing_again(take mind: Mind, route: Route, topic: Topic) -> ProofOnly<B
       mind.best_route(deed, other, topic) == before.best_route(deed, other, topic)
     } by {
       if other != source and before.routes(deed, other) is some(routes) {
-        same_trust(before, mind, routes.as_heard(), topic)
+        same_foremost(before, mind, routes.as_heard(), topic)
       }
     }
 

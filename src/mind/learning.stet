@@ -108,7 +108,7 @@ pub fn Mind.learn(edit self, take route: Route) -> Novelty {
   spec joined = routes.as_heard()
   @memories.get_or_insert(deed, Map()).put(source, routes)
   prove every topic: Topic { @foremost(joined, topic) == before.foremost(joined, topic) } by {
-    same_trust(before, self, joined, topic)
+    same_foremost(before, self, joined, topic)
   }
 
   :same_source

@@ -12,17 +12,6 @@ proof fn same_weights(a: Mind, b: Mind, deed: DeedId, topic: Topic) {
   }
 }
 
-spec fn weigh_alike(a: Mind, b: Mind) -> Bool {
-  every route: Route { a.weight_of(route) == b.weight_of(route) }
-}
-
-proof fn same_foremost(a: Mind, b: Mind, routes: [Route], topic: Topic) {
-  require weigh_alike(a, b)
-  claim a.foremost(routes, topic) == b.foremost(routes, topic)
-
-  if routes.size > 0 { same_foremost(a, b, routes[..routes.size - 1], topic) }
-}
-
 // The subject's alibis may have been joined by more, or replaced by better routes.
 proof fn alibis_grow(a: Mind, b: Mind, were: [HeldDenial], are: [HeldDenial], subject: PersonId) {
   require were.size <= are.size

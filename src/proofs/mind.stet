@@ -62,15 +62,16 @@ pub proof fn recalled_is_as_good(mind: Mind, route: Route) {
   }
 }
 
-// Only trust, confessions and one's own lies decide which route is best.
-proof fn same_trust(a: Mind, b: Mind, routes: [Route], topic: Topic) {
-  require identical(a.trust, b.trust),
-    identical(a.denials, b.denials),
-    identical(a.lied_about, b.lied_about),
-    a.temperament == b.temperament
+spec fn weigh_alike(a: Mind, b: Mind) -> Bool {
+  every route: Route { a.weight_of(route) == b.weight_of(route) }
+}
+
+// Two people who weigh routes alike find the same one best.
+proof fn same_foremost(a: Mind, b: Mind, routes: [Route], topic: Topic) {
+  require weigh_alike(a, b)
   claim a.foremost(routes, topic) == b.foremost(routes, topic)
 
-  if routes.size > 0 { same_trust(a, b, routes[..routes.size - 1], topic) }
+  if routes.size > 0 { same_foremost(a, b, routes[..routes.size - 1], topic) }
 }
 
 // A route that a held one makes redundant wouldn't have counted on any topic.
