@@ -21,6 +21,7 @@ import ./src/soundness {
 }
 import ./src/story { DeedId, PersonId, Sighting, Story }
 import ./src/temperament { Temperament }
+import ./src/trail { Trail }
 import ./src/weight { Percent }
 
 // A panic would cost the game its village.

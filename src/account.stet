@@ -5,6 +5,7 @@ import ./chain { Chain }
 import ./mind { Mind }
 import ./route { Route, Routes, Sources }
 import ./story { DeedId, PersonId }
+import ./trail { Trail }
 import ./weight { Conviction, Percent }
 
 // One source's story of a deed, as it reached a villager by one route.

@@ -6,6 +6,7 @@ import ./gossip { Meeting, is_worth, may_hear, may_say }
 import ./mind { Mind }
 import ./route { Route }
 import ./story { DeedId, PersonId, Story }
+import ./trail { Trail }
 
 // Whether the chain ends with the teller's lie just as it was declared. Or if they have none,
 // whether they believe the deed, give the route some weight, keep its impact, name just whom they

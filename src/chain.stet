@@ -1,6 +1,7 @@
 // The route by which a story reached someone.
 
 import ./story { DeedId, PersonId, Story }
+import ./trail { Step, Trail }
 
 // One person in a chain, with when they got the story and the version that they got.
 pub data Link { person: PersonId, tick: Int, story: Story }
@@ -12,26 +13,23 @@ pub type Origin = witness | liar
 // is the person who holds it.
 pub data Chain { deed: DeedId, origin: Origin, links: List<Link> } where links.size >= 1
 
-pub fn Chain.source(self) -> PersonId { @links[0].person }
-
-pub fn Chain.last(self) -> Link { @links[@links.size - 1] }
-
-// Who the holder heard it from, unless they're its source.
-pub fn Chain.teller(self) -> PersonId? { @links.get(@links.size - 2)?.person }
-
-pub fn Chain.passed_through(self, person: PersonId) -> Bool {
-  @links.any(link => link.person == person)
+pub Link is Step {
+  fn who(self) -> PersonId { @person }
+  fn when(self) -> Int { @tick }
 }
+
+pub Chain is Trail {
+  Item = Link
+  fn steps(self) -> [Link] { @links }
+}
+
+pub fn Chain.source(self) -> PersonId { @links[0].person }
 
 // Whether a story could have gone this way: to a new person at a later tick each time, and never
 // gaining a name or a place, or swapping good and bad.
 pub spec fn Chain.is_unbroken(self) -> Bool {
-  every later in 0..@links.size {
-    every earlier in 0..later {
-      @links[earlier].person != @links[later].person
-        and @links[earlier].tick < @links[later].tick
-        and @links[later].story.is_retelling_of(@links[earlier].story)
-    }
+  @moves_on() and every later in 0..@links.size {
+    every earlier in 0..later { @links[later].story.is_retelling_of(@links[earlier].story) }
   }
 }
 

@@ -1,8 +1,9 @@
 // What can be said against a story, and the denials that one person holds.
 
 import bytes { Bytes }
-import ./chain { Origin }
+import ./chain { Link, Origin }
 import ./story { DeedId, PersonId }
+import ./trail { Step, Trail }
 import ./weight { Weight }
 
 pub type DenialKind =
@@ -26,18 +27,19 @@ pub data Denial {
   chain: List<DenialLink>,
 } where chain.size >= 1
 
+pub DenialLink is Step {
+  fn who(self) -> PersonId { @person }
+  fn when(self) -> Int { @tick }
+}
+
+pub Denial is Trail {
+  Item = DenialLink
+  fn steps(self) -> [DenialLink] { @chain }
+}
+
 pub fn Denial.source(self) -> PersonId { @chain[0].person }
 
-pub fn Denial.last(self) -> DenialLink { @chain[@chain.size - 1] }
-
-// Who the holder heard it from, unless they're its source.
-pub fn Denial.teller(self) -> PersonId? { @chain.get(@chain.size - 2)?.person }
-
 pub fn Denial.is_own(self) -> Bool { @chain.size == 1 }
-
-pub fn Denial.passed_through(self, person: PersonId) -> Bool {
-  @chain.any(link => link.person == person)
-}
 
 pub fn Denial.extended(self, link: DenialLink) -> Denial {
   Denial { ..self, chain: @chain + [link] }
@@ -46,15 +48,6 @@ pub fn Denial.extended(self, link: DenialLink) -> Denial {
 // The denial as its last teller held it.
 pub spec fn Denial.as_told(self) -> Denial {
   if @chain.size == 1 { self } else { Denial { ..self, chain: @chain[..@chain.size - 1] } }
-}
-
-// Whether a denial could have gone this way: to a new person at a later tick each time.
-pub spec fn Denial.is_unbroken(self) -> Bool {
-  every later in 0..@chain.size {
-    every earlier in 0..later {
-      @chain[earlier].person != @chain[later].person and @chain[earlier].tick < @chain[later].tick
-    }
-  }
 }
 
 // Two denials of a deed that agree in these are the same one, whatever their routes.

@@ -6,6 +6,7 @@ import ./gossip { Meeting, interest_in }
 import ./mind { Mind }
 import ./minds { Minds, has_denial, no_denial_learned, no_worse_off, same_stories }
 import ./story { DeedId, PersonId, gravest }
+import ./trail { Trail }
 import ./weight
 
 // A denial that was told during a tick, for the game to act out if the player is near.
@@ -153,7 +154,7 @@ fn note_told(edit minds: Minds, heard: [HeldDenial]) {
   for held in heard {
     invariant same_stories(old minds, minds) and no_denial_learned(old minds, minds)
 
-    edit mind = minds.get(teller_of(held.denial)) else panic("the meetings were checked")
+    edit mind = minds.get(held.denial.told_by()) else panic("the meetings were checked")
     mind.note_denial_told(held.denial)
   }
 }
@@ -174,7 +175,7 @@ fn hand_over(edit minds: Minds, held: HeldDenial) -> DenialTelling {
   is_new = listener.denials.get(denial.deed, denial.key()) is none
   listener.learn_denial(held)
   DenialTelling {
-    teller: teller_of(denial),
+    teller: denial.told_by(),
     hearer,
     deed: denial.deed,
     source: denial.source(),
@@ -183,8 +184,6 @@ fn hand_over(edit minds: Minds, held: HeldDenial) -> DenialTelling {
     is_new,
   }
 }
-
-fn teller_of(denial: Denial) -> PersonId { denial.teller() else panic("hearsay has a teller") }
 
 // A hearer's last story of the deed may have faded in this very tick.
 pub fn forget_idle(edit minds: Minds, heard: [HeldDenial]) {

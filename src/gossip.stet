@@ -17,6 +17,7 @@ import ./minds {
 import ./retelling { retell }
 import ./route { Route, Sources }
 import ./story { DeedId, Impact, PersonId, Story }
+import ./trail { Trail }
 import ./weight { Weight }
 
 // People who are together for one tick. Each may tell one story or denial, and the others hear it.
@@ -268,7 +269,7 @@ fn note_told(edit minds: Minds, heard: [Route]) {
     invariant nothing_learned(old minds, minds)
     invariant nothing_lost(old minds, minds)
 
-    edit mind = minds.get(teller_of(route.chain)) else panic("the meetings were checked")
+    edit mind = minds.get(route.chain.told_by()) else panic("the meetings were checked")
     mind.note_told(route.chain)
   }
 }
@@ -316,7 +317,7 @@ fn deliver(edit minds: Minds, take heard: List<Route>) -> List<Telling> {
     invariant every done in 0..at { tellings[done].gave((old heard)[done].chain) }
     invariant every done in 0..at { has_taken_in(minds, (old heard)[done]) }
 
-    (deed, source, teller) = (route.chain.deed, route.chain.source(), teller_of(route.chain))
+    (deed, source, teller) = (route.chain.deed, route.chain.source(), route.chain.told_by())
     link = route.chain.last()
     edit mind = minds.get(link.person) else panic("the meetings were checked")
     novelty = mind.learn(route)
@@ -325,8 +326,6 @@ fn deliver(edit minds: Minds, take heard: List<Route>) -> List<Telling> {
 
   tellings
 }
-
-fn teller_of(chain: Chain) -> PersonId { chain.teller() else panic("hearsay has a teller") }
 
 // Has someone tell a story, if one beats the draw, and returns the route that each hearer gets.
 fn speak(mind: Mind, meeting: Meeting, tick: Int, draw_to_beat: Int, edit rng: Rng) -> List<Route> {

@@ -13,6 +13,7 @@ import ./evidence { percent_in_order, plus_in_order }
 import ./route { Route, Routes, Sources, fade_sources, faded, have_faded }
 import ./story { DeedId, PersonId, Story, Topic, gravest }
 import ./temperament { Temperament, fading }
+import ./trail { Trail }
 import ./weight { Conviction, Percent, Weight }
 
 pub type Mind {

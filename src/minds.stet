@@ -5,6 +5,7 @@ import ./denial { Denial }
 import ./mind { Mind }
 import ./route { Route }
 import ./story { DeedId, PersonId }
+import ./trail { Trail }
 
 pub type Minds = Map<PersonId, Mind>
 

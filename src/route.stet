@@ -4,6 +4,7 @@ import bytes { Bytes }
 import ./chain { Chain }
 import ./story { PersonId }
 import ./temperament { Ticks, fading }
+import ./trail { Trail }
 import ./weight { Weight }
 
 // One source's story of one deed, as somebody remembers it from one chain of tellers. The game is
@@ -116,6 +117,10 @@ fn Routes.fade(edit self, memory: Ticks) {
   @first.fade(memory)
   if @later.is_empty() { return }
   for edit route in @later { route.fade(memory) }
+  prove every route: Route {
+    if (old self).recalls(route) and faded(route, memory) is some(left) { @recalls(left) }
+  }
+
   @later.retain(route => route.strength > 0)
   if @first.strength == 0 and not @later.is_empty() { @first = @later.remove(0) }
 }

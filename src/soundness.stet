@@ -12,6 +12,7 @@ import ./minds { Minds, has_chain, has_denial, has_lied }
 import ./route { Sources }
 import ./saving { SavedVillage }
 import ./story { DeedId, PersonId, Story }
+import ./trail { Trail }
 
 pub spec fn names_villagers(story: Story, minds: Minds) -> Bool {
   (if story.doer is some(doer) { minds.has(doer) })
@@ -48,7 +49,7 @@ pub spec fn has_sound_denials(minds: Minds, chronicle: Chronicle, now: Int) -> B
 
 pub spec fn is_sound_denial(denial: Denial, minds: Minds, chronicle: Chronicle, now: Int) -> Bool {
   chronicle.allows(denial)
-    and denial.is_unbroken()
+    and denial.moves_on()
     and denial.last().tick <= now
     and minds.has(denial.about)
     and every link in denial.chain { minds.has(link.person) }
@@ -146,32 +147,54 @@ fn check_chain(saved: SavedVillage, holder: PersonId, chain: Chain) -> Bool {
     == (chain.last().person == holder
       and is_sound_chain(chain, saved.minds, saved.chronicle, saved.now))
 
-  chain.last().person == holder
-    and chain.last().tick <= saved.now
+  check_trail(saved, holder, chain)
     and saved.chronicle.vouches_for(chain)
     and check_names(saved, chain.links[0].story)
-    and chain.links.all(link => saved.minds.has(link.person))
-    and check_links(chain)
+    and check_retellings(chain.links)
 }
 
-fn check_links(chain: Chain) -> Bool {
-  claim result == chain.is_unbroken()
+// Checks what a story's chain and a denial's both have to keep to.
+fn check_trail<T: Trail>(saved: SavedVillage, holder: PersonId, trail: T) -> Bool {
+  claim result
+    == (trail.last().who() == holder
+      and trail.last().when() <= saved.now
+      and (every step in trail.steps() { saved.minds.has(step.who()) })
+      and trail.moves_on())
 
-  links = chain.links
-  for at in 1..links.size {
-    if not can_follow(links[at - 1], links[at]) { return false }
-    if any earlier in 0..at { links[earlier].person == links[at].person } { return false }
+  trail.last().who() == holder
+    and trail.last().when() <= saved.now
+    and trail.steps().all(step => saved.minds.has(step.who()))
+    and check_moves_on(trail)
+}
+
+fn check_moves_on<T: Trail>(trail: T) -> Bool {
+  claim result == trail.moves_on()
+
+  steps = trail.steps()
+  for at in 1..steps.size {
+    if steps[at - 1].when() >= steps[at].when() { return false }
+    if any earlier in 0..at { steps[earlier].who() == steps[at].who() } { return false }
   }
 
   true
 }
 
-fn can_follow(teller: Link, hearer: Link) -> Bool {
-  claim result == (teller.tick < hearer.tick and hearer.story.is_retelling_of(teller.story))
+fn check_retellings(links: [Link]) -> Bool {
+  claim result == every later in 0..links.size {
+    every earlier in 0..later { links[later].story.is_retelling_of(links[earlier].story) }
+  }
 
-  (known, said) = (teller.story, hearer.story)
-  teller.tick < hearer.tick
-    and known.covers(said)
+  for at in 1..links.size {
+    if not can_become(links[at - 1].story, links[at].story) { return false }
+  }
+
+  true
+}
+
+fn can_become(known: Story, said: Story) -> Bool {
+  claim result == said.is_retelling_of(known)
+
+  known.covers(said)
     and said.impact.sign() == known.impact.sign()
     and said.impact.abs() >= known.impact.abs()
 }
@@ -195,22 +218,7 @@ fn check_denial(saved: SavedVillage, holder: PersonId, denial: Denial) -> Bool {
     == (denial.last().person == holder
       and is_sound_denial(denial, saved.minds, saved.chronicle, saved.now))
 
-  denial.last().person == holder
-    and denial.last().tick <= saved.now
+  check_trail(saved, holder, denial)
     and saved.chronicle.allows(denial)
     and saved.minds.has(denial.about)
-    and denial.chain.all(link => saved.minds.has(link.person))
-    and check_denial_links(denial)
-}
-
-fn check_denial_links(denial: Denial) -> Bool {
-  claim result == denial.is_unbroken()
-
-  links = denial.chain
-  for at in 1..links.size {
-    if links[at - 1].tick >= links[at].tick { return false }
-    if any earlier in 0..at { links[earlier].person == links[at].person } { return false }
-  }
-
-  true
 }

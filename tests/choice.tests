@@ -4,6 +4,7 @@ import random { Rng }
 import /src/gossip { Meeting, Question }
 import /src/story { DeedId, PersonId, Sighting, Story }
 import /src/temperament { Temperament }
+import /src/trail { Trail }
 import /village { Village }
 import ./helpers {
   accounts_of, after_theft, ann, bram, cleo, deed, dov, edda, finn, greta, hob, quiet_village,

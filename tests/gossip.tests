@@ -1,6 +1,7 @@
 import /src/gossip { Meeting, Telling }
 import /src/story { Story }
 import /src/temperament { Temperament }
+import /src/trail { Trail }
 import ./helpers {
   ann, bram, cleo, dov, meet, relay, route, seen_by, steady, stranger, theft, village_of, wren,
 }

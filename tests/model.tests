@@ -11,6 +11,7 @@ import /src/denial_gossip { DenialTelling }
 import /src/gossip { Meeting, Question, Talk, Telling }
 import /src/story { DeedId, Face, PersonId, PlaceId, Sighting, Story }
 import /src/temperament { Temperament }
+import /src/trail { Trail }
 import /village { Village }
 
 const population = 6

@@ -4,6 +4,7 @@ import random
 import /src/gossip { Meeting }
 import /src/story { PersonId, PlaceId, Story }
 import /src/temperament { Temperament }
+import /src/trail { Trail }
 import /village { Village }
 import ./helpers {
   ann, belief_of, bram, cleo, deed, dov, edda, meet, mill, relay, route, seen_by, silent, steady,

@@ -7,6 +7,7 @@ import /src/route { Route }
 import /src/saving { SavedVillage }
 import /src/story { DeedId, PersonId, PlaceId, Sighting, Story }
 import /src/temperament { Temperament }
+import /src/trail { Trail }
 import /village { Village }
 import ./helpers {
   framing, nameless, ann, bram, cleo, dov, edda, meet, relay, seen_by, steady, stranger, theft,

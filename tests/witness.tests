@@ -1,5 +1,6 @@
 import /src/chain { Link }
 import /src/story { DeedId, Sighting, Story }
+import /src/trail { Trail }
 import ./helpers { ann, bram, cleo, dov, edda, seen_by, steady, stranger, theft, village_of, wren }
 
 test "a witness is the source of their own account" {
