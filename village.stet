@@ -15,9 +15,8 @@ import ./src/minds { Minds, has_chain, has_denial, no_denial_learned, recalls }
 import ./src/route { Route }
 import ./src/saving { SavedVillage }
 import ./src/soundness {
-  copy_has_sound_denials, copy_is_sound, denial_stays_sound, has_sound_chains, has_sound_denials,
+  chain_stays_sound, copy_is_sound, denial_stays_sound, has_sound_chains, has_sound_denials,
   has_sound_record, is_sound, is_sound_chain, is_sound_denial, liars_know, names_villagers,
-  stays_sound,
 }
 import ./src/story { DeedId, PersonId, Sighting, Story }
 import ./src/temperament { Temperament }
@@ -450,7 +449,9 @@ export fn Village.tick(edit self, meetings: [Meeting]) -> Talk fails Problem {
   prove every person: PersonId, chain: Chain {
     if has_chain(@minds, person, chain) { is_sound_chain(chain, old @minds, @chronicle, @now) }
   } by {
-    if not has_chain(old @minds, person, chain) { stays_sound(chain, old @minds, @chronicle, @now) }
+    if not has_chain(old @minds, person, chain) {
+      chain_stays_sound(chain, old @minds, @chronicle, @now)
+    }
   }
 
   prove every person: PersonId, denial: Denial {
@@ -634,10 +635,7 @@ export fn Village.save(self) -> List<u8> {
 
   saved = @contents().encode()
   prove if saving.decode(saved) is some(loaded) { is_sound(loaded) } by {
-    if saving.decode(saved) is some(loaded) {
-      copy_is_sound(@contents(), loaded)
-      copy_has_sound_denials(@contents(), loaded)
-    }
+    if saving.decode(saved) is some(loaded) { copy_is_sound(@contents(), loaded) }
   }
 
   saved

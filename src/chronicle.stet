@@ -32,7 +32,7 @@ pub fn Chronicle.deed(self, id: DeedId) -> read Deed? { @deeds.get(Int(id)) }
 
 // Whether the chain starts with one of its deed's witnesses or declared liars, as it says it does.
 // A witness gets the story when it happens, and can only be wrong about the doer.
-pub fn Chronicle.vouches_for(self, chain: Chain) -> Bool {
+pub fn Chronicle.allows_chain(self, chain: Chain) -> Bool {
   // **Chain.** The village's claims rest on this function, and so does the check of a save.
   claim if result {
     @liars.has((chain.deed, chain.links[0].person))
@@ -55,7 +55,7 @@ pub fn Chronicle.origin_of_alibi(self, deed: DeedId, subject: PersonId) -> Origi
 }
 
 // Whether the denial's source could have given it, with the origin that it has.
-pub fn Chronicle.allows(self, denial: Denial) -> Bool {
+pub fn Chronicle.allows_denial(self, denial: Denial) -> Bool {
   first = denial.chain[0]
   @deed(denial.deed) is some(deed) and first.tick >= deed.tick and match denial.kind {
     :alibi =>

@@ -1,7 +1,7 @@
 // What can be said against a story, and the denials that one person holds.
 
 import bytes { Bytes }
-import ./chain { Link, Origin }
+import ./chain { Origin }
 import ./story { DeedId, PersonId }
 import ./trail { Step, Trail }
 import ./weight { Weight }

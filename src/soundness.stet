@@ -30,7 +30,7 @@ pub spec fn has_sound_chains(minds: Minds, chronicle: Chronicle, now: Int) -> Bo
 }
 
 pub spec fn is_sound_chain(chain: Chain, minds: Minds, chronicle: Chronicle, now: Int) -> Bool {
-  chronicle.vouches_for(chain)
+  chronicle.allows_chain(chain)
     and chain.is_unbroken()
     and chain.last().tick <= now
     and names_villagers(chain.links[0].story, minds)
@@ -48,7 +48,7 @@ pub spec fn has_sound_denials(minds: Minds, chronicle: Chronicle, now: Int) -> B
 }
 
 pub spec fn is_sound_denial(denial: Denial, minds: Minds, chronicle: Chronicle, now: Int) -> Bool {
-  chronicle.allows(denial)
+  chronicle.allows_denial(denial)
     and denial.moves_on()
     and denial.last().tick <= now
     and minds.has(denial.about)
@@ -148,7 +148,7 @@ fn check_chain(saved: SavedVillage, holder: PersonId, chain: Chain) -> Bool {
       and is_sound_chain(chain, saved.minds, saved.chronicle, saved.now))
 
   check_trail(saved, holder, chain)
-    and saved.chronicle.vouches_for(chain)
+    and saved.chronicle.allows_chain(chain)
     and check_names(saved, chain.links[0].story)
     and check_retellings(chain.links)
 }
@@ -219,6 +219,6 @@ fn check_denial(saved: SavedVillage, holder: PersonId, denial: Denial) -> Bool {
       and is_sound_denial(denial, saved.minds, saved.chronicle, saved.now))
 
   check_trail(saved, holder, denial)
-    and saved.chronicle.allows(denial)
+    and saved.chronicle.allows_denial(denial)
     and saved.minds.has(denial.about)
 }

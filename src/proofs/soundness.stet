@@ -1,7 +1,7 @@
 part of soundness
 
 // A sound chain is still sound once it has been passed on.
-pub proof fn stays_sound(chain: Chain, minds: Minds, chronicle: Chronicle, now: Int) {
+pub proof fn chain_stays_sound(chain: Chain, minds: Minds, chronicle: Chronicle, now: Int) {
   spec told = chain.as_told()
 
   require chain.links.size >= 2, is_sound_chain(told, minds, chronicle, now)
@@ -27,9 +27,13 @@ pub proof fn denial_stays_sound(denial: Denial, minds: Minds, chronicle: Chronic
 pub proof fn copy_is_sound(saved: SavedVillage, loaded: SavedVillage) {
   require bytes.is_copy(some(loaded), saved)
   require has_sound_record(saved.minds, saved.chronicle, saved.now)
+  require liars_know(saved.minds, saved.chronicle)
   require has_sound_chains(saved.minds, saved.chronicle, saved.now)
+  require has_sound_denials(saved.minds, saved.chronicle, saved.now)
   claim has_sound_record(loaded.minds, loaded.chronicle, loaded.now)
+  claim liars_know(loaded.minds, loaded.chronicle)
   claim has_sound_chains(loaded.minds, loaded.chronicle, loaded.now)
+  claim has_sound_denials(loaded.minds, loaded.chronicle, loaded.now)
 
   prove loaded.now == saved.now
   prove loaded.chronicle.deeds == saved.chronicle.deeds
@@ -40,12 +44,20 @@ pub proof fn copy_is_sound(saved: SavedVillage, loaded: SavedVillage) {
     if has_chain(loaded.minds, person, chain) { has_chain(saved.minds, person, chain) }
   } by {
     if loaded.minds.get(person) is some(after) and saved.minds.get(person) is some(before) {
-      copy_holds(before, after, chain)
+      copy_holds_chain(before, after, chain)
+    }
+  }
+
+  prove every person: PersonId, denial: Denial {
+    if has_denial(loaded.minds, person, denial) { has_denial(saved.minds, person, denial) }
+  } by {
+    if loaded.minds.get(person) is some(after) and saved.minds.get(person) is some(before) {
+      copy_holds_denial(before.denials, after.denials, denial)
     }
   }
 }
 
-proof fn copy_holds(saved: Mind, loaded: Mind, chain: Chain) {
+proof fn copy_holds_chain(saved: Mind, loaded: Mind, chain: Chain) {
   require bytes.is_copy(some(loaded), saved), loaded.holds(chain)
   claim saved.holds(chain)
 
@@ -61,25 +73,6 @@ proof fn copy_holds(saved: Mind, loaded: Mind, chain: Chain) {
       prove were.later.size == routes.later.size
       prove were.first.chain == routes.first.chain
       prove every at in 0..were.later.size { were.later[at].chain == routes.later[at].chain }
-    }
-  }
-}
-
-pub proof fn copy_has_sound_denials(saved: SavedVillage, loaded: SavedVillage) {
-  require bytes.is_copy(some(loaded), saved)
-  require has_sound_denials(saved.minds, saved.chronicle, saved.now)
-  claim has_sound_denials(loaded.minds, loaded.chronicle, loaded.now)
-
-  prove loaded.now == saved.now
-  prove loaded.chronicle.deeds == saved.chronicle.deeds
-  prove loaded.chronicle.liars == saved.chronicle.liars
-  prove loaded.minds.keys() == saved.minds.keys()
-  prove every person: PersonId { loaded.minds.has(person) == saved.minds.has(person) }
-  prove every person: PersonId, denial: Denial {
-    if has_denial(loaded.minds, person, denial) { has_denial(saved.minds, person, denial) }
-  } by {
-    if loaded.minds.get(person) is some(after) and saved.minds.get(person) is some(before) {
-      copy_holds_denial(before.denials, after.denials, denial)
     }
   }
 }
