@@ -8,8 +8,11 @@ import ./src/belief { Belief }
 import ./src/chain { Chain, Link }
 import ./src/chronicle { Chronicle, Deed }
 import ./src/denial { Denial, DenialLink }
-import ./src/denial_gossip { is_relayed }
-import ./src/gossip { Meeting, Talk, is_passed_on, is_within_worth, only_fades }
+import ./src/gossip
+import ./src/gossip_spec {
+  is_passed_on, is_relayed, is_within_worth, only_fades, was_heard, was_unasked,
+}
+import ./src/meeting { Meeting, Talk }
 import ./src/mind { Mind }
 import ./src/minds { Minds, has_chain, has_denial, no_denial_learned, recalls }
 import ./src/route { Route }
@@ -411,7 +414,7 @@ export fn Village.tick(edit self, meetings: [Meeting]) -> Talk fails Problem {
   // Each telling was really said, and its hearer holds it or a route that's as good.
   // **Straight answers.** If its teller was asked, it's of that deed, and is what they believe.
   claim if succeeds {
-    every telling in result.stories { telling.was_heard(old @minds, @minds, meetings, @now) }
+    every telling in result.stories { was_heard(telling, old @minds, @minds, meetings, @now) }
   }
 
   // **One voice.** A memory only gains strength from its teller, and no more than that route's
@@ -437,7 +440,7 @@ export fn Village.tick(edit self, meetings: [Meeting]) -> Talk fails Problem {
 
   // **Straight answers.** A denial is never an answer.
   claim if succeeds {
-    every telling in result.denials { telling.was_unasked(meetings) }
+    every telling in result.denials { was_unasked(telling, meetings) }
   }
 
   claim succeeds == meetings.all(meeting => (old self).is_possible(meeting))

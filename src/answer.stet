@@ -1,33 +1,14 @@
 // Works out what someone says when they're asked about a deed.
 
 import ./account { first_listed }
-import ./chain { Chain, Link }
-import ./gossip { Meeting, is_worth, may_hear, may_say }
+import ./chain { Link }
+import ./gossip_spec { is_straight, is_worth }
+import ./manners { may_hear, may_say }
+import ./meeting { Meeting }
 import ./mind { Mind }
 import ./route { Route }
 import ./story { DeedId, PersonId, Story }
 import ./trail { Trail }
-
-// Whether the chain ends with the teller's lie just as it was declared. Or if they have none,
-// whether they believe the deed, give the route some weight, keep its impact, name just whom they
-// blame, and give its target and its place just if they believe them.
-pub spec fn is_straight(teller: Mind, chain: Chain) -> Bool {
-  (known, said) = (chain.as_told().last().story, chain.last().story)
-  if teller.lies.get(chain.deed) is some(lie) {
-    said == lie.chain.last().story
-  } else {
-    is_worth(teller, chain.as_told(), worth => worth > 0)
-      and teller.belief(chain.deed) returns _
-      and teller.belief(chain.deed) is some(held)
-      and held.is_believed
-      and said.impact == known.impact
-      and said.doer == held.story.doer
-      and (said.target is none or said.target == held.story.target)
-      and (said.place is none or said.place == held.story.place)
-      and (if known.target == held.story.target { said.target == known.target })
-      and (if known.place == held.story.place { said.place == known.place })
-  }
-}
 
 // Has someone answer a question, if they can, and returns the route that each hearer gets.
 pub fn answer(

@@ -1,63 +1,15 @@
 // Chooses which denials people tell, and hands them to their hearers.
 
 import random { Rng }
-import ./denial { Denial, DenialKind, DenialLink, HeldDenial }
-import ./gossip { Meeting, interest_in }
+import ./denial { Denial, DenialLink, HeldDenial }
+import ./gossip { interest_in }
+import ./manners { is_denial_for }
+import ./meeting { DenialTelling, Meeting }
 import ./mind { Mind }
 import ./minds { Minds, has_denial, no_denial_learned, no_worse_off, same_stories }
-import ./story { DeedId, PersonId, gravest }
+import ./story { PersonId, gravest }
 import ./trail { Trail }
 import ./weight
-
-// A denial that was told during a tick, for the game to act out if the player is near.
-pub data DenialTelling {
-  teller: PersonId,
-  hearer: PersonId,
-  deed: DeedId,
-  // The voucher, or the liar who confessed.
-  source: PersonId,
-  kind: DenialKind,
-  // The person whom an alibi clears, or the liar who confessed.
-  about: PersonId,
-  // This is false if the hearer already had it from this source.
-  is_new: Bool,
-}
-
-// Whether this is the telling that gave its hearer that denial.
-pub spec fn DenialTelling.gave(self, denial: Denial) -> Bool {
-  @teller == denial.teller()
-    and @hearer == denial.last().person
-    and @deed == denial.deed
-    and @source == denial.source()
-    and @kind == denial.kind
-    and @about == denial.about
-}
-
-// Whether the two were together at one of these meetings at which the teller wasn't asked anything.
-spec fn met_unasked(teller: PersonId, hearer: PersonId, meetings: [Meeting]) -> Bool {
-  meetings.any(
-    meeting => meeting.people.has(teller)
-      and meeting.people.has(hearer)
-      and meeting.question?.asked != teller
-  )
-}
-
-pub spec fn DenialTelling.was_unasked(self, meetings: [Meeting]) -> Bool {
-  met_unasked(@teller, @hearer, meetings)
-}
-
-// Whether the denial is one that a teller holds, with one more link for a person who remembers the
-// deed and was with them at one of these meetings, where the teller wasn't asked anything.
-pub spec fn is_relayed(denial: Denial, minds: Minds, meetings: [Meeting], tick: Int) -> Bool {
-  (told, hearer) = (denial.as_told(), denial.last().person)
-  denial.chain.size >= 2
-    and has_denial(minds, told.last().person, told)
-    and not told.passed_through(hearer)
-    and met_unasked(told.last().person, hearer, meetings)
-    and denial.last().tick == tick
-    and minds.get(hearer) is some(mind)
-    and mind.remembers(denial.deed)
-}
 
 // The denial that a speaker would tell, and the number that a story has to beat.
 pub data Choice { held: read HeldDenial, draw: Int }
@@ -72,22 +24,13 @@ pub fn choose(speaker: Mind, minds: Minds, meeting: Meeting, edit rng: Rng) -> C
     for _, held in filed {
       worth = speaker.weight_of_denial(held)
       if weight.to_percent(worth) <= speaker.temperament.doubt { continue }
-      if not meeting.people.any(person => is_for(held, person, minds)) { continue }
+      if not meeting.people.any(person => is_denial_for(held, person, minds)) { continue }
       draw = rng.below(interest_in(gravest, worth) + 1)
       if draw > (best?.draw else -1) { best = Choice { held, draw } }
     }
   }
 
   best
-}
-
-// A denial never goes back to someone that it came through, or twice to one hearer. Nor does it go
-// to someone with no story of the deed.
-fn is_for(held: HeldDenial, person: PersonId, minds: Minds) -> Bool {
-  not held.told.has(person)
-    and not held.denial.passed_through(person)
-    and minds.get(person) is some(hearer)
-    and hearer.remembers(held.denial.deed)
 }
 
 // Returns the denial as each hearer gets it.
@@ -104,13 +47,13 @@ pub fn tell(
       and each.strength == speaker.weight_of_denial(held)
       and each.denial.last().tick == tick
       and meeting.people.has(each.denial.last().person)
-      and is_for(held, each.denial.last().person, minds)
+      and is_denial_for(held, each.denial.last().person, minds)
   }
 
   strength = speaker.weight_of_denial(held)
   var heard = List<HeldDenial>()
   for person in meeting.people {
-    if is_for(held, person, minds) {
+    if is_denial_for(held, person, minds) {
       heard.push(HeldDenial { denial: held.denial.extended(DenialLink { person, tick }), strength })
     }
   }

@@ -4,161 +4,33 @@ part proofs/gossip
 
 import random { Rng }
 import ./account { first_of_source }
-import ./answer { answer, is_straight }
+import ./answer { answer }
 import ./belief { Belief }
 import ./chain { Chain, Link }
 import ./denial { Denial, HeldDenial }
-import ./denial_gossip { DenialTelling, is_relayed }
-import ./mind { Mind, Novelty, recalled_is_as_good }
+import ./denial_gossip
+import ./gossip_spec {
+  has_taken_in, is_fairly_handed, is_meant, is_passed_on, is_relayed, is_within_worth, is_worth,
+  only_fades, stands_by, was_heard, was_unasked,
+}
+import ./manners { is_story_for, may_say }
+import ./meeting { Meeting, Talk, Telling }
+import ./mind { Mind, recalled_is_as_good }
 import ./minds {
   Minds, chains_reach_holders, denials_reach_holders, has_chain, has_denial, no_denial_learned,
   no_worse_off, nothing_learned, recalls, same_denials, same_stories,
 }
 import ./retelling { retell }
 import ./route { Route, Sources }
-import ./story { DeedId, Impact, PersonId, Story }
+import ./story { DeedId, Impact, PersonId }
 import ./trail { Trail }
 import ./weight { Weight }
-
-// People who are together for one tick. Each may tell one story or denial, and the others hear it.
-pub data Meeting { people: List<PersonId>, question: Question? = none }
-
-// Asks someone at a meeting about a deed. Their answer takes their turn, even if they say nothing.
-pub data Question { deed: DeedId, asked: PersonId }
-
-// The deed that this person is asked about here, if they're asked.
-pub fn Meeting.asks(self, person: PersonId) -> DeedId? {
-  if @question is some(question) and question.asked == person { question.deed } else { none }
-}
-
-// A story that was told during a tick, for the game to act out if the player is near.
-pub data Telling {
-  teller: PersonId,
-  hearer: PersonId,
-  deed: DeedId,
-  source: PersonId,
-  story: Story,
-  novelty: Novelty,
-}
-
-// All that was said during a tick.
-pub data Talk { stories: List<Telling>, denials: List<DenialTelling> }
 
 // Even a deed that neither helps nor harms is worth a mention.
 const least_interest = 10
 
 // Luck is a share of a deed's interest, out of this much. Their product has to fit in an Int.
 const luckiest = 10_000_000
-
-// Whether this is the telling that gave its hearer that chain.
-pub spec fn Telling.gave(self, chain: Chain) -> Bool {
-  @teller == chain.teller()
-    and @hearer == chain.last().person
-    and @deed == chain.deed
-    and @source == chain.source()
-    and @story == chain.last().story
-}
-
-// Whether the chain is one that a teller holds, with one more link for a person who was with them
-// at one of these meetings, and who got a fair retelling of the teller's version.
-pub spec fn is_passed_on(chain: Chain, minds: Minds, meetings: [Meeting], tick: Int) -> Bool {
-  told = chain.as_told()
-  chain.links.size >= 2
-    and has_chain(minds, told.last().person, told)
-    and not told.passed_through(chain.last().person)
-    and meetings.any(
-      meeting => meeting.people.has(told.last().person) and meeting.people.has(chain.last().person)
-    )
-    and chain.last().tick == tick
-    and chain.last().story.is_retelling_of(told.last().story)
-}
-
-// Whether the teller has this chain to tell, and by itself it's worth that much to them.
-pub spec fn is_worth(teller: Mind, told: Chain, test: pure fn(Weight) -> Bool) -> Bool {
-  if teller.lies.get(told.deed) is some(lie) {
-    lie.chain == told and test(teller.weight_of(lie))
-  } else {
-    teller.has_route(
-      told.deed,
-      told.source(),
-      held => held.chain == told and test(teller.weight_of(held)),
-    )
-  }
-}
-
-// Whether its strength is just what its teller's one route was worth to them.
-pub spec fn is_fairly_handed(route: Route, minds: Minds) -> Bool {
-  told = route.chain.as_told()
-  minds.get(told.last().person) is some(teller)
-    and is_worth(teller, told, worth => worth == route.strength)
-}
-
-// Whether it's no stronger than that.
-pub spec fn is_within_worth(route: Route, minds: Minds) -> Bool {
-  told = route.chain.as_told()
-  minds.get(told.last().person) is some(teller)
-    and is_worth(teller, told, worth => worth >= route.strength)
-}
-
-// Whether the chain is the teller's declared lie, or else they give it some weight, believe that
-// the deed happened, and blame anyone whom it names.
-spec fn stands_by(teller: Mind, told: Chain) -> Bool {
-  teller.lies.has(told.deed)
-    or (is_worth(teller, told, worth => worth > 0)
-      and teller.belief(told.deed) returns _
-      and teller.belief(told.deed) is some(held)
-      and held.is_believed
-      and if told.last().story.doer is some(named) { held.story.doer == named })
-}
-
-// Whether, at a meeting with its hearer, its teller was either asked about this very deed and gave
-// a straight answer, or wasn't asked and stands by the route.
-spec fn is_meant(chain: Chain, minds: Minds, meetings: [Meeting]) -> Bool {
-  speaker = chain.as_told().last().person
-  minds.get(speaker) is some(teller)
-    and meetings.any(
-      meeting => meeting.people.has(speaker)
-        and meeting.people.has(chain.last().person)
-        and if meeting.question is some(question) and question.asked == speaker {
-          chain.deed == question.deed and is_straight(teller, chain)
-        } else {
-          stands_by(teller, chain.as_told())
-        }
-    )
-}
-
-// Whether the telling is of a route that its teller had, they meant what they said, and its hearer
-// now has that route or one as good.
-pub spec fn Telling.was_heard(
-  self,
-  before: Minds,
-  after: Minds,
-  meetings: [Meeting],
-  tick: Int,
-) -> Bool {
-  any route: Route {
-    @gave(route.chain)
-      and is_passed_on(route.chain, before, meetings, tick)
-      and is_fairly_handed(route, before)
-      and is_meant(route.chain, before, meetings)
-      and has_taken_in(after, route)
-  }
-}
-
-spec fn has_taken_in(minds: Minds, route: Route) -> Bool {
-  minds.get(route.chain.last().person) is some(hearer) and hearer.has_as_good_as(route)
-}
-
-// Whether everyone has each route that they had, less one tick's fading, or else one as good.
-pub spec fn only_fades(before: Minds, after: Minds) -> Bool {
-  every person: PersonId, route: Route {
-    if before.get(person) is some(earlier)
-        and earlier.recalls(route)
-        and earlier.a_tick_later(route) is some(left) {
-      after.get(person) is some(later) and later.has_as_good_as(left)
-    }
-  }
-}
 
 // Runs one tick. Memories fade before they take in what's said, so that it arrives fresh. Denials
 // arrive before stories, so a lie that's confessed in the same tick is already discounted.
@@ -179,7 +51,7 @@ pub fn spread(edit minds: Minds, meetings: [Meeting], tick: Int, seed: u64) -> T
     }
   }
 
-  claim every telling in result.stories { telling.was_heard(old minds, minds, meetings, tick) }
+  claim every telling in result.stories { was_heard(telling, old minds, minds, meetings, tick) }
   claim only_fades(old minds, minds)
   claim every person: PersonId, denial: Denial {
     if has_denial(minds, person, denial) and not has_denial(old minds, person, denial) {
@@ -189,7 +61,7 @@ pub fn spread(edit minds: Minds, meetings: [Meeting], tick: Int, seed: u64) -> T
     }
   }
 
-  claim every telling in result.denials { telling.was_unasked(meetings) }
+  claim every telling in result.denials { was_unasked(telling, meetings) }
 
   Heard { stories: heard, denials: denied } = converse(minds, meetings, tick, seed)
   note_told(edit minds, heard)
@@ -359,7 +231,7 @@ fn speak(mind: Mind, meeting: Meeting, tick: Int, draw_to_beat: Int, edit rng: R
   strength = mind.weight_of(route)
   var heard = List<Route>()
   for person in meeting.people {
-    if is_for(route, person) {
+    if is_story_for(route, person) {
       heard.push(Route { chain: route.chain.extended(Link { person, tick, story }), strength })
     }
   }
@@ -460,20 +332,8 @@ pub fn interest_in(impact: Impact, worth: Weight) -> Int { (least_interest + imp
 // Somebody here has to be worth telling.
 fn suits(mind: Mind, route: Route, meeting: Meeting) -> Bool {
   holder = route.chain.last()
-  meeting.people.any(person => is_for(route, person))
+  meeting.people.any(person => is_story_for(route, person))
     and may_say(holder.person, mind, route.chain.deed, holder.story, meeting)
-}
-
-// People are only accused behind their backs, and nobody gives away their own false alibi.
-pub fn may_say(
-  speaker: PersonId,
-  mind: Mind,
-  deed: DeedId,
-  story: Story,
-  meeting: Meeting,
-) -> Bool {
-  not meeting.people.any(person => person != speaker and story.accuses(person))
-    and not mind.is_covering_up(speaker, deed, story)
 }
 
 // Lies aside, people only repeat what they believe, and they don't own up. Believing the deed from
@@ -486,15 +346,4 @@ fn would_repeat(mind: Mind, held: Belief, route: Route, is_foremost: Bool) -> Bo
     and held.is_believed
     and story.fits(held.story.doer)
     and (is_foremost or held.story.covers(story))
-}
-
-// A story isn't told twice to one hearer.
-fn is_for(route: Route, person: PersonId) -> Bool {
-  not route.told.has(person) and may_hear(person, route.chain, route.chain.last().story)
-}
-
-// A story never goes back to someone that it came through. Nor does anyone need telling what they
-// did themselves.
-pub fn may_hear(person: PersonId, chain: Chain, story: Story) -> Bool {
-  not chain.passed_through(person) and story.doer != person
 }

@@ -1,5 +1,5 @@
 import /src/denial { Denial, DenialLink }
-import /src/gossip { Meeting }
+import /src/meeting { Meeting }
 import /src/story { DeedId }
 import /src/temperament { Temperament }
 import /village { DenialAccount, Village }

@@ -1,4 +1,4 @@
-import /src/gossip { Meeting }
+import /src/meeting { Meeting }
 import /src/story { DeedId, Sighting }
 import /src/temperament { Temperament }
 import ./helpers {

@@ -1,7 +1,7 @@
 // Which deed someone speaks of, when they have several accounts of each.
 
 import random { Rng }
-import /src/gossip { Meeting, Question }
+import /src/meeting { Meeting, Question }
 import /src/story { DeedId, PersonId, Sighting, Story }
 import /src/temperament { Temperament }
 import /src/trail { Trail }

@@ -1,5 +1,5 @@
 import /src/chain { Origin }
-import /src/gossip { Meeting }
+import /src/meeting { Meeting }
 import /src/story { DeedId, PersonId, Sighting, Story }
 import /src/temperament { Temperament }
 import /village { Village }

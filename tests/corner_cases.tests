@@ -1,6 +1,6 @@
 // Games in which several rules meet, and the outcome is easy to change by accident.
 
-import /src/gossip { Meeting, Question }
+import /src/meeting { Meeting, Question }
 import /src/story { Sighting, Story }
 import /src/temperament { Temperament }
 import ./helpers {

@@ -1,7 +1,6 @@
 // Who tells a denial to whom, and what it's worth when it arrives.
 
-import /src/denial_gossip { DenialTelling }
-import /src/gossip { Meeting }
+import /src/meeting { DenialTelling, Meeting }
 import /src/story { PersonId, Story }
 import /src/temperament { Temperament }
 import /village { Village }

@@ -1,4 +1,4 @@
-import /src/gossip { Meeting, Telling }
+import /src/meeting { Meeting, Telling }
 import /src/story { Story }
 import /src/temperament { Temperament }
 import /src/trail { Trail }

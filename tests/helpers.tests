@@ -4,7 +4,7 @@
 
 import /src/account { Account }
 import /src/belief { Belief }
-import /src/gossip { Meeting, Question, Talk, Telling }
+import /src/meeting { Meeting, Question, Talk, Telling }
 import /src/story { DeedId, PersonId, PlaceId, Sighting, Story }
 import /src/temperament { Temperament }
 import /village { Village }

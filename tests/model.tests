@@ -7,8 +7,7 @@ import /src/belief { Belief }
 import /src/chain { Link }
 import /src/chronicle { Deed }
 import /src/denial { Denial, DenialLink }
-import /src/denial_gossip { DenialTelling }
-import /src/gossip { Meeting, Question, Talk, Telling }
+import /src/meeting { DenialTelling, Meeting, Question, Talk, Telling }
 import /src/story { DeedId, Face, PersonId, PlaceId, Sighting, Story }
 import /src/temperament { Temperament }
 import /src/trail { Trail }

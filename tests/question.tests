@@ -1,4 +1,4 @@
-import /src/gossip { Meeting, Question, Talk, Telling }
+import /src/meeting { Meeting, Question, Talk, Telling }
 import /src/story { DeedId, PlaceId, Sighting, Story }
 import /src/temperament { Temperament }
 import /village { Village }

@@ -2,7 +2,7 @@
 
 import crc
 import random { Rng }
-import /src/gossip { Meeting }
+import /src/meeting { Meeting }
 import /src/story { DeedId, PersonId, PlaceId, Story }
 import /src/temperament { Temperament }
 import /village { Village }

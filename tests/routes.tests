@@ -1,7 +1,7 @@
 // One source's story, heard by several routes that don't all give the same details.
 
 import random
-import /src/gossip { Meeting }
+import /src/meeting { Meeting }
 import /src/story { PersonId, PlaceId, Story }
 import /src/temperament { Temperament }
 import /src/trail { Trail }
