@@ -1,37 +1,12 @@
 // Chooses which denials people tell, and hands them to their hearers.
 
-import random { Rng }
 import ./denial { Denial, DenialLink, HeldDenial }
-import ./gossip { interest_in }
 import ./manners { is_denial_for }
 import ./meeting { DenialTelling, Meeting }
 import ./mind { Mind }
 import ./minds { Minds, has_denial, no_denial_learned, no_worse_off, same_stories }
-import ./story { PersonId, gravest }
+import ./story { PersonId }
 import ./trail { Trail }
-import ./weight
-
-// The denial that a speaker would tell, and the number that a story has to beat.
-pub data Choice { held: read HeldDenial, draw: Int }
-
-// Each denial that can be told here draws a number up to its interest, and the highest wins. The
-// others draw nothing, so they don't change what anyone else says.
-pub fn choose(speaker: Mind, minds: Minds, meeting: Meeting, edit rng: Rng) -> Choice? {
-  claim if result is some(chosen) { speaker.denials.holds(chosen.held.denial) }
-
-  var best: Choice? = none
-  for _, filed in speaker.denials.by_deed {
-    for _, held in filed {
-      worth = speaker.weight_of_denial(held)
-      if weight.to_percent(worth) <= speaker.temperament.doubt { continue }
-      if not meeting.people.any(person => is_denial_for(held, person, minds)) { continue }
-      draw = rng.below(interest_in(gravest, worth) + 1)
-      if draw > (best?.draw else -1) { best = Choice { held, draw } }
-    }
-  }
-
-  best
-}
 
 // Returns the denial as each hearer gets it.
 pub fn tell(

@@ -3,17 +3,16 @@
 part proofs/gossip
 
 import random { Rng }
-import ./account { first_of_source }
 import ./answer { answer }
-import ./belief { Belief }
 import ./chain { Chain, Link }
+import ./choice { choose }
 import ./denial { Denial, HeldDenial }
 import ./denial_gossip
 import ./gossip_spec {
-  has_taken_in, is_fairly_handed, is_meant, is_passed_on, is_relayed, is_within_worth, is_worth,
-  only_fades, stands_by, was_heard, was_unasked,
+  has_taken_in, is_fairly_handed, is_meant, is_passed_on, is_relayed, is_tellable, is_within_worth,
+  is_worth, only_fades, stands_by, was_heard, was_unasked,
 }
-import ./manners { is_story_for, may_say }
+import ./manners { is_story_for }
 import ./meeting { Meeting, Talk, Telling }
 import ./mind { Mind, recalled_is_as_good }
 import ./minds {
@@ -21,16 +20,9 @@ import ./minds {
   no_worse_off, nothing_learned, recalls, same_denials, same_stories,
 }
 import ./retelling { retell }
-import ./route { Route, Sources }
-import ./story { DeedId, Impact, PersonId }
+import ./route { Route }
+import ./story { PersonId }
 import ./trail { Trail }
-import ./weight { Weight }
-
-// Even a deed that neither helps nor harms is worth a mention.
-const least_interest = 10
-
-// Luck is a share of a deed's interest, out of this much. Their product has to fit in an Int.
-const luckiest = 10_000_000
 
 // Runs one tick. Memories fade before they take in what's said, so that it arrives fresh. Denials
 // arrive before stories, so a lie that's confessed in the same tick is already discounted.
@@ -109,13 +101,11 @@ fn converse(minds: Minds, meetings: [Meeting], tick: Int, seed: u64) -> Heard {
 
       if rng.below(100) >= mind.temperament.chatter { continue }
 
-      denial = denial_gossip.choose(mind, minds, meeting, edit rng)
-      story = speak(mind, meeting, tick, denial?.draw else -1, edit rng)
-      if story.is_empty() and denial is some(chosen) {
-        denied.append(denial_gossip.tell(mind, chosen.held, minds, meeting, tick))
+      choice = choose(mind, minds, meeting, edit rng) else continue
+      match choice {
+        :story(route) => heard.append(speak(mind, route, meeting, tick, edit rng))
+        :denial(held) => denied.append(denial_gossip.tell(mind, held, minds, meeting, tick))
       }
-
-      heard.append(story)
     }
   }
 
@@ -199,8 +189,9 @@ fn deliver(edit minds: Minds, take heard: List<Route>) -> List<Telling> {
   tellings
 }
 
-// Has someone tell a story, if one beats the draw, and returns the route that each hearer gets.
-fn speak(mind: Mind, meeting: Meeting, tick: Int, draw_to_beat: Int, edit rng: Rng) -> List<Route> {
+// Has someone tell a story, and returns the route that each hearer gets.
+fn speak(mind: Mind, route: Route, meeting: Meeting, tick: Int, edit rng: Rng) -> List<Route> {
+  proved require is_tellable(mind, route)
   claim every each in result {
     each.chain.links.size >= 2
       and mind.holds(each.chain.as_told())
@@ -216,8 +207,6 @@ fn speak(mind: Mind, meeting: Meeting, tick: Int, draw_to_beat: Int, edit rng: R
   }
 
   claim every each in result { stands_by(mind, each.chain.as_told()) }
-
-  route = choose(mind, meeting, draw_to_beat, edit rng) else return []
 
   story = retell(
     route.chain.last().story,
@@ -237,113 +226,4 @@ fn speak(mind: Mind, meeting: Meeting, tick: Int, draw_to_beat: Int, edit rng: R
   }
 
   heard
-}
-
-// Each deed draws one number, up to the interest of its best account that can be told here, and the
-// highest wins. Only then do that deed's accounts draw against one another.
-fn choose(mind: Mind, meeting: Meeting, draw_to_beat: Int, edit rng: Rng) -> read Route? {
-  claim if result is some(chosen) { is_tellable(mind, chosen) }
-
-  var best_lie: read Route? = none, best_draw = draw_to_beat
-  for _, lie in mind.lies {
-    draw = rng.below(interest(mind, lie) + 1)
-    if draw > best_draw and suits(mind, lie, meeting) { (best_lie, best_draw) = (lie, draw) }
-  }
-
-  var best: Lead? = none
-  for deed, sources in mind.memories {
-    if mind.lies.has(deed) { continue }
-
-    // With one stroke of luck for all its accounts, the most interesting of them draws highest.
-    luck = rng.below(luckiest)
-    lead =
-      leading_account(mind, deed, sources, none, meeting, best_draw, top => top * luck / luckiest)
-    if lead is some(found) { (best, best_draw) = (found, found.draw) }
-  }
-
-  held = best?.held else return best_lie
-  sources = mind.memories.get(held.deed) else panic("a deed that's believed is remembered")
-  lead = leading_account(mind, held.deed, sources, held, meeting, -1, top => rng.below(top + 1))
-    else panic("the deed won with an account that can be told")
-  lead.route
-}
-
-spec fn is_tellable(mind: Mind, route: Route) -> Bool {
-  mind.holds(route.chain)
-    and stands_by(mind, route.chain)
-    and is_worth(mind, route.chain, worth => worth == mind.weight_of(route))
-}
-
-// An account that can be told, what it drew, and what its holder makes of the deed.
-data Lead { route: read Route, draw: Int, held: Belief }
-
-// Each of a deed's accounts draws by its interest, and the highest that can be told here leads, if
-// it beats the draw. `weighed` is the speaker's belief, if the caller already has it.
-fn leading_account(
-  mind: Mind,
-  deed: DeedId,
-  sources: Sources,
-  take weighed: Belief?,
-  meeting: Meeting,
-  draw_to_beat: Int,
-  draw_up_to: fn(Int) -> Int,
-) -> Lead? {
-  proved require identical(mind.memories.get(deed), some(sources)), not mind.lies.has(deed)
-  proved require weighed is none or weighed == mind.belief(deed)
-  claim if result is some(lead) {
-    is_tellable(mind, lead.route) and lead.held == mind.belief(deed)
-  }
-
-  // Weighing a deed visits all its routes, so it's done at most once, when one of them needs it.
-  var best: Lead? = none
-  for _, routes in sources {
-    invariant weighed is none or weighed == mind.belief(deed)
-    invariant if best is some(lead) { is_tellable(mind, lead.route) and lead.held == weighed }
-
-    foremost = first_of_source(mind, routes)
-    for index in 0..routes.size() {
-      invariant weighed is none or weighed == mind.belief(deed)
-      invariant if best is some(lead) { is_tellable(mind, lead.route) and lead.held == weighed }
-
-      route = routes.at(index)
-
-      // The claims above take a much longer search without this.
-      prove is_worth(mind, route.chain, worth => worth == mind.weight_of(route))
-      draw = draw_up_to(interest(mind, route))
-      if draw <= (best?.draw else draw_to_beat) or not suits(mind, route, meeting) { continue }
-      held = weighed else mind.belief(deed) else panic("a deed with a route is remembered")
-      weighed = held
-      if would_repeat(mind, held, route, index == foremost) {
-        prove stands_by(mind, route.chain) by { prove route.chain.deed == deed }
-        best = Lead { route, draw, held }
-      }
-    }
-  }
-
-  best
-}
-
-fn interest(mind: Mind, route: Route) -> Int {
-  interest_in(route.chain.last().story.impact, mind.weight_of(route))
-}
-
-pub fn interest_in(impact: Impact, worth: Weight) -> Int { (least_interest + impact.abs()) * worth }
-
-// Somebody here has to be worth telling.
-fn suits(mind: Mind, route: Route, meeting: Meeting) -> Bool {
-  holder = route.chain.last()
-  meeting.people.any(person => is_story_for(route, person))
-    and may_say(holder.person, mind, route.chain.deed, holder.story, meeting)
-}
-
-// Lies aside, people only repeat what they believe, and they don't own up. Believing the deed from
-// others doesn't save a route that has no weight. A source's lesser routes are only kept for their
-// details, so for one of those they have to believe every detail.
-fn would_repeat(mind: Mind, held: Belief, route: Route, is_foremost: Bool) -> Bool {
-  (speaker, story) = (route.chain.last().person, route.chain.last().story)
-  not story.accuses(speaker)
-    and mind.weight_of(route) > 0
-    and held.is_believed
-    and story.fits(held.story.doer)
-    and (is_foremost or held.story.covers(story))
 }

@@ -62,6 +62,13 @@ pub spec fn stands_by(teller: Mind, told: Chain) -> Bool {
       and if told.last().story.doer is some(named) { held.story.doer == named })
 }
 
+// Whether the teller holds the route, stands by it, and would hand it on at its own weight.
+pub spec fn is_tellable(mind: Mind, route: Route) -> Bool {
+  mind.holds(route.chain)
+    and stands_by(mind, route.chain)
+    and is_worth(mind, route.chain, worth => worth == mind.weight_of(route))
+}
+
 // Whether the chain ends with the teller's lie just as it was declared. Or if they have none,
 // whether they believe the deed, give the route some weight, keep its impact, name just whom they
 // blame, and give its target and its place just if they believe them.
