@@ -1,4 +1,4 @@
-// Chooses which denials people tell, and hands them to their hearers.
+// A tick's steps for denials. story_gossip.stet has the same steps for stories.
 
 import ./denial { Denial, DenialLink, HeldDenial }
 import ./manners { is_denial_for }
@@ -9,7 +9,7 @@ import ./story { PersonId }
 import ./trail { Trail }
 
 // Returns the denial as each hearer gets it.
-pub fn tell(
+pub fn tell_denial(
   speaker: Mind,
   held: HeldDenial,
   minds: Minds,
@@ -36,14 +36,29 @@ pub fn tell(
   heard
 }
 
-// Fades everyone's denials, and then hands over those that were told, so that they arrive fresh.
-pub fn deliver(edit minds: Minds, heard: [HeldDenial]) -> List<DenialTelling> {
+// Has each teller note whom they told.
+pub fn note_denials_told(edit minds: Minds, heard: [HeldDenial]) {
+  claim same_stories(old minds, minds) and no_denial_learned(old minds, minds)
+
+  for held in heard {
+    invariant same_stories(old minds, minds) and no_denial_learned(old minds, minds)
+
+    edit mind = minds.get(held.denial.told_by()) else panic("the meetings were checked")
+    mind.note_denial_told(held.denial)
+  }
+}
+
+pub fn fade_denials(edit minds: Minds) {
+  claim same_stories(old minds, minds) and no_denial_learned(old minds, minds)
+
+  for _, edit mind in minds { mind.fade_denials() }
+}
+
+// Has each hearer take in their denial.
+pub fn deliver_denials(edit minds: Minds, heard: [HeldDenial]) -> List<DenialTelling> {
   claim same_stories(old minds, minds)
   claim only_from(heard, old minds, minds)
   claim result.size == heard.size and every at, held in heard { result[at].gave(held.denial) }
-
-  note_told(edit minds, heard)
-  fade(edit minds)
 
   var tellings = List<DenialTelling>()
   for at, held in heard {
@@ -51,7 +66,7 @@ pub fn deliver(edit minds: Minds, heard: [HeldDenial]) -> List<DenialTelling> {
     invariant tellings.size == at
       and every done in 0..at { tellings[done].gave(heard[done].denial) }
 
-    tellings.push(hand_over(edit minds, held))
+    tellings.push(deliver_denial(edit minds, held))
   }
 
   tellings
@@ -66,24 +81,7 @@ spec fn only_from(heard: [HeldDenial], before: Minds, after: Minds) -> Bool {
   }
 }
 
-fn note_told(edit minds: Minds, heard: [HeldDenial]) {
-  claim same_stories(old minds, minds) and no_denial_learned(old minds, minds)
-
-  for held in heard {
-    invariant same_stories(old minds, minds) and no_denial_learned(old minds, minds)
-
-    edit mind = minds.get(held.denial.told_by()) else panic("the meetings were checked")
-    mind.note_denial_told(held.denial)
-  }
-}
-
-fn fade(edit minds: Minds) {
-  claim same_stories(old minds, minds) and no_denial_learned(old minds, minds)
-
-  for _, edit mind in minds { mind.fade_denials() }
-}
-
-fn hand_over(edit minds: Minds, held: HeldDenial) -> DenialTelling {
+fn deliver_denial(edit minds: Minds, held: HeldDenial) -> DenialTelling {
   claim same_stories(old minds, minds) and only_from([held], old minds, minds)
   claim result.gave(held.denial)
 
@@ -104,7 +102,7 @@ fn hand_over(edit minds: Minds, held: HeldDenial) -> DenialTelling {
 }
 
 // A hearer's last story of the deed may have faded in this very tick.
-pub fn forget_idle(edit minds: Minds, heard: [HeldDenial]) {
+pub fn forget_idle_denials(edit minds: Minds, heard: [HeldDenial]) {
   claim same_stories(old minds, minds) and no_denial_learned(old minds, minds)
   claim no_worse_off(old minds, minds)
 

@@ -1,27 +1,28 @@
-// Chooses what people tell one another when they meet.
+// Runs a tick: people speak, memories fade, and what was said arrives.
 
 part proofs/gossip
 
-import random { Rng }
+import random
 import ./answer { answer }
-import ./chain { Chain, Link }
+import ./chain { Chain }
 import ./choice { choose }
 import ./denial { Denial, HeldDenial }
-import ./denial_gossip
-import ./gossip_spec {
-  has_taken_in, is_fairly_handed, is_meant, is_passed_on, is_relayed, is_tellable, is_within_worth,
-  is_worth, only_fades, stands_by, was_heard, was_unasked,
+import ./denial_gossip {
+  deliver_denials, fade_denials, forget_idle_denials, note_denials_told, tell_denial,
 }
-import ./manners { is_story_for }
-import ./meeting { Meeting, Talk, Telling }
-import ./mind { Mind, recalled_is_as_good }
+import ./gossip_spec {
+  is_fairly_handed, is_meant, is_passed_on, is_relayed, is_within_worth, only_fades, was_heard,
+  was_unasked,
+}
+import ./meeting { Meeting, Talk }
+import ./mind { recalled_is_as_good }
 import ./minds {
   Minds, chains_reach_holders, denials_reach_holders, has_chain, has_denial, no_denial_learned,
-  no_worse_off, nothing_learned, recalls, same_denials, same_stories,
+  nothing_learned, recalls, same_denials, same_stories,
 }
-import ./retelling { retell }
 import ./route { Route }
 import ./story { PersonId }
+import ./story_gossip { all_faded, deliver_stories, fade_stories, note_stories_told, tell_story }
 import ./trail { Trail }
 
 // Runs one tick. Memories fade before they take in what's said, so that it arrives fresh. Denials
@@ -56,21 +57,23 @@ pub fn spread(edit minds: Minds, meetings: [Meeting], tick: Int, seed: u64) -> T
   claim every telling in result.denials { was_unasked(telling, meetings) }
 
   Heard { stories: heard, denials: denied } = converse(minds, meetings, tick, seed)
-  note_told(edit minds, heard)
-  fade(edit minds)
+  note_stories_told(edit minds, heard)
+  fade_stories(edit minds)
   proof learns_no_denial(old minds, minds)
 
   spec faded = minds
-  denials = denial_gossip.deliver(edit minds, denied)
+  note_denials_told(edit minds, denied)
+  fade_denials(edit minds)
+  denials = deliver_denials(edit minds, denied)
   proof learns_no_story(faded, minds)
   proof fading_stands(old minds, faded, minds)
 
   spec warned = minds
-  stories = deliver(edit minds, heard)
+  stories = deliver_stories(edit minds, heard)
   proof learns_no_denial(warned, minds)
 
   spec told = minds
-  denial_gossip.forget_idle(edit minds, denied)
+  forget_idle_denials(edit minds, denied)
   proof learns_no_story(told, minds)
   Talk { stories, denials }
 }
@@ -103,127 +106,11 @@ fn converse(minds: Minds, meetings: [Meeting], tick: Int, seed: u64) -> Heard {
 
       choice = choose(mind, minds, meeting, edit rng) else continue
       match choice {
-        :story(route) => heard.append(speak(mind, route, meeting, tick, edit rng))
-        :denial(held) => denied.append(denial_gossip.tell(mind, held, minds, meeting, tick))
+        :story(route) => heard.append(tell_story(mind, route, meeting, tick, edit rng))
+        :denial(held) => denied.append(tell_denial(mind, held, minds, meeting, tick))
       }
     }
   }
 
   Heard { stories: heard, denials: denied }
-}
-
-spec fn nothing_lost(before: Minds, after: Minds) -> Bool {
-  every person: PersonId, route: Route {
-    if before.get(person) is some(earlier) and earlier.recalls(route) {
-      after.get(person) is some(later)
-        and later.recalls(route)
-        and later.temperament == earlier.temperament
-    }
-  }
-}
-
-fn note_told(edit minds: Minds, heard: [Route]) {
-  claim nothing_learned(old minds, minds)
-  claim nothing_lost(old minds, minds)
-  claim same_denials(old minds, minds)
-
-  for route in heard {
-    invariant nothing_learned(old minds, minds)
-    invariant nothing_lost(old minds, minds)
-
-    edit mind = minds.get(route.chain.told_by()) else panic("the meetings were checked")
-    mind.note_told(route.chain)
-  }
-}
-
-spec fn all_faded(before: Minds, after: Minds) -> Bool {
-  every person: PersonId, route: Route {
-    if before.get(person) is some(earlier)
-        and earlier.recalls(route)
-        and earlier.a_tick_later(route) is some(left) {
-      after.get(person) is some(later) and later.recalls(left)
-    }
-  }
-}
-
-fn fade(edit minds: Minds) {
-  claim nothing_learned(old minds, minds)
-  claim all_faded(old minds, minds)
-  claim same_denials(old minds, minds)
-
-  for _, edit mind in minds { mind.fade() }
-}
-
-fn deliver(edit minds: Minds, take heard: List<Route>) -> List<Telling> {
-  claim every person: PersonId, chain: Chain {
-    if has_chain(minds, person, chain) and not has_chain(old minds, person, chain) {
-      chain.last().person == person and (old heard).any(route => route.chain == chain)
-    }
-  }
-
-  claim every person: PersonId, kept: Route {
-    if recalls(minds, person, kept) and not recalls(old minds, person, kept) {
-      (old heard).any(route => route.chain == kept.chain and route.strength >= kept.strength)
-    }
-  }
-
-  claim no_worse_off(old minds, minds)
-  claim same_denials(old minds, minds)
-
-  claim result.size == (old heard).size
-  claim every at, route in old heard { result[at].gave(route.chain) and has_taken_in(minds, route) }
-
-  var tellings = List<Telling>()
-  for at, route in take heard {
-    invariant tellings.size == at
-    invariant every done in 0..at { tellings[done].gave((old heard)[done].chain) }
-    invariant every done in 0..at { has_taken_in(minds, (old heard)[done]) }
-
-    (deed, source, teller) = (route.chain.deed, route.chain.source(), route.chain.told_by())
-    link = route.chain.last()
-    edit mind = minds.get(link.person) else panic("the meetings were checked")
-    novelty = mind.learn(route)
-    tellings.push(Telling { teller, hearer: link.person, deed, source, story: link.story, novelty })
-  }
-
-  tellings
-}
-
-// Has someone tell a story, and returns the route that each hearer gets.
-fn speak(mind: Mind, route: Route, meeting: Meeting, tick: Int, edit rng: Rng) -> List<Route> {
-  proved require is_tellable(mind, route)
-  claim every each in result {
-    each.chain.links.size >= 2
-      and mind.holds(each.chain.as_told())
-      and not each.chain.as_told().passed_through(each.chain.last().person)
-      and meeting.people.has(each.chain.last().person)
-      and each.chain.last().tick == tick
-      and each.chain.last().story.is_retelling_of(each.chain.as_told().last().story)
-  }
-
-  // **One voice.** A story leaves with what its route is worth, whatever else its teller has heard.
-  claim every each in result {
-    is_worth(mind, each.chain.as_told(), worth => worth == each.strength)
-  }
-
-  claim every each in result { stands_by(mind, each.chain.as_told()) }
-
-  story = retell(
-    route.chain.last().story,
-    route.strength,
-    mind.temperament.vagueness,
-    mind.temperament.embellishment,
-    edit rng,
-  )
-
-  // The speaker's other sources are left out, or a hearer who met those too would count them twice.
-  strength = mind.weight_of(route)
-  var heard = List<Route>()
-  for person in meeting.people {
-    if is_story_for(route, person) {
-      heard.push(Route { chain: route.chain.extended(Link { person, tick, story }), strength })
-    }
-  }
-
-  heard
 }

@@ -92,6 +92,10 @@ pub fn Mind.routes(self, deed: DeedId, source: PersonId) -> read Routes? {
 
 // Notes that this person has passed a story on, given the chain that its hearer gets.
 pub fn Mind.note_told(edit self, heard: Chain) {
+  claim every route: Route {
+    if (old self).recalls(route) { @recalls(route) }
+  }
+
   hearer = heard.last().person
   if edit @lies.get(heard.deed) is some(lie) {
     lie.told.add(hearer)
