@@ -1,13 +1,13 @@
 // Works out what someone says when they're asked about a deed.
 
 import ./account { first_listed }
-import ./chain { Link }
-import ./gossip_spec { is_straight, is_worth }
+import ./gossip_spec { is_retold, is_straight, is_worth }
 import ./manners { may_hear, may_say }
 import ./meeting { Meeting }
 import ./mind { Mind }
 import ./route { Route }
 import ./story { DeedId, PersonId, Story }
+import ./story_gossip { hand_on }
 import ./trail { Trail }
 
 // Has someone answer a question, if they can, and returns the route that each hearer gets.
@@ -19,14 +19,7 @@ pub fn answer(
   tick: Int,
 ) -> List<Route> {
   // **Chain** and **No framing.** An answer is a retelling like any other.
-  claim every each in result {
-    each.chain.links.size >= 2
-      and mind.holds(each.chain.as_told())
-      and not each.chain.as_told().passed_through(each.chain.last().person)
-      and meeting.people.has(each.chain.last().person)
-      and each.chain.last().tick == tick
-      and each.chain.last().story.is_retelling_of(each.chain.as_told().last().story)
-  }
+  claim every each in result { is_retold(each.chain, mind, meeting, tick) }
 
   // **One voice.** It leaves with what its one route is worth.
   claim every each in result {
@@ -38,16 +31,7 @@ pub fn answer(
 
   Reply { route, story } = reply(speaker, mind, deed) else return []
   if not may_say(speaker, mind, deed, story, meeting) { return [] }
-
-  strength = mind.weight_of(route)
-  var heard = List<Route>()
-  for person in meeting.people {
-    if may_hear(person, route.chain, story) {
-      heard.push(Route { chain: route.chain.extended(Link { person, tick, story }), strength })
-    }
-  }
-
-  heard
+  hand_on(mind, route, story, meeting, tick, person => may_hear(person, route.chain, story))
 }
 
 // What someone would say, whoever was there, and the route or the lie whose chain it takes.

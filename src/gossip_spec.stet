@@ -24,6 +24,17 @@ pub spec fn is_passed_on(chain: Chain, minds: Minds, meetings: [Meeting], tick: 
     and chain.last().story.is_retelling_of(told.last().story)
 }
 
+// The same, of one teller at one meeting.
+pub spec fn is_retold(chain: Chain, teller: Mind, meeting: Meeting, tick: Int) -> Bool {
+  told = chain.as_told()
+  chain.links.size >= 2
+    and teller.holds(told)
+    and not told.passed_through(chain.last().person)
+    and meeting.people.has(chain.last().person)
+    and chain.last().tick == tick
+    and chain.last().story.is_retelling_of(told.last().story)
+}
+
 // Whether the teller has this chain to tell, and by itself it's worth that much to them.
 pub spec fn is_worth(teller: Mind, told: Chain, test: pure fn(Weight) -> Bool) -> Bool {
   if teller.lies.get(told.deed) is some(lie) {

@@ -2,14 +2,14 @@
 
 import random { Rng }
 import ./chain { Chain, Link }
-import ./gossip_spec { has_taken_in, is_tellable, is_worth, stands_by }
+import ./gossip_spec { has_taken_in, is_retold, is_tellable, is_worth, stands_by }
 import ./manners { is_story_for }
 import ./meeting { Meeting, Telling }
 import ./mind { Mind }
 import ./minds { Minds, has_chain, no_worse_off, nothing_learned, recalls, same_denials }
 import ./retelling { retell }
 import ./route { Route }
-import ./story { PersonId }
+import ./story { PersonId, Story }
 import ./trail { Trail }
 
 // Has someone tell a story, and returns the route that each hearer gets.
@@ -21,14 +21,7 @@ pub fn tell_story(
   edit rng: Rng,
 ) -> List<Route> {
   proved require is_tellable(mind, route)
-  claim every each in result {
-    each.chain.links.size >= 2
-      and mind.holds(each.chain.as_told())
-      and not each.chain.as_told().passed_through(each.chain.last().person)
-      and meeting.people.has(each.chain.last().person)
-      and each.chain.last().tick == tick
-      and each.chain.last().story.is_retelling_of(each.chain.as_told().last().story)
-  }
+  claim every each in result { is_retold(each.chain, mind, meeting, tick) }
 
   // **One voice.** A story leaves with what its route is worth, whatever else its teller has heard.
   claim every each in result {
@@ -45,11 +38,23 @@ pub fn tell_story(
     edit rng,
   )
 
+  hand_on(mind, route, story, meeting, tick, person => is_story_for(route, person))
+}
+
+// Returns the route that each hearer gets, when its holder puts it this way.
+pub fn hand_on(
+  mind: Mind,
+  route: Route,
+  story: Story,
+  meeting: Meeting,
+  tick: Int,
+  is_hearer: pure fn(PersonId) -> Bool,
+) -> List<Route> {
   // The speaker's other sources are left out, or a hearer who met those too would count them twice.
   strength = mind.weight_of(route)
   var heard = List<Route>()
   for person in meeting.people {
-    if is_story_for(route, person) {
+    if is_hearer(person) {
       heard.push(Route { chain: route.chain.extended(Link { person, tick, story }), strength })
     }
   }
