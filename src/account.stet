@@ -115,9 +115,12 @@ pub fn first_listed(mind: Mind, deed: DeedId, blamed: PersonId?) -> read Route? 
 
 // The index of the first in the order, of one source's routes. It's the most convincing of them.
 pub fn first_of_source(mind: Mind, routes: Routes) -> Int {
-  var first = 0
+  if routes.size() == 1 { return 0 }
+
+  var first = 0, highest = rank_of(mind, routes.at(0), 0)
   for index in 1..routes.size() {
-    if rank_of(mind, routes.at(index), 0) > rank_of(mind, routes.at(first), 0) { first = index }
+    rank = rank_of(mind, routes.at(index), 0)
+    if rank > highest { (first, highest) = (index, rank) }
   }
 
   first
