@@ -141,6 +141,16 @@ let talk = village.tick(&[Meeting { people: vec![cleo, ann], question }])?;
   and never take it back.
 - **Blame can return as a denial fades.** A denial takes less off a story as it weakens. If the
   story outlasts it, a cleared name may be blamed again with nothing more said.
+- **Trusting a confessed liar less can make the lie count for more,** since their confession is
+  trusted less too. The lie is left at 16% by a trust of 80, and at 25% by a trust of 50.
+- **A nameless answer uses up its account.** Someone who's torn answers that somebody did it. If
+  they later settle on a name, they won't tell that account to the same hearer unless they're asked.
+- **A thief can be talked out of their own deed.** Enough sources can talk any witness round, even
+  from a clear sight, and a doer who's listed as a witness is no exception.
+- **A better route can be forgotten sooner than the one that it replaced.** A faint story from a
+  close friend may outweigh a fresh one from a stranger, and it's then the faint one that's kept.
+- **Where trust is 100, a rumor can outlive everyone's memory.** A story doesn't fade in the tick
+  that it's told, so it loses nothing for as long as each hearer passes it straight on.
 
 NOTES.md has the smaller rules.
 

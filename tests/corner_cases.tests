@@ -1,12 +1,12 @@
 // Games in which several rules meet, and the outcome is easy to change by accident.
 
 import /src/meeting { Meeting, Question }
-import /src/story { Sighting, Story }
+import /src/story { PersonId, Sighting, Story }
 import /src/temperament { Temperament }
 import ./helpers {
   accounts_of, after_theft, ann, ask, belief_of, blame, bram, certainty, cleo, deed, denials_of,
-  dov, finn, frame_dov, framing, greta, hob, nameless, score, seen_by, silence, silent, steady,
-  stories, talk, tell, theft, wait, wren,
+  dov, finn, frame_dov, framing, greta, hob, nameless, relay, score, seen_by, silence, silent,
+  steady, stories, talk, tell, theft, wait, wren,
 }
 
 const exaggeration = Story { ..theft, impact: -90 }
@@ -109,4 +109,35 @@ test "a confession counts before a story that arrives in the same tick" {
   }
 
   expect score(village, cleo, wren) == -25
+}
+
+test "a thief can be talked out of their own deed" {
+  var village = after_theft(1, seen_by([wren]), [(wren, Temperament { ..silent, memory: 200 })])
+  wait(edit village, 24)
+  for liar in [finn, greta, hob] { village.declare_lie(liar, deed, framing) }
+  _ = talk(edit village, [wren, finn, greta, hob])
+  expect blame(village, wren)?.0 == dov
+}
+
+test "a better route can be forgotten sooner than the one that it replaced" {
+  var village = after_theft(1, unusual: [(cleo, Temperament { ..silent, memory: 200 })])
+  village.set_trust(cleo, bram, 50)
+  village.set_trust(cleo, hob, 100)
+  village.set_trust(hob, ann, 41)
+  for hearer in [bram, hob] { _ = tell(edit village, ann, hearer) }
+
+  tellers = [bram, hob][..each(1, 2)]
+  for teller in tellers { _ = ask(edit village, cleo, teller) }
+  expect certainty(village, cleo) == if tellers.has(hob) { 41 } else { 40 }
+  wait(edit village, 300)
+  expect (village.belief(cleo, deed) is none) == tellers.has(hob)
+}
+
+test "where trust is 100, a rumor can outlive everyone's memory" {
+  trusting = Temperament { ..steady, trust: 100, memory: 10 }
+  var village = after_theft(1, unusual: [(ann, trusting)])
+  people = List.filled_by(60, at => PersonId(10 + at))
+  for person in people { village.add_person(person, trusting) }
+  relay(edit village, [ann] + people)
+  expect village.belief(ann, deed) is none and blame(village, people[59]) == (wren, 95)
 }
