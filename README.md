@@ -1,20 +1,21 @@
 # Word Gets Around the Village
 
-A library for a Rust game, which spreads eyewitness accounts among villagers who forget, embellish
-and doubt. The game keeps movement and dialogue, and reports deeds, witnesses and meetings. The
-library chooses what people tell one another, so the player's reputation depends on who has heard
-what.
+This is a library for a role-playing game in Rust, in which people shouldn't all know at once what
+the player did. It spreads what witnesses saw among villagers who forget, embellish and doubt. The
+game keeps movement and dialogue, and reports deeds, witnesses and meetings. The library chooses
+what people tell one another, and works out what each of them believes, so the player's reputation
+depends on who has heard what.
 
 ## Try it
-You need Stet, cargo and a C compiler. This builds the crate, and plays a small game about a stolen
-hen, and how the man who was framed for it is cleared and asks who did it. Another number gives
-another day's gossip.
+You need Stet, cargo and a C compiler. These commands build the crate and play a small game, in
+which a man is framed for stealing a hen, is cleared, and asks who did it. Another number at the end
+gives another day's gossip.
 
     stet release village.stet --lib rust -o dist/rust
     cargo run --manifest-path hosts/rust/Cargo.toml -- 1
 
-The game is hosts/rust/src/main.rs. For your own, add `stet_village = { path = "…/dist/rust" }` to
-Cargo.toml:
+That game is hosts/rust/src/main.rs. To write your own, start from the program below, and add
+`stet_village = { path = "…/dist/rust" }` to the dependencies in your Cargo.toml.
 
 ```rust
 use stet_village::*;
@@ -28,19 +29,47 @@ fn main() -> Result<(), Box<dyn std::error::Error>> {
         village.add_person(villager, &Temperament { chatter: 100, ..ordinary })?;
     }
 
+    // Ann sees the player steal, and then meets Bram.
     let story = Story { doer: Some(player), target: None, place: None, impact: -40 };
     let theft = village.report_deed("theft", &story, &[Sighting::with_defaults(ann)])?;
     village.tick(&[Meeting { people: vec![ann, bram], question: None }])?;
+    println!("Bram is {:?}", village.attitude(bram, player)?.stance);
+    println!("Cleo is {:?}", village.attitude(cleo, player)?.stance);
 
-    println!("{:?}", village.attitude(bram, player)?.stance); // Wary
-    println!("{:?}", village.attitude(cleo, player)?.stance); // Neutral
-    for link in &village.accounts(bram, theft)?[0].chain.links {
-        println!("{:?} at tick {}", link.person, link.tick); // Ann at 0, and then Bram at 1
+    // Cleo asks Bram about it.
+    let question = Some(Question { deed: theft, asked: bram });
+    village.tick(&[Meeting { people: vec![cleo, bram], question }])?;
+    for link in &village.accounts(cleo, theft)?[0].chain.links {
+        println!("It reached person {} at tick {}", link.person.0, link.tick);
     }
     Ok(())
 }
 ```
 
+It prints this:
+
+```text
+Bram is Wary
+Cleo is Neutral
+It reached person 1 at tick 0
+It reached person 2 at tick 1
+It reached person 3 at tick 2
+```
+
+## The words that are used here
+- A **deed** is something that was done, or that a liar made up. A **tick** is one step of time.
+- A **story** is one version of a deed. Its **details** are the doer, the target and the place, any
+  of which may be missing. Its **impact** says how bad or good the deed was, from −100 to 100.
+- A story's **source** is the person that it began with, who is a witness or a declared liar.
+- A **chain** lists the people that a story has passed through, from its source to whoever holds it,
+  with when each of them got it and what they were told.
+- A **route** is a story as someone remembers it from one chain. If Cleo hears what Ann saw from Ann
+  herself and also through Bram, she has two routes from one source.
+- A route's **weight** is how far its holder would believe it if they had heard nothing else.
+- An **account** is what the game is shown of one route, which is its chain and its weight.
+- A **denial** is an alibi or a confession. It has a source and a chain, as a story does.
+
+## The calls
 | The game says | With |
 |-|-|
 | Who lives here, and who trusts whom | `add_person`, `set_trust` |
@@ -68,8 +97,9 @@ fn main() -> Result<(), Box<dyn std::error::Error>> {
   saw doesn't crowd out a theft. A teller may drop the place, the target or the doer, and may make
   the deed up to half as big again.
 - **Trust.** A story is worth what it was to its teller, times the hearer's trust in that teller.
-  It's never worth more than their trust in its source, or than 95%. Changing trust reweighs what
-  they've already heard, so exposing a liar works at once.
+  It's never worth more than their trust in its source, or than 95%. Their trust in those between
+  doesn't matter. Changing trust reweighs what they've already heard, so exposing a liar works at
+  once, and a story that was distrusted can come to be believed.
 - **Confirmation.** Two sources at 80% make 96%. One source by two routes makes the better of the
   two.
 - **Details.** Leaving out a detail doesn't take it back, unless the telling changes who's blamed.
@@ -111,12 +141,7 @@ fn main() -> Result<(), Box<dyn std::error::Error>> {
   confession.
 
 ## Asking about a deed
-A meeting may have one question, which is put to someone who's there:
-
-```rust
-let question = Some(Question { deed: theft, asked: ann });
-let talk = village.tick(&[Meeting { people: vec![cleo, ann], question }])?;
-```
+A meeting may have one question, which is put to someone who's there.
 
 - **The turn.** The answer is that person's turn, whatever their chatter and whomever they've told
   before. So the player can report what they saw by being asked. The others talk as usual.
@@ -141,6 +166,8 @@ let talk = village.tick(&[Meeting { people: vec![cleo, ann], question }])?;
   and never take it back.
 - **Blame can return as a denial fades.** A denial takes less off a story as it weakens. If the
   story outlasts it, a cleared name may be blamed again with nothing more said.
+- **A nameless lie can turn a good deed bad.** A story that names nobody still counts toward the
+  impact that's believed, and so can count against whoever is thought to have done it.
 - **Trusting a confessed liar less can make the lie count for more,** since their confession is
   trusted less too. The lie is left at 16% by a trust of 80, and at 25% by a trust of 50.
 - **A nameless answer uses up its account.** Someone who's torn answers that somebody did it. If
@@ -175,107 +202,88 @@ sure that it happened, and 64% sure that it was the player:
 A weaker route that gives a different name or place is listed too, though it doesn't count. One that
 adds nothing to a better route may have been dropped, but never a witness's for a lie.
 
+## What's only tested
+Three of the rules in NOTES.md have no proof:
+
+- **Replay.** The same seed and calls give the same game, even across a save.
+- **Old saves.** A real save in each earlier format loads. src/saving.stet lists the formats.
+- **One chance.** More accounts don't make a deed likelier to be told, and each is told in time.
+
+The proofs in the next section also leave these to the tests:
+
+- **Who says what.** A silent village would meet the proofs. Tests check who speaks or answers, what
+  they choose and who hears it. That includes never accusing someone to their face, how often
+  details slip, how far a story grows, and that an answer is one telling from the right account.
+- **The figures.** Tests check the exact weights, what several sources come to, what a rival or a
+  denial takes off, how fast memories fade, whether a deed is believed, how good or bad it's thought
+  to be, and where each stance begins. They also check that no detail is surer than its deed.
+- **Denials in a tick.** Tests check that a tick has each hearer take in each denial at its teller's
+  weight, that denials otherwise just fade and are forgotten, and the weight that `denials` shows.
+- **The rest.** Tests check the order of accounts within one percent, that trust, temperaments and
+  lies stay as they were set, that a save with other kinds of damage is refused, and that a tick's
+  time keeps in proportion to what's remembered.
+
+Much of this is checked by playing random games beside a plain model, in tests/model.tests.
+
 ## What's proved
-These hold for any number of people, sources and routes, and for every call that returns. They share
-three gaps, which tests cover:
+These hold for any number of people, sources and routes, in every call that returns.
 
-- **The figures.** A route's weight is proved to be no more than its strength in memory, and for
-  hearsay, no more than the hearer's trust in its source. The exact weight is only tested. So are
-  what several sources come to, how much a rival or a denial takes off, how fast memories fade,
-  whether someone is sure enough to believe a deed, and how good or bad they think it was.
-- **Who speaks.** The proofs limit what can be said, but a silent village would meet them. Who
-  speaks up or answers, which story or denial they choose, and who at the meeting hears it are only
-  tested. That includes never accusing someone to their face.
-- **Denials in a tick.** One denial and No backfire are proved of the step in which a villager takes
-  in one denial. It's only tested that a tick puts each denial told through that step, at its
-  teller's weight, and that denials otherwise just fade and are forgotten.
-
-The rules are:
-
-- **Chain.** Every story that someone holds starts with a listed witness or a declared liar of that
-  deed, goes to a new villager at a later tick each time, and ends with them. A witness starts with
-  just what the game said that they saw, as clearly, and a liar with just the declared story. A
-  chain gains a link only in a tick, when someone who held it is at a meeting with the hearer.
-- **Tellings.** A tick reports a telling for each chain that it adds. Each story told is a route
-  that its teller held. Its hearer then holds that route, or one from the same source that's as
-  convincing and has all its names and places. Lies aside, people only tell of a deed that they
-  believe, by a route that has some weight, and only name a doer whom they blame.
-- **Straight answers.** At a meeting where someone is asked, they tell no denial, and speak of no
-  other deed. A liar's answer is their lie, just as it was declared. Anyone else's names just whom
-  they blame, if anyone. It has the impact of one of their accounts, which gives that name, and just
-  those of its other details that they believe. That it's one telling, and from the first such
-  account, is only tested.
-- **One voice.** A hearer is handed just the weight that the one route had for its teller, and
-  hearing it strengthens no other. For the deed and for each detail, only a source's best route
-  counts, though a target or a place also depends on who's blamed. A name or a place that only one
-  source gave is no surer than that route. Someone with one source is exactly as sure of the deed as
-  its best route makes them.
-- **Nothing taken back.** Taking in a story changes nothing that's believed of a detail if the story
-  leaves it out, or is no more convincing than a route from the same source that gave it. The
-  exception is a story that changes who's blamed, which may change the target or the place too. Only
-  a tick weakens a memory. After one, everyone still has each route less what has faded, or one as
-  good.
+- **Chain.** Every story that someone holds starts with just what a listed witness saw or a declared
+  liar said, goes to a new villager at a later tick each time, and ends with its holder. A chain
+  only grows when its holder meets the hearer, and the tick reports that telling.
+- **Tellings.** Each story told is a route that its teller held, and its hearer then has that route
+  or one as good. Unless it's their declared lie, people only tell of a deed that they believe, by a
+  route that has some weight, and only name a doer whom they blame.
+- **Straight answers.** Someone who's asked tells no denial at that meeting, and speaks of no other
+  deed. A liar's answer is their lie as it was declared. Anyone else's names just whom they blame,
+  if anyone, and has one account's impact and just those of its other details that they believe.
+- **One voice.** A hearer is handed just the weight that the one route had for its teller. Hearsay
+  never weighs more than the hearer's trust in its source. A source counts for the deed, and for each
+  detail, by no route but its best. Whatever only one source gave is no surer than that route.
+- **Nothing taken back.** So long as it doesn't change who's blamed, taking in a story changes
+  nothing that's believed of a detail that it leaves out. After a tick, everyone still has each
+  route less what has faded, or one as good. No other call weakens a memory.
 - **Lies erase nothing.** Taking in a lie leaves every account that began with a witness in place.
-  Wherever these rules let another route stand in for such an account, that began with the witness
-  too.
-- **Liars aren't fooled.** A lie that someone has heard has no weight with them if they've ever been
-  declared to lie about that deed. That holds of every village that `load` accepts too.
+- **Liars aren't fooled.** No lie that someone hears about a deed has any weight with them once
+  they've been declared to lie about it, even in a village that was loaded from an old save.
 - **Record.** No call changes or removes a recorded deed, and a tick adds no deed and no liar.
-- **Earned reputation.** An attitude's reasons are just the deeds that this villager puts down to
-  that person, and they remember a story of each that names them. Its score is the sum that's given
-  above. With no reasons, it's neutral. Where the other stances begin is only tested.
-- **No framing.** Nowhere along a chain is a name or a place added or changed, or good and bad
-  swapped. A belief has only names and places that its holder remembers from some source, and is
-  only good or bad if some source's story is. That story needn't name the doer, so a nameless lie
-  can still make someone's good deed count against them.
-- **Word of mouth.** Every denial that someone holds goes from its source to a new villager at a
-  later tick each time, and ends with them. Only `vouch` and `confess` start one, at 100%, and they
-  change nobody but its source. Its chain gains a link only in a tick, which reports it, when
-  someone who held it is at a meeting with a hearer who remembered the deed. Nobody has a belief in
-  a deed without a story of it.
+- **Earned reputation.** An attitude's score is the sum that's given above, over just the deeds that
+  this villager puts down to that person and remembers a story of. With none, it's neutral.
+- **No framing.** No name or place is added or changed along a chain, and good and bad are never
+  swapped. A belief has only names and places that some source gave, and is only good or bad if some
+  source's story is.
+- **Word of mouth.** Only `vouch` and `confess` start a denial. Its chain only grows when its holder
+  meets someone new to that chain who remembers the deed, and the tick reports that. Nobody has a
+  belief in a deed without a story of it.
 - **One denial.** A villager holds at most one route of each denial. Taking in another leaves it
   worth just what the better of the two is, and changes no other denial.
 - **No backfire.** Taking in an alibi never makes anyone surer that its subject did it, or changes
   how sure they are that it happened. Taking in a confession never makes them surer that it
   happened.
-- **Whole answers.** `reputation` lists everyone else once, and `beliefs` each remembered deed once
-  and in order. `accounts` lists each remembered route once, with its weight, and `denials` just
-  those that are held. Both put the highest percent first. The order within one percent isn't
-  proved, and that a denial's percent is its weight is only tested.
+- **Whole answers.** `reputation` lists everyone else, `beliefs` each deed that's remembered,
+  `accounts` each route with its weight, and `denials` just those that are held. The last two put
+  the highest percent first.
 - **Settings.** A new person knows nothing, and has the temperament that the game gave. `set_trust`
-  sets just that one villager's trust in that one person, and `stop_lying` or `confess` ends that
-  lie. That trust, temperaments and lies otherwise stay as they were set is only tested.
+  sets just that one trust, and `stop_lying` or `confess` ends that lie.
 - **Refusals.** A call that fails with a `Problem` changes nothing. Apart from `load`, a call only
   fails with one for a stranger, an unknown deed, someone who's added or listed twice, vouching for
   oneself or with no story of the deed, confessing with no lie ever declared about it, or asking
   someone who isn't at the meeting.
-- **Saves.** Whatever `save` returns, `load` accepts, and gives back the same contents. It refuses a
-  save in which any one byte after the first four has changed.
+- **Saves.** `load` accepts whatever `save` returns, and gives back the same contents. It refuses
+  that save if any one byte after the first four has changed.
 
-The laws behind One voice and Nothing taken back are in src/laws.stet, and the rules that every
-village keeps are in src/soundness.stet.
+The claims are beside the calls in village.stet, and in src/laws.stet and src/soundness.stet. To
+check them and run the tests, use `stet prove` and `stet test --scripts`.
 
-## What's only tested, or checked as it runs
-Random games, with and without denials and questions, run beside a plain model in tests/model.tests.
-It checks who may say what to whom, that someone who always speaks up does so, the exact answer to
-each question, how much a story may grow, fading, the exact weights and certainties, the believed
-impact, attitudes, and the order of a source's routes in `accounts`.
+## What's checked as it runs
+`load` checks a save's checksum, which catches accidents but not a forger. It also checks that every
+chain could have been travelled, that every story and denial began in a way that fits the record,
+and that the record fits the villagers. A save in format 1 or 2 has no checksum, so damage that
+keeps those rules can pass in one, as about one changed byte in ten does. Saving it again gives it a
+checksum.
 
-Other tests cover which story is chosen, that more accounts don't make a deed likelier to be told,
-how often details slip, that no detail is surer than its deed, that a tick's time keeps in
-proportion to what's remembered, that a seed or a loaded game goes on exactly as the original would,
-that a save with other damage is refused, and that a real save from each earlier version still
-loads.
-
-`load` checks a save's checksum, which catches accidents but not a forger. It also checks every link
-of every chain, that each witness's story matches the record apart from the doer, that each denial's
-origin and each confession fit the record, and that the record is only of villagers and the past,
-and agrees with each villager on what they've lied about. Saves from the first two versions have no
-checksum, so damage that keeps those rules can pass in one, such as a changed action or one teller
-for another. About one changed byte in ten does. Saving it again gives it a checksum.
-
-A few internal lookups are checked as the library runs, and a bug there would return an error and
-could close the village. So could a forged save whose clock is about to overflow.
+A few internal lookups are checked too, and a bug there would return an error and could close the
+village. So could a forged save whose clock is about to overflow.
 
 ## Speed
 A tick takes time in proportion to all that's remembered, and a speaker looks through their memory
