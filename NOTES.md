@@ -14,6 +14,7 @@ There are none.
 4. **Earned reputation.** A villager's attitude to someone comes only from stories about them that
    this villager saw or heard.
 5. **No framing.** Retelling never puts a new name in a story, or turns a good deed into a bad one.
+   A wrong name comes only from a witness who the game says was mistaken, or from a declared liar.
 6. **Refusals are harmless.** A call that's refused changes nothing.
 7. **Replay.** The same seed and the same calls give the same village, even across a saved game.
    Another version of the library may play them differently.
@@ -40,81 +41,71 @@ There are none.
     for having a more interesting one. Every account that can be told still gets told in time.
 
 ## Smaller rules
-- The doer and the victim know of a deed only if the game lists them as witnesses.
-- Honest gossip can lose a name, but never adds one. A wrong name comes only from a witness who the
-  game says was mistaken, or from a declared liar.
-- A declared liar is a source, even of a true story. So two liars who agree confirm each other.
-- A grudge doesn't outlast the memory of its cause.
+README.md has the main rules, and says what a source, a chain, a route and an account are.
+
+### People and calls
 - The player is a person like any other, and the game numbers people and places itself. Nobody is
   removed: someone who dies or leaves just stops being in meetings.
-- A person who's listed twice in one meeting, or as a witness of one deed, gets the call refused.
-  One person may be at several meetings in a tick, and may then tell the same story at each.
-- Nobody is accused to their face, or told what they did themselves. Nobody owns up to harm,
-  unless the game declares that as their lie.
-- A story never goes back to someone in its chain, even if they've forgotten it.
-- A teller tells someone each route's version in one tick only, unless the teller is asked, or has
-  since got it by a better route, forgotten it and heard it again, or had the lie declared again.
+- The doer and the victim know of a deed only if the game lists them as witnesses.
+- Nobody may be listed twice in one meeting, or as a witness of one deed. One person may be at
+  several meetings in a tick, and may tell the same story at each. A question holds only for its own
+  meeting.
+- Percents are rounded to the nearest, and an attitude's score toward zero. The half by which a
+  story may grow is rounded up, so an impact of 1 can become 2.
+- A save can't be loaded by a version of the library that's older than its format.
+
+### What's told, and to whom
+- Nobody is accused to their face, or told what they did themselves. Nobody owns up to harm, unless
+  the game declares that as their lie. For an answer, these and a false alibi go by what's said, so
+  someone who blames nobody may answer from an account that names the doer.
+- Everyone at the meeting may hear an answer, since the game doesn't say who asked. Passing over one
+  of them doesn't stop the rest from hearing it.
+- A story or a denial never goes back to someone in its chain, even if they've forgotten it.
+- A teller tells someone each route of a story or a denial in one tick only, and an answer that left
+  some of it out counts. They tell it again only if they're asked, or have since got it by a better
+  route, forgotten it and heard it again, or had the lie declared or the denial given again.
 - An account's interest is its weight times 10 more than the size of its impact. Each deed, lie and
-  denial draws a number up to its interest, and the highest is told. A deed's is that of its most
-  interesting account that can be told there. If it wins, those accounts draw in the same way.
-- Unless they're asked, someone who's torn over the doer passes on only versions that name nobody.
-- Unasked, a villager may pass on a version that they think partly wrong, if it's its source's most
-  convincing route and they believe the deed and its doer. Any other route is passed on only if they
-  believe every name and place in it.
-- Enough sources can talk a witness round, even from a clear sight.
-- A route is dropped only if another from its source is at least as convincing and has all its names
-  and places, and what was witnessed is never dropped for a lie. A dropped route doesn't come back
-  if trust changes or a confession fades. A weaker route with a different name or place is kept, and
-  stands if it becomes the more convincing.
-- Of two routes with the same weight, the one that's stronger in memory is the more convincing, and
-  after that, the one that was heard first.
-- A hearer weighs their trust in the last teller and in the source, but not in those between.
-- A story that isn't trusted is still remembered, and comes to be believed if trust rises. While a
-  route has no weight at all, it isn't passed on.
+  denial draws a number up to its interest, and the highest is told. If a deed wins, its accounts
+  that can be told there draw in the same way.
+- Unasked, a villager passes on only versions that name whom they blame, or nobody. They may think a
+  source's most convincing route wrong in its other details and still pass it on, but they have to
+  believe every name and place in any other route.
+- A route with no weight at all is never passed on, even as an answer.
+- A denial's weight has to beat its teller's doubt as a whole percent.
+
+### What's kept
+- A story's route is dropped only if another from its source is at least as convincing and has all
+  its names and places. So a weaker route with a different name or place is kept, and stands if it
+  becomes the more convincing. Of a denial, only the best route is kept. A dropped route never comes
+  back, even if trust changes or a confession fades.
+- Of two routes of a story or a denial that have the same weight, the one that's stronger in memory
+  is the more convincing, and after that, the one that was heard first.
+- Someone who's told a denial in the very tick that their last story of the deed fades keeps it only
+  if they hear another story of the deed in that tick. The tick reports it either way.
+
+### What's believed
 - Once a villager accepts a doer, they ignore the details of versions that name someone else. The
   impact that they believe is the mean of the rest, by weight. If a source's best route for a detail
   or for the impact is ignored, no weaker route takes its place.
 - Only the strongest rival counts against a name or a place.
 - Nobody is surer of a detail than that the deed happened.
-- The half by which a story may grow is rounded up, so an impact of 1 can become 2.
-- A liar never forgets their lie, but blurs and embellishes it like any other story, unless they're
-  asked. Stopping a lie doesn't take it back from those who heard it.
-- A liar still remembers the lies that they hear, as accounts at 0%, and so may vouch or hear a
-  denial. Giving a false alibi doesn't make someone a declared liar, and liars believe one as anyone
-  would.
-- A save that's written now can't be loaded by an earlier version.
-- Percents are rounded to the nearest, and an attitude's score toward zero.
-
-### Denials
-README.md has the main rules.
 - A name that's cleared may still be the `suspect`, at 0%.
-- A false voucher counts other people's alibis for the same person, and may still tell a story that
-  has that person as its target.
-- An alibi for an invented deed is a witness's.
-- A confession is about its liar. Its origin is a witness, since it's true and at first hand.
-- A holder takes the confession's share off a lie even if its teller had taken a share off too.
-- Only a denial's best route is kept. As with a story, one that was dropped doesn't come back if
-  trust changes.
-- A denial's weight has to beat its teller's doubt as a whole percent.
-- The rules on telling twice and going back along a chain apply, unless the denial is given again.
-- Someone who's told a denial in the very tick that their last story of the deed fades keeps it only
-  if they hear another story of the deed in that tick. The tick reports it either way.
+- A holder takes a confession's share off a lie even if its teller had taken a share off too.
+- A grudge doesn't outlast the memory of its cause.
+
+### Liars and vouchers
+- A declared liar is a source, even of a true story. So two liars who agree confirm each other.
+- A liar never forgets their lie, but blurs and embellishes it like any other story, unless they're
+  asked. Stopping a lie doesn't take it back from those who heard it, and a liar who has stopped may
+  still confess.
 - A liar's own lie isn't a story that they remember, so it doesn't let them vouch or hear a denial.
-- A liar who has stopped may still confess. A false alibi can't be confessed to.
+  The lies that they hear do, since they remember those as accounts at 0%.
 - Someone with both a lie and a denial of one deed may tell both. So a liar may pass on an alibi for
   the person whom they accuse, and one who lies again after confessing may still tell the
   confession, and tells the lie at full weight. But a false alibi silences its voucher's own lie if
   that names the same doer.
-- A true story that an earlier version dropped for a lie stays lost in its save.
-
-### Questions
-README.md has the main rules.
-- Everyone at the meeting hears the answer, since the game doesn't say who asked. One who's in its
-  chain, or whom it names as the doer of a deed that did no harm, is left out, and the rest still
-  hear.
-- Someone who blames nobody may answer in front of the doer, or as the doer or a false voucher, even
-  if their account names the doer.
-- An answer counts as telling its account even if it left some of that out.
-- An account with no weight at all can't be given as an answer. It's only picked when all the others
-  that could be round to 0%.
-- A question holds for its own meeting. At another in the same tick, that person talks as usual.
+- A false alibi doesn't make its voucher a declared liar, and can't be confessed to. Liars and other
+  false vouchers count it as anyone would. Its voucher may still tell a story that has its subject
+  as the target.
+- A confession is about its liar. It has a witness's origin, and so has an alibi for an invented
+  deed.
