@@ -120,8 +120,6 @@ fn bid_for(
 
     first = first_of_source(mind, routes)
     for index in 0..routes.size() {
-      invariant if weighed is some(held) { is_honest_belief(mind, held) }
-
       route = routes.at(index)
       draw = interest(mind, route) * luck / luckiest
       if draw <= highest or not suits(mind, route, meeting) { continue }

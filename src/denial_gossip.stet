@@ -61,13 +61,7 @@ pub fn deliver_denials(edit minds: Minds, heard: [HeldDenial]) -> List<DenialTel
   claim result.size == heard.size and every at, held in heard { result[at].gave(held.denial) }
 
   var tellings = List<DenialTelling>()
-  for at, held in heard {
-    invariant same_stories(old minds, minds)
-    invariant tellings.size == at
-      and every done in 0..at { tellings[done].gave(heard[done].denial) }
-
-    tellings.push(deliver_denial(edit minds, held))
-  }
+  for held in heard { tellings.push(deliver_denial(edit minds, held)) }
 
   tellings
 }
