@@ -238,8 +238,8 @@ These hold for any number of people, sources and routes, in every call that retu
   deed. A liar's answer is their lie as it was declared. Anyone else's names just whom they blame,
   if anyone, and has one account's impact and just those of its other details that they believe.
 - **One voice.** A hearer is handed just the weight that the one route had for its teller. Hearsay
-  never weighs more than the hearer's trust in its source. A source counts for the deed, and for each
-  detail, by no route but its best. Whatever only one source gave is no surer than that route.
+  never weighs more than the hearer's trust in its source. A source counts for the deed, and for
+  each detail, by no route but its best. Whatever only one source gave is no surer than that route.
 - **Nothing taken back.** So long as it doesn't change who's blamed, taking in a story changes
   nothing that's believed of a detail that it leaves out. After a tick, everyone still has each
   route less what has faded, or one as good. No other call weakens a memory.
